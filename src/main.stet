@@ -1,0 +1,76 @@
+// estimator --listen HOST:PORT --tables FOLDER
+//
+// Summarizes the CSV files in a folder, and then answers datagrams that ask how many rows a query
+// would produce. The summaries never change, so requests share nothing else.
+import cli
+import io
+import net
+import serving
+import tasks
+import ./estimator
+import ./load
+import ./reply
+import ./request
+import ./summary { Catalog }
+
+// Every datagram fits, so that a request that's too large is refused and not just dropped.
+const max_datagram_size = 65_535
+
+data Options is cli.Cli {
+  listen: net.Address,  // where planners send their requests
+  tables: cli.File,     // a folder with a NAME.csv for each table
+}
+
+data Datagram { sender: net.Peer, bytes: List<u8> }
+
+fn reply_to(catalog: Catalog, datagram: [u8]) -> List<u8>? {
+  id = try request.read_id(datagram)
+  given = estimator.estimate(catalog, request.read_query(datagram)) catch refusal {
+    return reply.of_refusal(id, refusal)
+  }
+
+  reply.of_answer(id, given)
+}
+
+fn handle_datagram(catalog: Catalog, socket: net.Socket, datagram: Datagram) {
+  bytes = reply_to(catalog, datagram.bytes) else return
+  _ = Udp.reply(socket, datagram.sender, bytes)  // If it's lost, the client asks again.
+}
+
+fn next_datagram(socket: net.Socket) -> tasks.Next<Datagram> {
+  var bytes = List<u8>()
+  match Udp.receive(socket, edit bytes, max_datagram_size) {
+    :ok(_, sender) => :ok(Datagram { sender, bytes })
+    :refused | :timed_out => :not_yet
+    :closed | :canceled | :malformed => :done
+  }
+}
+
+// Gives each datagram a task, so that a panic loses only that reply. Returns true if it was
+// canceled, and false if the socket failed.
+fn serve(catalog: Catalog, socket: net.Socket) -> Bool {
+  tasks.workers<Datagram>(
+    limits: tasks.request_limits,
+    () => next_datagram(socket),
+    datagram => handle_datagram(catalog, socket, datagram),
+  )
+  tasks.is_canceled()
+}
+
+// The exit code is 2 if the server can't start, and 1 if its socket fails later.
+fn main() -> u8 {
+  options = cli.read<Options>("estimator") catch e { return cli.report(e) }
+  catalog = load.read_folder(options.tables.path()) catch e {
+    return io.report(2, "estimator: {e}")
+  }
+
+  _serving = serving.begin()
+  socket = net.listen_udp(options.listen.host, options.listen.port) catch e {
+    return io.report(2, "estimator: {e}")
+  }
+
+  Console.line("listening on {options.listen}")
+  was_told_to_stop =
+    tasks.cancel_when(() => serve(catalog, socket), () => { _ = Signal.wait_for_term() })
+  if was_told_to_stop { 0 } else { io.report(1, "estimator: the socket failed") }
+}
