@@ -1,0 +1,126 @@
+// Sets of values, which is what all the conditions on one column come down to.
+import ./value { Value }
+
+// Going up through the values, each cut switches between outside the set and inside it. So a set
+// has only one form, however it was built.
+pub type ValueSet { cuts: List<Value> }
+  claim is_rising(@cuts)
+
+ValueSet is Ordered
+
+spec fn is_rising(cuts: [Value]) -> Bool {
+  every j in 0..cuts.size {
+    every i in 0..j { cuts[i] < cuts[j] }
+  }
+}
+
+spec fn is_inside(cuts: [Value], item: Value) -> Bool { cuts.count(cut => cut <= item) % 2 == 1 }
+
+pub spec fn ValueSet.has(self, item: Value) -> Bool { is_inside(@cuts, item) }
+
+pub fn everything() -> ValueSet {
+  claim every item: Value { result.has(item) }
+
+  at_least(value.null)
+}
+
+pub fn at_least(low: Value) -> ValueSet {
+  claim every item: Value { result.has(item) == (low <= item) }
+
+  ValueSet { cuts: [low] }
+}
+
+// The values from `low` up to but not including `end`.
+pub fn between(low: Value, end: Value) -> ValueSet {
+  claim every item: Value { result.has(item) == (low <= item < end) }
+
+  ValueSet { cuts: if low < end { [low, end] } else { [] } }
+}
+
+pub fn only(member: Value) -> ValueSet {
+  claim every item: Value { result.has(item) == (item == member) }
+
+  between(member, member.next())
+}
+
+pub fn not_null() -> ValueSet {
+  claim every item: Value { result.has(item) == (item != value.null) }
+
+  at_least(value.null.next())
+}
+
+// Works by halves, so that a long list isn't merged once for each member.
+pub fn of(members: [Value]) -> ValueSet {
+  claim every item: Value { result.has(item) == members.has(item) }
+
+  if members.is_empty() { return ValueSet { cuts: [] } }
+  if members.size == 1 { return only(members[0]) }
+  half = members.size / 2
+  of(members[..half]).union(of(members[half..]))
+}
+
+pub fn ValueSet.is_empty(self) -> Bool {
+  claim result == every item: Value { not @has(item) }
+
+  prove if @cuts.size > 0 { @has(@cuts[0]) }
+  @cuts.is_empty()
+}
+
+pub fn ValueSet.is_subset_of(self, other: ValueSet) -> Bool {
+  claim result == every item: Value {
+    if @has(item) { other.has(item) }
+  }
+
+  @without(other).is_empty()
+}
+
+pub fn ValueSet.complement(self) -> ValueSet {
+  claim every item: Value { result.has(item) == not @has(item) }
+
+  starts_at_null = @cuts.size > 0 and @cuts[0] == value.null
+  ValueSet { cuts: if starts_at_null { copy @cuts[1..] } else { [value.null] + @cuts } }
+}
+
+pub fn ValueSet.intersection(self, other: ValueSet) -> ValueSet {
+  claim every item: Value { result.has(item) == (@has(item) and other.has(item)) }
+
+  var cuts = List<Value>(), mine = 0, theirs = 0
+  while mine < @cuts.size or theirs < other.cuts.size {
+    invariant 0 <= mine <= @cuts.size and 0 <= theirs <= other.cuts.size
+    invariant is_rising(cuts)
+    invariant (cuts.size % 2 == 1) == (mine % 2 == 1 and theirs % 2 == 1)
+    invariant all_before(cuts, @cuts, mine) and all_before(cuts, other.cuts, theirs)
+    invariant all_before(@cuts[..mine], other.cuts, theirs)
+    invariant all_before(other.cuts[..theirs], @cuts, mine)
+    invariant every item: Value {
+      is_inside(cuts, item)
+        == (is_inside(@cuts[..mine], item) and is_inside(other.cuts[..theirs], item))
+    }
+
+    is_mine = theirs == other.cuts.size or (mine < @cuts.size and @cuts[mine] <= other.cuts[theirs])
+    cut = if is_mine { @cuts[mine] } else { other.cuts[theirs] }
+    if is_mine { mine += 1 }
+    if theirs < other.cuts.size and other.cuts[theirs] == cut { theirs += 1 }
+    is_in_both = mine % 2 == 1 and theirs % 2 == 1
+    if is_in_both != (cuts.size % 2 == 1) { cuts.push(cut) }
+  }
+
+  ValueSet { cuts }
+}
+
+// Whether everything in `done` comes before `cuts[next]`, if there is such a cut.
+spec fn all_before(done: [Value], cuts: [Value], next: Int) -> Bool {
+  not (0 <= next < cuts.size) or every cut in done { cut < cuts[next] }
+}
+
+pub fn ValueSet.union(self, other: ValueSet) -> ValueSet {
+  claim every item: Value { result.has(item) == (@has(item) or other.has(item)) }
+
+  @complement().without(other).complement()
+}
+
+pub fn ValueSet.without(self, other: ValueSet) -> ValueSet {
+  claim every item: Value { result.has(item) == (@has(item) and not other.has(item)) }
+
+  @intersection(other.complement())
+}
