@@ -1,5 +1,5 @@
 // Sets of values, which is what all the conditions on one column come down to.
-import ./value { Value }
+import ./value { Span, Value }
 
 // Going up through the values, each cut switches between outside the set and inside it. So a set
 // has only one form, however it was built.
@@ -123,4 +123,56 @@ pub fn ValueSet.without(self, other: ValueSet) -> ValueSet {
   claim every item: Value { result.has(item) == (@has(item) and not other.has(item)) }
 
   @intersection(other.complement())
+}
+
+// Returns how many cuts are at or before the item.
+fn ValueSet.rank(self, item: Value) -> Size {
+  claim result <= @cuts.size
+  claim result == @cuts.count(cut => cut <= item)
+  claim every at, cut in @cuts { (cut <= item) == (at < result) }
+
+  @cuts.partition_point(cut => cut <= item)
+}
+
+// The parts of a span that are in a set, and the parts that aren't.
+pub data Pieces { inside: List<Span> = [], outside: List<Span> = [] }
+
+pub fn ValueSet.split(self, span: Span) -> Pieces {
+  claim every item: Value {
+    if span.has(item) and @has(item) {
+      any piece in result.inside { piece.has(item) }
+    }
+  }
+
+  claim every item: Value {
+    if span.has(item) and not @has(item) {
+      any piece in result.outside { piece.has(item) }
+    }
+  }
+
+  claim if span.low < span.end and @is_empty() { result.inside.is_empty() }
+
+  var pieces = Pieces {}, low = span.low, next = @rank(span.low)
+  while low < span.end {
+    invariant next >= 0 and (low >= span.end or next == @rank(low))
+    invariant every item: Value {
+      if span.low <= item < low and @has(item) {
+        any piece in pieces.inside { piece.has(item) }
+      }
+    }
+
+    invariant every item: Value {
+      if span.low <= item < low and not @has(item) {
+        any piece in pieces.outside { piece.has(item) }
+      }
+    }
+
+    end = if next < @cuts.size and @cuts[next] < span.end { @cuts[next] } else { span.end }
+    edit side = if next % 2 == 1 { pieces.inside } else { pieces.outside }
+    side.push(Span { low, end })
+    low = end
+    next += 1
+  }
+
+  pieces
 }

@@ -1,0 +1,119 @@
+// A summary of the rows whose values lie in one span.
+import ./count { Count }
+import ./value { Span, Value }
+import ./value_set { ValueSet }
+
+// How many rows have one value.
+pub data Tally { value: Value, rows: Int } where rows > 0
+
+pub spec fn is_rising(tallies: [Tally]) -> Bool {
+  every j in 0..tallies.size {
+    every i in 0..j { tallies[i].value < tallies[j].value }
+  }
+}
+
+// The true count, which the bounds are about.
+pub spec fn rows_in(tallies: [Tally], set: ValueSet) -> Int {
+  tallies.sum(tally => if set.has(tally.value) { tally.rows } else { 0 })
+}
+
+pub type Bucket {
+  pub readonly span: Span,
+  pub readonly rows: Int,
+  pub readonly distinct: Int,
+  pub readonly heaviest: Int,  // the most rows that any one value has
+  pub readonly tallies: ProofOnly<List<Tally>>,
+}
+  claim is_rising(@tallies)
+  claim @rows == @tallies.sum(tally => tally.rows)
+  claim @heaviest > 0
+  claim every tally in @tallies { @span.has(tally.value) and tally.rows <= @heaviest }
+
+pub fn of(tallies: [Tally]) -> Bucket {
+  require not tallies.is_empty()
+  proved require is_rising(tallies)
+  claim result.tallies == tallies
+
+  var heaviest = 1
+  for tally in tallies { heaviest = max(heaviest, tally.rows) }
+
+  Bucket {
+    span: Span { low: tallies[0].value, end: tallies[tallies.size - 1].value.next() },
+    rows: tallies.sum(tally => tally.rows),
+    distinct: tallies.size,
+    heaviest,
+    tallies: proof_only(tallies),
+  }
+}
+
+pub fn Bucket.count(self, set: ValueSet) -> Count {
+  claim result.allows(rows_in(@tallies, set))
+
+  pieces = set.split(@span)
+  if pieces.inside.is_empty() { return count.exactly(0) }
+  if pieces.outside.is_empty() { return count.exactly(@rows) }
+
+  prove rows_in(@tallies, set) <= rows_in_pieces(@tallies, pieces.inside)
+  prove @rows <= rows_in(@tallies, set) + rows_in_pieces(@tallies, pieces.outside)
+
+  // The guess goes by the smaller side, so that `x = 5` and `x != 5` add up.
+  (inside, outside) = (@share_of(pieces.inside), @share_of(pieces.outside))
+  share = if inside <= outside { inside } else { 1.0 - outside }
+  lower = @rows - @most_rows_in(pieces.outside)
+  count.within(lower, @most_rows_in(pieces.inside), share * F64(@rows))
+}
+
+spec fn rows_in_span(tallies: [Tally], span: Span) -> Int {
+  tallies.sum(tally => if span.has(tally.value) { tally.rows } else { 0 })
+}
+
+spec fn rows_in_pieces(tallies: [Tally], pieces: [Span]) -> Int {
+  tallies.sum(tally => if any piece in pieces { piece.has(tally.value) } { tally.rows } else { 0 })
+}
+
+proof fn span_holds_at_most(
+  tallies: [Tally],
+  span: Span,
+  capacity: Int,
+  limit: Int,
+  heaviest: Int,
+) {
+  require is_rising(tallies), span.fits_in(capacity), limit >= 0, heaviest > 0
+  require every tally in tallies {
+    tally.rows <= heaviest and if span.has(tally.value) { span.index_of(tally.value) < limit }
+  }
+
+  claim rows_in_span(tallies, span) <= limit * heaviest
+
+  if tallies.last() is some(last) {
+    rest_limit = if span.has(last.value) { span.index_of(last.value) } else { limit }
+    span_holds_at_most(tallies[..tallies.size - 1], span, capacity, rest_limit, heaviest)
+  }
+}
+
+fn Bucket.most_rows_in(self, pieces: [Span]) -> Int {
+  claim rows_in_pieces(@tallies, pieces) <= result
+
+  var most = 0
+  for at, piece in pieces {
+    invariant rows_in_pieces(@tallies, pieces[..at]) <= most
+
+    capacity = piece.capacity() else return @rows
+    if capacity >= @distinct { return @rows }
+    proof span_holds_at_most(@tallies, piece, capacity, capacity, @heaviest)
+    prove rows_in_pieces(@tallies, pieces[..at + 1])
+      <= rows_in_pieces(@tallies, pieces[..at]) + rows_in_span(@tallies, piece)
+    most += capacity * @heaviest
+    if most >= @rows { return @rows }
+  }
+
+  most
+}
+
+// Assumes that rows are spread evenly over the span, and that a piece which someone asks about
+// holds at least one value.
+fn Bucket.share_of(self, pieces: [Span]) -> F64 {
+  pieces.sum(piece => {
+    max(@span.position_of(piece.end) - @span.position_of(piece.low), 1.0 / F64(@distinct))
+  })
+}

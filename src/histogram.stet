@@ -1,0 +1,74 @@
+// A summary of one column. NULL and each common value have a bucket to themselves, so they're
+// counted exactly. The other values share buckets that have about the same number of rows.
+import ./bucket { Bucket, Tally, is_rising, rows_in }
+import ./count { Count }
+import ./value
+import ./value_set { ValueSet }
+
+// How large a histogram may be. A common value can cut a shared bucket in two, so there may be
+// that many more of those.
+pub data Detail { common_values: u8, buckets: u8 } where buckets > 0
+
+// The buckets are in order, and their spans don't overlap.
+pub type Histogram { pub readonly buckets: List<Bucket> }
+
+pub spec fn Histogram.true_count(self, set: ValueSet) -> Int {
+  @buckets.sum(each => rows_in(each.tallies, set))
+}
+
+pub fn of(tallies: [Tally], detail: Detail) -> Histogram {
+  proved require is_rising(tallies)
+  claim every set: ValueSet { result.true_count(set) == rows_in(tallies, set) }
+
+  fits_whole = tallies.size <= Int(detail.common_values) + detail.buckets
+  threshold = if fits_whole {
+    0
+  } else {
+    common_threshold(tallies.map(t => t.rows), detail.common_values)
+  }
+
+  shared_rows = tallies.sum(tally => if stands_alone(tally, threshold) { 0 } else { tally.rows })
+  depth = shared_rows.ceil_div(detail.buckets)
+
+  var buckets = List<Bucket>(), start = 0, rows = 0
+  for at, tally in tallies {
+    invariant 0 <= start <= at and (at < tallies.size or start == at)
+    invariant every set: ValueSet {
+      buckets.sum(each => rows_in(each.tallies, set)) == rows_in(tallies[..start], set)
+    }
+
+    rows += tally.rows
+    is_last = at + 1 == tallies.size or stands_alone(tallies[at + 1], threshold)
+    if is_last or stands_alone(tally, threshold) or rows >= depth {
+      buckets.push(bucket.of(tallies[start..at + 1]))
+      (start, rows) = (at + 1, 0)
+    }
+  }
+
+  Histogram { buckets }
+}
+
+// Returns the lowest frequency that at most `limit` of these are above. Values that tie for the
+// last place are all left out, since none is more common than the others.
+pub fn common_threshold(take frequencies: List<Int>, limit: Size) -> Int {
+  if frequencies.size <= limit { return 0 }
+  frequencies.sort()
+  frequencies[frequencies.size - 1 - limit]
+}
+
+fn stands_alone(tally: Tally, threshold: Int) -> Bool {
+  tally.rows > threshold or tally.value == value.null
+}
+
+pub fn Histogram.count(self, set: ValueSet) -> Count {
+  claim result.allows(@true_count(set))
+
+  var total = count.exactly(0)
+  for at, each in @buckets {
+    invariant total.allows(@buckets[..at].sum(done => rows_in(done.tallies, set)))
+
+    total = total.plus(each.count(set))
+  }
+
+  total
+}
