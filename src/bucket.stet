@@ -17,6 +17,33 @@ pub spec fn rows_in(tallies: [Tally], set: ValueSet) -> Int {
   tallies.sum(tally => if set.has(tally.value) { tally.rows } else { 0 })
 }
 
+// Puts tallies in order, and adds up those of the same value.
+pub fn gather(take tallies: List<Tally>) -> List<Tally> {
+  claim is_rising(result)
+  claim every set: ValueSet { rows_in(result, set) == rows_in(old tallies, set) }
+
+  tallies.sort_by(tally => tally.value)
+  var gathered = List<Tally>()
+  for at, tally in tallies {
+    invariant is_rising(gathered)
+    invariant if at == 0 {
+      gathered.is_empty()
+    } else {
+      gathered.last()?.value == tallies[at - 1].value
+    }
+
+    invariant every set: ValueSet { rows_in(gathered, set) == rows_in(tallies[..at], set) }
+
+    if gathered.last()?.value == tally.value {
+      gathered[gathered.size - 1].rows += tally.rows
+    } else {
+      gathered.push(tally)
+    }
+  }
+
+  gathered
+}
+
 pub type Bucket {
   pub readonly span: Span,
   pub readonly rows: Int,

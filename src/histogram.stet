@@ -2,7 +2,7 @@
 // counted exactly. The other values share buckets that have about the same number of rows.
 import ./bucket { Bucket, Tally, is_rising, rows_in }
 import ./count { Count }
-import ./value
+import ./value { Kind }
 import ./value_set { ValueSet }
 
 // How large a histogram may be. A common value can cut a shared bucket in two, so there may be
@@ -59,6 +59,9 @@ pub fn common_threshold(take frequencies: List<Int>, limit: Size) -> Int {
 fn stands_alone(tally: Tally, threshold: Int) -> Bool {
   tally.rows > threshold or tally.value == value.null
 }
+
+// A column that has nothing but NULLs has no kind.
+pub fn Histogram.kind(self) -> Kind? { (try @buckets.last()).span.low.kind() }
 
 pub fn Histogram.count(self, set: ValueSet) -> Count {
   claim result.allows(@true_count(set))

@@ -19,6 +19,13 @@ pub fn of_number(number: Int) -> Value { Value { rank: number_rank, number } }
 
 pub fn of_text(text: [u8]) -> Value { Value { rank: text_rank, text } }
 
+pub type Kind = number | text
+
+// NULL has no kind.
+pub fn Value.kind(self) -> Kind? {
+  if @rank == number_rank { :number } else if @rank == text_rank { :text } else { none }
+}
+
 pub fn Value.next(self) -> Value {
   claim self < result
   claim every other: Value { (self < other) == (result <= other) }

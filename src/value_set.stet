@@ -51,6 +51,7 @@ pub fn not_null() -> ValueSet {
 
 // Works by halves, so that a long list isn't merged once for each member.
 pub fn of(members: [Value]) -> ValueSet {
+  claim terminates
   claim every item: Value { result.has(item) == members.has(item) }
 
   if members.is_empty() { return ValueSet { cuts: [] } }

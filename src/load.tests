@@ -1,0 +1,40 @@
+import ./count
+import ./value_set
+
+fn column_of(text: Str, name: Str) -> Histogram {
+  summarize(text).columns.get(name) else panic("there's no such column")
+}
+
+fn has_exactly(column: Histogram, wanted: Value, rows: Int) -> Bool {
+  column.count(value_set.only(wanted)) == count.exactly(rows)
+}
+
+test "a column holds numbers only if each cell is plainly one" {
+  expect column_of("n\n7\n-12\n\n", "n").kind() == :number
+  for cell in ["007", "+7", "-0", "7.0", " 7", "9223372036854775808", `""`] {
+    expect column_of("n\n7\n{cell}\n", "n").kind() == :text
+  }
+
+  expect column_of("n\n\n", "n").kind() is none
+}
+
+test "an empty cell is NULL, unless it's quoted" {
+  column = column_of("a,b\n1,\n2,\"\"\n3,\n", "b")
+  expect has_exactly(column, value.null, 2) and has_exactly(column, value.of_text(""), 1)
+}
+
+test "a blank line is a row only in a table of one column" {
+  expect summarize("a\n1\n\n2\n").rows == 3
+  expect summarize("a,b\n1,2\n\n3,4\n\n").rows == 2
+}
+
+test "a spreadsheet's byte-order mark and line endings aren't data" {
+  expect has_exactly(column_of("\u{feff}\"a\"\r\n5\r\n5\r\n", "a"), value.of_number(5), 2)
+}
+
+test "a damaged table is refused, and not counted in part" {
+  expect summarize("") fails Problem.no_header
+  expect summarize("a,a\n") fails Problem.repeated_column("a")
+  expect summarize("a,b\n1,2\n3\n") fails Problem.wrong_cell_count(3)
+  expect summarize("a\n\"1\n") fails csv.ParseError { .. }
+}
