@@ -1,0 +1,142 @@
+// Conditions in a normal form. Those that differ only in order, grouping or repetition become the
+// same Filter, so nothing that's worked out from it can tell them apart.
+import ./condition { Column, Condition, Operator, Row, cell }
+import ./value { Value }
+import ./value_set { ValueSet }
+
+pub data Test { column: Column, values: ValueSet }
+Test is Ordered
+
+pub spec fn Test.passes(self, row: Row) -> Bool { @values.has(cell(row, @column)) }
+
+// A row passes if it passes every test, and none of the exclusions. That's enough for any
+// condition, since "a or b" is "not (not a and not b)".
+//
+// Both lists are sorted, and have no repeats. A column has at most one test, which some values pass
+// and others don't. An exclusion has at least two parts, apart from the one in `no_rows`.
+pub type Filter { pub readonly tests: List<Test> = [], pub readonly exclusions: List<Filter> = [] }
+Filter is Ordered
+
+pub spec fn Filter.passes(self, row: Row) -> Bool {
+  (every test in @tests { test.passes(row) })
+    and every exclusion in @exclusions { not exclusion.passes(row) }
+}
+
+pub const all_rows = Filter {}
+pub const no_rows = Filter { exclusions: [Filter {}] }
+
+pub fn of_test(column: Column, take values: ValueSet) -> Filter {
+  claim every row: Row { result.passes(row) == (old values).has(cell(row, column)) }
+
+  if values.is_empty() { return no_rows }
+  if values == value_set.everything() { return all_rows }
+  Filter { tests: [Test { column, values }] }
+}
+
+pub fn Filter.negated(take self) -> Filter {
+  claim every row: Row { result.passes(row) == not (old self).passes(row) }
+
+  if @tests.size + @exclusions.size != 1 { return Filter { exclusions: [self] } }
+  if @tests.is_empty() { return @exclusions.remove(0) }
+  of_test(@tests[0].column, @tests[0].values.complement())
+}
+
+pub fn Filter.and_also(take self, take other: Filter) -> Filter {
+  claim every row: Row {
+    result.passes(row) == ((old self).passes(row) and (old other).passes(row))
+  }
+
+  if self == no_rows or other == no_rows { return no_rows }
+  Filter { tests, exclusions } = take other
+  for at, test in tests {
+    invariant @exclusions == (old self).exclusions
+    invariant every row: Row {
+      (every kept in @tests { kept.passes(row) })
+        == every given in (old self).tests + tests[..at] { given.passes(row) }
+    }
+
+    if not add_test(edit @tests, test) { return no_rows }
+  }
+
+  @exclusions.append(exclusions)
+  @exclusions.sort()
+  @exclusions.dedup()
+  self
+}
+
+// Returns false if that leaves no value for the test's column.
+fn add_test(edit tests: List<Test>, take added: Test) -> Bool {
+  claim every row: Row {
+    (result and every test in tests { test.passes(row) })
+      == ((old added).passes(row) and every test in old tests { test.passes(row) })
+  }
+
+  at = tests.partition_point(test => test.column < added.column)
+  if at < tests.size and tests[at].column == added.column {
+    tests[at].values = tests[at].values.intersection(added.values)
+  } else {
+    tests.insert(at, added)
+  }
+
+  not tests[at].values.is_empty()
+}
+
+pub fn Filter.or_else(take self, take other: Filter) -> Filter {
+  claim every row: Row {
+    result.passes(row) == ((old self).passes(row) or (old other).passes(row))
+  }
+
+  @negated().and_also(other.negated()).negated()
+}
+
+// Returns the filter for the rows where the condition has the wanted truth. Where it's unknown, a
+// row passes neither filter.
+pub fn of(written: Condition, wanted: Bool = true) -> Filter {
+  claim every row: Row {
+    result.passes(row) == (written.truth(row) == if wanted { :yes } else { :no })
+  }
+
+  match written {
+    :compare(column, operator, literal) =>
+      of_values(column, values_where(operator, literal), wanted)
+    :one_of(column, literals) => {
+      if literals.is_empty() {
+        return if wanted { no_rows } else { all_rows }
+      }
+
+      of_values(column, value_set.of(literals), wanted)
+    }
+    :is_null(column) => {
+      of_test(column, if wanted { value_set.only(value.null) } else { value_set.not_null() })
+    }
+    :negation(inner) => of(inner, not wanted)
+    :both(left, right) => {
+      (first, second) = (of(left, wanted), of(right, wanted))
+      if wanted { first.and_also(second) } else { first.or_else(second) }
+    }
+    :either(left, right) => {
+      (first, second) = (of(left, wanted), of(right, wanted))
+      if wanted { first.or_else(second) } else { first.and_also(second) }
+    }
+  }
+}
+
+fn of_values(column: Column, values: ValueSet, wanted: Bool) -> Filter {
+  present = value_set.not_null()
+  of_test(column, if wanted { present.intersection(values) } else { present.without(values) })
+}
+
+fn values_where(operator: Operator, literal: Value) -> ValueSet {
+  claim every item: Value {
+    result.has(item) == condition.compares(item, operator, literal)
+  }
+
+  match operator {
+    :equal => value_set.only(literal)
+    :not_equal => value_set.only(literal).complement()
+    :less => value_set.at_least(literal).complement()
+    :at_most => value_set.at_least(literal.next()).complement()
+    :greater => value_set.at_least(literal.next())
+    :at_least => value_set.at_least(literal)
+  }
+}
