@@ -25,6 +25,38 @@ pub spec fn Filter.passes(self, row: Row) -> Bool {
 pub const all_rows = Filter {}
 pub const no_rows = Filter { exclusions: [Filter {}] }
 
+// The columns that it mentions, in order.
+pub fn Filter.columns(self) -> List<Column> {
+  var columns = @tests.map(test => test.column)
+  for exclusion in @exclusions { columns.append(exclusion.columns()) }
+
+  columns.sort()
+  columns.dedup()
+  columns
+}
+
+// The values that its own tests allow, leaving its exclusions aside, in columns that are all equal.
+pub fn Filter.tested_values(self, columns: [Column]) -> ValueSet {
+  claim every item: Value {
+    result.has(item) == every test in @tests {
+      if columns.has(test.column) { test.values.has(item) }
+    }
+  }
+
+  var values = value_set.everything()
+  for at, test in @tests {
+    invariant every item: Value {
+      values.has(item) == every done in @tests[..at] {
+        if columns.has(done.column) { done.values.has(item) }
+      }
+    }
+
+    if columns.has(test.column) { values = values.intersection(test.values) }
+  }
+
+  values
+}
+
 pub fn of_test(column: Column, take values: ValueSet) -> Filter {
   claim every row: Row { result.passes(row) == (old values).has(cell(row, column)) }
 

@@ -54,11 +54,10 @@ pub fn of(members: [Value]) -> ValueSet {
   claim terminates
   claim every item: Value { result.has(item) == members.has(item) }
 
-  // allow(deep-input): each level halves the list.
   if members.is_empty() { return ValueSet { cuts: [] } }
   if members.size == 1 { return only(members[0]) }
   half = members.size / 2
-  of(members[..half]).union(of(members[half..]))
+  of(members[..half]).union(of(members[half..]))  // allow(deep-input): each level halves the list.
 }
 
 pub fn ValueSet.is_empty(self) -> Bool {
