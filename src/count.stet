@@ -19,3 +19,20 @@ pub fn Count.is_exact(self) -> Bool { @lower == @upper }
 pub fn Count.plus(self, other: Count) -> Count {
   within(@lower + other.lower, @upper + other.upper, @estimate + other.estimate)
 }
+
+// The count of the table's other rows.
+pub fn Count.complement(self, total: Int) -> Count {
+  within(total - @upper, total - @lower, F64(total) - @estimate)
+}
+
+// The count of the rows that pass two tests. The bounds hold however the tests are related, and
+// the estimate assumes that they're independent.
+pub fn Count.overlap(self, other: Count, total: Int) -> Count {
+  lower = max(@lower + other.lower - total, 0)
+  within(lower, min(@upper, other.upper), @estimate * share(other.estimate, F64(total)))
+}
+
+// No rows are no share of anything, even of an empty table.
+pub fn share(part: F64, whole: F64) -> F64 {
+  if part == 0.0 { 0.0 } else { part / whole }
+}

@@ -1,5 +1,7 @@
 // The statistics that are kept in place of a table's rows.
+import ./condition { Column, Row, cell }
 import ./histogram { Detail, Histogram }
+import ./value_set { ValueSet }
 
 // With this limit, the product of two counts fits in an Int.
 pub const max_rows = 2_000_000_000
@@ -9,6 +11,23 @@ pub type Rows = Int where 0 <= it <= max_rows
 pub data Resolution { column: Detail = Detail { common_values: 100, buckets: 100 } }
 
 pub data Summary { rows: Rows, columns: Map<Text, Histogram> }
+
+pub fn Summary.histogram_of(self, column: Column) -> read Histogram {
+  claim @columns.get(column.name) is some(found) and identical(result, found)
+
+  @columns.get(column.name) else panic("a query's columns are checked before it's estimated")
+}
+
+// Whether the summary was made from these rows.
+pub spec fn Summary.describes(self, rows: [Row]) -> Bool {
+  @rows == rows.size and every column: Column {
+    if @columns.get(column.name) is some(found) {
+      every set: ValueSet {
+        found.true_count(set) == rows.count(row => set.has(cell(row, column)))
+      }
+    }
+  }
+}
 
 // The tables' summaries, by name.
 pub type Catalog = Map<Text, Summary>

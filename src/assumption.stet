@@ -1,0 +1,20 @@
+// What an estimate takes for granted. The bounds never depend on any of these.
+import ./condition { Column }
+
+// PROTOCOL.md says what each one means, and what its parts are.
+pub table Kind           | code: u8 {
+  independent_conditions | 1
+  even_spread            | 2
+}
+
+// The place is given by columns, since a position in the request would change with its order.
+pub data Assumption { kind: Kind, parts: List<List<Column>> }
+
+// It takes two parts to be independent.
+pub fn note_independence(
+  edit assumed: List<Assumption>,
+  kind: Kind,
+  take parts: List<List<Column>>,
+) {
+  if parts.size > 1 { assumed.push(Assumption { kind, parts }) }
+}

@@ -1,0 +1,42 @@
+import ./condition { Condition }
+import ./load
+import ./samples { column, compare, equals }
+
+// In 1,000 rows, `half` is 0 or 1, `tenth` is 0 to 9, and `wide` has gaps between its values.
+fn select(written: Condition) -> (Count, List<Assumption>) {
+  lines = List.filled_by(1000, i => "{i % 2},{i / 100},{i * 10}\n")
+  source = load.summarize("half,tenth,wide\n{lines.join("")}")
+  var assumed = List<Assumption>()
+  found = count_rows(source, filter.of(written), edit assumed)
+  (found, assumed)
+}
+
+fn independent(parts: [List<Column>]) -> Assumption {
+  Assumption { kind: :independent_conditions, parts }
+}
+
+test "common values are counted with no assumption" {
+  expect select(:either(equals("tenth", 3), equals("tenth", 7))) == (count.exactly(200), [])
+}
+
+test "conditions on two columns are assumed to be independent" {
+  assumed = [independent([[column("half")], [column("tenth")]])]
+  (a, b) = (equals("half", 0), compare("tenth", :less, 8))
+  expect select(:both(a, b)) == (count.within(300, 500, 400.0), assumed.list())
+  expect select(:either(a, b)) == (count.within(800, 1000, 900.0), assumed.list())
+}
+
+test "each level of a nested condition names its own parts" {
+  (_, assumed) =
+    select(:both(compare("wide", :less, 55), :either(equals("half", 0), equals("tenth", 1))))
+  expect assumed == [
+    Assumption { kind: :even_spread, parts: [[column("wide")]] },
+    independent([[column("half")], [column("tenth")]]),
+    independent([[column("wide")], [column("half"), column("tenth")]]),
+  ]
+}
+
+test "a condition that every row passes, or that none does, needs no assumption" {
+  expect select(:both(equals("half", 0), compare("wide", :at_least, 0))) == (count.exactly(500), [])
+  expect select(:both(equals("half", 2), equals("wide", 55))) == (count.exactly(0), [])
+}
