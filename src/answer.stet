@@ -1,10 +1,43 @@
 // What a planner is told.
-import big { Nat }
+import big { Integer, Nat }
+import ./assumption { Assumption }
 
 // The counts have no size limit, since a few joins can produce more than 2^64 rows.
-pub data Answer { estimate: Nat, lower: Nat, upper: Nat }
+pub data Bounds { lower: Nat, upper: Nat }
 
-pub fn exactly(rows: Size) -> Answer {
-  count = Nat.from_u64(u64(rows))
-  Answer { estimate: count, lower: count, upper: count }
+pub fn whole(rows: Int) -> Nat { Nat.from_u64(u64(rows)) }
+
+pub type Answer {
+  pub readonly estimate: Nat,
+  pub readonly lower: Nat,
+  pub readonly upper: Nat,
+  pub readonly assumptions: List<Assumption>,
+}
+  claim @lower.value() <= @estimate.value() <= @upper.value()
+  // A planner can take an estimate of zero as a fact.
+  claim (@estimate.value() == 0) == (@upper.value() == 0)
+
+// Rounds the guess to the nearest whole number that the bounds allow.
+pub fn of(bounds: Bounds, guess: F64, assumed: [Assumption]) -> Answer {
+  require bounds.lower.compare(bounds.upper) <= 0
+  claim result.lower == bounds.lower and result.upper == bounds.upper
+
+  Bounds { lower, upper } = bounds
+  rounded = Integer.from_float(guess.round()) else panic("a guess is finite")
+  Answer {
+    estimate: smaller(larger(larger(rounded.magnitude, whole(1)), lower), upper),
+    lower,
+    upper,
+    assumptions: if lower == upper { [] } else { Set.of(assumed).keys() },
+  }
+}
+
+pub fn no_rows() -> Answer { of(Bounds { lower: whole(0), upper: whole(0) }, 0.0, []) }
+
+fn smaller(a: Nat, b: Nat) -> Nat {
+  if a.compare(b) <= 0 { a } else { b }
+}
+
+fn larger(a: Nat, b: Nat) -> Nat {
+  if a.compare(b) >= 0 { a } else { b }
 }

@@ -15,6 +15,9 @@ pub spec fn Count.allows(self, rows: Int) -> Bool { @lower <= rows <= @upper }
 
 pub fn Count.is_exact(self) -> Bool { @lower == @upper }
 
+// Takes in another upper bound on the same rows.
+pub fn Count.at_most(self, limit: Int) -> Count { within(@lower, min(@upper, limit), @estimate) }
+
 // Adds the count for some other rows.
 pub fn Count.plus(self, other: Count) -> Count {
   within(@lower + other.lower, @upper + other.upper, @estimate + other.estimate)

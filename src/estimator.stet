@@ -1,10 +1,27 @@
 // Answers a query from the tables' summaries.
-import ./answer { Answer }
+import ./answer { Answer, Bounds, whole }
+import ./assumption { Assumption }
+import ./filter
 import ./query { Query, Refusal }
+import ./scope
+import ./selection
+import ./simplify
 import ./summary { Catalog }
 
 pub fn estimate(catalog: Catalog, asked: Query) -> Answer fails Refusal {
-  name = asked.scans[0].table_name
-  found = catalog.get(name) else fail Refusal { reason: :unknown_table, name }
-  answer.exactly(found.rows)
+  tables = scope.resolve(catalog, asked)
+  var written = filter.all_rows
+  for each in asked.conditions { written = written.and_also(filter.of(each)) }
+
+  simple = simplify.pruned(written)
+  var assumed = List<Assumption>()
+  var rows = selection.count_rows(tables.sources[0].summary, simple, edit assumed)
+
+  // However the conditions are nested, a row can only pass with a possible value in each column.
+  for column in simple.columns() {
+    possible = simplify.possible_values(simple, [column])
+    rows = rows.at_most(tables.histogram_of(column).count(possible).upper)
+  }
+
+  answer.of(Bounds { lower: whole(rows.lower), upper: whole(rows.upper) }, rows.estimate, assumed)
 }

@@ -19,7 +19,7 @@ pub fn read_query(datagram: [u8]) -> Query fails Refusal {
   if datagram[2] != version { fail Refusal { reason: :unknown_version } }
   if datagram.size > max_size { fail Refusal { reason: :too_large } }
 
-  var input = cursor.new(datagram[header_size..]), asked = Query { scans: [] }
+  var input = cursor.new(datagram[header_size..]), asked = Query {}
   read_plan(edit input, edit asked) catch cursor.Error(_) { fail malformed }
   if not input.is_at_end() { fail malformed }
   asked

@@ -1,0 +1,104 @@
+// Small random tables, and a slow, plain way to run a query on their rows.
+import random { Rng }
+import ./condition { Column, Condition }
+import ./histogram { Detail }
+import ./load
+import ./query { Query, Scan }
+import ./summary { Catalog, Resolution }
+import ./value
+
+pub const table_names: List<Text> = ["r", "s", "t"]
+const column_names: List<Text> = ["a", "b", "c"]
+pub const limit = 12
+
+type Record = Map<Text, Int>  // A column that's missing is NULL.
+
+pub type World { records: Map<Text, List<Record>>, pub catalog: Catalog }
+
+pub fn columns_of(scans: [Scan]) -> List<Column> {
+  scans.flat_map(scan => column_names.map(name => Column { alias: scan.alias, name }))
+}
+
+type Shape = key | repeated_key | uniform | skewed | with_nulls | follows_first | all_null
+
+fn random_records(edit rng: Rng) -> List<Record> {
+  var records = List.filled(rng.below(limit), Record())
+  for name in column_names {
+    shape = Shape.all[rng.below(Shape.all.size)]
+    width = 1 + rng.below(limit)
+    for at, edit record in records {
+      number: Int? = match shape {
+        :key => at
+        :repeated_key => at / 2
+        :uniform => rng.below(width)
+        :skewed => rng.below(1 + rng.below(width)) * 2
+        :with_nulls => if rng.below(3) == 0 { none } else { rng.below(width) }
+        :follows_first => record.get("a") else at % 3
+        :all_null => if width < 4 { none } else { 1 }
+      }
+
+      if number is some(present) { record[name] = present }
+    }
+  }
+
+  records
+}
+
+fn as_csv(records: [Record]) -> Text {
+  lines = records.map(record => {
+    column_names.map(name => record.get(name).map(number => "{number}") else "").join(",") + "\n"
+  })
+
+  column_names.join(",") + "\n" + lines.join("")
+}
+
+fn random_detail(edit rng: Rng) -> Detail {
+  Detail { common_values: u8(rng.below(4)), buckets: u8(1 + rng.below(4)) }
+}
+
+pub fn random_world(edit rng: Rng) -> World {
+  var world = World { records: Map(), catalog: Map() }
+  for name in table_names {
+    records = random_records(edit rng)
+    resolution = Resolution { column: random_detail(edit rng) }
+    world.catalog[name] = load.summarize(as_csv(records), resolution) catch e { panic("{e}") }
+    world.records[name] = records
+  }
+
+  world
+}
+
+// As in SQL, false is 0, unknown is 1 and true is 2, so that "and" is the least of its sides.
+fn truth(written: Condition, row: Map<Column, Int>) -> Int {
+  match written {
+    :compare(column, operator, literal) => {
+      cell = value.of_number(row.get(column) else return 1)
+      holds = match operator {
+        :equal => cell == literal
+        :not_equal => cell != literal
+        :less => cell < literal
+        :at_most => cell <= literal
+        :greater => cell > literal
+        :at_least => cell >= literal
+      }
+
+      if holds { 2 } else { 0 }
+    }
+    :one_of(column, literals) => {
+      literals.map(literal => truth(:compare(column, :equal, literal), row)).max() else 0
+    }
+    :is_null(column) => if row.has(column) { 0 } else { 2 }
+    :negation(inner) => 2 - truth(inner, row)
+    :both(left, right) => min(truth(left, row), truth(right, row))
+    :either(left, right) => max(truth(left, row), truth(right, row))
+  }
+}
+
+pub fn World.true_count(self, asked: Query) -> Int {
+  scan = asked.scans[0]
+  records = @records.get(scan.table_name) else panic("there's no such table")
+  records.count(record => {
+    row = Map.of_pairs(record.map((name, number) => (Column { alias: scan.alias, name }, number)))
+    asked.conditions.all(each => truth(each, row) == 2)
+  })
+}
