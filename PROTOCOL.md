@@ -8,6 +8,8 @@ A client sends a request in one datagram, and gets the reply in one. The server 
 | `name` | `bytes` that are UTF-8. Case matters |
 | `count` | `bytes` that are a big-endian number of any size. Zero has no bytes |
 | `alias` | One byte of the client's choosing, which names one use of a table |
+| `column` | The `alias` of a scan that's below this node, and the column's `name` |
+| `literal` | `00` and a 64-bit integer as a zigzag `varint` (0, -1, 1, -2 and so on), or `01` and a text as `bytes` |
 
 ## A request
 `52 51` ("RQ"), the version `01`, four bytes of id that the reply repeats, and a `plan`. It can have up to 8,192 bytes. A datagram that doesn't begin with "RQ", or ends before its id does, gets no reply.
@@ -17,11 +19,30 @@ Each node of the tree is a tag, followed by its fields.
 | Tag | `plan` | Fields |
 |-|-|-|
 | `01` | scan | `alias`, the table's `name` |
+| `02` | filter | `plan`, `condition` |
+
+| Tag | `condition` | Fields |
+|-|-|-|
+| `10` to `15` | `=`, `!=`, `<`, `<=`, `>` and `>=`, in that order | `column`, `literal` |
+| `16` | in | `column`, a `varint`, and that many `literal`s |
+| `17` | is null | `column` |
+| `20` | not | `condition` |
+| `21` | and | `condition`, `condition` |
+| `22` | or | `condition`, `condition` |
+
+Conditions mean what they do in SQL, so a NULL passes neither `x = 1` nor `not (x = 1)`. An empty `in` is false for every row. Texts are compared by their bytes.
 
 ## A reply
 `52 41` ("RA"), the version `01`, the request's id, and a status byte.
 
-Status 0 is an answer, and is followed by three `count`s: the estimate, the lower bound and the upper bound. Both bounds are inclusive.
+Status 0 is an answer, and is followed by three `count`s: the estimate, the lower bound and the upper bound. Both bounds are inclusive. Then a `varint` says how many assumptions there are, and they fill the rest of the datagram. A reply has at most 16,384 bytes, so if it ends sooner than that number says, the others didn't fit.
+
+An assumption is a kind byte, a `varint`, and that many parts. A part is a `varint` and that many `column`s. Only the estimate depends on assumptions, and an answer whose bounds are equal has none.
+
+| Kind | What was assumed |
+|-|-|
+| 1 | **Independent conditions.** The conditions on each part are independent of those on the others |
+| 2 | **Even spread.** The rows of a histogram's bucket are spread evenly over its values, in this one column |
 
 Any other status is a refusal, and is followed by the `name` of the table or column at fault, which is empty if there's none.
 
@@ -31,3 +52,6 @@ Any other status is a refusal, and is followed by the `name` of the table or col
 | 2 | Its version isn't 1 |
 | 3 | It's too large |
 | 4 | There's no such table |
+| 5 | The table has no such column |
+| 6 | A column's alias isn't that of a scan below it |
+| 7 | A column of numbers is compared with a text, or a column of texts with a number |

@@ -35,8 +35,43 @@ fn scan(alias: u8, table_name: Str) -> List<u8> { concat([[0x01, alias], name(ta
 
 fn refused(status: u8, culprit: Str = "") -> List<u8> { concat([[status], name(culprit)]) }
 
+fn column(alias: u8, column_name: Str) -> List<u8> { concat([[alias], name(column_name)]) }
+
+fn people_where(condition: [u8]) -> List<u8> { concat([[0x02], scan(0, "people"), condition]) }
+
+fn age(tag: u8, years: u8) -> List<u8> { concat([[tag], column(0, "age"), [0x00, years * 2]]) }
+
+fn city_is(city: Str) -> List<u8> { concat([[0x10], column(0, "city"), [0x01], name(city)]) }
+
+fn exactly(rows: u8) -> List<u8> {
+  if rows == 0 { [0, 0, 0, 0, 0] } else { [0, 1, rows, 1, rows, 1, rows, 0] }
+}
+
 test "a scan gives the table's exact size" {
-  with_server(() => { expect ask(scan(0, "people")) == [0, 1, 3, 1, 3, 1, 3] })
+  with_server(() => { expect ask(scan(0, "people")) == exactly(3) })
+}
+
+test "each kind of condition counts the right rows" {
+  with_server(() => {
+    expect ask(people_where(age(0x10, 30))) == exactly(1)
+    expect ask(people_where(age(0x11, 35))) == exactly(2)
+    expect ask(people_where(age(0x12, 30))) == exactly(0)
+    expect ask(people_where(age(0x13, 30))) == exactly(1)
+    expect ask(people_where(age(0x14, 30))) == exactly(1)
+    expect ask(people_where(age(0x15, 30))) == exactly(2)
+    expect ask(people_where(concat([[0x16], column(0, "id"), [3, 0, 2, 0, 6, 0, 1]]))) == exactly(2)
+    expect ask(people_where([0x17] + column(0, "age"))) == exactly(1)
+    expect ask(people_where([0x20] + age(0x10, 35))) == exactly(2)
+    expect ask(people_where([0x21] + age(0x12, 35) + age(0x14, 35))) == exactly(0)
+    expect ask(people_where([0x22] + city_is("Ulm") + city_is("Hof"))) == exactly(3)
+  })
+}
+
+test "a reply names the columns that were assumed to be independent" {
+  with_server(() => {
+    expect ask(people_where([0x21] + city_is("Ulm") + age(0x15, 30)))
+      == concat([[0, 1, 1, 1, 1, 1, 2], [1, 1, 2], [1], column(0, "age"), [1], column(0, "city")])
+  })
 }
 
 test "a bad request is refused with its reason" {
@@ -48,6 +83,9 @@ test "a bad request is refused with its reason" {
     expect send(['R', 'Q', 2, 0, 0, 0, 5]) == ['R', 'A', 1, 0, 0, 0, 5, 2, 0]
     expect ask(List.filled(8186, u8(0))) == refused(3)
     expect ask(scan(0, "notes")) == refused(4, "notes")
+    expect ask(people_where([0x17] + column(0, "Age"))) == refused(5, "Age")
+    expect ask(people_where([0x17] + column(1, "age"))) == refused(6, "age")
+    expect ask(people_where(concat([[0x10], column(0, "city"), [0x00, 2]]))) == refused(7, "city")
   })
 }
 
@@ -64,7 +102,7 @@ test "planners that ask at once each get their own reply" {
       send(concat(["RQ", [1, 0, 0, 0, u8(i)], scan(0, "people")]), client: "planner-{i}")
     }))
 
-    for i, received in replies { expect received[6..14] == [u8(i), 0, 1, 3, 1, 3, 1, 3] }
+    for i, received in replies { expect received[6..] == [u8(i)] + exactly(3) }
   })
 }
 

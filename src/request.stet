@@ -1,6 +1,8 @@
 // Reads a request, as PROTOCOL.md describes it.
 import cursor { Cursor }
+import ./condition { Column, Condition, Literal, Operator }
 import ./query { Query, Refusal, Scan }
+import ./value
 
 pub const version: u8 = 1
 const header_size = 7
@@ -25,9 +27,64 @@ pub fn read_query(datagram: [u8]) -> Query fails Refusal {
   asked
 }
 
+// A plan's conditions can only use the scans below them, which are the ones that it adds to
+// `asked`. There's no limit on depth but the request's size, so that regrouping conditions can't
+// get a query refused.
 fn read_plan(edit input: Cursor, edit asked: Query) {
+  first_scan = asked.scans.size
   match input.u8() {
     0x01 => asked.scans.push(Scan { alias: input.u8(), table_name: read_name(edit input) })
+    0x02 => {
+      // allow(may-not-terminate): each level reads a byte, of at most max_size.
+      read_plan(edit input, edit asked)
+      asked.conditions.push(read_condition(edit input, asked.scans[first_scan..]))
+    }
+    else => fail malformed
+  }
+}
+
+fn read_condition(edit input: Cursor, scans: [Scan]) -> Condition {
+  match input.u8() {
+    0x10 => read_comparison(edit input, scans, :equal)
+    0x11 => read_comparison(edit input, scans, :not_equal)
+    0x12 => read_comparison(edit input, scans, :less)
+    0x13 => read_comparison(edit input, scans, :at_most)
+    0x14 => read_comparison(edit input, scans, :greater)
+    0x15 => read_comparison(edit input, scans, :at_least)
+    0x16 => :one_of(read_column(edit input, scans), read_literals(edit input))
+    0x17 => :is_null(read_column(edit input, scans))
+    // allow(may-not-terminate): each level reads a byte, of at most max_size.
+    0x20 => :negation(read_condition(edit input, scans))
+    0x21 => :both(read_condition(edit input, scans), read_condition(edit input, scans))
+    0x22 => :either(read_condition(edit input, scans), read_condition(edit input, scans))
+    else => fail malformed
+  }
+}
+
+fn read_comparison(edit input: Cursor, scans: [Scan], operator: Operator) -> Condition {
+  :compare(read_column(edit input, scans), operator, read_literal(edit input))
+}
+
+fn read_column(edit input: Cursor, scans: [Scan]) -> Column {
+  column = Column { alias: input.u8(), name: read_name(edit input) }
+  if not scans.any(scan => scan.alias == column.alias) {
+    fail Refusal { reason: :unknown_alias, name: column.name }
+  }
+
+  column
+}
+
+fn read_literals(edit input: Cursor) -> List<Literal> {
+  var literals = List<Literal>()
+  for _ in 0..input.varint_size() { literals.push(read_literal(edit input)) }
+
+  literals
+}
+
+fn read_literal(edit input: Cursor) -> Literal {
+  match input.u8() {
+    0x00 => value.of_number(input.zigzag_varint())
+    0x01 => value.of_text(input.length_prefixed())
     else => fail malformed
   }
 }
