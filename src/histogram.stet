@@ -2,7 +2,7 @@
 // counted exactly. The other values share buckets that have about the same number of rows.
 import ./bucket { Bucket, Tally, is_rising, rows_in }
 import ./count { Count }
-import ./value { Kind }
+import ./value { Kind, Value }
 import ./value_set { ValueSet }
 
 // How large a histogram may be. A common value can cut a shared bucket in two, so there may be
@@ -62,6 +62,11 @@ fn stands_alone(tally: Tally, threshold: Int) -> Bool {
 
 // A column that has nothing but NULLs has no kind.
 pub fn Histogram.kind(self) -> Kind? { (try @buckets.last()).span.low.kind() }
+
+// Returns the position of the first bucket that doesn't end before the item.
+pub fn Histogram.place_of(self, item: Value) -> Size {
+  @buckets.partition_point(each => each.span.end <= item)
+}
 
 pub fn Histogram.count(self, set: ValueSet) -> Count {
   claim result.allows(@true_count(set))

@@ -1,0 +1,123 @@
+// A summary of how two columns vary together. Each common pair of values has a cell to itself, and
+// the other pairs are in the cells of a grid.
+import ./bucket { Bucket, Tally, rows_in }
+import ./count { Count }
+import ./histogram { Detail, Histogram }
+import ./value { Value }
+import ./value_set { ValueSet }
+
+// How many rows have one pair of values.
+pub data PairTally { first: Value, second: Value, rows: Int } where rows > 0
+
+spec fn rows_in_both(tallies: [PairTally], first: ValueSet, second: ValueSet) -> Int {
+  tallies.sum(tally => if first.has(tally.first) and second.has(tally.second) {
+    tally.rows
+  } else {
+    0
+  })
+}
+
+fn firsts(tallies: [PairTally]) -> List<Tally> {
+  tallies.map(tally => Tally { value: tally.first, rows: tally.rows })
+}
+
+fn seconds(tallies: [PairTally]) -> List<Tally> {
+  tallies.map(tally => Tally { value: tally.second, rows: tally.rows })
+}
+
+// The same rows, seen by each of the columns.
+type Cell { first: Bucket, second: Bucket, tallies: ProofOnly<List<PairTally>> }
+  claim @first.rows == @tallies.sum(tally => tally.rows)
+  claim every set: ValueSet {
+    rows_in(@first.tallies, set)
+      == @tallies.sum(tally => if set.has(tally.first) { tally.rows } else { 0 })
+  }
+  claim every set: ValueSet {
+    rows_in(@second.tallies, set)
+      == @tallies.sum(tally => if set.has(tally.second) { tally.rows } else { 0 })
+  }
+
+fn Cell.of(tallies: [PairTally]) -> Cell {
+  claim result.tallies == tallies
+
+  first = bucket.of(bucket.gather(firsts(tallies)))
+  spec any_value = value_set.everything()
+  prove rows_in(first.tallies, any_value) == first.rows
+  Cell { first, second: bucket.of(bucket.gather(seconds(tallies))), tallies: proof_only(tallies) }
+}
+
+pub type Pair { cells: List<Cell> }
+
+pub spec fn Pair.true_count(self, first: ValueSet, second: ValueSet) -> Int {
+  @cells.sum(cell => rows_in_both(cell.tallies, first, second))
+}
+
+type Place = alone(Value, Value) | grid(Size, Size)
+
+// The grid's lines are those of a coarse histogram of each column.
+pub fn of(tallies: [PairTally], common_pairs: Size, axis: Detail) -> Pair {
+  claim every first: ValueSet {
+    every second: ValueSet {
+      result.true_count(first, second) == rows_in_both(tallies, first, second)
+    }
+  }
+
+  threshold = histogram.common_threshold(tallies.map(tally => tally.rows), common_pairs)
+  across = histogram.of(bucket.gather(firsts(tallies)), axis)
+  down = histogram.of(bucket.gather(seconds(tallies)), axis)
+  groups = tallies.group_by(tally => place_of(tally, threshold, across, down))
+  prove every first: ValueSet {
+    every second: ValueSet {
+      groups.entry_list().sum(entry => rows_in_both(entry.value, first, second))
+        == rows_in_both(tallies, first, second)
+    }
+  } by {
+    sum_by_groups(
+      tallies,
+      tally => place_of(tally, threshold, across, down),
+      groups,
+      tally => if first.has(tally.first) and second.has(tally.second) { tally.rows } else { 0 },
+    )
+  }
+
+  var cells = List<Cell>()
+  for _, group in groups {
+    invariant every first: ValueSet {
+      every second: ValueSet {
+        cells.sum(cell => rows_in_both(cell.tallies, first, second))
+            + _rest.entry_list().sum(entry => rows_in_both(entry.value, first, second))
+          == rows_in_both(tallies, first, second)
+      }
+    }
+
+    cells.push(Cell.of(group))
+  }
+
+  Pair { cells }
+}
+
+fn place_of(tally: PairTally, threshold: Int, across: Histogram, down: Histogram) -> Place {
+  if tally.rows > threshold { return :alone(tally.first, tally.second) }
+  :grid(across.place_of(tally.first), down.place_of(tally.second))
+}
+
+// The count of the rows that are in both sets, and the estimates for each set by itself.
+pub data Joint { both: Count, first: F64, second: F64 }
+
+pub fn Pair.count(self, first: ValueSet, second: ValueSet) -> Joint {
+  claim result.both.allows(@true_count(first, second))
+
+  var joint = Joint { both: count.exactly(0), first: 0.0, second: 0.0 }
+  for at, cell in @cells {
+    invariant joint.both.allows(@cells[..at].sum(done => rows_in_both(done.tallies, first, second)))
+
+    (in_first, in_second) = (cell.first.count(first), cell.second.count(second))
+    in_both = in_first.overlap(in_second, cell.first.rows)
+    prove in_both.allows(rows_in_both(cell.tallies, first, second))
+    joint.both = joint.both.plus(in_both)
+    joint.first += in_first.estimate
+    joint.second += in_second.estimate
+  }
+
+  joint
+}
