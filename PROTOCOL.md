@@ -43,6 +43,7 @@ An assumption is a kind byte, a `varint`, and that many parts. A part is a `vari
 |-|-|
 | 1 | **Independent conditions.** The conditions on each part are independent of those on the others |
 | 2 | **Even spread.** The rows of a histogram's bucket are spread evenly over its values, in this one column |
+| 3 | **Independent within cells.** The two parts are a selected pair of columns, which are independent only within each cell of the pair's grid |
 
 Any other status is a refusal, and is followed by the `name` of the table or column at fault, which is empty if there's none.
 

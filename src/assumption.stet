@@ -5,6 +5,7 @@ import ./condition { Column }
 pub table Kind           | code: u8 {
   independent_conditions | 1
   even_spread            | 2
+  independent_in_cells   | 3
 }
 
 // The place is given by columns, since a position in the request would change with its order.

@@ -15,6 +15,11 @@ pub spec fn Count.allows(self, rows: Int) -> Bool { @lower <= rows <= @upper }
 
 pub fn Count.is_exact(self) -> Bool { @lower == @upper }
 
+// Takes the tighter bounds of two counts of the same rows.
+pub fn Count.tightened(self, other: Count, guess: F64) -> Count {
+  within(max(@lower, other.lower), min(@upper, other.upper), guess)
+}
+
 // Takes in another upper bound on the same rows.
 pub fn Count.at_most(self, limit: Int) -> Count { within(@lower, min(@upper, limit), @estimate) }
 

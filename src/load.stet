@@ -3,10 +3,27 @@ import csv
 import io
 import ./bucket { Tally }
 import ./histogram { Histogram }
-import ./summary { Catalog, Resolution, Rows, Summary }
+import ./pair { PairTally }
+import ./summary { Catalog, ColumnPair, Resolution, Rows, Summary }
 import ./value { Value }
 
-pub type Problem = no_header | repeated_column(Text) | wrong_cell_count(line: Int) | too_many_rows
+// Two columns of a table to summarize together.
+pub data PairChoice { table_name: Text, first: Text, second: Text }
+
+// Reads TABLE:COLUMN,COLUMN.
+pub fn PairChoice.parse(spelled: Str) -> PairChoice? {
+  (table_name, columns) = spelled.cut(':')
+  (first, rest) = (try columns).cut(',')
+  second = try rest
+  if first == second { none } else { PairChoice { table_name, first, second } }
+}
+
+pub type Problem =
+  | no_header
+  | repeated_column(Text)
+  | wrong_cell_count(line: Int)
+  | too_many_rows
+  | unknown_column(Text)
 
 Problem is Shown {
   fn text(self) -> LogLine {
@@ -15,6 +32,7 @@ Problem is Shown {
       :repeated_column(name) => "it has two columns called {name}"
       :wrong_cell_count(line) => "line {line} doesn't have one cell for each column"
       :too_many_rows => "it has more than {summary.max_rows} rows"
+      :unknown_column(name) => "a pair names the column {name}, which it doesn't have"
     }
   }
 }
@@ -26,11 +44,20 @@ BadTable is Shown {
 }
 
 // Summarizes each NAME.csv in the folder as the table NAME.
-pub fn read_folder(folder: Path) -> Catalog {
+pub fn read_folder(folder: Path, choices: [PairChoice]) -> Catalog {
+  files = io.list_names(folder)
+  for choice in choices {
+    file = "{choice.table_name}.csv"
+    if not files.has(file) {
+      fail BadTable { file, problem: "a pair names it, but it's missing" }
+    }
+  }
+
   var catalog = Catalog()
-  for file in io.list_names(folder) {
+  for file in files {
     name = file.strip_suffix(".csv") else continue
-    catalog[name] = summarize(io.read_text("{folder}/{file}")) catch e {
+    chosen = choices.filter(choice => choice.table_name == name)
+    catalog[name] = summarize(io.read_text("{folder}/{file}"), chosen) catch e {
       fail BadTable { file, problem: "{e}" }
     }
   }
@@ -39,7 +66,7 @@ pub fn read_folder(folder: Path) -> Catalog {
 }
 
 // Counts the cells of one column. Each different cell has an id, which is its place in `rows`.
-type CellCounter { ids: Map<Text, Size> = Map(), rows: List<Int> = [0] }
+type CellCounter { ids: Map<Text, Size> = Map(), rows: List<Int> = [0], latest: Size = null_id }
 
 const null_id = 0
 
@@ -51,6 +78,7 @@ fn CellCounter.add(edit self, cell: Str, is_null: Bool) {
   }
 
   @rows[id] += 1
+  @latest = id
 }
 
 // A number has to be written the plain way. Otherwise "007" and "7" would become one value.
@@ -80,6 +108,24 @@ fn CellCounter.tallies(self) -> List<Tally> {
   tallies
 }
 
+// Counts the pairs of ids in the columns at two positions.
+type PairCounter { first: Size, second: Size, rows: Map<(Size, Size), Int> = Map() }
+
+fn PairCounter.new(names: [Text], choice: PairChoice) -> PairCounter {
+  first = names.find(choice.first) else fail Problem.unknown_column(choice.first)
+  second = names.find(choice.second) else fail Problem.unknown_column(choice.second)
+  PairCounter { first, second }
+}
+
+fn PairCounter.add_latest(edit self, counters: [CellCounter]) {
+  @rows.increment((counters[@first].latest, counters[@second].latest))
+}
+
+fn PairCounter.tallies(self, counters: [CellCounter]) -> List<PairTally> {
+  (firsts, seconds) = (counters[@first].values(), counters[@second].values())
+  @rows.map((ids, rows) => PairTally { first: firsts[ids.0], second: seconds[ids.1], rows })
+}
+
 fn read_header(edit reader: csv.Reader) -> List<Text> {
   if not reader.next() { fail Problem.no_header }
   var seen = Set<Text>()
@@ -90,16 +136,22 @@ fn read_header(edit reader: csv.Reader) -> List<Text> {
   reader.row
 }
 
-pub fn summarize(text: Str, resolution: Resolution = Resolution {}) -> Summary {
+pub fn summarize(
+  text: Str,
+  choices: [PairChoice] = [],
+  resolution: Resolution = Resolution {},
+) -> Summary {
   // In a table of one column, a blank line is a row that holds NULL.
   var reader = csv.reader_with_blank_lines(text.trim_prefix("\u{feff}"), ',')
   names = read_header(edit reader)
+  var pair_counters = choices.map(choice => PairCounter(names, choice))
   var counters = names.map(_ => CellCounter {}), nulls = List<Bool>(), rows: Rows = 0
   while reader.next_with_nulls(edit nulls) {
     if names.size > 1 and nulls == [true] { continue }
     if reader.row.size != names.size { fail Problem.wrong_cell_count(reader.line) }
     rows = Rows.of(rows + 1) else fail Problem.too_many_rows
     for at, cell in reader.row { counters[at].add(cell, nulls[at]) }
+    for edit counter in pair_counters { counter.add_latest(counters) }
   }
 
   var columns = Map<Text, Histogram>()
@@ -107,5 +159,11 @@ pub fn summarize(text: Str, resolution: Resolution = Resolution {}) -> Summary {
     columns[names[at]] = histogram.of(bucket.gather(counter.tallies()), resolution.column)
   }
 
-  Summary { rows, columns }
+  pairs = pair_counters.map(counter => ColumnPair {
+    first: names[counter.first],
+    second: names[counter.second],
+    joint: pair.of(counter.tallies(counters), resolution.common_pairs, resolution.pair_axis),
+  })
+
+  Summary { rows, columns, pairs }
 }

@@ -38,3 +38,10 @@ test "a damaged table is refused, and not counted in part" {
   expect summarize("a,b\n1,2\n3\n") fails Problem.wrong_cell_count(3)
   expect summarize("a\n\"1\n") fails csv.ParseError { .. }
 }
+
+test "a pair has to name two of the table's columns" {
+  choice = PairChoice { table_name: "t", first: "a", second: "z" }
+  expect PairChoice.parse("t:a,z") == choice
+  expect PairChoice.parse(each("t", "t:a", "t:a,a")) is none
+  expect summarize("a,b\n", [choice]) fails Problem.unknown_column("z")
+}

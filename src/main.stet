@@ -1,4 +1,4 @@
-// estimator --listen HOST:PORT --tables FOLDER
+// estimator --listen HOST:PORT --tables FOLDER [--pair TABLE:COLUMN,COLUMN]…
 //
 // Summarizes the CSV files in a folder, and then answers datagrams that ask how many rows a query
 // would produce. The summaries never change, so requests share nothing else.
@@ -16,10 +16,13 @@ import ./summary { Catalog }
 // Every datagram fits, so that a request that's too large is refused and not just dropped.
 const max_datagram_size = 65_535
 
-data Options is cli.Cli {
+data Options {
   listen: net.Address,  // where planners send their requests
   tables: cli.File,     // a folder with a NAME.csv for each table
+  pairs: List<Text>,    // two columns to summarize together, as TABLE:COLUMN,COLUMN
 }
+
+Options is cli.Cli { pairs as "--pair" }
 
 data Datagram { sender: net.Peer, bytes: List<u8> }
 
@@ -60,7 +63,17 @@ fn serve(catalog: Catalog, socket: net.Socket) -> Bool {
 // The exit code is 2 if the server can't start, and 1 if its socket fails later.
 fn main() -> u8 {
   options = cli.read<Options>("estimator") catch e { return cli.report(e) }
-  catalog = load.read_folder(options.tables.path()) catch e {
+  var choices = List<load.PairChoice>()
+  for spelled in options.pairs {
+    choices.push(
+      load.PairChoice.parse(spelled) else return io.report(
+        2,
+        "estimator: --pair {spelled} isn't TABLE:COLUMN,COLUMN, with two columns",
+      )
+    )
+  }
+
+  catalog = load.read_folder(options.tables.path(), choices) catch e {
     return io.report(2, "estimator: {e}")
   }
 

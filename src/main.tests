@@ -7,10 +7,10 @@ with scenarios
 
 const people = "id,city,age\n1,Ulm,30\n2,Ulm,40\n3,Hof,\n"
 
-fn with_server(scenario: fn()) {
+fn with_server(flags: [Text] = [], scenario: fn()) {
   scenarios.run(
     main,
-    settings: ["--listen", "127.0.0.1:8090", "--tables", "tables"],
+    settings: ["--listen", "127.0.0.1:8090", "--tables", "tables"] + flags,
     files: [("tables/people.csv", people), ("tables/notes.txt", "not a \"table")],
     scenario,
   )
@@ -71,6 +71,12 @@ test "a reply names the columns that were assumed to be independent" {
   with_server(() => {
     expect ask(people_where([0x21] + city_is("Ulm") + age(0x15, 30)))
       == concat([[0, 1, 1, 1, 1, 1, 2], [1, 1, 2], [1], column(0, "age"), [1], column(0, "city")])
+  })
+}
+
+test "a pair that the operator selects needs no assumption" {
+  with_server(["--pair", "people:id,age", "--pair", "people:city,age"], () => {
+    expect ask(people_where([0x21] + city_is("Ulm") + age(0x15, 30))) == exactly(2)
   })
 }
 

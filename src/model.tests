@@ -60,8 +60,19 @@ pub fn random_world(edit rng: Rng) -> World {
   var world = World { records: Map(), catalog: Map() }
   for name in table_names {
     records = random_records(edit rng)
-    resolution = Resolution { column: random_detail(edit rng) }
-    world.catalog[name] = load.summarize(as_csv(records), resolution) catch e { panic("{e}") }
+    resolution = Resolution {
+      column: random_detail(edit rng),
+      common_pairs: rng.below(4),
+      pair_axis: random_detail(edit rng),
+    }
+
+    choices = [("a", "b"), ("c", "b"), ("a", "c")]
+      .filter(_ => rng.below(2) == 0)
+      .map(((first, second)) => load.PairChoice { table_name: name, first, second })
+    world.catalog[name] = load.summarize(as_csv(records), choices, resolution) catch e {
+      panic("{e}")
+    }
+
     world.records[name] = records
   }
 

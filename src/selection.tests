@@ -3,9 +3,9 @@ import ./load
 import ./samples { column, compare, equals }
 
 // In 1,000 rows, `half` is 0 or 1, `tenth` is 0 to 9, and `wide` has gaps between its values.
-fn select(written: Condition) -> (Count, List<Assumption>) {
+fn select(written: Condition, choices: [load.PairChoice] = []) -> (Count, List<Assumption>) {
   lines = List.filled_by(1000, i => "{i % 2},{i / 100},{i * 10}\n")
-  source = load.summarize("half,tenth,wide\n{lines.join("")}")
+  source = load.summarize("half,tenth,wide\n{lines.join("")}", choices)
   var assumed = List<Assumption>()
   found = count_rows(source, filter.of(written), edit assumed)
   (found, assumed)
@@ -39,4 +39,30 @@ test "each level of a nested condition names its own parts" {
 test "a condition that every row passes, or that none does, needs no assumption" {
   expect select(:both(equals("half", 0), compare("wide", :at_least, 0))) == (count.exactly(500), [])
   expect select(:both(equals("half", 2), equals("wide", 55))) == (count.exactly(0), [])
+}
+
+fn paired(first: Str, second: Str) -> load.PairChoice {
+  load.PairChoice { table_name: "t", first, second }
+}
+
+test "a selected pair replaces the assumption that its columns are independent" {
+  related: Condition = :both(equals("tenth", 0), compare("wide", :at_least, 2000))
+  expect select(related).0 == count.within(0, 100, 80.0)
+  expect select(related, [paired("wide", "tenth")]) == (count.exactly(0), [])
+
+  alternatives: Condition = :either(equals("half", 0), equals("tenth", 0))
+  expect select(alternatives, [paired("half", "tenth")]) == (count.exactly(550), [])
+}
+
+test "a pair is one part among the conditions, and names what it assumes within its cells" {
+  (found, assumed) = select(
+    :both(:both(equals("half", 0), compare("wide", :less, 55)), equals("tenth", 0)),
+    [paired("tenth", "wide")],
+  )
+  expect found.estimate.round() == 3.0
+  expect assumed == [
+    Assumption { kind: :even_spread, parts: [[column("wide")]] },
+    Assumption { kind: :independent_in_cells, parts: [[column("tenth")], [column("wide")]] },
+    independent([[column("tenth"), column("wide")], [column("half")]]),
+  ]
 }
