@@ -83,9 +83,9 @@ pub fn Bucket.count(self, set: ValueSet) -> Count {
   prove rows_in(@tallies, set) <= rows_in_pieces(@tallies, pieces.inside)
   prove @rows <= rows_in(@tallies, set) + rows_in_pieces(@tallies, pieces.outside)
 
-  // The guess goes by the smaller side, so that `x = 5` and `x != 5` add up.
-  (inside, outside) = (@share_of(pieces.inside), @share_of(pieces.outside))
-  share = if inside <= outside { inside } else { 1.0 - outside }
+  // The guess goes by the narrower side, so that `x = 5` and `x != 5` add up.
+  is_narrow = pieces.inside.sum(piece => @span.share_taken_by(piece)) <= 0.5
+  share = if is_narrow { @share_of(pieces.inside) } else { 1.0 - @share_of(pieces.outside) }
   lower = @rows - @most_rows_in(pieces.outside)
   count.within(lower, @most_rows_in(pieces.inside), share * F64(@rows))
 }
@@ -140,7 +140,5 @@ fn Bucket.most_rows_in(self, pieces: [Span]) -> Int {
 // Assumes that rows are spread evenly over the span, and that a piece which someone asks about
 // holds at least one value.
 fn Bucket.share_of(self, pieces: [Span]) -> F64 {
-  pieces.sum(piece => {
-    max(@span.position_of(piece.end) - @span.position_of(piece.low), 1.0 / F64(@distinct))
-  })
+  pieces.sum(piece => max(@span.share_taken_by(piece), 1.0 / F64(@distinct)))
 }

@@ -33,6 +33,12 @@ test "a part of a bucket gets its share of the rows" {
   expect of(letters, coarse).count(early).estimate.round() == 4.0
 }
 
+test "a list of all a bucket's values gets all of its rows" {
+  members = List.filled_by(5, i => i * 10)
+  column = of_numbers(members, Detail { common_values: 0, buckets: 1 })
+  expect column.count(value_set.of(members.map(value.of_number))).estimate == 5.0
+}
+
 test "a bucket can reach from the smallest number to the largest" {
   column =
     of_numbers([Int.min_value(), 0, Int.max_value()], Detail { common_values: 0, buckets: 1 })

@@ -75,8 +75,13 @@ pub fn Span.capacity(self) -> Size? {
   if @low.next() == @end { 1 } else { none }
 }
 
+// Guesses what share of the span a piece of it is.
+pub fn Span.share_taken_by(self, piece: Span) -> F64 {
+  @position_of(piece.end) - @position_of(piece.low)
+}
+
 // Guesses how far along the span one of its values lies, from 0 at `low` to 1 at `end`.
-pub fn Span.position_of(self, item: Value) -> F64 {
+fn Span.position_of(self, item: Value) -> F64 {
   if item == @end { return 1.0 }
   if @low.rank == number_rank {
     // The span of the largest number ends at the first text.
