@@ -1,7 +1,7 @@
 // Answers a query from the tables' summaries.
 import ./answer { Answer, Bounds, whole }
 import ./assumption { Assumption }
-import ./filter
+import ./plan
 import ./query { Query, Refusal }
 import ./scope
 import ./selection
@@ -10,10 +10,7 @@ import ./summary { Catalog }
 
 pub fn estimate(catalog: Catalog, asked: Query) -> Answer fails Refusal {
   tables = scope.resolve(catalog, asked)
-  var written = filter.all_rows
-  for each in asked.conditions { written = written.and_also(filter.of(each)) }
-
-  simple = simplify.pruned(written)
+  simple = plan.of(asked).filter
   var assumed = List<Assumption>()
   var rows = selection.count_rows(tables.sources[0].summary, simple, edit assumed)
 

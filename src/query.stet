@@ -1,11 +1,17 @@
 // What a planner asks, and why it may be refused.
-import ./condition { Condition }
+import ./condition { Column, Condition }
 
 // One use of a table. The client chooses the alias, so it doesn't depend on the order of the joins.
 pub data Scan { alias: u8, table_name: Text }
 
+pub data Equality { left: Column, right: Column }
+
 // Where a condition stood in the request's tree makes no difference to the rows, so it isn't kept.
-pub data Query { scans: List<Scan> = [], conditions: List<Condition> = [] }
+pub data Query {
+  scans: List<Scan> = [],
+  conditions: List<Condition> = [],
+  equalities: List<Equality> = [],
+}
 
 pub table Reason  | status: u8 {
   malformed       | 1

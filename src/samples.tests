@@ -1,6 +1,7 @@
 // Shorthand for conditions, and random ones, for the tests of several modules.
 import random { Rng }
 import ./condition { Column, Condition, Operator }
+import ./query { Equality }
 import ./value
 
 // "2.b" is column b of alias 2, and "b" is short for "0.b".
@@ -16,6 +17,10 @@ pub fn compare(spelled: Str, operator: Operator, number: Int) -> Condition {
 }
 
 pub fn equals(spelled: Str, number: Int) -> Condition { compare(spelled, :equal, number) }
+
+pub fn joins(left: Str, right: Str) -> Equality {
+  Equality { left: column(left), right: column(right) }
+}
 
 pub fn pick<T: Copy>(edit rng: Rng, choices: [T]) -> T { choices[rng.below(choices.size)] }
 

@@ -1,0 +1,51 @@
+// A query in a normal form. It doesn't depend on the order of the joins or of the conditions, nor
+// on which equalities were written and which only follow from the others.
+import graph
+import ./condition { Column }
+import ./filter { Filter }
+import ./query { Equality, Query }
+import ./simplify
+import ./value_set
+
+// `classes` are the groups of columns that the joins make equal, and all the lists are sorted. The
+// filter has the same test on each column of a class, and NULL doesn't pass it.
+pub data Plan { filter: Filter, classes: List<List<Column>> }
+
+pub fn of(asked: Query) -> Plan {
+  classes = classes_of(asked.equalities)
+  var written = filter.all_rows
+  for each in asked.conditions { written = written.and_also(filter.of(each)) }
+
+  // Shared tests give pruning more to go on, and pruning can bring new tests to the top.
+  simple = share_tests(simplify.pruned(share_tests(written, classes)), classes)
+
+  // All that `x = x` says is that x isn't NULL.
+  Plan { filter: simple, classes: classes.filter(class => class.size > 1) }
+}
+
+fn classes_of(equalities: [Equality]) -> List<List<Column>> {
+  var columns = equalities.flat_map(each => [each.left, each.right])
+  columns.sort()
+  columns.dedup()
+
+  var sets = graph.UnionFind.new()
+  for each in equalities {
+    left = columns.partition_point(column => column < each.left)
+    _ = sets.union(left, columns.partition_point(column => column < each.right))
+  }
+
+  var classes = Map<Size, List<Column>>()
+  for at, column in columns { classes.get_or_insert(sets.find(at), []).push(column) }
+
+  classes.values()
+}
+
+// Whatever is asked of one column holds for the columns that are equal to it.
+fn share_tests(take given: Filter, classes: [List<Column>]) -> Filter {
+  for class in classes {
+    values = given.tested_values(class).intersection(value_set.not_null())
+    for column in class { given = given.and_also(filter.of_test(column, values)) }
+  }
+
+  given
+}
