@@ -34,7 +34,7 @@ pub fn of(bounds: Bounds, guess: F64, assumed: [Assumption]) -> Answer {
 
 pub fn no_rows() -> Answer { of(Bounds { lower: whole(0), upper: whole(0) }, 0.0, []) }
 
-fn smaller(a: Nat, b: Nat) -> Nat {
+pub fn smaller(a: Nat, b: Nat) -> Nat {
   if a.compare(b) <= 0 { a } else { b }
 }
 

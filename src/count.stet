@@ -20,9 +20,6 @@ pub fn Count.tightened(self, other: Count, guess: F64) -> Count {
   within(max(@lower, other.lower), min(@upper, other.upper), guess)
 }
 
-// Takes in another upper bound on the same rows.
-pub fn Count.at_most(self, limit: Int) -> Count { within(@lower, min(@upper, limit), @estimate) }
-
 // Adds the count for some other rows.
 pub fn Count.plus(self, other: Count) -> Count {
   within(@lower + other.lower, @upper + other.upper, @estimate + other.estimate)

@@ -1,24 +1,22 @@
 // Answers a query from the tables' summaries.
-import ./answer { Answer, Bounds, whole }
+import ./answer { Answer }
 import ./assumption { Assumption }
+import ./filter
+import ./join_bounds
+import ./join_guess
+import ./network
 import ./plan
 import ./query { Query, Refusal }
 import ./scope
-import ./selection
-import ./simplify
 import ./summary { Catalog }
 
 pub fn estimate(catalog: Catalog, asked: Query) -> Answer fails Refusal {
   tables = scope.resolve(catalog, asked)
-  simple = plan.of(asked).filter
+  simple = plan.of(asked)
+  if simple.filter == filter.no_rows { return answer.no_rows() }
+
   var assumed = List<Assumption>()
-  var rows = selection.count_rows(tables.sources[0].summary, simple, edit assumed)
-
-  // However the conditions are nested, a row can only pass with a possible value in each column.
-  for column in simple.columns() {
-    possible = simplify.possible_values(simple, [column])
-    rows = rows.at_most(tables.histogram_of(column).count(possible).upper)
-  }
-
-  answer.of(Bounds { lower: whole(rows.lower), upper: whole(rows.upper) }, rows.estimate, assumed)
+  joined = network.of(tables, simple, edit assumed)
+  guess = join_guess.guess_rows(tables, joined, edit assumed)
+  answer.of(join_bounds.of(joined), guess, assumed)
 }

@@ -1,8 +1,9 @@
 import random { Rng }
 import ./condition { Condition }
+import ./load
 import ./model { World }
-import ./query { Scan }
-import ./samples { compare, equals }
+import ./query { Equality, Scan }
+import ./samples { column, compare, equals, joins, pick }
 import ./value
 
 fn numbers(given: Answer) -> (Int, Int, Int) {
@@ -10,12 +11,37 @@ fn numbers(given: Answer) -> (Int, Int, Int) {
   (counts[0], counts[1], counts[2])
 }
 
+// Most scans are joined to an earlier one, and most conditions are about one scan, as in real
+// queries. The rest make cross products, cycles and conditions on several scans.
 fn random_query(edit rng: Rng) -> Query {
-  scans: List<Scan> = [Scan { alias: 0, table_name: samples.pick(edit rng, model.table_names) }]
-  columns = model.columns_of(scans)
-  conditions =
-    List.filled_by(rng.below(3), _ => samples.random_condition(edit rng, columns, model.limit, 3))
-  Query { scans, conditions }
+  var asked = Query {}
+  for alias in 0..1 + rng.below(3) {
+    earlier = model.columns_of(asked.scans)
+    scan = Scan { alias: u8(alias * 100), table_name: pick(edit rng, model.table_names) }
+    asked.scans.push(scan)
+    own = model.columns_of([scan])
+    if alias > 0 and rng.below(6) > 0 {
+      asked.equalities.push(Equality { left: pick(edit rng, earlier), right: pick(edit rng, own) })
+    }
+
+    if rng.below(2) == 0 {
+      asked.conditions.push(samples.random_condition(edit rng, own, model.limit, rng.below(4)))
+    }
+  }
+
+  columns = model.columns_of(asked.scans)
+  while rng.below(4) == 0 {
+    asked.equalities.push(Equality {
+      left: pick(edit rng, columns),
+      right: pick(edit rng, columns),
+    })
+  }
+
+  while rng.below(4) == 0 {
+    asked.conditions.push(samples.random_condition(edit rng, columns, model.limit, 3))
+  }
+
+  asked
 }
 
 // Asks several queries of one random world.
@@ -53,13 +79,21 @@ test "reordering or repeating conditions never changes the answer" (seed: u32) {
     other.conditions.append(asked.conditions.filter(_ => rng.below(2) == 0))
     other.conditions = other.conditions.map(each => samples.rearranged(edit rng, each))
     rng.shuffle(edit other.conditions)
+    for each in asked.equalities {
+      if rng.below(2) == 0 {
+        other.equalities.push(Equality { left: each.right, right: each.left })
+      }
+    }
+
+    rng.shuffle(edit other.equalities)
+    rng.shuffle(edit other.scans)
     expect answer_in(world, other) == answer_in(world, asked)
   })
 }
 
 test "contradictory ranges give exactly zero rows, whatever else is asked" (seed: u32) {
   try_queries(seed, (rng, world, asked) => {
-    on = samples.pick(edit rng, model.columns_of(asked.scans))
+    on = pick(edit rng, model.columns_of(asked.scans))
     edge = rng.below(model.limit)
     var other = copy asked
     other.conditions.push(:compare(on, :greater, value.of_number(edge)))
@@ -77,4 +111,54 @@ test "alternatives whose ranges contradict each other give exactly zero rows" (s
     :either(:both(compare("a", :greater, 3), equals("b", 1)), :both(equals("a", 2), equals("c", 1)))
   asked = Query { scans: [Scan { alias: 0, table_name: "r" }], conditions: [low, high] }
   expect answer_in(model.random_world(edit rng), asked) == answer.no_rows()
+}
+
+// 1,000 customers in 4 regions, and 5,000 orders, of which one in five is open. It scans the orders
+// as alias 0, and the customers as alias 1.
+fn ask_shop(equalities: [Equality], conditions: [Condition] = []) -> Answer {
+  customers = List.filled_by(1000, i => "{i},{i % 4}\n").join("")
+  orders = List.filled_by(5000, i => "{i % 1000},{i / 1000}\n").join("")
+  var catalog = Catalog()
+  catalog["customers"] = load.summarize("id,region\n{customers}") catch e { panic("{e}") }
+  catalog["orders"] = load.summarize("customer,state\n{orders}") catch e { panic("{e}") }
+  scans = [Scan { alias: 0, table_name: "orders" }, Scan { alias: 1, table_name: "customers" }]
+  estimate(catalog, Query { scans, conditions, equalities }) catch e { panic("refused: {e}") }
+}
+
+fn assumption_of(kind: assumption.Kind, parts: [Str]) -> Assumption {
+  Assumption { kind, parts: parts.map(part => part.words().map(column)) }
+}
+
+test "a filtered join names the columns that it takes to be unrelated to its keys" {
+  given = ask_shop([joins("0.customer", "1.id")], [equals("0.state", 0), equals("1.region", 2)])
+  expect numbers(given) == (0, 250, 1000)
+  expect given.assumptions == [
+    assumption_of(:matching_keys, ["0.customer", "1.id"]),
+    assumption_of(:independent_keys, ["0.customer", "0.state"]),
+    assumption_of(:independent_keys, ["1.id", "1.region"]),
+  ]
+}
+
+test "a condition on two scans is taken to be independent of the join" {
+  given =
+    ask_shop([joins("0.customer", "1.id")], [:either(equals("0.state", 0), equals("1.region", 2))])
+  expect numbers(given).1 == 2000
+  expect given.assumptions == [
+    assumption_of(:matching_keys, ["0.customer", "1.id"]),
+    assumption_of(:independent_conditions, ["0.state", "1.region"]),
+    assumption_of(:independent_conditions, ["0.customer 1.id", "0.state 1.region"]),
+  ]
+}
+
+test "a cross product's size is exact" {
+  expect numbers(ask_shop([], [equals("1.region", 2)])) == (1_250_000, 1_250_000, 1_250_000)
+}
+
+test "ranges that contradict each other through a join give exactly zero rows" {
+  low: Condition = :either(
+    :both(equals("0.customer", 1), equals("0.state", 1)),
+    :both(equals("0.customer", 2), equals("0.state", 2)),
+  )
+  expect ask_shop([joins("0.customer", "1.id")], [low, compare("1.id", :greater, 2)])
+    == answer.no_rows()
 }

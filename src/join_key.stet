@@ -1,5 +1,7 @@
 // A join column's histogram, cut down to the values that the query allows, and how two or more of
 // those match up.
+import big { Nat }
+import ./answer { whole }
 import ./bucket { Bucket }
 import ./count { Count }
 import ./histogram { Histogram }
@@ -9,12 +11,12 @@ import ./value_set { ValueSet }
 // What's left of a bucket.
 data Band { span: Span, rows: Count, distinct: F64, heaviest: Int }
 
-fn band_of(whole: Bucket, allowed: ValueSet) -> Band? {
-  pieces = allowed.split(whole.span).inside
+fn band_of(source: Bucket, allowed: ValueSet) -> Band? {
+  pieces = allowed.split(source.span).inside
   span = Span { low: (try pieces.first()).low, end: (try pieces.last()).end }
-  rows = whole.count(allowed)
-  distinct = max(F64(whole.distinct) * rows.estimate / F64(whole.rows), 1.0)
-  Band { span, rows, distinct, heaviest: whole.heaviest }
+  rows = source.count(allowed)
+  distinct = max(F64(source.distinct) * rows.estimate / F64(source.rows), 1.0)
+  Band { span, rows, distinct, heaviest: source.heaviest }
 }
 
 // Assumes that a piece holds at least one of the band's values.
@@ -28,7 +30,7 @@ pub type JoinKey {
 }
 
 pub fn of(column: Histogram, allowed: ValueSet) -> JoinKey {
-  bands = column.buckets.filter_map(whole => band_of(whole, allowed))
+  bands = column.buckets.filter_map(source => band_of(source, allowed))
   var rows = count.exactly(0)
   for band in bands { rows = rows.plus(band.rows) }
 
@@ -91,4 +93,22 @@ pub fn selectivity(keys: [JoinKey]) -> F64 {
 
     chance
   })
+}
+
+// Returns a bound on the rows in which all the keys, each from its own table, are equal.
+pub fn most_joined_rows(keys: [JoinKey]) -> Nat {
+  hub = find_hub(keys)
+  var total = whole(0)
+  for band in keys[hub].bands {
+    var rows = whole(band.rows.upper)
+    for at, key in keys {
+      if at != hub {
+        rows = rows.mul(whole(most_rows_of_a_value(key.bands_meeting(band.span))))
+      }
+    }
+
+    total = total.add(rows)
+  }
+
+  total
 }

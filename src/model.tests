@@ -105,11 +105,27 @@ fn truth(written: Condition, row: Map<Column, Int>) -> Int {
   }
 }
 
+// Tries every combination of the scans' rows.
 pub fn World.true_count(self, asked: Query) -> Int {
-  scan = asked.scans[0]
+  var row = Map<Column, Int>()
+  @count_from(asked, 0, edit row)
+}
+
+fn World.count_from(self, asked: Query, next_scan: Size, edit row: Map<Column, Int>) -> Int {
+  scan = asked.scans.get(next_scan) else return if is_result(asked, row) { 1 } else { 0 }
   records = @records.get(scan.table_name) else panic("there's no such table")
-  records.count(record => {
-    row = Map.of_pairs(record.map((name, number) => (Column { alias: scan.alias, name }, number)))
-    asked.conditions.all(each => truth(each, row) == 2)
-  })
+  var total = 0
+  for record in records {
+    row.retain((column, _) => column.alias != scan.alias)
+    for name, number in record { row[Column { alias: scan.alias, name }] = number }
+
+    total += @count_from(asked, next_scan + 1, edit row)
+  }
+
+  total
+}
+
+fn is_result(asked: Query, row: Map<Column, Int>) -> Bool {
+  asked.equalities.all(each => row.has(each.left) and row.get(each.left) == row.get(each.right))
+    and asked.conditions.all(each => truth(each, row) == 2)
 }

@@ -1,7 +1,7 @@
 // Finds the tables and columns that a query names, and refuses it if they don't fit.
 import ./condition { Column, Condition, Literal }
 import ./histogram { Histogram }
-import ./query { Query, Refusal }
+import ./query { Equality, Query, Refusal }
 import ./summary { Catalog, Summary }
 
 pub data Source { alias: u8, summary: read Summary }
@@ -20,6 +20,8 @@ pub fn resolve(catalog: Catalog, asked: Query) -> Scope fails Refusal {
   sources.sort_by(source => source.alias)
   scope = Scope { sources }
   for each in asked.conditions { scope.check_condition(each) }
+
+  for each in asked.equalities { scope.check_equality(each) }
 
   scope
 }
@@ -44,6 +46,16 @@ fn Scope.check_condition(self, written: Condition) fails Refusal {
       @check_condition(left)
       @check_condition(right)
     }
+  }
+}
+
+fn Scope.check_equality(self, equality: Equality) fails Refusal {
+  @check_column(equality.left, [])
+  @check_column(equality.right, [])
+  left = @histogram_of(equality.left).kind() else return
+  right = @histogram_of(equality.right).kind() else return
+  if left != right {
+    fail Refusal { reason: :wrong_kind, name: equality.left.name }
   }
 }
 
