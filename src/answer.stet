@@ -38,6 +38,6 @@ pub fn smaller(a: Nat, b: Nat) -> Nat {
   if a.compare(b) <= 0 { a } else { b }
 }
 
-fn larger(a: Nat, b: Nat) -> Nat {
+pub fn larger(a: Nat, b: Nat) -> Nat {
   if a.compare(b) >= 0 { a } else { b }
 }

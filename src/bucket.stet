@@ -49,6 +49,7 @@ pub type Bucket {
   pub readonly rows: Int,
   pub readonly distinct: Int,
   pub readonly heaviest: Int,  // the most rows that any one value has
+  pub readonly lightest: Int,  // the fewest, which is 0 unless every value of the span is there
   pub readonly tallies: ProofOnly<List<Tally>>,
 }
   claim is_rising(@tallies)
@@ -64,11 +65,14 @@ pub fn of(tallies: [Tally]) -> Bucket {
   var heaviest = 1
   for tally in tallies { heaviest = max(heaviest, tally.rows) }
 
+  span = Span { low: tallies[0].value, end: tallies[tallies.size - 1].value.next() }
+  rarest = tallies.min_by(tally => tally.rows) else panic("there's a tally")
   Bucket {
-    span: Span { low: tallies[0].value, end: tallies[tallies.size - 1].value.next() },
+    span,
     rows: tallies.sum(tally => tally.rows),
     distinct: tallies.size,
     heaviest,
+    lightest: if span.capacity() == tallies.size { rarest.rows } else { 0 },
     tallies: proof_only(tallies),
   }
 }

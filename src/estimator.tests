@@ -150,6 +150,18 @@ test "a condition on two scans is taken to be independent of the join" {
   ]
 }
 
+test "a join to a key that has no gaps is counted exactly" {
+  on_customer = [joins("0.customer", "1.id")]
+  expect numbers(ask_shop(on_customer)) == (5000, 5000, 5000)
+  expect numbers(ask_shop(on_customer, [equals("0.state", 0)])) == (1000, 1000, 1000)
+  expect numbers(ask_shop(on_customer, [compare("1.id", :less, 15)])) == (75, 75, 75)
+}
+
+test "a filter on the key's table costs the lower bound only the rows that it could remove" {
+  given = ask_shop([joins("0.customer", "1.id")], [compare("1.region", :not_equal, 2)])
+  expect numbers(given) == (3750, 3750, 3750)
+}
+
 test "a cross product's size is exact" {
   expect numbers(ask_shop([], [equals("1.region", 2)])) == (1_250_000, 1_250_000, 1_250_000)
 }

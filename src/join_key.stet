@@ -1,7 +1,6 @@
 // A join column's histogram, cut down to the values that the query allows, and how two or more of
 // those match up.
-import big { Nat }
-import ./answer { whole }
+import ./answer { Bounds, whole }
 import ./bucket { Bucket }
 import ./count { Count }
 import ./histogram { Histogram }
@@ -9,14 +8,14 @@ import ./value { Span }
 import ./value_set { ValueSet }
 
 // What's left of a bucket.
-data Band { span: Span, rows: Count, distinct: F64, heaviest: Int }
+data Band { span: Span, rows: Count, distinct: F64, heaviest: Int, lightest: Int }
 
 fn band_of(source: Bucket, allowed: ValueSet) -> Band? {
   pieces = allowed.split(source.span).inside
   span = Span { low: (try pieces.first()).low, end: (try pieces.last()).end }
   rows = source.count(allowed)
   distinct = max(F64(source.distinct) * rows.estimate / F64(source.rows), 1.0)
-  Band { span, rows, distinct, heaviest: source.heaviest }
+  Band { span, rows, distinct, heaviest: source.heaviest, lightest: source.lightest }
 }
 
 // Assumes that a piece holds at least one of the band's values.
@@ -95,19 +94,37 @@ pub fn selectivity(keys: [JoinKey]) -> F64 {
   })
 }
 
-// Returns a bound on the rows in which all the keys, each from its own table, are equal.
-pub fn most_joined_rows(keys: [JoinKey]) -> Nat {
+// Each allowed value of the span has at least this many rows.
+fn JoinKey.fewest_rows_in(self, span: Span) -> Int {
+  var fewest = @heaviest, covered_until = span.low
+  for band in @bands_meeting(span) {
+    if band.span.low > covered_until { return 0 }
+    fewest = min(fewest, band.lightest)
+    covered_until = band.span.end
+  }
+
+  if covered_until >= span.end { fewest } else { 0 }
+}
+
+// Each row of `other` matches at least this many rows of this key. They allow the same values.
+pub fn JoinKey.fewest_matches(self, other: JoinKey) -> Int {
+  other.bands.map(band => @fewest_rows_in(band.span)).min() else 0
+}
+
+// Bounds the rows in which all the keys are equal. They allow the same values, and each is from a
+// scan of its own.
+pub fn joined_rows(keys: [JoinKey]) -> Bounds {
   hub = find_hub(keys)
-  var total = whole(0)
+  var total = Bounds { lower: whole(0), upper: whole(0) }
   for band in keys[hub].bands {
-    var rows = whole(band.rows.upper)
+    var lower = whole(band.rows.lower), upper = whole(band.rows.upper)
     for at, key in keys {
-      if at != hub {
-        rows = rows.mul(whole(most_rows_of_a_value(key.bands_meeting(band.span))))
-      }
+      if at == hub { continue }
+      lower = lower.mul(whole(key.fewest_rows_in(band.span)))
+      upper = upper.mul(whole(most_rows_of_a_value(key.bands_meeting(band.span))))
     }
 
-    total = total.add(rows)
+    total = Bounds { lower: total.lower.add(lower), upper: total.upper.add(upper) }
   }
 
   total
