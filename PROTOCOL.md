@@ -12,7 +12,7 @@ A client sends a request in one datagram, and gets the reply in one. The server 
 | `literal` | `00` and a 64-bit integer as a zigzag `varint` (0, -1, 1, -2 and so on), or `01` and a text as `bytes` |
 
 ## A request
-`52 51` ("RQ"), the version `01`, four bytes of id that the reply repeats, and a `plan`. It can have up to 8,192 bytes. A datagram that doesn't begin with "RQ", or ends before its id does, gets no reply.
+`52 51` ("RQ"), the version `01`, four bytes of id that the reply repeats, and a `plan`. It can have up to 8,192 bytes and 32 scans. A datagram that doesn't begin with "RQ", or ends before its id does, gets no reply.
 
 Each node of the tree is a tag, followed by its fields.
 
@@ -20,6 +20,9 @@ Each node of the tree is a tag, followed by its fields.
 |-|-|-|
 | `01` | scan | `alias`, the table's `name` |
 | `02` | filter | `plan`, `condition` |
+| `03` | join | `plan`, `plan`, a `varint`, and that many pairs of `column`s that have to be equal |
+
+A join is an inner join, in which NULL equals nothing. With no pairs it's a cross product. As long as each scan keeps its alias, the shape of the tree makes no difference to the answer.
 
 | Tag | `condition` | Fields |
 |-|-|-|
@@ -41,9 +44,11 @@ An assumption is a kind byte, a `varint`, and that many parts. A part is a `vari
 
 | Kind | What was assumed |
 |-|-|
-| 1 | **Independent conditions.** The conditions on each part are independent of those on the others |
+| 1 | **Independent conditions.** The conditions on each part are independent of those on the others. Beside a condition on several scans, one part stands for the rest of the query |
 | 2 | **Even spread.** The rows of a histogram's bucket are spread evenly over its values, in this one column |
 | 3 | **Independent within cells.** The two parts are a selected pair of columns, which are independent only within each cell of the pair's grid |
+| 4 | **Independent keys.** Within one scan, the parts are independent. Each join key is a part, and the columns of the scan's other conditions are the last |
+| 5 | **Matching keys.** The parts are joined to each other. Where their buckets overlap, the side with fewer values finds all of them in the other, and a bucket's values are equally frequent |
 
 Any other status is a refusal, and is followed by the `name` of the table or column at fault, which is empty if there's none.
 
@@ -51,8 +56,9 @@ Any other status is a refusal, and is followed by the `name` of the table or col
 |-|-|
 | 1 | It's cut short, has bytes left over, or has an unknown tag or a name that isn't UTF-8 |
 | 2 | Its version isn't 1 |
-| 3 | It's too large |
+| 3 | It has too many bytes or scans |
 | 4 | There's no such table |
 | 5 | The table has no such column |
 | 6 | A column's alias isn't that of a scan below it |
-| 7 | A column of numbers is compared with a text, or a column of texts with a number |
+| 7 | A number is compared or joined with a text |
+| 8 | Two scans have the same alias |

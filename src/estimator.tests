@@ -174,3 +174,14 @@ test "ranges that contradict each other through a join give exactly zero rows" {
   expect ask_shop([joins("0.customer", "1.id")], [low, compare("1.id", :greater, 2)])
     == answer.no_rows()
 }
+
+test "a count can be too large for 64 bits" {
+  var catalog = Catalog()
+  catalog["t"] = summary.Summary { rows: summary.max_rows, columns: Map(), pairs: [] }
+  given = estimate(catalog, Query {
+    scans: List.filled_by(32, i => Scan { alias: u8(i), table_name: "t" }),
+  })
+
+  size = answer.whole(summary.max_rows).pow(32)
+  expect [given.lower, given.estimate, given.upper] == [size, size, size]
+}

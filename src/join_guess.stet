@@ -69,6 +69,7 @@ fn share_passing(tables: Scope, given: Filter, edit assumed: List<Assumption>) -
   }
 
   for exclusion in division.crossing {
+    // allow(may-not-terminate): `divide` only gives back exclusions that are inside `given`.
     share *= 1.0 - share_passing(tables, exclusion, edit assumed)
   }
 

@@ -80,6 +80,56 @@ test "a pair that the operator selects needs no assumption" {
   })
 }
 
+fn join(left: [u8], right: [u8], columns: [List<u8>] = []) -> List<u8> {
+  concat([[0x03], left, right, [u8(columns.size / 2)], columns.flatten()])
+}
+
+fn people_joined(scans: Size) -> List<u8> {
+  var plan = scan(0, "people")
+  for alias in 1..scans { plan = join(plan, scan(u8(alias), "people")) }
+
+  plan
+}
+
+test "a join's answer doesn't depend on the shape of its tree" {
+  with_server(() => {
+    cities = [column(0, "city"), column(7, "city")]
+    expect ask(join(scan(0, "people"), scan(7, "people"), cities)) == exactly(5)
+
+    below = ask(join(people_where(age(0x15, 30)), scan(7, "people"), cities))
+    expect below[0] == 0
+    expect below
+      == ask([0x02] + join(scan(7, "people"), scan(0, "people"), cities.reversed()) + age(0x15, 30))
+  })
+}
+
+test "a join that can't be run is refused" {
+  with_server(() => {
+    (first, second) = (scan(0, "people"), scan(1, "people"))
+    expect ask(people_joined(32))[0] == 0
+    expect ask(people_joined(33)) == refused(3)
+    expect ask(join(first, second, [column(0, "id"), column(1, "name")])) == refused(5, "name")
+    expect ask(join(first, [0x02] + second + age(0x10, 30))) == refused(6, "age")
+    expect ask(join(first, second, [column(0, "id"), column(1, "city")])) == refused(7, "id")
+    expect ask(join(first, first)) == refused(8, "people")
+  })
+}
+
+test "a damaged request gets an answer or a refusal" (changes: List<(u16, u8)>) {
+  var catalog = Catalog()
+  catalog["people"] = load.summarize(people) catch e { panic("{e}") }
+  filtered =
+    people_where(concat([[0x22], city_is("Ulm"), [0x20, 0x21], age(0x12, 35), age(0x15, 3)]))
+  plan = join(filtered, scan(1, "people"), [column(0, "age"), column(1, "id")])
+  for (place, byte) in changes {
+    var damaged = copy plan
+    damaged[place % plan.size] = byte
+    for end in [plan.size, place % plan.size] {
+      expect reply_to(catalog, concat(["RQ", [1, 0, 0, 0, 0], damaged[..end]])) is not none
+    }
+  }
+}
+
 test "a bad request is refused with its reason" {
   with_server(() => {
     expect ask([]) == refused(1)

@@ -21,6 +21,7 @@ pub table Reason  | status: u8 {
   unknown_column  | 5
   unknown_alias   | 6
   wrong_kind      | 7
+  repeated_alias  | 8
 }
 
 // `name` is the table or column at fault, if there is one.

@@ -1,12 +1,15 @@
 // Reads a request, as PROTOCOL.md describes it.
 import cursor { Cursor }
 import ./condition { Column, Condition, Literal, Operator }
-import ./query { Query, Refusal, Scan }
+import ./query { Equality, Query, Refusal, Scan }
 import ./value
 
 pub const version: u8 = 1
 const header_size = 7
 const max_size = 8192
+
+// With this many scans of the largest table, a guess still fits in a float.
+const max_scans = 32
 
 const malformed = Refusal { reason: :malformed }
 
@@ -33,14 +36,33 @@ pub fn read_query(datagram: [u8]) -> Query fails Refusal {
 fn read_plan(edit input: Cursor, edit asked: Query) {
   first_scan = asked.scans.size
   match input.u8() {
-    0x01 => asked.scans.push(Scan { alias: input.u8(), table_name: read_name(edit input) })
+    0x01 => read_scan(edit input, edit asked.scans)
     0x02 => {
       // allow(may-not-terminate): each level reads a byte, of at most max_size.
       read_plan(edit input, edit asked)
       asked.conditions.push(read_condition(edit input, asked.scans[first_scan..]))
     }
+    0x03 => {
+      read_plan(edit input, edit asked)
+      read_plan(edit input, edit asked)
+      for _ in 0..input.varint_size() {
+        left = read_column(edit input, asked.scans[first_scan..])
+        right = read_column(edit input, asked.scans[first_scan..])
+        asked.equalities.push(Equality { left, right })
+      }
+    }
     else => fail malformed
   }
+}
+
+fn read_scan(edit input: Cursor, edit scans: List<Scan>) {
+  scan = Scan { alias: input.u8(), table_name: read_name(edit input) }
+  if scans.any(earlier => earlier.alias == scan.alias) {
+    fail Refusal { reason: :repeated_alias, name: scan.table_name }
+  }
+
+  if scans.size == max_scans { fail Refusal { reason: :too_large } }
+  scans.push(scan)
 }
 
 fn read_condition(edit input: Cursor, scans: [Scan]) -> Condition {
