@@ -48,7 +48,7 @@ An assumption is a kind byte, a `varint`, and that many parts. A part is a `vari
 | 2 | **Even spread.** The rows of a histogram's bucket are spread evenly over its values, in this one column |
 | 3 | **Independent within cells.** The two parts are a selected pair of columns, which are independent only within each cell of the pair's grid |
 | 4 | **Independent keys.** Within one scan, the parts are independent. Each join key is a part, and the columns of the scan's other conditions are the last |
-| 5 | **Matching keys.** The parts are joined to each other. Where their buckets overlap, the side with fewer values finds all of them in the other, and a bucket's values are equally frequent |
+| 5 | **Matching keys.** The parts are joined to each other. Where their buckets overlap, the side with fewer values finds all of them in the other, and a bucket's values are equally frequent. A part has two columns where selected pairs were matched as one key |
 
 Any other status is a refusal, and is followed by the `name` of the table or column at fault, which is empty if there's none.
 

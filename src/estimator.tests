@@ -185,3 +185,29 @@ test "a count can be too large for 64 bits" {
   size = answer.whole(summary.max_rows).pow(32)
   expect [given.lower, given.estimate, given.upper] == [size, size, size]
 }
+
+// Each of 500 parts has 4 of the 50 suppliers, and each such offer has been ordered 3 times.
+fn ask_offers(choices: [load.PairChoice]) -> Answer {
+  offers = List.filled_by(2000, i => "{i / 4},{i % 50}\n").join("")
+  var catalog = Catalog()
+  for (name, times) in [("offers", 1), ("orders", 3)] {
+    catalog[name] = load.summarize("part,supplier\n{offers.repeat(times)}", choices) catch e {
+      panic("{e}")
+    }
+  }
+
+  scans = [Scan { alias: 0, table_name: "orders" }, Scan { alias: 1, table_name: "offers" }]
+  equalities = [joins("0.part", "1.part"), joins("0.supplier", "1.supplier")]
+  estimate(catalog, Query { scans, equalities }) catch e { panic("refused: {e}") }
+}
+
+test "a selected pair makes one key of the two columns that a join is on" {
+  apart = ask_offers([])
+  expect numbers(apart) == (0, 480, 24_000)
+  expect apart.assumptions.has(assumption_of(:independent_keys, ["0.part", "0.supplier"]))
+
+  together = ask_offers([load.PairChoice { table_name: "", first: "supplier", second: "part" }])
+  expect numbers(together) == (0, 6000, 6000)
+  expect together.assumptions
+    == [assumption_of(:matching_keys, ["0.part 0.supplier", "1.part 1.supplier"])]
+}

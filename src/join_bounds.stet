@@ -39,8 +39,15 @@ fn upper_from(joined: Network, start: [Size], take rows: Nat) -> Nat {
   var is_added = List.filled_by(joined.inputs.size, place => start.has(place))
   loop {
     var matches = joined.inputs.map(input => input.usable)
-    for class in joined.classes {
-      if not class.places.any(place => is_added[place]) { continue }
+    is_fixed = joined.classes.map(class => class.places.any(place => is_added[place]))
+    for key in joined.double_keys {
+      if is_fixed[key.classes.0] and is_fixed[key.classes.1] {
+        matches[key.place] = min(matches[key.place], key.heaviest)
+      }
+    }
+
+    for number, class in joined.classes {
+      if not is_fixed[number] { continue }
       for at, place in class.places {
         matches[place] = min(matches[place], class.keys[at].heaviest)
       }

@@ -4,7 +4,7 @@ import ./condition { Column }
 import ./count
 import ./filter { Filter }
 import ./join_key
-import ./network { Network }
+import ./network { Class, DoubleKey, Network }
 import ./scope { Scope }
 import ./selection
 
@@ -12,16 +12,11 @@ pub fn guess_rows(tables: Scope, joined: Network, edit assumed: List<Assumption>
   var rows = 1.0
   for input in joined.inputs { rows *= input.rows.estimate }
 
-  for class in joined.classes {
-    rows *= join_key.selectivity(class.keys)
-    if not class.keys.all(key => key.is_known()) {
-      assumed.push(Assumption { kind: :matching_keys, parts: class.columns.map(one_part) })
-    }
-  }
+  matches = match_classes(joined, edit assumed)
+  for each in matches { rows *= each.selectivity }
 
-  key_groups = joined.classes.map(class => class.columns)
   for place in 0..joined.inputs.size {
-    note_independence(edit assumed, :independent_keys, key_parts(tables, joined, key_groups, place))
+    note_independence(edit assumed, :independent_keys, key_parts(tables, joined, matches, place))
   }
 
   for exclusion in joined.crossing { rows *= 1.0 - share_passing(tables, exclusion, edit assumed) }
@@ -33,21 +28,55 @@ pub fn guess_rows(tables: Scope, joined: Network, edit assumed: List<Assumption>
   rows
 }
 
-fn one_part(column: Column) -> List<Column> { [column] }
+// Keys that have to be equal, and the chance that they are. Each key is one column or two.
+data Match { keys: List<List<Column>>, selectivity: F64 }
+
+// Two classes are matched as one if they join the same inputs, and each of those has the pair.
+fn match_classes(joined: Network, edit assumed: List<Assumption>) -> List<Match> {
+  var matches = List<Match>(), is_matched = List.filled(joined.classes.size, false)
+  for (first, second), keys in joined.double_keys.group_by(key => key.classes) {
+    if is_matched[first] or is_matched[second] { continue }
+    both = match_double(joined.classes[first], joined.classes[second], keys) else continue
+    assumed.push(Assumption { kind: :matching_keys, parts: both.keys })
+    matches.push(both)
+    is_matched[first] = true
+    is_matched[second] = true
+  }
+
+  for number, class in joined.classes {
+    if is_matched[number] { continue }
+    keys = class.columns.map(column => [column].list())
+    if not class.keys.all(key => key.is_known()) {
+      assumed.push(Assumption { kind: :matching_keys, parts: keys })
+    }
+
+    matches.push(Match { keys, selectivity: join_key.selectivity(class.keys) })
+  }
+
+  matches
+}
+
+// Assumes that each pair of values in the input with the fewest is also in the others.
+fn match_double(first: Class, second: Class, keys: [DoubleKey]) -> Match? {
+  if first.places != second.places or first.places != keys.map(key => key.place) { return none }
+  var chance = 1.0
+  for key in keys.sorted_by(key => key.distinct)[1..] { chance /= key.distinct }
+
+  // Matching on both columns is never likelier than matching on one.
+  on_one = min(join_key.selectivity(first.keys), join_key.selectivity(second.keys))
+  Match {
+    keys: List.filled_by(keys.size, at => [first.columns[at], second.columns[at]].list()),
+    selectivity: min(chance, on_one),
+  }
+}
 
 // Returns what the estimate treats as unrelated in one input: each of its keys, and the conditions
 // on it. A test on a key doesn't count, since the keys were matched within their tests.
-fn key_parts(
-  tables: Scope,
-  joined: Network,
-  key_groups: [List<Column>],
-  place: Size,
-) -> List<List<Column>> {
+fn key_parts(tables: Scope, joined: Network, matches: [Match], place: Size) -> List<List<Column>> {
   source = tables.sources[place]
   input = joined.inputs[place]
-  keys = key_groups.map(group => group.filter(column => column.alias == source.alias))
-  key_columns = Set.of(keys.flatten())
-  parts = keys.flatten().map(one_part)
+  parts = matches.flat_map(each => each.keys.filter(key => key[0].alias == source.alias))
+  key_columns = Set.of(parts.flatten())
   if input.rows.lower == source.summary.rows { return parts }
 
   var conditions = input.filter.exclusions.flat_map(exclusion => exclusion.columns())

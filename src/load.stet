@@ -117,6 +117,10 @@ fn PairCounter.new(names: [Text], choice: PairChoice) -> PairCounter {
   PairCounter { first, second }
 }
 
+fn PairCounter.is_like(self, other: PairCounter) -> Bool {
+  [@first, @second].sorted() == [other.first, other.second].sorted()
+}
+
 fn PairCounter.add_latest(edit self, counters: [CellCounter]) {
   @rows.increment((counters[@first].latest, counters[@second].latest))
 }
@@ -144,7 +148,12 @@ pub fn summarize(
   // In a table of one column, a blank line is a row that holds NULL.
   var reader = csv.reader_with_blank_lines(text.trim_prefix("\u{feff}"), ',')
   names = read_header(edit reader)
-  var pair_counters = choices.map(choice => PairCounter(names, choice))
+  var pair_counters = List<PairCounter>()
+  for choice in choices {
+    counter = PairCounter(names, choice)
+    if not pair_counters.any(earlier => earlier.is_like(counter)) { pair_counters.push(counter) }
+  }
+
   var counters = names.map(_ => CellCounter {}), nulls = List<Bool>(), rows: Rows = 0
   while reader.next_with_nulls(edit nulls) {
     if names.size > 1 and nulls == [true] { continue }

@@ -45,3 +45,9 @@ test "a pair has to name two of the table's columns" {
   expect PairChoice.parse(each("t", "t:a", "t:a,a")) is none
   expect summarize("a,b\n", [choice]) fails Problem.unknown_column("z")
 }
+
+test "a pair that's selected twice is kept once" {
+  choice = PairChoice { table_name: "t", first: "a", second: "b" }
+  expect summarize("a,b\n", [choice, PairChoice { ..choice, first: "b", second: "a" }]).pairs.size
+    == 1
+}

@@ -8,6 +8,7 @@ import ./plan { Plan }
 import ./scope { Scope }
 import ./selection
 import ./simplify
+import ./value_set
 
 // A scan, with the part of the filter that's about it alone.
 pub data Input {
@@ -19,9 +20,18 @@ pub data Input {
 // Columns that are all equal. The three lists are parallel, and `places` has each column's input.
 pub data Class { columns: List<Column>, places: List<Size>, keys: List<JoinKey> }
 
+// A selected pair of an input's columns that are in two different classes, whose positions are
+// given in order. No pair of values has more than `heaviest` rows.
+pub data DoubleKey { place: Size, classes: (Size, Size), distinct: F64, heaviest: Int }
+
 // The inputs are in the order of the scope's sources. `crossing` has the exclusions that mention
 // several of them.
-pub data Network { inputs: List<Input>, classes: List<Class>, crossing: List<Filter> }
+pub data Network {
+  inputs: List<Input>,
+  classes: List<Class>,
+  double_keys: List<DoubleKey>,
+  crossing: List<Filter>,
+}
 
 // A filter's parts: one for each source, and the exclusions that mention several.
 pub data Division { local: List<Filter>, crossing: List<Filter> }
@@ -72,5 +82,32 @@ pub fn of(tables: Scope, simple: Plan, edit assumed: List<Assumption>) -> Networ
     }
   })
 
-  Network { inputs, classes, crossing }
+  Network { inputs, classes, double_keys: find_double_keys(tables, simple), crossing }
+}
+
+fn find_double_keys(tables: Scope, simple: Plan) -> List<DoubleKey> {
+  var found = List<DoubleKey>()
+  for place, source in tables.sources {
+    for selected in source.summary.pairs {
+      first = Column { alias: source.alias, name: selected.first }
+      second = Column { alias: source.alias, name: selected.second }
+      one = simple.classes.find_where(class => class.has(first)) else continue
+      other = simple.classes.find_where(class => class.has(second)) else continue
+      if one == other { continue }
+
+      joint = selected.joint
+      allowed =
+        joint.count(simple.filter.tested_values([first]), simple.filter.tested_values([second]))
+      present = joint.count(value_set.not_null(), value_set.not_null())
+      distinct = F64(joint.distinct) * count.share(allowed.both.estimate, present.both.estimate)
+      found.push(DoubleKey {
+        place,
+        classes: (min(one, other), max(one, other)),
+        distinct: max(distinct, 1.0),
+        heaviest: joint.heaviest,
+      })
+    }
+  }
+
+  found
 }

@@ -46,7 +46,8 @@ fn Cell.of(tallies: [PairTally]) -> Cell {
   Cell { first, second: bucket.of(bucket.gather(seconds(tallies))), tallies: proof_only(tallies) }
 }
 
-pub type Pair { cells: List<Cell> }
+// `distinct` and `heaviest` are for joins, so they leave out the pairs that have a NULL.
+pub type Pair { cells: List<Cell>, pub readonly distinct: Int, pub readonly heaviest: Int }
 
 pub spec fn Pair.true_count(self, first: ValueSet, second: ValueSet) -> Int {
   @cells.sum(cell => rows_in_both(cell.tallies, first, second))
@@ -54,7 +55,8 @@ pub spec fn Pair.true_count(self, first: ValueSet, second: ValueSet) -> Int {
 
 type Place = alone(Value, Value) | grid(Size, Size)
 
-// The grid's lines are those of a coarse histogram of each column.
+// There has to be only one tally for each pair of values. The grid's lines are those of a coarse
+// histogram of each column.
 pub fn of(tallies: [PairTally], common_pairs: Size, axis: Detail) -> Pair {
   claim every first: ValueSet {
     every second: ValueSet {
@@ -93,7 +95,11 @@ pub fn of(tallies: [PairTally], common_pairs: Size, axis: Detail) -> Pair {
     cells.push(Cell.of(group))
   }
 
-  Pair { cells }
+  joinable = tallies.filter_map(tally => {
+    if tally.first == value.null or tally.second == value.null { none } else { tally.rows }
+  })
+
+  Pair { cells, distinct: joinable.size, heaviest: joinable.max() else 0 }
 }
 
 fn place_of(tally: PairTally, threshold: Int, across: Histogram, down: Histogram) -> Place {
