@@ -12,7 +12,7 @@ import ./summary { Catalog }
 
 pub fn estimate(catalog: Catalog, asked: Query) -> Answer fails Refusal {
   tables = scope.resolve(catalog, asked)
-  simple = plan.of(asked)
+  simple = plan.of(asked, column => tables.histogram_of(column).range())
   if simple.filter == filter.no_rows { return answer.no_rows() }
 
   var assumed = List<Assumption>()

@@ -63,6 +63,12 @@ fn stands_alone(tally: Tally, threshold: Int) -> Bool {
 // A column that has nothing but NULLs has no kind.
 pub fn Histogram.kind(self) -> Kind? { (try @buckets.last()).span.low.kind() }
 
+// The values from its lowest to its highest, without NULL.
+pub fn Histogram.range(self) -> ValueSet {
+  lowest = @buckets.first_where(each => each.span.low != value.null) else return value_set.of([])
+  value_set.between(lowest.span.low, @buckets[@buckets.size - 1].span.end)
+}
+
 // Returns the position of the first bucket that doesn't end before the item.
 pub fn Histogram.place_of(self, item: Value) -> Size {
   @buckets.partition_point(each => each.span.end <= item)

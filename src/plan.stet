@@ -5,16 +5,22 @@ import ./condition { Column }
 import ./filter { Filter }
 import ./query { Equality, Query }
 import ./simplify
-import ./value_set
+import ./value_set { ValueSet }
 
 // `classes` are the groups of columns that the joins make equal, and all the lists are sorted. The
 // filter has the same test on each column of a class, and NULL doesn't pass it.
 pub data Plan { filter: Filter, classes: List<List<Column>> }
 
-pub fn of(asked: Query) -> Plan {
+// `range_of` gives a set that has all of a column's values. A row only joins if its key is in the
+// other keys' ranges, and writing that as a test lets a selected pair see what goes with it.
+pub fn of(asked: Query, range_of: fn(Column) -> ValueSet) -> Plan {
   classes = classes_of(asked.equalities)
   var written = filter.all_rows
   for each in asked.conditions { written = written.and_also(filter.of(each)) }
+
+  for column in classes.flatten() {
+    written = written.and_also(filter.of_test(column, range_of(column)))
+  }
 
   // Shared tests give pruning more to go on, and pruning can bring new tests to the top.
   simple = share_tests(simplify.pruned(share_tests(written, classes)), classes)
