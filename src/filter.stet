@@ -27,12 +27,17 @@ pub const no_rows = Filter { exclusions: [Filter {}] }
 
 // The columns that it mentions, in order.
 pub fn Filter.columns(self) -> List<Column> {
-  var columns = @tests.map(test => test.column)
-  for exclusion in @exclusions { columns.append(exclusion.columns()) }
-
+  var columns = List<Column>()
+  @add_columns(edit columns)
   columns.sort()
   columns.dedup()
   columns
+}
+
+fn Filter.add_columns(self, edit columns: List<Column>) {
+  for test in @tests { columns.push(test.column) }
+
+  for exclusion in @exclusions { exclusion.add_columns(edit columns) }
 }
 
 // The values that its own tests allow, leaving its exclusions aside, in columns that are all equal.
