@@ -1,0 +1,90 @@
+#!/usr/bin/env python3
+"""Gives the built server a large table, the costliest requests that fit, and a flood of junk."""
+import functools
+import random
+import socket
+import subprocess
+import time
+
+from support import server
+import estimator as e
+
+MAX_PLAN_SIZE = 8192 - 7
+ROWS = 1_000_000
+WIDE = [first + second for first in "abcdefghijklmnopqrstuvwxyz" for second in "abcdefghijklmnopqrst"]
+rng = random.Random(1)
+
+
+def largest(build):
+    """Returns build(n) for the largest n whose plan fits in a request."""
+    fits = 1
+    for step in (2**power for power in reversed(range(14))):
+        if len(build(fits + step)) <= MAX_PLAN_SIZE:
+            fits += step
+    return build(fits)
+
+
+def nested(leaves):
+    """Alternates "and" with "or", so that the normal form is as deep as the tree."""
+    condition = leaves[0]
+    for at, leaf in enumerate(leaves[1:]):
+        condition = (e.both if at % 2 else e.either)(leaf, condition)
+    return condition
+
+
+def joined(table, equalities=()):
+    plan = functools.reduce(e.join, (e.scan(alias, table) for alias in range(31)))
+    return e.join(plan, e.scan(31, table), *equalities)
+
+
+def wide_test(alias, i):
+    return e.compare((alias, WIDE[i % len(WIDE)]), "<", 50)
+
+
+def paired_test(i):
+    return e.both(e.compare((0, "a"), "!=", i * 7), e.compare((0, "b"), "!=", i))
+
+
+BIG = e.scan(0, "big")
+PLANS = {
+    "negations": lambda n: e.where(BIG, b"\x20" * n + e.is_null((0, "a"))),
+    "filters": lambda n: b"\x02" * n + BIG + e.negation(e.is_null((0, "a"))) * n,
+    "a list": lambda n: e.where(BIG, e.one_of((0, "a"), range(0, 2 * n, 2))),
+    "nested columns": lambda n: e.where(e.scan(0, "wide"), nested([wide_test(0, i) for i in range(n)])),
+    "nested scans": lambda n: e.where(joined("wide"), nested([wide_test(i % 32, i) for i in range(n)])),
+    "pairs": lambda n: e.where(BIG, functools.reduce(e.either, map(paired_test, range(n)))),
+    "one class": lambda n: joined("wide", [((0, "aa"), (i % 32, WIDE[i // 32])) for i in range(n)]),
+    "many classes": lambda n: joined(
+        "wide", [((i % 31, WIDE[i // 31 % 260]), (i % 31 + 1, WIDE[260 + i // 31 % 260])) for i in range(n)]),
+}
+
+server.write_table("big", ["id", "a", "b", "name"], (
+    (i, rng.randrange(10**5), int(5000 * rng.random() ** 2), f"name {i % 50_000}") for i in range(ROWS)))
+server.write_table("wide", WIDE, ([int(900 * rng.random() ** 2) for _ in WIDE] for _ in range(1500)))
+
+for pair in ["big:a", "missing:a,b", "wide:aa,missing"]:
+    assert subprocess.run(server.command([pair]), capture_output=True, timeout=60).returncode == 2
+
+started = time.monotonic()
+with server.running(["big:a,b"]):
+    print(f"started in {time.monotonic() - started:.1f} s")
+    for name, build in PLANS.items():
+        plan = largest(build)
+        started = time.monotonic()
+        answer = e.ask(server.ADDRESS, plan, timeout=10, attempts=1)
+        print(f"{name}: {(time.monotonic() - started) * 1000:.0f} ms")
+        assert answer.lower <= answer.estimate <= answer.upper
+
+    assert e.ask(server.ADDRESS, joined("big"), timeout=10)[:3] == (ROWS**32,) * 3
+    on_ids = joined("big", [((alias, "id"), (alias + 1, "id")) for alias in range(31)])
+    assert e.ask(server.ADDRESS, on_ids, timeout=10)[:3] == (ROWS,) * 3
+
+    with socket.socket(socket.AF_INET, socket.SOCK_DGRAM) as udp:
+        udp.connect(server.ADDRESS)
+        udp.settimeout(10)
+        for plan, status in [(b"\x03" * MAX_PLAN_SIZE, 1), (b"\x02" * 65_500, 3)]:
+            udp.send(b"RQ\x01abcd" + plan)
+            assert udp.recv(100) == b"RA\x01abcd" + bytes([status, 0])
+        for _ in range(20_000):
+            udp.send(b"RQ\x01abcd\x02" + BIG + rng.randbytes(rng.randrange(40)))
+    assert e.ask(server.ADDRESS, BIG, attempts=10)[:3] == (ROWS,) * 3
