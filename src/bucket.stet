@@ -25,7 +25,6 @@ pub fn gather(take tallies: List<Tally>) -> List<Tally> {
   tallies.sort_by(tally => tally.value)
   var gathered = List<Tally>()
   for at, tally in tallies {
-    invariant is_rising(gathered)
     invariant if at == 0 {
       gathered.is_empty()
     } else {
@@ -85,6 +84,8 @@ pub fn Bucket.count(self, set: ValueSet) -> Count {
   if pieces.outside.is_empty() { return count.exactly(@rows) }
 
   prove rows_in(@tallies, set) <= rows_in_pieces(@tallies, pieces.inside)
+
+  // A row that isn't in the set is in one of the other pieces, which gives the lower bound.
   prove @rows <= rows_in(@tallies, set) + rows_in_pieces(@tallies, pieces.outside)
 
   // The guess goes by the narrower side, so that `x = 5` and `x != 5` add up.
@@ -132,8 +133,6 @@ fn Bucket.most_rows_in(self, pieces: [Span]) -> Int {
     capacity = piece.capacity() else return @rows
     if capacity >= @distinct { return @rows }
     proof span_holds_at_most(@tallies, piece, capacity, capacity, @heaviest)
-    prove rows_in_pieces(@tallies, pieces[..at + 1])
-      <= rows_in_pieces(@tallies, pieces[..at]) + rows_in_span(@tallies, piece)
     most += capacity * @heaviest
     if most >= @rows { return @rows }
   }

@@ -49,13 +49,7 @@ pub fn Filter.tested_values(self, columns: [Column]) -> ValueSet {
   }
 
   var values = value_set.everything()
-  for at, test in @tests {
-    invariant every item: Value {
-      values.has(item) == every done in @tests[..at] {
-        if columns.has(done.column) { done.values.has(item) }
-      }
-    }
-
+  for test in @tests {
     if columns.has(test.column) { values = values.intersection(test.values) }
   }
 
@@ -86,7 +80,6 @@ pub fn Filter.and_also(take self, take other: Filter) -> Filter {
   if self == no_rows or other == no_rows { return no_rows }
   Filter { tests, exclusions } = take other
   for at, test in tests {
-    invariant @exclusions == (old self).exclusions
     invariant every row: Row {
       (every kept in @tests { kept.passes(row) })
         == every given in (old self).tests + tests[..at] { given.passes(row) }

@@ -78,11 +78,7 @@ pub fn Histogram.count(self, set: ValueSet) -> Count {
   claim result.allows(@true_count(set))
 
   var total = count.exactly(0)
-  for at, each in @buckets {
-    invariant total.allows(@buckets[..at].sum(done => rows_in(done.tallies, set)))
-
-    total = total.plus(each.count(set))
-  }
+  for each in @buckets { total = total.plus(each.count(set)) }
 
   total
 }

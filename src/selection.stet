@@ -52,7 +52,6 @@ fn count_tests(
 
   var passing = count.exactly(source.rows), is_counted = List.filled(tests.size, false)
   for selected in source.pairs {
-    invariant is_counted.size == tests.size
     invariant every rows: List<Row> {
       if source.describes(rows) {
         passing.allows(rows.count(row => passes_counted(tests, is_counted, row)))

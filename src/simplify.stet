@@ -57,12 +57,6 @@ pub fn possible_values(given: Filter, columns: [Column]) -> ValueSet {
 
   var values = given.tested_values(columns)
   for exclusion in given.exclusions {
-    invariant every row: Row {
-      every item: Value {
-        if all_hold(row, columns, item) and given.passes(row) { values.has(item) }
-      }
-    }
-
     if sufficient_values(exclusion, columns) is some(excluded) { values = values.without(excluded) }
   }
 
