@@ -7,6 +7,7 @@ SPEC.md is a brief, so these were decided here.
 - **How are tables supplied, and who selects the column pairs?** Tables are CSV files in a folder, and the operator names the pairs on the command line.
 - **What does a condition mean for a missing value?** What it does in SQL: a comparison with NULL is unknown, and only rows whose condition is true count.
 - **Is the estimate a whole number too?** Yes. A float couldn't always lie between two large whole bounds.
+- **Which types can a column have?** Integers and texts. A column of decimals is text, so it compares by its bytes, and comparing it with a number is refused.
 - **Who may ask?** Anyone who can reach the port. The spec has no accounts, so the server belongs on a trusted network.
 
 ## Rules that must always hold
@@ -16,3 +17,15 @@ SPEC.md is a brief, so these were decided here.
 4. Contradictory ranges on a column give exactly zero rows.
 5. If my estimate treats two things as independent, the reply says which.
 6. No datagram, however damaged, stops the server or changes anyone else's answer.
+
+## Other rules
+- The estimate is rounded to the nearest row, but it's at least 1 unless the upper bound is 0.
+- Rule 3 covers regrouping conditions, moving them above or below a join, reordering joins and swapping an equality's sides. It doesn't cover giving the scans other aliases.
+- If a request has several faults, the refusal names one of them, and which may depend on its order.
+- The lower bound is 0 for a condition whose alternatives span several scans, for a join on two columns or in a cycle, and for an equality within one scan.
+- If a filter could use two selected pairs that share a column, it uses the one that was given first.
+- A join on two columns is estimated as one key only if each of its tables has that pair selected.
+- A column that has only NULLs, or no rows, can be compared with a number or a text.
+- A blank line in a CSV file is skipped, unless the table has one column, where it's a row that holds NULL.
+- The server doesn't start, and exits with 2, if a table is damaged or has over two billion rows, or if a pair names something that isn't there. Files that don't end in .csv are ignored.
+- Tables are read once. To pick up a change, restart the server.
