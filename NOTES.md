@@ -19,10 +19,10 @@ SPEC.md is a brief, so these were decided here.
 6. No datagram, however damaged, stops the server or changes anyone else's answer.
 
 ## Other rules
-- The estimate is rounded to the nearest row, but it's at least 1 unless the upper bound is 0.
+- The estimate is worked out to about 15 digits and rounded to the nearest row, but it's at least 1 unless the upper bound is 0.
 - Rule 3 covers regrouping conditions, moving them above or below a join, reordering joins and swapping an equality's sides. It doesn't cover giving the scans other aliases.
 - If a request has several faults, the refusal names one of them, and which may depend on its order.
-- The lower bound is 0 for a condition whose alternatives span several scans, for a join on two columns or in a cycle, and for an equality within one scan.
+- The lower bound is 0 for alternatives that still span several scans once simplified, for a join on two columns or in a cycle, and for an equality within one scan.
 - If a filter could use two selected pairs that share a column, it uses the one that was given first.
 - A join on two columns is estimated as one key only if each of its tables has that pair selected.
 - A column that has only NULLs, or no rows, can be compared with a number or a text.

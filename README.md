@@ -20,7 +20,7 @@ print(answer.estimate, answer.lower, answer.upper)
 print(answer.assumptions)
 ```
 
-    5 0 9
+    5 3 9
     [('independent keys', [[(1, 'id')], [(1, 'city'), (1, 'state')]])]
 
 The true count is 6. The estimate assumed that where customers live has nothing to do with which of them order.
