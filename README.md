@@ -43,7 +43,7 @@ Ten million rows of four columns took 14 s and 3.3 GB to summarize. A filter the
 - Counting a CSV file's values, reading requests and writing replies.
 - The steps from each table's bounds to those in the reply, which include all of joins.
 - Reordering or repeating conditions never changes the answer.
-- Contradictory ranges give exactly zero rows, even across alternatives or joins.
+- Contradictory ranges give exactly zero rows. Where that takes trying alternatives in turn, it holds up to a limit on the work (see NOTES.md).
 - A reply names its assumptions, and one that names none has the true count.
 - Estimates are close, and damaged requests don't stop the server.
 
@@ -55,7 +55,7 @@ Each call checks that its lower bound isn't above its upper one, and sends no re
 | main, request, reply | The server and its datagrams |
 | load, summary, histogram, bucket, pair | The statistics |
 | query, condition, scope | What's asked, and whether it fits the tables |
-| value, value_set, filter, simplify, plan | The normal form of a query |
+| value, value_set, filter, simplify, contradiction, plan | The normal form of a query |
 | count, selection | The rows of one table |
 | network, join_key, join_guess, join_bounds | The rows of a join |
 | estimator, answer, assumption | The answer |

@@ -113,6 +113,38 @@ test "alternatives whose ranges contradict each other give exactly zero rows" (s
   expect answer_in(model.random_world(edit rng), asked) == answer.no_rows()
 }
 
+// Each scan is of a table that has every combination of a, b and c from 0 to 9.
+fn ask_cube(scans: Size, equalities: [Equality], conditions: [Condition]) -> Answer {
+  lines = List.filled_by(1000, i => "{i / 100},{i / 10 % 10},{i % 10}\n").join("")
+  var catalog = Catalog()
+  catalog["cube"] = load.summarize("a,b,c\n{lines}") catch e { panic("{e}") }
+  asked = Query {
+    scans: List.filled_by(scans, i => Scan { alias: u8(i), table_name: "cube" }),
+    conditions,
+    equalities,
+  }
+
+  estimate(catalog, asked) catch e { panic("refused: {e}") }
+}
+
+test "alternatives that each contradict a different join give exactly zero rows" {
+  on_a: Condition = :both(compare("0.a", :less, 3), compare("1.a", :greater, 5))
+  on_b: Condition = :both(compare("0.b", :less, 3), compare("1.b", :greater, 5))
+  expect ask_cube(2, [joins("0.a", "1.a"), joins("0.b", "1.b")], [:either(on_a, on_b)])
+    == answer.no_rows()
+}
+
+test "a chain of alternatives that ends in a contradiction gives exactly zero rows" {
+  conditions: List<Condition> = [
+    compare("a", :less, 3),
+    :either(compare("a", :greater, 5), compare("b", :less, 3)),
+    :either(compare("b", :greater, 5), compare("c", :less, 3)),
+    :either(compare("b", :greater, 5), compare("c", :greater, 5)),
+  ]
+
+  expect ask_cube(1, [], conditions) == answer.no_rows()
+}
+
 // 1,000 customers in 4 regions, and 5,000 orders, of which one in five is open. It scans the orders
 // as alias 0, and the customers as alias 1.
 fn ask_shop(equalities: [Equality], conditions: [Condition] = []) -> Answer {

@@ -129,3 +129,19 @@ fn is_result(asked: Query, row: Map<Column, Int>) -> Bool {
   asked.equalities.all(each => row.has(each.left) and row.get(each.left) == row.get(each.right))
     and asked.conditions.all(each => truth(each, row) == 2)
 }
+
+// Whether any values of these columns pass the query, whose numbers are from -1 to `highest`.
+pub fn can_pass(asked: Query, columns: [Column], highest: Size) -> Bool {
+  var rows: List<Map<Column, Int>> = [Map()]
+  for column in columns {
+    for with_null in copy rows {
+      for number in -2..=highest + 1 {
+        var row = copy with_null
+        row[column] = number
+        rows.push(row)
+      }
+    }
+  }
+
+  rows.any(row => is_result(asked, row))
+}

@@ -2,6 +2,7 @@
 // on which equalities were written and which only follow from the others.
 import graph
 import ./condition { Column }
+import ./contradiction
 import ./filter { Filter }
 import ./query { Equality, Query }
 import ./simplify
@@ -22,8 +23,8 @@ pub fn of(asked: Query, range_of: fn(Column) -> ValueSet) -> Plan {
     written = written.and_also(filter.of_test(column, range_of(column)))
   }
 
-  // Shared tests give pruning more to go on, and pruning can bring new tests to the top.
-  simple = share_tests(simplify.pruned(share_tests(written, classes)), classes)
+  var simple = simplify.with_joins(written, classes)
+  if contradiction.is_found(simple, classes) { simple = filter.no_rows }
 
   // All that `x = x` says is that x isn't NULL.
   Plan { filter: simple, classes: classes.filter(class => class.size > 1) }
@@ -44,14 +45,4 @@ fn classes_of(equalities: [Equality]) -> List<List<Column>> {
   for at, column in columns { classes.get_or_insert(sets.find(at), []).push(column) }
 
   classes.values()
-}
-
-// Whatever is asked of one column holds for the columns that are equal to it.
-fn share_tests(take given: Filter, classes: [List<Column>]) -> Filter {
-  for class in classes {
-    values = given.tested_values(class).intersection(value_set.not_null())
-    for column in class { given = given.and_also(filter.of_test(column, values)) }
-  }
-
-  given
 }

@@ -42,6 +42,22 @@ pub fn pruned(given: Filter, known: Filter = filter.all_rows) -> Filter {
   kept
 }
 
+// Simplifies a filter for rows in which each class's columns are equal, and aren't NULL.
+pub fn with_joins(take given: Filter, classes: [List<Column>]) -> Filter {
+  // Shared tests give pruning more to go on, and pruning can bring new tests to the top.
+  share_tests(pruned(share_tests(given, classes)), classes)
+}
+
+// Whatever is asked of one column holds for the columns that are equal to it.
+fn share_tests(take given: Filter, classes: [List<Column>]) -> Filter {
+  for class in classes {
+    values = given.tested_values(class).intersection(value_set.not_null())
+    for column in class { given = given.and_also(filter.of_test(column, values)) }
+  }
+
+  given
+}
+
 spec fn all_hold(row: Row, columns: [Column], item: Value) -> Bool {
   every column in columns { cell(row, column) == item }
 }

@@ -67,6 +67,9 @@ pub fn ValueSet.is_empty(self) -> Bool {
   @cuts.is_empty()
 }
 
+// How many ends its ranges have, which is what the cost of using it goes by.
+pub fn ValueSet.ends(self) -> Size { @cuts.size }
+
 pub fn ValueSet.is_subset_of(self, other: ValueSet) -> Bool {
   claim result == every item: Value {
     if @has(item) { other.has(item) }

@@ -45,6 +45,13 @@ def paired_test(i):
     return e.both(e.compare((0, "a"), "!=", i * 7), e.compare((0, "b"), "!=", i))
 
 
+def seating(seats):
+    """One guest too many for the seats. Showing that takes a case for each way to seat the rest."""
+    return functools.reduce(e.both, (
+        functools.reduce(e.either, (e.compare((seat, "aa"), "=", guest) for seat in range(seats)))
+        for guest in range(seats + 1)))
+
+
 BIG = e.scan(0, "big")
 PLANS = {
     "negations": lambda n: e.where(BIG, b"\x20" * n + e.is_null((0, "a"))),
@@ -74,6 +81,12 @@ with server.running(["big:a,b"]):
         answer = e.ask(server.ADDRESS, plan, timeout=10, attempts=1)
         print(f"{name}: {(time.monotonic() - started) * 1000:.0f} ms")
         assert answer.lower <= answer.estimate <= answer.upper
+
+    for seats in range(2, 30):
+        started = time.monotonic()
+        answer = e.ask(server.ADDRESS, e.where(joined("wide"), seating(seats)), timeout=10, attempts=1)
+        print(f"{seats} seats: {(time.monotonic() - started) * 1000:.0f} ms")
+        assert answer.lower == 0 and (seats > 4 or answer.upper == 0)
 
     assert e.ask(server.ADDRESS, joined("big"), timeout=10)[:3] == (ROWS**32,) * 3
     on_ids = joined("big", [((alias, "id"), (alias + 1, "id")) for alias in range(31)])

@@ -1,0 +1,67 @@
+import random
+import ./condition { Condition }
+import ./model
+import ./plan
+import ./query { Equality, Query }
+import ./samples { column, equals, pick }
+import ./value
+import ./value_set
+
+fn has_no_rows(asked: Query) -> Bool {
+  plan.of(asked, _ => value_set.everything()).filter == filter.no_rows
+}
+
+test "a query of a dozen comparisons has no rows just when no values could pass it" (seed: u32) {
+  var rng = random.new(seed), asked = Query {}
+  columns = ["0.a", "0.b", "1.a"].map(column)
+  for _ in 0..6 {
+    sides = List.filled_by(
+      2,
+      _ => Condition.compare(
+        pick(edit rng, columns),
+        pick(edit rng, condition.Operator.all),
+        value.of_number(rng.below(2)),
+      ),
+    )
+
+    asked.conditions.push(:either(sides[0], sides[1]))
+  }
+
+  while rng.below(2) == 0 {
+    asked.equalities.push(Equality {
+      left: pick(edit rng, columns),
+      right: pick(edit rng, columns),
+    })
+  }
+
+  expect has_no_rows(asked) == not model.can_pass(asked, columns, 2)
+}
+
+test "a nested query has no rows just when no values could pass it" (seed: u32) {
+  var rng = random.new(seed)
+  columns = ["0.a", "0.b", "1.a"].map(column)
+  asked = Query {
+    conditions: List.filled_by(3, _ => samples.random_condition(edit rng, columns, 2, 3)),
+    equalities: List.filled(rng.below(2), samples.joins("0.a", "1.a")),
+  }
+
+  expect has_no_rows(asked) == not model.can_pass(asked, columns, 2)
+}
+
+// Each seat's column says who sits there, and there's one guest too many.
+fn seating(seats: Size) -> Query {
+  var asked = Query {}
+  for guest in 0..=seats {
+    var is_seated = equals("seat0", guest)
+    for seat in 1..seats { is_seated = :either(is_seated, equals("seat{seat}", guest)) }
+
+    asked.conditions.push(is_seated)
+  }
+
+  asked
+}
+
+test "the search gives up on a puzzle that has too many cases" {
+  expect has_no_rows(seating(4))
+  expect not has_no_rows(seating(12))
+}
