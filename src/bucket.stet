@@ -1,5 +1,6 @@
 // A summary of the rows whose values lie in one span.
 import ./count { Count }
+import ./row { Record, frequency }
 import ./value { Span, Value }
 import ./value_set { ValueSet }
 
@@ -17,10 +18,20 @@ pub spec fn rows_in(tallies: [Tally], set: ValueSet) -> Int {
   tallies.sum(tally => if set.has(tally.value) { tally.rows } else { 0 })
 }
 
+pub spec fn rows_of(tallies: [Tally], item: Value) -> Int {
+  tallies.sum(tally => if tally.value == item { tally.rows } else { 0 })
+}
+
+// Whether the tallies have the right number of rows for each value of the named column.
+pub spec fn are_tallies_of(tallies: [Tally], records: [Record], name: Text) -> Bool {
+  every item: Value { rows_of(tallies, item) == frequency(records, name, item) }
+}
+
 // Puts tallies in order, and adds up those of the same value.
 pub fn gather(take tallies: List<Tally>) -> List<Tally> {
   claim is_rising(result)
   claim every set: ValueSet { rows_in(result, set) == rows_in(old tallies, set) }
+  claim every item: Value { rows_of(result, item) == rows_of(old tallies, item) }
 
   tallies.sort_by(tally => tally.value)
   var gathered = List<Tally>()
@@ -32,6 +43,7 @@ pub fn gather(take tallies: List<Tally>) -> List<Tally> {
     }
 
     invariant every set: ValueSet { rows_in(gathered, set) == rows_in(tallies[..at], set) }
+    invariant every item: Value { rows_of(gathered, item) == rows_of(tallies[..at], item) }
 
     if gathered.last()?.value == tally.value {
       gathered[gathered.size - 1].rows += tally.rows

@@ -1,4 +1,5 @@
 // A condition as the planner wrote it, and what it means.
+import ./row { Row, cell }
 import ./value { Value }
 
 // A column of the scan that has this alias.
@@ -16,10 +17,6 @@ pub type Condition =
   | negation(Condition)
   | both(Condition, Condition)
   | either(Condition, Condition)
-
-pub type Row = Map<Column, Value>
-
-pub spec fn cell(row: Row, column: Column) -> Value { row.get(column) else value.null }
 
 pub type Truth = yes | no | unknown
 

@@ -3,6 +3,7 @@ import ./condition { Condition }
 import ./load
 import ./model { World }
 import ./query { Equality, Scan }
+import ./row { Record }
 import ./samples { column, compare, equals, joins, pick }
 import ./value
 
@@ -209,7 +210,10 @@ test "ranges that contradict each other through a join give exactly zero rows" {
 
 test "a count can be too large for 64 bits" {
   var catalog = Catalog()
-  catalog["t"] = summary.Summary { rows: summary.max_rows, columns: Map(), pairs: [] }
+  catalog["t"] = summary.Summary(
+    summary.max_rows,
+    proof_only(range_list(0, summary.max_rows).map(_ => Record {})),
+  )
   given = estimate(catalog, Query {
     scans: List.filled_by(32, i => Scan { alias: u8(i), table_name: "t" }),
   })

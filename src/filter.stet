@@ -1,6 +1,7 @@
 // Conditions in a normal form. Those that differ only in order, grouping or repetition become the
 // same Filter, so nothing that's worked out from it can tell them apart.
-import ./condition { Column, Condition, Operator, Row, cell }
+import ./condition { Column, Condition, Operator }
+import ./row { Row, cell }
 import ./value { Value }
 import ./value_set { ValueSet }
 

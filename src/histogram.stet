@@ -2,6 +2,8 @@
 // counted exactly. The other values share buckets that have about the same number of rows.
 import ./bucket { Bucket, Tally, is_rising, rows_in }
 import ./count { Count }
+import ./counting
+import ./row { Record }
 import ./value { Kind, Value }
 import ./value_set { ValueSet }
 
@@ -10,15 +12,35 @@ import ./value_set { ValueSet }
 pub data Detail { common_values: u8, buckets: u8 } where buckets > 0
 
 // The buckets are in order, and their spans don't overlap.
-pub type Histogram { pub readonly buckets: List<Bucket> }
+pub type Histogram {
+  pub readonly buckets: List<Bucket>,
+  pub readonly tallies: ProofOnly<List<Tally>>,
+}
+  claim every set: ValueSet {
+    @buckets.sum(each => rows_in(each.tallies, set)) == rows_in(@tallies, set)
+  }
 
-pub spec fn Histogram.true_count(self, set: ValueSet) -> Int {
-  @buckets.sum(each => rows_in(each.tallies, set))
+pub spec fn Histogram.describes(self, records: [Record], name: Text) -> Bool {
+  bucket.are_tallies_of(@tallies, records, name)
+}
+
+pub proof fn counts_records(column: Histogram, records: [Record], name: Text, set: ValueSet) {
+  require column.describes(records, name)
+  claim rows_in(column.tallies, set) == records.count(record => set.has(record.cell(name)))
+
+  counting.tallies_add_up(
+    column.tallies,
+    tally => tally.value,
+    tally => tally.rows,
+    records,
+    record => record.cell(name),
+    item => set.has(item),
+  )
 }
 
 pub fn of(tallies: [Tally], detail: Detail) -> Histogram {
   proved require is_rising(tallies)
-  claim every set: ValueSet { result.true_count(set) == rows_in(tallies, set) }
+  claim result.tallies == tallies
 
   fits_whole = tallies.size <= Int(detail.common_values) + detail.buckets
   threshold = if fits_whole {
@@ -45,7 +67,7 @@ pub fn of(tallies: [Tally], detail: Detail) -> Histogram {
     }
   }
 
-  Histogram { buckets }
+  Histogram { buckets, tallies: proof_only(tallies) }
 }
 
 // Returns the lowest frequency that at most `limit` of these are above. Values that tie for the
@@ -75,7 +97,7 @@ pub fn Histogram.place_of(self, item: Value) -> Size {
 }
 
 pub fn Histogram.count(self, set: ValueSet) -> Count {
-  claim result.allows(@true_count(set))
+  claim result.allows(rows_in(@tallies, set))
 
   var total = count.exactly(0)
   for each in @buckets { total = total.plus(each.count(set)) }

@@ -1,11 +1,13 @@
 import ./count
 import ./value_set
+import ./histogram
+import ./value
 
-fn column_of(text: Str, name: Str) -> Histogram {
+fn column_of(text: Str, name: Str) -> histogram.Histogram {
   summarize(text).columns.get(name) else panic("there's no such column")
 }
 
-fn has_exactly(column: Histogram, wanted: Value, rows: Int) -> Bool {
+fn has_exactly(column: histogram.Histogram, wanted: value.Value, rows: Int) -> Bool {
   column.count(value_set.only(wanted)) == count.exactly(rows)
 }
 

@@ -3,13 +3,34 @@
 import ./bucket { Bucket, Tally, rows_in }
 import ./count { Count }
 import ./histogram { Detail, Histogram }
+import ./counting
+import ./row { Record }
 import ./value { Value }
 import ./value_set { ValueSet }
 
 // How many rows have one pair of values.
 pub data PairTally { first: Value, second: Value, rows: Int } where rows > 0
 
-spec fn rows_in_both(tallies: [PairTally], first: ValueSet, second: ValueSet) -> Int {
+pub spec fn rows_of_both(tallies: [PairTally], first: Value, second: Value) -> Int {
+  tallies.sum(tally => if tally.first == first and tally.second == second { tally.rows } else { 0 })
+}
+
+// Whether the tallies have the right number of rows for each pair of values in the named columns.
+pub spec fn are_tallies_of(
+  tallies: [PairTally],
+  records: [Record],
+  first: Text,
+  second: Text,
+) -> Bool {
+  every one: Value {
+    every other: Value {
+      rows_of_both(tallies, one, other)
+        == records.count(record => record.cell(first) == one and record.cell(second) == other)
+    }
+  }
+}
+
+pub spec fn rows_in_both(tallies: [PairTally], first: ValueSet, second: ValueSet) -> Int {
   tallies.sum(tally => if first.has(tally.first) and second.has(tally.second) {
     tally.rows
   } else {
@@ -47,10 +68,39 @@ fn Cell.of(tallies: [PairTally]) -> Cell {
 }
 
 // `distinct` and `heaviest` are for joins, so they leave out the pairs that have a NULL.
-pub type Pair { cells: List<Cell>, pub readonly distinct: Int, pub readonly heaviest: Int }
+pub type Pair {
+  cells: List<Cell>,
+  pub readonly distinct: Int,
+  pub readonly heaviest: Int,
+  pub readonly tallies: ProofOnly<List<PairTally>>,
+}
+  claim every first: ValueSet {
+    every second: ValueSet {
+      @cells.sum(cell => rows_in_both(cell.tallies, first, second))
+        == rows_in_both(@tallies, first, second)
+    }
+  }
 
-pub spec fn Pair.true_count(self, first: ValueSet, second: ValueSet) -> Int {
-  @cells.sum(cell => rows_in_both(cell.tallies, first, second))
+pub proof fn counts_records(
+  joint: Pair,
+  records: [Record],
+  first: Text,
+  second: Text,
+  in_first: ValueSet,
+  in_second: ValueSet,
+) {
+  require are_tallies_of(joint.tallies, records, first, second)
+  claim rows_in_both(joint.tallies, in_first, in_second)
+    == records.count(each => in_first.has(each.cell(first)) and in_second.has(each.cell(second)))
+
+  counting.tallies_add_up(
+    joint.tallies,
+    tally => (tally.first, tally.second),
+    tally => tally.rows,
+    records,
+    record => (record.cell(first), record.cell(second)),
+    both => in_first.has(both.0) and in_second.has(both.1),
+  )
 }
 
 type Place = alone(Value, Value) | grid(Size, Size)
@@ -58,11 +108,7 @@ type Place = alone(Value, Value) | grid(Size, Size)
 // There has to be only one tally for each pair of values. The grid's lines are those of a coarse
 // histogram of each column.
 pub fn of(tallies: [PairTally], common_pairs: Size, axis: Detail) -> Pair {
-  claim every first: ValueSet {
-    every second: ValueSet {
-      result.true_count(first, second) == rows_in_both(tallies, first, second)
-    }
-  }
+  claim result.tallies == tallies
 
   threshold = histogram.common_threshold(tallies.map(tally => tally.rows), common_pairs)
   across = histogram.of(bucket.gather(firsts(tallies)), axis)
@@ -99,7 +145,12 @@ pub fn of(tallies: [PairTally], common_pairs: Size, axis: Detail) -> Pair {
     if tally.first == value.null or tally.second == value.null { none } else { tally.rows }
   })
 
-  Pair { cells, distinct: joinable.size, heaviest: joinable.max() else 0 }
+  Pair {
+    cells,
+    distinct: joinable.size,
+    heaviest: joinable.max() else 0,
+    tallies: proof_only(tallies),
+  }
 }
 
 fn place_of(tally: PairTally, threshold: Int, across: Histogram, down: Histogram) -> Place {
@@ -111,7 +162,7 @@ fn place_of(tally: PairTally, threshold: Int, across: Histogram, down: Histogram
 pub data Joint { both: Count, first: F64, second: F64 }
 
 pub fn Pair.count(self, first: ValueSet, second: ValueSet) -> Joint {
-  claim result.both.allows(@true_count(first, second))
+  claim result.both.allows(rows_in_both(@tallies, first, second))
 
   var joint = Joint { both: count.exactly(0), first: 0.0, second: 0.0 }
   for cell in @cells {

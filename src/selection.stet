@@ -1,25 +1,24 @@
 // Counts the rows of one table that pass a filter.
 import ./assumption { Assumption, note_independence }
-import ./condition { Column, Row }
+import ./condition { Column }
+import ./row { Row }
 import ./count { Count }
 import ./filter { Filter, Test }
+import ./histogram
+import ./pair
 import ./summary { ColumnPair, Summary }
 
 // Adds what the estimate assumes to `assumed`. An exact count assumes nothing.
 pub fn count_rows(source: Summary, given: Filter, edit assumed: List<Assumption>) -> Count {
-  claim every rows: List<Row> {
-    if source.describes(rows) { result.allows(rows.count(row => given.passes(row))) }
-  }
+  claim result.allows(source.records.count(record => given.passes(record.as_row())))
 
   assumed_before = assumed.size
   var parts = List<List<Column>>()
   var passing = count_tests(source, given.tests, edit parts, edit assumed)
   for at, exclusion in given.exclusions {
-    invariant every rows: List<Row> {
-      if source.describes(rows) {
-        passing.allows(rows.count(row => passes_up_to(given, at, row)))
-      }
-    }
+    invariant passing.allows(
+      source.records.count(record => passes_up_to(given, at, record.as_row()))
+    )
 
     part = count_rows(source, exclusion, edit assumed).complement(source.rows)
     passing = passing.overlap(part, source.rows)
@@ -44,19 +43,15 @@ fn count_tests(
   edit parts: List<List<Column>>,
   edit assumed: List<Assumption>,
 ) -> Count {
-  claim every rows: List<Row> {
-    if source.describes(rows) {
-      result.allows(rows.count(row => every test in tests { test.passes(row) }))
-    }
-  }
+  claim result.allows(source.records.count(record => every test in tests {
+    test.passes(record.as_row())
+  }))
 
   var passing = count.exactly(source.rows), is_counted = List.filled(tests.size, false)
   for selected in source.pairs {
-    invariant every rows: List<Row> {
-      if source.describes(rows) {
-        passing.allows(rows.count(row => passes_counted(tests, is_counted, row)))
-      }
-    }
+    invariant passing.allows(
+      source.records.count(record => passes_counted(tests, is_counted, record.as_row()))
+    )
 
     first = tests.find_where(test => test.column.name == selected.first) else continue
     second = tests.find_where(test => test.column.name == selected.second) else continue
@@ -70,11 +65,9 @@ fn count_tests(
 
   for at, test in tests {
     invariant is_counted.size == tests.size and every i in 0..at { is_counted[i] }
-    invariant every rows: List<Row> {
-      if source.describes(rows) {
-        passing.allows(rows.count(row => passes_counted(tests, is_counted, row)))
-      }
-    }
+    invariant passing.allows(
+      source.records.count(record => passes_counted(tests, is_counted, record.as_row()))
+    )
 
     if is_counted[at] { continue }
     part = count_test(source, test, edit assumed)
@@ -98,16 +91,18 @@ fn count_pair(
   edit assumed: List<Assumption>,
 ) -> Count {
   proved require first.column.name == selected.first and second.column.name == selected.second
-  claim every rows: List<Row> {
-    if source.describes(rows) and selected.describes(rows) {
-      result.allows(rows.count(row => first.passes(row) and second.passes(row)))
-    }
-  }
+  proved require selected.describes(source.records)
+  claim result.allows(
+    source.records.count(record => first.passes(record.as_row()) and second.passes(record.as_row()))
+  )
 
   assumed_before = assumed.size
   in_first = count_test(source, first, edit assumed)
   in_second = count_test(source, second, edit assumed)
   joint = selected.joint.count(first.values, second.values)
+  proof pair.counts_records(
+    selected.joint, source.records, selected.first, selected.second, first.values, second.values,
+  )
 
   // The grid is coarser than the histograms, so it only says how much the columns go together.
   affinity = count.share(joint.both.estimate, joint.first * joint.second)
@@ -119,11 +114,15 @@ fn count_pair(
 }
 
 fn count_test(source: Summary, test: Test, edit assumed: List<Assumption>) -> Count {
-  claim every rows: List<Row> {
-    if source.describes(rows) { result.allows(rows.count(row => test.passes(row))) }
-  }
+  claim result.allows(source.records.count(record => test.passes(record.as_row())))
 
   passing = source.histogram_of(test.column).count(test.values)
+  proof histogram.counts_records(
+    source.histogram_of(test.column),
+    source.records,
+    test.column.name,
+    test.values,
+  )
   if not passing.is_exact() {
     assumed.push(Assumption { kind: :even_spread, parts: [[test.column]] })
   }

@@ -1,5 +1,6 @@
 // Compares the tests at different levels of a filter, which the normal form leaves apart.
-import ./condition { Column, Row, cell }
+import ./condition { Column }
+import ./row { Row, cell }
 import ./filter { Filter }
 import ./value { Value }
 import ./value_set { ValueSet }

@@ -1,9 +1,9 @@
 // The statistics that are kept in place of a table's rows.
-import ./condition { Column, Row, cell }
-import ./filter { Test }
+import ./bucket { Tally }
+import ./condition { Column }
 import ./histogram { Detail, Histogram }
-import ./pair { Pair }
-import ./value_set { ValueSet }
+import ./pair { Pair, PairTally }
+import ./row { Record }
 
 // With this limit, the product of two counts fits in an Int.
 pub const max_rows = 2_000_000_000
@@ -19,38 +19,59 @@ pub data Resolution {
 // Two columns that the operator selected, by name.
 pub data ColumnPair { first: Text, second: Text, joint: Pair }
 
-pub data Summary { rows: Rows, columns: Map<Text, Histogram>, pairs: List<ColumnPair> }
+pub spec fn ColumnPair.describes(self, records: [Record]) -> Bool {
+  pair.are_tallies_of(@joint.tallies, records, @first, @second)
+}
+
+pub type Summary {
+  pub readonly rows: Rows,
+  pub readonly columns: Map<Text, Histogram>,
+  pub readonly pairs: List<ColumnPair>,
+  pub readonly records: ProofOnly<List<Record>>,  // the table's rows, which only proofs see
+}
+  // Every summary describes its table's rows.
+  claim @rows == @records.size
+  claim every name, column in @columns { column.describes(@records, name) }
+  claim every each in @pairs { each.describes(@records) }
+
+// A summary that has no columns yet.
+pub fn Summary.new(rows: Rows, records: ProofOnly<List<Record>>) -> Summary {
+  proved require rows == records.size
+  claim identical(result.records, records)
+
+  Summary { rows, columns: Map(), pairs: [], records }
+}
+
+pub fn Summary.add_column(
+  edit self,
+  name: Text,
+  take tallies: List<Tally>,
+  resolution: Resolution,
+) {
+  proved require bucket.are_tallies_of(tallies, @records, name)
+  claim identical(@records, old @records)
+
+  @columns[name] = histogram.of(bucket.gather(tallies), resolution.column)
+}
+
+pub fn Summary.add_pair(
+  edit self,
+  first: Text,
+  second: Text,
+  tallies: [PairTally],
+  resolution: Resolution,
+) {
+  proved require pair.are_tallies_of(tallies, @records, first, second)
+  claim identical(@records, old @records)
+
+  joint = pair.of(tallies, resolution.common_pairs, resolution.pair_axis)
+  @pairs.push(ColumnPair { first, second, joint })
+}
 
 pub fn Summary.histogram_of(self, column: Column) -> read Histogram {
-  claim @columns.get(column.name) is some(found) and identical(result, found)
+  claim result.describes(@records, column.name)
 
   @columns.get(column.name) else panic("a query's columns are checked before it's estimated")
-}
-
-// Whether the summary was made from these rows, under any alias.
-pub spec fn Summary.describes(self, rows: [Row]) -> Bool {
-  @rows == rows.size and @describes_columns(rows) and every each in @pairs { each.describes(rows) }
-}
-
-spec fn Summary.describes_columns(self, rows: [Row]) -> Bool {
-  every column: Column {
-    if @columns.get(column.name) is some(found) {
-      every set: ValueSet {
-        found.true_count(set) == rows.count(row => set.has(cell(row, column)))
-      }
-    }
-  }
-}
-
-pub spec fn ColumnPair.describes(self, rows: [Row]) -> Bool {
-  every first: Test {
-    every second: Test {
-      if first.column.name == @first and second.column.name == @second {
-        @joint.true_count(first.values, second.values)
-          == rows.count(row => first.passes(row) and second.passes(row))
-      }
-    }
-  }
 }
 
 // The tables' summaries, by name.

@@ -1,0 +1,38 @@
+// The rows that claims are about. The server never holds any of these.
+import ./condition { Column }
+import ./value { Value }
+
+// One row of one table.
+pub spec data Record { names: List<Text> = [], values: List<Value> = [] }
+
+pub spec fn Record.cell(self, name: Text) -> Value {
+  opaque
+
+  at = @names.find_where(each => each == name) else return value.null
+  @values.get(at) else value.null
+}
+
+// How many records have this value in the named column.
+pub spec fn frequency(records: [Record], name: Text, item: Value) -> Int {
+  records.count(record => record.cell(name) == item)
+}
+
+// A row of a query, which has a record for each alias.
+pub spec data Row { records: List<Record> = [] }
+
+pub spec fn Row.record(self, alias: u8) -> Record {
+  opaque
+
+  @records.get(alias) else Record {}
+}
+
+pub spec fn cell(row: Row, column: Column) -> Value { row.record(column.alias).cell(column.name) }
+
+// The row that has this record under every alias.
+pub spec fn Record.as_row(self) -> Row {
+  opaque
+
+  claim every alias: u8 { identical(result.record(alias), self) }
+
+  Row { records: range_list(0, 256).map(_ => self) }
+}
