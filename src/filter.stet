@@ -1,5 +1,7 @@
 // Conditions in a normal form. Those that differ only in order, grouping or repetition become the
 // same Filter, so nothing that's worked out from it can tell them apart.
+part lemmas/filter
+
 import ./condition { Column, Condition, Operator }
 import ./row { Row, cell }
 import ./value { Value }
@@ -10,12 +12,39 @@ Test is Ordered
 
 pub spec fn Test.passes(self, row: Row) -> Bool { @values.has(cell(row, @column)) }
 
+spec fn Test.can_pass(self) -> Bool {
+  any item: Value { @values.has(item) }
+}
+
+spec fn Test.can_fail(self) -> Bool {
+  any item: Value { not @values.has(item) }
+}
+
+spec fn are_in_order(tests: [Test]) -> Bool {
+  every j in 0..tests.size {
+    every i in 0..j { tests[i].column < tests[j].column }
+  }
+}
+
+spec fn allow(tests: [Test], column: Column, item: Value) -> Bool {
+  every test in tests {
+    if test.column == column { test.values.has(item) }
+  }
+}
+
 // A row passes if it passes every test, and none of the exclusions. That's enough for any
 // condition, since "a or b" is "not (not a and not b)".
-//
-// Both lists are sorted, and have no repeats. A column has at most one test, which some values pass
-// and others don't. An exclusion has at least two parts, apart from the one in `no_rows`.
 pub type Filter { pub readonly tests: List<Test> = [], pub readonly exclusions: List<Filter> = [] }
+  // Both lists are sorted, and have no repeats. A column has at most one test.
+  claim are_in_order(@tests)
+  claim @exclusions.strictly_sorted((first, second) => first < second)
+  // Some values pass each test, and others don't.
+  claim every test in @tests { test.can_pass() and test.can_fail() }
+  // An exclusion has at least two parts, apart from the one in `no_rows`.
+  claim every exclusion in @exclusions {
+    exclusion.parts() >= 2 or (exclusion.parts() == 0 and @tests.size + @exclusions.size == 1)
+  }
+
 Filter is Ordered
 
 pub spec fn Filter.passes(self, row: Row) -> Bool {
@@ -25,6 +54,23 @@ pub spec fn Filter.passes(self, row: Row) -> Bool {
 
 pub const all_rows = Filter {}
 pub const no_rows = Filter { exclusions: [Filter {}] }
+
+spec fn Filter.parts(self) -> Int { @tests.size + @exclusions.size }
+
+// Whether its own tests let the column have this value.
+pub spec fn Filter.allows(self, column: Column, item: Value) -> Bool {
+  self != no_rows and allow(@tests, column, item)
+}
+
+// Whether it asks all that the other does, going by their forms alone.
+pub spec fn Filter.refines(self, other: Filter) -> Bool {
+  self == no_rows
+    or (every column: Column {
+      every item: Value {
+        if @allows(column, item) { other.allows(column, item) }
+      }
+    } and every exclusion in other.exclusions { @exclusions.has(exclusion) })
+}
 
 // The columns that it mentions, in order.
 pub fn Filter.columns(self) -> List<Column> {
@@ -60,6 +106,7 @@ pub fn Filter.tested_values(self, columns: [Column]) -> ValueSet {
 pub fn of_test(column: Column, take values: ValueSet) -> Filter {
   claim every row: Row { result.passes(row) == (old values).has(cell(row, column)) }
 
+  proof value_set.same_members(values, value_set.everything())
   if values.is_empty() { return no_rows }
   if values == value_set.everything() { return all_rows }
   Filter { tests: [Test { column, values }] }
@@ -78,6 +125,28 @@ pub fn Filter.and_also(take self, take other: Filter) -> Filter {
     result.passes(row) == ((old self).passes(row) and (old other).passes(row))
   }
 
+  claim (result == no_rows) == any column: Column {
+    every item: Value {
+      not ((old self).allows(column, item) and (old other).allows(column, item))
+    }
+  }
+
+  claim if result != no_rows {
+    every column: Column {
+      every item: Value {
+        result.allows(column, item)
+          == ((old self).allows(column, item) and (old other).allows(column, item))
+      }
+    }
+  }
+
+  claim if result != no_rows {
+    every each: Filter {
+      result.exclusions.has(each)
+        == ((old self).exclusions.has(each) or (old other).exclusions.has(each))
+    }
+  }
+
   if self == no_rows or other == no_rows { return no_rows }
   Filter { tests, exclusions } = take other
   for at, test in tests {
@@ -86,17 +155,62 @@ pub fn Filter.and_also(take self, take other: Filter) -> Filter {
         == every given in (old self).tests + tests[..at] { given.passes(row) }
     }
 
+    invariant are_in_order(@tests) and every kept in @tests { kept.can_pass() and kept.can_fail() }
+    invariant every column: Column {
+      every item: Value {
+        allow(@tests, column, item)
+          == (allow((old self).tests, column, item) and allow(tests[..at], column, item))
+      }
+    }
+
     if not add_test(edit @tests, test) { return no_rows }
   }
 
-  @exclusions.append(exclusions)
-  @exclusions.sort()
-  @exclusions.dedup()
+  add_exclusions(edit @exclusions, exclusions)
+  proof allows_a_value(self)
   self
+}
+
+fn add_exclusions(edit exclusions: List<Filter>, take added: List<Filter>) {
+  claim exclusions.strictly_sorted((first, second) => first < second)
+  claim every each: Filter {
+    exclusions.has(each) == ((old exclusions).has(each) or (old added).has(each))
+  }
+
+  exclusions.append(added)
+  proof order_is_valid(exclusions)
+  exclusions.sort()
+  proof order_is_valid(exclusions)
+  prove exclusions.sorted((first, second) => first < second)
+  prove every each: Filter {
+    exclusions.has(each) == ((old exclusions).has(each) or (old added).has(each))
+  }
+
+  spec sorted = exclusions
+  exclusions.dedup()
+  prove every each in exclusions { sorted.has(each) }
 }
 
 // Returns false if that leaves no value for the test's column.
 fn add_test(edit tests: List<Test>, take added: Test) -> Bool {
+  proved require are_in_order(tests), added.can_fail()
+  proved require every test in tests { test.can_pass() and test.can_fail() }
+  claim are_in_order(tests)
+  claim if result {
+    every test in tests { test.can_pass() and test.can_fail() }
+  }
+
+  claim if not result {
+    every item: Value { not allow(tests, (old added).column, item) }
+  }
+
+  claim every column: Column {
+    every item: Value {
+      allow(tests, column, item)
+        == (allow(old tests, column, item) and allow([old added], column, item))
+    }
+  }
+
   claim every row: Row {
     (result and every test in tests { test.passes(row) })
       == ((old added).passes(row) and every test in old tests { test.passes(row) })

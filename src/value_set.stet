@@ -18,6 +18,29 @@ spec fn is_inside(cuts: [Value], item: Value) -> Bool { cuts.count(cut => cut <=
 
 pub spec fn ValueSet.has(self, item: Value) -> Bool { is_inside(@cuts, item) }
 
+// A set has only one form.
+pub proof fn same_members(first: ValueSet, second: ValueSet) {
+  claim if every item: Value { first.has(item) == second.has(item) } { first == second }
+
+  if every item: Value { first.has(item) == second.has(item) } {
+    same_cuts(first.cuts, second.cuts)
+  }
+}
+
+proof fn same_cuts(first: [Value], second: [Value]) {
+  require is_rising(first), is_rising(second)
+  require every item: Value { is_inside(first, item) == is_inside(second, item) }
+  claim first == second
+
+  prove if first.size > 0 { is_inside(first, first[0]) }
+  prove if second.size > 0 { is_inside(second, second[0]) }
+
+  if first.size > 0 and second.size > 0 {
+    prove first[0] == second[0]
+    same_cuts(first[1..], second[1..])
+  }
+}
+
 pub fn everything() -> ValueSet {
   claim every item: Value { result.has(item) }
 
