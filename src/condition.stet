@@ -64,3 +64,34 @@ pub spec fn Condition.truth(self, row: Row) -> Truth {
     }
   }
 }
+
+// Whether one step turns it into the other. A step swaps, regroups or repeats parts at any depth,
+// or the items of a list. Any reordering or repetition is some number of steps, forward or back.
+pub spec fn Condition.rearranges_to(self, other: Condition) -> Bool {
+  if self == other { return true }
+  if other is :both(a, b) | :either(a, b) and a == self and b == self { return true }
+  match (self, other) {
+    (:both(:both(a, b), c), :both(x, :both(y, z))) if (a, b, c) == (x, y, z) => true
+    (:either(:either(a, b), c), :either(x, :either(y, z))) if (a, b, c) == (x, y, z) => true
+    (:both(a, b), :both(x, y)) | (:either(a, b), :either(x, y)) =>
+      (a.rearranges_to(x) and b.rearranges_to(y)) or (a == y and b == x)
+    (:negation(a), :negation(x)) => a.rearranges_to(x)
+    (:one_of(column, items), :one_of(other_column, other_items)) => column == other_column
+      and items.all(x => other_items.has(x))
+      and other_items.all(x => items.has(x))
+    else => false
+  }
+}
+
+// Whether the part is this condition, or one of those that its "and"s connect, give or take a step.
+pub spec fn Condition.includes(self, part: Condition) -> Bool {
+  @rearranges_to(part)
+    or part.rearranges_to(self)
+    or (self is :both(left, right) and (left.includes(part) or right.includes(part)))
+}
+
+// Whether the list includes it, either whole or as the sides of its "and"s.
+pub spec fn Condition.is_among(self, conditions: [Condition]) -> Bool {
+  (any each in conditions { each.includes(self) })
+    or (self is :both(left, right) and left.is_among(conditions) and right.is_among(conditions))
+}

@@ -1,9 +1,9 @@
 // Conditions in a normal form. Those that differ only in order, grouping or repetition become the
 // same Filter, so nothing that's worked out from it can tell them apart.
-part lemmas/filter
+part lemmas/filter, lemmas/rearranging
 
 import ./condition { Column, Condition, Operator }
-import ./row { Row, cell }
+import ./row { Row, cell, with_only }
 import ./value { Value }
 import ./value_set { ValueSet }
 
@@ -105,6 +105,7 @@ pub fn Filter.tested_values(self, columns: [Column]) -> ValueSet {
 
 pub fn of_test(column: Column, take values: ValueSet) -> Filter {
   claim every row: Row { result.passes(row) == (old values).has(cell(row, column)) }
+  claim result.only_tests(column)
 
   proof value_set.same_members(values, value_set.everything())
   if values.is_empty() { return no_rows }
@@ -114,6 +115,7 @@ pub fn of_test(column: Column, take values: ValueSet) -> Filter {
 
 pub fn Filter.negated(take self) -> Filter {
   claim every row: Row { result.passes(row) == not (old self).passes(row) }
+  claim result.is_opposite_of(old self)
 
   if @tests.size + @exclusions.size != 1 { return Filter { exclusions: [self] } }
   if @tests.is_empty() { return @exclusions.remove(0) }
@@ -145,6 +147,10 @@ pub fn Filter.and_also(take self, take other: Filter) -> Filter {
       result.exclusions.has(each)
         == ((old self).exclusions.has(each) or (old other).exclusions.has(each))
     }
+  }
+
+  claim result.is_meet_of(old self, old other) by {
+    prove every each: Filter { each == no_rows or each.allows_values() } by { allows_a_value(each) }
   }
 
   if self == no_rows or other == no_rows { return no_rows }
@@ -231,7 +237,16 @@ pub fn Filter.or_else(take self, take other: Filter) -> Filter {
     result.passes(row) == ((old self).passes(row) or (old other).passes(row))
   }
 
-  @negated().and_also(other.negated()).negated()
+  claim result.combines(old self, old other, false)
+
+  (not_first, not_second) = (@negated(), other.negated())
+  proof below_opposite(old self, not_first)
+  proof below_opposite(old other, not_second)
+  neither = not_first.and_also(not_second)
+  spec opposite = neither
+  either = neither.negated()
+  proof below_opposite(either, opposite)
+  either
 }
 
 // Returns the filter for the rows where the condition has the wanted truth. Where it's unknown, a
@@ -241,6 +256,9 @@ pub fn of(written: Condition, wanted: Bool = true) -> Filter {
     result.passes(row) == (written.truth(row) == if wanted { :yes } else { :no })
   }
 
+  claim result.is_form_of(written, wanted)
+
+  proof form_of_leaf(written, wanted)
   match written {
     :compare(column, operator, literal) =>
       of_values(column, values_where(operator, literal), wanted)
@@ -257,13 +275,36 @@ pub fn of(written: Condition, wanted: Bool = true) -> Filter {
     :negation(inner) => of(inner, not wanted)
     :both(left, right) => {
       (first, second) = (of(left, wanted), of(right, wanted))
+      proof form_of_sides(written, wanted, first, second)
       if wanted { first.and_also(second) } else { first.or_else(second) }
     }
     :either(left, right) => {
       (first, second) = (of(left, wanted), of(right, wanted))
+      proof form_of_sides(written, wanted, first, second)
       if wanted { first.or_else(second) } else { first.and_also(second) }
     }
   }
+}
+
+// Returns the filter for the rows where all the conditions are true.
+pub fn of_all(conditions: [Condition]) -> Filter {
+  claim every row: Row {
+    result.passes(row) == every each in conditions { each.truth(row) == :yes }
+  }
+
+  claim result.is_form_of_all(conditions)
+
+  var all = all_rows
+  for at, each in conditions {
+    invariant all.is_form_of_all(conditions[..at])
+
+    part = of(each)
+    spec (before, form) = (all, part)
+    all = all.and_also(part)
+    proof one_more_form(conditions[..at], before, each, form, all)
+  }
+
+  all
 }
 
 fn of_values(column: Column, values: ValueSet, wanted: Bool) -> Filter {

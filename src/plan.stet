@@ -16,9 +16,7 @@ pub data Plan { filter: Filter, classes: List<List<Column>> }
 // other keys' ranges, and writing that as a test lets a selected pair see what goes with it.
 pub fn of(asked: Query, range_of: fn(Column) -> ValueSet) -> Plan {
   classes = classes_of(asked.equalities)
-  var written = filter.all_rows
-  for each in asked.conditions { written = written.and_also(filter.of(each)) }
-
+  var written = filter.of_all(asked.conditions)
   for column in classes.flatten() {
     written = written.and_also(filter.of_test(column, range_of(column)))
   }

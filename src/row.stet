@@ -36,3 +36,12 @@ pub spec fn Record.as_row(self) -> Row {
 
   Row { records: range_list(0, 256).map(_ => self) }
 }
+
+// A row that has this value in this column.
+pub spec fn with_only(column: Column, item: Value) -> Row {
+  opaque
+
+  claim cell(result, column) == item
+
+  Record { names: [column.name], values: [item] }.as_row()
+}

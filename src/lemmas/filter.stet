@@ -53,11 +53,7 @@ proof fn order_is_transitive(first: Filter, second: Filter, third: Filter) {
 
 // No single column is left without a value, except in `no_rows`.
 pub proof fn allows_a_value(given: Filter) {
-  claim if given != no_rows {
-    every column: Column {
-      any item: Value { given.allows(column, item) }
-    }
-  }
+  claim given == no_rows or given.allows_values()
 
   prove every column: Column {
     any item: Value { allow(given.tests, column, item) }
@@ -106,19 +102,41 @@ proof fn has_test(first: Filter, second: Filter, test: Test) {
   }
 }
 
-// Only the filters that refine both refine their "and", which settles its form.
-pub proof fn refining_both(first: Filter, second: Filter) {
-  claim every other: Filter {
-    other.refines(first.and_also(second)) == (other.refines(first) and other.refines(second))
-  } by {
-    allows_a_value(other)
+spec fn Filter.allows_values(self) -> Bool {
+  every column: Column {
+    any item: Value { @allows(column, item) }
   }
 }
 
-pub proof fn negating_twice(given: Filter) {
-  claim given.negated().negated() == given
+// Only the filters that refine both refine their "and", which settles its form.
+spec fn Filter.is_meet_of(self, first: Filter, second: Filter) -> Bool {
+  every other: Filter {
+    other.refines(self) == (other.refines(first) and other.refines(second))
+  }
+}
 
-  if given.parts() == 1 and given.tests.first() is some(test) {
-    value_set.same_members(test.values.complement().complement(), test.values)
+spec fn Filter.is_opposite_of(self, other: Filter) -> Bool {
+  opaque
+
+  @only_excludes(other)
+    or other.only_excludes(self)
+    or (@parts() == 1
+      and other.parts() == 1
+      and @tests.first() is some(mine)
+      and other.tests.first() is some(its)
+      and mine.column == its.column
+      and every item: Value { mine.values.has(item) != its.values.has(item) })
+}
+
+spec fn Filter.only_excludes(self, other: Filter) -> Bool {
+  @tests.is_empty() and @exclusions.size == 1 and @exclusions[0] == other
+}
+
+proof fn one_opposite(given: Filter, first: Filter, second: Filter) {
+  claim given.is_opposite_of(first) == first.is_opposite_of(given)
+  claim if first.is_opposite_of(given) and second.is_opposite_of(given) { first == second }
+
+  if first.tests.first() is some(one) and second.tests.first() is some(other) {
+    value_set.same_members(one.values, other.values)
   }
 }
