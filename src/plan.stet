@@ -1,10 +1,10 @@
 // A query in a normal form. It doesn't depend on the order of the joins or of the conditions, nor
 // on which equalities were written and which only follow from the others.
-import graph
 import ./condition { Column }
 import ./contradiction
 import ./filter { Filter }
-import ./query { Equality, Query }
+import ./join_classes
+import ./query { Query }
 import ./simplify
 import ./value_set { ValueSet }
 
@@ -15,7 +15,7 @@ pub data Plan { filter: Filter, classes: List<List<Column>> }
 // `range_of` gives a set that has all of a column's values. A row only joins if its key is in the
 // other keys' ranges, and writing that as a test lets a selected pair see what goes with it.
 pub fn of(asked: Query, range_of: fn(Column) -> ValueSet) -> Plan {
-  classes = classes_of(asked.equalities)
+  classes = join_classes.of(asked.equalities)
   var written = filter.of_all(asked.conditions)
   for column in classes.flatten() {
     written = written.and_also(filter.of_test(column, range_of(column)))
@@ -26,21 +26,4 @@ pub fn of(asked: Query, range_of: fn(Column) -> ValueSet) -> Plan {
 
   // All that `x = x` says is that x isn't NULL.
   Plan { filter: simple, classes: classes.filter(class => class.size > 1) }
-}
-
-fn classes_of(equalities: [Equality]) -> List<List<Column>> {
-  var columns = equalities.flat_map(each => [each.left, each.right])
-  columns.sort()
-  columns.dedup()
-
-  var sets = graph.UnionFind.new()
-  for each in equalities {
-    left = columns.partition_point(column => column < each.left)
-    _ = sets.union(left, columns.partition_point(column => column < each.right))
-  }
-
-  var classes = Map<Size, List<Column>>()
-  for at, column in columns { classes.get_or_insert(sets.find(at), []).push(column) }
-
-  classes.values()
 }

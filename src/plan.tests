@@ -1,3 +1,4 @@
+import ./query { Equality }
 import ./samples { column, compare, joins }
 import ./value
 

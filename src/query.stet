@@ -1,10 +1,23 @@
 // What a planner asks, and why it may be refused.
 import ./condition { Column, Condition }
+import ./row { Row, cell }
+import ./value
 
 // One use of a table. The client chooses the alias, so it doesn't depend on the order of the joins.
 pub data Scan { alias: u8, table_name: Text }
 
 pub data Equality { left: Column, right: Column }
+
+// NULL equals nothing, not even itself.
+pub spec fn Equality.holds(self, row: Row) -> Bool {
+  cell(row, @left) != value.null and cell(row, @left) == cell(row, @right)
+}
+
+pub spec fn are_equated(equalities: [Equality], first: Column, second: Column) -> Bool {
+  any each in equalities {
+    (each.left, each.right) == (first, second) or (each.left, each.right) == (second, first)
+  }
+}
 
 // Where a condition stood in the request's tree makes no difference to the rows, so it isn't kept.
 pub data Query {
@@ -12,6 +25,15 @@ pub data Query {
   conditions: List<Condition> = [],
   equalities: List<Equality> = [],
 }
+
+// Whether it has all of the other's scans, conditions and equalities, in any order or number.
+pub spec fn Query.includes(self, other: Query) -> Bool {
+  (every each in other.scans { @scans.has(each) })
+    and (every each in other.conditions { each.is_among(@conditions) })
+    and every each in other.equalities { are_equated(@equalities, each.left, each.right) }
+}
+
+pub spec fn Query.has_distinct_aliases(self) -> Bool { @scans.all_distinct(scan => scan.alias) }
 
 pub table Reason  | status: u8 {
   malformed       | 1

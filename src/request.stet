@@ -20,6 +20,8 @@ pub fn read_id(datagram: [u8]) -> u32? {
 }
 
 pub fn read_query(datagram: [u8]) -> Query fails Refusal {
+  claim if succeeds { result.has_distinct_aliases() }
+
   if datagram.size < header_size { fail malformed }
   if datagram[2] != version { fail Refusal { reason: :unknown_version } }
   if datagram.size > max_size { fail Refusal { reason: :too_large } }
@@ -34,6 +36,8 @@ pub fn read_query(datagram: [u8]) -> Query fails Refusal {
 // `asked`. There's no limit on depth but the request's size, so that regrouping conditions can't
 // get a query refused.
 fn read_plan(edit input: Cursor, edit asked: Query) {
+  claim if (old asked).has_distinct_aliases() { asked.has_distinct_aliases() }
+
   first_scan = asked.scans.size
   match input.u8() {
     0x01 => read_scan(edit input, edit asked.scans)

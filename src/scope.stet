@@ -1,17 +1,47 @@
 // Finds the tables and columns that a query names, and refuses it if they don't fit.
+part lemmas/scope
+
 import ./condition { Column, Condition, Literal }
 import ./histogram { Histogram }
-import ./query { Equality, Query, Refusal }
+import ./query { Equality, Query, Refusal, Scan }
 import ./summary { Catalog, Summary }
+import ./value { Kind }
 
 pub data Source { alias: u8, summary: read Summary }
 
 // The sources are in the order of their aliases, whatever order the request had.
 pub type Scope { pub readonly sources: List<Source> }
+  claim @sources.strictly_sorted((first, second) => first.alias < second.alias)
+
+spec fn Source.is_of(self, catalog: Catalog, scan: Scan) -> Bool {
+  @alias == scan.alias
+    and catalog.get(scan.table_name) is some(found)
+    and identical(@summary, found)
+}
+
+pub spec fn Scope.is_of(self, catalog: Catalog, scans: [Scan]) -> Bool {
+  (every source in @sources {
+    any scan in scans { source.is_of(catalog, scan) }
+  })
+    and every scan in scans {
+      any source in @sources { source.is_of(catalog, scan) }
+    }
+}
+
+pub spec fn is_valid(catalog: Catalog, asked: Query) -> Bool {
+  any tables: Scope { tables.is_of(catalog, asked.scans) and tables.accepts(asked) }
+}
 
 pub fn resolve(catalog: Catalog, asked: Query) -> Scope fails Refusal {
+  proved require asked.has_distinct_aliases()
+  claim if succeeds { result.is_of(catalog, asked.scans) }
+  claim succeeds == is_valid(catalog, asked)
+
   var sources = List<Source>()
-  for scan in asked.scans {
+  for at, scan in asked.scans {
+    invariant sources.size == at
+      and every i, source in sources { source.is_of(catalog, asked.scans[i]) }
+
     found = catalog.get(scan.table_name)
       else fail Refusal { reason: :unknown_table, name: scan.table_name }
     sources.push(Source { alias: scan.alias, summary: found })
@@ -19,10 +49,13 @@ pub fn resolve(catalog: Catalog, asked: Query) -> Scope fails Refusal {
 
   sources.sort_by(source => source.alias)
   scope = Scope { sources }
-  for each in asked.conditions { scope.check_condition(each) }
+  prove every other: Scope {
+    if other.is_of(catalog, asked.scans) { identical(other, scope) }
+  } by {
+    same_scans(catalog, asked.scans, other, scope)
+  }
 
-  for each in asked.equalities { scope.check_equality(each) }
-
+  scope.check(asked)
   scope
 }
 
@@ -36,7 +69,53 @@ pub fn Scope.histogram_of(self, column: Column) -> read Histogram {
   @sources[@place_of(column)].summary.histogram_of(column)
 }
 
+// Whether its columns are there, and are only compared with their own kind of value.
+spec fn Scope.fits(self, written: Condition) -> Bool {
+  match written {
+    :compare(column, _, literal) => @has_column(column) and @takes(column, literal)
+    :one_of(column, literals) => @has_column(column)
+      and every each in literals { @takes(column, each) }
+    :is_null(column) => @has_column(column)
+    :negation(inner) => @fits(inner)
+    :both(left, right) | :either(left, right) => @fits(left) and @fits(right)
+  }
+}
+
+spec fn Scope.find(self, column: Column) -> Histogram? {
+  place = try @sources.find_where(source => source.alias == column.alias)
+  @sources[place].summary.columns.get(column.name)
+}
+
+spec fn Scope.has_column(self, column: Column) -> Bool { @find(column) is not none }
+
+spec fn Scope.kind_of(self, column: Column) -> Kind? { (try @find(column)).kind() }
+
+spec fn Scope.takes(self, column: Column, literal: Literal) -> Bool {
+  @kind_of(column) is none or @kind_of(column) == literal.kind()
+}
+
+spec fn Scope.can_join(self, left: Column, right: Column) -> Bool {
+  @has_column(left)
+    and @has_column(right)
+    and (@kind_of(left) is none or @kind_of(right) is none or @kind_of(left) == @kind_of(right))
+}
+
+pub spec fn Scope.accepts(self, asked: Query) -> Bool {
+  (every each in asked.conditions { @fits(each) })
+    and every each in asked.equalities { @can_join(each.left, each.right) }
+}
+
+fn Scope.check(self, asked: Query) fails Refusal {
+  claim succeeds == @accepts(asked)
+
+  for each in asked.conditions { @check_condition(each) }
+
+  for each in asked.equalities { @check_equality(each) }
+}
+
 fn Scope.check_condition(self, written: Condition) fails Refusal {
+  claim succeeds == @fits(written)
+
   match written {
     :compare(column, _, literal) => @check_column(column, [literal])
     :one_of(column, literals) => @check_column(column, literals)
@@ -50,6 +129,8 @@ fn Scope.check_condition(self, written: Condition) fails Refusal {
 }
 
 fn Scope.check_equality(self, equality: Equality) fails Refusal {
+  claim succeeds == @can_join(equality.left, equality.right)
+
   @check_column(equality.left, [])
   @check_column(equality.right, [])
   left = @histogram_of(equality.left).kind() else return
@@ -60,6 +141,8 @@ fn Scope.check_equality(self, equality: Equality) fails Refusal {
 }
 
 fn Scope.check_column(self, column: Column, literals: [Literal]) fails Refusal {
+  claim succeeds == (@has_column(column) and every each in literals { @takes(column, each) })
+
   if not @sources[@place_of(column)].summary.columns.has(column.name) {
     fail Refusal { reason: :unknown_column, name: column.name }
   }

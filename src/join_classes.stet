@@ -1,0 +1,123 @@
+// Groups the columns that a query's equalities make equal, directly or through other columns.
+import graph
+import ./condition { Column }
+import ./query { Equality, are_equated }
+
+// The classes are sorted, and so are the columns of each.
+pub fn of(equalities: [Equality]) -> List<List<Column>> {
+  columns = columns_of(equalities)
+  grouped(columns, roots_of(columns, equalities))
+}
+
+fn columns_of(equalities: [Equality]) -> List<Column> {
+  claim result.strictly_sorted((first, second) => first < second)
+  claim every each in equalities { result.has(each.left) and result.has(each.right) }
+  claim every column in result {
+    any each in equalities { column == each.left or column == each.right }
+  }
+
+  var columns = equalities.flat_map(each => [each.left, each.right])
+  columns.sort()
+  columns.dedup()
+  columns
+}
+
+fn place_of(columns: [Column], wanted: Column) -> Size {
+  proved require columns.strictly_sorted((first, second) => first < second), columns.has(wanted)
+  claim columns.get(result) == wanted
+
+  columns.partition_point(column => column < wanted)
+}
+
+// Whether each column has a label, and the two sides of each equality have the same one.
+spec fn labels_agree(labels: [Size], columns: [Column], equalities: [Equality]) -> Bool {
+  labels.size == columns.size and every each in equalities {
+    every i, left in columns {
+      every j, right in columns {
+        if left == each.left and right == each.right { labels[i] == labels[j] }
+      }
+    }
+  }
+}
+
+// Returns, for each column, the place of the first one in its class.
+fn roots_of(columns: [Column], equalities: [Equality]) -> List<Size> {
+  proved require columns.strictly_sorted((first, second) => first < second)
+  proved require every each in equalities { columns.has(each.left) and columns.has(each.right) }
+  claim labels_agree(result, columns, equalities)
+  claim every at, root in result { root <= at }
+
+  // It puts no columns together that needn't be.
+  claim every labels: List<Size> {
+    if labels_agree(labels, columns, equalities) {
+      every at, root in result { labels.get(root) == labels.get(at) }
+    }
+  }
+
+  var sets = graph.UnionFind.new()
+  for done, each in equalities {
+    invariant every at in 0..columns.size { 0 <= sets.smallest_in_set(at) <= at }
+    invariant every earlier in equalities[..done] {
+      every i, left in columns {
+        every j, right in columns {
+          if left == earlier.left and right == earlier.right {
+            sets.smallest_in_set(i) == sets.smallest_in_set(j)
+          }
+        }
+      }
+    }
+
+    invariant every labels: List<Size> {
+      if labels_agree(labels, columns, equalities) {
+        every at in 0..columns.size { labels.get(sets.smallest_in_set(at)) == labels.get(at) }
+      }
+    }
+
+    _ = sets.union(place_of(columns, each.left), place_of(columns, each.right))
+  }
+
+  var roots = List<Size>()
+  spec merged = sets
+  for at in 0..columns.size {
+    invariant sets.has_same_roots(merged) and roots.size == at
+    invariant every i, root in roots { root == merged.smallest_in_set(i) }
+
+    roots.push(sets.find(at))
+  }
+
+  roots
+}
+
+fn grouped(columns: [Column], roots: [Size]) -> List<List<Column>> {
+  var classes = Map<Size, List<Column>>()
+  for at, column in columns { classes.get_or_insert(roots[at], []).push(column) }
+
+  classes.values()
+}
+
+pub proof fn rearranging_keeps_classes(first: [Equality], second: [Equality]) {
+  require every each in first { are_equated(second, each.left, each.right) }
+  require every each in second { are_equated(first, each.left, each.right) }
+  claim if of(first) returns one and of(second) returns other { one == other }
+
+  if not (of(first) returns _ and of(second) returns _) { return }
+
+  prove columns_of(first) returns _
+  prove roots_of(columns_of(first), first) returns _
+  prove columns_of(second) returns _
+  prove roots_of(columns_of(second), second) returns _
+  if columns_of(first) returns columns and columns_of(second) returns same {
+    same_members_sorted(columns, same, (a, b) => a < b)
+    prove identical(columns, same)
+    if roots_of(columns, first) returns one and roots_of(same, second) returns other {
+      prove labels_agree(one, columns, second) and labels_agree(other, columns, first)
+      prove every at in 0..columns.size { one[at] == other[at] } by {
+        prove other[one[at]] == other[at] and one[other[at]] == one[at]
+      }
+
+      prove identical(one, other)
+      prove of(first) == grouped(columns, one)
+      prove of(second) == grouped(same, other)
+    }
+  }
+}
