@@ -2,6 +2,8 @@
 // That's as hard as satisfiability, so the search gives up after a set amount of work.
 import ./condition { Column }
 import ./filter { Filter, Test }
+import ./join_classes { all_joined }
+import ./row { Row, cell }
 import ./simplify
 
 // It's counted by `cost_of` and not by the clock, so a query always gets the same answer.
@@ -9,12 +11,20 @@ const max_work = 200_000
 
 // Whether the search shows that no joined row can pass. The filter should be simplified already.
 pub fn is_found(given: Filter, classes: [List<Column>]) -> Bool {
+  claim if result {
+    every row: Row { not (given.passes(row) and all_joined(row, classes)) }
+  }
+
   var work_left = max_work
   fails_in_every_case(given, classes, edit work_left)
 }
 
 // A row either fails a nested test or passes it. Either way, simplifying then removes that test.
 fn fails_in_every_case(given: Filter, classes: [List<Column>], edit work_left: Int) -> Bool {
+  claim if result {
+    every row: Row { not (given.passes(row) and all_joined(row, classes)) }
+  }
+
   if given == filter.no_rows { return true }
   test = first_nested_test(given) else return false
   work_left -= cost_of(given)

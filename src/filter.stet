@@ -62,6 +62,14 @@ pub spec fn Filter.allows(self, column: Column, item: Value) -> Bool {
   self != no_rows and allow(@tests, column, item)
 }
 
+pub spec fn Filter.allows_no_more_than(self, other: Filter) -> Bool {
+  (self == no_rows or other != no_rows) and every column: Column {
+    every item: Value {
+      if @allows(column, item) { other.allows(column, item) }
+    }
+  }
+}
+
 // Whether it asks all that the other does, going by their forms alone.
 pub spec fn Filter.refines(self, other: Filter) -> Bool {
   self == no_rows
@@ -106,6 +114,12 @@ pub fn Filter.tested_values(self, columns: [Column]) -> ValueSet {
 pub fn of_test(column: Column, take values: ValueSet) -> Filter {
   claim every row: Row { result.passes(row) == (old values).has(cell(row, column)) }
   claim result.only_tests(column)
+  claim every other: Column {
+    every item: Value {
+      result.allows(other, item)
+        == if other == column { (old values).has(item) } else { result != no_rows }
+    }
+  }
 
   proof value_set.same_members(values, value_set.everything())
   if values.is_empty() { return no_rows }
@@ -149,6 +163,7 @@ pub fn Filter.and_also(take self, take other: Filter) -> Filter {
     }
   }
 
+  claim result.allows_no_more_than(old self) and result.allows_no_more_than(old other)
   claim result.is_meet_of(old self, old other) by {
     prove every each: Filter { each == no_rows or each.allows_values() } by { allows_a_value(each) }
   }

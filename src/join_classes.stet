@@ -2,11 +2,59 @@
 import graph
 import ./condition { Column }
 import ./query { Equality, are_equated }
+import ./row { Row, cell }
+import ./value
+
+// Whether each class's columns are all equal in the row, and aren't NULL.
+pub spec fn all_joined(row: Row, classes: [List<Column>]) -> Bool {
+  every class in classes {
+    every one in class {
+      every other in class {
+        cell(row, one) == cell(row, other) and cell(row, one) != value.null
+      }
+    }
+  }
+}
+
+// Whether no column is there twice.
+pub spec fn are_disjoint(classes: [List<Column>]) -> Bool {
+  (every class in classes { class.all_distinct(column => column) }) and every i, one in classes {
+    every j, other in classes {
+      i == j or every column in one { not other.has(column) }
+    }
+  }
+}
+
+pub spec fn are_together(classes: [List<Column>], first: Column, second: Column) -> Bool {
+  any class in classes { class.has(first) and class.has(second) }
+}
 
 // The classes are sorted, and so are the columns of each.
 pub fn of(equalities: [Equality]) -> List<List<Column>> {
+  claim every row: Row {
+    all_joined(row, result) == every each in equalities { each.holds(row) }
+  }
+
+  claim every each in equalities { are_together(result, each.left, each.right) }
+  claim are_disjoint(result)
+
   columns = columns_of(equalities)
-  grouped(columns, roots_of(columns, equalities))
+  roots = roots_of(columns, equalities)
+  classes = grouped(columns, roots)
+  prove every each in equalities { are_together(classes, each.left, each.right) }
+  prove every row: Row {
+    if every each in equalities { each.holds(row) } {
+      every i, one in columns {
+        every j, other in columns {
+          if roots[i] == roots[j] {
+            cell(row, one) == cell(row, other) and cell(row, one) != value.null
+          }
+        }
+      }
+    }
+  }
+
+  classes
 }
 
 fn columns_of(equalities: [Equality]) -> List<Column> {
@@ -54,6 +102,14 @@ fn roots_of(columns: [Column], equalities: [Equality]) -> List<Size> {
     }
   }
 
+  claim every row: Row {
+    if every each in equalities { each.holds(row) } {
+      every at, root in result {
+        columns.get(root) is some(first) and cell(row, first) == cell(row, columns[at])
+      }
+    }
+  }
+
   var sets = graph.UnionFind.new()
   for done, each in equalities {
     invariant every at in 0..columns.size { 0 <= sets.smallest_in_set(at) <= at }
@@ -73,6 +129,14 @@ fn roots_of(columns: [Column], equalities: [Equality]) -> List<Size> {
       }
     }
 
+    invariant every row: Row {
+      if every other in equalities { other.holds(row) } {
+        every at, column in columns {
+          cell(row, columns[sets.smallest_in_set(at)]) == cell(row, column)
+        }
+      }
+    }
+
     _ = sets.union(place_of(columns, each.left), place_of(columns, each.right))
   }
 
@@ -89,8 +153,31 @@ fn roots_of(columns: [Column], equalities: [Equality]) -> List<Size> {
 }
 
 fn grouped(columns: [Column], roots: [Size]) -> List<List<Column>> {
+  proved require columns.all_distinct(column => column), roots.size == columns.size
+  claim are_disjoint(result)
+  claim every class in result {
+    every column in class { columns.has(column) }
+  }
+
+  claim every i, one in columns {
+    every j, other in columns { are_together(result, one, other) == (roots[i] == roots[j]) }
+  }
+
   var classes = Map<Size, List<Column>>()
-  for at, column in columns { classes.get_or_insert(roots[at], []).push(column) }
+  for at, column in columns {
+    invariant every i in 0..at {
+      classes.get(roots[i]) is some(class) and class.has(columns[i])
+    }
+
+    invariant every _, class in classes { class.all_distinct(each => each) }
+    invariant every root, class in classes {
+      every each in class {
+        any i in 0..at { columns[i] == each and roots[i] == root }
+      }
+    }
+
+    classes.get_or_insert(roots[at], []).push(column)
+  }
 
   classes.values()
 }

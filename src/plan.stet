@@ -3,27 +3,112 @@
 import ./condition { Column }
 import ./contradiction
 import ./filter { Filter }
-import ./join_classes
+import ./join_classes { all_joined }
 import ./query { Query }
+import ./row { Row, cell }
 import ./simplify
+import ./value
 import ./value_set { ValueSet }
 
-// `classes` are the groups of columns that the joins make equal, and all the lists are sorted. The
-// filter has the same test on each column of a class, and NULL doesn't pass it.
-pub data Plan { filter: Filter, classes: List<List<Column>> }
+// `classes` are the groups of columns that the joins make equal, and all the lists are sorted.
+pub type Plan { pub readonly filter: Filter, pub readonly classes: List<List<Column>> }
+  claim join_classes.are_disjoint(@classes)
+  claim every class in @classes { class.size > 1 and simplify.tests_alike(@filter, class) }
 
-// `range_of` gives a set that has all of a column's values. A row only joins if its key is in the
-// other keys' ranges, and writing that as a test lets a selected pair see what goes with it.
+pub spec fn Plan.passes(self, row: Row) -> Bool {
+  @filter.passes(row) and all_joined(row, @classes)
+}
+
 pub fn of(asked: Query, range_of: fn(Column) -> ValueSet) -> Plan {
+  // It has the query's rows, provided that `range_of` gives a set with all of a column's values.
+  claim every row: Row {
+    if result.passes(row) { asked.passes(row) }
+  }
+
+  claim every row: Row {
+    if asked.passes(row) and is_in_range(row, range_of) { result.passes(row) }
+  }
+
   classes = join_classes.of(asked.equalities)
-  var written = filter.of_all(asked.conditions)
+  simplified(within_ranges(filter.of_all(asked.conditions), classes, range_of), classes)
+}
+
+// A row only joins if its key is in the other keys' ranges, and writing that as a test lets a
+// selected pair see what goes with it.
+fn within_ranges(
+  take written: Filter,
+  classes: [List<Column>],
+  range_of: fn(Column) -> ValueSet,
+) -> Filter {
+  claim every row: Row {
+    if result.passes(row) { (old written).passes(row) }
+  }
+
+  claim every row: Row {
+    if (old written).passes(row) and all_joined(row, classes) and is_in_range(row, range_of) {
+      result.passes(row)
+    }
+  }
+
+  claim result.allows_no_more_than(old written)
+
   for column in classes.flatten() {
+    invariant every row: Row {
+      if written.passes(row) { (old written).passes(row) }
+    }
+
+    invariant every row: Row {
+      if (old written).passes(row) and all_joined(row, classes) and is_in_range(row, range_of) {
+        written.passes(row)
+      }
+    }
+
+    invariant written.allows_no_more_than(old written)
+
+    prove any class in classes { class.has(column) }
     written = written.and_also(filter.of_test(column, range_of(column)))
+  }
+
+  written
+}
+
+pub spec fn is_in_range(row: Row, range_of: fn(Column) -> ValueSet) -> Bool {
+  every column: Column {
+    if range_of(column) returns range and cell(row, column) != value.null {
+      range.has(cell(row, column))
+    }
+  }
+}
+
+fn simplified(take written: Filter, classes: [List<Column>]) -> Plan {
+  proved require join_classes.are_disjoint(classes)
+  claim every row: Row {
+    result.passes(row) == ((old written).passes(row) and all_joined(row, classes))
+  }
+
+  claim if old written == filter.no_rows
+      or any class in classes { simplify.leaves_no_value(old written, class) } {
+    result.filter == filter.no_rows
   }
 
   var simple = simplify.with_joins(written, classes)
   if contradiction.is_found(simple, classes) { simple = filter.no_rows }
 
   // All that `x = x` says is that x isn't NULL.
-  Plan { filter: simple, classes: classes.filter(class => class.size > 1) }
+  joins = classes.filter(class => class.size > 1)
+  prove every row: Row {
+    every class in classes {
+      every column in class {
+        if simple.passes(row) {
+          simple.allows(column, cell(row, column)) and cell(row, column) != value.null
+        }
+      }
+    }
+  }
+
+  prove every row: Row {
+    if simple.passes(row) { all_joined(row, joins) == all_joined(row, classes) }
+  }
+
+  Plan { filter: simple, classes: joins }
 }

@@ -1,6 +1,5 @@
 import ./query { Equality }
 import ./samples { column, compare, joins }
-import ./value
 
 fn plan_of(asked: Query) -> Plan { of(asked, _ => value_set.everything()) }
 

@@ -26,6 +26,11 @@ pub data Query {
   equalities: List<Equality> = [],
 }
 
+pub spec fn Query.passes(self, row: Row) -> Bool {
+  (every each in @conditions { each.truth(row) == :yes })
+    and every each in @equalities { each.holds(row) }
+}
+
 // Whether it has all of the other's scans, conditions and equalities, in any order or number.
 pub spec fn Query.includes(self, other: Query) -> Bool {
   (every each in other.scans { @scans.has(each) })

@@ -2,6 +2,7 @@
 import ./condition { Column }
 import ./row { Row, cell }
 import ./filter { Filter }
+import ./join_classes { all_joined, are_disjoint }
 import ./value { Value }
 import ./value_set { ValueSet }
 
@@ -11,6 +12,8 @@ pub fn pruned(given: Filter, known: Filter = filter.all_rows) -> Filter {
   claim every row: Row {
     if known.passes(row) { result.passes(row) == given.passes(row) }
   }
+
+  claim if given == filter.all_rows or given == filter.no_rows { result == given }
 
   var kept = filter.all_rows
   for at, test in given.tests {
@@ -43,17 +46,111 @@ pub fn pruned(given: Filter, known: Filter = filter.all_rows) -> Filter {
   kept
 }
 
+// Whether the filter has the same test on each column of the class, which NULL doesn't pass.
+pub spec fn tests_alike(given: Filter, class: [Column]) -> Bool {
+  every one in class {
+    every other in class {
+      every item: Value {
+        if given.allows(one, item) { given.allows(other, item) and item != value.null }
+      }
+    }
+  }
+}
+
+pub spec fn leaves_no_value(given: Filter, class: [Column]) -> Bool {
+  every item: Value {
+    any column in class { not given.allows(column, item) }
+  }
+}
+
 // Simplifies a filter for rows in which each class's columns are equal, and aren't NULL.
 pub fn with_joins(take given: Filter, classes: [List<Column>]) -> Filter {
+  claim every row: Row {
+    if all_joined(row, classes) { result.passes(row) == (old given).passes(row) }
+  }
+
+  claim if are_disjoint(classes) {
+    every class in classes { tests_alike(result, class) }
+  }
+
+  claim if old given == filter.no_rows { result == filter.no_rows }
+  claim if are_disjoint(classes) and any class in classes { leaves_no_value(old given, class) } {
+    result == filter.no_rows
+  }
+
   // Shared tests give pruning more to go on, and pruning can bring new tests to the top.
-  share_tests(pruned(share_tests(given, classes)), classes)
+  shared = share_tests(given, classes)
+  prove every class in classes {
+    if tests_alike(shared, class) and leaves_no_value(old given, class) { shared == filter.no_rows }
+  } by {
+    filter.allows_a_value(shared)
+    prove any column in class { not (old given).allows(column, value.null) }
+    prove every item: Value { not shared.allows(class[0], item) }
+  }
+
+  share_tests(pruned(shared), classes)
 }
 
 // Whatever is asked of one column holds for the columns that are equal to it.
 fn share_tests(take given: Filter, classes: [List<Column>]) -> Filter {
-  for class in classes {
+  claim every row: Row {
+    if all_joined(row, classes) { result.passes(row) == (old given).passes(row) }
+  }
+
+  claim if are_disjoint(classes) {
+    every class in classes { tests_alike(result, class) }
+  }
+
+  claim result.allows_no_more_than(old given)
+
+  for at, class in classes {
+    invariant every row: Row {
+      if all_joined(row, classes) { given.passes(row) == (old given).passes(row) }
+    }
+
+    invariant if are_disjoint(classes) {
+      every done in classes[..at] { tests_alike(given, done) }
+    }
+
+    invariant given.allows_no_more_than(old given)
+
     values = given.tested_values(class).intersection(value_set.not_null())
-    for column in class { given = given.and_also(filter.of_test(column, values)) }
+    given = limited(given, class, values)
+  }
+
+  given
+}
+
+fn limited(take given: Filter, columns: [Column], values: ValueSet) -> Filter {
+  claim every row: Row {
+    result.passes(row)
+      == ((old given).passes(row) and every column in columns { values.has(cell(row, column)) })
+  }
+
+  claim if old given == filter.no_rows { result == filter.no_rows }
+  claim result == filter.no_rows or every column: Column {
+    every item: Value {
+      result.allows(column, item)
+        == ((old given).allows(column, item) and (values.has(item) or not columns.has(column)))
+    }
+  }
+
+  for at, column in columns {
+    invariant every row: Row {
+      given.passes(row)
+        == ((old given).passes(row) and every done in columns[..at] { values.has(cell(row, done)) })
+    }
+
+    invariant if old given == filter.no_rows { given == filter.no_rows }
+    invariant given == filter.no_rows or every other: Column {
+      every item: Value {
+        given.allows(other, item)
+          == ((old given).allows(other, item)
+            and (values.has(item) or not columns[..at].has(other)))
+      }
+    }
+
+    given = given.and_also(filter.of_test(column, values))
   }
 
   given
