@@ -1,5 +1,5 @@
 // A condition as the planner wrote it, and what it means.
-import ./row { Row, cell }
+import ./row { Row, cell, with_only }
 import ./value { Value }
 
 // A column of the scan that has this alias.
@@ -62,6 +62,27 @@ pub spec fn Condition.truth(self, row: Row) -> Truth {
       (:no, :no) => :no
       else => :unknown
     }
+  }
+}
+
+pub spec fn Condition.is_only_about(self, column: Column) -> Bool {
+  match self {
+    :compare(own, _, _) | :one_of(own, _) | :is_null(own) => own == column
+    :negation(inner) => inner.is_only_about(column)
+    :both(left, right) | :either(left, right) =>
+      left.is_only_about(column) and right.is_only_about(column)
+  }
+}
+
+// Whether a part that's only about the column keeps the whole from having the wanted truth, when
+// the column has this value.
+pub spec fn Condition.rules_out(self, column: Column, item: Value, wanted: Bool) -> Bool {
+  if @is_only_about(column) { return @truth(with_only(column, item)) != truth_of(wanted) }
+  match self {
+    :negation(inner) => inner.rules_out(column, item, not wanted)
+    :both(left, right) | :either(left, right) => (self is :both(_, _)) == wanted
+      and (left.rules_out(column, item, wanted) or right.rules_out(column, item, wanted))
+    else => false
   }
 }
 

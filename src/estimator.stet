@@ -15,6 +15,9 @@ pub fn estimate(catalog: Catalog, asked: Query) -> Answer fails Refusal {
   proved require asked.has_distinct_aliases()
   claim succeeds == scope.is_valid(catalog, asked)
 
+  // Contradictory ranges give exactly zero rows.
+  claim if succeeds and asked.is_contradictory() { result.upper.value() == 0 }
+
   tables = scope.resolve(catalog, asked)
   answer_plan(tables, plan_for(tables, asked))
 }
@@ -50,6 +53,8 @@ fn plan_for(tables: Scope, asked: Query) -> Plan {
 }
 
 fn answer_plan(tables: Scope, simple: Plan) -> Answer {
+  claim if simple.filter == filter.no_rows { result.upper.value() == 0 }
+
   if simple.filter == filter.no_rows { return answer.no_rows() }
 
   var assumed = List<Assumption>()

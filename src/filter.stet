@@ -70,6 +70,14 @@ pub spec fn Filter.allows_no_more_than(self, other: Filter) -> Bool {
   }
 }
 
+pub spec fn Filter.heeds(self, written: Condition) -> Bool {
+  every column: Column {
+    every item: Value {
+      if written.rules_out(column, item, true) { not @allows(column, item) }
+    }
+  }
+}
+
 // Whether it asks all that the other does, going by their forms alone.
 pub spec fn Filter.refines(self, other: Filter) -> Bool {
   self == no_rows
@@ -129,6 +137,10 @@ pub fn of_test(column: Column, take values: ValueSet) -> Filter {
 
 pub fn Filter.negated(take self) -> Filter {
   claim every row: Row { result.passes(row) == not (old self).passes(row) }
+  claim every column: Column {
+    if (old self).only_tests(column) { result.only_tests(column) }
+  }
+
   claim result.is_opposite_of(old self)
 
   if @tests.size + @exclusions.size != 1 { return Filter { exclusions: [self] } }
@@ -164,6 +176,14 @@ pub fn Filter.and_also(take self, take other: Filter) -> Filter {
   }
 
   claim result.allows_no_more_than(old self) and result.allows_no_more_than(old other)
+  claim every column: Column {
+    if (old self).only_tests(column) and (old other).only_tests(column) {
+      result.only_tests(column)
+    }
+  } by {
+    tests_what_it_limits(result, column)
+  }
+
   claim result.is_meet_of(old self, old other) by {
     prove every each: Filter { each == no_rows or each.allows_values() } by { allows_a_value(each) }
   }
@@ -252,6 +272,12 @@ pub fn Filter.or_else(take self, take other: Filter) -> Filter {
     result.passes(row) == ((old self).passes(row) or (old other).passes(row))
   }
 
+  claim every column: Column {
+    if (old self).only_tests(column) and (old other).only_tests(column) {
+      result.only_tests(column)
+    }
+  }
+
   claim result.combines(old self, old other, false)
 
   (not_first, not_second) = (@negated(), other.negated())
@@ -269,6 +295,18 @@ pub fn Filter.or_else(take self, take other: Filter) -> Filter {
 pub fn of(written: Condition, wanted: Bool = true) -> Filter {
   claim every row: Row {
     result.passes(row) == (written.truth(row) == if wanted { :yes } else { :no })
+  }
+
+  claim every column: Column {
+    if written.is_only_about(column) { result.only_tests(column) }
+  }
+
+  claim every column: Column {
+    every item: Value {
+      if written.rules_out(column, item, wanted) { not result.allows(column, item) }
+    }
+  } by {
+    if written.is_only_about(column) { passes_if_allowed(result, column, item) }
   }
 
   claim result.is_form_of(written, wanted)
@@ -307,10 +345,12 @@ pub fn of_all(conditions: [Condition]) -> Filter {
     result.passes(row) == every each in conditions { each.truth(row) == :yes }
   }
 
+  claim every each in conditions { result.heeds(each) }
   claim result.is_form_of_all(conditions)
 
   var all = all_rows
   for at, each in conditions {
+    invariant every done in conditions[..at] { all.heeds(done) }
     invariant all.is_form_of_all(conditions[..at])
 
     part = of(each)

@@ -208,3 +208,28 @@ pub proof fn rearranging_keeps_classes(first: [Equality], second: [Equality]) {
     }
   }
 }
+
+pub proof fn linked_are_together(
+  equalities: [Equality],
+  classes: [List<Column>],
+  columns: [Column],
+) {
+  require query.are_linked(equalities, columns), are_disjoint(classes)
+  require every each in equalities { are_together(classes, each.left, each.right) }
+  claim columns.size <= 1 or any class in classes {
+    every column in columns { class.has(column) }
+  }
+
+  if columns.size > 1 {
+    prove are_together(classes, columns[0], columns[1])
+    if classes.first_where(class => class.has(columns[0])) is some(class) {
+      prove every one in class {
+        every other in columns {
+          if are_equated(equalities, one, other) { class.has(other) }
+        }
+      }
+
+      prove every at in 0..columns.size { class.has(columns[at]) }
+    }
+  }
+}

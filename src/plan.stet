@@ -29,8 +29,35 @@ pub fn of(asked: Query, range_of: fn(Column) -> ValueSet) -> Plan {
     if asked.passes(row) and is_in_range(row, range_of) { result.passes(row) }
   }
 
+  claim if asked.is_contradictory() { result.filter == filter.no_rows }
+
   classes = join_classes.of(asked.equalities)
-  simplified(within_ranges(filter.of_all(asked.conditions), classes, range_of), classes)
+  written = within_ranges(filter.of_all(asked.conditions), classes, range_of)
+  proof shows_contradiction(asked, written, classes)
+  simplified(written, classes)
+}
+
+proof fn shows_contradiction(asked: Query, written: Filter, classes: [List<Column>]) {
+  require every each in asked.conditions { written.heeds(each) }
+  require every each in asked.equalities {
+    join_classes.are_together(classes, each.left, each.right)
+  }
+
+  require join_classes.are_disjoint(classes)
+
+  spec is_shown = written == filter.no_rows
+    or any class in classes { simplify.leaves_no_value(written, class) }
+  claim every columns: List<Column> {
+    if query.are_linked(asked.equalities, columns) and asked.leaves_no_value(columns) { is_shown }
+  } by {
+    join_classes.linked_are_together(asked.equalities, classes, columns)
+    filter.allows_a_value(written)
+    prove simplify.leaves_no_value(written, columns)
+    prove any column in columns { not written.allows(column, value.null) }
+    if columns.size == 1 {
+      prove every item: value.Value { not written.allows(columns[0], item) }
+    }
+  }
 }
 
 // A row only joins if its key is in the other keys' ranges, and writing that as a test lets a

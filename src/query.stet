@@ -1,7 +1,7 @@
 // What a planner asks, and why it may be refused.
 import ./condition { Column, Condition }
 import ./row { Row, cell }
-import ./value
+import ./value { Value }
 
 // One use of a table. The client chooses the alias, so it doesn't depend on the order of the joins.
 pub data Scan { alias: u8, table_name: Text }
@@ -29,6 +29,28 @@ pub data Query {
 pub spec fn Query.passes(self, row: Row) -> Bool {
   (every each in @conditions { each.truth(row) == :yes })
     and every each in @equalities { each.holds(row) }
+}
+
+// Whether its conditions leave no value for some column, or for some columns that are joined.
+pub spec fn Query.is_contradictory(self) -> Bool {
+  any columns: List<Column> {
+    are_linked(@equalities, columns) and @leaves_no_value(columns)
+  }
+}
+
+// Whether each column after the first is equated with an earlier one.
+pub spec fn are_linked(equalities: [Equality], columns: [Column]) -> Bool {
+  every at in 1..columns.size {
+    any earlier in columns[..at] { are_equated(equalities, earlier, columns[at]) }
+  }
+}
+
+pub spec fn Query.leaves_no_value(self, columns: [Column]) -> Bool {
+  every item: Value {
+    any column in columns {
+      any each in @conditions { each.rules_out(column, item, true) }
+    }
+  }
 }
 
 // Whether it has all of the other's scans, conditions and equalities, in any order or number.

@@ -140,3 +140,11 @@ proof fn one_opposite(given: Filter, first: Filter, second: Filter) {
     value_set.same_members(one.values, other.values)
   }
 }
+
+proof fn tests_what_it_limits(given: Filter, column: Column) {
+  claim every test in given.tests {
+    test.column == column or any item: Value { not given.allows(test.column, item) }
+  }
+
+  claim if given.exclusions.first() is some(first) { given.exclusions.has(first) }
+}
