@@ -5,6 +5,8 @@ import ./assumption { Assumption }
 // The counts have no size limit, since a few joins can produce more than 2^64 rows.
 pub data Bounds { lower: Nat, upper: Nat }
 
+pub spec fn Bounds.allows(self, rows: Int) -> Bool { @lower.value() <= rows <= @upper.value() }
+
 pub fn whole(rows: Int) -> Nat { Nat.from_u64(u64(rows)) }
 
 pub type Answer {

@@ -67,17 +67,27 @@ pub type Bucket {
   claim @rows == @tallies.sum(tally => tally.rows)
   claim @heaviest > 0
   claim every tally in @tallies { @span.has(tally.value) and tally.rows <= @heaviest }
+  claim @span.low < @span.end
+  claim every item: Value {
+    if @span.has(item) { 0 <= @lightest <= rows_of(@tallies, item) <= @heaviest }
+  }
 
 pub fn of(tallies: [Tally]) -> Bucket {
   require not tallies.is_empty()
   proved require is_rising(tallies)
   claim result.tallies == tallies
+  claim result.span.low == tallies[0].value
+  claim every item: Value {
+    (item < result.span.end) == (item <= tallies[tallies.size - 1].value)
+  }
 
   var heaviest = 1
   for tally in tallies { heaviest = max(heaviest, tally.rows) }
 
   span = Span { low: tallies[0].value, end: tallies[tallies.size - 1].value.next() }
   rarest = tallies.min_by(tally => tally.rows) else panic("there's a tally")
+  proof one_tally_each(tallies)
+  proof if span.capacity() == tallies.size { full_span_has_every_value(tallies, span) }
   Bucket {
     span,
     rows: tallies.sum(tally => tally.rows),
@@ -85,6 +95,34 @@ pub fn of(tallies: [Tally]) -> Bucket {
     heaviest,
     lightest: if span.capacity() == tallies.size { rarest.rows } else { 0 },
     tallies: proof_only(tallies),
+  }
+}
+
+proof fn one_tally_each(tallies: [Tally]) {
+  require is_rising(tallies)
+  claim every tally in tallies { rows_of(tallies, tally.value) == tally.rows }
+  claim every item: Value {
+    rows_of(tallies, item) == 0 or any tally in tallies { tally.value == item }
+  }
+
+  if tallies.size > 0 { one_tally_each(tallies[..tallies.size - 1]) }
+}
+
+proof fn full_span_has_every_value(tallies: [Tally], span: Span) {
+  require is_rising(tallies),
+    span.fits_in(tallies.size),
+    every tally in tallies { span.has(tally.value) }
+  claim every item: Value {
+    if span.has(item) {
+      any tally in tallies { tally.value == item }
+    }
+  }
+
+  pigeonhole_in_range(tallies, tally => span.index_of(tally.value), 0, tallies.size)
+  prove every item: Value {
+    if span.has(item) {
+      any tally in tallies { span.index_of(tally.value) == span.index_of(item) }
+    }
   }
 }
 

@@ -77,6 +77,7 @@ pub spec fn CellCounter.value_of(self, id: Int) -> Value { cell_with_id(@ids, id
 pub fn CellCounter.values(self) -> List<Value> {
   claim result.size == @rows.size
   claim every id, each in result { each == @value_of(id) }
+  claim result.all_distinct(each => each)
 
   var values: List<Value> = [value.null]
   for cell, _ in @ids {

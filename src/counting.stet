@@ -84,3 +84,30 @@ proof fn listed_tallies_add_up<T: Exact, R: Exact, K: Exact>(
     }
   }
 }
+
+// A total is at least the number of items that count, times the least that one of them adds.
+pub proof fn sum_at_least<T: Exact>(
+  items: [T],
+  term: fn(T) -> Int,
+  counts: fn(T) -> Bool,
+  least: Int,
+) {
+  require every item in items {
+    term(item) >= if counts(item) { least } else { 0 }
+  }
+
+  claim items.sum(term) >= least * items.count(counts)
+}
+
+pub proof fn sum_at_most<T: Exact>(
+  items: [T],
+  term: fn(T) -> Int,
+  counts: fn(T) -> Bool,
+  most: Int,
+) {
+  require every item in items {
+    term(item) <= if counts(item) { most } else { 0 }
+  }
+
+  claim items.sum(term) <= most * items.count(counts)
+}

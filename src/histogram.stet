@@ -1,6 +1,6 @@
 // A summary of one column. NULL and each common value have a bucket to themselves, so they're
 // counted exactly. The other values share buckets that have about the same number of rows.
-import ./bucket { Bucket, Tally, is_rising, rows_in }
+import ./bucket { Bucket, Tally, is_rising, rows_in, rows_of }
 import ./count { Count }
 import ./counting
 import ./row { Record }
@@ -11,7 +11,6 @@ import ./value_set { ValueSet }
 // that many more of those.
 pub data Detail { common_values: u8, buckets: u8 } where buckets > 0
 
-// The buckets are in order, and their spans don't overlap.
 pub type Histogram {
   pub readonly buckets: List<Bucket>,
   pub readonly tallies: ProofOnly<List<Tally>>,
@@ -19,6 +18,30 @@ pub type Histogram {
   claim every set: ValueSet {
     @buckets.sum(each => rows_in(each.tallies, set)) == rows_in(@tallies, set)
   }
+  claim are_in_order(@buckets)
+  claim every each in @buckets { keeps_null_apart(each) }
+  claim every each in @buckets { has_all_of_its_span(each, @tallies) }
+  claim every item: Value {
+    rows_of(@tallies, item) == 0 or any each in @buckets { each.span.has(item) }
+  }
+
+spec fn are_in_order(buckets: [Bucket]) -> Bool {
+  every j in 0..buckets.size {
+    every i in 0..j { buckets[i].span.end <= buckets[j].span.low }
+  }
+}
+
+spec fn keeps_null_apart(part: Bucket) -> Bool {
+  every item: Value {
+    if part.span.has(item) and part.span.low == value.null { item == value.null }
+  }
+}
+
+spec fn has_all_of_its_span(part: Bucket, tallies: [Tally]) -> Bool {
+  every item: Value {
+    if part.span.has(item) { rows_of(part.tallies, item) == rows_of(tallies, item) }
+  }
+}
 
 pub spec fn Histogram.describes(self, records: [Record], name: Text) -> Bool {
   bucket.are_tallies_of(@tallies, records, name)
@@ -59,15 +82,44 @@ pub fn of(tallies: [Tally], detail: Detail) -> Histogram {
       buckets.sum(each => rows_in(each.tallies, set)) == rows_in(tallies[..start], set)
     }
 
+    invariant are_in_order(buckets)
+    invariant every each in buckets { keeps_null_apart(each) }
+    invariant start == at or tallies[start].value != value.null
+    invariant every each in buckets {
+      start == tallies.size or each.span.end <= tallies[start].value
+    }
+
+    invariant every each in buckets { has_all_of_its_span(each, tallies) }
+    invariant every done in tallies[..start] {
+      any each in buckets { each.span.has(done.value) }
+    }
+
     rows += tally.rows
     is_last = at + 1 == tallies.size or stands_alone(tallies[at + 1], threshold)
     if is_last or stands_alone(tally, threshold) or rows >= depth {
-      buckets.push(bucket.of(tallies[start..at + 1]))
+      added = bucket.of(tallies[start..at + 1])
+      proof slice_has_its_span(tallies, start, at + 1, added)
+      buckets.push(added)
       (start, rows) = (at + 1, 0)
     }
   }
 
   Histogram { buckets, tallies: proof_only(tallies) }
+}
+
+proof fn slice_has_its_span(tallies: [Tally], start: Int, end: Int, part: Bucket) {
+  require is_rising(tallies), 0 <= start < end <= tallies.size, part.tallies == tallies[start..end]
+  require every item: Value {
+    if part.span.has(item) { tallies[start].value <= item <= tallies[end - 1].value }
+  }
+
+  claim has_all_of_its_span(part, tallies)
+
+  prove every item: Value {
+    if part.span.has(item) {
+      rows_of(tallies[..start], item) == 0 and rows_of(tallies[end..], item) == 0
+    }
+  }
 }
 
 // Returns the lowest frequency that at most `limit` of these are above. Values that tie for the
@@ -87,6 +139,10 @@ pub fn Histogram.kind(self) -> Kind? { (try @buckets.last()).span.low.kind() }
 
 // The values from its lowest to its highest, without NULL.
 pub fn Histogram.range(self) -> ValueSet {
+  claim every item: Value {
+    if item != value.null and rows_of(@tallies, item) > 0 { result.has(item) }
+  }
+
   lowest = @buckets.first_where(each => each.span.low != value.null) else return value_set.of([])
   value_set.between(lowest.span.low, @buckets[@buckets.size - 1].span.end)
 }

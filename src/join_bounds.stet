@@ -26,6 +26,8 @@ fn upper_bound(joined: Network) -> Nat {
 fn upper_of_class(class: Class) -> Nat {
   var keys = List<JoinKey>()
   for at, key in class.keys {
+    invariant every each in keys { class.keys.any(other => identical(each, other)) }
+
     if at == 0 or class.places[at] != class.places[at - 1] { keys.push(key) }
   }
 

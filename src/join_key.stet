@@ -1,19 +1,83 @@
 // A join column's histogram, cut down to the values that the query allows, and how two or more of
 // those match up.
+import big { Nat }
 import ./answer { Bounds, whole }
 import ./bucket { Bucket }
+import ./condition { Column }
 import ./count { Count }
-import ./histogram { Histogram }
-import ./value { Span }
+import ./counting
+import ./row { Record }
+import ./summary { Summary }
+import ./value { Span, Value }
 import ./value_set { ValueSet }
+
+// The column that a key stands for, and the values that the query allows there.
+pub spec data KeyColumn { records: List<Record>, name: Text, allowed: ValueSet }
+
+pub spec fn KeyColumn.frequency(self, item: Value) -> Int { row.frequency(@records, @name, item) }
+
+pub spec fn KeyColumn.keeps(self, record: Record) -> Bool { @allowed.has(record.cell(@name)) }
+
+spec fn KeyColumn.rows_in(self, span: Span) -> Int {
+  @records.count(record => @keeps(record) and span.has(record.cell(@name)))
+}
 
 // What's left of a bucket.
 data Band { span: Span, rows: Count, distinct: F64, heaviest: Int, lightest: Int }
 
-fn band_of(source: Bucket, allowed: ValueSet) -> Band? {
+spec fn Band.describes(self, column: KeyColumn) -> Bool {
+  @span.low < @span.end
+    and @rows.allows(column.rows_in(@span))
+    and @lightest >= 0
+    and every item: Value {
+      if @span.has(item) { @lightest <= column.frequency(item) <= @heaviest }
+    }
+}
+
+spec fn are_in_order(bands: [Band]) -> Bool {
+  every j in 0..bands.size {
+    every i in 0..j { bands[i].span.end <= bands[j].span.low }
+  }
+}
+
+spec fn cover(bands: [Band], item: Value) -> Bool {
+  any band in bands { band.span.has(item) }
+}
+
+fn band_of(source: Bucket, allowed: ValueSet, column: ProofOnly<KeyColumn>) -> Band? {
+  proved require column.allowed == allowed
+  proved require every item: Value {
+    if source.span.has(item) {
+      bucket.rows_of(source.tallies, item) == column.frequency(item)
+    }
+  }
+
+  claim every item: Value {
+    if source.span.has(item) and allowed.has(item) { result is some(band) and band.span.has(item) }
+  }
+
+  claim if result is some(band) {
+    band.describes(column) and source.span.low <= band.span.low and band.span.end <= source.span.end
+  }
+
   pieces = allowed.split(source.span).inside
   span = Span { low: (try pieces.first()).low, end: (try pieces.last()).end }
   rows = source.count(allowed)
+  prove bucket.rows_in(source.tallies, allowed) == column.rows_in(span) by {
+    prove every tally in source.tallies {
+      if allowed.has(tally.value) { span.has(tally.value) }
+    }
+
+    counting.tallies_add_up(
+      source.tallies,
+      tally => tally.value,
+      tally => tally.rows,
+      column.records,
+      record => record.cell(column.name),
+      item => allowed.has(item) and span.has(item),
+    )
+  }
+
   distinct = max(F64(source.distinct) * rows.estimate / F64(source.rows), 1.0)
   Band { span, rows, distinct, heaviest: source.heaviest, lightest: source.lightest }
 }
@@ -22,26 +86,72 @@ fn band_of(source: Bucket, allowed: ValueSet) -> Band? {
 fn Band.share_of(self, piece: Span) -> F64 { max(@span.share_taken_by(piece), 1.0 / @distinct) }
 
 pub type JoinKey {
-  bands: List<Band>,  // in order
+  bands: List<Band>,
   pub readonly rows: Count,
   pub readonly distinct: F64,
-  pub readonly heaviest: Int,  // No value has more rows than this.
+  pub readonly heaviest: Int,
+  pub readonly column: ProofOnly<KeyColumn>,
 }
+  claim are_in_order(@bands) and every band in @bands { band.describes(@column) }
+  claim every record in @column.records {
+    if @column.keeps(record) { cover(@bands, record.cell(@column.name)) }
+  }
+  claim @rows.allows(@column.records.count(record => @column.keeps(record)))
+  claim @heaviest >= 0
+  claim every item: Value {
+    if @column.allowed.has(item) { @column.frequency(item) <= @heaviest }
+  }
 
-pub fn of(column: Histogram, allowed: ValueSet) -> JoinKey {
-  bands = column.buckets.filter_map(source => band_of(source, allowed))
-  var rows = count.exactly(0)
-  for band in bands { rows = rows.plus(band.rows) }
+pub fn of(table: Summary, joined: Column, allowed: ValueSet) -> JoinKey {
+  spec column = KeyColumn { records: table.records, name: joined.name, allowed }
+  claim identical(result.column, column)
+
+  buckets = table.histogram_of(joined).buckets
+  var bands = List<Band>(), rows = count.exactly(0)
+  for at, source in buckets {
+    invariant are_in_order(bands) and every band in bands { band.describes(column) }
+    invariant every band in bands { at > 0 and band.span.end <= buckets[at - 1].span.end }
+    invariant every done in buckets[..at] {
+      every item: Value {
+        if done.span.has(item) and allowed.has(item) { cover(bands, item) }
+      }
+    }
+
+    invariant rows.allows(
+      column.records.count(each => column.keeps(each) and cover(bands, each.cell(column.name)))
+    )
+
+    band = band_of(source, allowed, proof_only(column)) else continue
+    proof covers_more(bands, band)
+    rows = rows.plus(band.rows)
+    bands.push(band)
+  }
+
+  prove every record in column.records { column.frequency(record.cell(column.name)) > 0 }
+  prove every item: Value {
+    if allowed.has(item) and column.frequency(item) > 0 { cover(bands, item) }
+  }
 
   JoinKey {
     rows,
     distinct: bands.sum(band => band.distinct),
     heaviest: most_rows_of_a_value(bands),
     bands,
+    column: proof_only(column),
+  }
+}
+
+proof fn covers_more(bands: [Band], added: Band) {
+  require every band in bands { band.span.end <= added.span.low }
+  claim every item: Value {
+    Int(cover(bands + [added], item)) == Int(cover(bands, item)) + Int(added.span.has(item))
   }
 }
 
 fn most_rows_of_a_value(bands: [Band]) -> Int {
+  claim every band in bands { band.heaviest <= result }
+  claim result == 0 or any band in bands { band.heaviest == result }
+
   bands.max_by(band => band.heaviest)?.heaviest else 0
 }
 
@@ -51,6 +161,11 @@ pub fn JoinKey.is_known(self) -> Bool {
 }
 
 fn JoinKey.bands_meeting(self, span: Span) -> [Band] {
+  claim every band in result { band.describes(@column) }
+  claim every item: Value {
+    if span.has(item) and cover(@bands, item) { cover(result, item) }
+  }
+
   from_start = @bands[@bands.partition_point(band => band.span.end <= span.low)..]
   from_start[..from_start.partition_point(band => band.span.low < span.end)]
 }
@@ -94,10 +209,17 @@ pub fn selectivity(keys: [JoinKey]) -> F64 {
   })
 }
 
-// Each allowed value of the span has at least this many rows.
 fn JoinKey.fewest_rows_in(self, span: Span) -> Int {
+  claim every item: Value {
+    if span.has(item) { result <= @column.frequency(item) }
+  }
+
   var fewest = @heaviest, covered_until = span.low
   for band in @bands_meeting(span) {
+    invariant every item: Value {
+      if span.low <= item < covered_until { fewest <= @column.frequency(item) }
+    }
+
     if band.span.low > covered_until { return 0 }
     fewest = min(fewest, band.lightest)
     covered_until = band.span.end
@@ -106,26 +228,132 @@ fn JoinKey.fewest_rows_in(self, span: Span) -> Int {
   if covered_until >= span.end { fewest } else { 0 }
 }
 
-// Each row of `other` matches at least this many rows of this key. They allow the same values.
+fn JoinKey.most_rows_in(self, span: Span) -> Int {
+  claim every item: Value {
+    if span.has(item) and @column.allowed.has(item) { @column.frequency(item) <= result }
+  }
+
+  prove every item: Value {
+    if @column.allowed.has(item) and @column.frequency(item) > 0 { cover(@bands, item) }
+  }
+
+  most_rows_of_a_value(@bands_meeting(span))
+}
+
 pub fn JoinKey.fewest_matches(self, other: JoinKey) -> Int {
+  // Each row of `other` matches at least this many rows of this key.
+  claim every record in other.column.records {
+    if other.column.keeps(record) { result <= @column.frequency(record.cell(other.column.name)) }
+  }
+
   other.bands.map(band => @fewest_rows_in(band.span)).min() else 0
 }
 
-// Bounds the rows in which all the keys are equal. They allow the same values, and each is from a
-// scan of its own.
+// How many ways there are to choose a row with this value from each key but the hub.
+pub spec fn partners(keys: [JoinKey], hub: Int, item: Value) -> Int {
+  claim result >= 0
+
+  last = keys.last() else return 1
+  rest = partners(keys[..keys.size - 1], hub, item)
+  if keys.size - 1 == hub { rest } else { rest * last.column.frequency(item) }
+}
+
+// The true number of rows in which all the keys are equal, counted by the hub's rows.
+pub spec fn matches_from(keys: [JoinKey], hub: Int) -> Int {
+  key = keys.get(hub) else return 0
+  key.column.records.sum(each => if key.column.keeps(each) {
+    partners(keys, hub, each.cell(key.column.name))
+  } else {
+    0
+  })
+}
+
+spec fn partners_in(keys: [JoinKey], hub: Int, bands: [Band], record: Record) -> Int {
+  key = keys.get(hub) else return 0
+  item = record.cell(key.column.name)
+  if key.column.keeps(record) and cover(bands, item) { partners(keys, hub, item) } else { 0 }
+}
+
+spec fn matches_in(keys: [JoinKey], hub: Int, bands: [Band]) -> Int {
+  key = keys.get(hub) else return 0
+  key.column.records.sum(each => partners_in(keys, hub, bands, each))
+}
+
+pub spec fn allow_the_same(keys: [JoinKey]) -> Bool {
+  every key in keys { key.column.allowed == keys[0].column.allowed }
+}
+
+// Bounds the rows in which all the keys are equal, if each is from a scan of its own.
 pub fn joined_rows(keys: [JoinKey]) -> Bounds {
+  proved require allow_the_same(keys)
+  claim any hub in 0..keys.size { result.allows(matches_from(keys, hub)) }
+
   hub = find_hub(keys)
   var total = Bounds { lower: whole(0), upper: whole(0) }
-  for band in keys[hub].bands {
-    var lower = whole(band.rows.lower), upper = whole(band.rows.upper)
-    for at, key in keys {
-      if at == hub { continue }
-      lower = lower.mul(whole(key.fewest_rows_in(band.span)))
-      upper = upper.mul(whole(most_rows_of_a_value(key.bands_meeting(band.span))))
-    }
+  for at, band in keys[hub].bands {
+    spec done = keys[hub].bands[..at]
 
-    total = Bounds { lower: total.lower.add(lower), upper: total.upper.add(upper) }
+    invariant total.allows(matches_in(keys, hub, done))
+
+    part = joined_in(keys, hub, band)
+    proof covers_more(done, band)
+    prove matches_in(keys, hub, done + [band])
+      == matches_in(keys, hub, done) + matches_in(keys, hub, [band])
+    total = Bounds { lower: total.lower.add(part.lower), upper: total.upper.add(part.upper) }
   }
 
+  prove matches_in(keys, hub, keys[hub].bands) == matches_from(keys, hub)
   total
+}
+
+// Bounds the joined rows whose value is in one of the hub's bands.
+fn joined_in(keys: [JoinKey], hub: Size, band: Band) -> Bounds {
+  proved require allow_the_same(keys), hub < keys.size, band.describes(keys[hub].column)
+  claim result.allows(matches_in(keys, hub, [band]))
+
+  spec column = keys[hub].column
+  var fewest = whole(1), most = whole(1)
+  for at, key in keys {
+    invariant every item: Value {
+      if band.span.has(item) and column.allowed.has(item) {
+        fewest.value() <= partners(keys[..at], hub, item) <= most.value()
+      }
+    }
+
+    if at == hub { continue }
+    fewest = fewest.mul(whole(key.fewest_rows_in(band.span)))
+    most = most.mul(whole(key.most_rows_in(band.span)))
+  }
+
+  proof matches_between(keys, hub, band, fewest, most)
+  Bounds { lower: fewest.mul(whole(band.rows.lower)), upper: most.mul(whole(band.rows.upper)) }
+}
+
+proof fn matches_between(keys: [JoinKey], hub: Size, band: Band, fewest: Nat, most: Nat) {
+  require hub < keys.size
+
+  spec column = keys[hub].column
+
+  require every item: Value {
+    if band.span.has(item) and column.allowed.has(item) {
+      fewest.value() <= partners(keys, hub, item) <= most.value()
+    }
+  }
+
+  claim fewest.value() * column.rows_in(band.span) <= matches_in(keys, hub, [band])
+  claim matches_in(keys, hub, [band]) <= most.value() * column.rows_in(band.span)
+
+  own = keys[hub].column
+  counting.sum_at_least(
+    column.records,
+    each => partners_in(keys, hub, [band], each),
+    each => own.keeps(each) and band.span.has(each.cell(own.name)),
+    fewest.value(),
+  )
+  counting.sum_at_most(
+    column.records,
+    each => partners_in(keys, hub, [band], each),
+    each => own.keeps(each) and band.span.has(each.cell(own.name)),
+    most.value(),
+  )
 }

@@ -1,9 +1,15 @@
-import ./bucket { Tally }
 import ./histogram { Detail }
+import ./load
+import ./samples
+import ./summary { Resolution }
 
 fn key_of(numbers: [Int], allowed: ValueSet = value_set.not_null()) -> JoinKey {
-  tallies = bucket.gather(numbers.map(n => Tally { value: value.of_number(n), rows: 1 }))
-  of(histogram.of(tallies, Detail { common_values: 2, buckets: 7 }), allowed)
+  resolution = Resolution { column: Detail { common_values: 2, buckets: 7 } }
+  source = load.summarize("n\n" + numbers.map(n => "{n}\n").join(""), [], resolution) catch e {
+    panic("{e}")
+  }
+
+  of(source, samples.column("n"), allowed)
 }
 
 fn guessed_rows(keys: [JoinKey]) -> F64 {

@@ -3,12 +3,12 @@ import ./assumption { Assumption }
 import ./condition { Column }
 import ./count { Count }
 import ./filter { Filter }
-import ./join_key { JoinKey }
+import ./join_key { JoinKey, KeyColumn }
 import ./plan { Plan }
 import ./scope { Scope }
 import ./selection
 import ./simplify
-import ./value_set
+import ./value_set { ValueSet }
 
 // A scan, with the part of the filter that's about it alone.
 pub data Input {
@@ -18,7 +18,12 @@ pub data Input {
 }
 
 // Columns that are all equal. The three lists are parallel, and `places` has each column's input.
-pub data Class { columns: List<Column>, places: List<Size>, keys: List<JoinKey> }
+pub type Class {
+  pub readonly columns: List<Column>,
+  pub readonly places: List<Size>,
+  pub readonly keys: List<JoinKey>,
+}
+  claim join_key.allow_the_same(@keys)
 
 // A selected pair of an input's columns that are in two different classes, whose positions are
 // given in order. No pair of values has more than `heaviest` rows.
@@ -78,7 +83,9 @@ pub fn of(tables: Scope, simple: Plan, edit assumed: List<Assumption>) -> Networ
     Class {
       columns,
       places: columns.map(column => tables.place_of(column)),
-      keys: columns.map(column => join_key.of(tables.histogram_of(column), allowed)),
+      keys: columns.map(
+        column => join_key.of(tables.sources[tables.place_of(column)].summary, column, allowed)
+      ),
     }
   })
 

@@ -80,6 +80,28 @@ pub type Pair {
         == rows_in_both(@tallies, first, second)
     }
   }
+  claim every first: Value {
+    every second: Value {
+      if first != value.null and second != value.null {
+        rows_of_both(@tallies, first, second) <= @heaviest
+      }
+    }
+  }
+
+pub spec fn are_distinct(tallies: [PairTally]) -> Bool {
+  tallies.all_distinct(tally => (tally.first, tally.second))
+}
+
+proof fn one_tally_each(tallies: [PairTally], first: Value, second: Value) {
+  require are_distinct(tallies)
+
+  spec rows = rows_of_both(tallies, first, second)
+  claim rows == 0 or any tally in tallies {
+    tally.first == first and tally.second == second and tally.rows == rows
+  }
+
+  if tallies.size > 0 { one_tally_each(tallies[..tallies.size - 1], first, second) }
+}
 
 pub proof fn counts_records(
   joint: Pair,
@@ -105,9 +127,9 @@ pub proof fn counts_records(
 
 type Place = alone(Value, Value) | grid(Size, Size)
 
-// There has to be only one tally for each pair of values. The grid's lines are those of a coarse
-// histogram of each column.
+// The grid's lines are those of a coarse histogram of each column.
 pub fn of(tallies: [PairTally], common_pairs: Size, axis: Detail) -> Pair {
+  proved require are_distinct(tallies)
   claim result.tallies == tallies
 
   threshold = histogram.common_threshold(tallies.map(tally => tally.rows), common_pairs)
@@ -144,6 +166,16 @@ pub fn of(tallies: [PairTally], common_pairs: Size, axis: Detail) -> Pair {
   joinable = tallies.filter_map(tally => {
     if tally.first == value.null or tally.second == value.null { none } else { tally.rows }
   })
+
+  prove every first: Value {
+    every second: Value {
+      if first != value.null and second != value.null {
+        rows_of_both(tallies, first, second) <= (joinable.max() else 0)
+      }
+    }
+  } by {
+    one_tally_each(tallies, first, second)
+  }
 
   Pair {
     cells,

@@ -61,7 +61,7 @@ pub fn Summary.add_pair(
   tallies: [PairTally],
   resolution: Resolution,
 ) {
-  proved require pair.are_tallies_of(tallies, @records, first, second)
+  proved require pair.are_tallies_of(tallies, @records, first, second), pair.are_distinct(tallies)
   claim identical(@records, old @records)
 
   joint = pair.of(tallies, resolution.common_pairs, resolution.pair_axis)

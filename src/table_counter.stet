@@ -28,6 +28,7 @@ fn PairCounter.add_latest(edit self, counters: [CellCounter]) {
 }
 
 fn PairCounter.tallies(self, first: CellCounter, second: CellCounter) -> List<PairTally> {
+  claim pair.are_distinct(result)
   claim every one: Value {
     every other: Value {
       pair.rows_of_both(result, one, other)

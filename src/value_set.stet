@@ -164,6 +164,13 @@ fn ValueSet.rank(self, item: Value) -> Size {
 // The parts of a span that are in a set, and the parts that aren't.
 pub data Pieces { inside: List<Span> = [], outside: List<Span> = [] }
 
+// Whether the pieces are between these limits, with the lowest first and the highest last.
+pub spec fn are_within(pieces: [Span], low: Value, end: Value) -> Bool {
+  every piece in pieces {
+    low <= pieces[0].low <= piece.low < piece.end <= pieces[pieces.size - 1].end <= end
+  }
+}
+
 pub fn ValueSet.split(self, span: Span) -> Pieces {
   claim every item: Value {
     if span.has(item) and @has(item) {
@@ -177,11 +184,15 @@ pub fn ValueSet.split(self, span: Span) -> Pieces {
     }
   }
 
+  claim are_within(result.inside, span.low, span.end)
   claim if span.low < span.end and @is_empty() { result.inside.is_empty() }
 
   var pieces = Pieces {}, low = span.low, next = @rank(span.low)
   while low < span.end {
     invariant next >= 0 and (low >= span.end or next == @rank(low))
+    invariant span.low <= low
+      and (low == span.low or low <= span.end)
+      and are_within(pieces.inside, span.low, low)
     invariant every item: Value {
       if span.low <= item < low and @has(item) {
         any piece in pieces.inside { piece.has(item) }
