@@ -111,3 +111,8 @@ pub proof fn sum_at_most<T: Exact>(
 
   claim items.sum(term) <= most * items.count(counts)
 }
+
+pub proof fn count_in_any_order<T: Exact>(first: [T], second: [T], counts: fn(T) -> Bool) {
+  require is_permutation(first, second)
+  claim first.count(counts) == second.count(counts)
+}

@@ -1,22 +1,29 @@
 // A join column's histogram, cut down to the values that the query allows, and how two or more of
 // those match up.
+part lemmas/join_key
+
 import big { Nat }
 import ./answer { Bounds, whole }
 import ./bucket { Bucket }
 import ./condition { Column }
 import ./count { Count }
 import ./counting
-import ./row { Record }
+import ./cross_product { Scanned }
+import ./row { Record, Row, frequency }
 import ./summary { Summary }
 import ./value { Span, Value }
 import ./value_set { ValueSet }
 
 // The column that a key stands for, and the values that the query allows there.
-pub spec data KeyColumn { records: List<Record>, name: Text, allowed: ValueSet }
+pub spec data KeyColumn { alias: u8, records: List<Record>, name: Text, allowed: ValueSet }
 
-pub spec fn KeyColumn.frequency(self, item: Value) -> Int { row.frequency(@records, @name, item) }
+pub spec fn KeyColumn.frequency(self, item: Value) -> Int { frequency(@records, @name, item) }
 
 pub spec fn KeyColumn.keeps(self, record: Record) -> Bool { @allowed.has(record.cell(@name)) }
+
+pub spec fn KeyColumn.scan(self) -> Scanned { Scanned { alias: @alias, records: @records } }
+
+pub spec fn KeyColumn.value_in(self, row: Row) -> Value { row.record(@alias).cell(@name) }
 
 spec fn KeyColumn.rows_in(self, span: Span) -> Int {
   @records.count(record => @keeps(record) and span.has(record.cell(@name)))
@@ -103,7 +110,13 @@ pub type JoinKey {
   }
 
 pub fn of(table: Summary, joined: Column, allowed: ValueSet) -> JoinKey {
-  spec column = KeyColumn { records: table.records, name: joined.name, allowed }
+  spec column = KeyColumn {
+    alias: joined.alias,
+    records: table.records,
+    name: joined.name,
+    allowed,
+  }
+
   claim identical(result.column, column)
 
   buckets = table.histogram_of(joined).buckets
@@ -138,13 +151,6 @@ pub fn of(table: Summary, joined: Column, allowed: ValueSet) -> JoinKey {
     heaviest: most_rows_of_a_value(bands),
     bands,
     column: proof_only(column),
-  }
-}
-
-proof fn covers_more(bands: [Band], added: Band) {
-  require every band in bands { band.span.end <= added.span.low }
-  claim every item: Value {
-    Int(cover(bands + [added], item)) == Int(cover(bands, item)) + Int(added.span.has(item))
   }
 }
 
@@ -249,44 +255,28 @@ pub fn JoinKey.fewest_matches(self, other: JoinKey) -> Int {
   other.bands.map(band => @fewest_rows_in(band.span)).min() else 0
 }
 
-// How many ways there are to choose a row with this value from each key but the hub.
-pub spec fn partners(keys: [JoinKey], hub: Int, item: Value) -> Int {
-  claim result >= 0
-
-  last = keys.last() else return 1
-  rest = partners(keys[..keys.size - 1], hub, item)
-  if keys.size - 1 == hub { rest } else { rest * last.column.frequency(item) }
-}
-
-// The true number of rows in which all the keys are equal, counted by the hub's rows.
-pub spec fn matches_from(keys: [JoinKey], hub: Int) -> Int {
-  key = keys.get(hub) else return 0
-  key.column.records.sum(each => if key.column.keeps(each) {
-    partners(keys, hub, each.cell(key.column.name))
-  } else {
-    0
-  })
-}
-
-spec fn partners_in(keys: [JoinKey], hub: Int, bands: [Band], record: Record) -> Int {
-  key = keys.get(hub) else return 0
-  item = record.cell(key.column.name)
-  if key.column.keeps(record) and cover(bands, item) { partners(keys, hub, item) } else { 0 }
-}
-
-spec fn matches_in(keys: [JoinKey], hub: Int, bands: [Band]) -> Int {
-  key = keys.get(hub) else return 0
-  key.column.records.sum(each => partners_in(keys, hub, bands, each))
-}
-
 pub spec fn allow_the_same(keys: [JoinKey]) -> Bool {
   every key in keys { key.column.allowed == keys[0].column.allowed }
+}
+
+pub spec fn scans_of(keys: [JoinKey]) -> [Scanned] { keys.map(key => key.column.scan()) }
+
+// Whether the keys are all equal in the row, at a value that they allow.
+pub spec fn are_matched(row: Row, keys: [JoinKey]) -> Bool {
+  every one in keys {
+    every other in keys {
+      one.column.value_in(row) == other.column.value_in(row)
+        and one.column.allowed.has(one.column.value_in(row))
+    }
+  }
 }
 
 // Bounds the rows in which all the keys are equal, if each is from a scan of its own.
 pub fn joined_rows(keys: [JoinKey]) -> Bounds {
   proved require allow_the_same(keys)
-  claim any hub in 0..keys.size { result.allows(matches_from(keys, hub)) }
+  claim if cross_product.are_distinct(scans_of(keys)) {
+    result.allows(cross_product.of(scans_of(keys)).count(row => are_matched(row, keys)))
+  }
 
   hub = find_hub(keys)
   var total = Bounds { lower: whole(0), upper: whole(0) }
@@ -302,7 +292,9 @@ pub fn joined_rows(keys: [JoinKey]) -> Bounds {
     total = Bounds { lower: total.lower.add(part.lower), upper: total.upper.add(part.upper) }
   }
 
-  prove matches_in(keys, hub, keys[hub].bands) == matches_from(keys, hub)
+  prove matches_in(keys, hub, keys[hub].bands)
+    == keys[hub].column.records.sum(each => partners_of(keys, hub, each))
+  proof if cross_product.are_distinct(scans_of(keys)) { count_by_hub(keys, hub, _ => true) }
   total
 }
 
@@ -327,33 +319,4 @@ fn joined_in(keys: [JoinKey], hub: Size, band: Band) -> Bounds {
 
   proof matches_between(keys, hub, band, fewest, most)
   Bounds { lower: fewest.mul(whole(band.rows.lower)), upper: most.mul(whole(band.rows.upper)) }
-}
-
-proof fn matches_between(keys: [JoinKey], hub: Size, band: Band, fewest: Nat, most: Nat) {
-  require hub < keys.size
-
-  spec column = keys[hub].column
-
-  require every item: Value {
-    if band.span.has(item) and column.allowed.has(item) {
-      fewest.value() <= partners(keys, hub, item) <= most.value()
-    }
-  }
-
-  claim fewest.value() * column.rows_in(band.span) <= matches_in(keys, hub, [band])
-  claim matches_in(keys, hub, [band]) <= most.value() * column.rows_in(band.span)
-
-  own = keys[hub].column
-  counting.sum_at_least(
-    column.records,
-    each => partners_in(keys, hub, [band], each),
-    each => own.keeps(each) and band.span.has(each.cell(own.name)),
-    fewest.value(),
-  )
-  counting.sum_at_most(
-    column.records,
-    each => partners_in(keys, hub, [band], each),
-    each => own.keeps(each) and band.span.has(each.cell(own.name)),
-    most.value(),
-  )
 }

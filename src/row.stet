@@ -26,6 +26,29 @@ pub spec fn Row.record(self, alias: u8) -> Record {
   @records.get(alias) else Record {}
 }
 
+pub spec fn Row.with_record(self, alias: u8, record: Record) -> Row {
+  opaque
+
+  claim every other: u8 {
+    identical(result.record(other), if other == alias { record } else { @record(other) })
+  }
+
+  Row {
+    records: range_list(0, 256)
+      .map(other => if other == alias { record } else { @record(u8.wrap(other)) }),
+  }
+}
+
+pub proof fn records_go_in_any_order(row: Row, one: u8, first: Record, other: u8, second: Record) {
+  require one != other
+
+  spec (a, b) = (row.with_record(one, first), row.with_record(other, second))
+  claim identical(a.with_record(other, second), b.with_record(one, first))
+
+  unfold a.with_record(other, second)
+  unfold b.with_record(one, first)
+}
+
 pub spec fn cell(row: Row, column: Column) -> Value { row.record(column.alias).cell(column.name) }
 
 // The row that has this record under every alias.
