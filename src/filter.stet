@@ -88,8 +88,20 @@ pub spec fn Filter.refines(self, other: Filter) -> Bool {
     } and every exclusion in other.exclusions { @exclusions.has(exclusion) })
 }
 
+pub spec fn Filter.depends_only_on(self, columns: [Column]) -> Bool {
+  every one: Row {
+    every other: Row {
+      if every column in columns { cell(one, column) == cell(other, column) } {
+        @passes(one) == @passes(other)
+      }
+    }
+  }
+}
+
 // The columns that it mentions, in order.
 pub fn Filter.columns(self) -> List<Column> {
+  claim @depends_only_on(result) and result.sorted((first, second) => first < second)
+
   var columns = List<Column>()
   @add_columns(edit columns)
   columns.sort()
@@ -98,9 +110,18 @@ pub fn Filter.columns(self) -> List<Column> {
 }
 
 fn Filter.add_columns(self, edit columns: List<Column>) {
+  claim @depends_only_on(columns)
+  claim every column in old columns { columns.has(column) }
+
   for test in @tests { columns.push(test.column) }
 
-  for exclusion in @exclusions { exclusion.add_columns(edit columns) }
+  for at, exclusion in @exclusions {
+    invariant every column in old columns { columns.has(column) }
+    invariant every test in @tests { columns.has(test.column) }
+    invariant every done in @exclusions[..at] { done.depends_only_on(columns) }
+
+    exclusion.add_columns(edit columns)
+  }
 }
 
 // The values that its own tests allow, leaving its exclusions aside, in columns that are all equal.

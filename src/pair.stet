@@ -80,6 +80,7 @@ pub type Pair {
         == rows_in_both(@tallies, first, second)
     }
   }
+  claim @heaviest >= 0
   claim every first: Value {
     every second: Value {
       if first != value.null and second != value.null {

@@ -2,6 +2,7 @@
 part lemmas/scope
 
 import ./condition { Column, Condition, Literal }
+import ./cross_product { Scanned }
 import ./histogram { Histogram }
 import ./query { Equality, Query, Refusal, Scan }
 import ./summary { Catalog, Summary }
@@ -12,6 +13,10 @@ pub data Source { alias: u8, summary: read Summary }
 // The sources are in the order of their aliases, whatever order the request had.
 pub type Scope { pub readonly sources: List<Source> }
   claim @sources.strictly_sorted((first, second) => first.alias < second.alias)
+
+pub spec fn Source.scan(self) -> Scanned { Scanned { alias: @alias, records: @summary.records } }
+
+pub spec fn Scope.scans(self) -> [Scanned] { @sources.map(source => source.scan()) }
 
 spec fn Source.is_of(self, catalog: Catalog, scan: Scan) -> Bool {
   @alias == scan.alias
@@ -61,12 +66,19 @@ pub fn resolve(catalog: Catalog, asked: Query) -> Scope fails Refusal {
 
 // Returns the position of the column's source.
 pub fn Scope.place_of(self, column: Column) -> Size {
+  claim every place, source in @sources { (place == result) == (source.alias == column.alias) }
+  claim result < @sources.size
+
   @sources.find_where(source => source.alias == column.alias)
     else panic("a request is refused if it uses an alias that it doesn't scan")
 }
 
+pub fn Scope.summary_of(self, column: Column) -> read Summary {
+  @sources[@place_of(column)].summary
+}
+
 pub fn Scope.histogram_of(self, column: Column) -> read Histogram {
-  @sources[@place_of(column)].summary.histogram_of(column)
+  @summary_of(column).histogram_of(column)
 }
 
 // Whether its columns are there, and are only compared with their own kind of value.

@@ -156,7 +156,7 @@ fn limited(take given: Filter, columns: [Column], values: ValueSet) -> Filter {
   given
 }
 
-spec fn all_hold(row: Row, columns: [Column], item: Value) -> Bool {
+pub spec fn all_hold(row: Row, columns: [Column], item: Value) -> Bool {
   every column in columns { cell(row, column) == item }
 }
 
