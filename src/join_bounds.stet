@@ -1,68 +1,139 @@
 // Firm bounds on the size of a join. They start from a bound on one input, or on the inputs of one
 // class, and add the other inputs one by one. Every start gives a true bound, so the best is kept.
+part lemmas/partial_join, lemmas/upper_bound
+
 import big { Nat }
 import ./answer { Bounds, larger, smaller, whole }
+import ./counting { is_among }
+import ./cross_product { Scanned }
 import ./join_key { JoinKey }
-import ./network { Class, Network }
+import ./network { Class, DoubleKey, Network }
+import ./row { Record, Row }
+import ./value { Value }
+
+pub spec fn true_count(joined: Network) -> Int {
+  cross_product.of(joined.scans()).count(row => joined.plan.passes(row))
+}
 
 pub fn of(joined: Network) -> Bounds {
+  claim true_count(joined) <= result.upper.value()
+
   Bounds { lower: lower_bound(joined), upper: upper_bound(joined) }
 }
 
+// Returns whether each input is at one of these places.
+fn marked(joined: Network, places: [Size]) -> List<Bool> {
+  claim marks_only(joined, result, places)
+
+  List.filled_by(joined.inputs.size, place => places.has(place))
+}
+
+fn waiting(is_added: [Bool]) -> List<Int> {
+  claim every place in result { 0 <= place < is_added.size and not is_added[place] }
+  claim if result.is_empty() {
+    every each in is_added { each }
+  }
+
+  List.filled_by(is_added.size, place => place).filter(place => not is_added[place])
+}
+
 fn upper_bound(joined: Network) -> Nat {
-  var best = upper_from(joined, [], whole(1))
+  claim true_count(joined) <= result.value()
+
+  nothing = marked(joined, [])
+  proof no_inputs_give_one_row(joined, nothing)
+  var best = upper_from(joined, nothing, whole(1))
   for place, input in joined.inputs {
-    best = smaller(best, upper_from(joined, [place], whole(input.usable)))
+    invariant true_count(joined) <= best.value()
+
+    start = marked(joined, [place])
+    proof one_input_gives_at_most(joined, start, place)
+    best = smaller(best, upper_from(joined, start, whole(input.usable)))
   }
 
   for class in joined.classes {
-    best = smaller(best, upper_from(joined, class.places, upper_of_class(class)))
+    invariant true_count(joined) <= best.value()
+
+    start = marked(joined, class.places)
+    keys = one_key_each(class)
+    proof one_class_gives_at_most(joined, start, class, keys)
+    best = smaller(best, upper_from(joined, start, join_key.joined_rows(keys).upper))
   }
 
   best
 }
 
 // Leaving out an equality can only add rows, so one key for each input is enough.
-fn upper_of_class(class: Class) -> Nat {
+fn one_key_each(class: Class) -> List<JoinKey> {
+  claim stand_for(result, class.keys)
+
   var keys = List<JoinKey>()
   for at, key in class.keys {
-    invariant every each in keys { class.keys.any(other => identical(each, other)) }
+    invariant stand_for(keys, class.keys[..at])
 
-    if at == 0 or class.places[at] != class.places[at - 1] { keys.push(key) }
+    if not class.places[..at].has(class.places[at]) { keys.push(key) }
   }
 
-  join_key.joined_rows(keys).upper
+  keys
 }
 
-// Given that the inputs at `start` join into at most `rows` rows, returns a bound on the whole
-// join. Once an input has fixed a class's value, another input's key limits how many of its rows
-// can match.
-fn upper_from(joined: Network, start: [Size], take rows: Nat) -> Nat {
-  var is_added = List.filled_by(joined.inputs.size, place => start.has(place))
+// Given a bound on the rows that the added inputs join into, returns one on the whole join.
+fn upper_from(joined: Network, take is_added: List<Bool>, take rows: Nat) -> Nat {
+  proved require is_added.size == joined.inputs.size, useful_rows(joined, is_added) <= rows.value()
+  claim true_count(joined) <= result.value()
+
   loop {
-    var matches = joined.inputs.map(input => input.usable)
-    is_fixed = joined.classes.map(class => class.places.any(place => is_added[place]))
-    for key in joined.double_keys {
-      if is_fixed[key.classes.0] and is_fixed[key.classes.1] {
-        matches[key.place] = min(matches[key.place], key.heaviest)
-      }
-    }
+    invariant is_added.size == joined.inputs.size and useful_rows(joined, is_added) <= rows.value()
 
-    for number, class in joined.classes {
-      if not is_fixed[number] { continue }
-      for at, place in class.places {
-        matches[place] = min(matches[place], class.keys[at].heaviest)
-      }
-    }
-
+    matches = most_matches(joined, is_added)
+    proof all_results_are_useful(joined, is_added)
     next = waiting(is_added).min_by(place => matches[place]) else return rows
+    proof adding_gives_at_most(joined, is_added, next, matches[next])
     rows = rows.mul(whole(matches[next]))
     is_added[next] = true
   }
 }
 
-fn waiting(is_added: [Bool]) -> List<Int> {
-  List.filled_by(is_added.size, place => place).filter(place => not is_added[place])
+// Once an input has fixed a class's value, another input's key limits how many of its rows can
+// match. Returns that limit for each input.
+fn most_matches(joined: Network, is_added: [Bool]) -> List<Int> {
+  proved require is_added.size == joined.inputs.size
+  claim are_limits(joined, is_added, result)
+
+  var matches = joined.inputs.map(input => input.usable)
+  prove every place, most in matches { matches_at_most(joined, is_added, place, most) } by {
+    usable_is_a_limit(joined, is_added, place)
+  }
+
+  is_fixed = joined.classes.map(class => has_added(class, is_added))
+  for key in joined.double_keys {
+    invariant are_limits(joined, is_added, matches)
+
+    if is_fixed[key.classes.0] and is_fixed[key.classes.1] {
+      proof double_key_is_a_limit(joined, is_added, key)
+      matches[key.place] = min(matches[key.place], key.heaviest)
+    }
+  }
+
+  for number, class in joined.classes {
+    invariant are_limits(joined, is_added, matches)
+
+    if not is_fixed[number] { continue }
+    for at, place in class.places {
+      invariant are_limits(joined, is_added, matches)
+
+      proof key_is_a_limit(joined, is_added, class, at)
+      matches[place] = min(matches[place], class.keys[at].heaviest)
+    }
+  }
+
+  matches
+}
+
+fn has_added(class: Class, is_added: [Bool]) -> Bool {
+  claim result == is_fixed_by(class, is_added)
+
+  class.places.any(place => is_added[place])
 }
 
 fn lower_bound(joined: Network) -> Nat {

@@ -46,6 +46,11 @@ pub type Class {
 }
   claim @keys.size > 1 and @columns.size == @keys.size and @places.size == @keys.size
   claim join_key.allow_the_same(@keys)
+  claim every i, one in @keys {
+    every j, other in @keys {
+      (one.column.alias == other.column.alias) == (@places.get(i) == @places.get(j))
+    }
+  }
 
 // Whether each key is a column of its input, which only keeps the values that the key allows.
 pub spec fn Class.links(self, inputs: [Input]) -> Bool {
