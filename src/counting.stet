@@ -116,3 +116,13 @@ pub proof fn count_in_any_order<T: Exact>(first: [T], second: [T], counts: fn(T)
   require is_permutation(first, second)
   claim first.count(counts) == second.count(counts)
 }
+
+pub proof fn only_one_counts<T: Exact>(items: [T], counts: fn(T) -> Bool) {
+  claim if items.count(counts) <= 1 {
+    every i, one in items {
+      every j, other in items {
+        if counts(one) and counts(other) { i == j }
+      }
+    }
+  }
+}

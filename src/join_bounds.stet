@@ -1,13 +1,13 @@
 // Firm bounds on the size of a join. They start from a bound on one input, or on the inputs of one
 // class, and add the other inputs one by one. Every start gives a true bound, so the best is kept.
-part lemmas/partial_join, lemmas/upper_bound
+part lemmas/partial_join, lemmas/upper_bound, lemmas/lower_bound
 
 import big { Nat }
 import ./answer { Bounds, larger, smaller, whole }
 import ./counting { is_among }
 import ./cross_product { Scanned }
-import ./join_key { JoinKey }
-import ./network { Class, DoubleKey, Network }
+import ./join_key { JoinKey, KeyColumn }
+import ./network { Class, DoubleKey, Input, Network }
 import ./row { Record, Row }
 import ./value { Value }
 
@@ -16,7 +16,7 @@ pub spec fn true_count(joined: Network) -> Int {
 }
 
 pub fn of(joined: Network) -> Bounds {
-  claim true_count(joined) <= result.upper.value()
+  claim result.allows(true_count(joined))
 
   Bounds { lower: lower_bound(joined), upper: upper_bound(joined) }
 }
@@ -137,70 +137,87 @@ fn has_added(class: Class, is_added: [Bool]) -> Bool {
 }
 
 fn lower_bound(joined: Network) -> Nat {
+  claim result.value() <= true_count(joined)
+
   // Nothing in the statistics promises that a row passes a condition on several scans, or has two
   // columns that are equal.
-  has_inner_equality = joined.classes.any(class => Set.of(class.places).size < class.places.size)
-  if has_inner_equality or not joined.crossing.is_empty() { return whole(0) }
+  if joined.classes.any(has_inner_equality) or not joined.crossing.is_empty() { return whole(0) }
 
   var best = whole(0)
   for place, input in joined.inputs {
-    best = larger(best, lower_from(joined, [place], whole(input.rows.lower)))
+    invariant best.value() <= true_count(joined)
+
+    start = marked(joined, [place])
+    proof one_input_gives_at_least(joined, start, place)
+    best = larger(best, lower_from(joined, start, whole(input.rows.lower)))
   }
 
-  for class in joined.classes {
-    if is_only_link(joined, class) {
-      best = larger(best, lower_from(joined, class.places, lower_of_class(joined, class)))
-    }
+  for number, class in joined.classes {
+    invariant best.value() <= true_count(joined)
+
+    if not is_only_link(joined, class) { continue }
+    start = marked(joined, class.places)
+    proof one_class_gives_at_least(joined, start, number)
+    best = larger(best, lower_from(joined, start, lower_of_class(joined, class)))
   }
 
   best
 }
 
+fn has_inner_equality(class: Class) -> Bool {
+  claim result or class.places.all_distinct(place => place)
+
+  any at, place in class.places { class.places[..at].has(place) }
+}
+
 fn is_only_link(joined: Network, class: Class) -> Bool {
-  joined.classes.count(other => other.places.count(place => class.places.has(place)) > 1) == 1
+  joined.classes.count(other => links_two_of(other, class)) == 1
+}
+
+fn links_two_of(other: Class, class: Class) -> Bool {
+  other.places.count(place => class.places.has(place)) > 1
 }
 
 // Of the rows that a key allows, at most this many fail their input's other conditions.
 fn most_removed(joined: Network, class: Class, at: Size) -> Int {
+  proved require class.links(joined.inputs), at < class.keys.size
+  claim removed_rows(class.keys[at].column, joined.inputs[class.places[at]]) <= result
+
   class.keys[at].rows.upper - joined.inputs[class.places[at]].rows.lower
 }
 
 // At worst, each row that a filter removes had the most common value of every other key.
 fn lower_of_class(joined: Network, class: Class) -> Nat {
+  proved require class.links(joined.inputs), class.places.all_distinct(place => place)
+  claim result.value() <= kept_matches(joined, class, class.keys.size)
+
   var rows = join_key.joined_rows(class.keys).lower
   for at in 0..class.keys.size {
-    var lost = whole(most_removed(joined, class, at))
-    for other, key in class.keys {
-      if other != at { lost = lost.mul(whole(key.heaviest)) }
-    }
+    invariant rows.value() <= kept_matches(joined, class, at)
 
-    rows = rows.checked_sub(lost) else return whole(0)
+    removed = most_removed(joined, class, at)
+    partners = join_key.most_partners(class.keys, at)
+    proof filter_loses_at_most(joined, class, at, removed, partners)
+    rows = rows.checked_sub(partners.mul(whole(removed))) else return whole(0)
   }
 
   rows
 }
 
-// A class that ties the input of its key `at` to the inputs that have been added.
-data Link { class: read Class, at: Size }
+// Given a bound on the rows that the added inputs join into, returns one on the whole join.
+fn lower_from(joined: Network, take is_added: List<Bool>, take rows: Nat) -> Nat {
+  proved require has_only_plain_joins(joined)
+  proved require is_added.size == joined.inputs.size, rows.value() <= fitting_rows(joined, is_added)
+  claim result.value() <= true_count(joined)
 
-// Given that the inputs at `start` join into at least `rows` rows, returns a bound on the whole
-// join.
-fn lower_from(joined: Network, start: [Size], take rows: Nat) -> Nat {
-  var is_added = List.filled_by(joined.inputs.size, place => start.has(place))
   while not rows.is_zero() {
-    var links = joined.inputs.map(_ => List<Link>())
-    for class in joined.classes {
-      if not class.places.any(place => is_added[place]) { continue }
-      for at, place in class.places { links[place].push(Link { class, at }) }
-    }
+    invariant is_added.size == joined.inputs.size and rows.value() <= fitting_rows(joined, is_added)
 
+    links = find_links(joined, is_added)
+    proof all_that_fit_are_results(joined, is_added)
     next = waiting(is_added).max_by(place => links[place].size) else break
-    matches = match links[next][..] {
-      [] => joined.inputs[next].rows.lower
-      [link] => fewest_matches(joined, link, is_added)
-      else => 0  // The rows that match on one key may never be those that match on another.
-    }
-
+    matches = fewest_matches(joined, is_added, next, links[next])
+    proof adding_gives_at_least(joined, is_added, next, matches)
     rows = rows.mul(whole(matches))
     is_added[next] = true
   }
@@ -208,12 +225,54 @@ fn lower_from(joined: Network, start: [Size], take rows: Nat) -> Nat {
   rows
 }
 
-// The class's value is one that every added key has, so any of them will do. The one with the
-// fewest values asks the least.
-fn fewest_matches(joined: Network, link: Link, is_added: [Bool]) -> Int {
-  Link { class, at } = link
+// A class that ties the input of its key `at` to the inputs that have been added.
+data Link { class: Size, at: Size }
+
+// Returns each input's links.
+fn find_links(joined: Network, is_added: [Bool]) -> List<List<Link>> {
+  claim result.size == joined.inputs.size
+  claim every place, own in result {
+    every link: Link { own.has(link) == link.ties(joined, is_added, place) }
+  }
+
+  var links = joined.inputs.map(_ => List<Link>())
+  for number, class in joined.classes {
+    invariant are_links_before(joined, is_added, links, number, 0)
+
+    if not has_added(class, is_added) { continue }
+    for at, place in class.places {
+      invariant are_links_before(joined, is_added, links, number, at)
+
+      links[place].push(Link { class: number, at })
+    }
+  }
+
+  links
+}
+
+// Each row of the added inputs matches at least this many rows of the input at this place.
+fn fewest_matches(joined: Network, is_added: [Bool], place: Size, links: [Link]) -> Int {
+  proved require place < joined.inputs.size, is_added.size == joined.inputs.size
+  proved require every link: Link { links.has(link) == link.ties(joined, is_added, place) }
+  claim matches_at_least(joined, is_added, place, result)
+
+  if links.is_empty() {
+    proof all_match_without_links(joined, is_added, place)
+    return joined.inputs[place].rows.lower
+  }
+
+  // The rows that match on one key may never be those that match on another.
+  [link] = links else return 0
+
+  // The class's value is one that every added key has, so any of them will do. The one with the
+  // fewest values asks the least.
+  prove link.ties(joined, is_added, place)
+  class = joined.classes[link.class]
   added =
     List.filled_by(class.keys.size, other => other).filter(other => is_added[class.places[other]])
   source = added.min_by(other => class.keys[other].distinct) else panic("a link has an added input")
-  max(class.keys[at].fewest_matches(class.keys[source]) - most_removed(joined, class, at), 0)
+  fewest = class.keys[link.at].fewest_matches(class.keys[source])
+  removed = most_removed(joined, class, link.at)
+  proof some_match_by_one_link(joined, is_added, place, link, source, fewest, removed)
+  max(fewest - removed, 0)
 }

@@ -298,6 +298,23 @@ pub fn joined_rows(keys: [JoinKey]) -> Bounds {
   total
 }
 
+// No row of the key at `hub` is in more joined rows than this.
+pub fn most_partners(keys: [JoinKey], hub: Size) -> Nat {
+  proved require allow_the_same(keys), hub < keys.size
+  claim every record: Record { partners_of(keys, hub, record) <= result.value() }
+
+  var most = whole(1)
+  for at, key in keys {
+    invariant every item: Value {
+      if keys[hub].column.allowed.has(item) { partners(keys[..at], hub, item) <= most.value() }
+    }
+
+    if at != hub { most = most.mul(whole(key.heaviest)) }
+  }
+
+  most
+}
+
 // Bounds the joined rows whose value is in one of the hub's bands.
 fn joined_in(keys: [JoinKey], hub: Size, band: Band) -> Bounds {
   proved require allow_the_same(keys), hub < keys.size, band.describes(keys[hub].column)

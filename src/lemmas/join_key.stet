@@ -102,6 +102,21 @@ pub proof fn count_by_hub(keys: [JoinKey], hub: Int, is_wanted: fn(Record) -> Bo
     ),
     each => if is_wanted(each) { partners_of(keys, hub, each) } else { 0 },
   )
+  prove every row in others {
+    own.records.count(
+      each => are_matched(row.with_record(own.alias, each), keys)
+        and is_wanted(row.with_record(own.alias, each).record(own.alias))
+    )
+      == own.records.count(
+        each => are_matched(row.with_record(own.alias, each), keys) and is_wanted(each)
+      )
+  }
+
+  prove all.count(row => are_matched(row, keys) and is_wanted(row.record(own.alias))) == others.sum(
+    row => own.records.count(
+      each => are_matched(row.with_record(own.alias, each), keys) and is_wanted(each)
+    )
+  )
 }
 
 spec fn all_hold(row: Row, keys: [JoinKey], item: Value) -> Bool {

@@ -41,6 +41,17 @@ proof fn partial_rows_are(joined: Network, is_added: [Bool], scans: [Scanned]) {
   cross_product.in_any_order(added_scans(joined.scans(), is_added), scans)
 }
 
+proof fn partial_rows_come_from(joined: Network, is_added: [Bool], place: Size) {
+  require place < joined.inputs.size, is_added.get(place) == true
+
+  spec scan = joined.inputs[place].scan
+  claim every row in partial_rows(joined, is_added) {
+    is_among(row.record(scan.alias), scan.records)
+  }
+
+  cross_product.rows_come_from(added_scans(joined.scans(), is_added))
+}
+
 proof fn no_inputs_give_one_row(joined: Network, is_added: [Bool]) {
   require marks_only(joined, is_added, [])
   claim partial_rows(joined, is_added).size == 1
