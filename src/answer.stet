@@ -22,6 +22,7 @@ pub type Answer {
 // Rounds the guess to the nearest whole number that the bounds allow.
 pub fn of(bounds: Bounds, guess: F64, assumed: [Assumption]) -> Answer {
   require bounds.lower.compare(bounds.upper) <= 0
+  proved require bounds.lower.value() <= bounds.upper.value()
   claim result.lower == bounds.lower and result.upper == bounds.upper
 
   Bounds { lower, upper } = bounds

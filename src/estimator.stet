@@ -1,25 +1,47 @@
 // Answers a query from the tables' summaries.
 import ./answer { Answer }
 import ./assumption { Assumption }
+import ./counting
+import ./cross_product { Scanned }
 import ./filter
 import ./join_bounds
 import ./join_classes
 import ./join_guess
 import ./network
 import ./plan { Plan }
-import ./query { Query, Refusal }
+import ./query { Query, Refusal, Scan }
+import ./row { Row, frequency }
 import ./scope { Scope }
 import ./summary { Catalog }
+
+spec fn scanned(catalog: Catalog, scan: Scan) -> Scanned {
+  Scanned {
+    alias: scan.alias,
+    records: if catalog.get(scan.table_name) is some(table) { table.records } else { [] },
+  }
+}
+
+// Of all the ways to choose a row from each scan, how many pass the conditions and equalities.
+pub spec fn true_count(catalog: Catalog, asked: Query) -> Int {
+  cross_product.of(asked.scans.map(scan => scanned(catalog, scan))).count(row => asked.passes(row))
+}
 
 pub fn estimate(catalog: Catalog, asked: Query) -> Answer fails Refusal {
   proved require asked.has_distinct_aliases()
   claim succeeds == scope.is_valid(catalog, asked)
 
+  // The true count is within the bounds.
+  claim if succeeds {
+    result.lower.value() <= true_count(catalog, asked) <= result.upper.value()
+  }
+
   // Contradictory ranges give exactly zero rows.
   claim if succeeds and asked.is_contradictory() { result.upper.value() == 0 }
 
   tables = scope.resolve(catalog, asked)
-  answer_plan(tables, plan_for(tables, asked))
+  simple = plan_for(tables, asked)
+  proof plan_has_true_count(catalog, asked, tables, simple)
+  answer_plan(tables, simple)
 }
 
 // Reordering or repeating conditions never changes the answer, and nor does reordering the joins.
@@ -48,11 +70,55 @@ pub proof fn order_is_ignored(catalog: Catalog, first: Query, second: Query) {
   }
 }
 
+spec fn is_from(tables: Scope, row: Row) -> Bool {
+  every source in tables.sources {
+    counting.is_among(row.record(source.alias), source.summary.records)
+  }
+}
+
 fn plan_for(tables: Scope, asked: Query) -> Plan {
+  claim every row: Row {
+    if is_from(tables, row) { result.passes(row) == asked.passes(row) }
+  }
+
+  prove every row: Row {
+    every source in tables.sources {
+      every name: Text {
+        if is_from(tables, row) {
+          frequency(source.summary.records, name, row.record(source.alias).cell(name)) > 0
+        }
+      }
+    }
+  }
+
   plan.of(asked, column => tables.histogram_of(column).range())
 }
 
+spec fn planned_rows(tables: Scope, simple: Plan) -> Int {
+  cross_product.of(tables.scans()).count(row => simple.passes(row))
+}
+
+proof fn plan_has_true_count(catalog: Catalog, asked: Query, tables: Scope, simple: Plan) {
+  require asked.has_distinct_aliases(), tables.is_of(catalog, asked.scans)
+  require every row: Row {
+    if is_from(tables, row) { simple.passes(row) == asked.passes(row) }
+  }
+
+  claim planned_rows(tables, simple) == true_count(catalog, asked)
+
+  scans = asked.scans.map(scan => scanned(catalog, scan))
+  cross_product.in_any_order(tables.scans(), scans)
+  cross_product.rows_come_from(tables.scans())
+  prove every row in cross_product.of(tables.scans()) { is_from(tables, row) }
+  counting.count_in_any_order(
+    cross_product.of(tables.scans()),
+    cross_product.of(scans),
+    row => asked.passes(row),
+  )
+}
+
 fn answer_plan(tables: Scope, simple: Plan) -> Answer {
+  claim result.lower.value() <= planned_rows(tables, simple) <= result.upper.value()
   claim if simple.filter == filter.no_rows { result.upper.value() == 0 }
 
   if simple.filter == filter.no_rows { return answer.no_rows() }

@@ -9,12 +9,17 @@ import serving
 import tasks
 import ./estimator
 import ./load
+import ./query { Query }
 import ./reply
 import ./request
+import ./scope
 import ./summary { Catalog }
 
 // Every datagram fits, so that a request that's too large is refused and not just dropped.
 const max_datagram_size = 65_535
+
+claim never uses Udp.reply except [handle_datagram]
+claim never uses Udp.send
 
 data Options {
   listen: net.Address,  // where planners send their requests
@@ -26,7 +31,32 @@ Options is cli.Cli { pairs as "--pair" }
 
 data Datagram { sender: net.Peer, bytes: List<u8> }
 
+// Whether the reply is an answer that keeps the spec's rules on bounds and on contradictions.
+spec fn is_sound(catalog: Catalog, asked: Query, id: u32, sent: [u8]) -> Bool {
+  any counts: reply.Counts {
+    counts.are_in(sent, id)
+      and counts.allows(estimator.true_count(catalog, asked))
+      and counts.allows(big_endian(counts.estimate))
+      and if asked.is_contradictory() { big_endian(counts.upper) == 0 }
+  }
+}
+
 fn reply_to(catalog: Catalog, datagram: [u8]) -> List<u8>? {
+  claim (result is none) == (request.read_id(datagram) is none)
+
+  // A query that fits the tables gets a sound answer, and any other request gets a refusal.
+  claim if result is some(sent)
+      and request.read_id(datagram) is some(id)
+      and request.read_query(datagram) returns asked {
+    if scope.is_valid(catalog, asked) {
+      is_sound(catalog, asked, id, sent)
+    } else {
+      reply.is_refusal(sent)
+    }
+  }
+
+  claim if result is some(sent) and request.read_query(datagram) fails _ { reply.is_refusal(sent) }
+
   id = try request.read_id(datagram)
   given = estimator.estimate(catalog, request.read_query(datagram)) catch refusal {
     return reply.of_refusal(id, refusal)
@@ -36,6 +66,11 @@ fn reply_to(catalog: Catalog, datagram: [u8]) -> List<u8>? {
 }
 
 fn handle_datagram(catalog: Catalog, socket: net.Socket, datagram: Datagram) {
+  // All that's sent is the reply to this datagram.
+  claim before Udp.reply(_, _, sent) {
+    reply_to(catalog, datagram.bytes) is some(wanted) and sent == wanted
+  }
+
   bytes = reply_to(catalog, datagram.bytes) else return
   _ = Udp.reply(socket, datagram.sender, bytes)  // If it's lost, the client asks again.
 }
