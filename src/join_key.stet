@@ -321,19 +321,26 @@ fn joined_in(keys: [JoinKey], hub: Size, band: Band) -> Bounds {
   claim result.allows(matches_in(keys, hub, [band]))
 
   spec column = keys[hub].column
-  var fewest = whole(1), most = whole(1)
+  var lower = whole(band.rows.lower), upper = whole(band.rows.upper)
+  spec var fewest = 1
+  spec var most = 1
   for at, key in keys {
+    invariant lower.value() == fewest * band.rows.lower and fewest >= 0
+    invariant upper.value() == most * band.rows.upper and most >= 0
     invariant every item: Value {
       if band.span.has(item) and column.allowed.has(item) {
-        fewest.value() <= partners(keys[..at], hub, item) <= most.value()
+        fewest <= partners(keys[..at], hub, item) <= most
       }
     }
 
     if at == hub { continue }
-    fewest = fewest.mul(whole(key.fewest_rows_in(band.span)))
-    most = most.mul(whole(key.most_rows_in(band.span)))
+    (at_least, at_most) = (whole(key.fewest_rows_in(band.span)), whole(key.most_rows_in(band.span)))
+    lower = lower.mul(at_least)
+    upper = upper.mul(at_most)
+    spec fewest *= at_least.value()
+    spec most *= at_most.value()
   }
 
   proof matches_between(keys, hub, band, fewest, most)
-  Bounds { lower: fewest.mul(whole(band.rows.lower)), upper: most.mul(whole(band.rows.upper)) }
+  Bounds { lower, upper }
 }

@@ -33,32 +33,32 @@ spec fn matches_in(keys: [JoinKey], hub: Int, bands: [Band]) -> Int {
   key.column.records.sum(each => partners_in(keys, hub, bands, each))
 }
 
-proof fn matches_between(keys: [JoinKey], hub: Size, band: Band, fewest: Nat, most: Nat) {
+proof fn matches_between(keys: [JoinKey], hub: Size, band: Band, fewest: Int, most: Int) {
   require hub < keys.size
 
   spec column = keys[hub].column
 
   require every item: Value {
     if band.span.has(item) and column.allowed.has(item) {
-      fewest.value() <= partners(keys, hub, item) <= most.value()
+      fewest <= partners(keys, hub, item) <= most
     }
   }
 
-  claim fewest.value() * column.rows_in(band.span) <= matches_in(keys, hub, [band])
-  claim matches_in(keys, hub, [band]) <= most.value() * column.rows_in(band.span)
+  claim fewest * column.rows_in(band.span) <= matches_in(keys, hub, [band])
+  claim matches_in(keys, hub, [band]) <= most * column.rows_in(band.span)
 
   own = keys[hub].column
   counting.sum_at_least(
     column.records,
     each => partners_in(keys, hub, [band], each),
     each => own.keeps(each) and band.span.has(each.cell(own.name)),
-    fewest.value(),
+    fewest,
   )
   counting.sum_at_most(
     column.records,
     each => partners_in(keys, hub, [band], each),
     each => own.keeps(each) and band.span.has(each.cell(own.name)),
-    most.value(),
+    most,
   )
 }
 
