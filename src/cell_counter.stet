@@ -9,6 +9,7 @@ pub type Cell = null | written(Text)
 // A number has to be written the plain way. Otherwise "007" and "7" would become one value.
 fn plain_number(cell: Str) -> Int? {
   claim never panics
+  claim every number: Int { (result == number) == (cell == signed_decimal(number)) }
 
   number = try cell.to_int()
   if "{number}" == cell { number } else { none }

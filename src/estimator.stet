@@ -1,6 +1,9 @@
 // Answers a query from the tables' summaries.
+part lemmas/examples
+
 import ./answer { Answer }
 import ./assumption { Assumption }
+import ./condition { Column, Condition, Literal }
 import ./counting
 import ./cross_product { Scanned }
 import ./filter
@@ -9,10 +12,11 @@ import ./join_classes
 import ./join_guess
 import ./network
 import ./plan { Plan }
-import ./query { Query, Refusal, Scan }
+import ./query { Equality, Query, Refusal, Scan }
 import ./row { Row, frequency }
 import ./scope { Scope }
 import ./summary { Catalog }
+import ./value { Value }
 
 spec fn scanned(catalog: Catalog, scan: Scan) -> Scanned {
   Scanned {

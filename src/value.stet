@@ -19,6 +19,14 @@ pub fn of_number(number: Int) -> Value { Value { rank: number_rank, number } }
 
 pub fn of_text(text: [u8]) -> Value { Value { rank: text_rank, text } }
 
+// Numbers compare as numbers, texts compare by their bytes, and neither is NULL.
+pub proof fn order_is_the_usual_one(a: Int, b: Int, first: List<u8>, second: List<u8>) {
+  claim (of_number(a) < of_number(b)) == (a < b)
+  claim (of_text(first) < of_text(second)) == (first < second)
+  claim null < of_number(a) < of_text(first)
+  claim of_number(a).kind() == :number and of_text(first).kind() == :text
+}
+
 pub type Kind = number | text
 
 // NULL has no kind.
