@@ -34,6 +34,42 @@ test "a spreadsheet's byte-order mark and line endings aren't data" {
   expect has_exactly(column_of("\u{feff}\"a\"\r\n5\r\n5\r\n", "a"), value.of_number(5), 2)
 }
 
+// Each way to write a cell, and its text unless it's NULL.
+const spellings: List<(Text, Text?)> = [
+  ("", none),
+  (`""`, ""),
+  ("x", "x"),
+  (`"x"`, "x"),
+  (" x ", " x "),
+  ("X", "X"),
+  ("#x", "#x"),
+  (`"a,""b"""`, `a,"b"`),
+  ("\"one\n\ntwo\"", "one\n\ntwo"),
+]
+
+fn spelled_value(choice: Int) -> value.Value {
+  spellings[choice].1.map(text => value.of_text(text)) else value.null
+}
+
+test "each line of a file is counted, with its cells in their own columns" (
+  lines: List<(u8, u8)>,
+  has_last_break: Bool,
+) {
+  rows = lines.map(((a, b)) => (Int(a) % spellings.size, Int(b) % spellings.size))
+  text = "a,b" + rows.map(((a, b)) => "\n{spellings[a].0},{spellings[b].0}").join("")
+  choice = PairChoice { table_name: "t", first: "b", second: "a" }
+  found = summarize(if has_last_break { "{text}\n" } else { text }, [choice])
+  expect found.rows == rows.size
+
+  values = rows.map(((a, b)) => (spelled_value(a), spelled_value(b)))
+  for (a, b) in values {
+    expect has_exactly(column_of(text, "a"), a, values.count(each => each.0 == a))
+    expect has_exactly(column_of(text, "b"), b, values.count(each => each.1 == b))
+    expect found.pairs[0].joint.count(value_set.only(b), value_set.only(a)).both
+      == count.exactly(values.count(each => each == (a, b)))
+  }
+}
+
 test "a damaged table is refused, and not counted in part" {
   expect summarize("") fails Problem.no_header
   expect summarize("a,a\n") fails Problem.repeated_column("a")
