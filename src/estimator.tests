@@ -114,11 +114,11 @@ test "alternatives whose ranges contradict each other give exactly zero rows" (s
   expect answer_in(model.random_world(edit rng), asked) == answer.no_rows()
 }
 
-// Each scan is of a table that has every combination of a, b and c from 0 to 9.
+// Each scan is of a table that has every combination of a, b and c from 0 to 9. Its `id` has gaps.
 fn ask_cube(scans: Size, equalities: [Equality], conditions: [Condition]) -> Answer {
-  lines = List.filled_by(1000, i => "{i / 100},{i / 10 % 10},{i % 10}\n").join("")
+  lines = List.filled_by(1000, i => "{i / 100},{i / 10 % 10},{i % 10},{i * 10}\n").join("")
   var catalog = Catalog()
-  catalog["cube"] = load.summarize("a,b,c\n{lines}") catch e { panic("{e}") }
+  catalog["cube"] = load.summarize("a,b,c,id\n{lines}") catch e { panic("{e}") }
   asked = Query {
     scans: List.filled_by(scans, i => Scan { alias: u8(i), table_name: "cube" }),
     conditions,
@@ -181,6 +181,32 @@ test "a condition on two scans is taken to be independent of the join" {
     assumption_of(:independent_conditions, ["0.state", "1.region"]),
     assumption_of(:independent_conditions, ["0.customer 1.id", "0.state 1.region"]),
   ]
+}
+
+test "a key is taken to be unrelated to alternatives, and to a test that may leave out no rows" {
+  given = ask_cube(
+    2,
+    [joins("0.a", "1.a")],
+    [:either(equals("0.b", 1), equals("0.c", 1)), compare("1.id", :not_equal, 55)],
+  )
+  expect given.assumptions.filter(each => each.kind == :independent_keys) == [
+    assumption_of(:independent_keys, ["0.a", "0.b 0.c"]),
+    assumption_of(:independent_keys, ["1.a", "1.id"]),
+  ]
+}
+
+test "each level of a condition on two scans names its own parts" {
+  given = ask_cube(2, [], [:either(equals("0.a", 1), :both(equals("0.b", 1), equals("1.c", 1)))])
+  expect given.assumptions == [
+    assumption_of(:independent_conditions, ["0.b", "1.c"]),
+    assumption_of(:independent_conditions, ["0.a", "0.b 1.c"]),
+  ]
+}
+
+test "a value that every alternative asks for limits the upper bound" {
+  with_b: Condition = :both(equals("a", 1), compare("b", :less, 8))
+  with_c: Condition = :both(equals("a", 1), compare("c", :less, 8))
+  expect numbers(ask_cube(1, [], [:either(with_b, with_c)])).2 == 100
 }
 
 test "a join to a key that has no gaps is counted exactly" {

@@ -162,6 +162,19 @@ test "planners that ask at once each get their own reply" {
   })
 }
 
+test "damaged datagrams don't change the answers of planners that ask at the same time" {
+  with_server(() => {
+    good = concat(["RQ", [1, 0, 0, 0, 0], people_where(age(0x15, 30))])
+    datagrams: List<List<u8>> = [good, good + [0], copy good[..9], good, copy good[..1], good]
+    replies = simulate(
+      only: [],
+      () => tasks.map_index(datagrams.size, i => send(datagrams[i], client: "planner-{i}")),
+    )
+    expect replies.map(each => copy each[min(each.size, 7)..])
+      == [exactly(2), refused(1), refused(1), exactly(2), [], exactly(2)]
+  })
+}
+
 test "the server stops when it's told to" {
   with_server(() => {
     since = checkpoint()

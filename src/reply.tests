@@ -10,3 +10,21 @@ test "assumptions that don't fit are left out whole, but still counted" {
   expect bytes[8..14] == [1, 5, 0, 1, 9, 100]
   expect bytes.size == 14 + 16 * 1000
 }
+
+test "each kind of assumption has its own code, and spells out its parts" {
+  kinds: List<assumption.Kind> = [
+    :independent_conditions,
+    :even_spread,
+    :independent_in_cells,
+    :independent_keys,
+    :matching_keys,
+  ]
+  (x, yz) = (Column { alias: 200, name: "x" }, Column { alias: 7, name: "yz" })
+  for at, kind in kinds {
+    given = answer.of(Bounds { lower: whole(0), upper: whole(9) }, 5.0, [
+      Assumption { kind, parts: [[x, yz], [yz]] },
+    ])
+    expect of_answer(0, given)[13..]
+      == [1, u8(at + 1), 2, 2, 200, 1, 'x', 7, 2, 'y', 'z', 1, 7, 2, 'y', 'z']
+  }
+}

@@ -66,3 +66,16 @@ test "a pair is one part among the conditions, and names what it assumes within 
     independent([[column("tenth"), column("wide")], [column("half")]]),
   ]
 }
+
+test "a part is named even if it may leave out no rows" {
+  (half, most) = (equals("half", 0), compare("wide", :not_equal, 55))
+  (on_half, on_both) = ([column("half")].list(), [column("tenth"), column("wide")].list())
+  expect select(most).0.upper == 1000
+  expect select(:both(half, most)).1.has(independent([on_half, [column("wide")]]))
+  expect select(:both(half, :either(most, equals("tenth", 1)))).1
+    .has(independent([on_half, on_both]))
+
+  in_pair: Condition = :both(most, compare("tenth", :at_least, 0))
+  expect select(:both(half, in_pair), [paired("tenth", "wide")]).1
+    .has(independent([on_both, on_half]))
+}

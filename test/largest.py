@@ -98,6 +98,7 @@ with server.running(["big:a,b"]):
         for plan, status in [(b"\x03" * MAX_PLAN_SIZE, 1), (b"\x02" * 65_500, 3)]:
             udp.send(b"RQ\x01abcd" + plan)
             assert udp.recv(100) == b"RA\x01abcd" + bytes([status, 0])
+        udp.send(b"")
         for _ in range(20_000):
             udp.send(b"RQ\x01abcd\x02" + BIG + rng.randbytes(rng.randrange(40)))
     assert e.ask(server.ADDRESS, BIG, attempts=10)[:3] == (ROWS,) * 3
