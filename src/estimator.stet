@@ -1,5 +1,5 @@
 // Answers a query from the tables' summaries.
-part lemmas/examples
+part lemmas/estimator, lemmas/examples
 
 import ./answer { Answer }
 import ./assumption { Assumption }
@@ -74,12 +74,6 @@ pub proof fn order_is_ignored(catalog: Catalog, first: Query, second: Query) {
   }
 }
 
-spec fn is_from(tables: Scope, row: Row) -> Bool {
-  every source in tables.sources {
-    counting.is_among(row.record(source.alias), source.summary.records)
-  }
-}
-
 fn plan_for(tables: Scope, asked: Query) -> Plan {
   claim every row: Row {
     if is_from(tables, row) { result.passes(row) == asked.passes(row) }
@@ -96,29 +90,6 @@ fn plan_for(tables: Scope, asked: Query) -> Plan {
   }
 
   plan.of(asked, column => tables.histogram_of(column).range())
-}
-
-spec fn planned_rows(tables: Scope, simple: Plan) -> Int {
-  cross_product.of(tables.scans()).count(row => simple.passes(row))
-}
-
-proof fn plan_has_true_count(catalog: Catalog, asked: Query, tables: Scope, simple: Plan) {
-  require asked.has_distinct_aliases(), tables.is_of(catalog, asked.scans)
-  require every row: Row {
-    if is_from(tables, row) { simple.passes(row) == asked.passes(row) }
-  }
-
-  claim planned_rows(tables, simple) == true_count(catalog, asked)
-
-  scans = asked.scans.map(scan => scanned(catalog, scan))
-  cross_product.in_any_order(tables.scans(), scans)
-  cross_product.rows_come_from(tables.scans())
-  prove every row in cross_product.of(tables.scans()) { is_from(tables, row) }
-  counting.count_in_any_order(
-    cross_product.of(tables.scans()),
-    cross_product.of(scans),
-    row => asked.passes(row),
-  )
 }
 
 fn answer_plan(tables: Scope, simple: Plan) -> Answer {

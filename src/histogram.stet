@@ -156,7 +156,11 @@ pub fn Histogram.count(self, set: ValueSet) -> Count {
   claim result.allows(rows_in(@tallies, set))
 
   var total = count.exactly(0)
-  for each in @buckets { total = total.plus(each.count(set)) }
+  for at, each in @buckets {
+    invariant total.allows(@buckets[..at].sum(done => rows_in(done.tallies, set)))
+
+    total = total.plus(each.count(set))
+  }
 
   total
 }

@@ -198,7 +198,9 @@ pub fn Pair.count(self, first: ValueSet, second: ValueSet) -> Joint {
   claim result.both.allows(rows_in_both(@tallies, first, second))
 
   var joint = Joint { both: count.exactly(0), first: 0.0, second: 0.0 }
-  for cell in @cells {
+  for at, cell in @cells {
+    invariant joint.both.allows(@cells[..at].sum(done => rows_in_both(done.tallies, first, second)))
+
     (in_first, in_second) = (cell.first.count(first), cell.second.count(second))
     in_both = in_first.overlap(in_second, cell.first.rows)
     prove in_both.allows(rows_in_both(cell.tallies, first, second))

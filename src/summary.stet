@@ -50,6 +50,9 @@ pub fn Summary.add_column(
 ) {
   proved require bucket.are_tallies_of(tallies, @records, name)
   claim identical(@records, old @records)
+  claim every each: Text {
+    @columns.has(each) == (each == name or (old @columns).has(each))
+  }
 
   @columns[name] = histogram.of(bucket.gather(tallies), resolution.column)
 }

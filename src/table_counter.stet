@@ -83,6 +83,7 @@ pub type TableCounter {
 
 pub fn TableCounter.new(names: [Text]) -> TableCounter {
   proved require names.all_distinct(name => name)
+  claim result.names == names and result.lines.is_empty()
 
   TableCounter { names, columns: names.map(_ => CellCounter()) }
 }
@@ -114,6 +115,7 @@ pub fn TableCounter.summarize(self, resolution: Resolution) -> Summary {
   // The summary describes just the lines that were added.
   spec records = @lines.map(line => line.record(@names, @lines))
   claim identical(result.records, records)
+  claim every name in @names { result.columns.has(name) }
 
   var found = Summary(@rows, proof_only(records))
   for at, column in @columns {
