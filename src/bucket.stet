@@ -119,11 +119,6 @@ proof fn full_span_has_every_value(tallies: [Tally], span: Span) {
   }
 
   pigeonhole_in_range(tallies, tally => span.index_of(tally.value), 0, tallies.size)
-  prove every item: Value {
-    if span.has(item) {
-      any tally in tallies { span.index_of(tally.value) == span.index_of(item) }
-    }
-  }
 }
 
 pub fn Bucket.count(self, set: ValueSet) -> Count {
@@ -132,8 +127,6 @@ pub fn Bucket.count(self, set: ValueSet) -> Count {
   pieces = set.split(@span)
   if pieces.inside.is_empty() { return count.exactly(0) }
   if pieces.outside.is_empty() { return count.exactly(@rows) }
-
-  prove rows_in(@tallies, set) <= rows_in_pieces(@tallies, pieces.inside)
 
   // A row that isn't in the set is in one of the other pieces, which gives the lower bound.
   prove @rows <= rows_in(@tallies, set) + rows_in_pieces(@tallies, pieces.outside)

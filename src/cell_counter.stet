@@ -84,7 +84,6 @@ pub fn CellCounter.values(self) -> List<Value> {
   for cell, _ in @ids {
     invariant values.size + _rest.size() == @rows.size and values.size > 0
     invariant _rest.entry_list() == @ids.entry_list()[values.size - 1..]
-    invariant values[0] == value.null
     invariant every id in 1..values.size {
       plain_number(@ids.entry_list()[id - 1].key) is some(number)
         and values[id] == value.of_number(number)

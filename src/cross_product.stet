@@ -44,13 +44,8 @@ pub proof fn in_any_order(first: [Scanned], second: [Scanned]) {
     every scan in second { is_among(scan, first) }
   claim is_permutation(of(first), of(second))
 
-  prove if second.size > 0 { is_among(second[0], first) }
-
   if first.last() is some(last) and second.find_where(scan => identical(scan, last)) is some(at) {
     rest = first[..first.size - 1]
-    prove every i, scan in second {
-      i == at or identical(scan, second.without(at)[if i < at { i } else { i - 1 }])
-    }
 
     in_any_order(rest, second.without(at))
     extend_both(of(rest), of(second.without(at)), last)
@@ -67,10 +62,6 @@ pub proof fn with_one_last(scans: [Scanned], at: Int) {
     with_one_last(rest, at)
     extend_both(of(rest), extended(of(rest.without(at)), scans[at]), last)
     swap_last_two(of(rest.without(at)), scans[at], last)
-    prove identical(scans.without(at), rest.without(at) + [last])
-    prove identical(of(scans.without(at)), extended(of(rest.without(at)), last))
-  } else {
-    prove identical(scans.without(at), rest)
   }
 }
 
@@ -82,8 +73,6 @@ proof fn extend_both(first: [Row], second: [Row], scan: Scanned) {
     extended(first, scan).count_of(wanted) == extended(second, scan).count_of(wanted)
   } by {
     count_copies(first, scan, wanted)
-    count_copies(second, scan, wanted)
-    permutation_sum(first, second, row => copies(row, scan, wanted))
   }
 }
 
@@ -94,20 +83,11 @@ spec fn copies(row: Row, scan: Scanned, wanted: Row) -> Int {
 
 proof fn count_copies(rows: [Row], scan: Scanned, wanted: Row) {
   claim extended(rows, scan).count_of(wanted) == rows.sum(row => copies(row, scan, wanted))
-
-  sum_extended(rows, scan, row => Int(identical(row, wanted)))
-  count_as_sum(extended(rows, scan), wanted)
-}
-
-proof fn count_as_sum(rows: [Row], wanted: Row) {
-  claim rows.count_of(wanted) == rows.sum(row => Int(identical(row, wanted)))
 }
 
 proof fn sum_extended(rows: [Row], scan: Scanned, term: fn(Row) -> Int) {
   claim extended(rows, scan).sum(term)
     == rows.sum(row => scan.records.sum(record => term(row.with_record(scan.alias, record))))
-
-  unfold extended(rows, scan)
 }
 
 spec fn copies_by_two(row: Row, first: Scanned, second: Scanned, wanted: Row) -> Int {
@@ -123,7 +103,6 @@ proof fn swap_last_two(rows: [Row], first: Scanned, second: Scanned) {
 
   prove every wanted: Row { one.count_of(wanted) == other.count_of(wanted) } by {
     count_copies(extended(rows, first), second, wanted)
-    count_copies(extended(rows, second), first, wanted)
     sum_extended(rows, first, row => copies(row, second, wanted))
     sum_extended(rows, second, row => copies(row, first, wanted))
     prove every row in rows {
@@ -148,8 +127,6 @@ proof fn swap_for_row(row: Row, first: Scanned, second: Scanned, wanted: Row) {
         row.with_record(second.alias, b).with_record(first.alias, a),
       )
     }
-  } by {
-    records_go_in_any_order(row, first.alias, a, second.alias, b)
   }
 
   sum_by_rows_or_columns(

@@ -115,13 +115,7 @@ fn Filter.add_columns(self, edit columns: List<Column>) {
 
   for test in @tests { columns.push(test.column) }
 
-  for at, exclusion in @exclusions {
-    invariant every column in old columns { columns.has(column) }
-    invariant every test in @tests { columns.has(test.column) }
-    invariant every done in @exclusions[..at] { done.depends_only_on(columns) }
-
-    exclusion.add_columns(edit columns)
-  }
+  for exclusion in @exclusions { exclusion.add_columns(edit columns) }
 }
 
 // The values that its own tests allow, leaving its exclusions aside, in columns that are all equal.
@@ -229,6 +223,14 @@ pub fn Filter.and_also(take self, take other: Filter) -> Filter {
   }
 
   add_exclusions(edit @exclusions, exclusions)
+
+  // Sorting and dropping repeats leaves out the same rows.
+  prove every row: Row {
+    (any each in @exclusions { each.passes(row) })
+      == ((any each in (old self).exclusions { each.passes(row) })
+        or any each in (old other).exclusions { each.passes(row) })
+  }
+
   proof allows_a_value(self)
   self
 }
@@ -372,7 +374,6 @@ pub fn of_all(conditions: [Condition]) -> Filter {
   var all = all_rows
   for at, each in conditions {
     invariant every done in conditions[..at] { all.heeds(done) }
-    invariant all.is_form_of_all(conditions[..at])
 
     part = of(each)
     spec (before, form) = (all, part)

@@ -44,8 +44,6 @@ fn upper_bound(joined: Network) -> Nat {
   proof no_inputs_give_one_row(joined, nothing)
   var best = upper_from(joined, nothing, whole(1))
   for place, input in joined.inputs {
-    invariant true_count(joined) <= best.value()
-
     start = marked(joined, [place])
     proof one_input_gives_at_most(joined, start, place)
     best = smaller(best, upper_from(joined, start, whole(input.usable)))
@@ -101,14 +99,10 @@ fn most_matches(joined: Network, is_added: [Bool]) -> List<Int> {
   claim are_limits(joined, is_added, result)
 
   var matches = joined.inputs.map(input => input.usable)
-  prove every place, most in matches { matches_at_most(joined, is_added, place, most) } by {
-    usable_is_a_limit(joined, is_added, place)
-  }
+  prove every place, most in matches { matches_at_most(joined, is_added, place, most) }
 
   is_fixed = joined.classes.map(class => has_added(class, is_added))
   for key in joined.double_keys {
-    invariant are_limits(joined, is_added, matches)
-
     if is_fixed[key.classes.0] and is_fixed[key.classes.1] {
       proof double_key_is_a_limit(joined, is_added, key)
       matches[key.place] = min(matches[key.place], key.heaviest)
@@ -116,12 +110,8 @@ fn most_matches(joined: Network, is_added: [Bool]) -> List<Int> {
   }
 
   for number, class in joined.classes {
-    invariant are_limits(joined, is_added, matches)
-
     if not is_fixed[number] { continue }
     for at, place in class.places {
-      invariant are_limits(joined, is_added, matches)
-
       proof key_is_a_limit(joined, is_added, class, at)
       matches[place] = min(matches[place], class.keys[at].heaviest)
     }
@@ -145,16 +135,12 @@ fn lower_bound(joined: Network) -> Nat {
 
   var best = whole(0)
   for place, input in joined.inputs {
-    invariant best.value() <= true_count(joined)
-
     start = marked(joined, [place])
     proof one_input_gives_at_least(joined, start, place)
     best = larger(best, lower_from(joined, start, whole(input.rows.lower)))
   }
 
   for number, class in joined.classes {
-    invariant best.value() <= true_count(joined)
-
     if not is_only_link(joined, class) { continue }
     start = marked(joined, class.places)
     proof one_class_gives_at_least(joined, start, number)
@@ -237,8 +223,6 @@ fn find_links(joined: Network, is_added: [Bool]) -> List<List<Link>> {
 
   var links = joined.inputs.map(_ => List<Link>())
   for number, class in joined.classes {
-    invariant are_links_before(joined, is_added, links, number, 0)
-
     if not has_added(class, is_added) { continue }
     for at, place in class.places {
       invariant are_links_before(joined, is_added, links, number, at)

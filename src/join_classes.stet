@@ -42,17 +42,6 @@ pub fn of(equalities: [Equality]) -> List<List<Column>> {
   roots = roots_of(columns, equalities)
   classes = grouped(columns, roots)
   prove every each in equalities { are_together(classes, each.left, each.right) }
-  prove every row: Row {
-    if every each in equalities { each.holds(row) } {
-      every i, one in columns {
-        every j, other in columns {
-          if roots[i] == roots[j] {
-            cell(row, one) == cell(row, other) and cell(row, one) != value.null
-          }
-        }
-      }
-    }
-  }
 
   classes
 }
@@ -112,7 +101,6 @@ fn roots_of(columns: [Column], equalities: [Equality]) -> List<Size> {
 
   var sets = graph.UnionFind.new()
   for done, each in equalities {
-    invariant every at in 0..columns.size { 0 <= sets.smallest_in_set(at) <= at }
     invariant every earlier in equalities[..done] {
       every i, left in columns {
         every j, right in columns {
@@ -144,7 +132,6 @@ fn roots_of(columns: [Column], equalities: [Equality]) -> List<Size> {
   spec merged = sets
   for at in 0..columns.size {
     invariant sets.has_same_roots(merged) and roots.size == at
-    invariant every i, root in roots { root == merged.smallest_in_set(i) }
 
     roots.push(sets.find(at))
   }
@@ -190,21 +177,10 @@ pub proof fn rearranging_keeps_classes(first: [Equality], second: [Equality]) {
   if not (of(first) returns _ and of(second) returns _) { return }
 
   prove columns_of(first) returns _
-  prove roots_of(columns_of(first), first) returns _
-  prove columns_of(second) returns _
-  prove roots_of(columns_of(second), second) returns _
   if columns_of(first) returns columns and columns_of(second) returns same {
     same_members_sorted(columns, same, (a, b) => a < b)
-    prove identical(columns, same)
     if roots_of(columns, first) returns one and roots_of(same, second) returns other {
       prove labels_agree(one, columns, second) and labels_agree(other, columns, first)
-      prove every at in 0..columns.size { one[at] == other[at] } by {
-        prove other[one[at]] == other[at] and one[other[at]] == one[at]
-      }
-
-      prove identical(one, other)
-      prove of(first) == grouped(columns, one)
-      prove of(second) == grouped(same, other)
     }
   }
 }

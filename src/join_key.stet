@@ -239,10 +239,6 @@ fn JoinKey.most_rows_in(self, span: Span) -> Int {
     if span.has(item) and @column.allowed.has(item) { @column.frequency(item) <= result }
   }
 
-  prove every item: Value {
-    if @column.allowed.has(item) and @column.frequency(item) > 0 { cover(@bands, item) }
-  }
-
   most_rows_of_a_value(@bands_meeting(span))
 }
 

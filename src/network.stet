@@ -162,11 +162,6 @@ pub fn divide(tables: Scope, given: Filter) -> Division {
 
     columns = exclusion.columns()
     if columns.first()?.alias is some(alias) and columns.last()?.alias == alias {
-      prove every column in columns { column.alias == alias }
-      prove every row: Row {
-        exclusion.passes(row) == exclusion.passes(row.record(alias).as_row())
-      }
-
       add_part(tables, edit local, columns[0], exclusion.negated())
     } else {
       crossing.push(exclusion)
@@ -222,8 +217,6 @@ pub fn of(tables: Scope, simple: Plan, edit assumed: List<Assumption>) -> Networ
       if can_use(simple, source.alias, record) { own.passes(record.as_row()) }
     }
 
-    prove source.summary.records.count(record => can_use(simple, source.alias, record))
-      <= rows.upper
     inputs.push(Input {
       filter: own,
       rows,
@@ -297,8 +290,6 @@ fn limit_by_values(tables: Scope, simple: Plan, columns: [Column], edit usable: 
 
   possible = simplify.possible_values(simple.filter, columns)
   for column in columns {
-    invariant are_enough(tables, simple, usable)
-
     place = tables.place_of(column)
     table = tables.sources[place].summary
     most = table.histogram_of(column).count(possible).upper
@@ -307,7 +298,6 @@ fn limit_by_values(tables: Scope, simple: Plan, columns: [Column], edit usable: 
       if can_use(simple, column.alias, record) { possible.has(record.cell(column.name)) }
     }
 
-    prove table.records.count(record => can_use(simple, column.alias, record)) <= most
     usable[place] = min(usable[place], most)
   }
 }

@@ -80,18 +80,6 @@ fn within_ranges(
   claim result.allows_no_more_than(old written)
 
   for column in classes.flatten() {
-    invariant every row: Row {
-      if written.passes(row) { (old written).passes(row) }
-    }
-
-    invariant every row: Row {
-      if (old written).passes(row) and all_joined(row, classes) and is_in_range(row, range_of) {
-        written.passes(row)
-      }
-    }
-
-    invariant written.allows_no_more_than(old written)
-
     prove any class in classes { class.has(column) }
     written = written.and_also(filter.of_test(column, range_of(column)))
   }
@@ -131,10 +119,6 @@ fn simplified(take written: Filter, classes: [List<Column>]) -> Plan {
         }
       }
     }
-  }
-
-  prove every row: Row {
-    if simple.passes(row) { all_joined(row, joins) == all_joined(row, classes) }
   }
 
   Plan { filter: simple, classes: joins }

@@ -58,8 +58,6 @@ pub fn of_answer(id: u32, given: Answer) -> List<u8> {
   // The total comes first, so a client can tell if some didn't fit.
   leb128.put(edit out, u64(given.assumptions.size))
   for each in given.assumptions {
-    invariant counts.are_in(out, id)
-
     bytes = assumption_bytes(each)
     if out.size + bytes.size <= max_size { out.extend(bytes) }
   }

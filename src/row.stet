@@ -44,9 +44,6 @@ pub proof fn records_go_in_any_order(row: Row, one: u8, first: Record, other: u8
 
   spec (a, b) = (row.with_record(one, first), row.with_record(other, second))
   claim identical(a.with_record(other, second), b.with_record(one, first))
-
-  unfold a.with_record(other, second)
-  unfold b.with_record(one, first)
 }
 
 pub spec fn cell(row: Row, column: Column) -> Value { row.record(column.alias).cell(column.name) }

@@ -104,6 +104,14 @@ fn count_pair(
     selected.joint, source.records, selected.first, selected.second, first.values, second.values,
   )
 
+  // The pair and the two histograms each bound the same rows.
+  spec rows =
+    source.records.count(record => first.passes(record.as_row()) and second.passes(record.as_row()))
+  prove joint.both.allows(rows)
+  prove in_first.lower + in_second.lower - source.rows
+    <= rows
+    <= min(in_first.upper, in_second.upper)
+
   // The grid is coarser than the histograms, so it only says how much the columns go together.
   affinity = count.share(joint.both.estimate, joint.first * joint.second)
   guess = in_first.estimate * in_second.estimate * affinity

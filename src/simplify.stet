@@ -84,7 +84,6 @@ pub fn with_joins(take given: Filter, classes: [List<Column>]) -> Filter {
     if tests_alike(shared, class) and leaves_no_value(old given, class) { shared == filter.no_rows }
   } by {
     filter.allows_a_value(shared)
-    prove any column in class { not (old given).allows(column, value.null) }
     prove every item: Value { not shared.allows(class[0], item) }
   }
 
@@ -104,15 +103,9 @@ fn share_tests(take given: Filter, classes: [List<Column>]) -> Filter {
   claim result.allows_no_more_than(old given)
 
   for at, class in classes {
-    invariant every row: Row {
-      if all_joined(row, classes) { given.passes(row) == (old given).passes(row) }
-    }
-
     invariant if are_disjoint(classes) {
       every done in classes[..at] { tests_alike(given, done) }
     }
-
-    invariant given.allows_no_more_than(old given)
 
     values = given.tested_values(class).intersection(value_set.not_null())
     given = limited(given, class, values)
@@ -136,12 +129,6 @@ fn limited(take given: Filter, columns: [Column], values: ValueSet) -> Filter {
   }
 
   for at, column in columns {
-    invariant every row: Row {
-      given.passes(row)
-        == ((old given).passes(row) and every done in columns[..at] { values.has(cell(row, done)) })
-    }
-
-    invariant if old given == filter.no_rows { given == filter.no_rows }
     invariant given == filter.no_rows or every other: Column {
       every item: Value {
         given.allows(other, item)

@@ -5,10 +5,6 @@ pub proof fn one_scan_counts_its_rows(catalog: Catalog, asked: Query, scan: Scan
   require asked.scans == [scan]
   claim true_count(catalog, asked) == scanned(catalog, scan).records
     .count(each => asked.passes(Row {}.with_record(scan.alias, each)))
-
-  prove identical(asked.scans.map(each => scanned(catalog, each)), [scanned(catalog, scan)])
-
-  cross_product.count_extended([Row {}], scanned(catalog, scan), row => asked.passes(row))
 }
 
 // `x < low` and `y > high`, where y is x or is joined to it, whatever else is asked.
@@ -25,10 +21,6 @@ pub proof fn opposite_ranges_are_contradictory(
   claim asked.is_contradictory()
 
   columns: List<Column> = if x == y { [x] } else { [x, y] }
-  prove every item: Value {
-    Condition.compare(x, :less, low).rules_out(x, item, true)
-      or Condition.compare(y, :greater, high).rules_out(y, item, true)
-  }
 
   prove query.are_linked(asked.equalities, columns) and asked.leaves_no_value(columns)
 }

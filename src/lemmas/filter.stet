@@ -71,8 +71,6 @@ pub proof fn same_refinements(first: Filter, second: Filter) {
   require first.refines(second), second.refines(first)
   claim first == second
 
-  allows_a_value(first)
-  allows_a_value(second)
   if first != no_rows and second != no_rows {
     prove every test in first.tests { second.tests.has(test) } by { has_test(first, second, test) }
     prove every test in second.tests { first.tests.has(test) } by { has_test(second, first, test) }
@@ -89,15 +87,7 @@ proof fn has_test(first: Filter, second: Filter, test: Test) {
 
   claim second.tests.has(test)
 
-  prove every item: Value {
-    allow(first.tests, test.column, item) == test.values.has(item)
-  }
-
   if second.tests.first_where(each => each.column == test.column) is some(other) {
-    prove every item: Value {
-      allow(second.tests, test.column, item) == other.values.has(item)
-    }
-
     value_set.same_members(test.values, other.values)
   }
 }

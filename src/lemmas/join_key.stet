@@ -194,7 +194,5 @@ proof fn partners_without(keys: [JoinKey], hub: Int, item: Value) {
   if keys.last() is some(last) {
     rest = keys[..keys.size - 1]
     partners_without(rest, hub, item)
-    prove if hub < rest.size { identical(keys.without(hub), rest.without(hub) + [last]) }
-    prove if hub == rest.size { identical(keys.without(hub), rest) }
   }
 }

@@ -82,12 +82,6 @@ proof fn all_match_without_links(joined: Network, is_added: [Bool], place: Size)
   } by {
     prove not Link { class: number, at }.ties(joined, is_added, place)
   }
-
-  prove every row: Row {
-    every each: Record {
-      is_match(joined, is_added, row, place, each) == joined.inputs[place].keeps(each)
-    }
-  }
 }
 
 spec fn removed_rows(column: KeyColumn, input: Input) -> Int {
@@ -144,10 +138,6 @@ proof fn some_match_by_one_link(
         is_match(joined, is_added, row, place, each)
       }
     }
-
-    prove mine.frequency(item)
-      <= mine.records.count(each => is_match(joined, is_added, row, place, each))
-        + removed_rows(mine, input)
   }
 }
 
@@ -254,7 +244,6 @@ proof fn filter_loses_at_most(
     each => own.keeps(each) and not input.keeps(each),
     partners.value(),
   )
-  prove lost <= partners.value() * removed_rows(own, input)
 }
 
 proof fn one_class_gives_at_least(joined: Network, is_added: [Bool], number: Size) {

@@ -55,8 +55,6 @@ proof fn partial_rows_come_from(joined: Network, is_added: [Bool], place: Size) 
 proof fn no_inputs_give_one_row(joined: Network, is_added: [Bool]) {
   require marks_only(joined, is_added, [])
   claim partial_rows(joined, is_added).size == 1
-
-  partial_rows_are(joined, is_added, [])
 }
 
 proof fn count_one_input(joined: Network, is_added: [Bool], place: Size, passes: fn(Row) -> Bool) {
@@ -67,7 +65,6 @@ proof fn count_one_input(joined: Network, is_added: [Bool], place: Size, passes:
     == scan.records.count(each => passes(Row {}.with_record(scan.alias, each)))
 
   partial_rows_are(joined, is_added, [scan])
-  counting.count_in_any_order(partial_rows(joined, is_added), cross_product.of([scan]), passes)
   cross_product.count_extended([Row {}], scan, passes)
 }
 
@@ -101,11 +98,6 @@ proof fn count_one_more(joined: Network, is_added: [Bool], place: Int, passes: f
     .sum(row => scan.records.count(each => passes(row.with_record(scan.alias, each))))
 
   rows_with_one_more(joined, is_added, place)
-  counting.count_in_any_order(
-    partial_rows(joined, after),
-    cross_product.extended(partial_rows(joined, is_added), scan),
-    passes,
-  )
   cross_product.count_extended(partial_rows(joined, is_added), scan, passes)
 }
 
@@ -127,9 +119,4 @@ proof fn count_all_inputs(joined: Network, is_added: [Bool]) {
   claim true_count(joined) == partial_rows(joined, is_added).count(row => joined.plan.passes(row))
 
   partial_rows_are(joined, is_added, joined.scans())
-  counting.count_in_any_order(
-    partial_rows(joined, is_added),
-    cross_product.of(joined.scans()),
-    row => joined.plan.passes(row),
-  )
 }

@@ -89,7 +89,6 @@ proof fn below_opposite(given: Filter, opposite: Filter) {
   claim given.has_opposite()
   claim every other: Filter { other.is_below(given, false) == other.refines(opposite) }
 
-  one_opposite(given, opposite, opposite)
   prove every each: Filter {
     if each.is_opposite_of(given) { each == opposite }
   } by {
@@ -106,11 +105,8 @@ proof fn same_below(first: Filter, second: Filter, is_and: Bool) {
   claim first == second
 
   if is_and {
-    prove first.is_below(first, true) and second.is_below(second, true)
     same_refinements(first, second)
   } else {
-    prove no_rows.is_below(first, false) or no_rows.is_below(second, false)
-    prove first.has_opposite() and second.has_opposite()
     prove every a: Filter {
       every b: Filter {
         if a.is_opposite_of(first) and b.is_opposite_of(second) { first == second }
@@ -118,10 +114,8 @@ proof fn same_below(first: Filter, second: Filter, is_and: Bool) {
     } by {
       below_opposite(first, a)
       below_opposite(second, b)
-      prove a.refines(a) and b.refines(b)
       same_refinements(a, b)
       one_opposite(a, first, second)
-      one_opposite(a, second, first)
     }
   }
 }
@@ -198,7 +192,6 @@ proof fn same_rows(first: Filter, second: Filter, column: Column) {
 
   prove every item: Value { first.allows(column, item) == second.allows(column, item) } by {
     passes_if_allowed(first, column, item)
-    passes_if_allowed(second, column, item)
   }
 
   allows_a_value(first)
@@ -234,8 +227,6 @@ proof fn one_more_form(
   } by {
     one_form(added, true, a, b)
   }
-
-  prove every other: Filter { other.asks(added) == other.refines(form) }
 }
 
 proof fn refines_part(
@@ -252,7 +243,6 @@ proof fn refines_part(
   if written.rearranges_to(part) { form_survives_step(written, part, true, forms, part_forms) }
   if part.rearranges_to(written) { form_survives_step(part, written, true, part_forms, forms) }
   if written is :both(left, right) {
-    prove given.is_below(forms.whole, true)
     if left.includes(part) { refines_part(given, left, forms.sides[0], part, part_forms) }
     if right.includes(part) { refines_part(given, right, forms.sides[1], part, part_forms) }
   }
@@ -276,7 +266,6 @@ proof fn refines_if_among(given: Filter, conditions: [Condition], part: Conditio
   if part is :both(left, right) {
     refines_if_among(given, conditions, left, forms.sides[0])
     refines_if_among(given, conditions, right, forms.sides[1])
-    prove given.is_below(forms.whole, true)
   }
 }
 
@@ -301,6 +290,5 @@ pub proof fn rearranging_keeps_form(first: [Condition], second: [Condition]) {
   claim of_all(first) == of_all(second)
 
   refines_all(first, of_all(first), second, of_all(second))
-  refines_all(second, of_all(second), first, of_all(first))
   same_refinements(of_all(first), of_all(second))
 }

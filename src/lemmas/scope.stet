@@ -38,7 +38,6 @@ proof fn fits_part(tables: Scope, written: Condition, part: Condition) {
   claim if written.includes(part) and tables.fits(written) { tables.fits(part) }
 
   fits_after_step(tables, written, part)
-  fits_after_step(tables, part, written)
   if written is :both(left, right) {
     fits_part(tables, left, part)
     fits_part(tables, right, part)

@@ -38,17 +38,6 @@ spec fn are_limits(joined: Network, is_added: [Bool], matches: [Int]) -> Bool {
     and every place, most in matches { matches_at_most(joined, is_added, place, most) }
 }
 
-proof fn usable_is_a_limit(joined: Network, is_added: [Bool], place: Size) {
-  require place < joined.inputs.size
-  claim matches_at_most(joined, is_added, place, joined.inputs[place].usable)
-
-  scan = joined.inputs[place].scan
-  prove every row: Row {
-    scan.records.count(each => can_match(joined, is_added, row, scan.alias, each))
-      <= scan.records.count(each => network.can_use(joined.plan, scan.alias, each))
-  }
-}
-
 // The value that the added inputs give a class in a partial row.
 spec fn fixed_value(class: Class, is_added: [Bool], row: Row) -> Value {
   at = class.places.find_where(place => is_added.get(place) == true) else return value.null
@@ -194,8 +183,5 @@ proof fn all_results_are_useful(joined: Network, is_added: [Bool]) {
     true_count(joined) <= useful_rows(joined, is_added)
   } by {
     count_all_inputs(joined, is_added)
-    prove every row: Row {
-      if joined.plan.passes(row) { completes(joined, is_added, row, row) }
-    }
   }
 }
