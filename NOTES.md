@@ -8,7 +8,7 @@ SPEC.md is a brief, so these were decided here.
 - **What does a condition mean for a missing value?** What it does in SQL: a comparison with NULL is unknown, and only rows whose condition is true count.
 - **Is the estimate a whole number too?** Yes. A float couldn't always lie between two large whole bounds.
 - **Which types can a column have?** Integers and texts. A column of decimals is text, so it compares by its bytes, and comparing it with a number is refused.
-- **How far does "contradictory ranges on a column" reach?** It always covers conditions that are each about one column, and leave no value for it or for the columns that it's joined to. A contradiction that only shows when alternatives on several columns are tried in turn is as hard to find as any satisfiability problem. The server searches for those, but gives up after a fixed amount of work, of a few milliseconds. That's enough for a few dozen comparisons. Past it, the bounds still hold, but the estimate may be above zero.
+- **How far does "contradictory ranges on a column" reach?** It always covers conditions that are each about one column, and leave no value for it or for the columns that it's joined to. A contradiction that only shows when alternatives on several columns are tried in turn is as hard to find as any satisfiability problem. The server searches for those, but gives up after a fixed amount of work, of a few milliseconds. That has been enough for every query of up to twenty comparisons that we've tried. Past it, the bounds still hold, but the estimate may be above zero.
 - **Who may ask?** Anyone who can reach the port. The spec has no accounts, so the server belongs on a trusted network.
 
 ## Rules that must always hold

@@ -33,29 +33,31 @@ A column's summary has up to 100 common values and about 100 buckets for the res
 Ten million rows of four columns took 14 s and 3.3 GB to summarize. A filter then took 0.05 ms, and a join of five scans 0.3 ms. The costliest requests that we could fit in a datagram take about 0.3 s, during which others wait.
 
 ## How sure it is
-**Proved**
+**Proved,** from a table's cells and the query that was read, to the numbers in the bytes that are sent
+- The true count is within the bounds, for every filter and join. The true count is how many ways there are to choose a row from each scan and pass the conditions and equalities, by SQL's rules for NULL.
 - The estimate is within the bounds, and is zero only when the upper bound is.
-- Putting a condition in its normal form, and pruning that, never changes which rows pass, by SQL's rules for NULL.
-- The bounds from a histogram or a pair's grid hold the true count of the values that it was built from.
-- The bounds on how many of one table's rows pass a filter hold the true count, however the filter is nested, provided that the summary was built from those rows.
+- Reordering, regrouping or repeating conditions, at any depth, changes neither the numbers nor the assumptions, nor whether the query is accepted. The same goes for reordering scans, and for reordering, repeating or turning round equalities. The request still has to fit in 8,192 bytes.
+- If conditions that are each about one column all have to hold, and leave no value for that column or for some columns that are joined, all three numbers are zero.
+- A query whose tables, columns and kinds of value fit is never refused, and any other is.
+
+To read those claims, start at `reply_to` in src/main.stet and at src/estimator.stet. They're about the requests that finish. One that panics or runs past its limits gets no reply. They also take the claims of Stet's libraries as given.
 
 **Only tested,** against a slow model on small random tables, against SQLite on larger ones, or by examples
-- Counting a CSV file's values, reading requests and writing replies.
-- The steps from each table's bounds to those in the reply, which include all of joins.
-- Reordering or repeating conditions never changes the answer.
-- Contradictory ranges give exactly zero rows. Where that takes trying alternatives in turn, it holds up to a limit on the work (see NOTES.md).
+- Finding the CSV files, splitting them into lines and cells, and passing each line on to be counted.
+- Reading a request into a query, and writing a reply's assumptions or a refusal's reason.
+- A contradiction that only shows across alternatives on several columns, such as `(a < 3 or b < 3) and a > 5 and b > 5`, gives zero rows too. The search for those gives up on a large enough puzzle (see NOTES.md), and the estimate can then be above zero. It's proved never to find one that isn't there.
 - A reply names its assumptions, and one that names none has the true count.
-- Estimates are close, and damaged requests don't stop the server.
-
-Each call checks that its lower bound isn't above its upper one, and sends no reply if it is.
+- Estimates are close, and bounds are tight in simple cases. The proofs would allow loose ones.
+- Every request gets a reply, and damaged ones don't stop the server or change anyone else's answer.
 
 ## The code
 | In src/ | What it does |
 |-|-|
 | main, request, reply | The server and its datagrams |
-| load, summary, histogram, bucket, pair | The statistics |
+| load, table_counter, cell_counter, summary, histogram, bucket, pair | The statistics |
 | query, condition, scope | What's asked, and whether it fits the tables |
-| value, value_set, filter, simplify, contradiction, plan | The normal form of a query |
+| value, value_set, filter, simplify, contradiction, join_classes, plan | The normal form of a query |
 | count, selection | The rows of one table |
 | network, join_key, join_guess, join_bounds | The rows of a join |
 | estimator, answer, assumption | The answer |
+| row, cross_product, counting, lemmas/ | What claims are about, and their lemmas. None of it runs |
