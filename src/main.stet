@@ -57,6 +57,13 @@ fn reply_to(catalog: Catalog, datagram: [u8]) -> List<u8>? {
 
   claim if result is some(sent) and request.read_query(datagram) fails _ { reply.is_refusal(sent) }
 
+  // The reply is the estimator's answer, so what's proved of that holds of the reply too.
+  claim if request.read_id(datagram) is some(id)
+      and request.read_query(datagram) returns asked
+      and estimator.estimate(catalog, asked) returns given {
+    result == reply.of_answer(id, given)
+  }
+
   id = try request.read_id(datagram)
   given = estimator.estimate(catalog, request.read_query(datagram)) catch refusal {
     return reply.of_refusal(id, refusal)
