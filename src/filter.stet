@@ -199,9 +199,7 @@ pub fn Filter.and_also(take self, take other: Filter) -> Filter {
     tests_what_it_limits(result, column)
   }
 
-  claim result.is_meet_of(old self, old other) by {
-    prove every each: Filter { each == no_rows or each.allows_values() } by { allows_a_value(each) }
-  }
+  claim result.is_meet_of(old self, old other) by { parts_give_meet(result, old self, old other) }
 
   if self == no_rows or other == no_rows { return no_rows }
   Filter { tests, exclusions } = take other

@@ -105,6 +105,36 @@ spec fn Filter.is_meet_of(self, first: Filter, second: Filter) -> Bool {
   }
 }
 
+proof fn parts_give_meet(both: Filter, first: Filter, second: Filter) {
+  require (both == no_rows) == any column: Column {
+    every item: Value {
+      not (first.allows(column, item) and second.allows(column, item))
+    }
+  }
+
+  require both == no_rows or every column: Column {
+    every item: Value {
+      both.allows(column, item) == (first.allows(column, item) and second.allows(column, item))
+    }
+  }
+
+  require both == no_rows or every each: Filter {
+    both.exclusions.has(each) == (first.exclusions.has(each) or second.exclusions.has(each))
+  }
+
+  claim both.is_meet_of(first, second)
+
+  if both == no_rows {
+    prove every each: Filter {
+      if each.refines(first) and each.refines(second) { each == no_rows }
+    } by {
+      allows_a_value(each)
+    }
+
+    prove every each: Filter { each.refines(both) == (each == no_rows) } by { allows_a_value(each) }
+  }
+}
+
 spec fn Filter.is_opposite_of(self, other: Filter) -> Bool {
   opaque
 
