@@ -1,3 +1,5 @@
+import tasks
+import ./condition { Condition }
 import ./query { Equality }
 import ./samples { column, compare, joins }
 
@@ -31,4 +33,21 @@ test "a key is limited to the range of the keys that it's joined to" {
   asked = Query { equalities: [joins("0.x", "1.x")] }
   limited = of(asked, key => value_set.at_least(value.of_number(key.alias * 5)))
   expect limited == plan_of(Query { ..asked, conditions: [compare("0.x", :at_least, 5)] })
+}
+
+test "a long list on a key of many scans isn't copied for each level of a deep condition" {
+  var deep = compare("y", :less, 5)
+  for level in 0..100 {
+    deep = :either(compare("a{level}", :less, 5), :both(compare("b{level}", :less, 5), deep))
+  }
+
+  asked = Query {
+    equalities: List.filled_by(31, i => {
+      Equality { left: column("x"), right: Column { alias: u8(i + 1), name: "x" } }
+    }),
+    conditions: [:one_of(column("x"), List.filled_by(1000, i => value.of_number(i * 2))), deep],
+  }
+
+  limits = tasks.Limits { memory: 32 << 20 }
+  expect tasks.isolated(limits, () => plan_of(asked).filter.tests.size) == 32
 }
