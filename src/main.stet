@@ -18,6 +18,9 @@ import ./summary { Catalog }
 // Every datagram fits, so that a request that's too large is refused and not just dropped.
 const max_datagram_size = 65_535
 
+// A request that needs more than this is stopped, so that it can't take the server down with it.
+const request_limits = tasks.Limits { ..tasks.request_limits, memory: 512 << 20 }
+
 claim never uses Udp.reply except [handle_datagram]
 claim never uses Udp.send
 
@@ -95,7 +98,7 @@ fn next_datagram(socket: net.Socket) -> tasks.Next<Datagram> {
 // canceled, and false if the socket failed.
 fn serve(catalog: Catalog, socket: net.Socket) -> Bool {
   tasks.workers<Datagram>(
-    limits: tasks.request_limits,
+    limits: request_limits,
     () => next_datagram(socket),
     datagram => handle_datagram(catalog, socket, datagram),
   )
