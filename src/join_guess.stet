@@ -4,7 +4,7 @@ import ./condition { Column }
 import ./count
 import ./filter { Filter }
 import ./join_key
-import ./network { Class, DoubleKey, Network }
+import ./network { Class, Division, DoubleKey, Network }
 import ./scope { Scope }
 import ./selection
 
@@ -88,21 +88,22 @@ fn key_parts(tables: Scope, joined: Network, matches: [Match], place: Size) -> L
 
 // Guesses the share of the joined rows that pass a filter on several scans, as if the joins had no
 // bearing on it.
-fn share_passing(tables: Scope, given: Filter, edit assumed: List<Assumption>) -> F64 {
-  division = network.divide(tables, given)
+fn share_passing(tables: Scope, take given: Filter, edit assumed: List<Assumption>) -> F64 {
+  Division { local, crossing } = network.divide(tables, given)
+  _ = take given  // Otherwise each level of a deep filter would hold a copy of all those below it.
+  parts = local.map(own => own.columns()) + crossing.map(exclusion => exclusion.columns())
   var share = 1.0
-  for place, local in division.local {
+  for place, own in local {
     summary = tables.sources[place].summary
-    passing = selection.count_rows(summary, local, edit assumed)
+    passing = selection.count_rows(summary, own, edit assumed)
     share *= count.share(passing.estimate, F64(summary.rows))
   }
 
-  for exclusion in division.crossing {
+  for exclusion in take crossing {
     // allow(may-not-terminate): `divide` only gives back exclusions that are inside `given`.
     share *= 1.0 - share_passing(tables, exclusion, edit assumed)
   }
 
-  parts = (division.local + division.crossing).map(part => part.columns())
   note_independence(edit assumed, :independent_conditions, parts)
   share
 }

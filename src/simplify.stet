@@ -1,41 +1,61 @@
 // Compares the tests at different levels of a filter, which the normal form leaves apart.
 import ./condition { Column }
 import ./row { Row, cell }
-import ./filter { Filter }
+import ./filter { Filter, Test }
 import ./join_classes { all_joined, are_disjoint }
 import ./value { Value }
 import ./value_set { ValueSet }
 
+spec fn all_pass(tests: [read Test], row: Row) -> Bool {
+  every test in tests { test.passes(row) }
+}
+
 // Removes the nested tests that are settled by the tests around them. So `x < 3 and (x > 5 or
-// y = 1)` becomes `x < 3 and y = 1`. The result is for rows that are known to pass `known`.
-pub fn pruned(given: Filter, known: Filter = filter.all_rows) -> Filter {
+// y = 1)` becomes `x < 3 and y = 1`. The result is for rows that pass the `known` tests, of which
+// a column's last is its narrowest. They're borrowed, since every level of a deep filter has them.
+pub fn pruned(given: Filter, known: [read Test] = []) -> Filter {
   claim every row: Row {
-    if known.passes(row) { result.passes(row) == given.passes(row) }
+    if all_pass(known, row) { result.passes(row) == given.passes(row) }
   }
 
   claim if given == filter.all_rows or given == filter.no_rows { result == given }
 
-  var kept = filter.all_rows
+  var kept = filter.all_rows, narrowed = List<Test>()
   for at, test in given.tests {
     invariant every row: Row {
-      if known.passes(row) {
+      if all_pass(known, row) {
         kept.passes(row) == every done in given.tests[..at] { done.passes(row) }
       }
     }
 
-    allowed = known.tested_values([test.column])
-    if allowed.intersection(test.values).is_empty() { return filter.no_rows }
-    if allowed.is_subset_of(test.values) { continue }
+    invariant every row: Row {
+      if all_pass(known, row) and kept.passes(row) {
+        every each in narrowed { each.passes(row) }
+      }
+    }
+
+    values = match known.last_where(each => each.column == test.column) {
+      none => test.values
+      some(outer) => {
+        if outer.values.is_subset_of(test.values) { continue }
+        outer.values.intersection(test.values)
+      }
+    }
+
+    if values.is_empty() { return filter.no_rows }
     kept = kept.and_also(filter.of_test(test.column, test.values))
+    narrowed.push(Test { column: test.column, values })
   }
 
   if given.exclusions.is_empty() { return kept }
-  known_inside = known.and_also(kept)
+  var known_inside: List<read Test> = copy known
+  for test in narrowed { known_inside.push(test) }
+
   for at, exclusion in given.exclusions {
     invariant every row: Row {
-      if known.passes(row) {
+      if all_pass(known, row) {
         kept.passes(row)
-          == (known_inside.passes(row)
+          == ((every test in given.tests { test.passes(row) })
             and every done in given.exclusions[..at] { not done.passes(row) })
       }
     }
