@@ -3,7 +3,7 @@ import ./condition { Condition }
 import ./model
 import ./plan
 import ./query { Equality, Query }
-import ./samples { column, equals, pick }
+import ./samples { column, compare, equals, pick }
 import ./value
 import ./value_set
 
@@ -46,6 +46,22 @@ test "a nested query has no rows just when no values could pass it" (seed: u32) 
   }
 
   expect has_no_rows(asked) == not model.can_pass(asked, columns, 2)
+}
+
+test "alternatives on other columns don't hide a small contradiction" {
+  var asked = Query {}
+  for on_x in [compare("x", :less, 3), compare("x", :greater, 5)] {
+    for on_y in [compare("y", :less, 3), compare("y", :greater, 5)] {
+      asked.conditions.push(:either(on_x, on_y))
+    }
+  }
+
+  expect has_no_rows(asked)
+  for i in 0..8 {
+    asked.conditions.push(:either(equals("a{i}", 1), equals("b{i}", 1)))
+  }
+
+  expect has_no_rows(asked)
 }
 
 // Each seat's column says who sits there, and there's one guest too many.
