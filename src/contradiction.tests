@@ -1,5 +1,5 @@
-import random
-import ./condition { Condition }
+import random { Rng }
+import ./condition { Column, Condition }
 import ./model
 import ./plan
 import ./query { Equality, Query }
@@ -11,10 +11,9 @@ fn has_no_rows(asked: Query) -> Bool {
   plan.of(asked, _ => value_set.everything()).filter == filter.no_rows
 }
 
-test "a query of a dozen comparisons has no rows just when no values could pass it" (seed: u32) {
-  var rng = random.new(seed), asked = Query {}
-  columns = ["0.a", "0.b", "1.a"].map(column)
-  for _ in 0..6 {
+fn random_alternatives(edit rng: Rng, columns: [Column], size: Size) -> Query {
+  var asked = Query {}
+  for _ in 0..size {
     sides = List.filled_by(
       2,
       _ => Condition.compare(
@@ -34,6 +33,13 @@ test "a query of a dozen comparisons has no rows just when no values could pass 
     })
   }
 
+  asked
+}
+
+test "a query of a dozen comparisons has no rows just when no values could pass it" (seed: u32) {
+  var rng = random.new(seed)
+  columns = ["0.a", "0.b", "1.a"].map(column)
+  asked = random_alternatives(edit rng, columns, 6)
   expect has_no_rows(asked) == not model.can_pass(asked, columns, 2)
 }
 
@@ -80,4 +86,30 @@ fn seating(seats: Size) -> Query {
 test "the search gives up on a puzzle that has too many cases" {
   expect has_no_rows(seating(4))
   expect not has_no_rows(seating(12))
+}
+
+fn random_part(edit rng: Rng, alias: u8) -> Query {
+  columns = List.filled_by(40, i => Column { alias, name: "c{i}" })
+  neighbors = columns.chunks(2).map(two => Equality { left: two[0], right: two[1] })
+  match rng.below(8) {
+    0 => Query { equalities: neighbors }
+    1 => Query {
+      conditions: [:one_of(columns[0], List.filled_by(1000, i => value.of_number(i * 2)))],
+    }
+    2 | 3 => Query {
+      conditions: neighbors.map(two => Condition.either(:is_null(two.left), :is_null(two.right))),
+    }
+    else => random_alternatives(edit rng, columns[..4], 12)
+  }
+}
+
+test "parts that share no columns have no rows just when one has none by itself" (seed: u32) {
+  var rng = random.new(seed)
+  parts = List.filled_by(3, i => random_part(edit rng, u8(i)))
+  whole = Query {
+    conditions: parts.flat_map(each => each.conditions),
+    equalities: parts.flat_map(each => each.equalities),
+  }
+
+  expect has_no_rows(whole) == parts.any(has_no_rows)
 }
