@@ -3,6 +3,7 @@
 import ./condition { Column }
 import ./filter { Filter, Test }
 import ./join_classes { all_joined }
+import ./query { Equality }
 import ./row { Row, cell }
 import ./simplify
 
@@ -15,8 +16,48 @@ pub fn is_found(given: Filter, classes: [List<Column>]) -> Bool {
     every row: Row { not (given.passes(row) and all_joined(row, classes)) }
   }
 
-  var work_left = max_work
-  fails_in_every_case(given, classes, edit work_left)
+  if given == filter.no_rows { return true }
+
+  // Each group is searched by itself, so that conditions on other columns can't use up its work.
+  for columns in related_columns(given, classes) {
+    part = part_about(given, columns)
+    joins = classes.filter(class => columns.has(class[0]))
+    var work_left = max_work
+    if fails_in_every_case(part, joins, edit work_left) { return true }
+  }
+
+  false
+}
+
+// Groups the columns that are joined or share an exclusion, directly or through other columns.
+fn related_columns(given: Filter, classes: [List<Column>]) -> List<List<Column>> {
+  together = given.exclusions.map(exclusion => exclusion.columns()) + classes
+  join_classes.of(together.flat_map(columns => columns.map(right => Equality {
+    left: columns[0],
+    right,
+  })))
+}
+
+// Returns the tests and exclusions that are about one group of related columns.
+fn part_about(given: Filter, columns: [Column]) -> Filter {
+  claim every row: Row {
+    if given.passes(row) { result.passes(row) }
+  }
+
+  var part = filter.all_rows
+  for test in given.tests {
+    if columns.has(test.column) {
+      part = part.and_also(filter.of_test(test.column, test.values))
+    }
+  }
+
+  for exclusion in given.exclusions {
+    if first_test(exclusion) is some(test) and columns.has(test.column) {
+      part = part.and_also(exclusion.negated())
+    }
+  }
+
+  part
 }
 
 // A row either fails a nested test or passes it. Either way, simplifying then removes that test.
@@ -41,10 +82,9 @@ fn fails_in_every_case(given: Filter, classes: [List<Column>], edit work_left: I
   true
 }
 
-fn first_nested_test(given: Filter) -> read Test? {
-  exclusion = try given.exclusions.first()
-  exclusion.tests.first() else first_nested_test(exclusion)
-}
+fn first_test(given: Filter) -> read Test? { given.tests.first() else first_nested_test(given) }
+
+fn first_nested_test(given: Filter) -> read Test? { first_test(try given.exclusions.first()) }
 
 // At worst, simplifying compares each test with the ranges of all the others.
 fn cost_of(given: Filter) -> Int {

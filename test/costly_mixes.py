@@ -33,6 +33,12 @@ def has_value(i):
     return e.compare(column(i), "!=", 1)
 
 
+def is_seated(guest):
+    """Each seven guests share six seats, which is too many cases for the search for contradictions."""
+    return functools.reduce(e.either, (
+        e.compare(column(-1 - guest // 7 * 6 - seat), "=", guest % 7) for seat in range(6)))
+
+
 # Each part can be made in any size. A request has one of the joins, and any of the conditions.
 JOINS = {
     "one class": lambda n: [(KEY, column(i)) for i in range(n)],
@@ -43,6 +49,7 @@ CONDITIONS = {
     "nested keys": lambda n: nested([e.compare(column(i), ["=", "!="][i % 2 == 0], 2 * i + 1) for i in range(n)]),
     "nested others": lambda n: nested([e.is_null(column(-1 - i)) for i in range(n)]),
     "alternatives": lambda n: functools.reduce(e.both, (e.either(has_value(i), has_value(-1 - i)) for i in range(n))),
+    "puzzles": lambda n: functools.reduce(e.both, map(is_seated, range(n))),
 }
 
 
