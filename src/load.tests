@@ -30,6 +30,12 @@ test "a blank line is a row only in a table of one column" {
   expect summarize("a,b\n1,2\n\n3,4\n\n").rows == 2
 }
 
+test "a blank line isn't the header" {
+  expect summarize("\nid\n1\n2\n").rows == 2
+  expect summarize("\na,b\n1,2\n").rows == 1
+  expect summarize("\n") fails Problem.no_header
+}
+
 test "a spreadsheet's byte-order mark and line endings aren't data" {
   expect has_exactly(column_of("\u{feff}\"a\"\r\n5\r\n5\r\n", "a"), value.of_number(5), 2)
 }
