@@ -36,6 +36,19 @@ test "a blank line isn't the header" {
   expect summarize("\n") fails Problem.no_header
 }
 
+test "blank lines anywhere leave a table of two columns as it was" (
+  blanks: [u8; 4],
+  is_crlf: Bool,
+  has_mark: Bool,
+) {
+  ending = if is_crlf { "\r\n" } else { "\n" }
+  var text = if has_mark { "\u{feff}" } else { "" }
+  for at, line in ["a,b", "1,x", ","] { text += ending.repeat(blanks[at] % 3) + line + ending }
+
+  found = summarize(text + ending.repeat(blanks[3] % 3))
+  expect found.rows == 2 and found.columns.keys() == ["a", "b"]
+}
+
 test "a spreadsheet's byte-order mark and line endings aren't data" {
   expect has_exactly(column_of("\u{feff}\"a\"\r\n5\r\n5\r\n", "a"), value.of_number(5), 2)
 }
