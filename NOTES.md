@@ -27,6 +27,6 @@ SPEC.md is a brief, so these were decided here.
 - If a filter could use two selected pairs that share a column, it uses the one that was given first.
 - A join on two columns is estimated as one key only if each of its tables has that pair selected.
 - A column that has only NULLs, or no rows, can be compared with a number or a text.
-- A blank line in a CSV file is skipped, unless the table has one column, where it's a row that holds NULL.
+- A blank line in a CSV file is skipped, unless it's below the header of a table of one column, where it's a row that holds NULL.
 - The server doesn't start, and exits with 2, if a table is damaged or has over two billion rows, or if a pair names something that isn't there. Files that don't end in .csv are ignored.
 - Tables are read once. To pick up a change, restart the server.

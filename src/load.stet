@@ -62,8 +62,15 @@ pub fn read_folder(folder: Path, choices: [PairChoice]) -> Catalog {
   catalog
 }
 
+fn is_blank(nulls: [Bool]) -> Bool { nulls == [true] }
+
 fn read_header(edit reader: csv.Reader) -> List<Text> {
-  if not reader.next() { fail Problem.no_header }
+  var nulls = List<Bool>()
+  loop {
+    if not reader.next_with_nulls(edit nulls) { fail Problem.no_header }
+    if not is_blank(nulls) { break }
+  }
+
   var seen = Set<Text>()
   for name in reader.row {
     if not seen.add(name) { fail Problem.repeated_column(name) }
@@ -77,7 +84,6 @@ pub fn summarize(
   choices: [PairChoice] = [],
   resolution: Resolution = Resolution {},
 ) -> Summary {
-  // In a table of one column, a blank line is a row that holds NULL.
   var reader = csv.reader_with_blank_lines(text.trim_prefix("\u{feff}"), ',')
   names = read_header(edit reader)
   var counter = TableCounter(names)
@@ -89,7 +95,8 @@ pub fn summarize(
 
   var nulls = List<Bool>()
   while reader.next_with_nulls(edit nulls) {
-    if names.size > 1 and nulls == [true] { continue }
+    // In a table of one column, a blank line is a row that holds NULL.
+    if names.size > 1 and is_blank(nulls) { continue }
     if reader.row.size != names.size { fail Problem.wrong_cell_count(reader.line) }
     if counter.rows == summary.max_rows { fail Problem.too_many_rows }
     counter.add(reader.row, nulls)
