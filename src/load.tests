@@ -25,6 +25,12 @@ test "an empty cell is NULL, unless it's quoted" {
   expect has_exactly(column, value.null, 2) and has_exactly(column, value.of_text(""), 1)
 }
 
+test "a column of 200 values is known exactly, even if it has NULLs too" {
+  column = column_of("n\n{List.filled_by(200, i => "{i * 10}\n").join("")}\n", "n")
+  expect has_exactly(column, value.null, 1)
+  expect has_exactly(column, value.of_number(5), 0)
+}
+
 test "a blank line is a row only in a table of one column" {
   expect summarize("a\n1\n\n2\n").rows == 3
   expect summarize("a,b\n1,2\n\n3,4\n\n").rows == 2
