@@ -17,6 +17,22 @@ test "a common value is counted exactly" {
   expect column.count(range(500, 501)) == count.exactly(4)
 }
 
+test "values that all fit are counted exactly, whatever NULLs there are" (
+  frequencies: [u8; 6],
+  nulls: u8,
+) {
+  detail = Detail { common_values: u8(each(0..=3)), buckets: u8(each(1..=3)) }
+  var tallies = List.filled_by(Int(detail.common_values) + detail.buckets, i => {
+    Tally { value: value.of_number(i * 10), rows: Int(frequencies[i]) + 1 }
+  })
+
+  if nulls > 0 { tallies.insert(0, Tally { value: value.null, rows: nulls }) }
+  column = of(tallies, detail)
+  for tally in tallies {
+    expect column.count(value_set.only(tally.value)) == count.exactly(tally.rows)
+  }
+}
+
 test "a key's value is in at most one row, and in exactly one if the keys have no gaps" {
   sparse = of_numbers(List.filled_by(100, i => i * 10), coarse)
   expect sparse.count(range(30, 31)) == count.within(0, 1, 1.0)
