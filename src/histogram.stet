@@ -65,7 +65,8 @@ pub fn of(tallies: [Tally], detail: Detail) -> Histogram {
   proved require is_rising(tallies)
   claim result.tallies == tallies
 
-  fits_whole = tallies.size <= Int(detail.common_values) + detail.buckets
+  distinct = tallies.count(tally => tally.value != value.null)
+  fits_whole = distinct <= Int(detail.common_values) + detail.buckets
   threshold = if fits_whole {
     0
   } else {
