@@ -273,3 +273,21 @@ test "a selected pair makes one key of the two columns that a join is on" {
   expect together.assumptions
     == [assumption_of(:matching_keys, ["0.part 0.supplier", "1.part 1.supplier"])]
 }
+
+// Each of two scans is of a table that has every combination of a, b, c and d from 0 to 2.
+fn ask_grid(pairs: [(Text, Text)], equalities: [Equality]) -> Answer {
+  lines = List.filled_by(81, i => "{i / 27},{i / 9 % 3},{i / 3 % 3},{i % 3}\n").join("")
+  choices = pairs.map(((first, second)) => load.PairChoice { table_name: "grid", first, second })
+  var catalog = Catalog()
+  catalog["grid"] = load.summarize("a,b,c,d\n{lines}", choices) catch e { panic("{e}") }
+  scans = List.filled_by(2, i => Scan { alias: u8(i), table_name: "grid" })
+  estimate(catalog, Query { scans, equalities }) catch e { panic("refused: {e}") }
+}
+
+test "two pairs that are matched within one scan are named by their own columns" {
+  given = ask_grid([("a", "d"), ("b", "c")], [joins("a", "b"), joins("c", "d")])
+  expect given.assumptions == [
+    assumption_of(:matching_keys, ["a d", "b c"]),
+    assumption_of(:independent_keys, ["a d", "b c"]),
+  ]
+}
