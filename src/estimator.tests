@@ -291,3 +291,27 @@ test "two pairs that are matched within one scan are named by their own columns"
     assumption_of(:independent_keys, ["a d", "b c"]),
   ]
 }
+
+test "a scan's join columns are named as independent, unless they're a selected pair" (seed: u32) {
+  var rng = random.new(seed)
+  var names: List<Text> = ["a", "b", "c", "d"]
+  pairs = names
+    .flat_map(first => names.map(second => (copy first, copy second)))
+    .filter(((first, second)) => first != second and rng.below(4) == 0)
+
+  // There are two classes, and each scan has the same columns in them.
+  rng.shuffle(edit names)
+  var equalities = names.map(name => joins("0.{name}", "1.{name}"))
+  for name in names[2..] { equalities.push(joins(name, pick(edit rng, names[..2]))) }
+
+  named = ask_grid(pairs, equalities).assumptions.filter(each => each.kind == :independent_keys)
+  expect named.size == 2
+  for each in named {
+    expect each.parts.flatten().map(key => copy key.name).sorted() == names.sorted()
+    for part in each.parts {
+      if part is [one, other] {
+        expect pairs.has((one.name, other.name)) or pairs.has((other.name, one.name))
+      }
+    }
+  }
+}
