@@ -31,7 +31,7 @@ pub fn guess_rows(tables: Scope, joined: Network, edit assumed: List<Assumption>
 // Keys that have to be equal, and the chance that they are. Each key is one column or two.
 data Match { keys: List<List<Column>>, selectivity: F64 }
 
-// Two classes are matched as one if they join the same inputs, and each of those has the pair.
+// Two classes are matched as one if each of their columns is in just one pair between them.
 fn match_classes(joined: Network, edit assumed: List<Assumption>) -> List<Match> {
   var matches = List<Match>(), is_matched = List.filled(joined.classes.size, false)
   for (first, second), keys in joined.double_keys.group_by(key => key.classes) {
@@ -58,14 +58,15 @@ fn match_classes(joined: Network, edit assumed: List<Assumption>) -> List<Match>
 
 // Assumes that each pair of values in the input with the fewest is also in the others.
 fn match_double(first: Class, second: Class, keys: [DoubleKey]) -> Match? {
-  if first.places != second.places or first.places != keys.map(key => key.place) { return none }
+  if keys.map(key => key.columns.0).sorted() != first.columns { return none }
+  if keys.map(key => key.columns.1).sorted() != second.columns { return none }
   var chance = 1.0
   for key in keys.sorted_by(key => key.distinct)[1..] { chance /= key.distinct }
 
   // Matching on both columns is never likelier than matching on one.
   on_one = min(join_key.selectivity(first.keys), join_key.selectivity(second.keys))
   Match {
-    keys: List.filled_by(keys.size, at => [first.columns[at], second.columns[at]].list()),
+    keys: keys.map(key => [key.columns.0, key.columns.1].list()),
     selectivity: min(chance, on_one),
   }
 }
