@@ -68,6 +68,7 @@ pub type Bucket {
   claim @heaviest > 0
   claim every tally in @tallies { @span.has(tally.value) and tally.rows <= @heaviest }
   claim @span.low < @span.end
+  claim rows_of(@tallies, @span.low) > 0
   claim every item: Value {
     if @span.has(item) { 0 <= @lightest <= rows_of(@tallies, item) <= @heaviest }
   }

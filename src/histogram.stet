@@ -136,7 +136,15 @@ fn stands_alone(tally: Tally, threshold: Int) -> Bool {
 }
 
 // A column that has nothing but NULLs has no kind.
-pub fn Histogram.kind(self) -> Kind? { (try @buckets.last()).span.low.kind() }
+pub fn Histogram.kind(self) -> Kind? {
+  claim if result is none {
+    every item: Value { item == value.null or rows_of(@tallies, item) == 0 }
+  } else {
+    any item: Value { rows_of(@tallies, item) > 0 and item.kind() == result }
+  }
+
+  (try @buckets.last()).span.low.kind()
+}
 
 // The values from its lowest to its highest, without NULL.
 pub fn Histogram.range(self) -> ValueSet {

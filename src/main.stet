@@ -76,9 +76,11 @@ fn reply_to(catalog: Catalog, datagram: [u8]) -> List<u8>? {
 }
 
 fn handle_datagram(catalog: Catalog, socket: net.Socket, datagram: Datagram) {
-  // All that's sent is the reply to this datagram.
-  claim before Udp.reply(_, _, sent) {
-    reply_to(catalog, datagram.bytes) is some(wanted) and sent == wanted
+  // All that's sent is the reply to this datagram, and it goes to its sender.
+  claim before Udp.reply(_, to, sent) {
+    identical(to, datagram.sender)
+      and reply_to(catalog, datagram.bytes) is some(wanted)
+      and sent == wanted
   }
 
   bytes = reply_to(catalog, datagram.bytes) else return
