@@ -146,6 +146,20 @@ test "a chain of alternatives that ends in a contradiction gives exactly zero ro
   expect ask_cube(1, [], conditions) == answer.no_rows()
 }
 
+// The claim on contradictions leaves these out, since a value of the other kind would pass.
+test "a range beyond all the values of a column's kind gives exactly zero rows" {
+  lines = List.filled_by(300, i => "{Int.max_value() - i * 2},\"{"x".repeat(i)}\"\n").join("")
+  var catalog = Catalog()
+  catalog["t"] = load.summarize("number,text\n{lines}")
+  beyond = each(
+    compare("number", :greater, Int.max_value()),
+    Condition.compare(column("text"), :less, value.of_text("")),
+  )
+
+  asked = Query { scans: [Scan { alias: 0, table_name: "t" }], conditions: [beyond] }
+  expect estimate(catalog, asked) == answer.no_rows()
+}
+
 // 1,000 customers in 4 regions, and 5,000 orders, of which one in five is open. It scans the orders
 // as alias 0, and the customers as alias 1.
 fn ask_shop(equalities: [Equality], conditions: [Condition] = []) -> Answer {

@@ -68,6 +68,7 @@ PLANS = {
 server.write_table("big", ["id", "a", "b", "name"], (
     (i, rng.randrange(10**5), int(5000 * rng.random() ** 2), f"name {i % 50_000}") for i in range(ROWS)))
 server.write_table("wide", WIDE, ([int(900 * rng.random() ** 2) for _ in WIDE] for _ in range(1500)))
+server.write_table("essays", ["text"], ([f"{i} " + "x" * 100_000] for i in range(200)))
 
 for pair in ["big:a", "missing:a,b", "wide:aa,missing"]:
     assert subprocess.run(server.command([pair]), capture_output=True, timeout=60).returncode == 2
@@ -98,6 +99,12 @@ with server.running(["big:a,b"]):
         for plan, status in [(b"\x03" * MAX_PLAN_SIZE, 1), (b"\x02" * 65_500, 3)]:
             udp.send(b"RQ\x01abcd" + plan)
             assert udp.recv(100) == b"RA\x01abcd" + bytes([status, 0])
+
+        # This runs past the limit on memory, so only the request after it is answered.
+        udp.send(b"RQ\x01lost" + joined("essays", [((0, "text"), (alias, "text")) for alias in range(32)]))
+        udp.send(b"RQ\x01next" + BIG)
+        assert udp.recv(100).startswith(b"RA\x01next\x00")
+
         udp.send(b"")
         for _ in range(20_000):
             udp.send(b"RQ\x01abcd\x02" + BIG + rng.randbytes(rng.randrange(40)))
