@@ -1,5 +1,5 @@
 # The protocol
-A client sends a request in one datagram, and gets the reply in one. The server keeps nothing between requests, so if a reply doesn't come, send the request again.
+A client sends a request in one datagram, and gets the reply in one. The server keeps nothing between requests, so if a reply doesn't come, send the request again. One that runs past the server's limits on memory or time never gets a reply, so give up after a few tries.
 
 | Field | Bytes |
 |-|-|

@@ -26,18 +26,18 @@ print(answer.assumptions)
 The true count is 6. The estimate assumed that where customers live has nothing to do with which of them order.
 
 ## Tables
-A file is UTF-8, and its first line names the columns. An empty cell is NULL, and `""` is an empty text. A column holds numbers if every value is a plainly written 64-bit integer, and otherwise texts, which compare by their bytes. So write dates as 2026-12-30, and amounts in whole cents.
+A file is UTF-8, and its first line names the columns. An empty cell is NULL, and `""` is an empty text. A column holds numbers if every value is a plainly written 64-bit integer, and otherwise texts, which compare by their bytes. So write dates as 2026-12-30, and amounts in whole cents. Estimates for short ranges of texts are rough, so day numbers serve better where those matter.
 
-A column's summary has up to 100 common values and about 100 buckets for the rest, each with its distinct count. A column with up to 200 different values is known exactly. A pair's summary has up to 500 common pairs and a grid for the rest.
+A column's summary has up to 100 common values and about 100 buckets for the rest, each with its distinct count. A column with up to 200 different values, besides NULL, is known exactly. A pair's summary has up to 500 common pairs and a grid for the rest.
 
-Ten million rows of four columns took 14 s and 3.3 GB to summarize. A filter then took 0.05 ms, and a join of five scans 0.3 ms. The costliest requests that we could fit in a datagram take about 0.3 s, during which others wait.
+Ten million rows of four columns took 14 s and 3.3 GB to summarize. A filter then took 0.05 ms, and a join of five scans 0.3 ms. The costliest requests that we could fit in a datagram take about 1 s and 250 MB, and others wait meanwhile. Very long texts in a table raise both.
 
 ## How sure it is
 **Proved,** from a table's cells and the query that was read, to the numbers in the bytes that are sent
 - The true count is within the bounds, for every filter and join. The true count is how many ways there are to choose a row from each scan and pass the conditions and equalities, by SQL's rules for NULL.
 - The estimate is within the bounds, and is zero only when the upper bound is.
 - Reordering, regrouping or repeating conditions, at any depth, changes neither the numbers nor the assumptions, nor whether the query is accepted. The same goes for reordering scans, and for reordering, repeating or turning round equalities. The request still has to fit in 8,192 bytes.
-- If conditions that are each about one column all have to hold, and leave no value for that column or for some columns that are joined, all three numbers are zero.
+- If conditions that are each about one column all have to hold, and leave no value for that column or for some columns that are joined, all three numbers are zero. A range that's only empty because it's past the largest number, or before the empty text, is only tested.
 - A query whose tables, columns and kinds of value fit is never refused, and any other is.
 
 To read those claims, start at `reply_to` in src/main.stet and at src/estimator.stet. They're about the requests that finish. One that panics or runs past its limits gets no reply. They also take the claims of Stet's libraries as given.
@@ -46,9 +46,9 @@ To read those claims, start at `reply_to` in src/main.stet and at src/estimator.
 - Finding the CSV files, splitting them into lines and cells, and passing each line on to be counted.
 - Reading a request into a query, and writing a reply's assumptions or a refusal's reason.
 - A contradiction that only shows across alternatives on several columns, such as `(a < 3 or b < 3) and a > 5 and b > 5`, gives zero rows too. The search for those gives up on a large enough puzzle (see NOTES.md), and the estimate can then be above zero. It's proved never to find one that isn't there.
-- A reply names its assumptions, and one that names none has the true count.
-- Estimates are close, and bounds are tight in simple cases. The proofs would allow loose ones.
-- Every request gets a reply, and damaged ones don't stop the server or change anyone else's answer.
+- A reply names its assumptions, and one that names none has the true count, to about 15 digits.
+- Nine in ten estimates of random queries are within a factor of two, and bounds are tight in simple cases. The proofs would allow loose ones.
+- Every request within the limits in NOTES.md gets a reply, and damaged or costly ones don't stop the server or change anyone else's answer.
 
 ## The code
 | In src/ | What it does |
