@@ -8,22 +8,20 @@ SPEC.md is a brief, so these were decided here.
 - **What does a condition mean for a missing value?** What it does in SQL: a comparison with NULL is unknown, and only rows whose condition is true count.
 - **Is the estimate a whole number too?** Yes. A float couldn't always lie between two large whole bounds.
 - **Which types can a column have?** Integers and texts. A column of decimals is text, so it compares by its bytes, and comparing it with a number is refused.
-- **How far does "contradictory ranges on a column" reach?** It always covers conditions that are each about one column, and leave no value for it or for the columns that it's joined to. A contradiction that only shows when alternatives on several columns are tried in turn is as hard to find as any satisfiability problem. The server searches for those in each group of columns that are joined or share an alternative, but gives up on a group after a fixed amount of work, of a few milliseconds. A group of 22 comparisons can be too much. Past that work, the bounds still hold, but the estimate may be above zero.
 - **How close does an estimate on texts have to be?** A bucket's rows are spread over all the byte strings in its span, and dates and codes use few of those. With eleven years of evenly spread dates, a week's estimate was typically off by a factor of 6, and a month's by up to 30. Joins to a text key came out 20 to 30% low. Consecutive integers, such as day numbers, don't have the problem. The alternative is a type for dates, or keeping some values from inside each bucket.
-- **What if the assumptions don't fit in a reply?** Some are left out, and the reply says how many, which is the one exception to rule 5. That took 32 levels of alternating "and" and "or", on columns with names of 29 bytes. The alternative is a new version of the protocol that spells each column out once.
-- **Who may ask, and how much?** Anyone who can reach the port, as often as they like. The spec has no accounts, so the server belongs on a trusted network. Requests are answered in turn, and a burst of a hundred of the costliest held up another planner for 35 s. The alternative is a share of the time for each sender.
 
 ## Rules that must always hold
 1. The true count is never below the lower bound or above the upper bound.
 2. The estimate is never outside the bounds.
 3. Reordering my conditions, or repeating one, never changes the answer.
-4. Contradictory ranges on a column give exactly zero rows.
-5. If my estimate treats two things as independent, the reply says which.
+4. Contradictory ranges give exactly zero rows when the conditions are each about one column, also through joins.
+5. If my estimate treats two things as independent, the reply says which. Assumptions that don't fit in a reply are counted and not named.
 6. No datagram, however damaged, stops the server or changes anyone else's answer.
 
 ## Other rules
 - The estimate is worked out to about 15 digits and rounded to the nearest row, but it's at least 1 unless the upper bound is 0.
-- Rule 3 covers regrouping conditions, moving them above or below a join, reordering joins and swapping an equality's sides. It doesn't cover giving the scans other aliases.
+- Rule 3 covers regrouping conditions, moving them above or below a join, reordering joins and swapping an equality's sides. Giving the scans other aliases may change an answer.
+- A contradiction across alternatives on several columns gets a limited search. It gives up on a group of related columns after a fixed amount of work, of a few milliseconds, and 22 comparisons can be too much. The bounds still hold then, but the estimate may be above zero.
 - If a request has several faults, the refusal names one of them, and which may depend on its order.
 - The lower bound is 0 for alternatives that still span several scans once simplified, for a join on two columns or in a cycle, and for an equality within one scan.
 - If a filter could use two selected pairs that share a column, it uses the one that was given first.
@@ -32,5 +30,6 @@ SPEC.md is a brief, so these were decided here.
 - A blank line in a CSV file is skipped, unless it's below the header of a table of one column, where it's a row that holds NULL.
 - The server doesn't start, and exits with 2, if a table is damaged or has over two billion rows, or if a pair names something that isn't there. Files that don't end in .csv are ignored.
 - A table's file can't be a link to something outside the folder.
+- Senders aren't limited: anyone who can reach the port may ask as often as they like. Requests are answered in turn, so costly ones hold up the others.
 - A request that needs over 512 MB or 10 s gets no reply, and is logged. Joining 32 scans on texts of 100 KB is enough.
 - Tables are read once. To pick up a change, restart the server.
