@@ -1,0 +1,192 @@
+// Dates, times and codes are estimated about as well as the whole numbers that they stand for. Each
+// table here has the same values as texts and as numbers, and each query is asked of both.
+import random { Rng }
+import time
+import ./answer { Answer }
+import ./condition { Condition, Operator }
+import ./estimator
+import ./histogram { Detail }
+import ./load
+import ./query { Query, Scan }
+import ./samples { column, compare, joins, pick }
+import ./summary { Catalog, Resolution }
+import ./value
+
+type Spelling = date | time(separator: Text, ending: Text) | code(prefix: Text, digits: Size)
+
+fn Spelling.write(self, number: Int) -> Text {
+  match self {
+    :date => "{time.Date.from_day_number(number)}"
+    :time(separator, ending) => {
+      written = time.format(Moment.from_seconds(number))
+      written[..10] + separator + written[11..19] + ending
+    }
+    :code(prefix, digits) => prefix + number.zero_pad(digits)
+  }
+}
+
+// The values are `step` apart, and are on both sides of `middle`, where many digits change at once.
+data Series { spelling: Spelling, middle: Int, step: Int }
+
+const reach = 300  // No value is more steps than this from the middle.
+
+fn random_series(edit rng: Rng) -> Series {
+  year = pick(edit rng, [100, 1900, 1970, 2000, 2020, 2021, 9900])
+  day = time.Date { year, month: pick(edit rng, [1, 3, 10]), day: 1 }.day_number()
+  match rng.below(3) {
+    0 => Series { spelling: :date, middle: day, step: pick(edit rng, [1, 1, 7]) }
+    1 => {
+      separator = pick<Text>(edit rng, [" ", "T"])
+      ending = pick<Text>(edit rng, ["", "Z", ".5", ".000Z", ".123456789"])
+      step = pick(edit rng, [1, 1, 60, 3600, 86_400])
+      Series { spelling: :time(separator, ending), middle: Int(day) * 86_400, step }
+    }
+    else => {
+      digits = rng.between(6, 18)
+      prefix = pick<Text>(edit rng, ["", "C", "A7-", "Süd 9", "2020-03-"])
+      middle = Int(10).pow(rng.between(4, digits - 2))
+      Series { spelling: :code(prefix, digits), middle, step: pick(edit rng, [1, 1, 10]) }
+    }
+  }
+}
+
+fn Series.at(self, steps: Int) -> Int { @middle + steps * @step }
+
+// Returns the first number whose text isn't before the literal, as far as the values reach.
+fn Series.first_from(self, literal: [u8]) -> Int {
+  var low = @at(-reach), end = @at(reach)
+  while low < end {
+    half = low + (end - low) / 2
+    if @spelling.write(half).bytes.less(literal) { low = half + 1 } else { end = half }
+  }
+
+  low
+}
+
+// Half are cut short, or have a byte changed or added.
+fn Series.random_literal(self, edit rng: Rng, steps: Int) -> List<u8> {
+  var literal = @spelling.write(@at(steps)).into_bytes()
+  at = literal.size - 1 - rng.below(1 + rng.below(literal.size))
+  byte = pick<u8>(edit rng, [0, ' ', '-', '.', '0', '3', '6', '9', ':', 'T', 'Z', 255])
+  match rng.below(6) {
+    0 => literal.truncate(at)
+    1 => literal[at] = byte
+    2 => literal.push(byte)
+    else => {}
+  }
+
+  literal
+}
+
+// The same comparison of the texts and of the numbers, and the numbers that it lets through.
+data Comparison { of_texts: Condition, of_numbers: Condition, low: Int, end: Int }
+
+fn Series.comparison(self, operator: Operator, literal: [u8]) -> Comparison {
+  (from, after) = (@first_from(literal), @first_from(literal + [0]))
+  (low, end) = match operator {
+    :less => (Int.min_value(), from)
+    :at_most => (Int.min_value(), after)
+    :greater => (after, Int.max_value())
+    :at_least => (from, Int.max_value())
+    :equal | :not_equal => (from, after)
+  }
+
+  Comparison {
+    of_texts: :compare(column("text"), operator, value.of_text(literal)),
+    of_numbers: :both(compare("number", :at_least, low), compare("number", :less, end)),
+    low,
+    end,
+  }
+}
+
+fn Series.random_range(self, edit rng: Rng) -> List<Comparison> {
+  start = rng.between(-100, 100)
+  first = @random_literal(edit rng, start)
+  last = @random_literal(edit rng, start + rng.below(1 + rng.below(80)))
+  match rng.below(6) {
+    0 => []
+    1 => [@comparison(:equal, first)]
+    else => [
+      @comparison(pick<Operator>(edit rng, [:greater, :at_least]), first),
+      @comparison(pick<Operator>(edit rng, [:less, :at_most]), last),
+    ]
+  }
+}
+
+// Has the numbers in each table's rows. A row's `turn` is its position, modulo 4.
+data World { series: Series, tables: List<List<Int>>, catalog: Catalog }
+
+fn random_world(edit rng: Rng) -> World {
+  var world = World { series: random_series(edit rng), tables: [], catalog: Catalog() }
+  for name in 0..3 {
+    (start, stride, repeats) = (-rng.between(20, 90), rng.between(1, 2), rng.between(1, 4))
+    size = rng.between(100, 150) * repeats
+    numbers = List.filled_by(size, i => world.series.at(start + i / repeats * stride))
+    var lines = "text,number,turn\n,,\n"
+    for i, number in numbers {
+      lines += "{world.series.spelling.write(number)},{number},{i % 4}\n"
+    }
+
+    detail = Detail { common_values: 2, buckets: u8(rng.between(1, 6)) }
+    resolution = Resolution { column: detail, common_pairs: 2, pair_axis: detail }
+    choices = ["text", "number"].map(first => load.PairChoice {
+      table_name: "{name}",
+      first,
+      second: "turn",
+    })
+
+    world.catalog["{name}"] = load.summarize(lines, choices, resolution) catch e { panic("{e}") }
+    world.tables.push(numbers)
+  }
+
+  world
+}
+
+// Joins the first few tables on one column.
+fn World.ask(self, scans: Size, name: Str, conditions: [Condition]) -> Answer {
+  asked = Query {
+    scans: List.filled_by(scans, i => Scan { alias: u8(i), table_name: "{i}" }),
+    equalities: List.filled_by(scans - 1, i => joins("{i}.{name}", "{i + 1}.{name}")),
+    conditions,
+  }
+
+  estimator.estimate(@catalog, asked) catch e { panic("refused: {e}") }
+}
+
+fn World.true_count(self, scans: Size, range: [Comparison], turns: Int) -> Int {
+  var total = 0
+  for i, number in @tables[0] {
+    if i % 4 >= turns or not range.all(each => each.low <= number < each.end) { continue }
+    var matches = 1
+    for other in @tables[1..scans] { matches *= other.count(each => each == number) }
+
+    total += matches
+  }
+
+  total
+}
+
+fn numbers(given: Answer) -> (Int, Int, Int) {
+  counts = [given.lower, given.estimate, given.upper].map(n => "{n}".to_int() else panic("too big"))
+  (counts[0], counts[1], counts[2])
+}
+
+test "ranges, pairs and joins are estimated about as well as on the whole numbers" (seed: u32) {
+  var rng = random.new(seed)
+  world = random_world(edit rng)
+  for _ in 0..20 {
+    (scans, turns) = (rng.between(1, 3), pick(edit rng, [2, 4]))
+    range = world.series.random_range(edit rng)
+    on_turn = [compare("turn", :less, turns)].list()
+    of_texts = world.ask(scans, "text", range.map(each => each.of_texts) + on_turn)
+    of_numbers = world.ask(scans, "number", range.map(each => each.of_numbers) + on_turn)
+
+    truth = world.true_count(scans, range, turns)
+    (lower, guess, upper) = numbers(of_texts)
+    expect lower <= truth <= upper and lower <= guess <= upper
+    expect (guess - truth).abs() <= (numbers(of_numbers).1 - truth).abs() + truth / 10 + 1
+    if scans == 1 and lower < upper and turns == 4 {
+      expect of_texts.assumptions.any(each => each.kind == :even_spread)
+    }
+  }
+}
