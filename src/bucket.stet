@@ -1,6 +1,7 @@
 // A summary of the rows whose values lie in one span.
 import ./count { Count }
 import ./row { Record, frequency }
+import ./spread { Spread }
 import ./value { Span, Value }
 import ./value_set { ValueSet }
 
@@ -57,6 +58,7 @@ pub fn gather(take tallies: List<Tally>) -> List<Tally> {
 
 pub type Bucket {
   pub readonly span: Span,
+  pub readonly spread: Spread,
   pub readonly rows: Int,
   pub readonly distinct: Int,
   pub readonly heaviest: Int,  // the most rows that any one value has
@@ -91,6 +93,7 @@ pub fn of(tallies: [Tally]) -> Bucket {
   proof if span.capacity() == tallies.size { full_span_has_every_value(tallies, span) }
   Bucket {
     span,
+    spread: spread.of(tallies.map(tally => tally.value)),
     rows: tallies.sum(tally => tally.rows),
     distinct: tallies.size,
     heaviest,
@@ -125,6 +128,13 @@ proof fn full_span_has_every_value(tallies: [Tally], span: Span) {
 pub fn Bucket.count(self, set: ValueSet) -> Count {
   claim result.allows(rows_in(@tallies, set))
 
+  @count_with(set, @spread)
+}
+
+// Assumes that rows are spread evenly, in the given way.
+pub fn Bucket.count_with(self, set: ValueSet, assumed: Spread) -> Count {
+  claim result.allows(rows_in(@tallies, set))
+
   pieces = set.split(@span)
   if pieces.inside.is_empty() { return count.exactly(0) }
   if pieces.outside.is_empty() { return count.exactly(@rows) }
@@ -133,8 +143,13 @@ pub fn Bucket.count(self, set: ValueSet) -> Count {
   prove @rows <= rows_in(@tallies, set) + rows_in_pieces(@tallies, pieces.outside)
 
   // The guess goes by the narrower side, so that `x = 5` and `x != 5` add up.
-  is_narrow = pieces.inside.sum(piece => @span.share_taken_by(piece)) <= 0.5
-  share = if is_narrow { @share_of(pieces.inside) } else { 1.0 - @share_of(pieces.outside) }
+  is_narrow = pieces.inside.sum(piece => assumed.share(@span, piece)) <= 0.5
+  share = if is_narrow {
+    @share_of(pieces.inside, assumed)
+  } else {
+    1.0 - @share_of(pieces.outside, assumed)
+  }
+
   lower = @rows - @most_rows_in(pieces.outside)
   count.within(lower, @most_rows_in(pieces.inside), share * F64(@rows))
 }
@@ -184,8 +199,6 @@ fn Bucket.most_rows_in(self, pieces: [Span]) -> Int {
   most
 }
 
-// Assumes that rows are spread evenly over the span, and that a piece which someone asks about
-// holds at least one value.
-fn Bucket.share_of(self, pieces: [Span]) -> F64 {
-  pieces.sum(piece => max(@span.share_taken_by(piece), 1.0 / F64(@distinct)))
+fn Bucket.share_of(self, pieces: [Span], assumed: Spread) -> F64 {
+  pieces.sum(piece => assumed.share_of_values(@span, piece, F64(@distinct)))
 }

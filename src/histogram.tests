@@ -49,6 +49,16 @@ test "a part of a bucket gets its share of the rows" {
   expect of(letters, coarse).count(early).estimate.round() == 4.0
 }
 
+test "a part of a bucket that has no room for a date gets no rows" {
+  days = ["2021-02-27", "2021-02-28", "2021-03-01", "2021-03-02"].map(day => value.of_text(day))
+  column =
+    of(days.map(day => Tally { value: day, rows: 10 }), Detail { common_values: 0, buckets: 1 })
+  no_date = value_set.only(value.of_text("2021-02-31"))
+  expect column.count(no_date) == count.within(0, 10, 0.0)
+  expect column.count(no_date.complement()) == count.within(30, 40, 40.0)
+  expect column.count(value_set.only(days[1])) == count.within(0, 10, 10.0)
+}
+
 test "a list of all a bucket's values gets all of its rows" {
   members = List.filled_by(5, i => i * 10)
   column = of_numbers(members, Detail { common_values: 0, buckets: 1 })

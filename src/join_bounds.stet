@@ -254,7 +254,8 @@ fn fewest_matches(joined: Network, is_added: [Bool], place: Size, links: [Link])
   class = joined.classes[link.class]
   added =
     List.filled_by(class.keys.size, other => other).filter(other => is_added[class.places[other]])
-  source = added.min_by(other => class.keys[other].distinct) else panic("a link has an added input")
+  source =
+    added.min_by(other => class.keys[other].plain_distinct) else panic("a link has an added input")
   fewest = class.keys[link.at].fewest_matches(class.keys[source])
   removed = most_removed(joined, class, link.at)
   proof some_match_by_one_link(joined, is_added, place, link, source, fewest, removed)

@@ -10,6 +10,7 @@ import ./count { Count }
 import ./counting
 import ./cross_product { Scanned }
 import ./row { Record, Row, frequency }
+import ./spread { Spread }
 import ./summary { Summary }
 import ./value { Span, Value }
 import ./value_set { ValueSet }
@@ -30,7 +31,15 @@ spec fn KeyColumn.rows_in(self, span: Span) -> Int {
 }
 
 // What's left of a bucket.
-data Band { span: Span, rows: Count, distinct: F64, heaviest: Int, lightest: Int }
+data Band {
+  span: Span,
+  spread: Spread,
+  rows: Count,
+  distinct: F64,
+  plain_distinct: F64,
+  heaviest: Int,
+  lightest: Int,
+}
 
 spec fn Band.describes(self, column: KeyColumn) -> Bool {
   @span.low < @span.end
@@ -85,17 +94,32 @@ fn band_of(source: Bucket, allowed: ValueSet, column: ProofOnly<KeyColumn>) -> B
     )
   }
 
-  distinct = max(F64(source.distinct) * rows.estimate / F64(source.rows), 1.0)
-  Band { span, rows, distinct, heaviest: source.heaviest, lightest: source.lightest }
+  plain_rows = if source.spread is :plain { rows } else { source.count_with(allowed, :plain) }
+  Band {
+    span,
+    spread: source.spread,
+    rows,
+    distinct: distinct_among(source, rows),
+    plain_distinct: distinct_among(source, plain_rows),
+    heaviest: source.heaviest,
+    lightest: source.lightest,
+  }
 }
 
-// Assumes that a piece holds at least one of the band's values.
-fn Band.share_of(self, piece: Span) -> F64 { max(@span.share_taken_by(piece), 1.0 / @distinct) }
+// Guesses how many different values some of a bucket's rows have.
+fn distinct_among(source: Bucket, rows: Count) -> F64 {
+  max(F64(source.distinct) * rows.estimate / F64(source.rows), 1.0)
+}
 
+fn Band.share_of(self, piece: Span) -> F64 { @spread.share_of_values(@span, piece, @distinct) }
+
+// `plain_distinct` is the guess at `distinct` that takes no notice of the texts' forms. The bounds
+// choose their keys by it, since a better guess can choose a key that gives wider ones.
 pub type JoinKey {
   bands: List<Band>,
   pub readonly rows: Count,
-  pub readonly distinct: F64,
+  distinct: F64,
+  pub readonly plain_distinct: F64,
   pub readonly heaviest: Int,
   pub readonly column: ProofOnly<KeyColumn>,
 }
@@ -148,6 +172,7 @@ pub fn of(table: Summary, joined: Column, allowed: ValueSet) -> JoinKey {
   JoinKey {
     rows,
     distinct: bands.sum(band => band.distinct),
+    plain_distinct: bands.sum(band => band.plain_distinct),
     heaviest: most_rows_of_a_value(bands),
     bands,
     column: proof_only(column),
@@ -188,7 +213,7 @@ fn JoinKey.share_matching(self, band: Band) -> F64 {
 
     (my_share, its_share) = (mine.share_of(overlap), band.share_of(overlap))
     distinct = max(my_share * mine.distinct, its_share * band.distinct)
-    matches += its_share * my_share * mine.rows.estimate / distinct
+    matches += count.share(its_share * my_share * mine.rows.estimate, distinct)
     covered += its_share
   }
 
@@ -198,13 +223,13 @@ fn JoinKey.share_matching(self, band: Band) -> F64 {
 
 // Returns the position of the key that the others are compared with. It has the fewest values,
 // since a value that it lacks joins nothing.
-pub fn find_hub(keys: [JoinKey]) -> Size {
-  keys.find_min_by(key => (key.distinct, -key.heaviest)) else panic("a join has keys")
+fn find_hub(keys: [JoinKey], distinct: fn(JoinKey) -> F64) -> Size {
+  keys.find_min_by(key => (distinct(key), -key.heaviest)) else panic("a join has keys")
 }
 
 // Guesses the chance that a row of each key, taken at random, all have the same value.
 pub fn selectivity(keys: [JoinKey]) -> F64 {
-  hub = find_hub(keys)
+  hub = find_hub(keys, key => key.distinct)
   keys[hub].bands.sum(band => {
     var chance = count.share(band.rows.estimate, keys[hub].rows.estimate)
     for at, key in keys {
@@ -274,7 +299,7 @@ pub fn joined_rows(keys: [JoinKey]) -> Bounds {
     result.allows(cross_product.of(scans_of(keys)).count(row => are_matched(row, keys)))
   }
 
-  hub = find_hub(keys)
+  hub = find_hub(keys, key => key.plain_distinct)
   var total = Bounds { lower: whole(0), upper: whole(0) }
   for at, band in keys[hub].bands {
     spec done = keys[hub].bands[..at]

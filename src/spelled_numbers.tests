@@ -113,18 +113,26 @@ fn Series.random_range(self, edit rng: Rng) -> List<Comparison> {
   }
 }
 
+// Texts in letters have no form, but they're in the same order and their bytes are as far apart.
+fn in_letters(text: Str) -> Text {
+  text.bytes.map(byte => if byte.is_digit() { byte - '0' + 'a' } else { byte }).utf8_lossy()
+}
+
 // Has the numbers in each table's rows. A row's `turn` is its position, modulo 4.
 data World { series: Series, tables: List<List<Int>>, catalog: Catalog }
 
-fn random_world(edit rng: Rng) -> World {
+// Each table has up to `extras` more rows, whose values are picked from its others.
+fn random_world(edit rng: Rng, extras: Size = 0) -> World {
   var world = World { series: random_series(edit rng), tables: [], catalog: Catalog() }
   for name in 0..3 {
     (start, stride, repeats) = (-rng.between(20, 90), rng.between(1, 2), rng.between(1, 4))
     size = rng.between(100, 150) * repeats
-    numbers = List.filled_by(size, i => world.series.at(start + i / repeats * stride))
-    var lines = "text,number,turn\n,,\n"
+    even = List.filled_by(size, i => world.series.at(start + i / repeats * stride))
+    numbers = even + List.filled_by(rng.below(extras + 1), _ => pick(edit rng, even))
+    var lines = "text,letters,number,turn\n,,,\n"
     for i, number in numbers {
-      lines += "{world.series.spelling.write(number)},{number},{i % 4}\n"
+      text = world.series.spelling.write(number)
+      lines += "{text},{in_letters(text)},{number},{i % 4}\n"
     }
 
     detail = Detail { common_values: 2, buckets: u8(rng.between(1, 6)) }
@@ -189,4 +197,26 @@ test "ranges, pairs and joins are estimated about as well as on the whole number
       expect of_texts.assumptions.any(each => each.kind == :even_spread)
     }
   }
+}
+
+// The bounds on a join depend on which key they start from, and that's chosen by a guess.
+test "having a form never widens a bound" (seed: u32) {
+  var rng = random.new(seed)
+  world = random_world(edit rng, extras: 300)
+  for _ in 0..20 {
+    (scans, start) = (rng.between(1, 3), rng.between(-100, 100))
+    ends = [start, start + rng.below(80)].map(
+      steps => world.series.spelling.write(world.series.at(steps))
+    )
+    formed = numbers(world.ask(scans, "text", between("text", ends)))
+    plain = numbers(world.ask(scans, "letters", between("letters", ends.map(in_letters))))
+    expect plain.0 <= formed.0 and formed.2 <= plain.2
+  }
+}
+
+fn between(name: Str, ends: [Text]) -> List<Condition> {
+  [
+    :compare(column(name), :at_least, value.of_text(ends[0])),
+    :compare(column(name), :at_most, value.of_text(ends[1])),
+  ]
 }

@@ -6,7 +6,7 @@ const number_rank = 1
 const text_rank = 2
 
 // It's a record and not a variant, because only a record can be ordered.
-pub type Value { rank: Int, number: Int = 0, text: List<u8> = [] }
+pub type Value { rank: Int, number: Int = 0, pub readonly text: List<u8> = [] }
   where null_rank <= rank <= text_rank,
     rank == number_rank or number == 0,
     rank == text_rank or text.is_empty()
