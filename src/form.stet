@@ -26,12 +26,12 @@ pub fn of(texts: [[u8]]) -> Form? {
 
 fn propose_time(texts: [[u8]]) -> Form? {
   first = texts[0]
-  if not is_time(first) { return none }
+  separator = try separator_of(first)
   var ending = first[time_size..]
   for text in texts { ending = ending.common_suffix(text) }
 
   places = max(first.size - ending.size - time_size - ".".size, 0)
-  :time(first[date_size], try Digits.of(places), ending)
+  :time(separator, try Digits.of(places), ending)
 }
 
 fn propose_code(texts: [[u8]]) -> Form? {
@@ -44,24 +44,26 @@ fn propose_code(texts: [[u8]]) -> Form? {
 
 const digit_bytes = ascii_set("0123456789")
 
-fn is_time(text: [u8]) -> Bool {
-  separator = text.get(date_size) else return false
+// Returns the space or the T in a time of any spelling, or none if the text isn't a time.
+pub fn separator_of(text: [u8]) -> u8? {
+  separator = try text.get(date_size)
   var reader = Reader { rest: text.strip_suffix("Z") else text }
-  _ = reader.seconds(separator)
+  _ = reader.minutes(separator)
+  _ = reader.field(':', 0, 60)  // It may be a leap second.
   has_fraction = reader.rest is ['.', _, ..] and reader.rest[1..].all(byte => byte.is_digit())
-  separator is ' ' | 'T' and reader.side == :level and (reader.rest.is_empty() or has_fraction)
+  is_whole = reader.side == :level and (reader.rest.is_empty() or has_fraction)
+  if is_whole and separator is ' ' | 'T' { separator } else { none }
 }
+
+// Times of any spelling that have this separator fall close to their place in this form.
+pub fn finest_time(separator: u8) -> Form { :time(separator, max_digits, []) }
 
 fn Form.has(self, text: [u8]) -> Bool { @nearest(text).1 == :level }
 
-// Returns how many of the form's texts are from `low` up to but not including `end`, which can be
-// any bytes.
-pub fn Form.count_between(self, low: [u8], end: [u8]) -> i128 {
-  @first_from(end) - @first_from(low)
-}
+// Returns the number of the form's first text that isn't before this one, which can be any bytes.
+pub fn Form.first_from(self, text: [u8]) -> i128 {
+  require if self is :code(prefix_size, _) { text.size >= prefix_size }
 
-// Returns the number of the form's first text that isn't before this one.
-fn Form.first_from(self, text: [u8]) -> i128 {
   (number, side) = @nearest(text)
   if side == :after { number + 1 } else { number }
 }
@@ -75,7 +77,8 @@ fn Form.nearest(self, text: [u8]) -> (i128, Side) {
   number: i128 = match self {
     :date => reader.days()
     :time(separator, places, ending) => {
-      seconds = reader.seconds(separator)
+      minutes = reader.minutes(separator)
+      seconds = minutes * 60 + reader.field(':', 0, 59)
       if places > 0 { reader.literal(".") }
       fraction = reader.digits(places)
       reader.literal(ending)
@@ -140,9 +143,8 @@ fn Reader.days(edit self) -> Int {
   time.Date { year, month, day }.day_number()
 }
 
-fn Reader.seconds(edit self, separator: u8) -> Int {
+fn Reader.minutes(edit self, separator: u8) -> Int {
   days = @days()
   hours = days * 24 + @field(separator, 0, 23)
-  minutes = hours * 60 + @field(':', 0, 59)
-  minutes * 60 + @field(':', 0, 59)
+  hours * 60 + @field(':', 0, 59)
 }

@@ -23,7 +23,9 @@ test "other texts have no form" {
   expect form_of(["", "a"]) is none
 }
 
-fn count(found: Form, low: Str, end: Str) -> Int { Int(found.count_between(low, end)) }
+fn count(found: Form, low: Str, end: Str) -> Int {
+  Int(found.first_from(end) - found.first_from(low))
+}
 
 test count {
   :date, "2021-12-31", "2022-01-02"                   => 2
@@ -72,8 +74,23 @@ test "any bytes come after just as many of a form's texts as are counted" (
     near = texts[choice % texts.size].bytes
     literal = near[..kept % (near.size + 1)] + added
     if texts[0].bytes.less(literal) and literal.less(texts[texts.size - 1]) {
-      expect found.count_between(texts[0], literal) == texts.count(text => text.bytes.less(literal))
+      expect found.first_from(literal) - found.first_from(texts[0])
+        == texts.count(text => text.bytes.less(literal))
       expect found.has(literal) == texts.any(text => text.bytes == literal)
     }
   }
+}
+
+fn is_time(text: Str) -> Bool { separator_of(text) is not none }
+
+test is_time {
+  "2020-03-09 14:00:00"                         => true
+  "2020-03-09T14:00:00.1234567890123456789012Z" => true
+  "2016-12-31T23:59:60Z"                        => true
+  "2020-03-09"                                  => false
+  "2020-03-09 14:00"                            => false
+  "2020-03-09_14:00:00"                         => false
+  "2020-03-09 14:00:00."                        => false
+  "2020-03-09T14:00:00+01:00"                   => false
+  "2021-02-29 14:00:00"                         => false
 }

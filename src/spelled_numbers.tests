@@ -151,14 +151,14 @@ fn random_world(edit rng: Rng, extras: Size = 0) -> World {
 }
 
 // Joins the first few tables on one column.
-fn World.ask(self, scans: Size, name: Str, conditions: [Condition]) -> Answer {
+fn ask(catalog: Catalog, scans: Size, name: Str, conditions: [Condition]) -> Answer {
   asked = Query {
     scans: List.filled_by(scans, i => Scan { alias: u8(i), table_name: "{i}" }),
     equalities: List.filled_by(scans - 1, i => joins("{i}.{name}", "{i + 1}.{name}")),
     conditions,
   }
 
-  estimator.estimate(@catalog, asked) catch e { panic("refused: {e}") }
+  estimator.estimate(catalog, asked) catch e { panic("refused: {e}") }
 }
 
 fn World.true_count(self, scans: Size, range: [Comparison], turns: Int) -> Int {
@@ -186,8 +186,8 @@ test "ranges, pairs and joins are estimated about as well as on the whole number
     (scans, turns) = (rng.between(1, 3), pick(edit rng, [2, 4]))
     range = world.series.random_range(edit rng)
     on_turn = [compare("turn", :less, turns)].list()
-    of_texts = world.ask(scans, "text", range.map(each => each.of_texts) + on_turn)
-    of_numbers = world.ask(scans, "number", range.map(each => each.of_numbers) + on_turn)
+    of_texts = ask(world.catalog, scans, "text", range.map(each => each.of_texts) + on_turn)
+    of_numbers = ask(world.catalog, scans, "number", range.map(each => each.of_numbers) + on_turn)
 
     truth = world.true_count(scans, range, turns)
     (lower, guess, upper) = numbers(of_texts)
@@ -208,8 +208,8 @@ test "having a form never widens a bound" (seed: u32) {
     ends = [start, start + rng.below(80)].map(
       steps => world.series.spelling.write(world.series.at(steps))
     )
-    formed = numbers(world.ask(scans, "text", between("text", ends)))
-    plain = numbers(world.ask(scans, "letters", between("letters", ends.map(in_letters))))
+    formed = numbers(ask(world.catalog, scans, "text", between("text", ends)))
+    plain = numbers(ask(world.catalog, scans, "letters", between("letters", ends.map(in_letters))))
     expect plain.0 <= formed.0 and formed.2 <= plain.2
   }
 }
@@ -219,4 +219,32 @@ fn between(name: Str, ends: [Text]) -> List<Condition> {
     :compare(column(name), :at_least, value.of_text(ends[0])),
     :compare(column(name), :at_most, value.of_text(ends[1])),
   ]
+}
+
+// Such times aren't quite in order by their bytes, so they're compared with the true count. As with
+// numbers that have gaps, a value can be missed at each end of the range and at a bucket's edges.
+test "times that aren't spelled alike are estimated to within a tenth and four values" (seed: u32) {
+  var rng = random.new(seed)
+  (step, spaced) = (pick(edit rng, [250, 1000, 1234, 600_000]), rng.between(0, 3))
+  texts = List.filled_by(3000, i => {
+    written = time.format_ms(Moment.from_ms((i - 1500) * step))
+    fraction = written[19..23].trim_end_chars("0").trim_suffix(".")
+    separator = if i % 3 < spaced { " " } else { "T" }
+    written[..10] + separator + written[11..19] + fraction + if i % 2 == 0 { "Z" } else { "" }
+  })
+
+  var catalog = Catalog()
+  for name, buckets in [7, 10] {
+    resolution = Resolution { column: Detail { common_values: 2, buckets: u8(buckets) } }
+    catalog["{name}"] = load.summarize("text\n{texts.join("\n")}", [], resolution)
+  }
+
+  in_order = texts.sorted()
+  for _ in 0..20 {
+    (start, truth) = (rng.below(2500), rng.between(1, 1 + rng.below(500)))
+    range = between("text", [in_order[start], in_order[start + truth - 1]])
+    (lower, guess, upper) = numbers(ask(catalog, rng.between(1, 2), "text", range))
+    expect lower <= truth <= upper
+    expect (guess - truth).abs() <= truth / 10 + 4
+  }
 }
