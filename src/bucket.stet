@@ -143,11 +143,11 @@ pub fn Bucket.count_with(self, set: ValueSet, assumed: Spread) -> Count {
   prove @rows <= rows_in(@tallies, set) + rows_in_pieces(@tallies, pieces.outside)
 
   // The guess goes by the narrower side, so that `x = 5` and `x != 5` add up.
-  is_narrow = pieces.inside.sum(piece => assumed.share(@span, piece)) <= 0.5
-  share = if is_narrow {
-    @share_of(pieces.inside, assumed)
+  inside = assumed.share(@span, pieces.inside, F64(@distinct))
+  share = if inside.of_width <= 0.5 {
+    inside.of_values
   } else {
-    1.0 - @share_of(pieces.outside, assumed)
+    1.0 - assumed.share(@span, pieces.outside, F64(@distinct)).of_values
   }
 
   lower = @rows - @most_rows_in(pieces.outside)
@@ -197,8 +197,4 @@ fn Bucket.most_rows_in(self, pieces: [Span]) -> Int {
   }
 
   most
-}
-
-fn Bucket.share_of(self, pieces: [Span], assumed: Spread) -> F64 {
-  pieces.sum(piece => assumed.share_of_values(@span, piece, F64(@distinct)))
 }

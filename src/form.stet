@@ -5,7 +5,7 @@ import time
 const max_digits = 18
 type Digits = Int where 0 <= it <= max_digits
 
-const date_size = "2020-03-09".size
+pub const date_size = "2020-03-09".size
 const time_size = "2020-03-09 14:00:00".size
 
 pub type Form =
@@ -98,7 +98,7 @@ fn Form.nearest(self, text: [u8]) -> (i128, Side) {
 // 2020-04-01, and "2021-02-31" is just after 2021-02-28.
 type Reader { rest: [u8], side: Side = :level }
 
-fn Reader.literal(edit self, wanted: [u8]) {
+inline fn Reader.literal(edit self, wanted: [u8]) {
   if @side != :level { return }
   if @rest.starts_with(wanted) {
     @rest = @rest[wanted.size..]
@@ -107,11 +107,11 @@ fn Reader.literal(edit self, wanted: [u8]) {
   }
 }
 
-fn Reader.digit(edit self) -> Int {
+inline fn Reader.digit(edit self) -> Int {
   if @side == :level {
-    if @rest.first()?.to_digit(10) is some(digit) {
+    if @rest.first() is some(byte) and byte.is_digit() {
       @rest = @rest[1..]
-      return digit
+      return byte - '0'
     }
 
     @side = if @rest.less("0") { :before } else { :after }
@@ -120,7 +120,7 @@ fn Reader.digit(edit self) -> Int {
   if @side == :before { 0 } else { 9 }
 }
 
-fn Reader.digits(edit self, size: Digits) -> Int {
+inline fn Reader.digits(edit self, size: Digits) -> Int {
   var number = 0
   for _ in 0..size { number = number * 10 + @digit() }
 
@@ -128,7 +128,7 @@ fn Reader.digits(edit self, size: Digits) -> Int {
 }
 
 // Reads a mark and two digits.
-fn Reader.field(edit self, mark: u8, lowest: Int, highest: Int) -> Int {
+inline fn Reader.field(edit self, mark: u8, lowest: Int, highest: Int) -> Int {
   @literal([mark])
   number = @digits(2)
   if number < lowest { @side = :before }
@@ -136,14 +136,14 @@ fn Reader.field(edit self, mark: u8, lowest: Int, highest: Int) -> Int {
   number.clamp(lowest, highest)
 }
 
-fn Reader.days(edit self) -> Int {
+inline fn Reader.days(edit self) -> Int {
   year = @digits(4)
   month = @field('-', 1, 12)
   day = @field('-', 1, time.days_in_month(year, month))
   time.Date { year, month, day }.day_number()
 }
 
-fn Reader.minutes(edit self, separator: u8) -> Int {
+inline fn Reader.minutes(edit self, separator: u8) -> Int {
   days = @days()
   hours = days * 24 + @field(separator, 0, 23)
   hours * 60 + @field(':', 0, 59)

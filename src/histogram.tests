@@ -59,6 +59,16 @@ test "a part of a bucket that has no room for a date gets no rows" {
   expect column.count(value_set.only(days[1])) == count.within(0, 10, 10.0)
 }
 
+test "among times that aren't spelled alike, only a time can equal one" {
+  times = ["2020-03-09 14:00:00Z", "2020-03-10 14:00:00.5", "2020-03-11T23:59:60"].map(
+    at => value.of_text(at)
+  )
+  column =
+    of(times.map(at => Tally { value: at, rows: 10 }), Detail { common_values: 0, buckets: 1 })
+  expect column.count(value_set.only(value.of_text("2020-03-10"))).estimate == 0.0
+  for at in times { expect column.count(value_set.only(at)).estimate == 10.0 }
+}
+
 test "a list of all a bucket's values gets all of its rows" {
   members = List.filled_by(5, i => i * 10)
   column = of_numbers(members, Detail { common_values: 0, buckets: 1 })

@@ -111,7 +111,7 @@ fn distinct_among(source: Bucket, rows: Count) -> F64 {
   max(F64(source.distinct) * rows.estimate / F64(source.rows), 1.0)
 }
 
-fn Band.share_of(self, piece: Span) -> F64 { @spread.share_of_values(@span, piece, @distinct) }
+fn Band.share_of(self, piece: Span) -> F64 { @spread.share(@span, [piece], @distinct).of_values }
 
 // `plain_distinct` is the guess at `distinct` that takes no notice of the texts' forms. The bounds
 // choose their keys by it, since a better guess can choose a key that gives wider ones.

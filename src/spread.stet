@@ -23,7 +23,7 @@ pub fn of(values: [read Value]) -> Spread {
 }
 
 fn run_of(times: [[u8]], separator: u8) -> Run? {
-  own = times.filter(text => form.separator_of(text) == separator)
+  own = times.filter(text => text[form.date_size] == separator)
   finest = form.finest_time(separator)
   (low, last) = (finest.first_from(try own.first()), finest.first_from(try own.last()))
   Run { form: finest, values: own.size, low, end: last + 1 }
@@ -35,24 +35,42 @@ fn Run.values_in(self, span: Span) -> F64 {
   if low < end { F64(@values) * F64(end - low) / F64(@end - @low) } else { 0.0 }
 }
 
-// Guesses what share of a span a piece of it is. The span has to be within the bucket's.
-pub fn Spread.share(self, span: Span, piece: Span) -> F64 {
+// What share some pieces have of a span's width, and of its different values.
+pub data Share { of_width: F64 = 0.0, of_values: F64 = 0.0 }
+
+// The span has to be within the bucket's. A piece that someone asks about is assumed to hold at
+// least one of its `distinct` values, unless the form leaves no room for one there.
+pub fn Spread.share(self, span: Span, pieces: [Span], distinct: F64) -> Share {
+  whole = @width_of(span)
+  var total = Share {}
+  for piece in pieces {
+    share = if whole is some(width) and @width_of(piece) is some(part) {
+      count.share(part, width)
+    } else {
+      span.share_taken_by(piece)
+    }
+
+    total.of_width += share
+    if share > 0.0 or @may_hide_value(piece) { total.of_values += max(share, 1.0 / distinct) }
+  }
+
+  total
+}
+
+// A plain span is only measured against another.
+fn Spread.width_of(self, span: Span) -> F64? {
   match self {
-    :plain => span.share_taken_by(piece)
-    :over(found) => count.share(room_in(found, piece), room_in(found, span))
-    :mixed_times(runs) =>
-      count.share(runs.sum(run => run.values_in(piece)), runs.sum(run => run.values_in(span)))
+    :plain => none
+    :over(found) => F64(found.first_from(span.end.text) - found.first_from(span.low.text))
+    :mixed_times(runs) => runs.sum(run => run.values_in(span))
   }
 }
 
-// Returns how many of the form's texts are in the span.
-fn room_in(found: Form, span: Span) -> F64 {
-  F64(found.first_from(span.end.text) - found.first_from(span.low.text))
-}
-
-// Guesses what share of a span's different values are in a piece. It assumes that a piece which
-// someone asks about holds at least one, unless the form leaves no room for it there.
-pub fn Spread.share_of_values(self, span: Span, piece: Span, distinct: F64) -> F64 {
-  share = @share(span, piece)
-  if share == 0.0 and self is :over(_) { 0.0 } else { max(share, 1.0 / distinct) }
+// Whether a piece that has no width may still hold a value.
+fn Spread.may_hide_value(self, piece: Span) -> Bool {
+  match self {
+    :plain => true
+    :over(_) => false
+    :mixed_times(_) => form.separator_of(piece.low.text) is not none
+  }
 }
