@@ -112,6 +112,11 @@ pub proof fn sum_at_most<T: Exact>(
   claim items.sum(term) <= most * items.count(counts)
 }
 
+pub proof fn same_terms<T: Exact>(items: [T], first: fn(T) -> Int, second: fn(T) -> Int) {
+  require every item in items { first(item) == second(item) }
+  claim items.sum(first) == items.sum(second)
+}
+
 pub proof fn count_in_any_order<T: Exact>(first: [T], second: [T], counts: fn(T) -> Bool) {
   require is_permutation(first, second)
   claim first.count(counts) == second.count(counts)

@@ -112,6 +112,16 @@ pub proof fn count_by_hub(keys: [JoinKey], hub: Int, is_wanted: fn(Record) -> Bo
       )
   }
 
+  counting.same_terms(
+    others,
+    row => own.records.count(
+      each => are_matched(row.with_record(own.alias, each), keys)
+        and is_wanted(row.with_record(own.alias, each).record(own.alias))
+    ),
+    row => own.records.count(
+      each => are_matched(row.with_record(own.alias, each), keys) and is_wanted(each)
+    ),
+  )
   prove all.count(row => are_matched(row, keys) and is_wanted(row.record(own.alias))) == others.sum(
     row => own.records.count(
       each => are_matched(row.with_record(own.alias, each), keys) and is_wanted(each)
