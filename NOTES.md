@@ -8,15 +8,16 @@ SPEC.md is a brief, so these were decided here.
 - **What does a condition mean for a missing value?** What it does in SQL: a comparison with NULL is unknown, and only rows whose condition is true count.
 - **Is the estimate a whole number too?** Yes. A float couldn't always lie between two large whole bounds.
 - **Which types can a column have?** Integers and texts. A column of decimals is text, so it compares by its bytes, and comparing it with a number is refused.
-- **How close does an estimate on texts have to be?** A bucket's rows are spread over all the byte strings in its span, and dates and codes use few of those. With eleven years of evenly spread dates, a week's estimate was typically off by a factor of 6, and a month's by up to 30. Joins to a text key came out 20 to 30% low. Consecutive integers, such as day numbers, don't have the problem. The alternative is a type for dates, or keeping some values from inside each bucket.
 
 ## Rules that must always hold
-1. The true count is never below the lower bound or above the upper bound.
+1. The true count is never below the lower bound or above the upper bound, whatever a text or a literal looks like.
 2. The estimate is never outside the bounds.
 3. Reordering my conditions, or repeating one, never changes the answer.
 4. Contradictory ranges give exactly zero rows when the conditions are each about one column, also through joins.
 5. If my estimate treats two things as independent, the reply says which. Assumptions that don't fit in a reply are counted and not named.
 6. No datagram, however damaged, stops the server or changes anyone else's answer.
+7. On evenly spread dates, times or codes, a range or a join is estimated about as well as on whole numbers.
+8. An estimate that takes rows to be evenly spread says so.
 
 ## Other rules
 - The estimate is worked out to about 15 digits and rounded to the nearest row, but it's at least 1 unless the upper bound is 0.
@@ -26,6 +27,9 @@ SPEC.md is a brief, so these were decided here.
 - The lower bound is 0 for alternatives that still span several scans once simplified, for a join on two columns or in a cycle, and for an equality within one scan.
 - If a filter could use two selected pairs that share a column, it uses the one that was given first.
 - A join on two columns is estimated as one key only if each of its tables has that pair selected.
+- The form of dates, times or codes is found for each bucket, so a stray value, such as "unknown" or a date that doesn't exist, only makes its own bucket rough.
+- One column's times may differ in their separator, their fraction and their Z, and may have a leap second. Where they differ, an estimate can miss a value or two at each end of a range and at a bucket's edges.
+- A form never changes the bounds. So a range that has no room for a value, such as `day = "2021-02-31"`, is usually estimated at 1 and not 0.
 - A column that has only NULLs, or no rows, can be compared with a number or a text.
 - A blank line in a CSV file is skipped, unless it's below the header of a table of one column, where it's a row that holds NULL.
 - The server doesn't start, and exits with 2, if a table is damaged or has over two billion rows, or if a pair names something that isn't there. Files that don't end in .csv are ignored.

@@ -26,7 +26,14 @@ print(answer.assumptions)
 The true count is 6. The estimate assumed that where customers live has nothing to do with which of them order.
 
 ## Tables
-A file is UTF-8, and its first line names the columns. An empty cell is NULL, and `""` is an empty text. A column holds numbers if every value is a plainly written 64-bit integer, and otherwise texts, which compare by their bytes. So write dates as 2026-12-30, and amounts in whole cents. Estimates for short ranges of texts are rough, so day numbers serve better where those matter.
+A file is UTF-8, and its first line names the columns. An empty cell is NULL, and `""` is an empty text. A column holds numbers if every value is a plainly written 64-bit integer, and otherwise texts, which compare by their bytes. So write amounts in whole cents.
+
+A column of texts is estimated about as well as the whole numbers that it stands for, if its values, besides NULL, all have the same one of these forms. There's nothing to declare.
+- **Dates,** as `2020-03-09`.
+- **Times,** as `2020-03-09 14:00:00` or `2020-03-09T14:00:00`, with or without a fraction of a second or a final `Z`.
+- **Codes:** one prefix, which may be empty, and then a fixed number of digits, up to 18, as `C004310` or `00731`.
+
+They're still texts, so they can't be compared with a number, and a literal needn't have the column's form: `day < "2020-04"` lets through the days before April. On other texts, estimates of short ranges and of joins are rough.
 
 A column's summary has up to 100 common values and about 100 buckets for the rest, each with its distinct count. A column with up to 200 different values, besides NULL, is known exactly. A pair's summary has up to 500 common pairs and a grid for the rest.
 
@@ -47,6 +54,7 @@ To read those claims, start at `reply_to` in src/main.stet and at src/estimator.
 - Reading a request into a query, and writing a reply's assumptions or a refusal's reason.
 - A contradiction that only shows across alternatives on several columns, such as `(a < 3 or b < 3) and a > 5 and b > 5`, gives zero rows too. The search for those gives up on a large enough puzzle (see NOTES.md), and the estimate can then be above zero. It's proved never to find one that isn't there.
 - A reply names its assumptions, and one that names none has the true count, to about 15 digits.
+- On evenly spread dates, times and codes, the estimates of ranges, selected pairs and joins are about as close as on whole numbers, and having a form never widens a bound.
 - Nine in ten estimates of random queries are within a factor of two, and bounds are tight in simple cases. The proofs would allow loose ones.
 - Every request within the limits in NOTES.md gets a reply, and damaged or costly ones don't stop the server or change anyone else's answer.
 
@@ -55,6 +63,7 @@ To read those claims, start at `reply_to` in src/main.stet and at src/estimator.
 |-|-|
 | main, request, reply | The server and its datagrams |
 | load, table_counter, cell_counter, summary, histogram, bucket, pair | The statistics |
+| form, spread | How a bucket's values are spread, and the forms of dates, times and codes |
 | query, condition, scope | What's asked, and whether it fits the tables |
 | value, value_set, filter, simplify, contradiction, join_classes, plan | The normal form of a query |
 | count, selection | The rows of one table |
