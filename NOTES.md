@@ -10,21 +10,24 @@ SPEC.md is a brief, so these were decided here.
 - **Which types can a column have?** Integers and texts. A column of decimals is text, so it compares by its bytes, and comparing it with a number is refused.
 
 ## Rules that must always hold
-1. The true count is never below the lower bound or above the upper bound, whatever a text or a literal looks like.
+1. The true count is never below the lower bound or above the upper bound, whatever a text or a literal looks like, and with any links.
 2. The estimate is never outside the bounds.
-3. Reordering my conditions, or repeating one, never changes the answer.
+3. Reordering or repeating my conditions, my equalities or the links never changes the answer.
 4. Contradictory ranges give exactly zero rows when the conditions are each about one column, also through joins.
-5. If my estimate treats two things as independent, the reply says which. Assumptions that don't fit in a reply are counted and not named.
+5. If my estimate treats two things as independent, the reply says which, by my own aliases and my tables' own columns. Assumptions that don't fit in a reply are counted and not named.
 6. No datagram, however damaged, stops the server or changes anyone else's answer.
 7. On evenly spread dates, times or codes, a range or a join is estimated about as well as on whole numbers.
 8. An estimate that takes rows to be evenly spread says so.
+9. No bound is wider than it is with no links, and a query that follows no link is answered as it is with none.
+10. A star is estimated and bounded about as well as its conditions would be on one wide table.
+11. One chain of links is counted exactly if its only conditions are on one column of its last table that has up to 200 values. So it is with further links that every row matches, to scans that have no conditions.
 
 ## Other rules
 - The estimate is worked out to about 15 digits and rounded to the nearest row, but it's at least 1 unless the upper bound is 0.
 - Rule 3 covers regrouping conditions, moving them above or below a join, reordering joins and swapping an equality's sides. Giving the scans other aliases may change an answer.
 - A contradiction across alternatives on several columns gets a limited search. It gives up on a group of related columns after a fixed amount of work, of a few milliseconds, and 22 comparisons can be too much. The bounds still hold then, but the estimate may be above zero.
 - If a request has several faults, the refusal names one of them, and which may depend on its order.
-- The lower bound is 0 for alternatives that still span several scans once simplified, for a join on two columns or in a cycle, and for an equality within one scan.
+- The lower bound is 0 for alternatives that still span several scans once simplified, for a join on two columns or in a cycle, and for an equality within one scan. A star's alternatives are bounded as one table's are.
 - If a filter could use two selected pairs that share a column, it uses the one that was given first.
 - A join on two columns is estimated as one key only if each of its tables has that pair selected.
 - The form of dates, times or codes is found for each bucket, so a stray value, such as "unknown" or a date that doesn't exist, only makes its own bucket rough.
@@ -33,7 +36,8 @@ SPEC.md is a brief, so these were decided here.
 - A column that has only NULLs, or no rows, can be compared with a number or a text.
 - A blank line in a CSV file is skipped, unless it's below the header of a table of one column, where it's a row that holds NULL.
 - The server doesn't start, and exits with 2, if a table is damaged or has over two billion rows, or if a pair names something that isn't there. Files that don't end in .csv are ignored.
-- A table's file can't be a link to something outside the folder.
+- The server doesn't start, exits with 2, and names the link and its fault, if a link is malformed, names something that isn't there, links a column to itself or numbers with texts, or has a key that repeats a value other than NULL.
+- A table's file can't be a symbolic link to something outside the folder.
 - Senders aren't limited: anyone who can reach the port may ask as often as they like. Requests are answered in turn, so costly ones hold up the others.
 - A request that needs over 512 MB or 10 s gets no reply, and is logged. Joining 32 scans on texts of 100 KB is enough.
 - Tables are read once. To pick up a change, restart the server.
