@@ -3,6 +3,7 @@ part lemmas/estimator, lemmas/examples
 
 import ./answer { Answer }
 import ./assumption { Assumption }
+import ./catalog { Catalog }
 import ./condition { Column, Condition, Literal }
 import ./counting
 import ./cross_product { Scanned }
@@ -15,13 +16,12 @@ import ./plan { Plan }
 import ./query { Equality, Query, Refusal, Scan }
 import ./row { Row, frequency }
 import ./scope { Scope }
-import ./summary { Catalog }
 import ./value { Value }
 
 spec fn scanned(catalog: Catalog, scan: Scan) -> Scanned {
   Scanned {
     alias: scan.alias,
-    records: if catalog.get(scan.table_name) is some(table) { table.records } else { [] },
+    records: if catalog.tables.get(scan.table_name) is some(table) { table.records } else { [] },
   }
 }
 
@@ -32,7 +32,7 @@ pub spec fn true_count(catalog: Catalog, asked: Query) -> Int {
 
 pub fn estimate(catalog: Catalog, asked: Query) -> Answer fails Refusal {
   proved require asked.has_distinct_aliases()
-  claim succeeds == scope.is_valid(catalog, asked)
+  claim succeeds == scope.is_valid(catalog.tables, asked)
 
   // The true count is within the bounds.
   claim if succeeds {
@@ -42,7 +42,7 @@ pub fn estimate(catalog: Catalog, asked: Query) -> Answer fails Refusal {
   // Contradictory ranges give exactly zero rows.
   claim if succeeds and asked.is_contradictory() { result.upper.value() == 0 }
 
-  tables = scope.resolve(catalog, asked)
+  tables = scope.resolve(catalog.tables, asked)
   simple = plan_for(tables, asked)
   proof plan_has_true_count(catalog, asked, tables, simple)
   answer_plan(tables, simple)
@@ -52,7 +52,7 @@ pub fn estimate(catalog: Catalog, asked: Query) -> Answer fails Refusal {
 pub proof fn order_is_ignored(catalog: Catalog, first: Query, second: Query) {
   require first.has_distinct_aliases(), second.has_distinct_aliases()
   require first.includes(second), second.includes(first)
-  claim if scope.is_valid(catalog, first) { scope.is_valid(catalog, second) } by {
+  claim if scope.is_valid(catalog.tables, first) { scope.is_valid(catalog.tables, second) } by {
     prove every tables: Scope {
       if tables.accepts(first) { tables.accepts(second) }
     } by {
@@ -64,8 +64,9 @@ pub proof fn order_is_ignored(catalog: Catalog, first: Query, second: Query) {
     identical(one, other)
   }
 
-  if scope.resolve(catalog, first) returns one and scope.resolve(catalog, second) returns other {
-    scope.same_scans(catalog, first.scans, one, other)
+  if scope.resolve(catalog.tables, first) returns one
+      and scope.resolve(catalog.tables, second) returns other {
+    scope.same_scans(catalog.tables, first.scans, one, other)
     filter.rearranging_keeps_form(first.conditions, second.conditions)
     join_classes.rearranging_keeps_classes(first.equalities, second.equalities)
   }

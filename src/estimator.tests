@@ -5,6 +5,7 @@ import ./model { World }
 import ./query { Equality, Scan }
 import ./row { Record }
 import ./samples { column, compare, equals, joins, pick }
+import ./summary { Tables }
 import ./value
 
 fn numbers(given: Answer) -> (Int, Int, Int) {
@@ -117,15 +118,15 @@ test "alternatives whose ranges contradict each other give exactly zero rows" (s
 // Each scan is of a table that has every combination of a, b and c from 0 to 9. Its `id` has gaps.
 fn ask_cube(scans: Size, equalities: [Equality], conditions: [Condition]) -> Answer {
   lines = List.filled_by(1000, i => "{i / 100},{i / 10 % 10},{i % 10},{i * 10}\n").join("")
-  var catalog = Catalog()
-  catalog["cube"] = load.summarize("a,b,c,id\n{lines}") catch e { panic("{e}") }
+  var tables = Tables()
+  tables["cube"] = load.summarize("a,b,c,id\n{lines}") catch e { panic("{e}") }
   asked = Query {
     scans: List.filled_by(scans, i => Scan { alias: u8(i), table_name: "cube" }),
     conditions,
     equalities,
   }
 
-  estimate(catalog, asked) catch e { panic("refused: {e}") }
+  estimate(Catalog(tables), asked) catch e { panic("refused: {e}") }
 }
 
 test "alternatives that each contradict a different join give exactly zero rows" {
@@ -149,15 +150,15 @@ test "a chain of alternatives that ends in a contradiction gives exactly zero ro
 // The claim on contradictions leaves these out, since a value of the other kind would pass.
 test "a range beyond all the values of a column's kind gives exactly zero rows" {
   lines = List.filled_by(300, i => "{Int.max_value() - i * 2},\"{"x".repeat(i)}\"\n").join("")
-  var catalog = Catalog()
-  catalog["t"] = load.summarize("number,text\n{lines}")
+  var tables = Tables()
+  tables["t"] = load.summarize("number,text\n{lines}")
   beyond = each(
     compare("number", :greater, Int.max_value()),
     Condition.compare(column("text"), :less, value.of_text("")),
   )
 
   asked = Query { scans: [Scan { alias: 0, table_name: "t" }], conditions: [beyond] }
-  expect estimate(catalog, asked) == answer.no_rows()
+  expect estimate(Catalog(tables), asked) == answer.no_rows()
 }
 
 // 1,000 customers in 4 regions, and 5,000 orders, of which one in five is open. It scans the orders
@@ -165,11 +166,13 @@ test "a range beyond all the values of a column's kind gives exactly zero rows" 
 fn ask_shop(equalities: [Equality], conditions: [Condition] = []) -> Answer {
   customers = List.filled_by(1000, i => "{i},{i % 4}\n").join("")
   orders = List.filled_by(5000, i => "{i % 1000},{i / 1000}\n").join("")
-  var catalog = Catalog()
-  catalog["customers"] = load.summarize("id,region\n{customers}") catch e { panic("{e}") }
-  catalog["orders"] = load.summarize("customer,state\n{orders}") catch e { panic("{e}") }
+  var tables = Tables()
+  tables["customers"] = load.summarize("id,region\n{customers}") catch e { panic("{e}") }
+  tables["orders"] = load.summarize("customer,state\n{orders}") catch e { panic("{e}") }
   scans = [Scan { alias: 0, table_name: "orders" }, Scan { alias: 1, table_name: "customers" }]
-  estimate(catalog, Query { scans, conditions, equalities }) catch e { panic("refused: {e}") }
+  estimate(Catalog(tables), Query { scans, conditions, equalities }) catch e {
+    panic("refused: {e}")
+  }
 }
 
 fn assumption_of(kind: assumption.Kind, parts: [Str]) -> Assumption {
@@ -249,12 +252,12 @@ test "ranges that contradict each other through a join give exactly zero rows" {
 }
 
 test "a count can be too large for 64 bits" {
-  var catalog = Catalog()
-  catalog["t"] = summary.Summary(
+  var tables = Tables()
+  tables["t"] = summary.Summary(
     summary.max_rows,
     proof_only(range_list(0, summary.max_rows).map(_ => Record {})),
   )
-  given = estimate(catalog, Query {
+  given = estimate(Catalog(tables), Query {
     scans: List.filled_by(32, i => Scan { alias: u8(i), table_name: "t" }),
   })
 
@@ -265,16 +268,16 @@ test "a count can be too large for 64 bits" {
 // Each of 500 parts has 4 of the 50 suppliers, and each such offer has been ordered 3 times.
 fn ask_offers(choices: [load.PairChoice]) -> Answer {
   offers = List.filled_by(2000, i => "{i / 4},{i % 50}\n").join("")
-  var catalog = Catalog()
+  var tables = Tables()
   for (name, times) in [("offers", 1), ("orders", 3)] {
-    catalog[name] = load.summarize("part,supplier\n{offers.repeat(times)}", choices) catch e {
+    tables[name] = load.summarize("part,supplier\n{offers.repeat(times)}", choices) catch e {
       panic("{e}")
     }
   }
 
   scans = [Scan { alias: 0, table_name: "orders" }, Scan { alias: 1, table_name: "offers" }]
   equalities = [joins("0.part", "1.part"), joins("0.supplier", "1.supplier")]
-  estimate(catalog, Query { scans, equalities }) catch e { panic("refused: {e}") }
+  estimate(Catalog(tables), Query { scans, equalities }) catch e { panic("refused: {e}") }
 }
 
 test "a selected pair makes one key of the two columns that a join is on" {
@@ -292,10 +295,10 @@ test "a selected pair makes one key of the two columns that a join is on" {
 fn ask_grid(pairs: [(Text, Text)], equalities: [Equality]) -> Answer {
   lines = List.filled_by(81, i => "{i / 27},{i / 9 % 3},{i / 3 % 3},{i % 3}\n").join("")
   choices = pairs.map(((first, second)) => load.PairChoice { table_name: "grid", first, second })
-  var catalog = Catalog()
-  catalog["grid"] = load.summarize("a,b,c,d\n{lines}", choices) catch e { panic("{e}") }
+  var tables = Tables()
+  tables["grid"] = load.summarize("a,b,c,d\n{lines}", choices) catch e { panic("{e}") }
   scans = List.filled_by(2, i => Scan { alias: u8(i), table_name: "grid" })
-  estimate(catalog, Query { scans, equalities }) catch e { panic("refused: {e}") }
+  estimate(Catalog(tables), Query { scans, equalities }) catch e { panic("refused: {e}") }
 }
 
 test "two pairs that are matched within one scan are named by their own columns" {

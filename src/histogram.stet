@@ -146,6 +146,13 @@ pub fn Histogram.kind(self) -> Kind? {
   (try @buckets.last()).span.low.kind()
 }
 
+// Whether several rows have the same value, other than NULL.
+pub fn Histogram.repeats_a_value(self) -> Bool {
+  claim result or every item: Value { item == value.null or rows_of(@tallies, item) <= 1 }
+
+  @buckets.any(each => each.heaviest > 1 and each.span.low != value.null)
+}
+
 // The values from its lowest to its highest, without NULL.
 pub fn Histogram.range(self) -> ValueSet {
   claim every item: Value {

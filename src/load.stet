@@ -1,7 +1,10 @@
 // Reads CSV files, and summarizes them.
 import csv
 import io
-import ./summary { Catalog, Resolution, Summary }
+import ./catalog { Catalog }
+import ./link { Link }
+import ./linker { Linker }
+import ./summary { Resolution, Summary }
 import ./table_counter { TableCounter }
 
 // Two columns of a table to summarize together.
@@ -41,7 +44,7 @@ BadTable is Shown {
 }
 
 // Summarizes each NAME.csv in the folder as the table NAME.
-pub fn read_folder(folder: Path, choices: [PairChoice]) -> Catalog {
+pub fn read_folder(folder: Path, choices: [PairChoice], links: [Link]) -> Catalog {
   files = io.list_names(folder)
   for choice in choices {
     file = "{choice.table_name}.csv"
@@ -50,16 +53,16 @@ pub fn read_folder(folder: Path, choices: [PairChoice]) -> Catalog {
     }
   }
 
-  var catalog = Catalog()
+  var linker = Linker(links)
   for file in files {
     name = file.strip_suffix(".csv") else continue
     chosen = choices.filter(choice => choice.table_name == name)
-    catalog[name] = summarize(io.read_text("{folder}/{file}"), chosen) catch e {
+    add_table(edit linker, name, io.read_text("{folder}/{file}"), chosen) catch e {
       fail BadTable { file, problem: "{e}" }
     }
   }
 
-  catalog
+  linker.finish()
 }
 
 fn is_blank(nulls: [Bool]) -> Bool { nulls == [true] }
@@ -79,11 +82,26 @@ fn read_header(edit reader: csv.Reader) -> List<Text> {
   reader.row
 }
 
+pub fn add_table(
+  edit linker: Linker,
+  name: Text,
+  text: Str,
+  choices: [PairChoice] = [],
+  resolution: Resolution = Resolution {},
+) {
+  linker.add(name, count_lines(text, choices), resolution)
+}
+
+// Summarizes a table that has no links.
 pub fn summarize(
   text: Str,
   choices: [PairChoice] = [],
   resolution: Resolution = Resolution {},
 ) -> Summary {
+  count_lines(text, choices).summarize(resolution)
+}
+
+fn count_lines(text: Str, choices: [PairChoice]) -> TableCounter {
   var reader = csv.reader_with_blank_lines(text.trim_prefix("\u{feff}"), ',')
   names = read_header(edit reader)
   var counter = TableCounter(names)
@@ -102,5 +120,5 @@ pub fn summarize(
     counter.add(reader.row, nulls)
   }
 
-  counter.summarize(resolution)
+  counter
 }

@@ -1,4 +1,5 @@
 // estimator --listen HOST:PORT --tables FOLDER [--pair TABLE:COLUMN,COLUMN]…
+//   [--link TABLE:COLUMN=TARGET:KEY]…
 //
 // Summarizes the CSV files in a folder, and then answers datagrams that ask how many rows a query
 // would produce. The summaries never change, so requests share nothing else.
@@ -7,13 +8,14 @@ import io
 import net
 import serving
 import tasks
+import ./catalog { Catalog }
 import ./estimator
+import ./link { Link }
 import ./load
 import ./query { Query }
 import ./reply
 import ./request
 import ./scope
-import ./summary { Catalog }
 
 // Every datagram fits, so that a request that's too large is refused and not just dropped.
 const max_datagram_size = 65_535
@@ -28,9 +30,10 @@ data Options {
   listen: net.Address,  // where planners send their requests
   tables: cli.File,     // a folder with a NAME.csv for each table
   pairs: List<Text>,    // two columns to summarize together, as TABLE:COLUMN,COLUMN
+  links: List<Text>,    // a foreign key to keep statistics across, as TABLE:COLUMN=TARGET:KEY
 }
 
-Options is cli.Cli { pairs as "--pair" }
+Options is cli.Cli { pairs as "--pair", links as "--link" }
 
 data Datagram { sender: net.Peer, bytes: List<u8> }
 
@@ -51,7 +54,7 @@ fn reply_to(catalog: Catalog, datagram: [u8]) -> List<u8>? {
   claim if result is some(sent)
       and request.read_id(datagram) is some(id)
       and request.read_query(datagram) returns asked {
-    if scope.is_valid(catalog, asked) {
+    if scope.is_valid(catalog.tables, asked) {
       is_sound(catalog, asked, id, sent)
     } else {
       reply.is_refusal(sent)
@@ -120,7 +123,15 @@ fn main() -> u8 {
     )
   }
 
-  catalog = load.read_folder(options.tables.path(), choices) catch e {
+  var links = List<Link>()
+  for spelled in options.links {
+    links.push(
+      Link.parse(spelled)
+        else return io.report(2, "estimator: --link {spelled} isn't TABLE:COLUMN=TARGET:KEY")
+    )
+  }
+
+  catalog = load.read_folder(options.tables.path(), choices, links) catch e {
     return io.report(2, "estimator: {e}")
   }
 

@@ -116,8 +116,7 @@ test "a join that can't be run is refused" {
 }
 
 test "a damaged request gets an answer or a refusal" (changes: List<(u16, u8)>) {
-  var catalog = Catalog()
-  catalog["people"] = load.summarize(people) catch e { panic("{e}") }
+  catalog = Catalog(Map.of_pairs([("people", load.summarize(people))]))
   filtered =
     people_where(concat([[0x22], city_is("Ulm"), [0x20, 0x21], age(0x12, 35), age(0x15, 3)]))
   plan = join(filtered, scan(1, "people"), [column(0, "age"), column(1, "id")])
@@ -172,6 +171,14 @@ test "damaged datagrams don't change the answers of planners that ask at the sam
     )
     expect replies.map(each => copy each[min(each.size, 7)..])
       == [exactly(2), refused(1), refused(1), exactly(2), [], exactly(2)]
+  })
+}
+
+test "the server doesn't start with a bad link, and says which it is" {
+  spelled = each("people:id", "people:id=people:city")
+  scenarios.run(main, autostart: false, files: [("tables/people.csv", people)], () => {
+    ended = scenarios.run_command("--listen 127.0.0.1:8090 --tables tables --link {spelled}")
+    expect ended.exit_code == 2 and ended.stderr.contains(spelled)
   })
 }
 

@@ -1,10 +1,12 @@
 // Small random tables, and a slow, plain way to run a query on their rows.
 import random { Rng }
+import ./catalog { Catalog }
 import ./condition { Column, Condition }
 import ./histogram { Detail }
+import ./linker { Linker }
 import ./load
 import ./query { Query, Scan }
-import ./summary { Catalog, Resolution }
+import ./summary { Resolution }
 import ./value
 
 pub const table_names: List<Text> = ["r", "s", "t"]
@@ -57,7 +59,7 @@ fn random_detail(edit rng: Rng) -> Detail {
 }
 
 pub fn random_world(edit rng: Rng) -> World {
-  var world = World { records: Map(), catalog: Map() }
+  var tables = Map<Text, List<Record>>(), linker = Linker([])
   for name in table_names {
     records = random_records(edit rng)
     resolution = Resolution {
@@ -69,14 +71,12 @@ pub fn random_world(edit rng: Rng) -> World {
     choices = [("a", "b"), ("c", "b"), ("a", "c")]
       .filter(_ => rng.below(2) == 0)
       .map(((first, second)) => load.PairChoice { table_name: name, first, second })
-    world.catalog[name] = load.summarize(as_csv(records), choices, resolution) catch e {
-      panic("{e}")
-    }
+    load.add_table(edit linker, name, as_csv(records), choices, resolution) catch e { panic("{e}") }
 
-    world.records[name] = records
+    tables[name] = records
   }
 
-  world
+  World { records: tables, catalog: linker.finish() catch e { panic("{e}") } }
 }
 
 // As in SQL, false is 0, unknown is 1 and true is 2, so that "and" is the least of its sides.

@@ -5,7 +5,7 @@ import ./condition { Column, Condition, Literal }
 import ./cross_product { Scanned }
 import ./histogram { Histogram }
 import ./query { Equality, Query, Refusal, Scan }
-import ./summary { Catalog, Summary }
+import ./summary { Summary, Tables }
 import ./value { Kind }
 
 pub data Source { alias: u8, summary: read Summary }
@@ -18,36 +18,38 @@ pub spec fn Source.scan(self) -> Scanned { Scanned { alias: @alias, records: @su
 
 pub spec fn Scope.scans(self) -> [Scanned] { @sources.map(source => source.scan()) }
 
-spec fn Source.is_of(self, catalog: Catalog, scan: Scan) -> Bool {
+spec fn Source.is_of(self, summaries: Tables, scan: Scan) -> Bool {
   @alias == scan.alias
-    and catalog.get(scan.table_name) is some(found)
+    and summaries.get(scan.table_name) is some(found)
     and identical(@summary, found)
 }
 
-pub spec fn Scope.is_of(self, catalog: Catalog, scans: [Scan]) -> Bool {
+pub spec fn Scope.is_of(self, summaries: Tables, scans: [Scan]) -> Bool {
   (every source in @sources {
-    any scan in scans { source.is_of(catalog, scan) }
+    any scan in scans { source.is_of(summaries, scan) }
   })
     and every scan in scans {
-      any source in @sources { source.is_of(catalog, scan) }
+      any source in @sources { source.is_of(summaries, scan) }
     }
 }
 
-pub spec fn is_valid(catalog: Catalog, asked: Query) -> Bool {
-  any tables: Scope { tables.is_of(catalog, asked.scans) and tables.accepts(asked) }
+pub spec fn is_valid(summaries: Tables, asked: Query) -> Bool {
+  any tables: Scope {
+    tables.is_of(summaries, asked.scans) and tables.accepts(asked)
+  }
 }
 
-pub fn resolve(catalog: Catalog, asked: Query) -> Scope fails Refusal {
+pub fn resolve(summaries: Tables, asked: Query) -> Scope fails Refusal {
   proved require asked.has_distinct_aliases()
-  claim if succeeds { result.is_of(catalog, asked.scans) }
-  claim succeeds == is_valid(catalog, asked)
+  claim if succeeds { result.is_of(summaries, asked.scans) }
+  claim succeeds == is_valid(summaries, asked)
 
   var sources = List<Source>()
   for at, scan in asked.scans {
     invariant sources.size == at
-      and every i, source in sources { source.is_of(catalog, asked.scans[i]) }
+      and every i, source in sources { source.is_of(summaries, asked.scans[i]) }
 
-    found = catalog.get(scan.table_name)
+    found = summaries.get(scan.table_name)
       else fail Refusal { reason: :unknown_table, name: scan.table_name }
     sources.push(Source { alias: scan.alias, summary: found })
   }
@@ -55,9 +57,9 @@ pub fn resolve(catalog: Catalog, asked: Query) -> Scope fails Refusal {
   sources.sort_by(source => source.alias)
   scope = Scope { sources }
   prove every other: Scope {
-    if other.is_of(catalog, asked.scans) { identical(other, scope) }
+    if other.is_of(summaries, asked.scans) { identical(other, scope) }
   } by {
-    same_scans(catalog, asked.scans, other, scope)
+    same_scans(summaries, asked.scans, other, scope)
   }
 
   scope.check(asked)

@@ -3,13 +3,14 @@
 import random { Rng }
 import time
 import ./answer { Answer }
+import ./catalog { Catalog }
 import ./condition { Condition, Operator }
 import ./estimator
 import ./histogram { Detail }
 import ./load
 import ./query { Query, Scan }
 import ./samples { column, compare, joins, pick }
-import ./summary { Catalog, Resolution }
+import ./summary { Resolution, Tables }
 import ./value
 
 type Spelling = date | time(separator: Text, ending: Text) | code(prefix: Text, digits: Size)
@@ -119,11 +120,11 @@ fn in_letters(text: Str) -> Text {
 }
 
 // Has the numbers in each table's rows. A row's `turn` is its position, modulo 4.
-data World { series: Series, tables: List<List<Int>>, catalog: Catalog }
+data World { series: Series, tables: List<List<Int>>, summaries: Tables }
 
 // Each table has up to `extras` more rows, whose values are picked from its others.
 fn random_world(edit rng: Rng, extras: Size = 0) -> World {
-  var world = World { series: random_series(edit rng), tables: [], catalog: Catalog() }
+  var world = World { series: random_series(edit rng), tables: [], summaries: Tables() }
   for name in 0..3 {
     (start, stride, repeats) = (-rng.between(20, 90), rng.between(1, 2), rng.between(1, 4))
     size = rng.between(100, 150) * repeats
@@ -143,7 +144,7 @@ fn random_world(edit rng: Rng, extras: Size = 0) -> World {
       second: "turn",
     })
 
-    world.catalog["{name}"] = load.summarize(lines, choices, resolution) catch e { panic("{e}") }
+    world.summaries["{name}"] = load.summarize(lines, choices, resolution) catch e { panic("{e}") }
     world.tables.push(numbers)
   }
 
@@ -151,14 +152,14 @@ fn random_world(edit rng: Rng, extras: Size = 0) -> World {
 }
 
 // Joins the first few tables on one column.
-fn ask(catalog: Catalog, scans: Size, name: Str, conditions: [Condition]) -> Answer {
+fn ask(summaries: Tables, scans: Size, name: Str, conditions: [Condition]) -> Answer {
   asked = Query {
     scans: List.filled_by(scans, i => Scan { alias: u8(i), table_name: "{i}" }),
     equalities: List.filled_by(scans - 1, i => joins("{i}.{name}", "{i + 1}.{name}")),
     conditions,
   }
 
-  estimator.estimate(catalog, asked) catch e { panic("refused: {e}") }
+  estimator.estimate(Catalog(summaries), asked) catch e { panic("refused: {e}") }
 }
 
 fn World.true_count(self, scans: Size, range: [Comparison], turns: Int) -> Int {
@@ -186,8 +187,8 @@ test "ranges, pairs and joins are estimated about as well as on the whole number
     (scans, turns) = (rng.between(1, 3), pick(edit rng, [2, 4]))
     range = world.series.random_range(edit rng)
     on_turn = [compare("turn", :less, turns)].list()
-    of_texts = ask(world.catalog, scans, "text", range.map(each => each.of_texts) + on_turn)
-    of_numbers = ask(world.catalog, scans, "number", range.map(each => each.of_numbers) + on_turn)
+    of_texts = ask(world.summaries, scans, "text", range.map(each => each.of_texts) + on_turn)
+    of_numbers = ask(world.summaries, scans, "number", range.map(each => each.of_numbers) + on_turn)
 
     truth = world.true_count(scans, range, turns)
     (lower, guess, upper) = numbers(of_texts)
@@ -208,8 +209,9 @@ test "having a form never widens a bound" (seed: u32) {
     ends = [start, start + rng.below(80)].map(
       steps => world.series.spelling.write(world.series.at(steps))
     )
-    formed = numbers(ask(world.catalog, scans, "text", between("text", ends)))
-    plain = numbers(ask(world.catalog, scans, "letters", between("letters", ends.map(in_letters))))
+    formed = numbers(ask(world.summaries, scans, "text", between("text", ends)))
+    plain =
+      numbers(ask(world.summaries, scans, "letters", between("letters", ends.map(in_letters))))
     expect plain.0 <= formed.0 and formed.2 <= plain.2
   }
 }
@@ -233,17 +235,17 @@ test "times that aren't spelled alike are estimated to within a tenth and four v
     written[..10] + separator + written[11..19] + fraction + if i % 2 == 0 { "Z" } else { "" }
   })
 
-  var catalog = Catalog()
+  var summaries = Tables()
   for name, buckets in [7, 10] {
     resolution = Resolution { column: Detail { common_values: 2, buckets: u8(buckets) } }
-    catalog["{name}"] = load.summarize("text\n{texts.join("\n")}", [], resolution)
+    summaries["{name}"] = load.summarize("text\n{texts.join("\n")}", [], resolution)
   }
 
   in_order = texts.sorted()
   for _ in 0..20 {
     (start, truth) = (rng.below(2500), rng.between(1, 1 + rng.below(500)))
     range = between("text", [in_order[start], in_order[start + truth - 1]])
-    (lower, guess, upper) = numbers(ask(catalog, rng.between(1, 2), "text", range))
+    (lower, guess, upper) = numbers(ask(summaries, rng.between(1, 2), "text", range))
     expect lower <= truth <= upper
     expect (guess - truth).abs() <= truth / 10 + 4
   }

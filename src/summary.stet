@@ -78,4 +78,4 @@ pub fn Summary.histogram_of(self, column: Column) -> read Histogram {
 }
 
 // The tables' summaries, by name.
-pub type Catalog = Map<Text, Summary>
+pub type Tables = Map<Text, Summary>

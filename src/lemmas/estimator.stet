@@ -12,7 +12,7 @@ spec fn planned_rows(tables: Scope, simple: Plan) -> Int {
 }
 
 proof fn plan_has_true_count(catalog: Catalog, asked: Query, tables: Scope, simple: Plan) {
-  require asked.has_distinct_aliases(), tables.is_of(catalog, asked.scans)
+  require asked.has_distinct_aliases(), tables.is_of(catalog.tables, asked.scans)
   require every row: Row {
     if is_from(tables, row) { simple.passes(row) == asked.passes(row) }
   }

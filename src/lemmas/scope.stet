@@ -1,8 +1,8 @@
 // Why a query that's rearranged has the same scope, and is still accepted.
 part of scope
 
-pub proof fn same_scans(catalog: Catalog, scans: [Scan], first: Scope, second: Scope) {
-  require first.is_of(catalog, scans), second.is_of(catalog, scans)
+pub proof fn same_scans(summaries: Tables, scans: [Scan], first: Scope, second: Scope) {
+  require first.is_of(summaries, scans), second.is_of(summaries, scans)
   claim identical(first, second)
 
   same_members_sorted(first.sources, second.sources, (a, b) => a.alias < b.alias)
