@@ -2,6 +2,7 @@
 import ./bucket { Tally, rows_of }
 import ./counting
 import ./value { Value }
+import ./visits { Visits }
 
 // A cell as the file has it.
 pub type Cell = null | written(Text)
@@ -44,6 +45,7 @@ pub type CellCounter {
   ids: Map<Text, Size> = Map(),
   rows: List<Int> = [0],
   pub readonly latest: Size = null_id,
+  pub readonly kept: List<Size>?,                                // `history`, if it was asked for
   pub readonly cells: ProofOnly<List<Cell>> = proof_only([]),    // all that were added
   pub readonly history: ProofOnly<List<Size>> = proof_only([]),  // and the id of each
 }
@@ -52,9 +54,12 @@ pub type CellCounter {
   claim every entry in @ids.entry_list() { @cells.has(:written(entry.key)) }
   claim every id, rows in @rows { rows == @history.count(each => each == id) }
   claim @history.size == @cells.size
+  claim if @kept is some(kept) { kept == @history }
   claim every at, id in @history { id < @rows.size and @cells.get(at) == cell_with_id(@ids, id) }
 
-pub fn CellCounter.new() -> CellCounter { CellCounter {} }
+pub fn CellCounter.new(keeps_ids: Bool) -> CellCounter {
+  CellCounter { kept: if keeps_ids { List<Size>() } else { none } }
+}
 
 pub fn CellCounter.add(edit self, cell: Str, is_null: Bool) {
   claim @cells == old @cells + [if is_null { Cell.null } else { Cell.written(cell) }]
@@ -68,8 +73,15 @@ pub fn CellCounter.add(edit self, cell: Str, is_null: Bool) {
 
   @rows[id] += 1
   @latest = id
+  if edit @kept is some(kept) { kept.push(@latest) }
   @cells = proof_only(@cells + [if is_null { Cell.null } else { Cell.written(cell) }])
   @history = proof_only(@history + [@latest])
+}
+
+pub fn CellCounter.kept_ids(self) -> [Size] {
+  claim result == @history
+
+  @kept else panic("a link's target keeps its rows")
 }
 
 pub spec fn CellCounter.value_of(self, id: Int) -> Value { cell_with_id(@ids, id).value_in(@cells) }
@@ -104,13 +116,33 @@ pub fn CellCounter.tallies(self) -> List<Tally> {
     rows_of(result, item) == @history.count(id => @value_of(id) == item)
   }
 
+  @tallies_of(@rows, @history)
+}
+
+// Counts each row as often as it's visited.
+pub fn CellCounter.visited_tallies(self, visits: Visits) -> List<Tally> {
+  proved require visits.rows() == @history.size
+  claim every item: Value {
+    rows_of(result, item) == visits.pick(@history).count(id => @value_of(id) == item)
+  }
+
+  @tallies_of(visits.count_ids(@kept_ids(), @rows.size), proof_only(visits.pick(@history)))
+}
+
+fn CellCounter.tallies_of(self, rows: [Int], ids: ProofOnly<List<Size>>) -> List<Tally> {
+  proved require rows.size == @rows.size, every id in ids { id < rows.size }
+  proved require every id, total in rows { total == ids.count(each => each == id) }
+  claim every item: Value {
+    rows_of(result, item) == ids.count(id => @value_of(id) == item)
+  }
+
   var tallies = List<Tally>()
   for id, each in take @values() {
     invariant every item: Value {
-      rows_of(tallies, item) == @history.count(other => other < id and @value_of(other) == item)
+      rows_of(tallies, item) == ids.count(other => other < id and @value_of(other) == item)
     }
 
-    if @rows[id] > 0 { tallies.push(Tally { value: each, rows: @rows[id] }) }
+    if rows[id] > 0 { tallies.push(Tally { value: each, rows: rows[id] }) }
   }
 
   tallies

@@ -89,7 +89,7 @@ pub fn add_table(
   choices: [PairChoice] = [],
   resolution: Resolution = Resolution {},
 ) {
-  linker.add(name, count_lines(text, choices), resolution)
+  linker.add(name, count_lines(text, choices, linker.is_target(name)), resolution)
 }
 
 // Summarizes a table that has no links.
@@ -101,10 +101,10 @@ pub fn summarize(
   count_lines(text, choices).summarize(resolution)
 }
 
-fn count_lines(text: Str, choices: [PairChoice]) -> TableCounter {
+fn count_lines(text: Str, choices: [PairChoice], keeps_rows: Bool = false) -> TableCounter {
   var reader = csv.reader_with_blank_lines(text.trim_prefix("\u{feff}"), ',')
   names = read_header(edit reader)
-  var counter = TableCounter(names)
+  var counter = TableCounter(names, keeps_rows)
   for choice in choices {
     first = names.find(choice.first) else fail Problem.unknown_column(choice.first)
     second = names.find(choice.second) else fail Problem.unknown_column(choice.second)

@@ -79,3 +79,7 @@ pub fn Summary.histogram_of(self, column: Column) -> read Histogram {
 
 // The tables' summaries, by name.
 pub type Tables = Map<Text, Summary>
+
+pub spec fn records_of(tables: Tables, name: Text) -> [Record] {
+  if tables.get(name) is some(table) { table.records } else { [] }
+}

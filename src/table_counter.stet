@@ -1,10 +1,13 @@
 // Counts a table's cells a line at a time, and then summarizes them.
+import ./bucket { Tally, are_tallies_of, rows_of }
 import ./cell_counter { Cell, CellCounter }
 import ./counting
+import ./link { Link }
 import ./pair { PairTally }
 import ./row { Record }
 import ./summary { Resolution, Rows, Summary }
 import ./value { Value }
+import ./visits { Visits }
 
 // Counts the pairs of ids in the columns at two positions.
 type PairCounter {
@@ -25,6 +28,18 @@ fn PairCounter.add_latest(edit self, counters: [CellCounter]) {
   ids = (counters[@first].latest, counters[@second].latest)
   @rows.get_or_insert(ids, 0) += 1
   @history = proof_only(@history + [ids])
+}
+
+fn PairCounter.visited(self, counters: [CellCounter], visits: Visits) -> PairCounter {
+  proved require @follows(counters), visits.rows() == @history.size
+  claim result.history == visits.pick(@history)
+
+  PairCounter {
+    first: @first,
+    second: @second,
+    rows: visits.count_pairs(counters[@first].kept_ids(), counters[@second].kept_ids()),
+    history: proof_only(visits.pick(@history)),
+  }
 }
 
 fn PairCounter.tallies(self, first: CellCounter, second: CellCounter) -> List<PairTally> {
@@ -81,11 +96,16 @@ pub type TableCounter {
   claim every at, column in @columns { column.cells == column_at(@lines, at) }
   claim every each in @pairs { each.follows(@columns) }
 
-pub fn TableCounter.new(names: [Text]) -> TableCounter {
+pub spec fn TableCounter.records(self) -> [Record] {
+  @lines.map(line => line.record(@names, @lines))
+}
+
+// Only a counter that keeps its rows can be visited.
+pub fn TableCounter.new(names: [Text], keeps_rows: Bool) -> TableCounter {
   proved require names.all_distinct(name => name)
   claim result.names == names and result.lines.is_empty()
 
-  TableCounter { names, columns: names.map(_ => CellCounter()) }
+  TableCounter { names, columns: names.map(_ => CellCounter(keeps_rows)) }
 }
 
 // A pair that's selected twice is kept once.
@@ -113,7 +133,7 @@ pub fn TableCounter.add(edit self, texts: [Text], nulls: [Bool]) {
 
 pub fn TableCounter.summarize(self, resolution: Resolution) -> Summary {
   // The summary describes just the lines that were added.
-  spec records = @lines.map(line => line.record(@names, @lines))
+  spec records = @records()
   claim identical(result.records, records)
   claim every name in @names { result.columns.has(name) }
 
@@ -131,6 +151,89 @@ pub fn TableCounter.summarize(self, resolution: Resolution) -> Summary {
   }
 
   found
+}
+
+// Summarizes a table that has each row as often as it's visited.
+pub fn TableCounter.summarize_visited(self, visits: Visits, resolution: Resolution) -> Summary {
+  proved require visits.rows() == @rows
+  spec records = visits.pick(@records())
+  claim identical(result.records, records)
+
+  var found = Summary(visits.total(), proof_only(records))
+  for name in @names {
+    found.add_column(name, @visited_tallies(name, visits), resolution)
+  }
+
+  for each in @pairs {
+    proof has_values(self, each.first)
+    proof has_values(self, each.second)
+    tallies = each.visited(@columns, visits).tallies(@columns[each.first], @columns[each.second])
+    found.add_pair(@names[each.first], @names[each.second], tallies, resolution)
+  }
+
+  found
+}
+
+// Returns none if there's no such column.
+pub fn TableCounter.tallies(self, name: Text) -> List<Tally>? {
+  claim if result is some(tallies) { are_tallies_of(tallies, @records(), name) }
+
+  at = try @names.find(name)
+  proof has_values(self, at)
+  @columns[at].tallies()
+}
+
+pub fn TableCounter.visited_tallies(self, name: Text, visits: Visits) -> List<Tally> {
+  proved require visits.rows() == @rows
+  claim are_tallies_of(result, visits.pick(@records()), name)
+
+  at = @place_of(name)
+  proof has_values(self, at)
+  @columns[at].visited_tallies(visits)
+}
+
+// Follows a link to this table, from rows that have these tallies in the link's column.
+pub fn TableCounter.visits_by(
+  self,
+  followed: Link,
+  tallies: [Tally],
+  sources: ProofOnly<List<Record>>,
+) -> Visits {
+  proved require are_tallies_of(tallies, sources, followed.column),
+    followed.has_unique_key(@records())
+  claim result.rows() == @rows
+  claim identical(result.pick(@records()), followed.follow(sources, @records()))
+
+  at = @place_of(followed.key)
+  proof has_values(self, at)
+  times = rows_joining(tallies, @columns[at].values())
+  Visits(
+    @columns[at].kept_ids().map(id => times[id]),
+    proof_only(sources.filter_map(source => followed.place_of(source, @records()))),
+  )
+}
+
+// Returns how many of the tallied rows join each key.
+fn rows_joining(tallies: [Tally], keys: [Value]) -> List<Int> {
+  claim result.size == keys.size
+  claim every at, key in keys {
+    result[at] == if key == value.null { 0 } else { rows_of(tallies, key) }
+  }
+
+  var rows = Map<Value, Int>()
+  for at, tally in tallies {
+    invariant every item: Value { (rows.get(item) else 0) == rows_of(tallies[..at], item) }
+
+    rows.get_or_insert(tally.value, 0) += tally.rows
+  }
+
+  keys.map(key => if key == value.null { 0 } else { rows.get(key) else 0 })
+}
+
+fn TableCounter.place_of(self, name: Text) -> Size {
+  claim @names.get(result) == name
+
+  @names.find(name) else panic("a link's columns are checked before it's followed")
 }
 
 proof fn has_values(counter: TableCounter, at: Int) {
