@@ -8,7 +8,7 @@ import ./query { Equality, Query, Refusal, Scan }
 import ./summary { Summary, Tables }
 import ./value { Kind }
 
-pub data Source { alias: u8, summary: read Summary }
+pub data Source { alias: u8, table_name: Text, summary: read Summary }
 
 // The sources are in the order of their aliases, whatever order the request had.
 pub type Scope { pub readonly sources: List<Source> }
@@ -18,8 +18,13 @@ pub spec fn Source.scan(self) -> Scanned { Scanned { alias: @alias, records: @su
 
 pub spec fn Scope.scans(self) -> [Scanned] { @sources.map(source => source.scan()) }
 
+pub spec fn Scope.has_scan(self, alias: u8, table_name: Text) -> Bool {
+  any source in @sources { source.alias == alias and source.table_name == table_name }
+}
+
 spec fn Source.is_of(self, summaries: Tables, scan: Scan) -> Bool {
   @alias == scan.alias
+    and @table_name == scan.table_name
     and summaries.get(scan.table_name) is some(found)
     and identical(@summary, found)
 }
@@ -51,7 +56,7 @@ pub fn resolve(summaries: Tables, asked: Query) -> Scope fails Refusal {
 
     found = summaries.get(scan.table_name)
       else fail Refusal { reason: :unknown_table, name: scan.table_name }
-    sources.push(Source { alias: scan.alias, summary: found })
+    sources.push(Source { alias: scan.alias, table_name: scan.table_name, summary: found })
   }
 
   sources.sort_by(source => source.alias)
@@ -77,6 +82,15 @@ pub fn Scope.place_of(self, column: Column) -> Size {
 
 pub fn Scope.summary_of(self, column: Column) -> read Summary {
   @sources[@place_of(column)].summary
+}
+
+pub fn Scope.rows_of(self, alias: u8) -> Int {
+  claim every source in @sources {
+    if source.alias == alias { result == source.summary.rows }
+  }
+
+  (@sources.first_where(source => source.alias == alias)
+    else panic("it's the alias of a scan")).summary.rows
 }
 
 pub fn Scope.histogram_of(self, column: Column) -> read Histogram {

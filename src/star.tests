@@ -1,0 +1,56 @@
+import ./linker { Linker }
+import ./load
+import ./query { Query, Scan }
+import ./samples { joins }
+import ./value_set
+
+// Returns the chosen steps, each as its two aliases. Each letter of `scans` is a scan's table.
+fn chosen(links: Str, scans: Str, equalities: Str, filtered: [Str] = []) -> Text {
+  var linker = Linker(links.words().map(each => Link.parse(each) else panic("it's malformed")))
+  load.add_table(edit linker, "a", "id,up\n1,\n2,1\n3,2\n4,3\n5,4\n6,5\n7,6\n")
+  load.add_table(edit linker, "b", "id,up\n1,\n2,1\n3,2\n")
+  load.add_table(edit linker, "c", "id,up\n1,\n2,1\n")
+  found = linker.finish()
+  asked = Query {
+    scans: List.filled_by(scans.size, i => Scan { alias: u8(i), table_name: scans[i..i + 1] }),
+    equalities: equalities.words()
+      .map(each => joins(each.cut('=').0, each.cut('=').1 else panic("it has one side"))),
+    conditions: filtered.map(name => samples.equals(name, 1)),
+  }
+
+  tables = scope.resolve(found.tables, asked)
+  steps = choose(found, tables, plan.of(asked, _ => value_set.everything()))
+  steps.map(step => "{step.parent}>{step.child}").join(" ")
+}
+
+test "a link is followed if its two columns are equal, directly or through others" {
+  expect chosen("a:up=b:id", "ba", "0.id=1.up") == "1>0"
+  expect chosen("a:up=b:id", "abc", "0.up=2.up 2.up=1.id") == "0>1"
+  expect chosen("a:up=b:id", "ab", each("0.id=1.id", "0.up=1.up", "0.id=1.up", "")) == ""
+  expect chosen("a:up=b:id", each("ac", "cb"), "0.up=1.id") == ""
+  expect chosen("a:up=a:id", "a", "0.up=0.id") == ""
+}
+
+test "the root is the scan that reaches most, then the largest, and then the lowest alias" {
+  links = "a:up=c:id b:up=c:id b:id=c:up"
+  expect chosen(links, "abcc", "0.up=2.id 1.up=2.id 1.id=3.up") == "1>3 1>2"
+  expect chosen(links, "bac", "0.up=2.id 1.up=2.id") == "1>2"
+  expect chosen(links, "aac", "0.up=2.id 1.up=2.id") == "0>2"
+}
+
+test "of two scans that link to each other, the one with conditions isn't the root" {
+  expect chosen("a:id=b:id b:id=a:id", "ab", "0.id=1.id", ["0.up"]) == "1>0"
+  expect chosen("a:id=b:id b:id=a:id", "ab", "0.id=1.id", ["1.up"]) == "0>1"
+}
+
+test "a chain is cut after four links, and the rest is a star of its own" {
+  equalities = List.filled_by(6, i => "{i}.up={i + 1}.id").join(" ")
+  expect chosen("a:up=a:id", "aaaaaaa", equalities) == "0>1 1>2 2>3 3>4 5>6"
+}
+
+test "a scan is reached through the others, unless that leaves one out of reach" {
+  (links, equalities) = ("a:up=b:id a:up=c:id c:id=b:id b:up=b:id", "0.up=1.id 0.up=2.id")
+  expect chosen(links, "abc", equalities) == "0>2 2>1"
+  expect chosen(links, "abcbbb", "{equalities} 1.up=3.id 3.up=4.id 4.up=5.id")
+    == "0>1 0>2 1>3 3>4 4>5"
+}
