@@ -11,12 +11,14 @@ import ./filter
 import ./join_bounds
 import ./join_classes
 import ./join_guess
-import ./network
+import ./network { Network }
 import ./plan { Plan }
 import ./query { Equality, Query, Refusal, Scan }
 import ./row { Row, frequency }
 import ./scope { Scope }
+import ./star
 import ./value { Value }
+import ./wide { Wide }
 
 spec fn scanned(catalog: Catalog, scan: Scan) -> Scanned {
   Scanned {
@@ -45,7 +47,7 @@ pub fn estimate(catalog: Catalog, asked: Query) -> Answer fails Refusal {
   tables = scope.resolve(catalog.tables, asked)
   simple = plan_for(tables, asked)
   proof plan_has_true_count(catalog, asked, tables, simple)
-  answer_plan(tables, simple)
+  answer_plan(catalog, tables, simple)
 }
 
 // Reordering or repeating conditions never changes the answer, and nor does reordering the joins.
@@ -90,7 +92,7 @@ fn plan_for(tables: Scope, asked: Query) -> Plan {
   plan.of(asked, column => tables.histogram_of(column).range())
 }
 
-fn answer_plan(tables: Scope, simple: Plan) -> Answer {
+fn answer_plan(catalog: Catalog, tables: Scope, simple: Plan) -> Answer {
   claim result.lower.value() <= planned_rows(tables, simple) <= result.upper.value()
   claim if simple.filter == filter.no_rows { result.upper.value() == 0 }
 
@@ -98,6 +100,22 @@ fn answer_plan(tables: Scope, simple: Plan) -> Answer {
 
   var assumed = List<Assumption>()
   joined = network.of(tables, simple, edit assumed)
-  guess = join_guess.guess_rows(tables, joined, edit assumed)
+  steps = star.choose(catalog, tables, simple)
+  if not steps.is_empty() {
+    return answer_by_links(wide.of(catalog, tables, steps), simple, joined)
+  }
+
+  guess = join_guess.guess_rows(tables, joined, [], edit assumed)
   answer.of(join_bounds.of(joined), guess, assumed)
+}
+
+// `plain` is the plan's network with no links.
+fn answer_by_links(stars: Wide, simple: Plan, plain: Network) -> Answer {
+  var assumed = List<Assumption>()
+  rest = network.of(stars.tables, stars.rest_of(simple), edit assumed)
+  guess = stars.guess_rows(rest, edit assumed)
+
+  // An estimate can only be zero if its upper bound is.
+  if guess == 0.0 and join_bounds.of(rest).upper.is_zero() { return answer.no_rows() }
+  answer.of(join_bounds.of(plain), guess, assumed)
 }

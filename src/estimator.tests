@@ -1,5 +1,6 @@
 import random { Rng }
 import ./condition { Condition }
+import ./link { Link }
 import ./load
 import ./model { World }
 import ./query { Equality, Scan }
@@ -13,11 +14,39 @@ fn numbers(given: Answer) -> (Int, Int, Int) {
   (counts[0], counts[1], counts[2])
 }
 
+// Adds a scan that a link leads to, or now and then one that it leads from, if there's such a link.
+fn join_by_link(edit rng: Rng, edit asked: Query, links: [Link], alias: u8) {
+  earlier = pick(edit rng, asked.scans)
+  turned = links.map(each => Link {
+    table_name: each.target,
+    column: each.key,
+    target: each.table_name,
+    key: each.column,
+  })
+
+  ways = (if rng.below(6) == 0 { turned } else { copy links }).filter(
+    each => each.table_name == earlier.table_name
+  )
+  way = rng.choice(ways) else return
+  scan = Scan { alias, table_name: way.target }
+  asked.scans.push(scan)
+  asked.equalities.push(Equality {
+    left: Column { alias: earlier.alias, name: way.column },
+    right: Column { alias, name: way.key },
+  })
+
+  if rng.below(3) == 0 {
+    asked.conditions.push(
+      samples.random_condition(edit rng, model.columns_of([scan]), model.limit, rng.below(3))
+    )
+  }
+}
+
 // Most scans are joined to an earlier one, and most conditions are about one scan, as in real
 // queries. The rest make cross products, cycles and conditions on several scans.
-fn random_query(edit rng: Rng) -> Query {
+fn random_query(edit rng: Rng, links: [Link]) -> Query {
   var asked = Query {}
-  for alias in 0..1 + rng.below(3) {
+  for alias in 0..1 + rng.below(if links.is_empty() { 3 } else { 2 }) {
     earlier = model.columns_of(asked.scans)
     scan = Scan { alias: u8(alias * 100), table_name: pick(edit rng, model.table_names) }
     asked.scans.push(scan)
@@ -29,6 +58,10 @@ fn random_query(edit rng: Rng) -> Query {
     if rng.below(2) == 0 {
       asked.conditions.push(samples.random_condition(edit rng, own, model.limit, rng.below(4)))
     }
+  }
+
+  for number in 0..rng.below(6) {
+    join_by_link(edit rng, edit asked, links, u8(250 - number * 41))
   }
 
   columns = model.columns_of(asked.scans)
@@ -46,13 +79,15 @@ fn random_query(edit rng: Rng) -> Query {
   asked
 }
 
-// Asks several queries of one random world.
+// Asks several queries of a random world that has no links, and of one that has some.
 fn try_queries(seed: u32, check: fn(edit Rng, World, Query)) {
   var rng = random.new(seed)
-  world = model.random_world(edit rng)
-  for _ in 0..20 {
-    asked = random_query(edit rng)
-    check(edit rng, world, asked)
+  for has_links in [false, true] {
+    world = model.random_world(edit rng, has_links)
+    for _ in 0..20 {
+      asked = random_query(edit rng, world.catalog.links)
+      check(edit rng, world, asked)
+    }
   }
 }
 
@@ -90,6 +125,44 @@ test "reordering or repeating conditions never changes the answer" (seed: u32) {
     rng.shuffle(edit other.equalities)
     rng.shuffle(edit other.scans)
     expect answer_in(world, other) == answer_in(world, asked)
+  })
+}
+
+test "reordering or repeating links never changes the answer" (seed: u32) {
+  var rng = random.new(seed)
+  world = model.random_world(edit rng, has_links: true)
+  var links = world.catalog.links + world.catalog.links.filter(_ => rng.below(2) == 0)
+  rng.shuffle(edit links)
+  other = world.with_links(links)
+  for _ in 0..20 {
+    asked = random_query(edit rng, links)
+    expect answer_in(other, asked) == answer_in(world, asked)
+  }
+}
+
+fn follows(asked: Query, declared: Link) -> Bool {
+  join_classes.of(asked.equalities).any(class => {
+    named = asked.scans.flat_map(
+      scan => class
+        .filter(each => each.alias == scan.alias)
+        .map(each => "{scan.table_name}:{each.name}")
+    )
+    declared.spelled().split('=').all(side => named.has(side))
+  })
+}
+
+test "links widen no bound, and change nothing for a query that follows none" (seed: u32) {
+  try_queries(seed, (_, world, asked) => {
+    (linked, plain) = (answer_in(world, asked), answer_in(world.with_links([]), asked))
+    expect numbers(plain).0 <= numbers(linked).0 and numbers(linked).2 <= numbers(plain).2
+    if not world.catalog.links.any(each => follows(asked, each)) { expect linked == plain }
+  })
+}
+
+test "assumptions are named by the query's own aliases and columns" (seed: u32) {
+  try_queries(seed, (_, world, asked) => {
+    named = answer_in(world, asked).assumptions.flat_map(each => each.parts.flatten())
+    expect named.all(each => model.columns_of(asked.scans).has(each))
   })
 }
 

@@ -134,6 +134,15 @@ pub fn Filter.tested_values(self, columns: [Column]) -> ValueSet {
   values
 }
 
+// Leaves out its own tests on these columns.
+pub fn Filter.without_tests(self, columns: [Column]) -> Filter {
+  claim result.exclusions == @exclusions and (result == no_rows) == (self == no_rows)
+  claim every test in result.tests { @tests.has(test) and not columns.has(test.column) }
+  claim every test in @tests { result.tests.has(test) or columns.has(test.column) }
+
+  Filter { tests: @tests.filter(test => not columns.has(test.column)), exclusions: @exclusions }
+}
+
 pub fn of_test(column: Column, take values: ValueSet) -> Filter {
   claim every row: Row { result.passes(row) == (old values).has(cell(row, column)) }
   claim result.only_tests(column)

@@ -7,25 +7,39 @@ import ./join_key
 import ./network { Class, Division, DoubleKey, Network }
 import ./scope { Scope }
 import ./selection
+import ./star { Step }
 
-pub fn guess_rows(tables: Scope, joined: Network, edit assumed: List<Assumption>) -> F64 {
+// The child of each step has to be summarized by the rows that its root reaches, and the network
+// mustn't have the steps' equalities. A scan that's in no step is a star by itself.
+pub fn guess_rows(
+  tables: Scope,
+  joined: Network,
+  steps: [Step],
+  edit assumed: List<Assumption>,
+) -> F64 {
   var rows = 1.0
   for input in joined.inputs { rows *= input.rows.estimate }
+
+  // A child's rows are some of those that reach its parent.
+  for step in steps { rows = count.share(rows, F64(tables.rows_of(step.parent))) }
 
   matches = match_classes(joined, edit assumed)
   for each in matches { rows *= each.selectivity }
 
-  for place in 0..joined.inputs.size {
-    note_independence(edit assumed, :independent_keys, key_parts(tables, joined, matches, place))
-  }
-
+  note_stars(tables, joined, steps, matches.flat_map(each => each.keys), edit assumed)
   for exclusion in joined.crossing { rows *= 1.0 - share_passing(tables, exclusion, edit assumed) }
 
   // The inputs' filters have a test on every key, so their columns stand for the rest of the query.
   rest = joined.inputs.flat_map(input => input.filter.columns())
+    + steps.filter_map(step => reaching(tables, step))
   parts = [rest] + joined.crossing.map(exclusion => exclusion.columns())
   note_independence(edit assumed, :independent_conditions, parts)
   rows
+}
+
+// If some rows reach nothing by a step, reaching a row is a condition on the link's column.
+fn reaching(tables: Scope, step: Step) -> Column? {
+  if tables.rows_of(step.child) < tables.rows_of(step.parent) { step.column() } else { none }
 }
 
 // Keys that have to be equal, and the chance that they are. Each key is one column or two.
@@ -71,20 +85,48 @@ fn match_double(first: Class, second: Class, keys: [DoubleKey]) -> Match? {
   }
 }
 
-// Returns what the estimate treats as unrelated in one input: each of its keys, and the conditions
-// on it. A test on a key doesn't count, since the keys were matched within their tests.
-fn key_parts(tables: Scope, joined: Network, matches: [Match], place: Size) -> List<List<Column>> {
+// Notes what the estimate treats as unrelated in each star: its keys, and its scans' conditions.
+fn note_stars(
+  tables: Scope,
+  joined: Network,
+  steps: [Step],
+  keys: [List<Column>],
+  edit assumed: List<Assumption>,
+) {
+  roots = tables.sources.map(source => star.root_of(steps, source.alias))
+  for root, places in List.filled_by(roots.size, place => place).group_by(place => roots[place]) {
+    own_keys = keys.filter(key => roots[tables.place_of(key[0])] == root)
+    key_columns = Set.of(own_keys.flatten())
+    conditions = places.map(place => conditions_on(tables, joined, steps, place, key_columns))
+    note_independence(
+      edit assumed,
+      :independent_keys,
+      own_keys + [Set.of(conditions.flatten()).keys()],
+    )
+    note_independence(edit assumed, :independent_conditions, conditions)
+  }
+}
+
+// Returns the columns of the conditions on one input. A test on a key doesn't count, since the keys
+// were matched within their tests.
+fn conditions_on(
+  tables: Scope,
+  joined: Network,
+  steps: [Step],
+  place: Size,
+  keys: Set<Column>,
+) -> List<Column> {
   source = tables.sources[place]
   input = joined.inputs[place]
-  parts = matches.flat_map(each => each.keys.filter(key => key[0].alias == source.alias))
-  key_columns = Set.of(parts.flatten())
-  if input.rows.lower == source.summary.rows { return parts }
+  var conditions =
+    steps.filter(step => step.child == source.alias).filter_map(step => reaching(tables, step))
+  if input.rows.lower == source.summary.rows { return conditions }
 
-  var conditions = input.filter.exclusions.flat_map(exclusion => exclusion.columns())
-  conditions.extend(input.filter.tests.map(test => test.column).filter(c => not key_columns.has(c)))
+  conditions.extend(input.filter.exclusions.flat_map(exclusion => exclusion.columns()))
+  conditions.extend(input.filter.tests.map(test => test.column).filter(c => not keys.has(c)))
   conditions.sort()
   conditions.dedup()
-  parts + [conditions]
+  conditions
 }
 
 // Guesses the share of the joined rows that pass a filter on several scans, as if the joins had no

@@ -3,9 +3,11 @@ import random { Rng }
 import ./catalog { Catalog }
 import ./condition { Column, Condition }
 import ./histogram { Detail }
+import ./link { Link }
 import ./linker { Linker }
 import ./load
-import ./query { Query, Scan }
+import ./query { Equality, Query, Scan }
+import ./samples { pick }
 import ./summary { Resolution }
 import ./value
 
@@ -15,7 +17,7 @@ pub const limit = 12
 
 type Record = Map<Text, Int>  // A column that's missing is NULL.
 
-pub type World { records: Map<Text, List<Record>>, pub catalog: Catalog }
+pub type World { records: Map<Text, List<Record>>, seed: u32, pub catalog: Catalog }
 
 pub fn columns_of(scans: [Scan]) -> List<Column> {
   scans.flat_map(scan => column_names.map(name => Column { alias: scan.alias, name }))
@@ -58,10 +60,48 @@ fn random_detail(edit rng: Rng) -> Detail {
   Detail { common_values: u8(rng.below(4)), buckets: u8(1 + rng.below(4)) }
 }
 
-pub fn random_world(edit rng: Rng) -> World {
-  var tables = Map<Text, List<Record>>(), linker = Linker([])
-  for name in table_names {
-    records = random_records(edit rng)
+// Mostly numbers the rows, with some gaps and NULLs.
+fn add_key(edit rng: Rng, edit records: List<Record>) {
+  gaps = rng.below(3)
+  for at, edit record in records {
+    record["a"] = at
+    if rng.below(8) < gaps { _ = record.swap_remove("a") }
+  }
+}
+
+// They may share a column or a target, lead back to the same table, and form cycles.
+fn random_links(edit rng: Rng, tables: Map<Text, List<Record>>) -> List<Link> {
+  var links = List<Link>()
+  for target, records in tables {
+    for key in column_names {
+      values = records.filter_map(record => record.get(key))
+      if Set.of(values).size < values.size { continue }
+      for _ in 0..rng.below(if key == "a" { 4 } else { 2 }) {
+        (table_name, column) = (pick(edit rng, table_names), pick(edit rng, column_names))
+        if (table_name, column) != (target, key) {
+          links.push(Link { table_name, column, target, key })
+        }
+      }
+    }
+  }
+
+  links
+}
+
+pub fn random_world(edit rng: Rng, has_links: Bool = false) -> World {
+  var tables = Map.of(table_names, name => (copy name, random_records(edit rng)))
+  if not has_links { return world_of(tables, [], u32(rng.below(1 << 32))) }
+  for _, edit records in tables { add_key(edit rng, edit records) }
+
+  world_of(tables, random_links(edit rng, tables), u32(rng.below(1 << 32)))
+}
+
+// It has the same tables, pairs and resolutions.
+pub fn World.with_links(self, links: [Link]) -> World { world_of(@records, links, @seed) }
+
+fn world_of(tables: Map<Text, List<Record>>, links: [Link], seed: u32) -> World {
+  var rng = random.new(seed), linker = Linker(links)
+  for name, records in tables {
     resolution = Resolution {
       column: random_detail(edit rng),
       common_pairs: rng.below(4),
@@ -72,11 +112,9 @@ pub fn random_world(edit rng: Rng) -> World {
       .filter(_ => rng.below(2) == 0)
       .map(((first, second)) => load.PairChoice { table_name: name, first, second })
     load.add_table(edit linker, name, as_csv(records), choices, resolution) catch e { panic("{e}") }
-
-    tables[name] = records
   }
 
-  World { records: tables, catalog: linker.finish() catch e { panic("{e}") } }
+  World { records: tables, seed, catalog: linker.finish() catch e { panic("{e}") } }
 }
 
 // As in SQL, false is 0, unknown is 1 and true is 2, so that "and" is the least of its sides.
@@ -119,10 +157,18 @@ fn World.count_from(self, asked: Query, next_scan: Size, edit row: Map<Column, I
     row.retain((column, _) => column.alias != scan.alias)
     for name, number in record { row[Column { alias: scan.alias, name }] = number }
 
+    if asked.equalities.any(each => is_broken(each, asked.scans[..next_scan + 1], row)) { continue }
     total += @count_from(asked, next_scan + 1, edit row)
   }
 
   total
+}
+
+// Whether the rows of these scans already rule it out, which saves trying the other scans.
+fn is_broken(equality: Equality, chosen: [Scan], row: Map<Column, Int>) -> Bool {
+  Equality { left, right } = equality
+  [left, right].all(side => chosen.any(scan => scan.alias == side.alias))
+    and not (row.has(left) and row.get(left) == row.get(right))
 }
 
 fn is_result(asked: Query, row: Map<Column, Int>) -> Bool {

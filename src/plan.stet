@@ -19,6 +19,16 @@ pub spec fn Plan.passes(self, row: Row) -> Bool {
   @filter.passes(row) and all_joined(row, @classes)
 }
 
+// Takes some columns out of their classes, and drops the tests on some, unless they're still
+// joined.
+pub fn Plan.without(self, unjoined: [Column], untested: [Column]) -> Plan {
+  classes = @classes
+    .map(class => class.filter(column => not unjoined.has(column)))
+    .filter(class => class.size > 1)
+  dropped = untested.filter(column => not classes.any(class => class.has(column)))
+  Plan { filter: @filter.without_tests(dropped), classes }
+}
+
 pub fn of(asked: Query, range_of: fn(Column) -> ValueSet) -> Plan {
   // It has the query's rows, provided that `range_of` gives a set with all of a column's values.
   claim every row: Row {

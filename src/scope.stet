@@ -84,6 +84,18 @@ pub fn Scope.summary_of(self, column: Column) -> read Summary {
   @sources[@place_of(column)].summary
 }
 
+pub fn Scope.with_summary(take self, place: Size, other: Summary) -> Scope {
+  proved require place < @sources.size
+  claim identical(result.sources, (old @sources).with_item_at(place, Source {
+    ..(old @sources)[place],
+    summary: other,
+  }))
+
+  var sources = take @sources
+  sources[place] = Source { ..sources[place], summary: other }
+  Scope { sources }
+}
+
 pub fn Scope.rows_of(self, alias: u8) -> Int {
   claim every source in @sources {
     if source.alias == alias { result == source.summary.rows }

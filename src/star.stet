@@ -48,6 +48,16 @@ pub fn choose(catalog: Catalog, tables: Scope, simple: Plan) -> List<Step> {
   chosen
 }
 
+// The steps have to be in order.
+pub fn root_of(steps: [Step], alias: u8) -> u8 {
+  var root = alias
+  for step in reverse steps {
+    if step.child == root { root = step.parent }
+  }
+
+  root
+}
+
 fn meets(steps: [Step], alias: u8) -> Bool {
   steps.any(step => step.parent == alias or step.child == alias)
 }

@@ -1,0 +1,104 @@
+import ./answer { Answer }
+import ./condition { Condition }
+import ./estimator
+import ./linker { Linker }
+import ./load
+import ./query { Query, Scan }
+import ./samples { column, compare, equals, joins }
+
+// A tenth of the 1,000 customers are in tier 0, and they have half of the 6,000 orders. Those in
+// tier 2 have none. Two in three orders are closed, and only those have a courier.
+fn shop(pairs: [Str] = []) -> Catalog {
+  customers = List.filled_by(1000, i => {
+    tier = if i % 10 == 0 { 0 } else { 1 + i % 2 }
+    "{i * 3},{tier},{i / 100}\n"
+  })
+
+  orders = List.filled_by(6000, i => {
+    customer = if i < 3000 { i % 100 * 10 } else { i % 100 * 10 + 2 + i / 100 % 4 * 2 }
+    courier = if i % 3 == 0 { "" } else { "{i % 7 * 2}" }
+    "{customer * 3},{i % 3},{courier},{i % 11},{customer / 100}\n"
+  })
+
+  files = [
+    ("customers", "id,tier,zone\n{customers.join("")}"),
+    ("orders", "customer,state,courier,clerk,zone\n{orders.join("")}"),
+    ("staff", "id,zone\n{List.filled_by(20, i => "{i},{i / 10}\n").join("")}"),
+  ]
+
+  choices = pairs.filter_map(load.PairChoice.parse)
+  var linker = Linker(
+    ["orders:customer=customers:id", "orders:courier=staff:id"].filter_map(each => Link.parse(each))
+  )
+  for (name, text) in files {
+    load.add_table(edit linker, name, text, choices.filter(choice => choice.table_name == name))
+  }
+
+  linker.finish()
+}
+
+// The tables' aliases are 0, 1 and so on.
+fn ask(catalog: Catalog, tables: Str, equalities: [Equality], conditions: [Condition]) -> Answer {
+  names = tables.words().list()
+  scans = List.filled_by(names.size, i => Scan { alias: u8(i), table_name: names[i] })
+  estimator.estimate(catalog, Query { scans, conditions, equalities })
+}
+
+fn assumption_of(kind: assumption.Kind, parts: [Str]) -> Assumption {
+  Assumption { kind, parts: parts.map(part => part.words().map(column)) }
+}
+
+const by_customer = joins("0.customer", "1.id")
+
+test "conditions on different scans are independent among the root's rows" {
+  given =
+    ask(shop(), "orders customers", [by_customer], [equals("0.state", 0), equals("1.tier", 0)])
+  expect given.estimate == answer.whole(1000)
+  expect given.assumptions == [assumption_of(:independent_conditions, ["0.state", "1.tier"])]
+}
+
+test "reaching a row is one more condition, which is named by the link's columns" {
+  given = ask(
+    shop(),
+    "orders customers staff",
+    [by_customer, joins("0.courier", "2.id")],
+    [equals("1.tier", 0)],
+  )
+  expect given.estimate == answer.whole(2000)
+  expect given.assumptions == [assumption_of(:independent_conditions, ["1.tier", "0.courier 2.id"])]
+}
+
+test "a condition on a link's columns counts once, whichever of them it's written on" {
+  sides =
+    each("0.customer", "1.id", "0.customer 1.id").words().map(side => compare(side, :less, 1500))
+  given = ask(shop(), "orders customers", [by_customer], sides + [equals("0.state", 0)])
+  expect given.estimate == answer.whole(1000)
+  expect given.assumptions.has(assumption_of(:independent_conditions, [
+    "0.customer 1.id", "0.state",
+  ]))
+}
+
+test "alternatives on two scans go by the root's rows too" {
+  given = ask(
+    shop(),
+    "orders customers",
+    [by_customer],
+    [:either(equals("0.state", 0), equals("1.tier", 0))],
+  )
+  expect given.estimate == answer.whole(4000)
+  expect given.assumptions == [assumption_of(:independent_conditions, ["0.state", "1.tier"])]
+}
+
+test "an undeclared join builds on a star, and its key is unrelated to the star's conditions" {
+  equalities = [by_customer, joins("0.clerk", "2.id")]
+  given = ask(shop(), "orders customers staff", equalities, [equals("1.tier", 0)])
+  expect given.estimate == answer.whole(3000)
+  expect given.assumptions == [assumption_of(:independent_keys, ["0.clerk", "1.tier"])]
+  expect ask(shop(), "orders customers staff", equalities, [equals("1.tier", 2)])
+    == answer.no_rows()
+}
+
+test "an undeclared join on a linked table goes by the rows that are reached" {
+  given = ask(shop(), "orders customers staff", [by_customer, joins("1.tier", "2.zone")], [])
+  expect given.estimate == answer.whole(60_000) and given.assumptions.is_empty()
+}
