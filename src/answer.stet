@@ -7,6 +7,11 @@ pub data Bounds { lower: Nat, upper: Nat }
 
 pub spec fn Bounds.allows(self, rows: Int) -> Bool { @lower.value() <= rows <= @upper.value() }
 
+// Takes the tighter of two pairs of bounds on the same rows.
+pub fn Bounds.tightened(self, other: Bounds) -> Bounds {
+  Bounds { lower: larger(@lower, other.lower), upper: smaller(@upper, other.upper) }
+}
+
 pub fn whole(rows: Int) -> Nat { Nat.from_u64(u64(rows)) }
 
 pub type Answer {

@@ -17,6 +17,7 @@ import ./query { Equality, Query, Refusal, Scan }
 import ./row { Row, frequency }
 import ./scope { Scope }
 import ./star
+import ./star_bounds
 import ./value { Value }
 import ./wide { Wide }
 
@@ -117,5 +118,8 @@ fn answer_by_links(stars: Wide, simple: Plan, plain: Network) -> Answer {
 
   // An estimate can only be zero if its upper bound is.
   if guess == 0.0 and join_bounds.of(rest).upper.is_zero() { return answer.no_rows() }
-  answer.of(join_bounds.of(plain), guess, assumed)
+
+  var bounds = join_bounds.of(plain)
+  if stars.is_one_star(simple) { bounds = bounds.tightened(star_bounds.of(stars, rest)) }
+  answer.of(bounds, guess, assumed)
 }

@@ -17,7 +17,12 @@ pub const limit = 12
 
 type Record = Map<Text, Int>  // A column that's missing is NULL.
 
-pub type World { records: Map<Text, List<Record>>, seed: u32, pub catalog: Catalog }
+pub type World {
+  records: Map<Text, List<Record>>,
+  seed: u32,
+  details: List<Detail>,
+  pub catalog: Catalog,
+}
 
 pub fn columns_of(scans: [Scan]) -> List<Column> {
   scans.flat_map(scan => column_names.map(name => Column { alias: scan.alias, name }))
@@ -100,7 +105,7 @@ pub fn random_world(edit rng: Rng, has_links: Bool = false) -> World {
 pub fn World.with_links(self, links: [Link]) -> World { world_of(@records, links, @seed) }
 
 fn world_of(tables: Map<Text, List<Record>>, links: [Link], seed: u32) -> World {
-  var rng = random.new(seed), linker = Linker(links)
+  var rng = random.new(seed), linker = Linker(links), details = List<Detail>()
   for name, records in tables {
     resolution = Resolution {
       column: random_detail(edit rng),
@@ -108,13 +113,24 @@ fn world_of(tables: Map<Text, List<Record>>, links: [Link], seed: u32) -> World 
       pair_axis: random_detail(edit rng),
     }
 
+    details.push(resolution.column)
     choices = [("a", "b"), ("c", "b"), ("a", "c")]
       .filter(_ => rng.below(2) == 0)
       .map(((first, second)) => load.PairChoice { table_name: name, first, second })
     load.add_table(edit linker, name, as_csv(records), choices, resolution) catch e { panic("{e}") }
   }
 
-  World { records: tables, seed, catalog: linker.finish() catch e { panic("{e}") } }
+  World { records: tables, seed, details, catalog: linker.finish() catch e { panic("{e}") } }
+}
+
+// The scan's columns that have no more values than every histogram has room for. The server's all
+// have the same room, so it may count a test on a link in either of the link's columns.
+pub fn World.known_columns(self, scan: Scan) -> List<Column> {
+  records = @records.get(scan.table_name) else panic("there's no such table")
+  columns_of([scan]).filter(column => {
+    values = Set.of(records.filter_map(record => record.get(column.name))).size
+    @details.all(detail => values <= detail.common_values + detail.buckets)
+  })
 }
 
 // As in SQL, false is 0, unknown is 1 and true is 2, so that "and" is the least of its sides.

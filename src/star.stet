@@ -1,10 +1,15 @@
 // Finds the links that a query follows, and chooses some that divide its scans into stars.
-import ./catalog { Catalog }
+import ./catalog { Catalog, max_chain_size }
 import ./condition { Column }
 import ./join_classes
 import ./link { Link }
 import ./plan { Plan }
 import ./scope { Scope }
+import ./value_set
+
+// That's all the chains among eight scans that each link to the others. Among 32 there are
+// millions.
+const max_chains_tried = 10_000
 
 // A link that's followed from one scan to another, which are given by their aliases.
 pub data Step { parent: u8, child: u8, link: Link }
@@ -14,7 +19,9 @@ pub fn Step.column(self) -> Column { Column { alias: @parent, name: @link.column
 pub fn Step.key(self) -> Column { Column { alias: @child, name: @link.key } }
 
 pub spec fn Step.is_between(self, tables: Scope) -> Bool {
-  tables.has_scan(@parent, @link.table_name) and tables.has_scan(@child, @link.target)
+  @parent != @child
+    and tables.has_scan(@parent, @link.table_name)
+    and tables.has_scan(@child, @link.target)
 }
 
 pub spec fn are_followed(steps: [Step], tables: Scope, simple: Plan) -> Bool {
@@ -32,16 +39,20 @@ pub spec fn are_in_order(steps: [Step]) -> Bool {
   }
 }
 
-// The largest star is taken first, and then the largest of the scans that are left, and so on.
+// Unless there's an exact star, it takes the largest, then the largest of what's left, and so on.
 pub fn choose(catalog: Catalog, tables: Scope, simple: Plan) -> List<Step> {
   claim are_followed(result, tables, simple) and are_in_order(result)
 
   var open = find_followed(catalog, tables, simple), chosen = List<Step>()
+  if not open.is_empty() and find_exact_star(catalog, tables, simple, open) is some(steps) {
+    return steps
+  }
+
   while not open.is_empty() {
     invariant are_followed(open, tables, simple) and are_followed(chosen, tables, simple)
     invariant are_in_order(chosen) and every step in open { not meets(chosen, step.child) }
 
-    chosen.append(largest_star(Search { catalog, tables, filtered: filtered_scans(simple) }, open))
+    chosen.append(largest_star(tables, open))
     open.retain(step => not meets(chosen, step.parent) and not meets(chosen, step.child))
   }
 
@@ -85,90 +96,110 @@ fn find_followed(catalog: Catalog, tables: Scope, simple: Plan) -> List<Step> {
   steps
 }
 
-// The scans that have conditions on a column that isn't joined.
-fn filtered_scans(simple: Plan) -> Set<u8> {
-  joined = Set.of(simple.classes.flatten())
-  Set.of(
-    simple.filter.columns().filter(column => not joined.has(column)).map(column => column.alias)
-  )
-}
-
-data Search { catalog: read Catalog, tables: read Scope, filtered: Set<u8> }
-
-// A scan may be reached in several ways. A chain through the others knows which rows they lose, so
-// that's tried first, but it may leave a later scan more than four links away.
-type Route = through_others | shortest
-
-fn largest_star(search: Search, open: [Step]) -> List<Step> {
+// Ties go to the root that has more rows, and then to the lower alias.
+fn largest_star(tables: Scope, open: [Step]) -> List<Step> {
   claim are_in_order(result) and every step in result { open.has(step) }
 
-  // Of two scans that link to each other, the one with conditions is best at the end of the chain.
-  roots = Set.of(open.map(step => step.parent))
-    .keys()
-    .sorted_by(
-      root => (
-        search.filtered.has(root) and open.any(step => step.child == root),
-        -search.tables.rows_of(root),
-        root,
-      )
-    )
-
   var largest = List<Step>()
-  for root in roots {
-    for route in Route.all {
-      steps = grow(search, open, root, route)
-      if steps.size > largest.size { largest = steps }
-    }
+  for root in Set.of(open.map(step => step.parent))
+      .keys()
+      .sorted_by(root => (-tables.rows_of(root), root)) {
+    steps = grow(root, [], open)
+    if steps.size > largest.size { largest = steps }
   }
 
   largest
 }
 
-// How a scan is reached, and by how many of the root's rows.
-data Arrival { chain: List<Link>, rows: Int }
+// Begins with a chain from the root, and reaches each other scan that it can by the fewest links.
+fn grow(root: u8, chain: [Step], open: [Step]) -> List<Step> {
+  proved require are_in_order(chain)
+  claim are_in_order(result) and every step in result { chain.has(step) or open.has(step) }
 
-fn grow(search: Search, open: [Step], root: u8, route: Route) -> List<Step> {
-  claim are_in_order(result) and every step in result { open.has(step) }
-
-  var steps = List<Step>(), reached = Map<u8, Arrival>()
-  reached[root] = Arrival { chain: [], rows: search.tables.rows_of(root) }
-  loop {
-    invariant are_in_order(steps)
-    invariant every step in steps {
-      open.has(step) and reached.has(step.parent) and reached.has(step.child)
+  var steps = copy chain, depths: [Int?; 256] = [none; 256]
+  depths[root] = 0
+  for at, step in chain {
+    invariant every done in chain[..at] {
+      depths[done.parent] is not none and depths[done.child] is not none
     }
 
-    next = open[find_next(search, open, reached, route) else return steps]
-    chain = (reached.get(next.parent) else panic("a step begins at a scan that's reached")).chain
-      + [next.link]
-    reached[next.child] = Arrival { rows: search.catalog.summary_of(chain).rows, chain }
-    steps.push(next)
+    depths[step.parent] = at
+    depths[step.child] = at + 1
+  }
+
+  for depth in 0..max_chain_size {
+    for step in open {
+      invariant are_in_order(steps)
+      invariant every done in steps {
+        depths[done.parent] is not none and depths[done.child] is not none
+      }
+
+      if depths[step.parent] == depth and depths[step.child] is none {
+        depths[step.child] = depth + 1
+        steps.push(step)
+      }
+    }
+  }
+
+  steps
+}
+
+// Looks for a chain that ends where the conditions are, and from which links that always match
+// reach all the other scans. Such a star takes nothing to be independent.
+fn find_exact_star(catalog: Catalog, tables: Scope, simple: Plan, open: [Step]) -> List<Step>? {
+  proved require every step in open { step.child != step.parent }
+  claim if result is some(steps) {
+    are_in_order(steps) and every step in steps { open.has(step) }
+  }
+
+  ends = find_ends(tables, simple)
+  if ends.is_empty() { return none }
+
+  complete =
+    open.filter(step => catalog.summary_of([step.link]).rows == tables.rows_of(step.parent))
+  var chains = open.map(step => [step].list())
+  for at in 0..max_chains_tried {
+    invariant every chain in chains {
+      are_in_order(chain) and every step in chain { open.has(step) }
+    }
+
+    chain = copy (try chains.get(at))
+    end = chain[chain.size - 1].child
+    if ends.has(end) {
+      steps = grow(chain[0].parent, chain, complete)
+      if steps.size + 1 == tables.sources.size { return steps }
+    }
+
+    if chain.size == max_chain_size or chains.size >= max_chains_tried { continue }
+    for step in open {
+      if step.parent == end and not meets(chain, step.child) { chains.push(chain + [step]) }
+    }
+  }
+
+  none
+}
+
+// Returns the scans that have one column that all the conditions are about.
+fn find_ends(tables: Scope, simple: Plan) -> List<u8> {
+  if not simple.filter.exclusions.is_empty() { return [] }
+
+  joined = Set.of(simple.classes.flatten())
+  alone = simple.filter.columns().filter(column => not joined.has(column))
+  tested = alone.map(column => [column].list())
+    + simple.classes.filter(class => has_condition(tables, simple, class))
+  match tested {
+    [] => tables.sources.map(source => source.alias)
+    [columns] => columns.map(column => column.alias)
+    else => []
   }
 }
 
-// Returns the position of the step to take next, if any can be taken.
-fn find_next(search: Search, open: [Step], reached: Map<u8, Arrival>, route: Route) -> Size? {
-  claim if result is some(at) {
-    open.get(at) is some(step) and reached.has(step.parent) and not reached.has(step.child)
+// Whether the plan asks more of some equal columns than to be within each other's ranges.
+pub fn has_condition(tables: Scope, simple: Plan, columns: [Column]) -> Bool {
+  var shared = value_set.everything()
+  for column in columns {
+    shared = shared.intersection(tables.histogram_of(column).range())
   }
 
-  var later_ways = Map<u8, Int>()
-  for step in open {
-    if not reached.has(step.parent) { later_ways.get_or_insert(step.child, 0) += 1 }
-  }
-
-  var ready = List<((Int, Bool, Int, Int), Size)>()
-  for at, step in open {
-    Arrival { chain, rows } = reached.get(step.parent) else continue
-    if chain.size == catalog.max_chain_size or reached.has(step.child) { continue }
-    rank = match route {
-      :through_others =>
-        (later_ways.get(step.child) else 0, search.filtered.has(step.child), rows, Int(chain.size))
-      :shortest => (0, false, 0, Int(chain.size))
-    }
-
-    ready.push((rank, at))
-  }
-
-  (try ready.min_by(each => each.0)).1
+  not shared.is_subset_of(simple.filter.tested_values(columns))
 }

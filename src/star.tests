@@ -38,7 +38,7 @@ test "the root is the scan that reaches most, then the largest, and then the low
   expect chosen(links, "aac", "0.up=2.id 1.up=2.id") == "0>2"
 }
 
-test "of two scans that link to each other, the one with conditions isn't the root" {
+test "of two scans that link to each other, the one with a condition ends the chain" {
   expect chosen("a:id=b:id b:id=a:id", "ab", "0.id=1.id", ["0.up"]) == "1>0"
   expect chosen("a:id=b:id b:id=a:id", "ab", "0.id=1.id", ["1.up"]) == "0>1"
 }
@@ -48,9 +48,8 @@ test "a chain is cut after four links, and the rest is a star of its own" {
   expect chosen("a:up=a:id", "aaaaaaa", equalities) == "0>1 1>2 2>3 3>4 5>6"
 }
 
-test "a scan is reached through the others, unless that leaves one out of reach" {
-  (links, equalities) = ("a:up=b:id a:up=c:id c:id=b:id b:up=b:id", "0.up=1.id 0.up=2.id")
-  expect chosen(links, "abc", equalities) == "0>2 2>1"
-  expect chosen(links, "abcbbb", "{equalities} 1.up=3.id 3.up=4.id 4.up=5.id")
-    == "0>1 0>2 1>3 3>4 4>5"
+test "a scan is reached by the fewest links, unless a longer chain is exact" {
+  (links, equalities) = ("a:up=b:id a:up=c:id c:id=b:id", "0.up=1.id 0.up=2.id")
+  expect chosen(links, "abc", equalities, ["0.id"]) == "0>1 0>2"
+  expect chosen(links, "abc", equalities, ["1.up"]) == "0>2 2>1"
 }

@@ -30,6 +30,23 @@ pub fn of(catalog: Catalog, own: Scope, steps: [Step]) -> Wide {
   Wide { tables, steps, groups }
 }
 
+// The root of its first star.
+pub fn Wide.root(self) -> u8 { @steps[0].parent }
+
+// Whether one root reaches all the other scans, and the plan equates nothing else.
+pub fn Wide.is_one_star(self, simple: Plan) -> Bool {
+  @groups == simple.classes
+    and @tables.sources.all(
+      source => source.alias == @root() or @steps.any(step => step.child == source.alias)
+    )
+}
+
+// At least this many of the root's rows reach all the other scans.
+pub fn Wide.fewest_rows(self) -> Int {
+  @tables.rows_of(@root())
+    - @steps.sum(step => @tables.rows_of(step.parent) - @tables.rows_of(step.child))
+}
+
 // The column that stands for a group. The fewest rows reach it, so it has lost the most of those
 // that don't join.
 fn Wide.narrowest(self, group: [Column]) -> Column {

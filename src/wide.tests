@@ -89,6 +89,12 @@ test "alternatives on two scans go by the root's rows too" {
   expect given.assumptions == [assumption_of(:independent_conditions, ["0.state", "1.tier"])]
 }
 
+test "a star's alternatives are bounded as one table's are" {
+  either: Condition = :either(equals("0.state", 0), equals("1.tier", 0))
+  given = ask(shop(), "orders customers", [by_customer], [either])
+  expect (given.lower, given.upper) == (answer.whole(3000), answer.whole(5000))
+}
+
 test "an undeclared join builds on a star, and its key is unrelated to the star's conditions" {
   equalities = [by_customer, joins("0.clerk", "2.id")]
   given = ask(shop(), "orders customers staff", equalities, [equals("1.tier", 0)])
