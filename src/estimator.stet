@@ -113,13 +113,24 @@ fn answer_plan(catalog: Catalog, tables: Scope, simple: Plan) -> Answer {
 // `plain` is the plan's network with no links.
 fn answer_by_links(stars: Wide, simple: Plan, plain: Network) -> Answer {
   var assumed = List<Assumption>()
-  rest = network.of(stars.tables, stars.rest_of(simple), edit assumed)
-  guess = stars.guess_rows(rest, edit assumed)
+  paired = stars.paired_columns(simple)
+  rest = network.of(stars.tables, stars.rest_of(simple, paired), edit assumed)
+  guess = stars.guess_rows(simple, rest, edit assumed)
 
   // An estimate can only be zero if its upper bound is.
   if guess == 0.0 and join_bounds.of(rest).upper.is_zero() { return answer.no_rows() }
 
   var bounds = join_bounds.of(plain)
-  if stars.is_one_star(simple) { bounds = bounds.tightened(star_bounds.of(stars, rest)) }
+  if stars.is_one_star(simple) {
+    bounds = bounds.tightened(star_bounds.of(stars, rest))
+
+    // A paired test also leaves out rows that reach nothing, which its lower bound loses twice.
+    if not paired.is_empty() {
+      var unused = List<Assumption>()
+      unpaired = network.of(stars.tables, stars.rest_of(simple, []), edit unused)
+      bounds = bounds.tightened(star_bounds.of(stars, unpaired))
+    }
+  }
+
   answer.of(bounds, guess, assumed)
 }

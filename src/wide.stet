@@ -3,6 +3,7 @@
 import ./assumption { Assumption }
 import ./catalog { Catalog }
 import ./condition { Column }
+import ./filter
 import ./join_classes
 import ./join_guess
 import ./link { Link }
@@ -10,6 +11,7 @@ import ./network { Network }
 import ./plan { Plan }
 import ./query { Equality }
 import ./scope { Scope, Source }
+import ./selection
 import ./star { Step }
 
 pub type Wide {
@@ -61,10 +63,43 @@ fn Wide.is_implied(self, simple: Plan, column: Column) -> Bool {
   @tables.histogram_of(column).range().is_subset_of(simple.filter.tested_values([column]))
 }
 
-// A plan has the same test on each column of a group, which mustn't be counted more than once.
-pub fn Wide.rest_of(self, simple: Plan) -> Plan {
+// Returns the linked columns whose tests a selected pair can count together with another test.
+pub fn Wide.paired_columns(self, simple: Plan) -> List<Column> {
+  linked = @groups.flatten()
+  implied = @groups.filter(group => @is_implied(simple, @narrowest(group))).flatten()
+  var paired = List<Column>()
+  for source in @tables.sources {
+    var pairs = source.summary.pairs.map(each => [each.first, each.second].map(name => Column {
+      alias: source.alias,
+      name,
+    }))
+
+    pairs.retain(pair => pair.all(column => simple.filter.tests.any(test => test.column == column)))
+    if not pairs.flatten().any(column => linked.has(column)) { continue }
+    pairs.retain(pair => pair.all(column => @leaves_out_rows(simple, column)))
+
+    // A test that only comes from a join mustn't take a column from a pair of conditions.
+    taken = pairs.filter(pair => not pair.any(column => implied.has(column))).flatten()
+    paired.extend(taken + pairs.filter(pair => not pair.any(column => taken.has(column))).flatten())
+  }
+
+  linked.filter(column => paired.has(column))
+}
+
+fn Wide.leaves_out_rows(self, simple: Plan, column: Column) -> Bool {
+  @tables.histogram_of(column).count(simple.filter.tested_values([column])).lower
+    < @tables.rows_of(column.alias)
+}
+
+// A plan has the same test on each column of a group. It's only kept on those that are `paired`,
+// or else on one, since a lower bound takes each test to leave out different rows.
+pub fn Wide.rest_of(self, simple: Plan, paired: [Column]) -> Plan {
   narrowest = @groups.map(group => @narrowest(group))
-  tested = narrowest.filter(column => not @is_implied(simple, column))
+  tested = paired
+    + @groups
+      .filter(group => not group.any(column => paired.has(column)))
+      .map(group => @narrowest(group))
+      .filter(column => not @is_implied(simple, column))
   linked = @groups.flatten()
   simple.without(
     linked.filter(column => not narrowest.has(column)),
@@ -72,9 +107,30 @@ pub fn Wide.rest_of(self, simple: Plan) -> Plan {
   )
 }
 
+// A step's child has to be a share of just those rows that pass the test on the step's column.
+// Returns the factor that makes it so, and that puts back the tests which `rest` doesn't have.
+fn Wide.weigh_tests(self, simple: Plan, rest: Network, edit assumed: List<Assumption>) -> F64 {
+  var factor = 1.0
+  for column in @groups.flatten() {
+    is_dropped =
+      not rest.inputs[@tables.place_of(column)].filter.tests.any(test => test.column == column)
+    power = Int(is_dropped) - @steps.count(step => step.column() == column)
+    if power == 0 { continue }
+
+    summary = @tables.summary_of(column)
+    test = filter.of_test(column, simple.filter.tested_values([column]))
+    passing = selection.count_rows(summary, test, edit assumed).estimate
+    if passing == 0.0 { return 0.0 }
+    factor *= (passing / F64(summary.rows)).pow(F64(power))
+  }
+
+  factor
+}
+
 // `rest` is the network for the rest of the plan.
-pub fn Wide.guess_rows(self, rest: Network, edit assumed: List<Assumption>) -> F64 {
+pub fn Wide.guess_rows(self, simple: Plan, rest: Network, edit assumed: List<Assumption>) -> F64 {
   rows = join_guess.guess_rows(@tables, rest, @steps, edit assumed)
+    * @weigh_tests(simple, rest, edit assumed)
 
   // A group's test may have been written on any of its columns.
   for edit each in assumed {

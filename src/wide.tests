@@ -108,3 +108,43 @@ test "an undeclared join on a linked table goes by the rows that are reached" {
   given = ask(shop(), "orders customers staff", [by_customer, joins("1.tier", "2.zone")], [])
   expect given.estimate == answer.whole(60_000) and given.assumptions.is_empty()
 }
+
+const by_courier = joins("0.courier", "1.id")
+
+test "a selected pair counts a condition on a link's column, on either side of the link" {
+  (early, first_zones) =
+    (compare(each("0.customer", "1.id"), :less, 1500), compare("0.zone", :less, 5))
+  by_orders =
+    ask(shop(["orders:customer,zone"]), "orders customers", [by_customer], [early, first_zones])
+  by_customers = ask(
+    shop(["customers:id,zone"]),
+    "orders customers",
+    [by_customer],
+    [early, compare("1.zone", :less, 5)],
+  )
+  for given in [by_orders, by_customers] {
+    expect (given.lower, given.upper) == (answer.whole(3000), answer.whole(3000))
+  }
+}
+
+test "a selected pair still sees what goes with reaching nothing" {
+  conditions = [equals("0.state", 1), equals("1.zone", 0)]
+  given = ask(shop(["orders:courier,state"]), "orders staff", [by_courier], conditions)
+  expect given.estimate == answer.whole(1429)
+}
+
+test "a join's column doesn't take a column from a pair of conditions" {
+  pairs = ["orders:courier,zone", "orders:customer,zone"]
+  conditions = [compare("0.customer", :less, 1500), compare("0.zone", :less, 5)]
+  expect ask(shop(pairs), "orders staff", [by_courier], conditions).estimate == answer.whole(2000)
+}
+
+test "a condition counts once if several links share its column" {
+  given = ask(
+    shop(),
+    "orders staff staff",
+    [by_courier, joins("0.courier", "2.id")],
+    [compare("2.id", :less, 7), equals("0.zone", 0)],
+  )
+  expect given.estimate == answer.whole(229)
+}
