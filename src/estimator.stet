@@ -106,7 +106,7 @@ fn answer_plan(catalog: Catalog, tables: Scope, simple: Plan) -> Answer {
     return answer_by_links(wide.of(catalog, tables, steps), simple, joined)
   }
 
-  guess = join_guess.guess_rows(tables, joined, [], edit assumed)
+  guess = join_guess.guess_rows(tables, joined, [], [], edit assumed)
   answer.of(join_bounds.of(joined), guess, assumed)
 }
 
@@ -115,7 +115,7 @@ fn answer_by_links(stars: Wide, simple: Plan, plain: Network) -> Answer {
   var assumed = List<Assumption>()
   paired = stars.paired_columns(simple)
   rest = network.of(stars.tables, stars.rest_of(simple, paired), edit assumed)
-  guess = stars.guess_rows(simple, rest, edit assumed)
+  guess = stars.guess_rows(simple, plain, rest, edit assumed)
 
   // An estimate can only be zero if its upper bound is.
   if guess == 0.0 and join_bounds.of(rest).upper.is_zero() { return answer.no_rows() }

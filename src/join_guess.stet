@@ -15,6 +15,7 @@ pub fn guess_rows(
   tables: Scope,
   joined: Network,
   steps: [Step],
+  beside_links: [Match],
   edit assumed: List<Assumption>,
 ) -> F64 {
   var rows = 1.0
@@ -23,7 +24,7 @@ pub fn guess_rows(
   // A child's rows are some of those that reach its parent.
   for step in steps { rows = count.share(rows, F64(tables.rows_of(step.parent))) }
 
-  matches = match_classes(joined, edit assumed)
+  matches = match_classes(joined, beside_links, edit assumed)
   for each in matches { rows *= each.selectivity }
 
   note_stars(tables, joined, steps, matches.flat_map(each => each.keys), edit assumed)
@@ -43,10 +44,14 @@ fn reaching(tables: Scope, step: Step) -> Column? {
 }
 
 // Keys that have to be equal, and the chance that they are. Each key is one column or two.
-data Match { keys: List<List<Column>>, selectivity: F64 }
+pub data Match { keys: List<List<Column>>, selectivity: F64 }
 
 // Two classes are matched as one if each of their columns is in just one pair between them.
-fn match_classes(joined: Network, edit assumed: List<Assumption>) -> List<Match> {
+fn match_classes(
+  joined: Network,
+  beside_links: [Match],
+  edit assumed: List<Assumption>,
+) -> List<Match> {
   var matches = List<Match>(), is_matched = List.filled(joined.classes.size, false)
   for (first, second), keys in joined.double_keys.group_by(key => key.classes) {
     if is_matched[first] or is_matched[second] { continue }
@@ -59,12 +64,34 @@ fn match_classes(joined: Network, edit assumed: List<Assumption>) -> List<Match>
 
   for number, class in joined.classes {
     if is_matched[number] { continue }
+    if beside_links.first_where(
+      each => class.columns.all(column => each.keys.flatten().has(column))
+    ) is some(both) {
+      assumed.push(Assumption { kind: :matching_keys, parts: both.keys })
+      matches.push(both)
+      continue
+    }
+
     keys = class.columns.map(column => [column].list())
     if not class.keys.all(key => key.is_known()) {
       assumed.push(Assumption { kind: :matching_keys, parts: keys })
     }
 
     matches.push(Match { keys, selectivity: join_key.selectivity(class.keys) })
+  }
+
+  matches
+}
+
+// Finds the joins on selected pairs in which one of the two classes is a group of linked columns.
+// Each one's selectivity is the chance that the other class matches, given that the link does.
+pub fn match_beside_links(plain: Network, groups: [List<Column>]) -> List<Match> {
+  var matches = List<Match>()
+  for (first, second), keys in plain.double_keys.group_by(key => key.classes) {
+    linked = [first, second].first_where(at => groups.has(plain.classes[at].columns)) else continue
+    both = match_double(plain.classes[first], plain.classes[second], keys) else continue
+    selectivity = count.share(both.selectivity, join_key.selectivity(plain.classes[linked].keys))
+    matches.push(Match { keys: both.keys, selectivity })
   }
 
   matches

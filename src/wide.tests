@@ -148,3 +148,12 @@ test "a condition counts once if several links share its column" {
   )
   expect given.estimate == answer.whole(229)
 }
+
+test "selected pairs still make one key of two columns if one of them is a link" {
+  pairs = ["orders:customer,zone", "customers:id,zone"]
+  equalities = [by_customer, joins("0.zone", "1.zone")]
+  given = ask(shop(pairs), "orders customers", equalities, [equals("1.tier", 0)])
+  expect answer.whole(2900).compare(given.estimate) <= 0
+    and given.estimate.compare(answer.whole(3000)) <= 0
+  expect given.assumptions.has(assumption_of(:matching_keys, ["0.customer 0.zone", "1.id 1.zone"]))
+}

@@ -19,14 +19,15 @@ def write_table(name, header, rows):
         writer.writerows(rows)
 
 
-def command(pairs=()):
+def command(pairs=(), links=()):
     words = [os.environ["PROGRAM"], "--listen", "%s:%d" % ADDRESS, "--tables", "tables"]
-    return words + [word for pair in pairs for word in ("--pair", pair)]
+    words += [word for pair in pairs for word in ("--pair", pair)]
+    return words + [word for link in links for word in ("--link", link)]
 
 
 @contextlib.contextmanager
-def running(pairs=()):
-    with subprocess.Popen(command(pairs), stdout=subprocess.PIPE) as process:
+def running(pairs=(), links=()):
+    with subprocess.Popen(command(pairs, links), stdout=subprocess.PIPE) as process:
         try:
             assert process.stdout.readline().startswith(b"listening on")
             yield process
