@@ -99,19 +99,20 @@ for name, (header, rows) in TABLES.items():
         database.execute(f"create index {name}_{column} on {name} ({column})")
 database.execute("analyze")
 
-errors = []
-with server.running(PAIRS):
-    for _ in range(2000):
-        plan, sql = random_query()
-        (true_count,) = database.execute(sql).fetchone()
-        answer = e.ask(server.ADDRESS, plan, timeout=10)
-        assert answer.lower <= true_count <= answer.upper, (sql, true_count, answer)
-        assert answer.lower <= answer.estimate <= answer.upper, (sql, answer)
-        assert answer.assumptions or answer.estimate == true_count, (sql, true_count, answer)
-        small, large = sorted([max(true_count, 1), max(answer.estimate, 1)])
-        errors.append(large / small)
+for links in [[], ["%s:%s=%s:%s" % link for link in LINKS if link[3] != "state"]]:
+    errors = []
+    with server.running(PAIRS, links):
+        for _ in range(2000):
+            plan, sql = random_query()
+            (true_count,) = database.execute(sql).fetchone()
+            answer = e.ask(server.ADDRESS, plan, timeout=10)
+            assert answer.lower <= true_count <= answer.upper, (sql, true_count, answer)
+            assert answer.lower <= answer.estimate <= answer.upper, (sql, answer)
+            assert answer.assumptions or answer.estimate == true_count, (sql, true_count, answer)
+            small, large = sorted([max(true_count, 1), max(answer.estimate, 1)])
+            errors.append(large / small)
 
-# Bounds alone would let through an estimate that's of no use.
-percentiles = statistics.quantiles(errors, n=100)
-print(f"off by a factor of {percentiles[49]:.2f} at the median, and {percentiles[89]:.2f} at 90%")
-assert percentiles[49] < 1.1 and percentiles[89] < 2
+    # Bounds alone would let through an estimate that's of no use.
+    percentiles = statistics.quantiles(errors, n=100)
+    print(f"off by a factor of {percentiles[49]:.2f} at the median, and {percentiles[89]:.2f} at 90%")
+    assert percentiles[49] < 1.1 and percentiles[89] < 2

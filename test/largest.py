@@ -68,6 +68,7 @@ PLANS = {
 server.write_table("big", ["id", "a", "b", "name"], (
     (i, rng.randrange(10**5), int(5000 * rng.random() ** 2), f"name {i % 50_000}") for i in range(ROWS)))
 server.write_table("wide", WIDE, ([int(900 * rng.random() ** 2) for _ in WIDE] for _ in range(1500)))
+server.write_table("twins", "xyz", ((i, i, i) for i in range(1000)))
 server.write_table("essays", ["text"], ([f"{i} " + "x" * 100_000] for i in range(200)))
 
 for pair in ["big:a", "missing:a,b", "wide:aa,missing"]:
@@ -109,3 +110,27 @@ with server.running(["big:a,b"]):
         for _ in range(20_000):
             udp.send(b"RQ\x01abcd\x02" + BIG + rng.randbytes(rng.randrange(40)))
     assert e.ask(server.ADDRESS, BIG, attempts=10)[:3] == (ROWS,) * 3
+
+
+def star_test(i):
+    return e.both(e.compare((i % 32, "a"), "!=", i * 7), e.compare((i % 32, "b"), "!=", i))
+
+
+# One scan of the twins isn't joined, so the search for an exact star tries all that it may.
+STAR = joined("big", [((0, "a"), (alias, "id")) for alias in range(1, 32)])
+LINKED_PLANS = {
+    "a star's pairs": largest(lambda n: e.where(STAR, functools.reduce(e.either, map(star_test, range(n))))),
+    "a star's nested scans": largest(lambda n: e.where(STAR, nested([star_test(i) for i in range(n)]))),
+    "a long chain": joined("big", [((alias, "a"), (alias + 1, "id")) for alias in range(31)]),
+    "every chain": joined("twins", [((0, "x"), (alias, name)) for alias in range(31) for name in "xyz"]),
+}
+
+started = time.monotonic()
+with server.running(["big:a,b"], ["big:a=big:id"] + [f"twins:{a}=twins:{b}" for a, b in ["xy", "yz", "zx"]]):
+    print(f"started with links in {time.monotonic() - started:.1f} s")
+    assert e.ask(server.ADDRESS, STAR, timeout=10)[:3] == (ROWS,) * 3
+    for name, plan in LINKED_PLANS.items():
+        started = time.monotonic()
+        answer = e.ask(server.ADDRESS, plan, timeout=10, attempts=1)
+        print(f"{name}: {(time.monotonic() - started) * 1000:.0f} ms")
+        assert answer.lower <= answer.estimate <= answer.upper
