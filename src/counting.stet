@@ -131,3 +131,24 @@ pub proof fn only_one_counts<T: Exact>(items: [T], counts: fn(T) -> Bool) {
     }
   }
 }
+
+// Whether no item is in the part more often than it's in the whole.
+pub spec fn is_within<T: Exact>(part: [T], whole: [T]) -> Bool {
+  opaque
+
+  every item in part {
+    part.count(each => identical(each, item)) <= whole.count(each => identical(each, item))
+  }
+}
+
+pub proof fn count_within<T: Exact>(part: [T], whole: [T], counts: fn(T) -> Bool) {
+  require is_within(part, whole)
+  claim part.count(counts) <= whole.count(counts)
+
+  if part.last() is some(last) {
+    prove whole.count(each => identical(each, last)) > 0
+    if whole.find_where(each => identical(each, last)) is some(at) {
+      count_within(part[..part.size - 1], whole.without(at), counts)
+    }
+  }
+}

@@ -37,6 +37,37 @@ pub proof fn rows_come_from(scans: [Scanned]) {
   }
 }
 
+// A row is still there if the scans are given other records, so long as they keep the row's.
+pub proof fn keeps_row(first: [Scanned], second: [Scanned], wanted: Row) {
+  require are_distinct(first), first.size == second.size, is_among(wanted, of(first))
+  require every at, scan in second {
+    scan.alias == first[at].alias and is_among(wanted.record(scan.alias), scan.records)
+  }
+
+  claim is_among(wanted, of(second))
+
+  if first.last() is some(last) {
+    (rest, others) = (first[..first.size - 1], second[..second.size - 1])
+    record = wanted.record(last.alias)
+    prove any row in of(rest) { identical(row.with_record(last.alias, record), wanted) } by {
+      unfold extended(of(rest), last)
+    }
+
+    if of(rest).first_where(row => identical(row.with_record(last.alias, record), wanted))
+        is some(shorter) {
+      keeps_row(rest, others, shorter)
+      has_extended(of(others), second[second.size - 1], shorter, record)
+    }
+  }
+}
+
+proof fn has_extended(rows: [Row], scan: Scanned, row: Row, record: Record) {
+  require is_among(row, rows), is_among(record, scan.records)
+  claim is_among(row.with_record(scan.alias, record), extended(rows, scan))
+
+  unfold extended(rows, scan)
+}
+
 // The order of the scans only changes the order of the rows.
 pub proof fn in_any_order(first: [Scanned], second: [Scanned]) {
   require are_distinct(first), are_distinct(second)

@@ -1,7 +1,7 @@
 // Answers a query from the tables' summaries.
 part lemmas/estimator, lemmas/examples
 
-import ./answer { Answer }
+import ./answer { Answer, Bounds }
 import ./assumption { Assumption }
 import ./catalog { Catalog }
 import ./condition { Column, Condition, Literal }
@@ -75,6 +75,16 @@ pub proof fn order_is_ignored(catalog: Catalog, first: Query, second: Query) {
   }
 }
 
+// No bound is wider than it is with no links.
+pub proof fn links_never_widen(linked: Catalog, unlinked: Catalog, asked: Query) {
+  require asked.has_distinct_aliases(),
+    identical(linked.tables, unlinked.tables),
+    unlinked.links.is_empty()
+  claim if estimate(linked, asked) returns one and estimate(unlinked, asked) returns other {
+    other.lower.value() <= one.lower.value() and one.upper.value() <= other.upper.value()
+  }
+}
+
 fn plan_for(tables: Scope, asked: Query) -> Plan {
   claim every row: Row {
     if is_from(tables, row) { result.passes(row) == asked.passes(row) }
@@ -94,6 +104,7 @@ fn plan_for(tables: Scope, asked: Query) -> Plan {
 }
 
 fn answer_plan(catalog: Catalog, tables: Scope, simple: Plan) -> Answer {
+  proved require tables.is_from(catalog.tables)
   claim result.lower.value() <= planned_rows(tables, simple) <= result.upper.value()
   claim if simple.filter == filter.no_rows { result.upper.value() == 0 }
 
@@ -112,15 +123,22 @@ fn answer_plan(catalog: Catalog, tables: Scope, simple: Plan) -> Answer {
 
 // `plain` is the plan's network with no links.
 fn answer_by_links(stars: Wide, simple: Plan, plain: Network) -> Answer {
-  var assumed = List<Assumption>()
+  proved require simple.filter != filter.no_rows, star.are_followed(stars.steps, stars.own, simple)
+  spec rows = planned_rows(stars.own, simple)
+  proved require join_bounds.true_count(plain) == rows
+  claim result.lower.value() <= rows <= result.upper.value()
+  claim is_within(result, join_bounds.of(plain))
+
+  proof links_keep_rows(stars, simple)
+  var bounds = join_bounds.of(plain), assumed = List<Assumption>()
   paired = stars.paired_columns(simple)
   rest = network.of(stars.tables, stars.rest_of(simple, paired), edit assumed)
   guess = stars.guess_rows(simple, plain, rest, edit assumed)
 
   // An estimate can only be zero if its upper bound is.
+  proof rest_has_a_row(stars, simple, rest.plan)
   if guess == 0.0 and join_bounds.of(rest).upper.is_zero() { return answer.no_rows() }
 
-  var bounds = join_bounds.of(plain)
   if stars.is_one_star(simple) {
     bounds = bounds.tightened(star_bounds.of(stars, rest))
 

@@ -169,6 +169,32 @@ fn grouped(columns: [Column], roots: [Size]) -> List<List<Column>> {
   classes.values()
 }
 
+// Takes some columns out of their classes, and drops the classes that then join nothing.
+pub fn without(classes: [List<Column>], unjoined: [Column]) -> List<List<Column>> {
+  proved require are_disjoint(classes)
+  claim are_disjoint(result)
+  claim every class in result {
+    class.size > 1 and any whole in classes {
+      every column in class { whole.has(column) and not unjoined.has(column) }
+    }
+  }
+
+  var kept = List<List<Column>>()
+  for at, whole in classes {
+    invariant are_disjoint(kept)
+    invariant every class in kept {
+      class.size > 1 and any i in 0..at {
+        every column in class { classes[i].has(column) and not unjoined.has(column) }
+      }
+    }
+
+    rest = whole.filter(column => not unjoined.has(column))
+    if rest.size > 1 { kept.push(rest) }
+  }
+
+  kept
+}
+
 pub proof fn rearranging_keeps_classes(first: [Equality], second: [Equality]) {
   require every each in first { are_equated(second, each.left, each.right) }
   require every each in second { are_equated(first, each.left, each.right) }

@@ -49,7 +49,7 @@ pub type Linker {
       and are_tallies_of(tallies, records_of(@tables, start.table_name), start.column)
   }
 
-pub fn Linker.new(links: [Link]) -> Linker { Linker { links } }
+pub fn Linker.new(links: [Link]) -> Linker { Linker { links: Set.of(links).keys() } }
 
 pub fn Linker.is_target(self, name: Text) -> Bool { @links.any(each => each.target == name) }
 
@@ -94,7 +94,7 @@ fn Linker.follow(self, earlier: List<Link>, last: Link, tallies: [Tally], edit f
   found.add_chain(chain, target.counter.summarize_visited(visits, target.resolution))
   if chain.size >= catalog.max_chain_size { return }
 
-  for next in found.links.filter(each => each.table_name == last.target) {
+  for next in @links.filter(each => each.table_name == last.target) {
     // allow(may-not-terminate): each level has a longer chain.
     @follow(chain, next, target.counter.visited_tallies(next.column, visits), edit found)
   }

@@ -204,6 +204,7 @@ fn add_part(tables: Scope, edit local: List<Filter>, column: Column, take part: 
 pub fn of(tables: Scope, simple: Plan, edit assumed: List<Assumption>) -> Network {
   proved require simple.filter != filter.no_rows
   claim identical(result.scans(), tables.scans()) and identical(result.plan, simple)
+  claim result.classes.size == simple.classes.size
 
   Division { local, crossing } = divide(tables, simple.filter)
   usable = usable_rows(tables, simple)

@@ -22,9 +22,26 @@ pub spec fn Plan.passes(self, row: Row) -> Bool {
 // Takes some columns out of their classes, and drops the tests on some, unless they're still
 // joined.
 pub fn Plan.without(self, unjoined: [Column], untested: [Column]) -> Plan {
-  classes = @classes
-    .map(class => class.filter(column => not unjoined.has(column)))
-    .filter(class => class.size > 1)
+  claim (result.filter == filter.no_rows) == (@filter == filter.no_rows)
+  claim every row: Row {
+    if @passes(row) { result.passes(row) }
+  }
+
+  claim every row: Row {
+    if result.passes(row) and every test in @filter.tests { test.passes(row) } {
+      @filter.passes(row)
+    }
+  }
+
+  claim every row: Row {
+    every test in @filter.tests {
+      if result.passes(row) and not untested.has(test.column) { test.passes(row) }
+    }
+  }
+
+  claim result.classes == join_classes.without(@classes, unjoined)
+
+  classes = join_classes.without(@classes, unjoined)
   dropped = untested.filter(column => not classes.any(class => class.has(column)))
   Plan { filter: @filter.without_tests(dropped), classes }
 }

@@ -7,6 +7,7 @@ import ./histogram { Histogram }
 import ./query { Equality, Query, Refusal, Scan }
 import ./summary { Summary, Tables }
 import ./value { Kind }
+import ./row { Record }
 
 pub data Source { alias: u8, table_name: Text, summary: read Summary }
 
@@ -17,6 +18,26 @@ pub type Scope { pub readonly sources: List<Source> }
 pub spec fn Source.scan(self) -> Scanned { Scanned { alias: @alias, records: @summary.records } }
 
 pub spec fn Scope.scans(self) -> [Scanned] { @sources.map(source => source.scan()) }
+
+pub spec fn Scope.records_of(self, alias: u8) -> [Record] {
+  opaque
+
+  claim every source in @sources {
+    if source.alias == alias { identical(result, source.summary.records) }
+  }
+
+  claim result.is_empty() or any source in @sources { source.alias == alias }
+
+  place = @sources.find_where(source => source.alias == alias) else return []
+  @sources[place].summary.records
+}
+
+// Whether each source has its own table's rows.
+pub spec fn Scope.is_from(self, summaries: Tables) -> Bool {
+  every source in @sources {
+    identical(source.summary.records, summary.records_of(summaries, source.table_name))
+  }
+}
 
 pub spec fn Scope.has_scan(self, alias: u8, table_name: Text) -> Bool {
   any source in @sources { source.alias == alias and source.table_name == table_name }
@@ -97,9 +118,7 @@ pub fn Scope.with_summary(take self, place: Size, other: Summary) -> Scope {
 }
 
 pub fn Scope.rows_of(self, alias: u8) -> Int {
-  claim every source in @sources {
-    if source.alias == alias { result == source.summary.rows }
-  }
+  claim result == @records_of(alias).size
 
   (@sources.first_where(source => source.alias == alias)
     else panic("it's the alias of a scan")).summary.rows

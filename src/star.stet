@@ -4,6 +4,7 @@ import ./condition { Column }
 import ./join_classes
 import ./link { Link }
 import ./plan { Plan }
+import ./row { Row }
 import ./scope { Scope }
 import ./value_set
 
@@ -17,6 +18,10 @@ pub data Step { parent: u8, child: u8, link: Link }
 pub fn Step.column(self) -> Column { Column { alias: @parent, name: @link.column } }
 
 pub fn Step.key(self) -> Column { Column { alias: @child, name: @link.key } }
+
+pub spec fn Step.holds(self, row: Row) -> Bool {
+  @link.joins(row.record(@parent), row.record(@child))
+}
 
 pub spec fn Step.is_between(self, tables: Scope) -> Bool {
   @parent != @child
@@ -42,6 +47,7 @@ pub spec fn are_in_order(steps: [Step]) -> Bool {
 // Unless there's an exact star, it takes the largest, then the largest of what's left, and so on.
 pub fn choose(catalog: Catalog, tables: Scope, simple: Plan) -> List<Step> {
   claim are_followed(result, tables, simple) and are_in_order(result)
+  claim if catalog.links.is_empty() { result.is_empty() }
 
   var open = find_followed(catalog, tables, simple), chosen = List<Step>()
   if not open.is_empty() and find_exact_star(catalog, tables, simple, open) is some(steps) {
@@ -75,6 +81,7 @@ fn meets(steps: [Step], alias: u8) -> Bool {
 
 fn find_followed(catalog: Catalog, tables: Scope, simple: Plan) -> List<Step> {
   claim are_followed(result, tables, simple)
+    and every step in result { catalog.links.has(step.link) }
 
   var steps = List<Step>()
   for parent in tables.sources {

@@ -206,11 +206,14 @@ pub fn TableCounter.visits_by(
 
   at = @place_of(followed.key)
   proof has_values(self, at)
-  times = rows_joining(tallies, @columns[at].values())
-  Visits(
-    @columns[at].kept_ids().map(id => times[id]),
-    proof_only(sources.filter_map(source => followed.place_of(source, @records()))),
-  )
+  by_id = rows_joining(tallies, @columns[at].values())
+  times = @columns[at].kept_ids().map(id => by_id[id])
+  spec places = sources.filter_map(source => followed.place_of(source, @records()))
+  prove every place, total in times { total == places.count(each => each == place) } by {
+    link.count_places(followed, sources, @records(), place)
+  }
+
+  Visits(times, proof_only(places))
 }
 
 // Returns how many of the tallied rows join each key.

@@ -29,3 +29,29 @@ proof fn plan_has_true_count(catalog: Catalog, asked: Query, tables: Scope, simp
     row => asked.passes(row),
   )
 }
+
+spec fn is_within(given: Answer, bounds: Bounds) -> Bool {
+  bounds.allows(given.lower.value()) and bounds.allows(given.upper.value())
+}
+
+proof fn links_keep_rows(stars: Wide, simple: Plan) {
+  require star.are_followed(stars.steps, stars.own, simple)
+  claim stars.rows().count(row => simple.passes(row)) == planned_rows(stars.own, simple)
+
+  unfold stars.rows()
+  prove every row: Row {
+    every step in stars.steps {
+      if simple.passes(row) { step.holds(row) }
+    }
+  }
+}
+
+proof fn rest_has_a_row(stars: Wide, simple: Plan, rest: Plan) {
+  require every row: Row {
+    if simple.passes(row) { rest.passes(row) }
+  }
+
+  claim stars.rows().count(row => simple.passes(row)) == 0 or planned_rows(stars.tables, rest) > 0
+
+  wide.rows_are_in_product(stars)
+}
