@@ -146,7 +146,6 @@ pub proof fn count_within<T: Exact>(part: [T], whole: [T], counts: fn(T) -> Bool
   claim part.count(counts) <= whole.count(counts)
 
   if part.last() is some(last) {
-    prove whole.count(each => identical(each, last)) > 0
     if whole.find_where(each => identical(each, last)) is some(at) {
       count_within(part[..part.size - 1], whole.without(at), counts)
     }

@@ -64,8 +64,6 @@ pub proof fn keeps_row(first: [Scanned], second: [Scanned], wanted: Row) {
 proof fn has_extended(rows: [Row], scan: Scanned, row: Row, record: Record) {
   require is_among(row, rows), is_among(record, scan.records)
   claim is_among(row.with_record(scan.alias, record), extended(rows, scan))
-
-  unfold extended(rows, scan)
 }
 
 // The order of the scans only changes the order of the rows.

@@ -181,7 +181,6 @@ pub fn without(classes: [List<Column>], unjoined: [Column]) -> List<List<Column>
 
   var kept = List<List<Column>>()
   for at, whole in classes {
-    invariant are_disjoint(kept)
     invariant every class in kept {
       class.size > 1 and any i in 0..at {
         every column in class { classes[i].has(column) and not unjoined.has(column) }

@@ -68,11 +68,6 @@ proof fn has_one_place(followed: Link, source: Record, targets: [Record]) {
   claim every at, target in targets {
     followed.joins(source, target) == (followed.place_of(source, targets) == at)
   }
-
-  counting.only_one_counts(
-    targets,
-    target => target.cell(followed.key) == source.cell(followed.column),
-  )
 }
 
 pub proof fn joins_one_target(
@@ -86,8 +81,6 @@ pub proof fn joins_one_target(
     == Int(followed.reaches(source, targets) and passes(followed.target_of(source, targets)))
 
   has_one_place(followed, source, targets)
-  prove targets.count(each => followed.joins(source, each) and passes(each))
-    <= frequency(targets, followed.key, source.cell(followed.column))
 }
 
 pub proof fn reaches_its_target(
@@ -100,9 +93,6 @@ pub proof fn reaches_its_target(
   require followed.has_unique_key(targets), followed.joins(source, target)
   require is_among(source, sources), is_among(target, targets)
   claim is_among(target, followed.follow(sources, targets))
-
-  joins_one_target(followed, source, targets, each => identical(each, target))
-  count_followed(followed, sources, targets, each => identical(each, target))
 }
 
 // A target is reached once for each source that has its key.

@@ -126,17 +126,12 @@ fn grow(root: u8, chain: [Step], open: [Step]) -> List<Step> {
   var steps = copy chain, depths: [Int?; 256] = [none; 256]
   depths[root] = 0
   for at, step in chain {
-    invariant every done in chain[..at] {
-      depths[done.parent] is not none and depths[done.child] is not none
-    }
-
     depths[step.parent] = at
     depths[step.child] = at + 1
   }
 
   for depth in 0..max_chain_size {
     for step in open {
-      invariant are_in_order(steps)
       invariant every done in steps {
         depths[done.parent] is not none and depths[done.child] is not none
       }

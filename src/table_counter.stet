@@ -205,7 +205,6 @@ pub fn TableCounter.visits_by(
   claim identical(result.pick(@records()), followed.follow(sources, @records()))
 
   at = @place_of(followed.key)
-  proof has_values(self, at)
   by_id = rows_joining(tallies, @columns[at].values())
   times = @columns[at].kept_ids().map(id => by_id[id])
   spec places = sources.filter_map(source => followed.place_of(source, @records()))

@@ -38,7 +38,6 @@ proof fn links_keep_rows(stars: Wide, simple: Plan) {
   require star.are_followed(stars.steps, stars.own, simple)
   claim stars.rows().count(row => simple.passes(row)) == planned_rows(stars.own, simple)
 
-  unfold stars.rows()
   prove every row: Row {
     every step in stars.steps {
       if simple.passes(row) { step.holds(row) }

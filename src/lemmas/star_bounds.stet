@@ -47,9 +47,4 @@ proof fn count_crossing(star: Wide, local: [Filter], crossing: [Filter], at: Int
   spec after =
     star.rows().count(row => are_kept(star, local, row) and escapes(crossing[..at + 1], row))
   claim before - excluded <= after <= min(before, star.rows().size - excluded)
-
-  prove every row: Row {
-    escapes(crossing[..at + 1], row)
-      == (escapes(crossing[..at], row) and not crossing[at].passes(row))
-  }
 }

@@ -36,7 +36,6 @@ proof fn rows_are_reached(stars: Wide) {
     cross_product.rows_come_from(stars.own.scans())
     children_are_reached(stars, row, stars.steps.size)
     prove is_among(row.record(source.alias), stars.own.records_of(source.alias))
-    prove is_among(row.record(source.alias), stars.tables.records_of(source.alias))
   }
 }
 
@@ -106,7 +105,6 @@ proof fn count_one_more(stars: Wide, done: Int, passes: fn(Row) -> Bool) {
   rows = cross_product.of(stars.first_scans(done))
   scan = stars.scan_of(step.child)
   prove identical(stars.first_scans(done + 1), stars.first_scans(done) + [scan])
-  prove identical(cross_product.of(stars.first_scans(done + 1)), cross_product.extended(rows, scan))
   prove every row: Row {
     all_hold(stars.steps[..done + 1], row) == (all_hold(earlier, row) and step.holds(row))
   }
@@ -257,7 +255,6 @@ proof fn first_rows_are_the_roots(star: Wide, done: Int) {
   last = star.steps[done - 1]
   parent = last.parent
   prove parent == star.root() or any at in 0..done - 1 { star.steps[at].child == parent }
-  prove star.covers(star.first_rows(done - 1), parent)
   step_loses_at_most(star, done - 1, last)
   step_keeps_cover(star, done - 1, last, star.root())
   prove every at in 0..done { star.covers(rows, star.steps[at].child) } by {
@@ -271,12 +268,6 @@ proof fn root_has_its_rows(star: Wide) {
 
   root = star.root()
   records = star.own.records_of(root)
-  prove identical(star.tables.records_of(root), records)
-  prove identical(star.first_scans(0), [star.scan_of(root)])
-  prove identical(
-    cross_product.of(star.first_scans(0)),
-    records.map(each => Row {}.with_record(root, each)),
-  )
   prove identical(star.first_rows(0), cross_product.of(star.first_scans(0)))
   prove identical(star.first_rows(0).map(row => row.record(root)), records)
 }
