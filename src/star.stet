@@ -8,8 +8,8 @@ import ./row { Row }
 import ./scope { Scope }
 import ./value_set
 
-// That's all the chains among eight scans that each link to the others. Among 32 there are
-// millions.
+// The search for an exact star gives up after this many chains. Eight scans that each link to the
+// others have fewer, and 32 have millions.
 const max_chains_tried = 10_000
 
 // A link that's followed from one scan to another, which are given by their aliases.
@@ -197,7 +197,7 @@ fn find_ends(tables: Scope, simple: Plan) -> List<u8> {
 }
 
 // Whether the plan asks more of some equal columns than to be within each other's ranges.
-pub fn has_condition(tables: Scope, simple: Plan, columns: [Column]) -> Bool {
+fn has_condition(tables: Scope, simple: Plan, columns: [Column]) -> Bool {
   var shared = value_set.everything()
   for column in columns {
     shared = shared.intersection(tables.histogram_of(column).range())
