@@ -8,6 +8,8 @@ SPEC.md is a brief, so these were decided here.
 - **What does a condition mean for a missing value?** What it does in SQL: a comparison with NULL is unknown, and only rows whose condition is true count.
 - **Is the estimate a whole number too?** Yes. A float couldn't always lie between two large whole bounds.
 - **Which types can a column have?** Integers and texts. A column of decimals is text, so it compares by its bytes, and comparing it with a number is refused.
+- **How is "reaching a row" named in a reply?** As an independent condition on the link's two columns.
+- **Does it matter which of a link's two columns a condition is written on?** No, as with any join, though it would on a wide table. It counts once, and a selected pair on either side may use it.
 
 ## Rules that must always hold
 1. The true count is never below the lower bound or above the upper bound, whatever a text or a literal looks like, and with any links.
@@ -26,6 +28,8 @@ SPEC.md is a brief, so these were decided here.
 - The estimate is worked out to about 15 digits and rounded to the nearest row, but it's at least 1 unless the upper bound is 0.
 - Rule 3 covers regrouping conditions, moving them above or below a join, reordering joins and swapping an equality's sides. Giving the scans other aliases may change an answer.
 - A contradiction across alternatives on several columns gets a limited search. It gives up on a group of related columns after a fixed amount of work, of a few milliseconds, and 22 comparisons can be too much. The bounds still hold then, but the estimate may be above zero.
+- The search for an exact star gives up after 10,000 chains. Only a query whose scans link to each other in very many ways has more, such as nine that each link to all the others. Its bounds still hold then, but may not be equal.
+- A scan is in one star only. So where two scans link to the same one, the estimate uses one of those links, and takes the other as a join with no link.
 - If a request has several faults, the refusal names one of them, and which may depend on its order.
 - The lower bound is 0 for alternatives that still span several scans once simplified, for a join on two columns or in a cycle, and for an equality within one scan. A star's alternatives are bounded as one table's are.
 - If a filter could use two selected pairs that share a column, it uses the one that was given first.

@@ -25,6 +25,30 @@ print(answer.assumptions)
 
 The true count is 6. The estimate assumed that where customers live has nothing to do with which of them order.
 
+## Links
+A link declares a foreign key, so that the server keeps statistics across it:
+
+    tmp/main --listen 127.0.0.1:7411 --tables example --pair customers:city,state \
+      --link orders:customer=customers:id
+
+The query above then gets `6 6 6`, with no assumptions.
+
+`--link TABLE:COLUMN=TARGET:KEY` may be given many times. Links may share a column or a target, lead back to the same table, or form a cycle. KEY can't repeat a value other than NULL. A row whose COLUMN is NULL, or isn't among the keys, joins to nothing.
+
+A join follows a link when its equalities make the two columns equal, directly or through others. A **star** is a query in which one root scan reaches each other scan by a chain of up to four links, and which equates nothing else. It's estimated and bounded about as well as a filter on one wide table, which has the root's rows, each with the columns and pairs of the rows that it reaches.
+
+One chain is counted exactly if it has no conditions, or only has them on one column of its last table that has up to 200 values. So it is with further links that every row matches, to scans that have no conditions.
+
+**Which links are used.** If a query can be read as one of those exact stars, it is. Otherwise the root is the scan that reaches the most others, each by the fewest links and at most four. A tie goes to the larger table, and then to the lower alias. The same is then done with the scans that are left. Any other equality is estimated as a join with no link is, but among the rows that the stars reach. If the query isn't one star, links don't tighten its bounds, unless they show that it has no rows.
+
+**What's still assumed,** and named in the reply:
+- Conditions on different scans of a star are independent among the root's rows. So adding `cents > 5000` to the query above names `cents` as independent of `city` and `state`.
+- Where some rows reach nothing, reaching a row is one more such condition.
+- The keys of any other join are independent of their star's conditions, and match as they do with no links.
+- Within one scan, what's assumed of any table: that columns which aren't a pair are independent, and that rows are evenly spread in a bucket or a pair's cell.
+
+**What it costs.** For each chain of up to four links, the server keeps one more summary of the chain's last table, in which a row counts as often as it's reached. Six links added about 3% to the memory that four million orders needed at startup, and no time that we could measure. Answers take about as long. But links in a cycle make many chains: five from a table of 10,000 rows to itself make 780, which took 2 s and 210 MB. One from a table of ten million rows to itself took startup from 11 s and 2.5 GB to 38 s and 3.3 GB.
+
 ## Tables
 A file is UTF-8, and its first line names the columns. An empty cell is NULL, and `""` is an empty text. A column holds numbers if every value is a plainly written 64-bit integer, and otherwise texts, which compare by their bytes. So write amounts in whole cents.
 
@@ -41,7 +65,8 @@ Ten million rows of four columns took 14 s and 3.3 GB to summarize. A filter the
 
 ## How sure it is
 **Proved,** from a table's cells and the query that was read, to the numbers in the bytes that are sent
-- The true count is within the bounds, for every filter and join. The true count is how many ways there are to choose a row from each scan and pass the conditions and equalities, by SQL's rules for NULL.
+- The true count is within the bounds, for every filter and join, with any links. The true count is how many ways there are to choose a row from each scan and pass the conditions and equalities, by SQL's rules for NULL.
+- No bound is wider than it is with no links.
 - The estimate is within the bounds, and is zero only when the upper bound is.
 - Reordering, regrouping or repeating conditions, at any depth, changes neither the numbers nor the assumptions, nor whether the query is accepted. The same goes for reordering scans, and for reordering, repeating or turning round equalities. The request still has to fit in 8,192 bytes.
 - If conditions that are each about one column all have to hold, and leave no value for that column or for some columns that are joined, all three numbers are zero. A range that's only empty because it's past the largest number, or before the empty text, is only tested.
@@ -54,6 +79,8 @@ To read those claims, start at `reply_to` in src/main.stet and at src/estimator.
 - Reading a request into a query, and writing a reply's assumptions or a refusal's reason.
 - A contradiction that only shows across alternatives on several columns, such as `(a < 3 or b < 3) and a > 5 and b > 5`, gives zero rows too. The search for those gives up on a large enough puzzle (see NOTES.md), and the estimate can then be above zero. It's proved never to find one that isn't there.
 - A reply names its assumptions, and one that names none has the true count, to about 15 digits.
+- A bad link stops the server from starting. Reordering or repeating links changes no answer, and a query that follows none is answered as it is with none.
+- The exact stars get equal bounds, and other stars are estimated and bounded about as well as on a wide table.
 - On evenly spread dates, times and codes, the estimates of ranges, selected pairs and joins are about as close as on whole numbers, and having a form never widens a bound.
 - Nine in ten estimates of random queries are within a factor of two, and bounds are tight in simple cases. The proofs would allow loose ones.
 - Every request within the limits in NOTES.md gets a reply, and damaged or costly ones don't stop the server or change anyone else's answer.
@@ -63,10 +90,12 @@ To read those claims, start at `reply_to` in src/main.stet and at src/estimator.
 |-|-|
 | main, request, reply | The server and its datagrams |
 | load, table_counter, cell_counter, summary, histogram, bucket, pair | The statistics |
+| link, linker, visits, catalog | Links, and the statistics for each chain of them |
 | form, spread | How a bucket's values are spread, and the forms of dates, times and codes |
 | query, condition, scope | What's asked, and whether it fits the tables |
 | value, value_set, filter, simplify, contradiction, join_classes, plan | The normal form of a query |
 | count, selection | The rows of one table |
 | network, join_key, join_guess, join_bounds | The rows of a join |
+| star, wide, star_bounds | The rows of a join that follows links |
 | estimator, answer, assumption | The answer |
 | row, cross_product, counting, lemmas/ | What claims are about, and their lemmas. None of it runs |
