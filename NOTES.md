@@ -3,6 +3,7 @@
 ## Open questions about the spec
 SPEC.md is a brief, so these were decided here.
 
+- **What if `--min-estimate` is above an answer's upper bound?** The ticket raises the estimate to N and changes no bound, but SPEC.md keeps the estimate within the bounds (rule 2). The spec wins, so the estimate is only raised as far as the upper bound. One that's already there is left alone, and gets no kind 6.
 - **What is a "compact binary tree"?** Both readings hold: it's encoded in bytes, and no node has more than two children.
 - **How are tables supplied, and who selects the column pairs?** Tables are CSV files in a folder, and the operator names the pairs on the command line.
 - **What does a condition mean for a missing value?** What it does in SQL: a comparison with NULL is unknown, and only rows whose condition is true count.
@@ -23,9 +24,12 @@ SPEC.md is a brief, so these were decided here.
 9. No bound is wider than it is with no links, and a query that follows no link is answered as it is with none.
 10. A star is estimated and bounded about as well as its conditions would be on one wide table.
 11. One chain of links is counted exactly if its only conditions are on one column of its last table that has up to 200 values. So it is with further links that every row matches, to scans that have no conditions.
+12. The minimum estimate never lowers an estimate, and never changes a bound or a refusal.
+13. A reply has kind 6, "raised to the minimum", exactly when its estimate is higher than it would be with no minimum. Any other reply is just as it is with none.
 
 ## Other rules
 - The estimate is worked out to about 15 digits and rounded to the nearest row, but it's at least 1 unless the upper bound is 0.
+- Kind 6 counts toward a reply's 16,384 bytes. So in a reply that was within three bytes of that, it can push out another assumption, which is still counted.
 - Rule 3 covers regrouping conditions, moving them above or below a join, reordering joins and swapping an equality's sides. Giving the scans other aliases may change an answer.
 - A contradiction across alternatives on several columns gets a limited search. It gives up on a group of related columns after a fixed amount of work, of a few milliseconds, and 22 comparisons can be too much. The bounds still hold then, but the estimate may be above zero.
 - The search for an exact star gives up after 10,000 chains. Only a query whose scans link to each other in very many ways has more, such as nine that each link to all the others. Its bounds still hold then, but may not be equal.
