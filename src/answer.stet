@@ -14,6 +14,9 @@ pub fn Bounds.tightened(self, other: Bounds) -> Bounds {
 
 pub fn whole(rows: Int) -> Nat { Nat.from_u64(u64(rows)) }
 
+// The operator's minimum estimate. A minimum of 1 raises nothing.
+pub type Minimum = Int where 1 <= it <= 1_000_000_000
+
 pub type Answer {
   pub readonly estimate: Nat,
   pub readonly lower: Nat,
@@ -41,6 +44,15 @@ pub fn of(bounds: Bounds, guess: F64, assumed: [Assumption]) -> Answer {
 }
 
 pub fn no_rows() -> Answer { of(Bounds { lower: whole(0), upper: whole(0) }, 0.0, []) }
+
+// Raises an estimate that has assumptions to the minimum, or to the upper bound if that's less.
+pub fn Answer.raised_to(take self, minimum: Minimum) -> Answer {
+  estimate = smaller(whole(minimum), @upper)
+  if @assumptions.is_empty() or estimate.compare(@estimate) <= 0 { return self }
+
+  note = Assumption { kind: :raised_to_minimum, parts: [] }
+  Answer { ..self, estimate, assumptions: [note] + @assumptions }
+}
 
 pub fn smaller(a: Nat, b: Nat) -> Nat {
   if a.compare(b) <= 0 { a } else { b }

@@ -8,6 +8,7 @@ pub table Kind           | code: u8 {
   independent_in_cells   | 3
   independent_keys       | 4
   matching_keys          | 5
+  raised_to_minimum      | 6
 }
 
 // The place is given by columns, since a position in the request would change with its order.

@@ -11,6 +11,18 @@ test "assumptions that don't fit are left out whole, but still counted" {
   expect bytes.size == 14 + 16 * 1000
 }
 
+test "a raised reply says so first, and still fits" {
+  (lengths, size) = each(([8000, 8356], 16_384), ([8000, 8357], 8022))
+  assumed = lengths.map(length => {
+    Assumption { kind: :even_spread, parts: [[Column { alias: 0, name: "x".repeat(length) }]] }
+  })
+
+  given = answer.of(Bounds { lower: whole(0), upper: whole(9) }, 5.0, assumed)
+  bytes = of_answer(0, given.raised_to(7))
+  expect bytes[8..17] == [1, 7, 0, 1, 9, 3, 6, 0, 2]
+  expect bytes.size == size
+}
+
 test "each kind of assumption has its own code, and spells out its parts" {
   kinds: List<assumption.Kind> = [
     :independent_conditions,
