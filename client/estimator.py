@@ -9,7 +9,7 @@ from collections import namedtuple
 
 OPERATORS = ["=", "!=", "<", "<=", ">", ">="]
 ASSUMPTIONS = [None, "independent conditions", "even spread", "independent within cells",
-               "independent keys", "matching keys"]
+               "independent keys", "matching keys", "raised to the minimum"]
 REFUSALS = [None, "malformed", "unknown version", "too large", "unknown table", "unknown column",
             "unknown alias", "wrong kind", "repeated alias"]
 

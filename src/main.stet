@@ -1,5 +1,5 @@
 // estimator --listen HOST:PORT --tables FOLDER [--pair TABLE:COLUMN,COLUMN]…
-//   [--link TABLE:COLUMN=TARGET:KEY]…
+//   [--link TABLE:COLUMN=TARGET:KEY]… [--min-estimate N]
 //
 // Summarizes the CSV files in a folder, and then answers datagrams that ask how many rows a query
 // would produce. The summaries never change, so requests share nothing else.
@@ -8,6 +8,7 @@ import io
 import net
 import serving
 import tasks
+import ./answer { Minimum }
 import ./catalog { Catalog }
 import ./estimator
 import ./link { Link }
@@ -27,10 +28,11 @@ claim never uses Udp.reply except [handle_datagram]
 claim never uses Udp.send
 
 data Options {
-  listen: net.Address,  // where planners send their requests
-  tables: cli.File,     // a folder with a NAME.csv for each table
-  pairs: List<Text>,    // two columns to summarize together, as TABLE:COLUMN,COLUMN
-  links: List<Text>,    // a foreign key to keep statistics across, as TABLE:COLUMN=TARGET:KEY
+  listen: net.Address,        // where planners send their requests
+  tables: cli.File,           // a folder with a NAME.csv for each table
+  pairs: List<Text>,          // two columns to summarize together, as TABLE:COLUMN,COLUMN
+  links: List<Text>,          // a foreign key to keep statistics across, as TABLE:COLUMN=TARGET:KEY
+  min_estimate: Minimum = 1,  // raise an estimate that has assumptions to this, within its bounds
 }
 
 Options is cli.Cli { pairs as "--pair", links as "--link" }
@@ -47,7 +49,7 @@ spec fn is_sound(catalog: Catalog, asked: Query, id: u32, sent: [u8]) -> Bool {
   }
 }
 
-fn reply_to(catalog: Catalog, datagram: [u8]) -> List<u8>? {
+fn reply_to(catalog: Catalog, minimum: Minimum, datagram: [u8]) -> List<u8>? {
   claim (result is none) == (request.read_id(datagram) is none)
 
   // A query that fits the tables gets a sound answer, and any other request gets a refusal.
@@ -63,11 +65,11 @@ fn reply_to(catalog: Catalog, datagram: [u8]) -> List<u8>? {
 
   claim if result is some(sent) and request.read_query(datagram) fails _ { reply.is_refusal(sent) }
 
-  // The reply is the estimator's answer, so what's proved of that holds of the reply too.
+  // The reply is the estimator's answer, raised once, so what's proved of those holds of it too.
   claim if request.read_id(datagram) is some(id)
       and request.read_query(datagram) returns asked
       and estimator.estimate(catalog, asked) returns given {
-    result == reply.of_answer(id, given)
+    result == reply.of_answer(id, given.raised_to(minimum))
   }
 
   id = try request.read_id(datagram)
@@ -75,18 +77,18 @@ fn reply_to(catalog: Catalog, datagram: [u8]) -> List<u8>? {
     return reply.of_refusal(id, refusal)
   }
 
-  reply.of_answer(id, given)
+  reply.of_answer(id, given.raised_to(minimum))
 }
 
-fn handle_datagram(catalog: Catalog, socket: net.Socket, datagram: Datagram) {
+fn handle_datagram(catalog: Catalog, minimum: Minimum, socket: net.Socket, datagram: Datagram) {
   // All that's sent is the reply to this datagram, and it goes to its sender.
   claim before Udp.reply(_, to, sent) {
     identical(to, datagram.sender)
-      and reply_to(catalog, datagram.bytes) is some(wanted)
+      and reply_to(catalog, minimum, datagram.bytes) is some(wanted)
       and sent == wanted
   }
 
-  bytes = reply_to(catalog, datagram.bytes) else return
+  bytes = reply_to(catalog, minimum, datagram.bytes) else return
   _ = Udp.reply(socket, datagram.sender, bytes)  // If it's lost, the client asks again.
 }
 
@@ -101,11 +103,11 @@ fn next_datagram(socket: net.Socket) -> tasks.Next<Datagram> {
 
 // Gives each datagram a task, so that a panic loses only that reply. Returns true if it was
 // canceled, and false if the socket failed.
-fn serve(catalog: Catalog, socket: net.Socket) -> Bool {
+fn serve(catalog: Catalog, minimum: Minimum, socket: net.Socket) -> Bool {
   tasks.workers<Datagram>(
     limits: request_limits,
     () => next_datagram(socket),
-    datagram => handle_datagram(catalog, socket, datagram),
+    datagram => handle_datagram(catalog, minimum, socket, datagram),
   )
   tasks.is_canceled()
 }
@@ -141,7 +143,9 @@ fn main() -> u8 {
   }
 
   Console.line("listening on {options.listen}")
-  was_told_to_stop =
-    tasks.cancel_when(() => serve(catalog, socket), () => { _ = Signal.wait_for_term() })
+  was_told_to_stop = tasks.cancel_when(
+    () => serve(catalog, options.min_estimate, socket),
+    () => { _ = Signal.wait_for_term() },
+  )
   if was_told_to_stop { 0 } else { io.report(1, "estimator: the socket failed") }
 }

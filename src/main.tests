@@ -74,6 +74,17 @@ test "a reply names the columns that were assumed to be independent" {
   })
 }
 
+test "a minimum raises an estimate as far as its upper bound, and leaves other replies alone" {
+  with_server(["--min-estimate", each("2", "1000000000")], () => {
+    independent = concat([[1, 2], [1], column(0, "age"), [1], column(0, "city")])
+    expect ask(people_where([0x21] + city_is("Ulm") + age(0x15, 30)))
+      == concat([[0, 1, 2, 1, 1, 1, 2], [2], [6, 0], independent])
+    expect ask(people_where(age(0x10, 30))) == exactly(1)
+    expect ask(people_where([0x21] + age(0x12, 35) + age(0x14, 35))) == exactly(0)
+    expect ask(scan(0, "notes")) == refused(4, "notes")
+  })
+}
+
 test "a pair that the operator selects needs no assumption" {
   with_server(["--pair", "people:id,age", "--pair", "people:city,age"], () => {
     expect ask(people_where([0x21] + city_is("Ulm") + age(0x15, 30))) == exactly(2)
@@ -124,7 +135,7 @@ test "a damaged request gets an answer or a refusal" (changes: List<(u16, u8)>) 
     var damaged = copy plan
     damaged[place % plan.size] = byte
     for end in [plan.size, place % plan.size] {
-      expect reply_to(catalog, concat(["RQ", [1, 0, 0, 0, 0], damaged[..end]])) is not none
+      expect reply_to(catalog, 1, concat(["RQ", [1, 0, 0, 0, 0], damaged[..end]])) is not none
     }
   }
 }
@@ -179,6 +190,15 @@ test "the server doesn't start with a bad link, and says which it is" {
   scenarios.run(main, autostart: false, files: [("tables/people.csv", people)], () => {
     ended = scenarios.run_command("--listen 127.0.0.1:8090 --tables tables --link {spelled}")
     expect ended.exit_code == 2 and ended.stderr.contains(spelled)
+  })
+}
+
+test "the server doesn't start with a bad minimum, and names the option" {
+  spelled = each("0", "-5", "2.5", "many", "1000000001", "18446744073709551617", "")
+  scenarios.run(main, autostart: false, files: [("tables/people.csv", people)], () => {
+    ended =
+      scenarios.run_command("--listen 127.0.0.1:8090 --tables tables --min-estimate {spelled}")
+    expect ended.exit_code == 2 and ended.stderr.contains("--min-estimate")
   })
 }
 

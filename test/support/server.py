@@ -19,15 +19,16 @@ def write_table(name, header, rows):
         writer.writerows(rows)
 
 
-def command(pairs=(), links=()):
+def command(pairs=(), links=(), minimum=None):
     words = [os.environ["PROGRAM"], "--listen", "%s:%d" % ADDRESS, "--tables", "tables"]
     words += [word for pair in pairs for word in ("--pair", pair)]
+    words += [] if minimum is None else ["--min-estimate", str(minimum)]
     return words + [word for link in links for word in ("--link", link)]
 
 
 @contextlib.contextmanager
-def running(pairs=(), links=()):
-    with subprocess.Popen(command(pairs, links), stdout=subprocess.PIPE) as process:
+def running(pairs=(), links=(), minimum=None):
+    with subprocess.Popen(command(pairs, links, minimum), stdout=subprocess.PIPE) as process:
         try:
             assert process.stdout.readline().startswith(b"listening on")
             yield process
