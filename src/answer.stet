@@ -47,6 +47,23 @@ pub fn no_rows() -> Answer { of(Bounds { lower: whole(0), upper: whole(0) }, 0.0
 
 // Raises an estimate that has assumptions to the minimum, or to the upper bound if that's less.
 pub fn Answer.raised_to(take self, minimum: Minimum) -> Answer {
+  claim result.lower == @lower and result.upper == @upper
+  claim result.estimate.value()
+    == if @assumptions.is_empty() {
+      @estimate.value()
+    } else {
+      max(@estimate.value(), min(minimum, @upper.value()))
+    }
+
+  // The estimate went up and the answer says so first, or else nothing changed.
+  claim if result.estimate.value() > @estimate.value() {
+    result.assumptions == [Assumption { kind: :raised_to_minimum, parts: [] }] + @assumptions
+  } else {
+    identical(result, self)
+  }
+
+  claim if minimum == 1 { identical(result, self) }
+
   estimate = smaller(whole(minimum), @upper)
   if @assumptions.is_empty() or estimate.compare(@estimate) <= 0 { return self }
 

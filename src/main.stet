@@ -72,6 +72,17 @@ fn reply_to(catalog: Catalog, minimum: Minimum, datagram: [u8]) -> List<u8>? {
     result == reply.of_answer(id, given.raised_to(minimum))
   }
 
+  // A refusal doesn't depend on the minimum.
+  claim if request.read_id(datagram) is some(id) and request.read_query(datagram) fails refusal {
+    result == reply.of_refusal(id, refusal)
+  }
+
+  claim if request.read_id(datagram) is some(id)
+      and request.read_query(datagram) returns asked
+      and estimator.estimate(catalog, asked) fails refusal {
+    result == reply.of_refusal(id, refusal)
+  }
+
   id = try request.read_id(datagram)
   given = estimator.estimate(catalog, request.read_query(datagram)) catch refusal {
     return reply.of_refusal(id, refusal)
