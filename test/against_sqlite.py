@@ -100,7 +100,7 @@ for name, (header, rows) in TABLES.items():
 database.execute("analyze")
 
 for links in [[], ["%s:%s=%s:%s" % link for link in LINKS if link[3] != "state"]]:
-    errors = []
+    errors, asked = [], []
     with server.running(PAIRS, links):
         for _ in range(2000):
             plan, sql = random_query()
@@ -111,8 +111,20 @@ for links in [[], ["%s:%s=%s:%s" % link for link in LINKS if link[3] != "state"]
             assert answer.assumptions or answer.estimate == true_count, (sql, true_count, answer)
             small, large = sorted([max(true_count, 1), max(answer.estimate, 1)])
             errors.append(large / small)
+            asked.append((plan, answer))
 
     # Bounds alone would let through an estimate that's of no use.
     percentiles = statistics.quantiles(errors, n=100)
     print(f"off by a factor of {percentiles[49]:.2f} at the median, and {percentiles[89]:.2f} at 90%")
     assert percentiles[49] < 1.1 and percentiles[89] < 2
+
+    # With a minimum, the only replies that change are those that it raises, and only they say so.
+    raised = ("raised to the minimum", [])
+    with server.running(PAIRS, links, minimum=300):
+        for plan, plain in asked:
+            assert raised not in plain.assumptions, plain
+            wanted, least = plain, min(300, plain.upper)
+            if plain.assumptions and plain.estimate < least:
+                wanted = plain._replace(estimate=least, assumptions=[raised] + plain.assumptions)
+            answer = e.ask(server.ADDRESS, plan, timeout=10)
+            assert answer == wanted, (plain, answer)
