@@ -49,6 +49,9 @@ An assumption is a kind byte, a `varint`, and that many parts. A part is a `vari
 | 3 | **Independent within cells.** The two parts are a selected pair of columns, which are independent only within each cell of the pair's grid |
 | 4 | **Independent keys.** Within one scan, or one star of linked scans, the parts are independent. Each join key is a part, and the columns of the other conditions are the last |
 | 5 | **Matching keys.** The parts are joined to each other. Where their buckets overlap, the side with fewer values finds all of them in the other, and a bucket's values are equally frequent. A part has two columns where selected pairs were matched as one key |
+| 6 | **Raised to the minimum.** The estimate is higher than it would be without the server's `--min-estimate N`. It has no parts, so its bytes are `06 00` |
+
+With that option, an estimate that has assumptions and is less than N is raised to N, or to the upper bound if that's less. Kind 6 then comes first, and counts in the number of assumptions. An estimate that's already at its upper bound isn't raised, so its reply has no kind 6.
 
 Any other status is a refusal, and is followed by the `name` of the table or column at fault, which is empty if there's none.
 

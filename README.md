@@ -49,6 +49,13 @@ One chain is counted exactly if it has no conditions, or only has them on one co
 
 **What it costs.** For each chain of up to four links, the server keeps one more summary of the chain's last table, in which a row counts as often as it's reached. Six links added about 3% to the memory that four million orders needed at startup, and no time that we could measure. Answers take about as long. But links in a cycle make many chains: five from a table of 10,000 rows to itself make 780, which took 2 s and 210 MB. One from a table of ten million rows to itself took startup from 11 s and 2.5 GB to 38 s and 3.3 GB.
 
+## A minimum estimate
+Taking related columns as independent can give an estimate that's far too small. With `--min-estimate N`, an estimate that has assumptions and is less than N is raised to N, **or to its upper bound if that's less.** This is done once, to the whole query's estimate. The reply then has one more assumption, "raised to the minimum", which comes first. An answer with no assumptions is left alone.
+
+So with `--min-estimate 8`, the first example gets `8 3 9`, and with `--min-estimate 100` it gets `9 3 9`.
+
+N is a whole number from 1 to 1,000,000,000, and the default of 1 raises nothing. With any other value, the server doesn't start, and exits with 2.
+
 ## Tables
 A file is UTF-8, and its first line names the columns. An empty cell is NULL, and `""` is an empty text. A column holds numbers if every value is a plainly written 64-bit integer, and otherwise texts, which compare by their bytes. So write amounts in whole cents.
 
@@ -68,6 +75,7 @@ Ten million rows of four columns took 14 s and 3.3 GB to summarize. A filter the
 - The true count is within the bounds, for every filter and join, with any links. The true count is how many ways there are to choose a row from each scan and pass the conditions and equalities, by SQL's rules for NULL.
 - No bound is wider than it is with no links.
 - The estimate is within the bounds, and is zero only when the upper bound is.
+- A minimum raises an estimate that has assumptions as far as the minimum or the upper bound, whichever is less. It never lowers an estimate, and never changes a bound or a refusal. A raised answer has "raised to the minimum" before its other assumptions, and any other answer is unchanged.
 - Reordering, regrouping or repeating conditions, at any depth, changes neither the numbers nor the assumptions, nor whether the query is accepted. The same goes for reordering scans, and for reordering, repeating or turning round equalities. The request still has to fit in 8,192 bytes.
 - If conditions that are each about one column all have to hold, and leave no value for that column or for some columns that are joined, all three numbers are zero. A range that's only empty because it's past the largest number, or before the empty text, is only tested.
 - A query whose tables, columns and kinds of value fit is never refused, and any other is.
@@ -79,10 +87,11 @@ To read those claims, start at `reply_to` in src/main.stet and at src/estimator.
 - Reading a request into a query, and writing a reply's assumptions or a refusal's reason.
 - A contradiction that only shows across alternatives on several columns, such as `(a < 3 or b < 3) and a > 5 and b > 5`, gives zero rows too. The search for those gives up on a large enough puzzle (see NOTES.md), and the estimate can then be above zero. It's proved never to find one that isn't there.
 - A reply names its assumptions, and one that names none has the true count, to about 15 digits.
+- A bad minimum stops the server from starting, and a good one is the one that's used. Nothing but the minimum gives a reply the assumption "raised to the minimum".
 - A bad link stops the server from starting. Reordering or repeating links changes no answer, and a query that follows none is answered as it is with none.
 - The exact stars get equal bounds, and other stars are estimated and bounded about as well as on a wide table.
 - On evenly spread dates, times and codes, the estimates of ranges, selected pairs and joins are about as close as on whole numbers, and having a form never widens a bound.
-- Nine in ten estimates of random queries are within a factor of two, and bounds are tight in simple cases. The proofs would allow loose ones.
+- With no minimum, nine in ten estimates of random queries are within a factor of two, and bounds are tight in simple cases. The proofs would allow loose ones.
 - Every request within the limits in NOTES.md gets a reply, and damaged or costly ones don't stop the server or change anyone else's answer.
 
 ## The code
