@@ -71,20 +71,21 @@ A column's summary has up to 100 common values and about 100 buckets for the res
 Ten million rows of four columns took 14 s and 3.3 GB to summarize. A filter then took 0.05 ms, and a join of five scans 0.3 ms. The costliest requests that we could fit in a datagram take about 1 s and 250 MB, and others wait meanwhile. Very long texts in a table raise both.
 
 ## How sure it is
-**Proved,** from a table's cells and the query that was read, to the numbers in the bytes that are sent
+**Proved** of the numbers in a reply, once the tables and the request have been read. Reading those is only tested.
 - The true count is within the bounds, for every filter and join, with any links. The true count is how many ways there are to choose a row from each scan and pass the conditions and equalities, by SQL's rules for NULL.
 - No bound is wider than it is with no links.
 - The estimate is within the bounds, and is zero only when the upper bound is.
 - A minimum raises an estimate that has assumptions as far as the minimum or the upper bound, whichever is less. It never lowers an estimate, and never changes a bound or a refusal. A raised answer has "raised to the minimum" before its other assumptions, and any other answer is unchanged.
-- Reordering, regrouping or repeating conditions, at any depth, changes neither the numbers nor the assumptions, nor whether the query is accepted. The same goes for reordering scans, and for reordering, repeating or turning round equalities. The request still has to fit in 8,192 bytes.
-- If conditions that are each about one column all have to hold, and leave no value for that column or for some columns that are joined, all three numbers are zero. A range that's only empty because it's past the largest number, or before the empty text, is only tested.
-- A query whose tables, columns and kinds of value fit is never refused, and any other is.
+- Reordering, regrouping or repeating conditions, at any depth, changes neither the numbers nor the assumptions, nor whether the query is accepted. The same goes for reordering, repeating or turning round equalities, and for reordering scans if each keeps its alias. The request still has to fit in 8,192 bytes.
+- Contradictory conditions on a column, such as `a < 3 and a > 5`, make all three numbers zero. So do those on columns that are joined. Each has to be about one column, and together they have to leave no possible value. Dates, times and codes count as any text here, so `day > "2020-03-09" and day < "2020-03-10"` isn't a contradiction, and may be estimated above zero.
+- A query is refused exactly when it names a table or column that isn't there, or compares or joins a number with a text. Before that, reading refuses a request that's malformed or too large, or has a wrong version or alias.
 
 To read those claims, start at `reply_to` in src/main.stet and at src/estimator.stet. They're about the requests that finish. One that panics or runs past its limits gets no reply. They also take the claims of Stet's libraries as given.
 
 **Only tested,** against a slow model on small random tables, against SQLite on larger ones, or by examples
-- Finding the CSV files, splitting them into lines and cells, and passing each line on to be counted.
+- Finding the CSV files, splitting them into lines and cells, passing each line on to be counted, and keeping each summary under its table's name.
 - Reading a request into a query, and writing a reply's assumptions or a refusal's reason.
+- A range that's past the largest number, or before the empty text, gives zero rows.
 - A contradiction that only shows across alternatives on several columns, such as `(a < 3 or b < 3) and a > 5 and b > 5`, gives zero rows too. The search for those gives up on a large enough puzzle (see NOTES.md), and the estimate can then be above zero. It's proved never to find one that isn't there.
 - A reply names its assumptions, and one that names none has the true count, to about 15 digits.
 - A bad minimum stops the server from starting, and a good one is the one that's used. Nothing but the minimum gives a reply the assumption "raised to the minimum".
