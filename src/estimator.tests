@@ -110,6 +110,62 @@ test "an estimate that names no assumption is the true count" (seed: u32) {
   })
 }
 
+// Keeps the numbers in order, and leaves gaps between them that differ with the layout.
+fn spaced(number: Int, layout: Int) -> Int { number * 1000 + (number + 2).pow(3) * layout % 900 }
+
+fn renumbered(written: Condition, renumber: fn(Text, Int) -> Int) -> Condition {
+  match written {
+    :compare(on, operator, literal) =>
+      :compare(on, operator, value.of_number(renumber(on.name, number_in(literal))))
+    :one_of(on, literals) =>
+      :one_of(on, literals.map(each => value.of_number(renumber(on.name, number_in(each)))))
+    :is_null(_) => written
+    :negation(inner) => :negation(renumbered(inner, renumber))
+    :both(a, b) => :both(renumbered(a, renumber), renumbered(b, renumber))
+    :either(a, b) => :either(renumbered(a, renumber), renumbered(b, renumber))
+  }
+}
+
+fn number_in(literal: Literal) -> Int {
+  List.filled_by(model.limit + 2, i => i - 1).first_where(n => value.of_number(n) == literal)
+    else panic("it's from a random condition")
+}
+
+test "an estimate that changes with the gaps between a column's values names its spread" (
+  seed: u32,
+) {
+  var rng = random.new(seed)
+  moved = pick<Str>(edit rng, ["a", "b", "c", "abc"])
+  drawn = model.random_world(edit rng, has_links: rng.below(2) == 0)
+
+  // Columns that are joined have to move together.
+  world = drawn.with_links(
+    drawn.catalog.links.filter(each => moved.contains(each.column) == moved.contains(each.key))
+  )
+  layouts = [37, 611].map(layout => Map.of(["a", "b", "c"], name => {
+    (Text(name), if moved.contains(name) { layout } else { 0 })
+  }))
+
+  worlds = layouts.map(layout => world.renumbered((name, n) => spaced(n, layout[name])))
+  for _ in 0..40 {
+    var asked = random_query(edit rng, world.catalog.links)
+    asked.equalities.retain(
+      each => moved.contains(each.left.name) == moved.contains(each.right.name)
+    )
+    [one, other] = [0, 1].map(at => answer_in(worlds[at], Query {
+      ..asked,
+      conditions: asked.conditions.map(
+        each => renumbered(each, (name, n) => spaced(n, layouts[at][name]))
+      ),
+    })) else panic("there are two")
+
+    if (one.lower, one.upper) != (other.lower, other.upper) { continue }
+    spreads = one.assumptions.filter(each => each.kind == :even_spread)
+    expect one.estimate == other.estimate
+      or spreads.any(each => moved.contains(each.parts[0][0].name))
+  }
+}
+
 test "reordering or repeating conditions never changes the answer" (seed: u32) {
   try_queries(seed, (rng, world, asked) => {
     var other = copy asked

@@ -104,6 +104,18 @@ pub fn random_world(edit rng: Rng, has_links: Bool = false) -> World {
 // It has the same tables, pairs and resolutions.
 pub fn World.with_links(self, links: [Link]) -> World { world_of(@records, links, @seed) }
 
+// It has the same pairs and resolutions, and each cell is replaced, given its column's name.
+pub fn World.renumbered(self, renumber: fn(Text, Int) -> Int) -> World {
+  var tables = copy @records
+  for _, edit records in tables {
+    for edit record in records {
+      for name, edit number in record { number = renumber(name, number) }
+    }
+  }
+
+  world_of(tables, @catalog.links, @seed)
+}
+
 fn world_of(tables: Map<Text, List<Record>>, links: [Link], seed: u32) -> World {
   var rng = random.new(seed), linker = Linker(links), details = List<Detail>()
   for name, records in tables {
