@@ -10,6 +10,7 @@ SPEC.md is a brief, so these were decided here.
 - **Is the estimate a whole number too?** Yes. A float couldn't always lie between two large whole bounds.
 - **Which types can a column have?** Integers and texts. A column of decimals is text, so it compares by its bytes, and comparing it with a number is refused.
 - **How is "reaching a row" named in a reply?** As an independent condition on the link's two columns.
+- **Does matching keys need kind 2 as well?** Only where it has to guess where a bucket's values lie: where a condition divides the bucket, or the bucket has gaps and the other key's buckets divide it. That a bucket's values are equally frequent is already part of kind 5.
 - **Does it matter which of a link's two columns a condition is written on?** No, as with any join, though it would on a wide table. It counts once, and a selected pair on either side may use it.
 
 ## Rules that must always hold
@@ -20,7 +21,7 @@ SPEC.md is a brief, so these were decided here.
 5. If my estimate treats two things as independent, the reply says which, by my own aliases and my tables' own columns. Assumptions that don't fit in a reply are counted and not named.
 6. No datagram, however damaged, stops the server or changes anyone else's answer.
 7. On evenly spread dates, times or codes, a range or a join is estimated about as well as on whole numbers.
-8. An estimate that takes rows to be evenly spread says so.
+8. An estimate that takes a column's rows to be evenly spread names that column by kind 2, whether that's in a bucket, in a pair's cell or in matching keys.
 9. No bound is wider than it is with no links, and a query that follows no link is answered as it is with none.
 10. A star is estimated and bounded about as well as its conditions would be on one wide table.
 11. One chain of links is counted exactly if its only conditions are on one column of its last table that has up to 200 values. So it is with further links that every row matches, to scans that have no conditions.

@@ -45,7 +45,7 @@ An assumption is a kind byte, a `varint`, and that many parts. A part is a `vari
 | Kind | What was assumed |
 |-|-|
 | 1 | **Independent conditions.** The conditions on each part are independent of those on the others. Beside a condition on several scans, one part stands for the rest of the query. A link's two columns stand for a condition on either of them, or for reaching a row by that link |
-| 2 | **Even spread.** The rows of a histogram's bucket are spread evenly over its values, in this one column |
+| 2 | **Even spread.** The rows of a histogram's bucket, or of a pair's cell, are spread evenly over its values, in this one column |
 | 3 | **Independent within cells.** The two parts are a selected pair of columns, which are independent only within each cell of the pair's grid |
 | 4 | **Independent keys.** Within one scan, or one star of linked scans, the parts are independent. Each join key is a part, and the columns of the other conditions are the last |
 | 5 | **Matching keys.** The parts are joined to each other. Where their buckets overlap, the side with fewer values finds all of them in the other, and a bucket's values are equally frequent. A part has two columns where selected pairs were matched as one key |

@@ -14,6 +14,10 @@ pub table Kind           | code: u8 {
 // The place is given by columns, since a position in the request would change with its order.
 pub data Assumption { kind: Kind, parts: List<List<Column>> }
 
+pub fn note_spread(edit assumed: List<Assumption>, column: Column) {
+  assumed.push(Assumption { kind: :even_spread, parts: [[column]] })
+}
+
 // It takes two parts to be independent, and one with no columns isn't a part.
 pub fn note_independence(
   edit assumed: List<Assumption>,

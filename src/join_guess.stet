@@ -1,5 +1,5 @@
 // Estimates the size of a join, and notes what that assumes.
-import ./assumption { Assumption, note_independence }
+import ./assumption { Assumption, note_independence, note_spread }
 import ./condition { Column }
 import ./count
 import ./filter { Filter }
@@ -55,7 +55,8 @@ fn match_classes(
   var matches = List<Match>(), is_matched = List.filled(joined.classes.size, false)
   for (first, second), keys in joined.double_keys.group_by(key => key.classes) {
     if is_matched[first] or is_matched[second] { continue }
-    both = match_double(joined.classes[first], joined.classes[second], keys) else continue
+    both =
+      match_double(joined.classes[first], joined.classes[second], keys, edit assumed) else continue
     assumed.push(Assumption { kind: :matching_keys, parts: both.keys })
     matches.push(both)
     is_matched[first] = true
@@ -72,6 +73,7 @@ fn match_classes(
       continue
     }
 
+    note_spreads(class, edit assumed)
     keys = class.columns.map(column => [column].list())
     if not class.keys.all(key => key.is_known()) {
       assumed.push(Assumption { kind: :matching_keys, parts: keys })
@@ -83,13 +85,24 @@ fn match_classes(
   matches
 }
 
+fn note_spreads(class: Class, edit assumed: List<Assumption>) {
+  for at, is_guessed in join_key.guess_spread(class.keys) {
+    if is_guessed { note_spread(edit assumed, class.columns[at]) }
+  }
+}
+
 // Finds the joins on selected pairs in which one of the two classes is a group of linked columns.
 // Each one's selectivity is the chance that the other class matches, given that the link does.
-pub fn match_beside_links(plain: Network, groups: [List<Column>]) -> List<Match> {
+pub fn match_beside_links(
+  plain: Network,
+  groups: [List<Column>],
+  edit assumed: List<Assumption>,
+) -> List<Match> {
   var matches = List<Match>()
   for (first, second), keys in plain.double_keys.group_by(key => key.classes) {
     linked = [first, second].first_where(at => groups.has(plain.classes[at].columns)) else continue
-    both = match_double(plain.classes[first], plain.classes[second], keys) else continue
+    both =
+      match_double(plain.classes[first], plain.classes[second], keys, edit assumed) else continue
     selectivity = count.share(both.selectivity, join_key.selectivity(plain.classes[linked].keys))
     matches.push(Match { keys: both.keys, selectivity })
   }
@@ -98,9 +111,18 @@ pub fn match_beside_links(plain: Network, groups: [List<Column>]) -> List<Match>
 }
 
 // Assumes that each pair of values in the input with the fewest is also in the others.
-fn match_double(first: Class, second: Class, keys: [DoubleKey]) -> Match? {
+fn match_double(
+  first: Class,
+  second: Class,
+  keys: [DoubleKey],
+  edit assumed: List<Assumption>,
+) -> Match? {
   if keys.map(key => key.columns.0).sorted() != first.columns { return none }
   if keys.map(key => key.columns.1).sorted() != second.columns { return none }
+  for column in keys.flat_map(key => key.spread) { note_spread(edit assumed, column) }
+
+  note_spreads(first, edit assumed)
+  note_spreads(second, edit assumed)
   var chance = 1.0
   for key in keys.sorted_by(key => key.distinct)[1..] { chance /= key.distinct }
 

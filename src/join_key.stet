@@ -240,6 +240,23 @@ pub fn selectivity(keys: [JoinKey]) -> F64 {
   })
 }
 
+// Returns, for each key, whether `selectivity` has to guess where in a bucket its rows lie.
+pub fn guess_spread(keys: [JoinKey]) -> List<Bool> {
+  hub = find_hub(keys, key => key.distinct)
+  List.filled_by(keys.size, at => {
+    compared = if at == hub { keys } else { keys[hub..=hub] }
+    not keys[at].rows.is_exact() or compared.any(other => keys[at].is_divided_by(other))
+  })
+}
+
+// Whether a band that has gaps between its values is only partly in one of the other's.
+fn JoinKey.is_divided_by(self, other: JoinKey) -> Bool {
+  @bands.any(
+    band => band.lightest == 0 and other.bands_meeting(band.span)
+      .any(its => { band.span.low < its.span.low or its.span.end < band.span.end })
+  )
+}
+
 fn JoinKey.fewest_rows_in(self, span: Span) -> Int {
   claim every item: Value {
     if span.has(item) { result <= @column.frequency(item) }

@@ -71,6 +71,7 @@ pub data DoubleKey {
   classes: (Size, Size),
   columns: (Column, Column),
   distinct: F64,
+  spread: List<Column>,  // the columns that `distinct` takes to be evenly spread
   heaviest: Int,
 }
 
@@ -374,6 +375,9 @@ fn find_double_keys(tables: Scope, simple: Plan) -> List<DoubleKey> {
         classes: (min(one, other), max(one, other)),
         columns: if one < other { (first, second) } else { (second, first) },
         distinct: max(distinct, 1.0),
+        spread: [(first, allowed.first), (second, allowed.second)].filter_map(((column, rows)) => {
+          if rows.is_exact() { none } else { column }
+        }),
         heaviest: joint.heaviest,
       })
     }

@@ -191,13 +191,13 @@ fn place_of(tally: PairTally, threshold: Int, across: Histogram, down: Histogram
   :grid(across.place_of(tally.first), down.place_of(tally.second))
 }
 
-// The count of the rows that are in both sets, and the estimates for each set by itself.
-pub data Joint { both: Count, first: F64, second: F64 }
+// The count of the rows that are in both sets, and those for each set by itself.
+pub data Joint { both: Count, first: Count, second: Count }
 
 pub fn Pair.count(self, first: ValueSet, second: ValueSet) -> Joint {
   claim result.both.allows(rows_in_both(@tallies, first, second))
 
-  var joint = Joint { both: count.exactly(0), first: 0.0, second: 0.0 }
+  var joint = Joint { both: count.exactly(0), first: count.exactly(0), second: count.exactly(0) }
   for at, cell in @cells {
     invariant joint.both.allows(@cells[..at].sum(done => rows_in_both(done.tallies, first, second)))
 
@@ -205,8 +205,8 @@ pub fn Pair.count(self, first: ValueSet, second: ValueSet) -> Joint {
     in_both = in_first.overlap(in_second, cell.first.rows)
     prove in_both.allows(rows_in_both(cell.tallies, first, second))
     joint.both = joint.both.plus(in_both)
-    joint.first += in_first.estimate
-    joint.second += in_second.estimate
+    joint.first = joint.first.plus(in_first)
+    joint.second = joint.second.plus(in_second)
   }
 
   joint

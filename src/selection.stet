@@ -1,5 +1,5 @@
 // Counts the rows of one table that pass a filter.
-import ./assumption { Assumption, note_independence }
+import ./assumption { Assumption, note_independence, note_spread }
 import ./condition { Column }
 import ./row { Row }
 import ./count { Count }
@@ -113,9 +113,16 @@ fn count_pair(
     <= min(in_first.upper, in_second.upper)
 
   // The grid is coarser than the histograms, so it only says how much the columns go together.
-  affinity = count.share(joint.both.estimate, joint.first * joint.second)
+  affinity = count.share(joint.both.estimate, joint.first.estimate * joint.second.estimate)
   guess = in_first.estimate * in_second.estimate * affinity
   passing = joint.both.tightened(in_first.overlap(in_second, source.rows), guess)
+
+  // A cell can have many values, even of a column that its histogram counts exactly.
+  if in_first.is_exact() and not joint.first.is_exact() { note_spread(edit assumed, first.column) }
+  if in_second.is_exact() and not joint.second.is_exact() {
+    note_spread(edit assumed, second.column)
+  }
+
   note_independence(edit assumed, :independent_in_cells, [[first.column], [second.column]])
   if passing.is_exact() { assumed.truncate(assumed_before) }
   passing
@@ -131,9 +138,7 @@ fn count_test(source: Summary, test: Test, edit assumed: List<Assumption>) -> Co
     test.column.name,
     test.values,
   )
-  if not passing.is_exact() {
-    assumed.push(Assumption { kind: :even_spread, parts: [[test.column]] })
-  }
+  if not passing.is_exact() { note_spread(edit assumed, test.column) }
 
   passing
 }

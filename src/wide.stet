@@ -216,7 +216,7 @@ pub fn Wide.guess_rows(
   rest: Network,
   edit assumed: List<Assumption>,
 ) -> F64 {
-  beside_links = join_guess.match_beside_links(plain, @groups)
+  beside_links = join_guess.match_beside_links(plain, @groups, edit assumed)
   rows = join_guess.guess_rows(@tables, rest, @steps, beside_links, edit assumed)
     * @weigh_tests(simple, rest, edit assumed)
 
