@@ -157,3 +157,27 @@ test "selected pairs still make one key of two columns if one of them is a link"
     and given.estimate.compare(answer.whole(3000)) <= 0
   expect given.assumptions.has(assumption_of(:matching_keys, ["0.customer 0.zone", "1.id 1.zone"]))
 }
+
+test "links that share a column don't take a column from a pair of conditions" {
+  files = [
+    ("orders", "customer\n{List.filled_by(1000, i => "{i % 100}\n").join("")}"),
+    ("customers", "id,city,state\n{List.filled_by(98, i => "{i},{i % 20},{i % 10}\n").join("")}"),
+    ("accounts", "id\n{List.filled_by(99, i => "{i + 1}\n").join("")}"),
+  ]
+
+  choices =
+    ["customers:id,city", "customers:city,state"].filter_map(each => load.PairChoice.parse(each))
+  var linker = Linker(
+    ["orders:customer=customers:id", "orders:customer=accounts:id"].filter_map(
+      each => Link.parse(each)
+    )
+  )
+  for (name, text) in files {
+    load.add_table(edit linker, name, text, choices.filter(choice => choice.table_name == name))
+  }
+
+  equalities = [by_customer, joins("0.customer", "2.id")]
+  conditions = [equals("1.city", 7), equals("1.state", 7)]
+  given = ask(linker.finish(), "orders customers accounts", equalities, conditions)
+  expect given.estimate == answer.whole(50)
+}

@@ -10,6 +10,14 @@ def ask(plan, *conditions):
     return e.ask(server.ADDRESS, functools.reduce(e.where, conditions, plan), timeout=10)
 
 
+def is_close(answer, rows):
+    return answer.lower <= rows <= answer.upper and abs(answer.estimate - rows) <= rows / 10
+
+
+def equals(alias, **wanted):
+    return functools.reduce(e.both, (e.compare((alias, name), "=", value) for name, value in wanted.items()))
+
+
 # An even spread within a pair's cell is named. The true count is 90.
 server.write_table("grid", "ab", (
     (1000 * g + k, 10 * g + j) for g in range(20) for k in [*range(9), 999] for j in range(10)))
@@ -19,3 +27,20 @@ with server.running(["grid:a,b"]):
                  e.compare((0, "a"), ">=", 9), e.compare((0, "a"), "<", 1009), e.compare((0, "b"), ">=", 10))
     assert answer.lower <= 90 <= answer.upper, answer
     assert answer.estimate == 90 or ("even spread", [[(0, "a")]]) in answer.assumptions, answer
+
+# A join's column doesn't take a column from a pair of conditions.
+server.write_table("cars", ["id", "make", "model", "plant"], (
+    (i, i % 100, i % 200, i % 50) for i in range(100_000)))
+server.write_table("plants", ["id", "country"], ((i, i // 2) for i in range(50)))
+CARS = e.scan(0, "cars")
+BUILT = e.join(CARS, e.scan(1, "plants"), ((0, "plant"), (1, "id")))
+CAR_PAIRS = ["cars:plant,model", "cars:make,model"]
+
+for pairs, by_first_pair in [(CAR_PAIRS, 5), (CAR_PAIRS[::-1], 10)]:
+    for links in [[], ["cars:plant=plants:id"]]:
+        with server.running(pairs, links):
+            for condition in [equals(0, make=7, model=7), equals(0, model=7)]:
+                assert is_close(answer := ask(BUILT, condition), 500), answer
+            for plan in [CARS, BUILT]:
+                answer = ask(plan, equals(0, make=7, model=7, plant=7))
+                assert answer[:3] == (by_first_pair, 0, 500), answer
