@@ -222,6 +222,53 @@ test "assumptions are named by the query's own aliases and columns" (seed: u32) 
   })
 }
 
+// Joins some columns to `ids`, with or without links, in ways that neither drop nor add a row.
+fn check_idle_joins(edit rng: Rng, world: World, asked: Query) {
+  var joined = copy asked, links = List<Link>()
+  for at, on in model.columns_of(asked.scans) {
+    scan = asked.scans.first_where(each => each.alias == on.alias) else panic("it's scanned")
+    if rng.below(3) > 0
+        or world.true_count(Query { scans: [scan], conditions: [:is_null(on)] }) > 0 {
+      continue
+    }
+
+    key = Column { alias: u8(10 + at), name: "a" }
+    joined.scans.push(Scan { alias: key.alias, table_name: "ids" })
+    joined.equalities.push(Equality { left: on, right: key })
+    if rng.below(2) == 0 {
+      links.push(Link { table_name: scan.table_name, column: on.name, target: "ids", key: "a" })
+    }
+  }
+
+  // A cross product makes the estimates large enough that rounding hides little.
+  scale = Scan { alias: 200, table_name: "ids" }
+  linked = world.with_ids(links)
+  before = numbers(answer_in(linked, Query { ..asked, scans: asked.scans + [scale] }))
+  after = numbers(answer_in(linked, Query { ..joined, scans: joined.scans + [scale] }))
+
+  // The two have different bounds, and either estimate may have been moved to one of its own.
+  (lower, upper) = (max(before.0, after.0), min(before.2, after.2))
+  expect (before.1.clamp(lower, upper) - after.1.clamp(lower, upper)).abs() <= 1
+}
+
+// Each is on a column of its own, and leaves out some of the scan's rows.
+fn narrowing_conditions(edit rng: Rng, world: World, scan: Scan) -> List<Condition> {
+  rows = world.true_count(Query { scans: [scan] })
+  model.columns_of([scan])
+    .map(on => samples.random_condition(edit rng, [on], model.limit, 0))
+    .filter(each => 0 < world.true_count(Query { scans: [scan], conditions: [each] }) < rows)
+}
+
+test "joins that neither drop nor add a row leave a filter's estimate as it was" (seed: u32) {
+  var rng = random.new(seed)
+  world = model.random_world(edit rng)
+  for _ in 0..10 {
+    scan = Scan { alias: 0, table_name: pick(edit rng, model.table_names) }
+    conditions = narrowing_conditions(edit rng, world, scan)
+    check_idle_joins(edit rng, world, Query { scans: [scan], conditions })
+  }
+}
+
 test "contradictory ranges give exactly zero rows, whatever else is asked" (seed: u32) {
   try_queries(seed, (rng, world, asked) => {
     on = pick(edit rng, model.columns_of(asked.scans))

@@ -104,6 +104,13 @@ pub fn random_world(edit rng: Rng, has_links: Bool = false) -> World {
 // It has the same tables, pairs and resolutions.
 pub fn World.with_links(self, links: [Link]) -> World { world_of(@records, links, @seed) }
 
+// It also has the table `ids`, whose column `a` has each number that any other table can have.
+pub fn World.with_ids(self, links: [Link]) -> World {
+  var tables = copy @records
+  tables["ids"] = List.filled_by(2 * limit, id => Map.of_pairs([(Text("a"), id)]))
+  world_of(tables, links, @seed)
+}
+
 // It has the same pairs and resolutions, and each cell is replaced, given its column's name.
 pub fn World.renumbered(self, renumber: fn(Text, Int) -> Int) -> World {
   var tables = copy @records
