@@ -37,7 +37,7 @@ SPEC.md is a brief, so these were decided here.
 - A scan is in one star only. So where two scans link to the same one, the estimate uses one of those links, and takes the other as a join with no link.
 - If a request has several faults, the refusal names one of them, and which may depend on its order.
 - The lower bound is 0 for alternatives that still span several scans once simplified, for a join on two columns or in a cycle, and for an equality within one scan. A star's alternatives are bounded as one table's are.
-- If a filter could use two selected pairs that share a column, it uses the one that was given first.
+- If my own conditions could use two selected pairs that share a column, the one that was given first is used. A pair that needs a join for one of its columns comes after those, and last of all if that join drops no rows. A condition that asks no more than its column's join does counts as part of the join.
 - A join on two columns is estimated as one key only if each of its tables has that pair selected.
 - The form of dates, times or codes is found for each bucket, so a stray value, such as "unknown" or a date that doesn't exist, only makes its own bucket rough.
 - One column's times may differ in their separator, their fraction and their Z, and may have a leap second. Where they differ, an estimate can miss a value or two at each end of a range and at a bucket's edges.

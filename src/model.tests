@@ -105,10 +105,11 @@ pub fn random_world(edit rng: Rng, has_links: Bool = false) -> World {
 pub fn World.with_links(self, links: [Link]) -> World { world_of(@records, links, @seed) }
 
 // It also has the table `ids`, whose column `a` has each number that any other table can have.
+// Every histogram is exact, so that a column's count is the same whichever summary it comes from.
 pub fn World.with_ids(self, links: [Link]) -> World {
   var tables = copy @records
   tables["ids"] = List.filled_by(2 * limit, id => Map.of_pairs([(Text("a"), id)]))
-  world_of(tables, links, @seed)
+  world_of(tables, links, @seed, Resolution {}.column)
 }
 
 // It has the same pairs and resolutions, and each cell is replaced, given its column's name.
@@ -123,11 +124,16 @@ pub fn World.renumbered(self, renumber: fn(Text, Int) -> Int) -> World {
   world_of(tables, @catalog.links, @seed)
 }
 
-fn world_of(tables: Map<Text, List<Record>>, links: [Link], seed: u32) -> World {
+fn world_of(
+  tables: Map<Text, List<Record>>,
+  links: [Link],
+  seed: u32,
+  detail: Detail? = none,
+) -> World {
   var rng = random.new(seed), linker = Linker(links), details = List<Detail>()
   for name, records in tables {
     resolution = Resolution {
-      column: random_detail(edit rng),
+      column: detail else random_detail(edit rng),
       common_pairs: rng.below(4),
       pair_axis: random_detail(edit rng),
     }

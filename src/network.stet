@@ -220,7 +220,7 @@ pub fn of(tables: Scope, simple: Plan, edit assumed: List<Assumption>) -> Networ
     }
 
     source = tables.sources[place]
-    rows = selection.count_rows(source.summary, own, edit assumed)
+    rows = selection.count_rows(source.summary, own, edit assumed, simple.only_joined)
     prove every record in source.summary.records {
       if can_use(simple, source.alias, record) { own.passes(record.as_row()) }
     }

@@ -11,7 +11,11 @@ import ./value
 import ./value_set { ValueSet }
 
 // `classes` are the groups of columns that the joins make equal, and all the lists are sorted.
-pub type Plan { pub readonly filter: Filter, pub readonly classes: List<List<Column>> }
+pub type Plan {
+  pub readonly filter: Filter,
+  pub readonly classes: List<List<Column>>,
+  pub readonly only_joined: List<Column> = [],  // Their tests come from a join, and no condition.
+}
   claim join_classes.are_disjoint(@classes)
   claim every class in @classes { class.size > 1 and simplify.tests_alike(@filter, class) }
 
@@ -43,7 +47,7 @@ pub fn Plan.without(self, unjoined: [Column], untested: [Column]) -> Plan {
 
   classes = join_classes.without(@classes, unjoined)
   dropped = untested.filter(column => not classes.any(class => class.has(column)))
-  Plan { filter: @filter.without_tests(dropped), classes }
+  Plan { filter: @filter.without_tests(dropped), classes, only_joined: @only_joined }
 }
 
 pub fn of(asked: Query, range_of: fn(Column) -> ValueSet) -> Plan {
@@ -61,7 +65,17 @@ pub fn of(asked: Query, range_of: fn(Column) -> ValueSet) -> Plan {
   classes = join_classes.of(asked.equalities)
   written = within_ranges(filter.of_all(asked.conditions), classes, range_of)
   proof shows_contradiction(asked, written, classes)
-  simplified(written, classes)
+  simple = simplified(written, classes)
+  only_joined = simple.classes.filter(class => not has_condition(simple.filter, class, range_of))
+  Plan { ..simple, only_joined: only_joined.flatten().sorted() }
+}
+
+// Whether the filter asks more of some equal columns than to be within each other's ranges.
+fn has_condition(given: Filter, columns: [Column], range_of: fn(Column) -> ValueSet) -> Bool {
+  var shared = value_set.not_null()
+  for column in columns { shared = shared.intersection(range_of(column)) }
+
+  not shared.is_subset_of(given.tested_values(columns))
 }
 
 proof fn shows_contradiction(asked: Query, written: Filter, classes: [List<Column>]) {

@@ -32,7 +32,9 @@ test "NULL joins nothing, not even itself" {
 test "a key is limited to the range of the keys that it's joined to" {
   asked = Query { equalities: [joins("0.x", "1.x")] }
   limited = of(asked, key => value_set.at_least(value.of_number(key.alias * 5)))
-  expect limited == plan_of(Query { ..asked, conditions: [compare("0.x", :at_least, 5)] })
+  written = plan_of(Query { ..asked, conditions: [compare("0.x", :at_least, 5)] })
+  expect (limited.filter, limited.classes) == (written.filter, written.classes)
+  expect limited.only_joined == [column("0.x"), column("1.x")] and written.only_joined.is_empty()
 }
 
 test "a long list on a key of many scans isn't copied for each level of a deep condition" {

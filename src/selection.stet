@@ -8,13 +8,19 @@ import ./histogram
 import ./pair
 import ./summary { ColumnPair, Summary }
 
-// Adds what the estimate assumes to `assumed`. An exact count assumes nothing.
-pub fn count_rows(source: Summary, given: Filter, edit assumed: List<Assumption>) -> Count {
+// Adds what the estimate assumes to `assumed`. An exact count assumes nothing. `only_joined` has
+// the columns whose tests come from a join, and not from a condition.
+pub fn count_rows(
+  source: Summary,
+  given: Filter,
+  edit assumed: List<Assumption>,
+  only_joined: [Column] = [],
+) -> Count {
   claim result.allows(source.records.count(record => given.passes(record.as_row())))
 
   assumed_before = assumed.size
   var parts = List<List<Column>>()
-  var passing = count_tests(source, given.tests, edit parts, edit assumed)
+  var passing = count_tests(source, given.tests, only_joined, edit parts, edit assumed)
   for at, exclusion in given.exclusions {
     invariant passing.allows(
       source.records.count(record => passes_up_to(given, at, record.as_row()))
@@ -36,10 +42,11 @@ spec fn passes_up_to(given: Filter, exclusions: Int, row: Row) -> Bool {
 }
 
 // Counts two tests together if their columns are a pair. A test can only be in one such group, so
-// the pair that was selected first wins. Adds the groups that leave out any rows to `parts`.
+// the preferred pair wins. Adds the groups that leave out any rows to `parts`.
 fn count_tests(
   source: Summary,
   tests: [Test],
+  only_joined: [Column],
   edit parts: List<List<Column>>,
   edit assumed: List<Assumption>,
 ) -> Count {
@@ -48,11 +55,12 @@ fn count_tests(
   }))
 
   var passing = count.exactly(source.rows), is_counted = List.filled(tests.size, false)
-  for selected in source.pairs {
+  for place in pairs_by_preference(source, tests, only_joined) {
     invariant passing.allows(
       source.records.count(record => passes_counted(tests, is_counted, record.as_row()))
     )
 
+    selected = source.pairs[place]
     first = tests.find_where(test => test.column.name == selected.first) else continue
     second = tests.find_where(test => test.column.name == selected.second) else continue
     if is_counted[first] or is_counted[second] { continue }
@@ -77,6 +85,19 @@ fn count_tests(
   }
 
   passing
+}
+
+// Returns the positions of the source's pairs. Those with no test that only comes from a join are
+// first, and those with one that leaves out no rows are last. Ties keep the operator's order.
+fn pairs_by_preference(source: Summary, tests: [Test], only_joined: [Column]) -> List<Int> {
+  ranks = source.pairs.map(selected => {
+    joins = tests.filter(test => selected.has(test.column) and only_joined.has(test.column))
+    is_idle =
+      joins.any(test => source.histogram_of(test.column).count(test.values).lower == source.rows)
+    (is_idle, joins.size)
+  })
+
+  List.filled_by(ranks.size, place => place).sorted_by(place => ranks[place])
 }
 
 spec fn passes_counted(tests: [Test], is_counted: [Bool], row: Row) -> Bool {

@@ -6,7 +6,6 @@ import ./link { Link }
 import ./plan { Plan }
 import ./row { Row }
 import ./scope { Scope }
-import ./value_set
 
 // The search for an exact star gives up after this many chains. Eight scans that each link to the
 // others have fewer, and 32 have millions.
@@ -188,20 +187,10 @@ fn find_ends(tables: Scope, simple: Plan) -> List<u8> {
   joined = Set.of(simple.classes.flatten())
   alone = simple.filter.columns().filter(column => not joined.has(column))
   tested = alone.map(column => [column].list())
-    + simple.classes.filter(class => has_condition(tables, simple, class))
+    + simple.classes.filter(class => not simple.only_joined.has(class[0]))
   match tested {
     [] => tables.sources.map(source => source.alias)
     [columns] => columns.map(column => column.alias)
     else => []
   }
-}
-
-// Whether the plan asks more of some equal columns than to be within each other's ranges.
-fn has_condition(tables: Scope, simple: Plan, columns: [Column]) -> Bool {
-  var shared = value_set.everything()
-  for column in columns {
-    shared = shared.intersection(tables.histogram_of(column).range())
-  }
-
-  not shared.is_subset_of(simple.filter.tested_values(columns))
 }

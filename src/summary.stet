@@ -19,6 +19,10 @@ pub data Resolution {
 // Two columns that the operator selected, by name.
 pub data ColumnPair { first: Text, second: Text, joint: Pair }
 
+pub fn ColumnPair.has(self, column: Column) -> Bool {
+  column.name == @first or column.name == @second
+}
+
 pub spec fn ColumnPair.describes(self, records: [Record]) -> Bool {
   pair.are_tallies_of(@joint.tallies, records, @first, @second)
 }
