@@ -44,3 +44,31 @@ for pairs, by_first_pair in [(CAR_PAIRS, 5), (CAR_PAIRS[::-1], 10)]:
             for plan in [CARS, BUILT]:
                 answer = ask(plan, equals(0, make=7, model=7, plant=7))
                 assert answer[:3] == (by_first_pair, 0, 500), answer
+
+# Conditions on a two-column join's own columns, for common values and others.
+SLOTS = [(store, day) for store in range(100) for day in range(100)]
+server.write_table("shifts", ["store", "day"], SLOTS)
+server.write_table("sales", ["store", "day"], SLOTS + SLOTS[:100] * 99)
+STAFFED = e.join(e.scan(0, "sales"), e.scan(1, "shifts"), ((0, "store"), (1, "store")), ((0, "day"), (1, "day")))
+SALE_PAIRS = ["sales:store,day", "shifts:store,day"]
+
+OFFERS = [(part, (part + 250 * k) % 1000) for part in range(2000) for k in range(4)]
+server.write_table("offers", ["part", "supplier"], OFFERS)
+server.write_table("lines", ["part", "supplier"], OFFERS * 10)
+OFFERED = e.join(e.scan(0, "lines"), e.scan(1, "offers"),
+                 ((0, "part"), (1, "part")), ((0, "supplier"), (1, "supplier")))
+OFFER_PAIRS = ["lines:part,supplier", "offers:part,supplier"]
+
+with server.running(SALE_PAIRS + OFFER_PAIRS):
+    assert is_close(answer := ask(STAFFED), 19_900), answer
+    for alias in [0, 1]:
+        for plan, condition, rows in [
+            (STAFFED, equals(alias, store=0), 10_000),
+            (STAFFED, equals(alias, store=0, day=5), 100),
+            (STAFFED, e.compare((alias, "store"), "<", 10), 10_900),
+            (STAFFED, equals(alias, store=1), 100),
+            (STAFFED, equals(alias, day=5), 199),
+            (OFFERED, equals(alias, part=5), 40),
+            (OFFERED, equals(alias, supplier=5), 80),
+        ]:
+            assert is_close(answer := ask(plan, condition), rows), (rows, answer)
