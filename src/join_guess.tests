@@ -1,0 +1,83 @@
+import random { Rng }
+import ./condition { Condition }
+import ./estimator
+import ./linker { Linker }
+import ./load
+import ./query { Equality, Query, Scan }
+import ./samples { compare, joins, pick }
+import ./catalog
+
+const size = 12
+
+// Some pairs of a and b, each with its number of rows in the table `many`. Some values of a go with
+// few values of b and others with most, and some values of either are very common.
+fn random_pairs(edit rng: Rng) -> List<(Int, Int, Int)> {
+  weights = List.filled_by(size, _ => pick(edit rng, [1, 1, 1, 4]))
+  var pairs = List<(Int, Int, Int)>()
+  for a in 0..size {
+    (density, weight) = (pick(edit rng, [0.2, 0.5, 1.0]), pick(edit rng, [1, 1, 2, 9]))
+    for b in 0..size {
+      if rng.chance(density) { pairs.push((a, b, weight * weights[b])) }
+    }
+  }
+
+  pairs
+}
+
+// The table `few` has each of the pairs once with each c from 0 to 2. Both have the pair selected.
+fn pair_tables(pairs: [(Int, Int, Int)]) -> List<(Text, Text)> {
+  many = pairs.map(((a, b, rows)) => "{a},{b}\n".repeat(rows)).join("")
+  few = pairs.map(((a, b, _)) => "{a},{b},0\n{a},{b},1\n{a},{b},2\n").join("")
+  [("many", "a,b\n{many}"), ("few", "a,b,c\n{few}")]
+}
+
+fn catalog_of(files: [(Text, Text)]) -> catalog.Catalog {
+  var linker = Linker([])
+  for (name, text) in files {
+    choices = [load.PairChoice { table_name: name, first: "a", second: "b" }]
+    load.add_table(edit linker, name, text, choices)
+  }
+
+  linker.finish()
+}
+
+// The tables' aliases are 0, 1 and so on.
+fn estimate_of(
+  known: catalog.Catalog,
+  tables: Str,
+  equalities: [Equality],
+  conditions: [Condition],
+) -> Int {
+  names = tables.words().list()
+  scans = List.filled_by(names.size, i => Scan { alias: u8(i), table_name: names[i] })
+  given = estimator.estimate(known, Query { scans, conditions, equalities })
+  "{given.estimate}".to_int() else panic("too big")
+}
+
+// One value, a range or all of them, as the first value and the one after the last.
+fn random_range(edit rng: Rng) -> (Int, Int) {
+  low = rng.below(size)
+  pick(edit rng, [(low, low + 1), (low, rng.between(low + 1, size)), (0, size)])
+}
+
+fn within(column: Str, range: (Int, Int)) -> Condition {
+  :both(compare(column, :at_least, range.0), compare(column, :less, range.1))
+}
+
+const on_both: List<Equality> = [joins("0.a", "1.a"), joins("0.b", "1.b")]
+
+test "conditions on a two-column key get the true count, if each row has its matches" (seed: u32) {
+  var rng = random.new(seed)
+  pairs = random_pairs(edit rng)
+  known = catalog_of(pair_tables(pairs))
+  for _ in 0..10 {
+    (on_a, on_b) = (random_range(edit rng), random_range(edit rng))
+    rows = pairs.sum(((a, b, each)) => {
+      if on_a.0 <= a < on_a.1 and on_b.0 <= b < on_b.1 { each } else { 0 }
+    })
+
+    // The condition on c keeps the upper bound from hiding an estimate that's too high.
+    conditions = [within("0.a", on_a), within("1.b", on_b), compare("1.c", :less, 1)]
+    expect estimate_of(known, "many few", on_both, conditions) == rows
+  }
+}
