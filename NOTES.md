@@ -27,6 +27,7 @@ SPEC.md is a brief, so these were decided here.
 11. One chain of links is counted exactly if its only conditions are on one column of its last table that has up to 200 values. So it is with further links that every row matches, to scans that have no conditions.
 12. The minimum estimate never lowers an estimate, and never changes a bound or a refusal.
 13. A reply has kind 6, "raised to the minimum", exactly when its estimate is higher than it would be with no minimum. Any other reply is just as it is with none.
+14. Conditions on a two-column join's own columns are estimated as well for common values as for others.
 
 ## Other rules
 - The estimate is worked out to about 15 digits and rounded to the nearest row, but it's at least 1 unless the upper bound is 0.

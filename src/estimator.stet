@@ -114,15 +114,15 @@ fn answer_plan(catalog: Catalog, tables: Scope, simple: Plan) -> Answer {
   joined = network.of(tables, simple, edit assumed)
   steps = star.choose(catalog, tables, simple)
   if not steps.is_empty() {
-    return answer_by_links(wide.of(catalog, tables, steps), simple, joined)
+    return answer_by_links(wide.of(catalog, tables, steps), tables, simple, joined)
   }
 
-  guess = join_guess.guess_rows(tables, joined, [], [], edit assumed)
+  guess = join_guess.guess_rows(tables, simple, joined, [], [], edit assumed)
   answer.of(join_bounds.of(joined), guess, assumed)
 }
 
-// `plain` is the plan's network with no links.
-fn answer_by_links(stars: Wide, simple: Plan, plain: Network) -> Answer {
+// `tables` and `plain` are the plan's scope and network with no links.
+fn answer_by_links(stars: Wide, tables: Scope, simple: Plan, plain: Network) -> Answer {
   proved require simple.filter != filter.no_rows, star.are_followed(stars.steps, stars.own, simple)
   spec rows = planned_rows(stars.own, simple)
   proved require join_bounds.true_count(plain) == rows
@@ -133,7 +133,7 @@ fn answer_by_links(stars: Wide, simple: Plan, plain: Network) -> Answer {
   var bounds = join_bounds.of(plain), assumed = List<Assumption>()
   paired = stars.paired_columns(simple)
   rest = network.of(stars.tables, stars.rest_of(simple, paired), edit assumed)
-  guess = stars.guess_rows(simple, plain, rest, edit assumed)
+  guess = stars.guess_rows(tables, simple, plain, rest, edit assumed)
 
   // An estimate can only be zero if its upper bound is.
   proof rest_has_a_row(stars, simple, rest.plan)

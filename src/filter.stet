@@ -134,6 +134,11 @@ pub fn Filter.tested_values(self, columns: [Column]) -> ValueSet {
   values
 }
 
+// Its own test on the column, or else one that every row passes.
+pub fn Filter.test_on(self, column: Column) -> Test {
+  Test { column, values: @tested_values([column]) }
+}
+
 // Leaves out its own tests on these columns.
 pub fn Filter.without_tests(self, columns: [Column]) -> Filter {
   claim result.exclusions == @exclusions and (result == no_rows) == (self == no_rows)

@@ -113,6 +113,10 @@ fn distinct_among(source: Bucket, rows: Count) -> F64 {
 
 fn Band.share_of(self, piece: Span) -> F64 { @spread.share(@span, [piece], @distinct).of_values }
 
+fn Band.overlap(self, other: Band) -> Span {
+  Span { low: max(@span.low, other.span.low), end: min(@span.end, other.span.end) }
+}
+
 // `plain_distinct` is the guess at `distinct` that takes no notice of the texts' forms. The bounds
 // choose their keys by it, since a better guess can choose a key that gives wider ones.
 pub type JoinKey {
@@ -206,11 +210,7 @@ fn JoinKey.bands_meeting(self, span: Span) -> [Band] {
 fn JoinKey.share_matching(self, band: Band) -> F64 {
   var matches = 0.0, covered = 0.0
   for mine in @bands_meeting(band.span) {
-    overlap = Span {
-      low: max(mine.span.low, band.span.low),
-      end: min(mine.span.end, band.span.end),
-    }
-
+    overlap = mine.overlap(band)
     (my_share, its_share) = (mine.share_of(overlap), band.share_of(overlap))
     distinct = max(my_share * mine.distinct, its_share * band.distinct)
     matches += count.share(its_share * my_share * mine.rows.estimate, distinct)
@@ -219,6 +219,20 @@ fn JoinKey.share_matching(self, band: Band) -> F64 {
 
   // Many small overlaps can't hold more values than the band has.
   count.share(matches / max(covered, 1.0), @rows.estimate)
+}
+
+// Guesses the share of this key's rows that match any row of the other, on the same assumption.
+pub fn JoinKey.share_found_in(self, other: JoinKey) -> F64 {
+  found = @bands.sum(mine => {
+    values = other.bands_meeting(mine.span).sum(its => {
+      overlap = mine.overlap(its)
+      min(mine.share_of(overlap) * mine.distinct, its.share_of(overlap) * its.distinct)
+    })
+
+    mine.rows.estimate * min(values / mine.distinct, 1.0)
+  })
+
+  count.share(found, @rows.estimate)
 }
 
 // Returns the position of the key that the others are compared with. It has the fewest values,

@@ -66,14 +66,7 @@ pub spec fn Class.links(self, inputs: [Input]) -> Bool {
 
 // A selected pair of an input's columns that are in two different classes, whose positions are
 // given in order, as are their columns. No pair of values has more than `heaviest` rows.
-pub data DoubleKey {
-  place: Size,
-  classes: (Size, Size),
-  columns: (Column, Column),
-  distinct: F64,
-  spread: List<Column>,  // the columns that `distinct` takes to be evenly spread
-  heaviest: Int,
-}
+pub data DoubleKey { place: Size, classes: (Size, Size), columns: (Column, Column), heaviest: Int }
 
 // Whether the record has this value for each of the class's keys that's from this place.
 pub spec fn Class.finds(self, place: Size, record: Record, item: Value) -> Bool {
@@ -365,20 +358,11 @@ fn find_double_keys(tables: Scope, simple: Plan) -> List<DoubleKey> {
       other = simple.classes.find_where(class => class.has(second)) else continue
       if one == other { continue }
 
-      joint = selected.joint
-      allowed =
-        joint.count(simple.filter.tested_values([first]), simple.filter.tested_values([second]))
-      present = joint.count(value_set.not_null(), value_set.not_null())
-      distinct = F64(joint.distinct) * count.share(allowed.both.estimate, present.both.estimate)
       found.push(DoubleKey {
         place,
         classes: (min(one, other), max(one, other)),
         columns: if one < other { (first, second) } else { (second, first) },
-        distinct: max(distinct, 1.0),
-        spread: [(first, allowed.first), (second, allowed.second)].filter_map(((column, rows)) => {
-          if rows.is_exact() { none } else { column }
-        }),
-        heaviest: joint.heaviest,
+        heaviest: selected.joint.heaviest,
       })
     }
   }

@@ -46,8 +46,8 @@ fn seconds(tallies: [PairTally]) -> List<Tally> {
   tallies.map(tally => Tally { value: tally.second, rows: tally.rows })
 }
 
-// The same rows, seen by each of the columns.
-type Cell { first: Bucket, second: Bucket, tallies: ProofOnly<List<PairTally>> }
+// The same rows, seen by each of the columns. They have `distinct` different pairs of values.
+type Cell { first: Bucket, second: Bucket, distinct: Int, tallies: ProofOnly<List<PairTally>> }
   claim @first.rows == @tallies.sum(tally => tally.rows)
   claim every set: ValueSet {
     rows_in(@first.tallies, set)
@@ -64,13 +64,17 @@ fn Cell.of(tallies: [PairTally]) -> Cell {
   first = bucket.of(bucket.gather(firsts(tallies)))
   spec any_value = value_set.everything()
   prove rows_in(first.tallies, any_value) == first.rows
-  Cell { first, second: bucket.of(bucket.gather(seconds(tallies))), tallies: proof_only(tallies) }
+  Cell {
+    first,
+    second: bucket.of(bucket.gather(seconds(tallies))),
+    distinct: tallies.size,
+    tallies: proof_only(tallies),
+  }
 }
 
-// `distinct` and `heaviest` are for joins, so they leave out the pairs that have a NULL.
+// `heaviest` is for joins, so it leaves out the pairs that have a NULL.
 pub type Pair {
   cells: List<Cell>,
-  pub readonly distinct: Int,
   pub readonly heaviest: Int,
   pub readonly tallies: ProofOnly<List<PairTally>>,
 }
@@ -178,12 +182,7 @@ pub fn of(tallies: [PairTally], common_pairs: Size, axis: Detail) -> Pair {
     one_tally_each(tallies, first, second)
   }
 
-  Pair {
-    cells,
-    distinct: joinable.size,
-    heaviest: joinable.max() else 0,
-    tallies: proof_only(tallies),
-  }
+  Pair { cells, heaviest: joinable.max() else 0, tallies: proof_only(tallies) }
 }
 
 fn place_of(tally: PairTally, threshold: Int, across: Histogram, down: Histogram) -> Place {
@@ -191,8 +190,9 @@ fn place_of(tally: PairTally, threshold: Int, across: Histogram, down: Histogram
   :grid(across.place_of(tally.first), down.place_of(tally.second))
 }
 
-// The count of the rows that are in both sets, and those for each set by itself.
-pub data Joint { both: Count, first: Count, second: Count }
+// The count of the rows that are in both sets, and those for each set by itself. `distinct` is
+// a guess at how many different pairs of values are in both.
+pub data Joint { both: Count, first: Count, second: Count, distinct: F64 = 0.0 }
 
 pub fn Pair.count(self, first: ValueSet, second: ValueSet) -> Joint {
   claim result.both.allows(rows_in_both(@tallies, first, second))
@@ -207,6 +207,7 @@ pub fn Pair.count(self, first: ValueSet, second: ValueSet) -> Joint {
     joint.both = joint.both.plus(in_both)
     joint.first = joint.first.plus(in_first)
     joint.second = joint.second.plus(in_second)
+    joint.distinct += F64(cell.distinct) * in_both.estimate / F64(cell.first.rows)
   }
 
   joint

@@ -149,6 +149,29 @@ fn count_pair(
   passing
 }
 
+// Guesses how many different pairs of values pass the tests on a selected pair's columns.
+pub fn distinct_pairs(
+  source: Summary,
+  selected: ColumnPair,
+  first: Test,
+  second: Test,
+  edit assumed: List<Assumption>,
+) -> F64 {
+  proved require first.column.name == selected.first and second.column.name == selected.second
+  proved require selected.describes(source.records)
+
+  joint = selected.joint.count(first.values, second.values)
+  if not joint.first.is_exact() { note_spread(edit assumed, first.column) }
+  if not joint.second.is_exact() { note_spread(edit assumed, second.column) }
+  if not joint.both.is_exact() {
+    note_independence(edit assumed, :independent_in_cells, [[first.column], [second.column]])
+  }
+
+  // The histograms can tell a common value from the others in its cell, so their rows set limits.
+  rows = count_pair(source, selected, first, second, edit assumed).estimate
+  max(min(joint.distinct, rows), count.share(rows, F64(selected.joint.heaviest)))
+}
+
 fn count_test(source: Summary, test: Test, edit assumed: List<Assumption>) -> Count {
   claim result.allows(source.records.count(record => test.passes(record.as_row())))
 

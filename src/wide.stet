@@ -208,16 +208,18 @@ fn Wide.weigh_tests(self, simple: Plan, rest: Network, edit assumed: List<Assump
   factor
 }
 
-// `plain` is the plan's network with no links, and `rest` is that for the rest of the plan.
+// `own` and `plain` are the plan's scope and network with no links, and `rest` is the network for
+// the rest of the plan.
 pub fn Wide.guess_rows(
   self,
+  own: Scope,
   simple: Plan,
   plain: Network,
   rest: Network,
   edit assumed: List<Assumption>,
 ) -> F64 {
-  beside_links = join_guess.match_beside_links(plain, @groups, edit assumed)
-  rows = join_guess.guess_rows(@tables, rest, @steps, beside_links, edit assumed)
+  beside_links = join_guess.match_beside_links(own, simple, plain, @groups, edit assumed)
+  rows = join_guess.guess_rows(@tables, simple, rest, @steps, beside_links, edit assumed)
     * @weigh_tests(simple, rest, edit assumed)
 
   // A group's test may have been written on any of its columns.
