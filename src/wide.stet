@@ -19,6 +19,7 @@ import ./scope { Scope }
 import ./selection
 import ./star { Step, are_in_order }
 import ./value
+import ./matching
 
 pub type Wide {
   pub readonly tables: Scope,
@@ -218,7 +219,7 @@ pub fn Wide.guess_rows(
   rest: Network,
   edit assumed: List<Assumption>,
 ) -> F64 {
-  beside_links = join_guess.match_beside_links(own, simple, plain, @groups, edit assumed)
+  beside_links = matching.match_beside_links(own, simple, plain, @groups, edit assumed)
   rows = join_guess.guess_rows(@tables, simple, rest, @steps, beside_links, edit assumed)
     * @weigh_tests(simple, rest, edit assumed)
 
