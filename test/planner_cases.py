@@ -72,3 +72,15 @@ with server.running(SALE_PAIRS + OFFER_PAIRS):
             (OFFERED, equals(alias, supplier=5), 80),
         ]:
             assert is_close(answer := ask(plan, condition), rows), (rows, answer)
+
+# A two-column join's pairs still count when other tables are joined to its columns.
+server.write_table("parts", ["id"], ([i] for i in range(2000)))
+server.write_table("suppliers", ["id"], ([i] for i in range(1000)))
+WITH_PARTS = e.join(OFFERED, e.scan(2, "parts"), ((0, "part"), (2, "id")))
+WITH_BOTH = e.join(WITH_PARTS, e.scan(3, "suppliers"), ((0, "supplier"), (3, "id")))
+
+for links in [[], ["lines:part=parts:id"], ["offers:part=parts:id", "lines:supplier=suppliers:id"]]:
+    with server.running(OFFER_PAIRS, links):
+        for plan in [WITH_PARTS, WITH_BOTH]:
+            assert is_close(answer := ask(plan), 80_000), (links, answer)
+            assert is_close(answer := ask(plan, e.compare((2, "id"), "<", 200)), 8000), (links, answer)
