@@ -1,11 +1,12 @@
 import random { Rng }
 import ./condition { Condition }
 import ./estimator
+import ./link { Link }
 import ./linker { Linker }
 import ./load
 import ./query { Equality, Query, Scan }
 import ./samples { compare, joins, pick }
-import ./catalog
+import ./catalog { Catalog }
 
 const size = 12
 
@@ -24,18 +25,19 @@ fn random_pairs(edit rng: Rng) -> List<(Int, Int, Int)> {
   pairs
 }
 
-// The table `few` has each of the pairs once with each c from 0 to 2. Both have the pair selected.
+// The table `few` has each of the pairs once with each c from 0 to 2.
 fn pair_tables(pairs: [(Int, Int, Int)]) -> List<(Text, Text)> {
   many = pairs.map(((a, b, rows)) => "{a},{b}\n".repeat(rows)).join("")
   few = pairs.map(((a, b, _)) => "{a},{b},0\n{a},{b},1\n{a},{b},2\n").join("")
   [("many", "a,b\n{many}"), ("few", "a,b,c\n{few}")]
 }
 
-fn catalog_of(files: [(Text, Text)]) -> catalog.Catalog {
-  var linker = Linker([])
+// Each table whose first columns are a and b has that pair selected.
+fn catalog_of(files: [(Text, Text)], links: [Str] = []) -> Catalog {
+  var linker = Linker(links.filter_map(each => Link.parse(each)))
   for (name, text) in files {
     choices = [load.PairChoice { table_name: name, first: "a", second: "b" }]
-    load.add_table(edit linker, name, text, choices)
+    load.add_table(edit linker, name, text, choices.filter(_ => text.starts_with("a,b")))
   }
 
   linker.finish()
@@ -43,7 +45,7 @@ fn catalog_of(files: [(Text, Text)]) -> catalog.Catalog {
 
 // The tables' aliases are 0, 1 and so on.
 fn estimate_of(
-  known: catalog.Catalog,
+  known: Catalog,
   tables: Str,
   equalities: [Equality],
   conditions: [Condition],
@@ -79,5 +81,48 @@ test "conditions on a two-column key get the true count, if each row has its mat
     // The condition on c keeps the upper bound from hiding an estimate that's too high.
     conditions = [within("0.a", on_a), within("1.b", on_b), compare("1.c", :less, 1)]
     expect estimate_of(known, "many few", on_both, conditions) == rows
+  }
+}
+
+fn ids_table(name: Str, ids: [Int]) -> (Text, Text) {
+  (name, "id\n{ids.map(id => "{id}\n").join("")}")
+}
+
+test "a two-column key keeps its true count with other tables joined to its columns" (seed: u32) {
+  var rng = random.new(seed)
+  pairs = random_pairs(edit rng)
+
+  // `some` lacks some values, and `twice` repeats each. Only `some` is related to the key's pairs.
+  all = List.filled_by(size, id => id)
+  kept = all.filter(id => id == 0 or id == size - 1 or rng.below(2) == 0)
+  files = pair_tables(pairs)
+    + [ids_table("some", kept), ids_table("all", all), ids_table("twice", all + all)]
+  links = [
+    "many:a=some:id", "many:a=all:id", "many:b=all:id", "few:a=all:id", "few:b=all:id",
+  ].filter(_ => rng.below(3) == 0)
+  known = catalog_of(files, links)
+  for _ in 0..10 {
+    var tables = "many few", equalities = copy on_both, copies = 1, has_some = false
+    for alias in 2..3 + rng.below(3) {
+      name = if has_some {
+        pick<Str>(edit rng, ["all", "twice"])
+      } else {
+        pick<Str>(edit rng, ["all", "twice", "some"])
+      }
+
+      on = if name == "some" { "a" } else { pick<Str>(edit rng, ["a", "b"]) }
+      tables.add(" {name}")
+      equalities.push(joins("{rng.below(2)}.{on}", "{alias}.id"))
+      has_some = has_some or name == "some"
+      if name == "twice" { copies *= 2 }
+    }
+
+    on_a = random_range(edit rng)
+    rows = pairs.sum(((a, _, each)) => {
+      if on_a.0 <= a < on_a.1 and (kept.has(a) or not has_some) { each } else { 0 }
+    })
+
+    conditions = [within("0.a", on_a), compare("1.c", :less, 1)]
+    expect estimate_of(known, tables, equalities, conditions) == rows * copies
   }
 }
