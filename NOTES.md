@@ -28,6 +28,7 @@ SPEC.md is a brief, so these were decided here.
 12. The minimum estimate never lowers an estimate, and never changes a bound or a refusal.
 13. A reply has kind 6, "raised to the minimum", exactly when its estimate is higher than it would be with no minimum. Any other reply is just as it is with none.
 14. Conditions on a two-column join's own columns are estimated as well for common values as for others.
+15. A two-column join's pairs still count when other tables are joined to either of its columns, with or without links.
 
 ## Other rules
 - The estimate is worked out to about 15 digits and rounded to the nearest row, but it's at least 1 unless the upper bound is 0.
@@ -39,7 +40,7 @@ SPEC.md is a brief, so these were decided here.
 - If a request has several faults, the refusal names one of them, and which may depend on its order.
 - The lower bound is 0 for alternatives that still span several scans once simplified, for a join on two columns or in a cycle, and for an equality within one scan. A star's alternatives are bounded as one table's are.
 - If my own conditions could use two selected pairs that share a column, the one that was given first is used. A pair that needs a join for one of its columns comes after those, and last of all if that join drops no rows. A condition that asks no more than its column's join does counts as part of the join.
-- A join on two columns is estimated as one key only if each of its tables has that pair selected.
+- A join on two columns is estimated as one key among the tables that have that pair selected. Any other table is matched a column at a time, with the one whose rows are the most concentrated on a few pairs.
 - The form of dates, times or codes is found for each bucket, so a stray value, such as "unknown" or a date that doesn't exist, only makes its own bucket rough.
 - One column's times may differ in their separator, their fraction and their Z, and may have a leap second. Where they differ, an estimate can miss a value or two at each end of a range and at a bucket's edges.
 - A form never changes the bounds. So a range that has no room for a value, such as `day = "2021-02-31"`, is usually estimated at 1 and not 0.

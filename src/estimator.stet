@@ -11,6 +11,7 @@ import ./filter
 import ./join_bounds
 import ./join_classes
 import ./join_guess
+import ./matching { View }
 import ./network { Network }
 import ./plan { Plan }
 import ./query { Equality, Query, Refusal, Scan }
@@ -117,7 +118,8 @@ fn answer_plan(catalog: Catalog, tables: Scope, simple: Plan) -> Answer {
     return answer_by_links(wide.of(catalog, tables, steps), tables, simple, joined)
   }
 
-  guess = join_guess.guess_rows(tables, simple, joined, [], [], edit assumed)
+  plain = View { tables, joined }
+  guess = join_guess.guess_rows(simple, plain, plain, [], Map(), edit assumed)
   answer.of(join_bounds.of(joined), guess, assumed)
 }
 
@@ -133,7 +135,7 @@ fn answer_by_links(stars: Wide, tables: Scope, simple: Plan, plain: Network) -> 
   var bounds = join_bounds.of(plain), assumed = List<Assumption>()
   paired = stars.paired_columns(simple)
   rest = network.of(stars.tables, stars.rest_of(simple, paired), edit assumed)
-  guess = stars.guess_rows(tables, simple, plain, rest, edit assumed)
+  guess = stars.guess_rows(simple, View { tables, joined: plain }, rest, edit assumed)
 
   // An estimate can only be zero if its upper bound is.
   proof rest_has_a_row(stars, simple, rest.plan)

@@ -1,42 +1,42 @@
 // Estimates the size of a join, and notes what that assumes.
-import ./assumption { Assumption, note_independence, note_spread }
+import ./assumption { Assumption, note_independence }
 import ./condition { Column }
 import ./count
 import ./filter { Filter }
-import ./join_key
-import ./network { Class, Division, DoubleKey, Network }
+import ./matching { StandIns, View }
+import ./network { Division, Network }
 import ./plan { Plan }
 import ./scope { Scope }
 import ./selection
 import ./star { Step }
-import ./matching
 
-// The child of each step has to be summarized by the rows that its root reaches, and the network
-// mustn't have the steps' equalities. A scan that's in no step is a star by itself.
+// `plain` is the plan with no links. In `rest`, the child of each step has to be summarized by the
+// rows that its root reaches, and the network mustn't have the steps' equalities, whose columns are
+// in `linked`. A scan that's in no step is a star by itself.
 pub fn guess_rows(
-  tables: Scope,
   simple: Plan,
-  joined: Network,
+  plain: View,
+  rest: View,
   steps: [Step],
-  beside_links: [matching.Match],
+  linked: StandIns,
   edit assumed: List<Assumption>,
 ) -> F64 {
+  View { tables, joined } = rest
   var rows = 1.0
   for input in joined.inputs { rows *= input.rows.estimate }
 
   // A child's rows are some of those that reach its parent.
   for step in steps { rows = count.share(rows, F64(tables.rows_of(step.parent))) }
 
-  matches = matching.match_classes(tables, simple, joined, beside_links, edit assumed)
-  for each in matches { rows *= each.selectivity }
-
-  note_stars(tables, joined, steps, matches.flat_map(each => each.keys), edit assumed)
+  matched = matching.of(simple, plain, rest, linked, edit assumed)
+  rows *= matched.selectivity
+  note_stars(tables, joined, steps, matched.keys, edit assumed)
   for exclusion in joined.crossing { rows *= 1.0 - share_passing(tables, exclusion, edit assumed) }
 
   // The inputs' filters have a test on every key, so their columns stand for the rest of the query.
-  rest = joined.inputs.flat_map(input => input.filter.columns())
+  others = joined.inputs.flat_map(input => input.filter.columns())
     + steps.filter_map(step => reaching(tables, step))
-  parts = [rest] + joined.crossing.map(exclusion => exclusion.columns())
+  parts = [others] + joined.crossing.map(exclusion => exclusion.columns())
   note_independence(edit assumed, :independent_conditions, parts)
   rows
 }
@@ -55,9 +55,9 @@ fn note_stars(
   edit assumed: List<Assumption>,
 ) {
   roots = tables.sources.map(source => star.root_of(steps, source.alias))
+  key_columns = Set.of(keys.flatten() + joined.classes.flat_map(class => class.columns))
   for root, places in List.filled_by(roots.size, place => place).group_by(place => roots[place]) {
     own_keys = keys.filter(key => roots[tables.place_of(key[0])] == root)
-    key_columns = Set.of(own_keys.flatten())
     conditions = places.map(place => conditions_on(tables, joined, steps, place, key_columns))
     note_independence(
       edit assumed,

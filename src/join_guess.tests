@@ -5,7 +5,8 @@ import ./link { Link }
 import ./linker { Linker }
 import ./load
 import ./query { Equality, Query, Scan }
-import ./samples { compare, joins, pick }
+import ./samples { column, compare, equals, joins, pick }
+import ./answer { Answer, whole }
 import ./catalog { Catalog }
 
 const size = 12
@@ -44,16 +45,15 @@ fn catalog_of(files: [(Text, Text)], links: [Str] = []) -> Catalog {
 }
 
 // The tables' aliases are 0, 1 and so on.
-fn estimate_of(
+fn ask(
   known: Catalog,
   tables: Str,
   equalities: [Equality],
-  conditions: [Condition],
-) -> Int {
+  conditions: [Condition] = [],
+) -> Answer {
   names = tables.words().list()
   scans = List.filled_by(names.size, i => Scan { alias: u8(i), table_name: names[i] })
-  given = estimator.estimate(known, Query { scans, conditions, equalities })
-  "{given.estimate}".to_int() else panic("too big")
+  estimator.estimate(known, Query { scans, conditions, equalities })
 }
 
 // One value, a range or all of them, as the first value and the one after the last.
@@ -80,7 +80,7 @@ test "conditions on a two-column key get the true count, if each row has its mat
 
     // The condition on c keeps the upper bound from hiding an estimate that's too high.
     conditions = [within("0.a", on_a), within("1.b", on_b), compare("1.c", :less, 1)]
-    expect estimate_of(known, "many few", on_both, conditions) == rows
+    expect ask(known, "many few", on_both, conditions).estimate == whole(rows)
   }
 }
 
@@ -123,6 +123,45 @@ test "a two-column key keeps its true count with other tables joined to its colu
     })
 
     conditions = [within("0.a", on_a), compare("1.c", :less, 1)]
-    expect estimate_of(known, tables, equalities, conditions) == rows * copies
+    expect ask(known, tables, equalities, conditions).estimate == whole(rows * copies)
   }
+}
+
+fn assumption_of(kind: assumption.Kind, parts: [Str]) -> Assumption {
+  Assumption { kind, parts: parts.map(part => part.words().map(column)) }
+}
+
+// Each a from 0 to 9 goes with one b from 0 to 4, and has a + 1 rows in `many`.
+fn keyed_tables(links: [Str] = []) -> Catalog {
+  many = List.filled_by(10, a => "{a},{a % 5}\n".repeat(a + 1)).join("")
+  one = List.filled_by(10, a => "{a},{a % 5}\n").join("")
+  ids = [ids_table("all", List.filled_by(10, id => id)), ids_table("some", [0, 2, 4, 9])]
+  catalog_of([("many", "a,b\n{many}"), ("one", "a,b\n{one}")] + ids, links)
+}
+
+test "a pair's columns are only named as independent if further keys leave out values of both" {
+  equalities = on_both + [joins("0.a", "2.id"), joins("0.b", "3.id")]
+  as_one_key = assumption_of(:matching_keys, ["0.a 0.b", "1.a 1.b"])
+  expect ask(keyed_tables(), "many one some all", equalities).assumptions == [as_one_key]
+  expect ask(keyed_tables(), "many one some some", equalities).assumptions
+    == [as_one_key, assumption_of(:independent_keys, ["0.a", "0.b"])]
+}
+
+test "a two-column key that has a link keeps its count with a condition and a third table" {
+  known = keyed_tables(["many:a=one:a"])
+  equalities = on_both + [joins(each("0.a", "1.a", "0.b", "1.b"), "2.id")]
+  expect ask(known, "many one all", equalities).estimate == whole(55)
+  expect ask(known, "many one all", equalities, [equals("0.b", 4)]).estimate == whole(15)
+}
+
+test "two-column keys that share a column both count" {
+  rows = List.filled_by(20, a => "{a},{a % 5},{a % 4}\n").join("")
+  choices = ["t:a,b", "t:a,c"].filter_map(each => load.PairChoice.parse(each))
+  var linker = Linker([])
+  load.add_table(edit linker, "t", "a,b,c\n{rows}", choices)
+  expect ask(
+    linker.finish(),
+    "t t t",
+    on_both + [joins("0.a", "2.a"), joins("0.c", "2.c")],
+  ).estimate == whole(20)
 }

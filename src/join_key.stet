@@ -237,12 +237,12 @@ pub fn JoinKey.share_found_in(self, other: JoinKey) -> F64 {
 
 // Returns the position of the key that the others are compared with. It has the fewest values,
 // since a value that it lacks joins nothing.
-fn find_hub(keys: [JoinKey], distinct: fn(JoinKey) -> F64) -> Size {
+fn find_hub(keys: [read JoinKey], distinct: fn(JoinKey) -> F64) -> Size {
   keys.find_min_by(key => (distinct(key), -key.heaviest)) else panic("a join has keys")
 }
 
 // Guesses the chance that a row of each key, taken at random, all have the same value.
-pub fn selectivity(keys: [JoinKey]) -> F64 {
+pub fn selectivity(keys: [read JoinKey]) -> F64 {
   hub = find_hub(keys, key => key.distinct)
   keys[hub].bands.sum(band => {
     var chance = count.share(band.rows.estimate, keys[hub].rows.estimate)
@@ -255,7 +255,7 @@ pub fn selectivity(keys: [JoinKey]) -> F64 {
 }
 
 // Returns, for each key, whether `selectivity` has to guess where in a bucket its rows lie.
-pub fn guess_spread(keys: [JoinKey]) -> List<Bool> {
+pub fn guess_spread(keys: [read JoinKey]) -> List<Bool> {
   hub = find_hub(keys, key => key.distinct)
   List.filled_by(keys.size, at => {
     compared = if at == hub { keys } else { keys[hub..=hub] }
@@ -307,6 +307,9 @@ pub fn JoinKey.fewest_matches(self, other: JoinKey) -> Int {
   other.bands.map(band => @fewest_rows_in(band.span)).min() else 0
 }
 
+// Whether each row of `other` is known to match the same number of this key's rows.
+pub fn JoinKey.matches_evenly(self, other: JoinKey) -> Bool { @fewest_matches(other) == @heaviest }
+
 pub spec fn allow_the_same(keys: [JoinKey]) -> Bool {
   every key in keys { key.column.allowed == keys[0].column.allowed }
 }
@@ -330,7 +333,7 @@ pub fn joined_rows(keys: [JoinKey]) -> Bounds {
     result.allows(cross_product.of(scans_of(keys)).count(row => are_matched(row, keys)))
   }
 
-  hub = find_hub(keys, key => key.plain_distinct)
+  hub = find_hub(keys.map(key => key), key => key.plain_distinct)
   var total = Bounds { lower: whole(0), upper: whole(0) }
   for at, band in keys[hub].bands {
     spec done = keys[hub].bands[..at]

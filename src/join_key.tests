@@ -13,7 +13,7 @@ fn key_of(numbers: [Int], allowed: ValueSet = value_set.not_null()) -> JoinKey {
 }
 
 fn guessed_rows(keys: [JoinKey]) -> F64 {
-  var rows = selectivity(keys)
+  var rows = selectivity(keys.map(key => key))
   for key in keys { rows *= key.rows.estimate }
 
   rows.round()

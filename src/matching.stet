@@ -1,166 +1,218 @@
 // Guesses the chance that a row of each scan has the same values in the columns that are joined.
-import ./assumption
-import ./condition
+// Columns are matched a few at a time, and one of them then stands in for the others.
+import ./assumption { Assumption, note_independence, note_spread }
+import ./condition { Column }
 import ./count
-import ./join_key
-import ./network
-import ./plan
-import ./scope
-import ./selection
+import ./join_key { JoinKey }
+import ./network { DoubleKey, Network }
+import ./plan { Plan }
+import ./scope { Scope }
+import ./selection { Variety }
 
-// Keys that have to be equal, and the chance that they are. Each key is one column or two.
-pub data Match { keys: List<List<condition.Column>>, selectivity: F64 }
+// A network, and the summaries that it was made from.
+pub data View { tables: read Scope, joined: read Network }
 
-// Two classes are matched as one if each of their columns is in just one pair between them.
-pub fn match_classes(
-  tables: scope.Scope,
-  simple: plan.Plan,
-  joined: network.Network,
-  beside_links: [Match],
-  edit assumed: List<assumption.Assumption>,
-) -> List<Match> {
-  var matches = List<Match>(), is_matched = List.filled(joined.classes.size, false)
-  for (first, second), keys in joined.double_keys.group_by(key => key.classes) {
-    if is_matched[first] or is_matched[second] { continue }
-    both = match_double(
-      tables,
-      simple,
-      joined.classes[first],
-      joined.classes[second],
-      keys,
-      edit assumed,
-    ) else continue
-    assumed.push(assumption.Assumption { kind: :matching_keys, parts: both.keys })
-    matches.push(both)
-    is_matched[first] = true
-    is_matched[second] = true
-  }
+// For each column that has been matched, the one whose values are most like the joined rows'.
+pub type StandIns = Map<Column, Column>
 
-  for number, class in joined.classes {
-    if is_matched[number] { continue }
-    if beside_links.first_where(
-      each => class.columns.all(column => each.keys.flatten().has(column))
-    ) is some(both) {
-      assumed.push(assumption.Assumption { kind: :matching_keys, parts: both.keys })
-      matches.push(both)
-      continue
-    }
-
-    note_spreads(class, edit assumed)
-    keys = class.columns.map(column => [column].list())
-    if not class.keys.all(key => key.is_known()) {
-      assumed.push(assumption.Assumption { kind: :matching_keys, parts: keys })
-    }
-
-    matches.push(Match { keys, selectivity: join_key.selectivity(class.keys) })
-  }
-
-  matches
+pub type Matching {
+  pub readonly selectivity: F64 = 1.0,
+  pub readonly keys: List<List<Column>> = [],  // Each is one column or two.
+  stand_ins: StandIns,
+  doubles: List<List<Column>> = [],  // the pair that stands in for each two-column match
 }
 
-fn note_spreads(class: network.Class, edit assumed: List<assumption.Assumption>) {
-  for at, is_guessed in join_key.guess_spread(class.keys) {
-    if is_guessed { assumption.note_spread(edit assumed, class.columns[at]) }
+pub fn Matching.stand_in(self, column: Column) -> Column { @stand_ins.get(column) else column }
+
+// `plain` has all of the plan's equalities. `rest` has those that are left once links have matched
+// the columns in `linked`.
+pub fn of(
+  simple: Plan,
+  plain: View,
+  rest: View,
+  linked: StandIns,
+  edit assumed: List<Assumption>,
+) -> Matching {
+  var matching = Matching { stand_ins: linked }
+
+  // Where pairs compete for a column, the one that the most scans have wins.
+  groups =
+    plain.joined.double_keys.group_by(key => key.classes).values().sorted_by(keys => -keys.size)
+  for keys in groups {
+    apart = matching.still_apart(keys, [0, 1])
+    if apart.size < 2 { continue }
+    both = match_double(simple, rest, apart, matching.stand_ins, edit assumed)
+    matching.add_double(both, edit assumed)
+  }
+
+  for keys in groups {
+    for side in 0..2 {
+      for link, beside in keys.group_by(key => linked.get(key.columns[side])) {
+        if link is none { continue }
+        apart = matching.still_apart(beside, [1 - side])
+        if apart.size < 2 { continue }
+        both = match_beside_link(simple, plain, apart, side, edit assumed)
+        matching.add_double(both, edit assumed)
+      }
+    }
+  }
+
+  matching.add_singles(simple, rest, edit assumed)
+  matching
+}
+
+// Leaves out each key that has already been matched with an earlier one, on any of these sides.
+fn Matching.still_apart(self, keys: [DoubleKey], sides: [Int]) -> List<DoubleKey> {
+  var apart = List<DoubleKey>(), taken = List<Column>()
+  for key in keys {
+    own = sides.map(side => @stand_in(key.columns[side]))
+    if own.any(column => taken.has(column)) { continue }
+    taken.extend(own)
+    apart.push(key)
+  }
+
+  apart
+}
+
+// Selected pairs that have to be equal, and the chance that they are. `hub` is one of them.
+data Double { keys: List<List<Column>>, hub: List<Column>, selectivity: F64 }
+
+fn Matching.add_double(edit self, both: Double, edit assumed: List<Assumption>) {
+  for side, column in both.hub {
+    (kept, matched) = (@stand_in(column), both.keys.map(key => @stand_in(key[side])))
+    for _, edit stand_in in @stand_ins {
+      if matched.has(stand_in) { stand_in = kept }
+    }
+
+    for each in matched { @stand_ins[each] = kept }
+  }
+
+  assumed.push(Assumption { kind: :matching_keys, parts: both.keys })
+  @selectivity *= both.selectivity
+  @keys.extend(both.keys)
+  @doubles.push(both.hub)
+}
+
+// Matches the columns that are left in each class.
+fn Matching.add_singles(edit self, simple: Plan, rest: View, edit assumed: List<Assumption>) {
+  paired = @doubles.flatten().map(column => @stand_in(column))
+  var uneven = List<Column>()
+  for class in rest.joined.classes {
+    columns = class.columns.filter(column => @stand_in(column) == column)
+    if columns.size < 2 { continue }
+    keys = columns.map(column => rest.key_of(column))
+    if not keys.all(key => key.is_known()) {
+      assumed.push(Assumption { kind: :matching_keys, parts: columns.map(each => [each].list()) })
+    }
+
+    @selectivity *= match_single(columns, keys, edit assumed)
+    for at, column in columns {
+      if not paired.has(column) {
+        @keys.push([column])
+      } else if any other, key in keys { other != at and not key.matches_evenly(keys[at]) } {
+        uneven.push(column)
+      }
+    }
+  }
+
+  // Where one column of a pair has values that match more rows than others, those are taken to have
+  // nothing to do with what's asked of the other column.
+  for hub in @doubles {
+    columns = hub.map(column => @stand_in(column))
+    if columns.any(column => uneven.has(column))
+        and columns.all(column => uneven.has(column) or rest.is_narrowed(simple, column)) {
+      note_independence(edit assumed, :independent_keys, hub.map(each => [each].list()))
+    }
   }
 }
 
-// Finds the joins on selected pairs in which one of the two classes is a group of linked columns.
-// Each one's selectivity is the chance that the other class matches, given that the link does.
-pub fn match_beside_links(
-  tables: scope.Scope,
-  simple: plan.Plan,
-  plain: network.Network,
-  groups: [List<condition.Column>],
-  edit assumed: List<assumption.Assumption>,
-) -> List<Match> {
-  var matches = List<Match>()
-  for (first, second), keys in plain.double_keys.group_by(key => key.classes) {
-    linked = [first, second].first_where(at => groups.has(plain.classes[at].columns)) else continue
-    both = match_double(
-      tables,
-      simple,
-      plain.classes[first],
-      plain.classes[second],
-      keys,
-      edit assumed,
-    ) else continue
-    selectivity = count.share(both.selectivity, join_key.selectivity(plain.classes[linked].keys))
-    matches.push(Match { keys: both.keys, selectivity })
+fn View.key_of(self, column: Column) -> read JoinKey {
+  for class in @joined.classes {
+    if class.columns.find(column) is some(at) { return class.keys[at] }
   }
 
-  matches
+  panic("the column is joined")
+}
+
+// Whether the plan's test on the column may leave out any rows.
+fn View.is_narrowed(self, simple: Plan, column: Column) -> Bool {
+  @tables.histogram_of(column).count(simple.filter.tested_values([column])).lower
+    < @tables.rows_of(column.alias)
+}
+
+fn match_single(columns: [Column], keys: [read JoinKey], edit assumed: List<Assumption>) -> F64 {
+  for at, is_guessed in join_key.guess_spread(keys) {
+    if is_guessed { note_spread(edit assumed, columns[at]) }
+  }
+
+  join_key.selectivity(keys)
 }
 
 // Assumes that each pair of values in the input with the fewest is also in the others.
 fn match_double(
-  tables: scope.Scope,
-  simple: plan.Plan,
-  first: network.Class,
-  second: network.Class,
-  keys: [network.DoubleKey],
-  edit assumed: List<assumption.Assumption>,
-) -> Match? {
-  if keys.map(key => key.columns.0).sorted() != first.columns { return none }
-  if keys.map(key => key.columns.1).sorted() != second.columns { return none }
-  note_spreads(first, edit assumed)
-  note_spreads(second, edit assumed)
+  simple: Plan,
+  view: View,
+  keys: [DoubleKey],
+  stand_ins: StandIns,
+  edit assumed: List<Assumption>,
+) -> Double {
   counted = keys
-    .map(key => PairKey {
-      columns: key.columns,
-      distinct: distinct_pairs(tables, simple, key, edit assumed),
-    })
-    .sorted_by(key => key.distinct)
-
+    .map(key => (key.columns.list(), view.variety_of(simple, key, edit assumed)))
+    .sorted_by(((_, variety)) => variety.distinct)
   var chance = 1.0
-  for key in counted[1..] { chance /= key.distinct }
+  for (_, variety) in counted[1..] { chance /= variety.distinct }
 
-  (in_first, in_second) = counted[0].columns
+  sides = [0, 1].map(side => counted.map(((key, _)) => stand_ins.get(key[side]) else key[side]))
   on_one = min(
-    most_on_one(first, in_first, chance, is_narrowed(tables, second)),
-    most_on_one(second, in_second, chance, is_narrowed(tables, first)),
+    view.most_on_one(simple, sides[0], sides[1], chance, edit assumed),
+    view.most_on_one(simple, sides[1], sides[0], chance, edit assumed),
   )
-  Match {
-    keys: keys.map(key => [key.columns.0, key.columns.1].list()),
-    selectivity: min(chance, on_one),
-  }
+
+  // The joined rows take after the key whose rows are the most concentrated on a few pairs.
+  (hub, _) = counted.min_by(((_, variety)) => -variety.concentration) else panic("there are keys")
+  Double { keys: keys.map(key => key.columns.list()), hub, selectivity: min(chance, on_one) }
 }
 
-data PairKey { columns: (condition.Column, condition.Column), distinct: F64 }
+// For keys whose columns on one side are linked. Its selectivity is the chance that the other side
+// matches, given that the link does.
+fn match_beside_link(
+  simple: Plan,
+  plain: View,
+  keys: [DoubleKey],
+  side: Size,
+  edit assumed: List<Assumption>,
+) -> Double {
+  both = match_double(simple, plain, keys, Map(), edit assumed)
+  by_link = join_key.selectivity(keys.map(key => plain.key_of(key.columns[side])))
+  Double { ..both, selectivity: count.share(both.selectivity, by_link) }
+}
 
-// Whether the test on a class may leave out any rows.
-fn is_narrowed(tables: scope.Scope, class: network.Class) -> Bool {
-  any at, key in class.keys { key.rows.lower < tables.rows_of(class.columns[at].alias) }
+fn View.variety_of(self, simple: Plan, key: DoubleKey, edit assumed: List<Assumption>) -> Variety {
+  source = @tables.sources[key.place]
+  selected = source.summary.pairs.first_where(each => key.columns.all(column => each.has(column)))
+    else panic("a double key is a selected pair")
+  first = simple.filter.test_on(Column { alias: source.alias, name: selected.first })
+  second = simple.filter.test_on(Column { alias: source.alias, name: selected.second })
+  selection.variety(source.summary, selected, first, second, edit assumed)
 }
 
 // Matching on both columns is never likelier than matching on one. But a test on the other column
 // can change which of this one's values are common, and then only the missing values are a limit.
-fn most_on_one(
-  class: network.Class,
-  hub: condition.Column,
+// The first of the columns is from the key with the fewest pairs.
+fn View.most_on_one(
+  self,
+  simple: Plan,
+  columns: [Column],
+  others: [Column],
   chance: F64,
-  is_other_narrowed: Bool,
+  edit assumed: List<Assumption>,
 ) -> F64 {
-  on_one = join_key.selectivity(class.keys)
-  if not is_other_narrowed or on_one >= chance { return on_one }
+  keys = columns.map(column => @key_of(column))
+  on_one = match_single(columns, keys, edit assumed)
+  if on_one >= chance or not others.any(other => @is_narrowed(simple, other)) { return on_one }
 
-  at = class.columns.find(hub) else panic("the hub is in the class")
   var found = chance
-  for key in class.keys { found *= class.keys[at].share_found_in(key) }
+  for key in keys[1..] { found *= keys[0].share_found_in(key) }
 
   max(on_one, found)
-}
-
-fn distinct_pairs(
-  tables: scope.Scope,
-  simple: plan.Plan,
-  key: network.DoubleKey,
-  edit assumed: List<assumption.Assumption>,
-) -> F64 {
-  source = tables.sources[key.place]
-  selected = source.summary.pairs.first_where(
-    each => each.has(key.columns.0) and each.has(key.columns.1)
-  ) else panic("a double key is a selected pair")
-  first = simple.filter.test_on(condition.Column { alias: source.alias, name: selected.first })
-  second = simple.filter.test_on(condition.Column { alias: source.alias, name: selected.second })
-  max(selection.distinct_pairs(source.summary, selected, first, second, edit assumed), 1.0)
 }

@@ -66,7 +66,7 @@ pub spec fn Class.links(self, inputs: [Input]) -> Bool {
 
 // A selected pair of an input's columns that are in two different classes, whose positions are
 // given in order, as are their columns. No pair of values has more than `heaviest` rows.
-pub data DoubleKey { place: Size, classes: (Size, Size), columns: (Column, Column), heaviest: Int }
+pub data DoubleKey { place: Size, classes: (Size, Size), columns: [Column; 2], heaviest: Int }
 
 // Whether the record has this value for each of the class's keys that's from this place.
 pub spec fn Class.finds(self, place: Size, record: Record, item: Value) -> Bool {
@@ -361,7 +361,7 @@ fn find_double_keys(tables: Scope, simple: Plan) -> List<DoubleKey> {
       found.push(DoubleKey {
         place,
         classes: (min(one, other), max(one, other)),
-        columns: if one < other { (first, second) } else { (second, first) },
+        columns: if one < other { [first, second] } else { [second, first] },
         heaviest: selected.joint.heaviest,
       })
     }

@@ -190,9 +190,14 @@ fn place_of(tally: PairTally, threshold: Int, across: Histogram, down: Histogram
   :grid(across.place_of(tally.first), down.place_of(tally.second))
 }
 
-// The count of the rows that are in both sets, and those for each set by itself. `distinct` is
-// a guess at how many different pairs of values are in both.
-pub data Joint { both: Count, first: Count, second: Count, distinct: F64 = 0.0 }
+// The count of the rows that are in both sets, and those for each set by itself.
+pub data Joint {
+  both: Count,
+  first: Count,
+  second: Count,
+  distinct: F64 = 0.0,  // a guess at how many different pairs of values are in both
+  squares: F64 = 0.0,   // and at the sum of the square of each one's rows
+}
 
 pub fn Pair.count(self, first: ValueSet, second: ValueSet) -> Joint {
   claim result.both.allows(rows_in_both(@tallies, first, second))
@@ -208,6 +213,7 @@ pub fn Pair.count(self, first: ValueSet, second: ValueSet) -> Joint {
     joint.first = joint.first.plus(in_first)
     joint.second = joint.second.plus(in_second)
     joint.distinct += F64(cell.distinct) * in_both.estimate / F64(cell.first.rows)
+    joint.squares += F64(cell.first.rows) * in_both.estimate / F64(cell.distinct)
   }
 
   joint

@@ -149,14 +149,17 @@ fn count_pair(
   passing
 }
 
-// Guesses how many different pairs of values pass the tests on a selected pair's columns.
-pub fn distinct_pairs(
+// How many different pairs of values some rows have, and the chance that two have the same one.
+pub data Variety { distinct: F64, concentration: F64 }
+
+// Guesses the variety of the rows that pass the tests on a selected pair's columns.
+pub fn variety(
   source: Summary,
   selected: ColumnPair,
   first: Test,
   second: Test,
   edit assumed: List<Assumption>,
-) -> F64 {
+) -> Variety {
   proved require first.column.name == selected.first and second.column.name == selected.second
   proved require selected.describes(source.records)
 
@@ -169,7 +172,11 @@ pub fn distinct_pairs(
 
   // The histograms can tell a common value from the others in its cell, so their rows set limits.
   rows = count_pair(source, selected, first, second, edit assumed).estimate
-  max(min(joint.distinct, rows), count.share(rows, F64(selected.joint.heaviest)))
+  fewest = max(count.share(rows, F64(selected.joint.heaviest)), 1.0)
+  Variety {
+    distinct: max(min(joint.distinct, rows), fewest),
+    concentration: count.share(joint.squares, joint.both.estimate * joint.both.estimate),
+  }
 }
 
 fn count_test(source: Summary, test: Test, edit assumed: List<Assumption>) -> Count {

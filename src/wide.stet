@@ -11,6 +11,7 @@ import ./filter
 import ./join_classes
 import ./join_guess
 import ./link { Link }
+import ./matching { StandIns, View }
 import ./network { Network }
 import ./plan { Plan }
 import ./query { Equality }
@@ -19,7 +20,6 @@ import ./scope { Scope }
 import ./selection
 import ./star { Step, are_in_order }
 import ./value
-import ./matching
 
 pub type Wide {
   pub readonly tables: Scope,
@@ -209,18 +209,22 @@ fn Wide.weigh_tests(self, simple: Plan, rest: Network, edit assumed: List<Assump
   factor
 }
 
-// `own` and `plain` are the plan's scope and network with no links, and `rest` is the network for
-// the rest of the plan.
+// `plain` is the plan with no links, and `rest` is the network for the rest of the plan.
 pub fn Wide.guess_rows(
   self,
-  own: Scope,
   simple: Plan,
-  plain: Network,
+  plain: View,
   rest: Network,
   edit assumed: List<Assumption>,
 ) -> F64 {
-  beside_links = matching.match_beside_links(own, simple, plain, @groups, edit assumed)
-  rows = join_guess.guess_rows(@tables, simple, rest, @steps, beside_links, edit assumed)
+  var linked = StandIns()
+  for group in @groups {
+    narrowest = @narrowest(group)
+    for column in group { linked[column] = narrowest }
+  }
+
+  reached = View { tables: @tables, joined: rest }
+  rows = join_guess.guess_rows(simple, plain, reached, @steps, linked, edit assumed)
     * @weigh_tests(simple, rest, edit assumed)
 
   // A group's test may have been written on any of its columns.
