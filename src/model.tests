@@ -101,6 +101,31 @@ pub fn random_world(edit rng: Rng, has_links: Bool = false) -> World {
   world_of(tables, random_links(edit rng, tables), u32(rng.below(1 << 32)))
 }
 
+// `r` and `s` have every combination of some values of a and b, so those are independent. Some
+// values are commoner than others, and all are known exactly. `t` just has a, which is a key.
+pub fn independent_world(edit rng: Rng) -> World {
+  var tables = Map<Text, List<Record>>()
+  for table_name in table_names {
+    var records: List<Record> = [Map()]
+    for name in if table_name == "t" { column_names[..1] } else { column_names[..2] } {
+      var numbers = List.filled_by(1 + rng.below(5), _ => rng.below(5))
+      if table_name == "t" { numbers = Set.of(numbers).keys() }
+      records = records.flat_map(record => numbers.map(number => {
+        var longer = copy record
+        if number < 4 { longer[name] = number }
+        longer
+      }))
+    }
+
+    tables[table_name] = records
+  }
+
+  links = ["r:a=t:a", "r:b=t:a", "s:a=t:a"]
+    .filter(_ => rng.below(2) == 0)
+    .filter_map(each => Link.parse(each))
+  world_of(tables, links, u32(rng.below(1 << 32)), Resolution {}.column, Resolution {}.common_pairs)
+}
+
 // It has the same tables, pairs and resolutions.
 pub fn World.with_links(self, links: [Link]) -> World { world_of(@records, links, @seed) }
 
@@ -129,12 +154,13 @@ fn world_of(
   links: [Link],
   seed: u32,
   detail: Detail? = none,
+  common_pairs: Size? = none,
 ) -> World {
   var rng = random.new(seed), linker = Linker(links), details = List<Detail>()
   for name, records in tables {
     resolution = Resolution {
       column: detail else random_detail(edit rng),
-      common_pairs: rng.below(4),
+      common_pairs: common_pairs else rng.below(4),
       pair_axis: random_detail(edit rng),
     }
 
