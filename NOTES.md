@@ -29,6 +29,7 @@ SPEC.md is a brief, so these were decided here.
 13. A reply has kind 6, "raised to the minimum", exactly when its estimate is higher than it would be with no minimum. Any other reply is just as it is with none.
 14. Conditions on a two-column join's own columns are estimated as well for common values as for others.
 15. A two-column join's pairs still count when other tables are joined to either of its columns, with or without links.
+16. An alternative is weighed among the values that my other conditions on its columns, and my joins on them, allow. Only alternatives that share a column with each other may be rough.
 
 ## Other rules
 - The estimate is worked out to about 15 digits and rounded to the nearest row, but it's at least 1 unless the upper bound is 0.
@@ -37,6 +38,7 @@ SPEC.md is a brief, so these were decided here.
 - A contradiction across alternatives on several columns gets a limited search. It gives up on a group of related columns after a fixed amount of work, of a few milliseconds, and 22 comparisons can be too much. The bounds still hold then, but the estimate may be above zero.
 - The search for an exact star gives up after 10,000 chains. Only a query whose scans link to each other in very many ways has more, such as nine that each link to all the others. Its bounds still hold then, but may not be equal.
 - A scan is in one star only. So where two scans link to the same one, the estimate uses one of those links, and takes the other as a join with no link.
+- An alternative that's weighed by a join or another condition always names an assumption, unless the bounds are equal, even if its estimate happens to be exact. Its parts have all the columns that are joined to its own.
 - If a request has several faults, the refusal names one of them, and which may depend on its order.
 - The lower bound is 0 for alternatives that still span several scans once simplified, for a join on two columns or in a cycle, and for an equality within one scan. A star's alternatives are bounded as one table's are.
 - If my own conditions could use two selected pairs that share a column, the one that was given first is used. A pair that needs a join for one of its columns comes after those, and last of all if that join drops no rows. A condition that asks no more than its column's join does counts as part of the join.

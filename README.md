@@ -105,6 +105,7 @@ To read those claims, start at `reply_to` in src/main.stet and at src/estimator.
 | query, condition, scope | What's asked, and whether it fits the tables |
 | value, value_set, filter, simplify, contradiction, join_classes, plan | The normal form of a query |
 | count, selection | The rows of one table |
+| alternatives | The share of the rows that pass an alternative whose columns are joined, or tested elsewhere |
 | network, join_key, matching, join_guess, join_bounds | The rows of a join |
 | star, wide, star_bounds | The rows of a join that follows links |
 | estimator, answer, assumption | The answer |

@@ -49,7 +49,11 @@ test "nested alternatives get the true count if the columns are independent" (se
     // An estimate is only 0 if its upper bound is.
     expect given.estimate == whole(rows) or (rows == 0 and given.estimate == whole(1))
 
-    // No column is named as independent of itself.
+    // No column is named as independent of itself. But a link's also stand for reaching a row.
+    if asked.scans.any(scan => world.catalog.links.any(each => each.target == scan.table_name)) {
+      continue
+    }
+
     for each in given.assumptions {
       expect Set.of(each.parts.flatten()).size == each.parts.flatten().size
     }

@@ -111,13 +111,13 @@ fn answer_plan(catalog: Catalog, tables: Scope, simple: Plan) -> Answer {
 
   if simple.filter == filter.no_rows { return answer.no_rows() }
 
-  var assumed = List<Assumption>()
-  joined = network.of(tables, simple, edit assumed)
+  joined = network.of(tables, simple)
   steps = star.choose(catalog, tables, simple)
   if not steps.is_empty() {
     return answer_by_links(wide.of(catalog, tables, steps), tables, simple, joined)
   }
 
+  var assumed = List<Assumption>()
   plain = View { tables, joined }
   guess = join_guess.guess_rows(simple, plain, plain, [], Map(), edit assumed)
   answer.of(join_bounds.of(joined), guess, assumed)
@@ -134,7 +134,7 @@ fn answer_by_links(stars: Wide, tables: Scope, simple: Plan, plain: Network) -> 
   proof links_keep_rows(stars, simple)
   var bounds = join_bounds.of(plain), assumed = List<Assumption>()
   paired = stars.paired_columns(simple)
-  rest = network.of(stars.tables, stars.rest_of(simple, paired), edit assumed)
+  rest = network.of(stars.tables, stars.rest_of(simple, paired))
   guess = stars.guess_rows(simple, View { tables, joined: plain }, rest, edit assumed)
 
   // An estimate can only be zero if its upper bound is.
@@ -146,8 +146,7 @@ fn answer_by_links(stars: Wide, tables: Scope, simple: Plan, plain: Network) -> 
 
     // A paired test also leaves out rows that reach nothing, which its lower bound loses twice.
     if not paired.is_empty() {
-      var unused = List<Assumption>()
-      unpaired = network.of(stars.tables, stars.rest_of(simple, []), edit unused)
+      unpaired = network.of(stars.tables, stars.rest_of(simple, []))
       bounds = bounds.tightened(star_bounds.of(stars, unpaired))
     }
   }

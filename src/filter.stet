@@ -148,6 +148,11 @@ pub fn Filter.without_tests(self, columns: [Column]) -> Filter {
   Filter { tests: @tests.filter(test => not columns.has(test.column)), exclusions: @exclusions }
 }
 
+// Leaves out these of its own exclusions.
+pub fn Filter.without_exclusions(self, dropped: [Filter]) -> Filter {
+  Filter { tests: @tests, exclusions: @exclusions.filter(exclusion => not dropped.has(exclusion)) }
+}
+
 pub fn of_test(column: Column, take values: ValueSet) -> Filter {
   claim every row: Row { result.passes(row) == (old values).has(cell(row, column)) }
   claim result.only_tests(column)

@@ -1,4 +1,5 @@
 // Estimates the size of a join, and notes what that assumes.
+import ./alternatives { Weigher }
 import ./assumption { Assumption, note_independence }
 import ./condition { Column }
 import ./count
@@ -22,22 +23,52 @@ pub fn guess_rows(
   edit assumed: List<Assumption>,
 ) -> F64 {
   View { tables, joined } = rest
+  tied = alternatives.find_tied(simple)
+  untied = joined.inputs.map(input => input.filter.without_exclusions(tied))
   var rows = 1.0
-  for input in joined.inputs { rows *= input.rows.estimate }
+  for place, input in joined.inputs {
+    if untied[place] == input.filter or input.rows.upper == 0 {
+      rows *= input.rows.estimate
+      assumed.extend(input.assumed)
+    } else {
+      summary = tables.sources[place].summary
+      rows *= selection.count_rows(
+        summary,
+        untied[place],
+        edit assumed,
+        simple.only_joined,
+      ).estimate
+    }
+  }
 
   // A child's rows are some of those that reach its parent.
   for step in steps { rows = count.share(rows, F64(tables.rows_of(step.parent))) }
 
   matched = matching.of(simple, plain, rest, linked, edit assumed)
   rows *= matched.selectivity
-  note_stars(tables, joined, steps, matched.keys, edit assumed)
-  for exclusion in joined.crossing { rows *= 1.0 - share_passing(tables, exclusion, edit assumed) }
+  note_stars(tables, simple, joined, steps, matched.keys, edit assumed)
+  var parts = List<List<Column>>(), weighed = Set<Column>()
+  for exclusion in joined.crossing {
+    if tied.has(exclusion) { continue }
+    rows *= 1.0 - share_passing(tables, exclusion, edit assumed)
+    parts.push(exclusion.columns())
+  }
+
+  if not tied.is_empty() {
+    weigher = Weigher(tables, simple, matched, tied, edit assumed)
+    for exclusion in tied {
+      rows *= weigher.share_left_by(exclusion, edit assumed)
+      columns = weigher.columns_of(exclusion)
+      weighed.extend(columns)
+      parts.push(columns)
+    }
+  }
 
   // The inputs' filters have a test on every key, so their columns stand for the rest of the query.
-  others = joined.inputs.flat_map(input => input.filter.columns())
-    + steps.filter_map(step => reaching(tables, step))
-  parts = [others] + joined.crossing.map(exclusion => exclusion.columns())
-  note_independence(edit assumed, :independent_conditions, parts)
+  // An alternative isn't independent of the tests that it was weighed by.
+  others = untied.flat_map(own => own.without_tests(weighed.keys()).columns())
+    + steps.filter_map(step => reaching(tables, step)).filter(column => not weighed.has(column))
+  note_independence(edit assumed, :independent_conditions, [others] + parts)
   rows
 }
 
@@ -49,6 +80,7 @@ fn reaching(tables: Scope, step: Step) -> Column? {
 // Notes what the estimate treats as unrelated in each star: its keys, and its scans' conditions.
 fn note_stars(
   tables: Scope,
+  simple: Plan,
   joined: Network,
   steps: [Step],
   keys: [List<Column>],
@@ -58,7 +90,8 @@ fn note_stars(
   key_columns = Set.of(keys.flatten() + joined.classes.flat_map(class => class.columns))
   for root, places in List.filled_by(roots.size, place => place).group_by(place => roots[place]) {
     own_keys = keys.filter(key => roots[tables.place_of(key[0])] == root)
-    conditions = places.map(place => conditions_on(tables, joined, steps, place, key_columns))
+    conditions =
+      places.map(place => conditions_on(tables, simple, joined, steps, place, key_columns))
     note_independence(
       edit assumed,
       :independent_keys,
@@ -69,9 +102,11 @@ fn note_stars(
 }
 
 // Returns the columns of the conditions on one input. A test on a key doesn't count, since the keys
-// were matched within their tests.
+// were matched within their tests. Nor does a joined column in an alternative, which was weighed by
+// its join.
 fn conditions_on(
   tables: Scope,
+  simple: Plan,
   joined: Network,
   steps: [Step],
   place: Size,
@@ -83,15 +118,16 @@ fn conditions_on(
     steps.filter(step => step.child == source.alias).filter_map(step => reaching(tables, step))
   if input.rows.lower == source.summary.rows { return conditions }
 
-  conditions.extend(input.filter.exclusions.flat_map(exclusion => exclusion.columns()))
+  nested = input.filter.exclusions.flat_map(exclusion => exclusion.columns())
+  conditions.extend(nested.filter(column => not simple.classes.any(class => class.has(column))))
   conditions.extend(input.filter.tests.map(test => test.column).filter(c => not keys.has(c)))
   conditions.sort()
   conditions.dedup()
   conditions
 }
 
-// Guesses the share of the joined rows that pass a filter on several scans, as if the joins had no
-// bearing on it.
+// Guesses the share of the joined rows that pass a filter on several scans that isn't tied, as if
+// the joins had no bearing on it.
 fn share_passing(tables: Scope, take given: Filter, edit assumed: List<Assumption>) -> F64 {
   Division { local, crossing } = network.divide(tables, given)
   _ = take given  // Otherwise each level of a deep filter would hold a copy of all those below it.

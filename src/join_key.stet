@@ -13,7 +13,7 @@ import ./row { Record, Row, frequency }
 import ./spread { Spread }
 import ./summary { Summary }
 import ./value { Span, Value }
-import ./value_set { ValueSet }
+import ./value_set { Pieces, ValueSet }
 
 // The column that a key stands for, and the values that the query allows there.
 pub spec data KeyColumn { alias: u8, records: List<Record>, name: Text, allowed: ValueSet }
@@ -244,14 +244,41 @@ fn find_hub(keys: [read JoinKey], distinct: fn(JoinKey) -> F64) -> Size {
 // Guesses the chance that a row of each key, taken at random, all have the same value.
 pub fn selectivity(keys: [read JoinKey]) -> F64 {
   hub = find_hub(keys, key => key.distinct)
-  keys[hub].bands.sum(band => {
-    var chance = count.share(band.rows.estimate, keys[hub].rows.estimate)
-    for at, key in keys {
-      if at != hub { chance *= key.share_matching(band) }
-    }
+  keys[hub].bands.sum(band => chance_in(keys, hub, band))
+}
 
-    chance
-  })
+// The chance that they all have the same value, and that it's in this band of the hub.
+fn chance_in(keys: [read JoinKey], hub: Size, band: Band) -> F64 {
+  var chance = count.share(band.rows.estimate, keys[hub].rows.estimate)
+  for at, key in keys {
+    if at != hub { chance *= key.share_matching(band) }
+  }
+
+  chance
+}
+
+// How a join's rows are shared among pieces of its key's values, each given by its lowest value.
+pub type JoinedValues { pieces: List<(Value, F64)> }
+
+// The pieces end wherever `cuts` begins or ends.
+pub fn joined_values(keys: [read JoinKey], cuts: ValueSet) -> JoinedValues {
+  hub = find_hub(keys, key => key.distinct)
+  var pieces = List<(Value, F64)>()
+  for band in keys[hub].bands {
+    Pieces { inside, outside } = cuts.split(band.span)
+    for span in inside + outside {
+      share = band.share_of(span)
+      piece = Band { ..band, span, distinct: max(band.distinct * share, 1.0) }
+      pieces.push((span.low, share * chance_in(keys, hub, piece)))
+    }
+  }
+
+  JoinedValues { pieces }
+}
+
+// It's in proportion to the joined rows that have one of the values, if they divide no piece.
+pub fn JoinedValues.weight_of(self, values: ValueSet) -> F64 {
+  @pieces.sum(((low, weight)) => if values.contains(low) { weight } else { 0.0 })
 }
 
 // Returns, for each key, whether `selectivity` has to guess where in a bucket its rows lie.

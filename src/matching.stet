@@ -3,11 +3,12 @@
 import ./assumption { Assumption, note_independence, note_spread }
 import ./condition { Column }
 import ./count
-import ./join_key { JoinKey }
+import ./join_key { JoinKey, JoinedValues }
 import ./network { DoubleKey, Network }
 import ./plan { Plan }
 import ./scope { Scope }
 import ./selection { Variety }
+import ./value_set { ValueSet }
 
 // A network, and the summaries that it was made from.
 pub data View { tables: read Scope, joined: read Network }
@@ -105,7 +106,8 @@ fn Matching.add_singles(edit self, simple: Plan, rest: View, edit assumed: List<
       assumed.push(Assumption { kind: :matching_keys, parts: columns.map(each => [each].list()) })
     }
 
-    @selectivity *= match_single(columns, keys, edit assumed)
+    note_spreads(columns, keys, edit assumed)
+    @selectivity *= join_key.selectivity(keys)
     for at, column in columns {
       if not paired.has(column) {
         @keys.push([column])
@@ -126,6 +128,25 @@ fn Matching.add_singles(edit self, simple: Plan, rest: View, edit assumed: List<
   }
 }
 
+// Guesses how a class's values are shared among the joined rows, leaving aside the plan's tests.
+pub fn Matching.values_of(
+  self,
+  tables: Scope,
+  class: [Column],
+  cuts: ValueSet,
+  edit assumed: List<Assumption>,
+) -> JoinedValues {
+  columns = class.filter(column => @stand_in(column) == column)
+  own = columns.map(column => join_key.of(tables.summary_of(column), column, value_set.not_null()))
+  keys: List<read JoinKey> = own.map(key => key)
+  note_spreads(columns, keys, edit assumed)
+  for column in columns {
+    if not tables.histogram_of(column).count(cuts).is_exact() { note_spread(edit assumed, column) }
+  }
+
+  join_key.joined_values(keys, cuts)
+}
+
 fn View.key_of(self, column: Column) -> read JoinKey {
   for class in @joined.classes {
     if class.columns.find(column) is some(at) { return class.keys[at] }
@@ -140,12 +161,10 @@ fn View.is_narrowed(self, simple: Plan, column: Column) -> Bool {
     < @tables.rows_of(column.alias)
 }
 
-fn match_single(columns: [Column], keys: [read JoinKey], edit assumed: List<Assumption>) -> F64 {
+fn note_spreads(columns: [Column], keys: [read JoinKey], edit assumed: List<Assumption>) {
   for at, is_guessed in join_key.guess_spread(keys) {
     if is_guessed { note_spread(edit assumed, columns[at]) }
   }
-
-  join_key.selectivity(keys)
 }
 
 // Assumes that each pair of values in the input with the fewest is also in the others.
@@ -208,7 +227,8 @@ fn View.most_on_one(
   edit assumed: List<Assumption>,
 ) -> F64 {
   keys = columns.map(column => @key_of(column))
-  on_one = match_single(columns, keys, edit assumed)
+  note_spreads(columns, keys, edit assumed)
+  on_one = join_key.selectivity(keys)
   if on_one >= chance or not others.any(other => @is_narrowed(simple, other)) { return on_one }
 
   var found = chance

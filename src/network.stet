@@ -22,8 +22,9 @@ import ./value_set { ValueSet }
 // A scan, with the part of the filter that's about it alone.
 pub data Input {
   filter: Filter,
-  rows: Count,  // how many rows pass that filter
-  usable: Int,  // At most this many of those are in the result.
+  rows: Count,                // how many rows pass that filter
+  assumed: List<Assumption>,  // what the estimate of that assumes
+  usable: Int,                // At most this many of those are in the result.
   scan: ProofOnly<Scanned>,
 }
 
@@ -195,7 +196,7 @@ fn add_part(tables: Scope, edit local: List<Filter>, column: Column, take part: 
   own = own.and_also(part)
 }
 
-pub fn of(tables: Scope, simple: Plan, edit assumed: List<Assumption>) -> Network {
+pub fn of(tables: Scope, simple: Plan) -> Network {
   proved require simple.filter != filter.no_rows
   claim identical(result.scans(), tables.scans()) and identical(result.plan, simple)
   claim result.classes.size == simple.classes.size
@@ -213,6 +214,7 @@ pub fn of(tables: Scope, simple: Plan, edit assumed: List<Assumption>) -> Networ
     }
 
     source = tables.sources[place]
+    var assumed = List<Assumption>()
     rows = selection.count_rows(source.summary, own, edit assumed, simple.only_joined)
     prove every record in source.summary.records {
       if can_use(simple, source.alias, record) { own.passes(record.as_row()) }
@@ -221,6 +223,7 @@ pub fn of(tables: Scope, simple: Plan, edit assumed: List<Assumption>) -> Networ
     inputs.push(Input {
       filter: own,
       rows,
+      assumed,
       usable: min(rows.upper, usable[place]),
       scan: proof_only(source.scan()),
     })

@@ -83,6 +83,21 @@ pub fn of(members: [Value]) -> ValueSet {
   of(members[..half]).union(of(members[half..]))  // allow(deep-input): each level halves the list.
 }
 
+// Returns a set that begins or ends wherever any of these does, and so splits a span as they all
+// do.
+pub fn cut_by(sets: [ValueSet]) -> ValueSet {
+  var cuts = sets.flat_map(set => set.cuts)
+  cuts.sort()
+  cuts.dedup()
+  ValueSet { cuts }
+}
+
+pub fn ValueSet.contains(self, item: Value) -> Bool {
+  claim result == @has(item)
+
+  @rank(item) % 2 == 1
+}
+
 pub fn ValueSet.is_empty(self) -> Bool {
   claim result == every item: Value { not @has(item) }
 
