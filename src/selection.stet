@@ -20,7 +20,16 @@ pub fn count_rows(
 
   assumed_before = assumed.size
   var parts = List<List<Column>>()
-  var passing = count_tests(source, given.tests, only_joined, edit parts, edit assumed)
+  preferred = pairs_by_preference(source, given.tests, only_joined)
+  var passing = count_tests(source, given.tests, preferred, edit parts, edit assumed)
+
+  // A pair that the estimate passed over may still give the tighter bounds.
+  if not preferred.is_sorted() {
+    var unused_parts = List<List<Column>>(), unused = List<Assumption>()
+    in_order = count_tests(source, given.tests, preferred.sorted(), edit unused_parts, edit unused)
+    passing = passing.tightened(in_order, passing.estimate)
+  }
+
   for at, exclusion in given.exclusions {
     invariant passing.allows(
       source.records.count(record => passes_up_to(given, at, record.as_row()))
@@ -42,11 +51,12 @@ spec fn passes_up_to(given: Filter, exclusions: Int, row: Row) -> Bool {
 }
 
 // Counts two tests together if their columns are a pair. A test can only be in one such group, so
-// the preferred pair wins. Adds the groups that leave out any rows to `parts`.
+// the pair whose position is first in `order` wins. Adds the groups that leave out any rows to
+// `parts`.
 fn count_tests(
   source: Summary,
   tests: [Test],
-  only_joined: [Column],
+  order: [Int],
   edit parts: List<List<Column>>,
   edit assumed: List<Assumption>,
 ) -> Count {
@@ -55,7 +65,7 @@ fn count_tests(
   }))
 
   var passing = count.exactly(source.rows), is_counted = List.filled(tests.size, false)
-  for place in pairs_by_preference(source, tests, only_joined) {
+  for place in order {
     invariant passing.allows(
       source.records.count(record => passes_counted(tests, is_counted, record.as_row()))
     )
@@ -87,17 +97,22 @@ fn count_tests(
   passing
 }
 
-// Returns the positions of the source's pairs. Those with no test that only comes from a join are
-// first, and those with one that leaves out no rows are last. Ties keep the operator's order.
+// Returns the positions of the pairs that the tests could use. Those with no test that only comes
+// from a join are first, and those with one that leaves out no rows are last. Ties keep their
+// order.
 fn pairs_by_preference(source: Summary, tests: [Test], only_joined: [Column]) -> List<Int> {
-  ranks = source.pairs.map(selected => {
-    joins = tests.filter(test => selected.has(test.column) and only_joined.has(test.column))
+  var ranks = List<(Bool, Int, Int)>()
+  for place, selected in source.pairs {
+    own: List<read Test> =
+      tests.filter_map(test => if selected.has(test.column) { test } else { none })
+    if own.size < 2 { continue }
+    joins = own.filter(test => only_joined.has(test.column))
     is_idle =
       joins.any(test => source.histogram_of(test.column).count(test.values).lower == source.rows)
-    (is_idle, joins.size)
-  })
+    ranks.push((is_idle, joins.size, place))
+  }
 
-  List.filled_by(ranks.size, place => place).sorted_by(place => ranks[place])
+  ranks.sorted().map(((_, _, place)) => place)
 }
 
 spec fn passes_counted(tests: [Test], is_counted: [Bool], row: Row) -> Bool {

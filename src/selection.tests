@@ -79,3 +79,13 @@ test "a part is named even if it may leave out no rows" {
   expect select(:both(half, in_pair), [paired("tenth", "wide")]).1
     .has(independent([on_both, on_half]))
 }
+
+test "a pair that needs a join's column gives way to a pair of conditions, but keeps its bounds" {
+  lines = List.filled_by(100, i => "{i % 2},{i / 10},{i / 20}\n").join("")
+  source =
+    load.summarize("half,tenth,key\n{lines}", [paired("key", "tenth"), paired("half", "tenth")])
+  (key, rows) = each((0, count.exactly(0)), (4, count.within(0, 5, 1.0)))
+  given = filter.of_all([equals("half", 0), equals("tenth", 9), equals("key", key)])
+  var assumed = List<Assumption>()
+  expect count_rows(source, given, edit assumed, [column("key")]) == rows
+}
