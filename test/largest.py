@@ -45,6 +45,14 @@ def paired_test(i):
     return e.both(e.compare((0, "a"), "!=", i * 7), e.compare((0, "b"), "!=", i))
 
 
+def weighed(listed, alternatives):
+    """Each alternative is on a pair's columns, and has to be weighed among what two lists allow."""
+    lists = (e.negation(e.one_of((0, name), range(0, 3 * listed, 3))) for name in "ab")
+    others = (e.either(e.compare((0, "a"), "!=", 3 * i + 1), e.compare((0, "b"), "!=", 3 * i + 1))
+              for i in range(alternatives))
+    return functools.reduce(e.where, [*lists, *others], BIG)
+
+
 def seating(seats):
     """One guest too many for the seats. Showing that takes a case for each way to seat the rest."""
     return functools.reduce(e.both, (
@@ -60,6 +68,12 @@ PLANS = {
     "nested columns": lambda n: e.where(e.scan(0, "wide"), nested([wide_test(0, i) for i in range(n)])),
     "nested scans": lambda n: e.where(joined("wide"), nested([wide_test(i % 32, i) for i in range(n)])),
     "pairs": lambda n: e.where(BIG, functools.reduce(e.either, map(paired_test, range(n)))),
+    "weighed by short lists": lambda n: weighed(12, n),
+    "weighed by long lists": lambda n: weighed(600, n),
+    "a few weighed by lists": lambda n: weighed(n, 4),
+    "weighed by a join": lambda n: e.where(
+        joined("wide", [((0, "aa"), (i % 32, WIDE[i // 32])) for i in range(n)]),
+        e.either(e.one_of((0, "aa"), range(0, 2 * n, 2)), e.is_null((0, "zt")))),
     "one class": lambda n: joined("wide", [((0, "aa"), (i % 32, WIDE[i // 32])) for i in range(n)]),
     "many classes": lambda n: joined(
         "wide", [((i % 31, WIDE[i // 31 % 260]), (i % 31 + 1, WIDE[260 + i // 31 % 260])) for i in range(n)]),
