@@ -166,6 +166,26 @@ test "an estimate that changes with the gaps between a column's values names its
   }
 }
 
+test "a column whose order changes the true count is in a pair, or is named as independent" (
+  seed: u32,
+) {
+  var rng = random.new(seed)
+  world = model.random_world(edit rng)
+  moved = pick<Text>(edit rng, ["a", "b", "c"])
+  other = world.shuffled(edit rng, moved)
+  paired =
+    world.catalog.tables.filter((_, table) => table.pairs.any(each => each.has(column(moved))))
+  for _ in 0..40 {
+    asked = random_query(edit rng, [])
+    if asked.scans.any(scan => paired.has(scan.table_name)) { continue }
+    named = answer_in(world, asked).assumptions
+      .filter(each => each.kind is :independent_conditions | :independent_keys)
+      .flat_map(each => each.parts.flatten())
+    expect world.true_count(asked) == other.true_count(asked)
+      or named.any(each => each.name == moved)
+  }
+}
+
 test "reordering or repeating conditions never changes the answer" (seed: u32) {
   try_queries(seed, (rng, world, asked) => {
     var other = copy asked

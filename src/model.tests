@@ -137,6 +137,20 @@ pub fn World.with_ids(self, links: [Link]) -> World {
   world_of(tables, links, @seed, Resolution {}.column)
 }
 
+// One column of each table has its cells in another order. It has no links.
+pub fn World.shuffled(self, edit rng: Rng, name: Text) -> World {
+  var tables = copy @records
+  for _, edit records in tables {
+    var cells = records.map(record => record.get(name))
+    rng.shuffle(edit cells)
+    for at, edit record in records {
+      if cells[at] is some(number) { record[name] = number } else { _ = record.swap_remove(name) }
+    }
+  }
+
+  world_of(tables, [], @seed)
+}
+
 // It has the same pairs and resolutions, and each cell is replaced, given its column's name.
 pub fn World.renumbered(self, renumber: fn(Text, Int) -> Int) -> World {
   var tables = copy @records
