@@ -55,7 +55,9 @@ pub fn Weigher.new(
     for column in class { weigher.classes[column] = number }
   }
 
-  tests = tied.flat_map(all_tests)
+  var tests = List<Test>()
+  for exclusion in tied { add_tests(exclusion, edit tests) }
+
   weigher.tests = tests.size
   for subject, own in tests.group_by(test => weigher.subject_of(test.column)) {
     class = weigher.class_of(subject)
@@ -79,12 +81,6 @@ pub fn Weigher.new(
   }
 
   weigher
-}
-
-fn all_tests(given: Filter) -> List<Test> {
-  var tests = List<Test>()
-  add_tests(given, edit tests)
-  tests
 }
 
 fn add_tests(given: Filter, edit tests: List<Test>) {

@@ -1,13 +1,12 @@
 import random { Rng }
 import ./answer { Answer, whole }
-import ./assumption { Assumption }
 import ./catalog { Catalog }
 import ./condition { Column, Condition }
 import ./estimator
 import ./load
 import ./model { World }
 import ./query { Equality, Query, Scan }
-import ./samples { column, compare, equals, joins, pick }
+import ./samples { assumption_of, column, compare, equals, joins, pick }
 import ./summary { Tables }
 
 // Each level has conditions on any columns, and at most one more level, so no two alternatives that
@@ -62,10 +61,6 @@ test "nested alternatives get the true count if the columns are independent" (se
       expect Set.of(each.parts.flatten()).size == each.parts.flatten().size
     }
   }
-}
-
-fn assumption_of(kind: assumption.Kind, parts: [Str]) -> Assumption {
-  Assumption { kind, parts: parts.map(part => part.words().map(column)) }
 }
 
 // Each scan is of the same table.

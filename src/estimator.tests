@@ -5,7 +5,7 @@ import ./load
 import ./model { World }
 import ./query { Equality, Scan }
 import ./row { Record }
-import ./samples { column, compare, equals, joins, pick }
+import ./samples { assumption_of, column, compare, equals, joins, pick }
 import ./summary { Tables }
 import ./value
 
@@ -369,10 +369,6 @@ fn ask_shop(equalities: [Equality], conditions: [Condition] = []) -> Answer {
   estimate(Catalog(tables), Query { scans, conditions, equalities }) catch e {
     panic("refused: {e}")
   }
-}
-
-fn assumption_of(kind: assumption.Kind, parts: [Str]) -> Assumption {
-  Assumption { kind, parts: parts.map(part => part.words().map(column)) }
 }
 
 test "a filtered join names the columns that it takes to be unrelated to its keys" {

@@ -5,7 +5,7 @@ import ./link { Link }
 import ./linker { Linker }
 import ./load
 import ./query { Equality, Query, Scan }
-import ./samples { column, compare, equals, joins, pick }
+import ./samples { assumption_of, column, compare, equals, joins, pick }
 import ./answer { Answer, whole }
 import ./catalog { Catalog }
 
@@ -125,10 +125,6 @@ test "a two-column key keeps its true count with other tables joined to its colu
     conditions = [within("0.a", on_a), compare("1.c", :less, 1)]
     expect ask(known, tables, equalities, conditions).estimate == whole(rows * copies)
   }
-}
-
-fn assumption_of(kind: assumption.Kind, parts: [Str]) -> Assumption {
-  Assumption { kind, parts: parts.map(part => part.words().map(column)) }
 }
 
 // Each a from 0 to 9 goes with one b from 0 to 4, and has a + 1 rows in `many`.

@@ -1,5 +1,6 @@
 // Shorthand for conditions, and random ones, for the tests of several modules.
 import random { Rng }
+import ./assumption { Assumption }
 import ./condition { Column, Condition, Operator }
 import ./query { Equality }
 import ./value
@@ -20,6 +21,11 @@ pub fn equals(spelled: Str, number: Int) -> Condition { compare(spelled, :equal,
 
 pub fn joins(left: Str, right: Str) -> Equality {
   Equality { left: column(left), right: column(right) }
+}
+
+// Each part is the columns' names, with spaces between them.
+pub fn assumption_of(kind: assumption.Kind, parts: [Str]) -> Assumption {
+  Assumption { kind, parts: parts.map(part => part.words().map(column)) }
 }
 
 pub fn pick<T: Copy>(edit rng: Rng, choices: [T]) -> T { choices[rng.below(choices.size)] }

@@ -4,7 +4,7 @@ import ./estimator
 import ./linker { Linker }
 import ./load
 import ./query { Query, Scan }
-import ./samples { column, compare, equals, joins }
+import ./samples { assumption_of, column, compare, equals, joins }
 
 // A tenth of the 1,000 customers are in tier 0, and they have half of the 6,000 orders. Those in
 // tier 2 have none. Two in three orders are closed, and only those have a courier.
@@ -42,10 +42,6 @@ fn ask(catalog: Catalog, tables: Str, equalities: [Equality], conditions: [Condi
   names = tables.words().list()
   scans = List.filled_by(names.size, i => Scan { alias: u8(i), table_name: names[i] })
   estimator.estimate(catalog, Query { scans, conditions, equalities })
-}
-
-fn assumption_of(kind: assumption.Kind, parts: [Str]) -> Assumption {
-  Assumption { kind, parts: parts.map(part => part.words().map(column)) }
 }
 
 const by_customer = joins("0.customer", "1.id")
