@@ -225,6 +225,7 @@ fn Weigher.share_by_pair(
   if joined == 1 { note_independence(edit assumed, :independent_keys, parts) }
 
   before = @affinity(pair, first.before, second.before, edit assumed)
+  if before == 0.0 { return 0.0 }
   together = count.share(@affinity(pair, first.after, second.after, edit assumed), before)
   share = min(first.share * second.share * together, 1.0)
   if joined < 2 { return share }

@@ -64,6 +64,17 @@ fn random_query(edit rng: Rng, links: [Link]) -> Query {
     join_by_link(edit rng, edit asked, links, u8(250 - number * 41))
   }
 
+  // Some joins are on a second column too, which may be in a pair with the first.
+  if rng.below(4) == 0 {
+    name = pick<Text>(edit rng, ["b", "c"])
+    seconds = asked.equalities.filter(_ => rng.below(3) > 0).map(each => Equality {
+      left: Column { alias: each.left.alias, name },
+      right: Column { alias: each.right.alias, name },
+    })
+
+    asked.equalities.append(seconds)
+  }
+
   columns = model.columns_of(asked.scans)
   while rng.below(4) == 0 {
     asked.equalities.push(Equality {

@@ -1,5 +1,5 @@
 import random { Rng }
-import ./condition { Condition }
+import ./condition { Column, Condition }
 import ./estimator
 import ./link { Link }
 import ./linker { Linker }
@@ -160,4 +160,35 @@ test "two-column keys that share a column both count" {
     "t t t",
     on_both + [joins("0.a", "2.a"), joins("0.c", "2.c")],
   ).estimate == whole(20)
+}
+
+test "a link that's in many two-column keys of many scans still gets an answer" {
+  names: List<Text> = ["b", "c", "d", "e", "f", "g", "h"]
+  text = "a,{names.join(",")}\n" + List.filled_by(50, i => "{"{i},".repeat(7)}{i}\n").join("")
+  var linker = Linker([Link { table_name: "root", column: "a", target: "t", key: "a" }])
+  for table_name in ["root", "t"] {
+    choices = names.map(second => load.PairChoice { table_name, first: "a", second })
+    load.add_table(edit linker, table_name, text, choices)
+  }
+
+  equalities = (names + ["a"]).flat_map(name => List.filled_by(31, i => Equality {
+    left: column(name),
+    right: Column { alias: u8(i + 1), name },
+  }))
+
+  given =
+    ask(linker.finish(), "root" + " t".repeat(31), equalities, names.map(name => equals(name, 1)))
+  expect given.estimate == whole(1)
+}
+
+test "linked two-column keys that only match two at a time give no rows" {
+  files: List<(Text, Text)> = [
+    ("root", "a,b\n0,0\n3,0\n4,0\n9,1\n"),
+    ("left", "a,b\n1,0\n3,0\n5,0\n6,0\n8,1\n"),
+    ("right", "a,b\n2,0\n4,0\n5,0\n6,0\n7,1\n"),
+  ]
+
+  known = catalog_of(files, ["root:a=left:a", "root:a=right:a"])
+  equalities = on_both + [joins("0.a", "2.a"), joins("0.b", "2.b")]
+  expect ask(known, "root left right", equalities, [equals("0.b", 0)]) == answer.no_rows()
 }

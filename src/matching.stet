@@ -46,13 +46,16 @@ pub fn of(
     matching.add_double(both, edit assumed)
   }
 
+  var so_far = Map<Column, F64>()  // the selectivity of what's been matched beside each link
   for keys in groups {
     for side in 0..2 {
-      for link, beside in keys.group_by(key => linked.get(key.columns[side])) {
-        if link is none { continue }
+      for stand_in, beside in keys.group_by(key => linked.get(key.columns[side])) {
+        link = stand_in else continue
         apart = matching.still_apart(beside, [1 - side])
         if apart.size < 2 { continue }
-        both = match_beside_link(simple, plain, apart, side, edit assumed)
+        edit earlier = so_far.get_or_insert(link, 1.0)
+        both = match_beside_link(simple, plain, apart, side, earlier, edit assumed)
+        earlier *= both.selectivity
         matching.add_double(both, edit assumed)
       }
     }
@@ -193,17 +196,19 @@ fn match_double(
 }
 
 // For keys whose columns on one side are linked. Its selectivity is the chance that the other side
-// matches, given that the link does.
+// matches, given that the link does. It's above 1 where it makes up for a test that each scan has,
+// but the link, this and the `earlier` matches beside it can't be more than certain together.
 fn match_beside_link(
   simple: Plan,
   plain: View,
   keys: [DoubleKey],
   side: Size,
+  earlier: F64,
   edit assumed: List<Assumption>,
 ) -> Double {
   both = match_double(simple, plain, keys, Map(), edit assumed)
   by_link = join_key.selectivity(keys.map(key => plain.key_of(key.columns[side])))
-  Double { ..both, selectivity: count.share(both.selectivity, by_link) }
+  Double { ..both, selectivity: count.share(min(both.selectivity, 1.0 / earlier), by_link) }
 }
 
 fn View.variety_of(self, simple: Plan, key: DoubleKey, edit assumed: List<Assumption>) -> Variety {
@@ -229,7 +234,9 @@ fn View.most_on_one(
   keys = columns.map(column => @key_of(column))
   note_spreads(columns, keys, edit assumed)
   on_one = join_key.selectivity(keys)
-  if on_one >= chance or not others.any(other => @is_narrowed(simple, other)) { return on_one }
+  if on_one == 0.0 or on_one >= chance or not others.any(other => @is_narrowed(simple, other)) {
+    return on_one
+  }
 
   var found = chance
   for key in keys[1..] { found *= keys[0].share_found_in(key) }
