@@ -44,7 +44,7 @@ An assumption is a kind byte, a `varint`, and that many parts. A part is a `vari
 
 | Kind | What was assumed |
 |-|-|
-| 1 | **Independent conditions.** The conditions on each part are independent of those on the others. Beside a condition on several scans, one part stands for the rest of the query. A link's two columns stand for a condition on either of them, or for reaching a row by that link |
+| 1 | **Independent conditions.** The conditions on each part are independent of those on the others. Beside a condition on several scans, or an alternative whose columns are joined or tested elsewhere, one part stands for the rest of the query. Such an alternative's part also has the columns that are joined to its own. A link's two columns stand for a condition on either of them, or for reaching a row by that link |
 | 2 | **Even spread.** The rows of a histogram's bucket, or of a pair's cell, are spread evenly over its values, in this one column |
 | 3 | **Independent within cells.** The two parts are a selected pair of columns, which are independent only within each cell of the pair's grid |
 | 4 | **Independent keys.** Within one scan, or one star of linked scans, the parts are independent. Each join key is a part, and the columns of the other conditions are the last |

@@ -49,6 +49,22 @@ One chain is counted exactly if it has no conditions, or only has them on one co
 
 **What it costs.** For each chain of up to four links, the server keeps one more summary of the chain's last table, in which a row counts as often as it's reached. Six links added about 3% to the memory that four million orders needed at startup, and no time that we could measure. Answers take about as long. But links in a cycle make many chains: five from a table of 10,000 rows to itself make 780, which took 2 s and 210 MB. One from a table of ten million rows to itself took startup from 11 s and 2.5 GB to 38 s and 3.3 GB.
 
+**The number of chains isn't limited, so startup can take minutes** if every table links to one that links to itself, as a `created_by` column does. 66 such links on 16 MB of tables took it from 1 s to 215 s.
+
+## What stays rough
+The bounds hold in all of these cases, but the estimate can be far off.
+- **Listed values are taken to exist.** In a column that isn't known exactly, each value of an `=` or an `in` gets its bucket's average rows, even if it isn't there. The reply only names an even spread.
+- **Alternatives that share a column with each other** are taken as independent, as in `(a = 1 or b = 1) and (a = 1 or c = 1)`. Each is still weighed among the values that the plain conditions and the joins on its own columns allow.
+- **A join on two columns** takes the different pairs of values to be equally frequent in all but one of its tables. So it's too low where the same pairs are common on both sides, as in a self-join, unless the conditions pick those out.
+- **A join** takes the side with fewer values to find all of them in the other, as far as their histograms can't tell.
+
+**A selected pair** is used for conditions on its two columns that stand side by side, under one `and` or one `or`. A join on a column counts as a condition beside the outermost ones. Pairs also make one key of a join on two columns, whatever else is joined to either. A pair isn't used:
+- between a condition outside an alternative and one inside it, as in `make = 7 and (model = 7 or plant = 99)`
+- where a join makes its own two columns equal
+- as a join's key, unless another table in that join has the matching pair
+- if another pair has taken one of its columns. A pair of the query's own conditions wins over one that needs a join's column, and otherwise the one that was given first wins
+- within alternatives, if a request has both many of those and long lists on the pair's columns
+
 ## A minimum estimate
 Taking related columns as independent can give an estimate that's far too small. With `--min-estimate N`, an estimate that has assumptions and is less than N is raised to N, **or to its upper bound if that's less.** This is done once, to the whole query's estimate. The reply then has one more assumption, "raised to the minimum", which comes first. An answer with no assumptions is left alone.
 
@@ -87,7 +103,8 @@ To read those claims, start at `reply_to` in src/main.stet and at src/estimator.
 - Reading a request into a query, and writing a reply's assumptions or a refusal's reason.
 - A range that's past the largest number, or before the empty text, gives zero rows.
 - A contradiction that only shows across alternatives on several columns, such as `(a < 3 or b < 3) and a > 5 and b > 5`, gives zero rows too. The search for those gives up on a large enough puzzle (see NOTES.md), and the estimate can then be above zero. It's proved never to find one that isn't there.
-- A reply names its assumptions, and one that names none has the true count, to about 15 digits.
+- A reply names each independence and each even spread that its estimate rests on, and one that names none has the true count, to about 15 digits.
+- Where a reply's assumptions hold, it has the true count for a join on two selected pairs, with conditions and other tables on their columns, and for nested alternatives on columns that are joined or tested elsewhere. A join that drops no rows leaves a filter's estimate as it was.
 - A bad minimum stops the server from starting, and a good one is the one that's used. Nothing but the minimum gives a reply the assumption "raised to the minimum".
 - A bad link stops the server from starting. Reordering or repeating links changes no answer, and a query that follows none is answered as it is with none.
 - The exact stars get equal bounds, and other stars are estimated and bounded about as well as on a wide table.
