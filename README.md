@@ -104,7 +104,7 @@ To read those claims, start at `reply_to` in src/main.stet and at src/estimator.
 - A range that's past the largest number, or before the empty text, gives zero rows.
 - A contradiction that only shows across alternatives on several columns, such as `(a < 3 or b < 3) and a > 5 and b > 5`, gives zero rows too. The search for those gives up on a large enough puzzle (see NOTES.md), and the estimate can then be above zero. It's proved never to find one that isn't there.
 - A reply names each independence and each even spread that its estimate rests on, and one that names none has the true count, to about 15 digits.
-- Where a reply's assumptions hold, it has the true count for a join on two selected pairs, with conditions and other tables on their columns, and for nested alternatives on columns that are joined or tested elsewhere. A join that drops no rows leaves a filter's estimate as it was.
+- Where a reply's assumptions hold, it has the true count for a join on two selected pairs, with conditions and other tables on their columns, and for nested alternatives on columns that are joined or tested elsewhere. A join that neither drops nor adds a row leaves a filter's estimate as it was.
 - A bad minimum stops the server from starting, and a good one is the one that's used. Nothing but the minimum gives a reply the assumption "raised to the minimum".
 - A bad link stops the server from starting. Reordering or repeating links changes no answer, and a query that follows none is answered as it is with none.
 - The exact stars get equal bounds, and other stars are estimated and bounded about as well as on a wide table.
