@@ -202,6 +202,14 @@ test "the server doesn't start with a bad minimum, and names the option" {
   })
 }
 
+test "the server doesn't start with a folder that's named as a table is, and names it" {
+  files = ["tables/people.csv", "tables/old.csv/people.csv"].map(path => (path, people.bytes))
+  scenarios.run(main, autostart: false, files: files, () => {
+    ended = scenarios.run_command("--listen 127.0.0.1:8090 --tables tables")
+    expect ended.exit_code == 2 and ended.stderr.contains("old.csv")
+  })
+}
+
 test "the server stops when it's told to" {
   with_server(() => {
     since = checkpoint()

@@ -1,6 +1,7 @@
 import ./answer { Answer }
 import ./condition { Condition }
 import ./estimator
+import ./fixtures { catalog_of, numbers, table_of }
 import ./linker { Linker }
 import ./load
 import ./query { Query, Scan }
@@ -178,4 +179,18 @@ test "links that share a column don't take a column from a pair of conditions" {
 
   // The true count is 50, but reaching an account is taken as one more independent condition.
   expect given.estimate == answer.whole(49)
+}
+
+test "two scans that link to the same one still get the true count, but not equal bounds" {
+  tables = [
+    table_of("people", "id,tier", 10, i => "{i},{i / 5}"),
+    table_of("buys", "customer", 200, i => "{i % 5}"),
+    table_of("visits", "customer", 100, i => "{i % 10}"),
+  ]
+
+  known = catalog_of(tables, links: ["buys:customer=people:id", "visits:customer=people:id"])
+  equalities = [by_customer, joins("2.customer", "1.id")]
+  given = ask(known, "buys people visits", equalities, [equals("1.tier", 0)])
+  expect numbers(given) == (0, 2000, 2000) and given.assumptions.is_empty()
+  expect ask(known, "buys people visits", equalities, [equals("1.tier", 1)]) == answer.no_rows()
 }
