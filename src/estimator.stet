@@ -11,7 +11,7 @@ import ./filter
 import ./join_bounds
 import ./join_classes
 import ./join_guess
-import ./matching { View }
+import ./join_stats { View }
 import ./network { Network }
 import ./plan { Plan }
 import ./query { Equality, Query, Refusal, Scan }
@@ -118,24 +118,23 @@ fn answer_plan(catalog: Catalog, tables: Scope, simple: Plan) -> Answer {
   }
 
   var assumed = List<Assumption>()
-  plain = View { tables, joined }
-  guess = join_guess.guess_rows(simple, plain, plain, [], Map(), edit assumed)
+  guess = join_guess.guess_rows(join_stats.without_links(simple, tables, joined), edit assumed)
   answer.of(join_bounds.of(joined), guess, assumed)
 }
 
-// `tables` and `plain` are the plan's scope and network with no links.
-fn answer_by_links(stars: Wide, tables: Scope, simple: Plan, plain: Network) -> Answer {
+// `tables` and `unlinked` are the plan's scope and network with no links.
+fn answer_by_links(stars: Wide, tables: Scope, simple: Plan, unlinked: Network) -> Answer {
   proved require simple.filter != filter.no_rows, star.are_followed(stars.steps, stars.own, simple)
   spec rows = planned_rows(stars.own, simple)
-  proved require join_bounds.true_count(plain) == rows
+  proved require join_bounds.true_count(unlinked) == rows
   claim result.lower.value() <= rows <= result.upper.value()
-  claim is_within(result, join_bounds.of(plain))
+  claim is_within(result, join_bounds.of(unlinked))
 
   proof links_keep_rows(stars, simple)
-  var bounds = join_bounds.of(plain), assumed = List<Assumption>()
+  var bounds = join_bounds.of(unlinked), assumed = List<Assumption>()
   paired = stars.paired_columns(simple)
   rest = network.of(stars.tables, stars.rest_of(simple, paired))
-  guess = stars.guess_rows(simple, View { tables, joined: plain }, rest, edit assumed)
+  guess = stars.guess_rows(simple, View { tables, joined: unlinked }, rest, edit assumed)
 
   // An estimate can only be zero if its upper bound is.
   proof rest_has_a_row(stars, simple, rest.plan)

@@ -4,25 +4,16 @@ import ./assumption { Assumption, note_independence }
 import ./condition { Column }
 import ./count
 import ./filter { Filter }
-import ./matching { StandIns, View }
-import ./network { Division, Network }
-import ./plan { Plan }
+import ./join_stats { JoinStats, View }
+import ./matching
+import ./network { Division }
 import ./scope { Scope }
 import ./selection
-import ./star { Step }
+import ./star
 
-// `plain` is the plan with no links. In `rest`, the child of each step has to be summarized by the
-// rows that its root reaches, and the network mustn't have the steps' equalities, whose columns are
-// in `linked`. A scan that's in no step is a star by itself.
-pub fn guess_rows(
-  simple: Plan,
-  plain: View,
-  rest: View,
-  steps: [Step],
-  linked: StandIns,
-  edit assumed: List<Assumption>,
-) -> F64 {
-  View { tables, joined } = rest
+pub fn guess_rows(stats: JoinStats, edit assumed: List<Assumption>) -> F64 {
+  (simple, steps) = (stats.simple, stats.steps)
+  View { tables, joined } = stats.rest
   tied = alternatives.find_tied(simple)
   untied = joined.inputs.map(input => input.filter.without_exclusions(tied))
   var rows = 1.0
@@ -44,9 +35,9 @@ pub fn guess_rows(
   // A child's rows are some of those that reach its parent.
   for step in steps { rows = count.share(rows, F64(tables.rows_of(step.parent))) }
 
-  matched = matching.of(simple, plain, rest, linked, edit assumed)
+  matched = matching.of(stats, edit assumed)
   rows *= matched.selectivity
-  note_stars(tables, simple, joined, steps, matched.keys, edit assumed)
+  note_stars(stats, matched.keys, edit assumed)
   var parts = List<List<Column>>(), weighed = Set<Column>()
   for exclusion in joined.crossing {
     if tied.has(exclusion) { continue }
@@ -67,31 +58,19 @@ pub fn guess_rows(
   // The inputs' filters have a test on every key, so their columns stand for the rest of the query.
   // An alternative isn't independent of the tests that it was weighed by.
   others = untied.flat_map(own => own.without_tests(weighed.keys()).columns())
-    + steps.filter_map(step => reaching(tables, step)).filter(column => not weighed.has(column))
+    + steps.filter_map(step => stats.reaching(step)).filter(column => not weighed.has(column))
   note_independence(edit assumed, :independent_conditions, [others] + parts)
   rows
 }
 
-// If some rows reach nothing by a step, reaching a row is a condition on the link's column.
-fn reaching(tables: Scope, step: Step) -> Column? {
-  if tables.rows_of(step.child) < tables.rows_of(step.parent) { step.column() } else { none }
-}
-
 // Notes what the estimate treats as unrelated in each star: its keys, and its scans' conditions.
-fn note_stars(
-  tables: Scope,
-  simple: Plan,
-  joined: Network,
-  steps: [Step],
-  keys: [List<Column>],
-  edit assumed: List<Assumption>,
-) {
-  roots = tables.sources.map(source => star.root_of(steps, source.alias))
+fn note_stars(stats: JoinStats, keys: [List<Column>], edit assumed: List<Assumption>) {
+  View { tables, joined } = stats.rest
+  roots = tables.sources.map(source => star.root_of(stats.steps, source.alias))
   key_columns = Set.of(keys.flatten() + joined.classes.flat_map(class => class.columns))
   for root, places in List.filled_by(roots.size, place => place).group_by(place => roots[place]) {
     own_keys = keys.filter(key => roots[tables.place_of(key[0])] == root)
-    conditions =
-      places.map(place => conditions_on(tables, simple, joined, steps, place, key_columns))
+    conditions = places.map(place => conditions_on(stats, place, key_columns))
     note_independence(
       edit assumed,
       :independent_keys,
@@ -104,22 +83,17 @@ fn note_stars(
 // Returns the columns of the conditions on one input. A test on a key doesn't count, since the keys
 // were matched within their tests. Nor does a joined column in an alternative, which was weighed by
 // its join.
-fn conditions_on(
-  tables: Scope,
-  simple: Plan,
-  joined: Network,
-  steps: [Step],
-  place: Size,
-  keys: Set<Column>,
-) -> List<Column> {
-  source = tables.sources[place]
-  input = joined.inputs[place]
+fn conditions_on(stats: JoinStats, place: Size, keys: Set<Column>) -> List<Column> {
+  source = stats.rest.tables.sources[place]
+  input = stats.rest.joined.inputs[place]
   var conditions =
-    steps.filter(step => step.child == source.alias).filter_map(step => reaching(tables, step))
+    stats.steps.filter(step => step.child == source.alias).filter_map(step => stats.reaching(step))
   if input.rows.lower == source.summary.rows { return conditions }
 
   nested = input.filter.exclusions.flat_map(exclusion => exclusion.columns())
-  conditions.extend(nested.filter(column => not simple.classes.any(class => class.has(column))))
+  conditions.extend(
+    nested.filter(column => not stats.simple.classes.any(class => class.has(column)))
+  )
   conditions.extend(input.filter.tests.map(test => test.column).filter(c => not keys.has(c)))
   conditions.sort()
   conditions.dedup()

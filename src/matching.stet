@@ -4,17 +4,12 @@ import ./assumption { Assumption, note_independence, note_spread }
 import ./condition { Column }
 import ./count
 import ./join_key { JoinKey, JoinedValues }
-import ./network { DoubleKey, Network }
+import ./join_stats { JoinStats, StandIns, View }
+import ./network { DoubleKey }
 import ./plan { Plan }
 import ./scope { Scope }
 import ./selection { Variety }
 import ./value_set { ValueSet }
-
-// A network, and the summaries that it was made from.
-pub data View { tables: read Scope, joined: read Network }
-
-// For each column that has been matched, the one whose values are most like the joined rows'.
-pub type StandIns = Map<Column, Column>
 
 pub type Matching {
   pub readonly selectivity: F64 = 1.0,
@@ -25,51 +20,80 @@ pub type Matching {
 
 pub fn Matching.stand_in(self, column: Column) -> Column { @stand_ins.get(column) else column }
 
-// `plain` has all of the plan's equalities. `rest` has those that are left once links have matched
-// the columns in `linked`.
-pub fn of(
-  simple: Plan,
-  plain: View,
-  rest: View,
-  linked: StandIns,
-  edit assumed: List<Assumption>,
-) -> Matching {
-  var matching = Matching { stand_ins: linked }
-
+pub fn of(stats: JoinStats, edit assumed: List<Assumption>) -> Matching {
   // Where pairs compete for a column, the one that the most scans have wins.
-  groups =
-    plain.joined.double_keys.group_by(key => key.classes).values().sorted_by(keys => -keys.size)
-  for keys in groups {
-    apart = matching.still_apart(keys, [0, 1])
-    if apart.size < 2 { continue }
-    both = match_double(simple, rest, apart, matching.stand_ins, edit assumed)
-    matching.add_double(both, edit assumed)
-  }
+  double_keys = stats.unlinked.joined.double_keys
+  equal_keys = double_keys.group_by(key => key.classes).values().sorted_by(keys => -keys.size)
 
-  var so_far = Map<Column, F64>()  // the selectivity of what's been matched beside each link
-  for keys in groups {
-    for side in 0..2 {
-      for stand_in, beside in keys.group_by(key => linked.get(key.columns[side])) {
-        link = stand_in else continue
-        apart = matching.still_apart(beside, [1 - side])
-        if apart.size < 2 { continue }
-        edit earlier = so_far.get_or_insert(link, 1.0)
-        both = match_beside_link(simple, plain, apart, side, earlier, edit assumed)
-        earlier *= both.selectivity
-        matching.add_double(both, edit assumed)
-      }
-    }
-  }
-
-  matching.add_singles(simple, rest, edit assumed)
+  var matching = Matching { stand_ins: stats.linked }
+  matching.add_doubles(stats, equal_keys, edit assumed)
+  matching.add_beside_links(stats, find_beside_links(equal_keys, stats.linked), edit assumed)
+  matching.add_singles(stats.simple, stats.rest, edit assumed)
   matching
 }
 
+// Matches two-column keys on both of their columns at once.
+fn Matching.add_doubles(
+  edit self,
+  stats: JoinStats,
+  equal_keys: [List<DoubleKey>],
+  edit assumed: List<Assumption>,
+) {
+  for keys in equal_keys {
+    apart = @still_apart(keys, Side.all)
+    if apart.size < 2 { continue }
+    both = match_double(stats.simple, stats.rest, apart, @stand_ins, edit assumed)
+    @add_double(both, edit assumed)
+  }
+}
+
+// One of a two-column key's columns.
+table Side | other: Side {
+  first    | :second
+  second   | :first
+}
+
+// Two-column keys that have to be equal, and whose columns on one side are already matched by
+// links. `stand_in` stands for those columns.
+data BesideLink { keys: List<DoubleKey>, linked_side: Side, stand_in: Column }
+
+fn find_beside_links(equal_keys: [List<DoubleKey>], linked: StandIns) -> List<BesideLink> {
+  equal_keys.flat_map(keys => Side.all.flat_map(side => linked_on(side, keys, linked)))
+}
+
+fn linked_on(side: Side, keys: [DoubleKey], linked: StandIns) -> List<BesideLink> {
+  keys
+    .group_by(key => linked.get(key.columns[Int(side)]))
+    .filter_map((stand_in, own) => BesideLink {
+      keys: own,
+      linked_side: side,
+      stand_in: try stand_in,
+    })
+}
+
+// Matches the other side of each.
+fn Matching.add_beside_links(
+  edit self,
+  stats: JoinStats,
+  found: [BesideLink],
+  edit assumed: List<Assumption>,
+) {
+  var selectivities = Map<Column, F64>()  // of all that's been matched beside each stand-in
+  for beside in found {
+    apart = @still_apart(beside.keys, [beside.linked_side.other])
+    if apart.size < 2 { continue }
+    edit earlier = selectivities.get_or_insert(beside.stand_in, 1.0)
+    both = match_beside_link(stats, apart, beside.linked_side, earlier, edit assumed)
+    earlier *= both.selectivity
+    @add_double(both, edit assumed)
+  }
+}
+
 // Leaves out each key that has already been matched with an earlier one, on any of these sides.
-fn Matching.still_apart(self, keys: [DoubleKey], sides: [Int]) -> List<DoubleKey> {
+fn Matching.still_apart(self, keys: [DoubleKey], sides: [Side]) -> List<DoubleKey> {
   var apart = List<DoubleKey>(), taken = List<Column>()
   for key in keys {
-    own = sides.map(side => @stand_in(key.columns[side]))
+    own = sides.map(side => @stand_in(key.columns[Int(side)]))
     if own.any(column => taken.has(column)) { continue }
     taken.extend(own)
     apart.push(key)
@@ -150,20 +174,6 @@ pub fn Matching.values_of(
   join_key.joined_values(keys, cuts)
 }
 
-fn View.key_of(self, column: Column) -> read JoinKey {
-  for class in @joined.classes {
-    if class.columns.find(column) is some(at) { return class.keys[at] }
-  }
-
-  panic("the column is joined")
-}
-
-// Whether the plan's test on the column may leave out any rows.
-fn View.is_narrowed(self, simple: Plan, column: Column) -> Bool {
-  @tables.histogram_of(column).count(simple.filter.tested_values([column])).lower
-    < @tables.rows_of(column.alias)
-}
-
 fn note_spreads(columns: [Column], keys: [read JoinKey], edit assumed: List<Assumption>) {
   for at, is_guessed in join_key.guess_spread(keys) {
     if is_guessed { note_spread(edit assumed, columns[at]) }
@@ -179,15 +189,15 @@ fn match_double(
   edit assumed: List<Assumption>,
 ) -> Double {
   counted = keys
-    .map(key => (key.columns.list(), view.variety_of(simple, key, edit assumed)))
+    .map(key => (key.columns.list(), variety_of(simple, view, key, edit assumed)))
     .sorted_by(((_, variety)) => variety.distinct)
   var chance = 1.0
   for (_, variety) in counted[1..] { chance /= variety.distinct }
 
   sides = [0, 1].map(side => counted.map(((key, _)) => stand_ins.get(key[side]) else key[side]))
   on_one = min(
-    view.most_on_one(simple, sides[0], sides[1], chance, edit assumed),
-    view.most_on_one(simple, sides[1], sides[0], chance, edit assumed),
+    most_on_one(simple, view, sides[0], sides[1], chance, edit assumed),
+    most_on_one(simple, view, sides[1], sides[0], chance, edit assumed),
   )
 
   // The joined rows take after the key whose rows are the most concentrated on a few pairs.
@@ -199,20 +209,20 @@ fn match_double(
 // matches, given that the link does. It's above 1 where it makes up for a test that each scan has,
 // but the link, this and the `earlier` matches beside it can't be more than certain together.
 fn match_beside_link(
-  simple: Plan,
-  plain: View,
+  stats: JoinStats,
   keys: [DoubleKey],
-  side: Size,
+  linked_side: Side,
   earlier: F64,
   edit assumed: List<Assumption>,
 ) -> Double {
-  both = match_double(simple, plain, keys, Map(), edit assumed)
-  by_link = join_key.selectivity(keys.map(key => plain.key_of(key.columns[side])))
+  both = match_double(stats.simple, stats.unlinked, keys, Map(), edit assumed)
+  by_link =
+    join_key.selectivity(keys.map(key => stats.unlinked.key_of(key.columns[Int(linked_side)])))
   Double { ..both, selectivity: count.share(min(both.selectivity, 1.0 / earlier), by_link) }
 }
 
-fn View.variety_of(self, simple: Plan, key: DoubleKey, edit assumed: List<Assumption>) -> Variety {
-  source = @tables.sources[key.place]
+fn variety_of(simple: Plan, view: View, key: DoubleKey, edit assumed: List<Assumption>) -> Variety {
+  source = view.tables.sources[key.place]
   selected = source.summary.pairs.first_where(each => key.columns.all(column => each.has(column)))
     else panic("a double key is a selected pair")
   first = simple.filter.test_on(Column { alias: source.alias, name: selected.first })
@@ -223,18 +233,18 @@ fn View.variety_of(self, simple: Plan, key: DoubleKey, edit assumed: List<Assump
 // Matching on both columns is never likelier than matching on one. But a test on the other column
 // can change which of this one's values are common, and then only the missing values are a limit.
 // The first of the columns is from the key with the fewest pairs.
-fn View.most_on_one(
-  self,
+fn most_on_one(
   simple: Plan,
+  view: View,
   columns: [Column],
   others: [Column],
   chance: F64,
   edit assumed: List<Assumption>,
 ) -> F64 {
-  keys = columns.map(column => @key_of(column))
+  keys = columns.map(column => view.key_of(column))
   note_spreads(columns, keys, edit assumed)
   on_one = join_key.selectivity(keys)
-  if on_one == 0.0 or on_one >= chance or not others.any(other => @is_narrowed(simple, other)) {
+  if on_one == 0.0 or on_one >= chance or not others.any(other => view.is_narrowed(simple, other)) {
     return on_one
   }
 

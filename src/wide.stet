@@ -10,8 +10,8 @@ import ./cross_product { Scanned }
 import ./filter
 import ./join_classes
 import ./join_guess
+import ./join_stats { JoinStats, StandIns, View }
 import ./link { Link }
-import ./matching { StandIns, View }
 import ./network { Network }
 import ./plan { Plan }
 import ./query { Equality }
@@ -209,11 +209,11 @@ fn Wide.weigh_tests(self, simple: Plan, rest: Network, edit assumed: List<Assump
   factor
 }
 
-// `plain` is the plan with no links, and `rest` is the network for the rest of the plan.
+// `unlinked` is the plan with no links, and `rest` is the network for the rest of the plan.
 pub fn Wide.guess_rows(
   self,
   simple: Plan,
-  plain: View,
+  unlinked: View,
   rest: Network,
   edit assumed: List<Assumption>,
 ) -> F64 {
@@ -224,8 +224,8 @@ pub fn Wide.guess_rows(
   }
 
   reached = View { tables: @tables, joined: rest }
-  rows = join_guess.guess_rows(simple, plain, reached, @steps, linked, edit assumed)
-    * @weigh_tests(simple, rest, edit assumed)
+  stats = JoinStats { simple, unlinked, rest: reached, steps: @steps, groups: @groups, linked }
+  rows = join_guess.guess_rows(stats, edit assumed) * @weigh_tests(simple, rest, edit assumed)
 
   // A group's test may have been written on any of its columns.
   for edit each in assumed {
