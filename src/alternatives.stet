@@ -1,24 +1,33 @@
-// Weighs the alternatives that are tied to the rest of a query, since they test a column that's
-// joined or that's also tested around them. Each test is weighed among the values that those allow.
+// The alternatives that no scan can count by itself. A tied one tests a column that's joined, or
+// that's also tested around it. A loose one isn't tied, but is on several scans.
 import ./assumption { Assumption, note_independence }
 import ./condition { Column }
 import ./count
 import ./filter { Filter, Test }
-import ./join_key { JoinedValues }
+import ./join_stats { JoinStats }
 import ./matching { Matching }
-import ./plan { Plan }
+import ./network { Division }
 import ./scope { Scope }
 import ./selection
-import ./value_set { ValueSet }
+import ./weigher { Weigher }
 
-// Each of a pair's counts costs as much as its sets have ends, and every test may need some. Past
-// this product of the two, which is a fraction of a second, the columns are taken as independent.
-const max_pair_work = 100_000
+// Each alternative is one of the plan's exclusions.
+pub type Alternatives {
+  tied: List<Filter>,
+  loose: List<read Filter>,
+  pub readonly scan_filters: List<Filter>,  // what each scan is left to count
+}
 
-// Returns the exclusions that are tied. A plan has a test on each column that's joined.
-pub fn find_tied(simple: Plan) -> List<Filter> {
-  tested: List<read Test> = simple.filter.tests.map(test => test)
-  simple.filter.exclusions.filter(exclusion => tests_again(exclusion, tested))
+pub fn of(stats: JoinStats) -> Alternatives {
+  // A plan has a test on each column that's joined.
+  tested: List<read Test> = stats.simple.filter.tests.map(test => test)
+  tied = stats.simple.filter.exclusions.filter(exclusion => tests_again(exclusion, tested))
+  joined = stats.rest.joined
+  Alternatives {
+    loose: joined.crossing.filter_map(each => if tied.has(each) { none } else { each }),
+    scan_filters: joined.inputs.map(input => input.filter.without_exclusions(tied)),
+    tied,
+  }
 }
 
 fn tests_again(given: Filter, around: [read Test]) -> Bool {
@@ -31,230 +40,61 @@ fn tests_again(given: Filter, around: [read Test]) -> Bool {
   given.exclusions.any(exclusion => tests_again(exclusion, inside))
 }
 
-// Columns that are equal count as one, and the first of their class is the subject of their tests.
-pub type Weigher {
-  tables: read Scope,
-  simple: read Plan,
-  classes: Map<Column, Size>,                 // the position of each joined column's class
-  joined: Map<Column, JoinedValues> = Map(),  // by subject
-  pairs: List<List<Column>> = [],
-  tests: Size = 0,
-}
-
-pub fn Weigher.new(
-  tables: Scope,
-  simple: Plan,
+// Guesses the share of the joined rows that each one lets through. They're taken as independent of
+// each other, and of the rest of the query.
+pub fn Alternatives.shares(
+  self,
+  stats: JoinStats,
   matched: Matching,
-  tied: [Filter],
   edit assumed: List<Assumption>,
-) -> Weigher {
-  from tables, simple
-
-  var weigher = Weigher { tables, simple, classes: Map() }
-  for number, class in simple.classes {
-    for column in class { weigher.classes[column] = number }
+) -> List<F64> {
+  tables = stats.rest.tables
+  var shares = List<F64>(), parts = List<List<Column>>(), weighed = Set<Column>()
+  for exclusion in @loose {
+    shares.push(1.0 - share_passing(tables, exclusion, edit assumed))
+    parts.push(exclusion.columns())
   }
 
-  var tests = List<Test>()
-  for exclusion in tied { add_tests(exclusion, edit tests) }
-
-  weigher.tests = tests.size
-  for subject, own in tests.group_by(test => weigher.subject_of(test.column)) {
-    class = weigher.class_of(subject)
-    if class.size == 1 { continue }
-    cuts = value_set.cut_by(own.map(test => test.values) + [simple.filter.tested_values(class)])
-    weigher.joined[subject] = matched.values_of(tables, class, cuts, edit assumed)
+  if not @tied.is_empty() {
+    weighing = Weigher(tables, stats.simple, matched, @tied, edit assumed)
+    for exclusion in @tied {
+      shares.push(weighing.share_left_by(exclusion, edit assumed))
+      columns = weighing.columns_of(exclusion)
+      weighed.extend(columns)
+      parts.push(columns)
+    }
   }
 
-  // Of the pairs for the same subjects, the one whose scan is most like the joined rows is used.
-  selected = tables.sources.flat_map(source => source.summary.pairs.map(each => {
-    [each.first, each.second].map(name => Column { alias: source.alias, name })
-  }))
+  note_independence(edit assumed, :independent_conditions, [@rest_of_query(stats, weighed)] + parts)
+  shares
+}
 
-  for _, alike in selected.group_by(
-    pair => pair.map(column => weigher.subject_of(column)).sorted()
-  ) {
-    weigher.pairs.push(
-      alike.min_by(pair => pair.count(column => matched.stand_in(column) != column))
-        else panic("a group has pairs")
-    )
+// The scans' filters have a test on every key, so their columns stand for the rest of the query.
+// An alternative isn't independent of the tests that it was weighed by.
+fn Alternatives.rest_of_query(self, stats: JoinStats, weighed: Set<Column>) -> List<Column> {
+  tested = @scan_filters.flat_map(own => own.without_tests(weighed.keys()).columns())
+  reaching = stats.steps.filter_map(step => stats.reaching(step))
+  tested + reaching.filter(column => not weighed.has(column))
+}
+
+// Guesses the share of the joined rows that pass a loose filter, as if the joins had no bearing on
+// it.
+fn share_passing(tables: Scope, take given: Filter, edit assumed: List<Assumption>) -> F64 {
+  Division { local, crossing } = network.divide(tables, given)
+  _ = take given  // Otherwise each level of a deep filter would hold a copy of all those below it.
+  parts = local.map(own => own.columns()) + crossing.map(exclusion => exclusion.columns())
+  var share = 1.0
+  for place, own in local {
+    summary = tables.sources[place].summary
+    passing = selection.count_rows(summary, own, edit assumed)
+    share *= count.share(passing.estimate, F64(summary.rows))
   }
 
-  weigher
-}
-
-fn add_tests(given: Filter, edit tests: List<Test>) {
-  tests.extend(given.tests)
-  for exclusion in given.exclusions { add_tests(exclusion, edit tests) }
-}
-
-fn Weigher.subject_of(self, column: Column) -> Column {
-  if @classes.get(column) is some(number) { @simple.classes[number][0] } else { column }
-}
-
-fn Weigher.class_of(self, column: Column) -> List<Column> {
-  if @classes.get(column) is some(number) { @simple.classes[number] } else { [column] }
-}
-
-// The filter's columns, and those that they're joined to.
-pub fn Weigher.columns_of(self, given: Filter) -> List<Column> {
-  subjects = Set.of(given.columns().map(column => @subject_of(column)))
-  subjects.keys().flat_map(subject => @class_of(subject)).sorted()
-}
-
-// Guesses the share of the rows that a tied exclusion lets through, of those that are joined and
-// pass the plan's tests. It always names something, since the bounds don't follow this guess.
-pub fn Weigher.share_left_by(self, exclusion: Filter, edit assumed: List<Assumption>) -> F64 {
-  columns = @columns_of(exclusion)
-  if columns == @class_of(columns[0]) {
-    assumed.push(Assumption { kind: :matching_keys, parts: columns.map(each => [each].list()) })
+  for exclusion in take crossing {
+    // allow(may-not-terminate): `divide` only gives back exclusions that are inside `given`.
+    share *= 1.0 - share_passing(tables, exclusion, edit assumed)
   }
 
-  1.0 - @share_passing(exclusion, [], edit assumed)
-}
-
-// The last of the `known` tests on a subject has the values that the levels around this one allow.
-fn Weigher.share_passing(
-  self,
-  given: Filter,
-  known: [read Test],
-  edit assumed: List<Assumption>,
-) -> F64 {
-  Weighed { share: of_tests, narrowed, groups } = @weigh_tests(given.tests, known, edit assumed)
-  var share = of_tests, inside: List<read Test> = copy known
-  for test in narrowed { inside.push(test) }
-
-  for exclusion in given.exclusions {
-    share *= 1.0 - @share_passing(exclusion, inside, edit assumed)
-  }
-
-  // An exclusion isn't independent of the tests on its own columns, since it was weighed by them.
-  nested = given.exclusions.map(exclusion => @columns_of(exclusion))
-  shared = Set.of(nested.flatten())
-  others = groups.map(group => group.filter(column => not shared.has(column)))
-  if others != groups {
-    note_independence(edit assumed, :independent_conditions, groups)
-  }
-
-  note_independence(edit assumed, :independent_conditions, others + nested)
+  note_independence(edit assumed, :independent_conditions, parts)
   share
-}
-
-// The share that some tests let through, the values that they leave each subject, and the groups of
-// columns that were taken as independent.
-data Weighed { share: F64 = 1.0, narrowed: List<Test> = [], groups: List<List<Column>> = [] }
-
-// The values that a subject may have without some tests and with them, and the share that's left.
-data Narrowing { subject: Column, before: ValueSet, after: ValueSet, share: F64 }
-
-fn Weigher.weigh_tests(
-  self,
-  tests: [Test],
-  known: [read Test],
-  edit assumed: List<Assumption>,
-) -> Weighed {
-  var open = List<Narrowing>(), weighed = Weighed {}
-  for subject, own in tests.group_by(test => @subject_of(test.column)) {
-    before = known.last_where(test => test.column == subject)?.values
-      else @simple.filter.tested_values([subject])
-    var after = copy before
-    for test in own { after = after.intersection(test.values) }
-
-    open.push(Narrowing {
-      subject,
-      before,
-      after,
-      share: @share_of(subject, before, after, edit assumed),
-    })
-
-    weighed.narrowed.push(Test { column: subject, values: after })
-  }
-
-  for pair in @pairs {
-    if open.size < 2 { break }
-    subjects = pair.map(column => @subject_of(column))
-    both = subjects.filter_map(subject => open.find_where(each => each.subject == subject))
-    if both.size < 2 or both[0] == both[1] { continue }
-    if both.sum(at => open[at].before.ends() + open[at].after.ends()) * @tests > max_pair_work {
-      continue
-    }
-
-    weighed.share *= @share_by_pair(pair, open[both[0]], open[both[1]], edit assumed)
-    weighed.groups.push(subjects.flat_map(subject => @class_of(subject)))
-    open.retain(each => not subjects.has(each.subject))
-  }
-
-  for each in open {
-    weighed.share *= each.share
-    weighed.groups.push(@class_of(each.subject))
-  }
-
-  weighed
-}
-
-// It goes by the side with fewer rows, so that `x = 5` and `x != 5` add up.
-fn Weigher.share_of(
-  self,
-  subject: Column,
-  before: ValueSet,
-  after: ValueSet,
-  edit assumed: List<Assumption>,
-) -> F64 {
-  [all, inside, outside] = [before, after, before.without(after)].map(values => {
-    match @joined.get(subject) {
-      some(joined) => joined.weight_of(values)
-      none => @rows_passing([Test { column: subject, values }], edit assumed)
-    }
-  }) else panic("there are three")
-
-  smaller = min(count.share(min(inside, outside), all), 1.0)
-  if inside <= outside { smaller } else { 1.0 - smaller }
-}
-
-// Corrects two shares by how much their columns go together.
-fn Weigher.share_by_pair(
-  self,
-  pair: [Column],
-  first: Narrowing,
-  second: Narrowing,
-  edit assumed: List<Assumption>,
-) -> F64 {
-  parts = pair.map(column => [column].list())
-  note_independence(edit assumed, :independent_in_cells, parts)
-  joined = [first, second].count(each => @joined.has(each.subject))
-  if joined == 1 { note_independence(edit assumed, :independent_keys, parts) }
-
-  before = @affinity(pair, first.before, second.before, edit assumed)
-  if before == 0.0 { return 0.0 }
-  together = count.share(@affinity(pair, first.after, second.after, edit assumed), before)
-  share = min(first.share * second.share * together, 1.0)
-  if joined < 2 { return share }
-
-  // Neither share is from the pair's own table, so together they could exceed one of them.
-  first_alone = count.share(@affinity(pair, first.after, second.before, edit assumed), before)
-  second_alone = count.share(@affinity(pair, first.before, second.after, edit assumed), before)
-  min(share, min(first.share * first_alone, second.share * second_alone))
-}
-
-// The rows that have both sets, over the product of those that have each.
-fn Weigher.affinity(
-  self,
-  pair: [Column],
-  first: ValueSet,
-  second: ValueSet,
-  edit assumed: List<Assumption>,
-) -> F64 {
-  tests = [Test { column: pair[0], values: first }, Test { column: pair[1], values: second }]
-  apart = @rows_passing(tests[..1], edit assumed) * @rows_passing(tests[1..], edit assumed)
-  count.share(@rows_passing(tests, edit assumed), apart)
-}
-
-// The tests have to be on one scan.
-fn Weigher.rows_passing(self, tests: [Test], edit assumed: List<Assumption>) -> F64 {
-  var given = filter.all_rows
-  for test in tests {
-    given = given.and_also(filter.of_test(test.column, test.values))
-  }
-
-  selection.count_rows(@tables.summary_of(tests[0].column), given, edit assumed).estimate
 }

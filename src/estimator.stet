@@ -2,7 +2,6 @@
 part lemmas/estimator, lemmas/examples
 
 import ./answer { Answer, Bounds }
-import ./assumption { Assumption }
 import ./catalog { Catalog }
 import ./condition { Column, Condition, Literal }
 import ./counting
@@ -117,9 +116,8 @@ fn answer_plan(catalog: Catalog, tables: Scope, simple: Plan) -> Answer {
     return answer_by_links(wide.of(catalog, tables, steps), tables, simple, joined)
   }
 
-  var assumed = List<Assumption>()
-  guess = join_guess.guess_rows(join_stats.without_links(simple, tables, joined), edit assumed)
-  answer.of(join_bounds.of(joined), guess, assumed)
+  guess = join_guess.of(join_stats.without_links(simple, tables, joined))
+  answer.of(join_bounds.of(joined), guess.rows, guess.assumed)
 }
 
 // `tables` and `unlinked` are the plan's scope and network with no links.
@@ -131,14 +129,14 @@ fn answer_by_links(stars: Wide, tables: Scope, simple: Plan, unlinked: Network) 
   claim is_within(result, join_bounds.of(unlinked))
 
   proof links_keep_rows(stars, simple)
-  var bounds = join_bounds.of(unlinked), assumed = List<Assumption>()
+  var bounds = join_bounds.of(unlinked)
   paired = stars.paired_columns(simple)
   rest = network.of(stars.tables, stars.rest_of(simple, paired))
-  guess = stars.guess_rows(simple, View { tables, joined: unlinked }, rest, edit assumed)
+  guess = join_guess.of(stars.stats(simple, View { tables, joined: unlinked }, rest))
 
   // An estimate can only be zero if its upper bound is.
   proof rest_has_a_row(stars, simple, rest.plan)
-  if guess == 0.0 and join_bounds.of(rest).upper.is_zero() { return answer.no_rows() }
+  if guess.rows == 0.0 and join_bounds.of(rest).upper.is_zero() { return answer.no_rows() }
 
   if stars.is_one_star(simple) {
     bounds = bounds.tightened(star_bounds.of(stars, rest))
@@ -150,5 +148,5 @@ fn answer_by_links(stars: Wide, tables: Scope, simple: Plan, unlinked: Network) 
     }
   }
 
-  answer.of(bounds, guess, assumed)
+  answer.of(bounds, guess.rows, guess.assumed)
 }

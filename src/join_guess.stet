@@ -1,66 +1,79 @@
 // Estimates the size of a join, and notes what that assumes.
-import ./alternatives { Weigher }
+import ./alternatives
 import ./assumption { Assumption, note_independence }
 import ./condition { Column }
 import ./count
 import ./filter { Filter }
 import ./join_stats { JoinStats, View }
 import ./matching
-import ./network { Division }
-import ./scope { Scope }
 import ./selection
 import ./star
 
-pub fn guess_rows(stats: JoinStats, edit assumed: List<Assumption>) -> F64 {
-  (simple, steps) = (stats.simple, stats.steps)
-  View { tables, joined } = stats.rest
-  tied = alternatives.find_tied(simple)
-  untied = joined.inputs.map(input => input.filter.without_exclusions(tied))
-  var rows = 1.0
-  for place, input in joined.inputs {
-    if untied[place] == input.filter or input.rows.upper == 0 {
-      rows *= input.rows.estimate
-      assumed.extend(input.assumed)
-    } else {
-      summary = tables.sources[place].summary
-      rows *= selection.count_rows(
-        summary,
-        untied[place],
-        edit assumed,
-        simple.only_joined,
-      ).estimate
-    }
+pub data Guess { rows: F64, assumed: List<Assumption> }
+
+// The estimate is the product of five factors, and each notes what it assumes. Taking them in
+// another order would change the order of a reply's assumptions, and a large estimate's last
+// digits.
+pub fn of(stats: JoinStats) -> Guess {
+  var rows = 1.0, assumed = List<Assumption>()
+  set_aside = alternatives.of(stats)
+
+  // 1. The rows of each scan that pass its own conditions.
+  for place, own in set_aside.scan_filters { rows *= rows_of_scan(stats, place, own, edit assumed) }
+
+  // 2. The chance that the links match. A child's rows are some of those that reach its parent.
+  for step in stats.steps {
+    rows = count.share(rows, F64(stats.rest.tables.rows_of(step.parent)))
   }
 
-  // A child's rows are some of those that reach its parent.
-  for step in steps { rows = count.share(rows, F64(tables.rows_of(step.parent))) }
-
+  // 3. The chance that the other equalities hold.
   matched = matching.of(stats, edit assumed)
   rows *= matched.selectivity
   note_stars(stats, matched.keys, edit assumed)
-  var parts = List<List<Column>>(), weighed = Set<Column>()
-  for exclusion in joined.crossing {
-    if tied.has(exclusion) { continue }
-    rows *= 1.0 - share_passing(tables, exclusion, edit assumed)
-    parts.push(exclusion.columns())
+
+  // 4. The share that passes each alternative which no scan has counted.
+  for share in set_aside.shares(stats, matched, edit assumed) { rows *= share }
+
+  // 5. What makes a test on a link's columns count just once.
+  rows *= linked_tests_factor(stats, edit assumed)
+
+  Guess { rows, assumed: with_whole_groups(stats.groups, assumed) }
+}
+
+// The network has counted the scan's whole filter, for the bounds. That count serves here too,
+// unless it includes an alternative that has been set aside.
+fn rows_of_scan(stats: JoinStats, place: Size, own: Filter, edit assumed: List<Assumption>) -> F64 {
+  input = stats.rest.joined.inputs[place]
+  if own == input.filter or input.rows.upper == 0 {
+    assumed.extend(input.assumed)
+    return input.rows.estimate
   }
 
-  if not tied.is_empty() {
-    weigher = Weigher(tables, simple, matched, tied, edit assumed)
-    for exclusion in tied {
-      rows *= weigher.share_left_by(exclusion, edit assumed)
-      columns = weigher.columns_of(exclusion)
-      weighed.extend(columns)
-      parts.push(columns)
-    }
+  summary = stats.rest.tables.sources[place].summary
+  selection.count_rows(summary, own, edit assumed, stats.simple.only_joined).estimate
+}
+
+// A plan has the same test on all of a group's columns. Each scan ought to be counted with it, and
+// each step's child ought to be a share of just those of its parent's rows that pass it. So a
+// column's share that passes is missing once if its scan was counted without the test, and is there
+// once too often for each step from the column. Those often cancel, and then nothing is assumed.
+fn linked_tests_factor(stats: JoinStats, edit assumed: List<Assumption>) -> F64 {
+  View { tables, joined } = stats.rest
+  var factor = 1.0
+  for column in stats.groups.flatten() {
+    own_tests = joined.inputs[tables.place_of(column)].filter.tests
+    missing = Int(not own_tests.any(test => test.column == column))
+    extra = stats.steps.count(step => step.column() == column)
+    if missing == extra { continue }
+
+    summary = tables.summary_of(column)
+    test = filter.of_test(column, stats.simple.filter.tested_values([column]))
+    passing = selection.count_rows(summary, test, edit assumed).estimate
+    if passing == 0.0 { return 0.0 }
+    factor *= (passing / F64(summary.rows)).pow(F64(missing - extra))
   }
 
-  // The inputs' filters have a test on every key, so their columns stand for the rest of the query.
-  // An alternative isn't independent of the tests that it was weighed by.
-  others = untied.flat_map(own => own.without_tests(weighed.keys()).columns())
-    + steps.filter_map(step => stats.reaching(step)).filter(column => not weighed.has(column))
-  note_independence(edit assumed, :independent_conditions, [others] + parts)
-  rows
+  factor
 }
 
 // Notes what the estimate treats as unrelated in each star: its keys, and its scans' conditions.
@@ -100,24 +113,23 @@ fn conditions_on(stats: JoinStats, place: Size, keys: Set<Column>) -> List<Colum
   conditions
 }
 
-// Guesses the share of the joined rows that pass a filter on several scans that isn't tied, as if
-// the joins had no bearing on it.
-fn share_passing(tables: Scope, take given: Filter, edit assumed: List<Assumption>) -> F64 {
-  Division { local, crossing } = network.divide(tables, given)
-  _ = take given  // Otherwise each level of a deep filter would hold a copy of all those below it.
-  parts = local.map(own => own.columns()) + crossing.map(exclusion => exclusion.columns())
-  var share = 1.0
-  for place, own in local {
-    summary = tables.sources[place].summary
-    passing = selection.count_rows(summary, own, edit assumed)
-    share *= count.share(passing.estimate, F64(summary.rows))
+// A group's test may have been written on any of its columns, so a condition that's named by one of
+// them is named by all.
+fn with_whole_groups(groups: [List<Column>], take assumed: List<Assumption>) -> List<Assumption> {
+  if groups.is_empty() { return assumed }
+
+  for edit each in assumed {
+    if each.kind == :independent_conditions {
+      each.parts = each.parts.map(part => with_groups_of(part, groups))
+    }
   }
 
-  for exclusion in take crossing {
-    // allow(may-not-terminate): `divide` only gives back exclusions that are inside `given`.
-    share *= 1.0 - share_passing(tables, exclusion, edit assumed)
-  }
+  assumed
+}
 
-  note_independence(edit assumed, :independent_conditions, parts)
-  share
+fn with_groups_of(columns: [Column], groups: [List<Column>]) -> List<Column> {
+  var all = columns + groups.filter(group => group.any(column => columns.has(column))).flatten()
+  all.sort()
+  all.dedup()
+  all
 }

@@ -2,14 +2,12 @@
 // so the links need no matching, and what's left of the plan is about those rows.
 part lemmas/wide
 
-import ./assumption { Assumption }
 import ./catalog { Catalog, reached_in }
 import ./condition { Column }
 import ./counting { is_among }
 import ./cross_product { Scanned }
 import ./filter
 import ./join_classes
-import ./join_guess
 import ./join_stats { JoinStats, StandIns, View }
 import ./link { Link }
 import ./network { Network }
@@ -17,7 +15,6 @@ import ./plan { Plan }
 import ./query { Equality }
 import ./row { Record, Row, cell, frequency }
 import ./scope { Scope }
-import ./selection
 import ./star { Step, are_in_order }
 import ./value
 
@@ -189,34 +186,8 @@ pub fn Wide.rest_of(self, simple: Plan, paired: [Column]) -> Plan {
   rest
 }
 
-// A step's child has to be a share of just those rows that pass the test on the step's column.
-// Returns the factor that makes it so, and that puts back the tests which `rest` doesn't have.
-fn Wide.weigh_tests(self, simple: Plan, rest: Network, edit assumed: List<Assumption>) -> F64 {
-  var factor = 1.0
-  for column in @groups.flatten() {
-    is_dropped =
-      not rest.inputs[@tables.place_of(column)].filter.tests.any(test => test.column == column)
-    power = Int(is_dropped) - @steps.count(step => step.column() == column)
-    if power == 0 { continue }
-
-    summary = @tables.summary_of(column)
-    test = filter.of_test(column, simple.filter.tested_values([column]))
-    passing = selection.count_rows(summary, test, edit assumed).estimate
-    if passing == 0.0 { return 0.0 }
-    factor *= (passing / F64(summary.rows)).pow(F64(power))
-  }
-
-  factor
-}
-
-// `unlinked` is the plan with no links, and `rest` is the network for the rest of the plan.
-pub fn Wide.guess_rows(
-  self,
-  simple: Plan,
-  unlinked: View,
-  rest: Network,
-  edit assumed: List<Assumption>,
-) -> F64 {
+// `rest` is the network for the rest of the plan.
+pub fn Wide.stats(self, simple: Plan, unlinked: View, rest: Network) -> JoinStats {
   var linked = StandIns()
   for group in @groups {
     narrowest = @narrowest(group)
@@ -224,22 +195,5 @@ pub fn Wide.guess_rows(
   }
 
   reached = View { tables: @tables, joined: rest }
-  stats = JoinStats { simple, unlinked, rest: reached, steps: @steps, groups: @groups, linked }
-  rows = join_guess.guess_rows(stats, edit assumed) * @weigh_tests(simple, rest, edit assumed)
-
-  // A group's test may have been written on any of its columns.
-  for edit each in assumed {
-    if each.kind == :independent_conditions {
-      each.parts = each.parts.map(part => @with_groups(part))
-    }
-  }
-
-  rows
-}
-
-fn Wide.with_groups(self, columns: [Column]) -> List<Column> {
-  var all = columns + @groups.filter(group => group.any(column => columns.has(column))).flatten()
-  all.sort()
-  all.dedup()
-  all
+  JoinStats { simple, unlinked, rest: reached, steps: @steps, groups: @groups, linked }
 }
