@@ -1,6 +1,7 @@
 // Guesses the chance that a row of each scan has the same values in the columns that are joined.
 // Columns are matched a few at a time, and one of them then stands in for the others.
 import ./assumption { Assumption, note_independence, note_spread }
+import ./column_pair { ColumnPair, Side }
 import ./condition { Column }
 import ./count
 import ./join_key { JoinKey, JoinedValues }
@@ -8,14 +9,14 @@ import ./join_stats { JoinStats, StandIns, View }
 import ./network { DoubleKey }
 import ./plan { Plan }
 import ./scope { Scope }
-import ./selection { Variety }
+import ./selection
 import ./value_set { ValueSet }
 
 pub type Matching {
   pub readonly selectivity: F64 = 1.0,
   pub readonly keys: List<List<Column>> = [],  // Each is one column or two.
   stand_ins: StandIns,
-  doubles: List<List<Column>> = [],  // the pair that stands in for each two-column match
+  doubles: List<ColumnPair> = [],  // the pair that stands in for each two-column match
 }
 
 pub fn Matching.stand_in(self, column: Column) -> Column { @stand_ins.get(column) else column }
@@ -47,12 +48,6 @@ fn Matching.add_doubles(
   }
 }
 
-// One of a two-column key's columns.
-table Side | other: Side {
-  first    | :second
-  second   | :first
-}
-
 // Two-column keys that have to be equal, and whose columns on one side are already matched by
 // links. `stand_in` stands for those columns.
 data BesideLink { keys: List<DoubleKey>, linked_side: Side, stand_in: Column }
@@ -62,13 +57,11 @@ fn find_beside_links(equal_keys: [List<DoubleKey>], linked: StandIns) -> List<Be
 }
 
 fn linked_on(side: Side, keys: [DoubleKey], linked: StandIns) -> List<BesideLink> {
-  keys
-    .group_by(key => linked.get(key.columns[Int(side)]))
-    .filter_map((stand_in, own) => BesideLink {
-      keys: own,
-      linked_side: side,
-      stand_in: try stand_in,
-    })
+  keys.group_by(key => linked.get(key.columns.on(side))).filter_map((stand_in, own) => BesideLink {
+    keys: own,
+    linked_side: side,
+    stand_in: try stand_in,
+  })
 }
 
 // Matches the other side of each.
@@ -93,7 +86,7 @@ fn Matching.add_beside_links(
 fn Matching.still_apart(self, keys: [DoubleKey], sides: [Side]) -> List<DoubleKey> {
   var apart = List<DoubleKey>(), taken = List<Column>()
   for key in keys {
-    own = sides.map(side => @stand_in(key.columns[Int(side)]))
+    own = sides.map(side => @stand_in(key.columns.on(side)))
     if own.any(column => taken.has(column)) { continue }
     taken.extend(own)
     apart.push(key)
@@ -103,11 +96,12 @@ fn Matching.still_apart(self, keys: [DoubleKey], sides: [Side]) -> List<DoubleKe
 }
 
 // Selected pairs that have to be equal, and the chance that they are. `hub` is one of them.
-data Double { keys: List<List<Column>>, hub: List<Column>, selectivity: F64 }
+data Double { keys: List<ColumnPair>, hub: ColumnPair, selectivity: F64 }
 
 fn Matching.add_double(edit self, both: Double, edit assumed: List<Assumption>) {
-  for side, column in both.hub {
-    (kept, matched) = (@stand_in(column), both.keys.map(key => @stand_in(key[side])))
+  for side in Side.all {
+    kept = @stand_in(both.hub.on(side))
+    matched = both.keys.map(key => @stand_in(key.on(side)))
     for _, edit stand_in in @stand_ins {
       if matched.has(stand_in) { stand_in = kept }
     }
@@ -115,15 +109,16 @@ fn Matching.add_double(edit self, both: Double, edit assumed: List<Assumption>) 
     for each in matched { @stand_ins[each] = kept }
   }
 
-  assumed.push(Assumption { kind: :matching_keys, parts: both.keys })
+  parts = both.keys.map(key => key.together())
+  assumed.push(Assumption { kind: :matching_keys, parts })
   @selectivity *= both.selectivity
-  @keys.extend(both.keys)
+  @keys.append(parts)
   @doubles.push(both.hub)
 }
 
 // Matches the columns that are left in each class.
 fn Matching.add_singles(edit self, simple: Plan, rest: View, edit assumed: List<Assumption>) {
-  paired = @doubles.flatten().map(column => @stand_in(column))
+  paired = @doubles.flat_map(hub => hub.both().map(column => @stand_in(column)))
   var uneven = List<Column>()
   for class in rest.joined.classes {
     columns = class.columns.filter(column => @stand_in(column) == column)
@@ -147,10 +142,10 @@ fn Matching.add_singles(edit self, simple: Plan, rest: View, edit assumed: List<
   // Where one column of a pair has values that match more rows than others, those are taken to have
   // nothing to do with what's asked of the other column.
   for hub in @doubles {
-    columns = hub.map(column => @stand_in(column))
+    columns = hub.both().map(column => @stand_in(column))
     if columns.any(column => uneven.has(column))
         and columns.all(column => uneven.has(column) or rest.is_narrowed(simple, column)) {
-      note_independence(edit assumed, :independent_keys, hub.map(each => [each].list()))
+      note_independence(edit assumed, :independent_keys, hub.apart())
     }
   }
 }
@@ -188,21 +183,28 @@ fn match_double(
   stand_ins: StandIns,
   edit assumed: List<Assumption>,
 ) -> Double {
-  counted = keys
-    .map(key => (key.columns.list(), variety_of(simple, view, key, edit assumed)))
-    .sorted_by(((_, variety)) => variety.distinct)
+  var counted = keys.map(key => {
+    summary = view.tables.sources[key.place].summary
+    (copy key.columns, selection.variety(summary, key.columns, simple.filter, edit assumed))
+  })
+
+  counted.sort_by(((_, variety)) => variety.distinct)
   var chance = 1.0
   for (_, variety) in counted[1..] { chance /= variety.distinct }
 
-  sides = [0, 1].map(side => counted.map(((key, _)) => stand_ins.get(key[side]) else key[side]))
+  standing_in = counted.map(((key, _)) => ColumnPair {
+    first: stand_ins.get(key.first) else key.first,
+    second: stand_ins.get(key.second) else key.second,
+  })
+
   on_one = min(
-    most_on_one(simple, view, sides[0], sides[1], chance, edit assumed),
-    most_on_one(simple, view, sides[1], sides[0], chance, edit assumed),
+    most_on_one(simple, view, standing_in, :first, chance, edit assumed),
+    most_on_one(simple, view, standing_in, :second, chance, edit assumed),
   )
 
   // The joined rows take after the key whose rows are the most concentrated on a few pairs.
   (hub, _) = counted.min_by(((_, variety)) => -variety.concentration) else panic("there are keys")
-  Double { keys: keys.map(key => key.columns.list()), hub, selectivity: min(chance, on_one) }
+  Double { keys: keys.map(key => copy key.columns), hub, selectivity: min(chance, on_one) }
 }
 
 // For keys whose columns on one side are linked. Its selectivity is the chance that the other side
@@ -217,34 +219,28 @@ fn match_beside_link(
 ) -> Double {
   both = match_double(stats.simple, stats.unlinked, keys, Map(), edit assumed)
   by_link =
-    join_key.selectivity(keys.map(key => stats.unlinked.key_of(key.columns[Int(linked_side)])))
+    join_key.selectivity(keys.map(key => stats.unlinked.key_of(key.columns.on(linked_side))))
   Double { ..both, selectivity: count.share(min(both.selectivity, 1.0 / earlier), by_link) }
-}
-
-fn variety_of(simple: Plan, view: View, key: DoubleKey, edit assumed: List<Assumption>) -> Variety {
-  source = view.tables.sources[key.place]
-  selected = source.summary.pairs.first_where(each => key.columns.all(column => each.has(column)))
-    else panic("a double key is a selected pair")
-  first = simple.filter.test_on(Column { alias: source.alias, name: selected.first })
-  second = simple.filter.test_on(Column { alias: source.alias, name: selected.second })
-  selection.variety(source.summary, selected, first, second, edit assumed)
 }
 
 // Matching on both columns is never likelier than matching on one. But a test on the other column
 // can change which of this one's values are common, and then only the missing values are a limit.
-// The first of the columns is from the key with the fewest pairs.
+// `pairs` begins with the key that has the fewest different pairs of values.
 fn most_on_one(
   simple: Plan,
   view: View,
-  columns: [Column],
-  others: [Column],
+  pairs: [ColumnPair],
+  side: Side,
   chance: F64,
   edit assumed: List<Assumption>,
 ) -> F64 {
+  columns: List<Column> = pairs.map(pair => pair.on(side))
   keys = columns.map(column => view.key_of(column))
   note_spreads(columns, keys, edit assumed)
   on_one = join_key.selectivity(keys)
-  if on_one == 0.0 or on_one >= chance or not others.any(other => view.is_narrowed(simple, other)) {
+  if on_one == 0.0
+      or on_one >= chance
+      or not pairs.any(pair => view.is_narrowed(simple, pair.on(side.other))) {
     return on_one
   }
 

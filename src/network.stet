@@ -2,6 +2,7 @@
 part lemmas/network
 
 import ./assumption { Assumption }
+import ./column_pair { ColumnPair }
 import ./condition { Column }
 import ./count { Count }
 import ./cross_product { Scanned }
@@ -15,7 +16,7 @@ import ./row { Record, Row, cell }
 import ./scope { Scope }
 import ./selection
 import ./simplify
-import ./summary { ColumnPair }
+import ./summary { SelectedPair }
 import ./value { Value }
 import ./value_set { ValueSet }
 
@@ -67,7 +68,7 @@ pub spec fn Class.links(self, inputs: [Input]) -> Bool {
 
 // A selected pair of an input's columns that are in two different classes, whose positions are
 // given in order, as are their columns. No pair of values has more than `heaviest` rows.
-pub data DoubleKey { place: Size, classes: (Size, Size), columns: [Column; 2], heaviest: Int }
+pub data DoubleKey { place: Size, classes: (Size, Size), columns: ColumnPair, heaviest: Int }
 
 // Whether the record has this value for each of the class's keys that's from this place.
 pub spec fn Class.finds(self, place: Size, record: Record, item: Value) -> Bool {
@@ -340,7 +341,7 @@ spec fn DoubleKey.is_for(self, tables: Scope, simple: Plan) -> Bool {
     and any selected in source.summary.pairs { @is_of_pair(simple, source.alias, selected) }
 }
 
-spec fn DoubleKey.is_of_pair(self, simple: Plan, alias: u8, selected: ColumnPair) -> Bool {
+spec fn DoubleKey.is_of_pair(self, simple: Plan, alias: u8, selected: SelectedPair) -> Bool {
   (first, second) =
     (Column { alias, name: selected.first }, Column { alias, name: selected.second })
   @heaviest == selected.joint.heaviest
@@ -355,16 +356,15 @@ fn find_double_keys(tables: Scope, simple: Plan) -> List<DoubleKey> {
   var found = List<DoubleKey>()
   for place, source in tables.sources {
     for selected in source.summary.pairs {
-      first = Column { alias: source.alias, name: selected.first }
-      second = Column { alias: source.alias, name: selected.second }
-      one = simple.classes.find_where(class => class.has(first)) else continue
-      other = simple.classes.find_where(class => class.has(second)) else continue
+      columns = selected.columns_in(source.alias)
+      one = simple.classes.find_where(class => class.has(columns.first)) else continue
+      other = simple.classes.find_where(class => class.has(columns.second)) else continue
       if one == other { continue }
 
       found.push(DoubleKey {
         place,
         classes: (min(one, other), max(one, other)),
-        columns: if one < other { [first, second] } else { [second, first] },
+        columns: if one < other { columns } else { columns.swapped() },
         heaviest: selected.joint.heaviest,
       })
     }

@@ -1,6 +1,7 @@
 // Finds the tables and columns that a query names, and refuses it if they don't fit.
 part lemmas/scope
 
+import ./column_pair { ColumnPair }
 import ./condition { Column, Condition, Literal }
 import ./cross_product { Scanned }
 import ./histogram { Histogram }
@@ -14,6 +15,10 @@ pub data Source { alias: u8, table_name: Text, summary: read Summary }
 // The sources are in the order of their aliases, whatever order the request had.
 pub type Scope { pub readonly sources: List<Source> }
   claim @sources.strictly_sorted((first, second) => first.alias < second.alias)
+
+pub fn Source.pairs(self) -> List<ColumnPair> {
+  @summary.pairs.map(selected => selected.columns_in(@alias))
+}
 
 pub spec fn Source.scan(self) -> Scanned { Scanned { alias: @alias, records: @summary.records } }
 

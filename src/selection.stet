@@ -1,12 +1,13 @@
 // Counts the rows of one table that pass a filter.
 import ./assumption { Assumption, note_independence, note_spread }
+import ./column_pair { ColumnPair }
 import ./condition { Column }
 import ./row { Row }
 import ./count { Count }
 import ./filter { Filter, Test }
 import ./histogram
 import ./pair
-import ./summary { ColumnPair, Summary }
+import ./summary { SelectedPair, Summary }
 
 // Adds what the estimate assumes to `assumed`. An exact count assumes nothing. `only_joined` has
 // the columns whose tests come from a join, and not from a condition.
@@ -121,7 +122,7 @@ spec fn passes_counted(tests: [Test], is_counted: [Bool], row: Row) -> Bool {
 
 fn count_pair(
   source: Summary,
-  selected: ColumnPair,
+  selected: SelectedPair,
   first: Test,
   second: Test,
   edit assumed: List<Assumption>,
@@ -167,22 +168,23 @@ fn count_pair(
 // How many different pairs of values some rows have, and the chance that two have the same one.
 pub data Variety { distinct: F64, concentration: F64 }
 
-// Guesses the variety of the rows that pass the tests on a selected pair's columns.
+// Guesses the variety of the rows that pass the filter's tests on a selected pair's columns, which
+// may be given in either order.
 pub fn variety(
   source: Summary,
-  selected: ColumnPair,
-  first: Test,
-  second: Test,
+  columns: ColumnPair,
+  given: Filter,
   edit assumed: List<Assumption>,
 ) -> Variety {
-  proved require first.column.name == selected.first and second.column.name == selected.second
-  proved require selected.describes(source.records)
-
+  selected = source.pairs.first_where(each => each.has(columns.first) and each.has(columns.second))
+    else panic("the columns are a selected pair")
+  own = selected.columns_in(columns.first.alias)
+  (first, second) = (given.test_on(own.first), given.test_on(own.second))
   joint = selected.joint.count(first.values, second.values)
   if not joint.first.is_exact() { note_spread(edit assumed, first.column) }
   if not joint.second.is_exact() { note_spread(edit assumed, second.column) }
   if not joint.both.is_exact() {
-    note_independence(edit assumed, :independent_in_cells, [[first.column], [second.column]])
+    note_independence(edit assumed, :independent_in_cells, own.apart())
   }
 
   // The histograms can tell a common value from the others in its cell, so their rows set limits.

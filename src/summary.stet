@@ -1,5 +1,6 @@
 // The statistics that are kept in place of a table's rows.
 import ./bucket { Tally }
+import ./column_pair { ColumnPair }
 import ./condition { Column }
 import ./histogram { Detail, Histogram }
 import ./pair { Pair, PairTally }
@@ -17,20 +18,24 @@ pub data Resolution {
 }
 
 // Two columns that the operator selected, by name.
-pub data ColumnPair { first: Text, second: Text, joint: Pair }
+pub data SelectedPair { first: Text, second: Text, joint: Pair }
 
-pub fn ColumnPair.has(self, column: Column) -> Bool {
+pub fn SelectedPair.has(self, column: Column) -> Bool {
   column.name == @first or column.name == @second
 }
 
-pub spec fn ColumnPair.describes(self, records: [Record]) -> Bool {
+pub fn SelectedPair.columns_in(self, alias: u8) -> ColumnPair {
+  ColumnPair { first: Column { alias, name: @first }, second: Column { alias, name: @second } }
+}
+
+pub spec fn SelectedPair.describes(self, records: [Record]) -> Bool {
   pair.are_tallies_of(@joint.tallies, records, @first, @second)
 }
 
 pub type Summary {
   pub readonly rows: Rows,
   pub readonly columns: Map<Text, Histogram>,
-  pub readonly pairs: List<ColumnPair>,
+  pub readonly pairs: List<SelectedPair>,
   pub readonly records: ProofOnly<List<Record>>,  // the table's rows, which only proofs see
 }
   // Every summary describes its table's rows.
@@ -72,7 +77,7 @@ pub fn Summary.add_pair(
   claim identical(@records, old @records)
 
   joint = pair.of(tallies, resolution.common_pairs, resolution.pair_axis)
-  @pairs.push(ColumnPair { first, second, joint })
+  @pairs.push(SelectedPair { first, second, joint })
 }
 
 pub fn Summary.histogram_of(self, column: Column) -> read Histogram {

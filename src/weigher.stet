@@ -1,6 +1,7 @@
 // Weighs the alternatives that are tied to the rest of a query, since they test a column that's
 // joined or that's also tested around them. Each test is weighed among the values that those allow.
 import ./assumption { Assumption, note_independence }
+import ./column_pair { ColumnPair }
 import ./condition { Column }
 import ./count
 import ./filter { Filter, Test }
@@ -21,7 +22,7 @@ pub type Weigher {
   simple: read Plan,
   classes: Map<Column, Size>,                 // the position of each joined column's class
   joined: Map<Column, JoinedValues> = Map(),  // by subject
-  pairs: List<List<Column>> = [],
+  pairs: List<ColumnPair> = [],
   tests: Size = 0,
 }
 
@@ -51,15 +52,12 @@ pub fn Weigher.new(
   }
 
   // Of the pairs for the same subjects, the one whose scan is most like the joined rows is used.
-  selected = tables.sources.flat_map(source => source.summary.pairs.map(each => {
-    [each.first, each.second].map(name => Column { alias: source.alias, name })
-  }))
-
+  selected = tables.sources.flat_map(source => source.pairs())
   for _, alike in selected.group_by(
-    pair => pair.map(column => weigher.subject_of(column)).sorted()
+    pair => pair.both().map(column => weigher.subject_of(column)).sorted()
   ) {
     weigher.pairs.push(
-      alike.min_by(pair => pair.count(column => matched.stand_in(column) != column))
+      alike.min_by(pair => pair.both().count(column => matched.stand_in(column) != column))
         else panic("a group has pairs")
     )
   }
@@ -156,7 +154,7 @@ fn Weigher.weigh_tests(
 
   for pair in @pairs {
     if open.size < 2 { break }
-    subjects = pair.map(column => @subject_of(column))
+    subjects = pair.both().map(column => @subject_of(column))
     both = subjects.filter_map(subject => open.find_where(each => each.subject == subject))
     if both.size < 2 or both[0] == both[1] { continue }
     if both.sum(at => open[at].before.ends() + open[at].after.ends()) * @tests > max_pair_work {
@@ -198,15 +196,16 @@ fn Weigher.share_of(
 // Corrects two shares by how much their columns go together.
 fn Weigher.share_by_pair(
   self,
-  pair: [Column],
+  pair: ColumnPair,
   first: Narrowing,
   second: Narrowing,
   edit assumed: List<Assumption>,
 ) -> F64 {
-  parts = pair.map(column => [column].list())
-  note_independence(edit assumed, :independent_in_cells, parts)
+  note_independence(edit assumed, :independent_in_cells, pair.apart())
   joined = [first, second].count(each => @joined.has(each.subject))
-  if joined == 1 { note_independence(edit assumed, :independent_keys, parts) }
+  if joined == 1 {
+    note_independence(edit assumed, :independent_keys, pair.apart())
+  }
 
   before = @affinity(pair, first.before, second.before, edit assumed)
   if before == 0.0 { return 0.0 }
@@ -223,12 +222,12 @@ fn Weigher.share_by_pair(
 // The rows that have both sets, over the product of those that have each.
 fn Weigher.affinity(
   self,
-  pair: [Column],
+  pair: ColumnPair,
   first: ValueSet,
   second: ValueSet,
   edit assumed: List<Assumption>,
 ) -> F64 {
-  tests = [Test { column: pair[0], values: first }, Test { column: pair[1], values: second }]
+  tests = [Test { column: pair.first, values: first }, Test { column: pair.second, values: second }]
   apart = @rows_passing(tests[..1], edit assumed) * @rows_passing(tests[1..], edit assumed)
   count.share(@rows_passing(tests, edit assumed), apart)
 }

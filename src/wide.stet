@@ -123,18 +123,18 @@ pub fn Wide.paired_columns(self, simple: Plan) -> List<Column> {
   implied = @groups.filter(group => @is_implied(simple, @narrowest(group))).flatten()
   var paired = List<Column>()
   for source in @tables.sources {
-    var pairs = source.summary.pairs.map(each => [each.first, each.second].map(name => Column {
-      alias: source.alias,
-      name,
-    }))
-
-    pairs.retain(pair => pair.all(column => simple.filter.tests.any(test => test.column == column)))
-    if not pairs.flatten().any(column => linked.has(column)) { continue }
-    pairs.retain(pair => pair.all(column => @leaves_out_rows(simple, column)))
+    var pairs = source.pairs()
+    pairs.retain(
+      pair => pair.both().all(column => simple.filter.tests.any(test => test.column == column))
+    )
+    if not pairs.any(pair => pair.has_any(linked)) { continue }
+    pairs.retain(pair => pair.both().all(column => @leaves_out_rows(simple, column)))
 
     // A test that only comes from a join mustn't take a column from a pair of conditions.
-    taken = pairs.filter(pair => not pair.any(column => implied.has(column))).flatten()
-    paired.extend(taken + pairs.filter(pair => not pair.any(column => taken.has(column))).flatten())
+    taken = pairs.filter(pair => not pair.has_any(implied)).flat_map(pair => pair.together())
+    paired.extend(
+      taken + pairs.filter(pair => not pair.has_any(taken)).flat_map(pair => pair.together())
+    )
   }
 
   linked.filter(column => paired.has(column))
