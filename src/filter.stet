@@ -134,6 +134,10 @@ pub fn Filter.tested_values(self, columns: [Column]) -> ValueSet {
   values
 }
 
+pub fn Filter.has_test_on(self, column: Column) -> Bool {
+  @tests.any(test => test.column == column)
+}
+
 // Its own test on the column, or else one that every row passes.
 pub fn Filter.test_on(self, column: Column) -> Test {
   Test { column, values: @tested_values([column]) }

@@ -61,8 +61,7 @@ fn linked_tests_factor(stats: JoinStats, edit assumed: List<Assumption>) -> F64 
   View { tables, joined } = stats.rest
   var factor = 1.0
   for column in stats.groups.flatten() {
-    own_tests = joined.inputs[tables.place_of(column)].filter.tests
-    missing = Int(not own_tests.any(test => test.column == column))
+    missing = Int(not joined.inputs[tables.place_of(column)].filter.has_test_on(column))
     extra = stats.steps.count(step => step.column() == column)
     if missing == extra { continue }
 

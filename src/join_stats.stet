@@ -17,12 +17,6 @@ pub fn View.key_of(self, column: Column) -> read JoinKey {
   panic("the column is joined")
 }
 
-// Whether the plan's test on the column may leave out any rows.
-pub fn View.is_narrowed(self, simple: Plan, column: Column) -> Bool {
-  @tables.histogram_of(column).count(simple.filter.tested_values([column])).lower
-    < @tables.rows_of(column.alias)
-}
-
 // For each column that has been matched, the one whose values are most like the joined rows'.
 pub type StandIns = Map<Column, Column>
 

@@ -144,7 +144,7 @@ fn Matching.add_singles(edit self, simple: Plan, rest: View, edit assumed: List<
   for hub in @doubles {
     columns = hub.both().map(column => @stand_in(column))
     if columns.any(column => uneven.has(column))
-        and columns.all(column => uneven.has(column) or rest.is_narrowed(simple, column)) {
+        and columns.all(column => uneven.has(column) or is_narrowed(simple, rest, column)) {
       note_independence(edit assumed, :independent_keys, hub.apart())
     }
   }
@@ -167,6 +167,10 @@ pub fn Matching.values_of(
   }
 
   join_key.joined_values(keys, cuts)
+}
+
+fn is_narrowed(simple: Plan, view: View, column: Column) -> Bool {
+  view.tables.summary_of(column).is_narrowed_by(simple.filter.test_on(column))
 }
 
 fn note_spreads(columns: [Column], keys: [read JoinKey], edit assumed: List<Assumption>) {
@@ -240,7 +244,7 @@ fn most_on_one(
   on_one = join_key.selectivity(keys)
   if on_one == 0.0
       or on_one >= chance
-      or not pairs.any(pair => view.is_narrowed(simple, pair.on(side.other))) {
+      or not pairs.any(pair => is_narrowed(simple, view, pair.on(side.other))) {
     return on_one
   }
 

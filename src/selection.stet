@@ -7,6 +7,7 @@ import ./count { Count }
 import ./filter { Filter, Test }
 import ./histogram
 import ./pair
+import ./pairing
 import ./summary { SelectedPair, Summary }
 
 // Adds what the estimate assumes to `assumed`. An exact count assumes nothing. `only_joined` has
@@ -21,7 +22,7 @@ pub fn count_rows(
 
   assumed_before = assumed.size
   var parts = List<List<Column>>()
-  preferred = pairs_by_preference(source, given.tests, only_joined)
+  preferred = pairing.by_preference(source, given.tests, only_joined)
   var passing = count_tests(source, given.tests, preferred, edit parts, edit assumed)
 
   // A pair that the estimate passed over may still give the tighter bounds.
@@ -96,24 +97,6 @@ fn count_tests(
   }
 
   passing
-}
-
-// Returns the positions of the pairs that the tests could use. Those with no test that only comes
-// from a join are first, and those with one that leaves out no rows are last. Ties keep their
-// order.
-fn pairs_by_preference(source: Summary, tests: [Test], only_joined: [Column]) -> List<Int> {
-  var ranks = List<(Bool, Int, Int)>()
-  for place, selected in source.pairs {
-    own: List<read Test> =
-      tests.filter_map(test => if selected.has(test.column) { test } else { none })
-    if own.size < 2 { continue }
-    joins = own.filter(test => only_joined.has(test.column))
-    is_idle =
-      joins.any(test => source.histogram_of(test.column).count(test.values).lower == source.rows)
-    ranks.push((is_idle, joins.size, place))
-  }
-
-  ranks.sorted().map(((_, _, place)) => place)
 }
 
 spec fn passes_counted(tests: [Test], is_counted: [Bool], row: Row) -> Bool {

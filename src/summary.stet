@@ -2,6 +2,7 @@
 import ./bucket { Tally }
 import ./column_pair { ColumnPair }
 import ./condition { Column }
+import ./filter { Test }
 import ./histogram { Detail, Histogram }
 import ./pair { Pair, PairTally }
 import ./row { Record }
@@ -84,6 +85,11 @@ pub fn Summary.histogram_of(self, column: Column) -> read Histogram {
   claim result.describes(@records, column.name)
 
   @columns.get(column.name) else panic("a query's columns are checked before it's estimated")
+}
+
+// Whether the test may leave out any rows.
+pub fn Summary.is_narrowed_by(self, test: Test) -> Bool {
+  @histogram_of(test.column).count(test.values).lower < @rows
 }
 
 // The tables' summaries, by name.

@@ -11,6 +11,7 @@ import ./join_classes
 import ./join_stats { JoinStats, StandIns, View }
 import ./link { Link }
 import ./network { Network }
+import ./pairing
 import ./plan { Plan }
 import ./query { Equality }
 import ./row { Record, Row, cell, frequency }
@@ -119,30 +120,8 @@ fn Wide.is_implied(self, simple: Plan, column: Column) -> Bool {
 
 // Returns the linked columns whose tests a selected pair can count together with another test.
 pub fn Wide.paired_columns(self, simple: Plan) -> List<Column> {
-  linked = @groups.flatten()
   implied = @groups.filter(group => @is_implied(simple, @narrowest(group))).flatten()
-  var paired = List<Column>()
-  for source in @tables.sources {
-    var pairs = source.pairs()
-    pairs.retain(
-      pair => pair.both().all(column => simple.filter.tests.any(test => test.column == column))
-    )
-    if not pairs.any(pair => pair.has_any(linked)) { continue }
-    pairs.retain(pair => pair.both().all(column => @leaves_out_rows(simple, column)))
-
-    // A test that only comes from a join mustn't take a column from a pair of conditions.
-    taken = pairs.filter(pair => not pair.has_any(implied)).flat_map(pair => pair.together())
-    paired.extend(
-      taken + pairs.filter(pair => not pair.has_any(taken)).flat_map(pair => pair.together())
-    )
-  }
-
-  linked.filter(column => paired.has(column))
-}
-
-fn Wide.leaves_out_rows(self, simple: Plan, column: Column) -> Bool {
-  @tables.histogram_of(column).count(simple.filter.tested_values([column])).lower
-    < @tables.rows_of(column.alias)
+  pairing.linked_tests(@tables.sources, simple.filter, @groups.flatten(), implied)
 }
 
 // A plan has the same test on each column of a group. It's only kept on those that are `paired`,
