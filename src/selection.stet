@@ -20,31 +20,31 @@ pub fn count_rows(
 ) -> Count {
   claim result.allows(source.records.count(record => given.passes(record.as_row())))
 
-  assumed_before = assumed.size
-  var parts = List<List<Column>>()
-  preferred = pairing.by_preference(source, given.tests, only_joined)
-  var passing = count_tests(source, given.tests, preferred, edit parts, edit assumed)
-
-  // A pair that the estimate passed over may still give the tighter bounds.
-  if not preferred.is_sorted() {
-    var unused_parts = List<List<Column>>(), unused = List<Assumption>()
-    in_order = count_tests(source, given.tests, preferred.sorted(), edit unused_parts, edit unused)
-    passing = passing.tightened(in_order, passing.estimate)
-  }
-
+  var passing = count_tests(source, given.tests, only_joined)
   for at, exclusion in given.exclusions {
-    invariant passing.allows(
+    invariant passing.rows.allows(
       source.records.count(record => passes_up_to(given, at, record.as_row()))
     )
 
-    part = count_rows(source, exclusion, edit assumed).complement(source.rows)
-    passing = passing.overlap(part, source.rows)
-    if part.lower < source.rows { parts.push(exclusion.columns()) }
+    part = count_rows(source, exclusion, edit passing.assumed).complement(source.rows)
+    passing.narrow(part, exclusion.columns(), source.rows)
   }
 
-  note_independence(edit assumed, :independent_conditions, parts)
-  if passing.is_exact() { assumed.truncate(assumed_before) }
-  passing
+  if not passing.rows.is_exact() {
+    assumed.append(take passing.assumed)
+    note_independence(edit assumed, :independent_conditions, take passing.parts)
+  }
+
+  passing.rows
+}
+
+// The rows that pass some parts of a filter, which are taken as independent. `parts` has the
+// columns of those that may leave out rows, and `assumed` has what was assumed within each.
+data Passing { rows: Count, parts: List<List<Column>> = [], assumed: List<Assumption> = [] }
+
+fn Passing.narrow(edit self, part: Count, take columns: List<Column>, total: Int) {
+  @rows = @rows.overlap(part, total)
+  if part.lower < total { @parts.push(columns) }
 }
 
 spec fn passes_up_to(given: Filter, exclusions: Int, row: Row) -> Bool {
@@ -52,23 +52,34 @@ spec fn passes_up_to(given: Filter, exclusions: Int, row: Row) -> Bool {
     and every at, exclusion in given.exclusions { at >= exclusions or not exclusion.passes(row) }
 }
 
-// Counts two tests together if their columns are a pair. A test can only be in one such group, so
-// the pair whose position is first in `order` wins. Adds the groups that leave out any rows to
-// `parts`.
-fn count_tests(
-  source: Summary,
-  tests: [Test],
-  order: [Int],
-  edit parts: List<List<Column>>,
-  edit assumed: List<Assumption>,
-) -> Count {
-  claim result.allows(source.records.count(record => every test in tests {
-    test.passes(record.as_row())
-  }))
+spec fn Passing.counts(self, source: Summary, tests: [Test]) -> Bool {
+  @rows.allows(source.records.count(record => every test in tests { test.passes(record.as_row()) }))
+}
 
-  var passing = count.exactly(source.rows), is_counted = List.filled(tests.size, false)
+// The estimate goes by the pairs that are preferred. If the operator gave them in another order,
+// that may give tighter bounds.
+fn count_tests(source: Summary, tests: [Test], only_joined: [Column]) -> Passing {
+  claim result.counts(source, tests)
+
+  preferred = pairing.by_preference(source, tests, only_joined)
+  var passing = count_in_order(source, tests, preferred)
+  if not preferred.is_sorted() {
+    as_given = count_in_order(source, tests, preferred.sorted()).rows
+    passing.rows = passing.rows.tightened(as_given, passing.rows.estimate)
+  }
+
+  passing
+}
+
+// Counts two tests together if their columns are a pair. A test can only be in one such part, so
+// the pair whose position is first in `order` wins.
+fn count_in_order(source: Summary, tests: [Test], order: [Int]) -> Passing {
+  claim result.counts(source, tests)
+
+  var passing = Passing { rows: count.exactly(source.rows) }
+  var is_counted = List.filled(tests.size, false)
   for place in order {
-    invariant passing.allows(
+    invariant passing.rows.allows(
       source.records.count(record => passes_counted(tests, is_counted, record.as_row()))
     )
 
@@ -76,23 +87,21 @@ fn count_tests(
     first = tests.find_where(test => test.column.name == selected.first) else continue
     second = tests.find_where(test => test.column.name == selected.second) else continue
     if is_counted[first] or is_counted[second] { continue }
-    part = count_pair(source, selected, tests[first], tests[second], edit assumed)
-    passing = passing.overlap(part, source.rows)
-    if part.lower < source.rows { parts.push([tests[first].column, tests[second].column]) }
+    part = count_pair(source, selected, tests[first], tests[second], edit passing.assumed)
+    passing.narrow(part, [tests[first].column, tests[second].column], source.rows)
     is_counted[first] = true
     is_counted[second] = true
   }
 
   for at, test in tests {
     invariant is_counted.size == tests.size and every i in 0..at { is_counted[i] }
-    invariant passing.allows(
+    invariant passing.rows.allows(
       source.records.count(record => passes_counted(tests, is_counted, record.as_row()))
     )
 
     if is_counted[at] { continue }
-    part = count_test(source, test, edit assumed)
-    passing = passing.overlap(part, source.rows)
-    if part.lower < source.rows { parts.push([test.column]) }
+    part = count_test(source, test, edit passing.assumed)
+    passing.narrow(part, [test.column], source.rows)
     is_counted[at] = true
   }
 
