@@ -48,6 +48,8 @@ pub fn Alternatives.shares(
   matched: Matching,
   edit assumed: List<Assumption>,
 ) -> List<F64> {
+  if @loose.is_empty() and @tied.is_empty() { return [] }
+
   tables = stats.rest.tables
   var shares = List<F64>(), parts = List<List<Column>>(), weighed = Set<Column>()
   for exclusion in @loose {

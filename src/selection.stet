@@ -20,36 +20,38 @@ pub fn count_rows(
 ) -> Count {
   claim result.allows(source.records.count(record => given.passes(record.as_row())))
 
-  var passing = count_tests(source, given.tests, only_joined)
+  assumed_before = assumed.size
+  tested = count_tests(source, given.tests, only_joined)
+  assumed.append(take tested.assumed)
+  var passing = tested.rows, parts = take tested.parts
   for at, exclusion in given.exclusions {
-    invariant passing.rows.allows(
+    invariant passing.allows(
       source.records.count(record => passes_up_to(given, at, record.as_row()))
     )
 
-    part = count_rows(source, exclusion, edit passing.assumed).complement(source.rows)
-    passing.narrow(part, exclusion.columns(), source.rows)
+    part = count_rows(source, exclusion, edit assumed).complement(source.rows)
+    passing = passing.overlap(part, source.rows)
+    if part.lower < source.rows { parts.push(exclusion.columns()) }
   }
 
-  if not passing.rows.is_exact() {
-    assumed.append(take passing.assumed)
-    note_independence(edit assumed, :independent_conditions, take passing.parts)
-  }
-
-  passing.rows
-}
-
-// The rows that pass some parts of a filter, which are taken as independent. `parts` has the
-// columns of those that may leave out rows, and `assumed` has what was assumed within each.
-data Passing { rows: Count, parts: List<List<Column>> = [], assumed: List<Assumption> = [] }
-
-fn Passing.narrow(edit self, part: Count, take columns: List<Column>, total: Int) {
-  @rows = @rows.overlap(part, total)
-  if part.lower < total { @parts.push(columns) }
+  note_independence(edit assumed, :independent_conditions, parts)
+  if passing.is_exact() { assumed.truncate(assumed_before) }
+  passing
 }
 
 spec fn passes_up_to(given: Filter, exclusions: Int, row: Row) -> Bool {
   (every test in given.tests { test.passes(row) })
     and every at, exclusion in given.exclusions { at >= exclusions or not exclusion.passes(row) }
+}
+
+// The rows that pass some tests. Those are counted in parts of one or two, which are taken as
+// independent. `parts` has the columns of those that may leave out rows, and `assumed` has what was
+// assumed within each.
+data Passing { rows: Count, parts: List<List<Column>> = [], assumed: List<Assumption> = [] }
+
+fn Passing.narrow(edit self, part: Count, take columns: List<Column>, total: Int) {
+  @rows = @rows.overlap(part, total)
+  if part.lower < total { @parts.push(columns) }
 }
 
 spec fn Passing.counts(self, source: Summary, tests: [Test]) -> Bool {
