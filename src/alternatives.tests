@@ -1,13 +1,11 @@
 import random { Rng }
-import ./answer { Answer, whole }
-import ./catalog { Catalog }
+import ./answer { whole }
 import ./condition { Column, Condition }
 import ./estimator
-import ./load
-import ./model { World }
+import ./fixtures { ask, catalog_of, cube, table_of }
+import ./model
 import ./query { Equality, Query, Scan }
 import ./samples { assumption_of, column, compare, equals, joins, pick }
-import ./summary { Tables }
 
 // Each level has conditions on any columns, and at most one more level, so no two alternatives that
 // stand side by side share a column.
@@ -63,23 +61,10 @@ test "nested alternatives get the true count if the columns are independent" (se
   }
 }
 
-// Each scan is of the same table.
-fn ask(text: Str, pairs: [Str], equalities: [Equality], conditions: [Condition]) -> Answer {
-  var tables = Tables()
-  tables["t"] = load.summarize(text, pairs.filter_map(each => load.PairChoice.parse(each)))
-  scans = List.filled_by(1 + equalities.size, i => Scan { alias: u8(i), table_name: "t" })
-  estimator.estimate(Catalog(tables), Query { scans, conditions, equalities })
-}
-
-// It has every combination of a, b and c from 0 to 9.
-fn cube() -> Text {
-  "a,b,c\n" + List.filled_by(1000, i => "{i / 100},{i / 10 % 10},{i % 10}\n").join("")
-}
-
 test "an alternative is named as independent of the tests on other columns, and not on its own" {
   given = ask(
-    cube(),
-    [],
+    catalog_of([cube()]),
+    "cube",
     [],
     [compare("a", :less, 4), equals("b", 1), :either(equals("a", 0), equals("c", 0))],
   )
@@ -92,14 +77,14 @@ test "an alternative is named as independent of the tests on other columns, and 
 
 test "alternatives that share a column with each other are named as independent" {
   shared = ["b", "c"].map(other => Condition.either(equals("0.a", 0), equals(other, 0)))
-  expect ask(cube(), [], [joins("0.a", "1.a")], shared).assumptions
+  expect ask(catalog_of([cube()]), "cube cube", [joins("0.a", "1.a")], shared).assumptions
     .has(assumption_of(:independent_conditions, ["0.a 0.b 1.a", "0.a 0.c 1.a"]))
 }
 
 test "an alternative on equal columns counts as one condition" {
   given = ask(
-    cube(),
-    [],
+    catalog_of([cube()]),
+    "cube cube",
     [joins("0.a", "1.a")],
     [:either(compare("0.a", :less, 3), compare("1.a", :less, 2))],
   )
@@ -108,19 +93,21 @@ test "an alternative on equal columns counts as one condition" {
 }
 
 test "a selected pair still counts within an alternative that's weighed" {
-  twins = "a,b\n" + List.filled_by(100, i => "{i},{i}\n").join("")
+  known = catalog_of([table_of("t", "a,b", 100, i => "{i},{i}")], ["t:a,b"])
   either: Condition = :either(compare("a", :less, 10), compare("b", :less, 15))
   (equalities, conditions) = each<(List<Equality>, List<Condition>)>(
     ([], [compare("a", :less, 20), either]),
     ([joins("0.a", "1.a")], [compare("1.a", :less, 20), either]),
     ([joins("0.a", "1.b")], [compare("b", :less, 50), compare("a", :less, 20), either]),
   )
-  expect ask(twins, ["t:a,b"], equalities, conditions).estimate == whole(15)
+  tables = if equalities.is_empty() { "t" } else { "t t" }
+  expect ask(known, tables, equalities, conditions).estimate == whole(15)
 }
 
 test "one value in an alternative keeps its rows, in a column that has gaps" {
-  text = "a,b\n" + List.filled_by(3000, i => "{i / 3 * 1000},0\n").join("")
-  given = ask(text, [], [], [compare("a", :less, 3500), :either(equals("a", 2000), equals("b", 1))])
+  known = catalog_of([table_of("t", "a,b", 3000, i => "{i / 3 * 1000},0")])
+  given =
+    ask(known, "t", [], [compare("a", :less, 3500), :either(equals("a", 2000), equals("b", 1))])
   expect given.estimate == whole(3)
   expect given.assumptions.has(assumption_of(:even_spread, ["a"]))
 }

@@ -17,6 +17,11 @@ pub fn table_of(name: Str, header: Str, rows: Size, line: fn(Int) -> Text) -> Ta
   Table { name, text: "{header}\n" + List.filled_by(rows, i => line(i) + "\n").join("") }
 }
 
+// It has every combination of a, b and c from 0 to 9. Its `id` has gaps.
+pub fn cube() -> Table {
+  table_of("cube", "a,b,c,id", 1000, i => "{i / 100},{i / 10 % 10},{i % 10},{i * 10}")
+}
+
 pub fn link_of(spelled: Str) -> Link { Link.parse(spelled) else panic("it's malformed") }
 
 // The pairs and the links are spelled as they are on the command line.

@@ -1,18 +1,12 @@
 import ./count
-import ./load
+import ./fixtures { Table, catalog_of, link_of }
 import ./value
 import ./value_set
 
 const people = "id,boss,name,spare,unused\n1,,Ada,,\n2,1,Bo,7,\n3,1,Cy,,\n"
 
-fn links_of(spelled: [Str]) -> List<Link> {
-  spelled.map(each => Link.parse(each) else panic("it's malformed"))
-}
-
-fn link_people(links: [Str]) -> Catalog {
-  var linker = Linker(links_of(links))
-  load.add_table(edit linker, "people", people)
-  linker.finish()
+fn link_people(links: [Text]) -> Catalog {
+  catalog_of([Table { name: "people", text: people }], [], links)
 }
 
 fn fault_of(spelled: Str) -> Fault? {
@@ -50,13 +44,15 @@ test "a link has four parts" {
 }
 
 test "a chain's summary has each row as often as it's reached, in columns and in pairs" {
-  chain = links_of(["sales:shop=shops:code", "shops:town=towns:name"])
-  var linker = Linker(chain)
-  choice = load.PairChoice { table_name: "towns", first: "name", second: "size" }
-  load.add_table(edit linker, "towns", "name,size\nHof,1\n,2\nUlm,3\n,4\nAue,5\n", [choice])
-  load.add_table(edit linker, "sales", "shop\n1\n1\n\n2\n3\n9\n4\n5\n")
-  load.add_table(edit linker, "shops", "code,town\n1,Ulm\n2,Hof\n3,Ulm\n4,\n5,Rom\n6,Aue\n,Aue\n")
-  found = linker.finish()
+  tables = [
+    Table { name: "towns", text: "name,size\nHof,1\n,2\nUlm,3\n,4\nAue,5\n" },
+    Table { name: "sales", text: "shop\n1\n1\n\n2\n3\n9\n4\n5\n" },
+    Table { name: "shops", text: "code,town\n1,Ulm\n2,Hof\n3,Ulm\n4,\n5,Rom\n6,Aue\n,Aue\n" },
+  ]
+
+  links: List<Text> = ["sales:shop=shops:code", "shops:town=towns:name"]
+  found = catalog_of(tables, ["towns:name,size"], links)
+  chain = links.map(each => link_of(each))
   expect found.summary_of(chain[..1]).rows == 6 and found.summary_of(chain[1..]).rows == 5
 
   towns = found.summary_of(chain)
@@ -69,6 +65,6 @@ test "a chain's summary has each row as often as it's reached, in columns and in
 test "links that form cycles are followed four times, and a repeated one counts once" {
   (up, across) = ("people:boss=people:id", "people:id=people:spare")
   found = link_people([across, up, across])
-  expect found.links == links_of([up, across])
+  expect found.links == [link_of(up), link_of(across)]
   expect found.chains.size == 2 + 4 + 8 + 16
 }

@@ -2,10 +2,9 @@
 import random { Rng }
 import ./catalog { Catalog }
 import ./condition { Column, Condition }
+import ./fixtures { Table, catalog_of, link_of }
 import ./histogram { Detail }
 import ./link { Link }
-import ./linker { Linker }
-import ./load
 import ./query { Equality, Query, Scan }
 import ./samples { pick }
 import ./summary { Resolution }
@@ -120,9 +119,8 @@ pub fn independent_world(edit rng: Rng) -> World {
     tables[table_name] = records
   }
 
-  links = ["r:a=t:a", "r:b=t:a", "s:a=t:a"]
-    .filter(_ => rng.below(2) == 0)
-    .filter_map(each => Link.parse(each))
+  links =
+    ["r:a=t:a", "r:b=t:a", "s:a=t:a"].filter(_ => rng.below(2) == 0).map(each => link_of(each))
   world_of(tables, links, u32(rng.below(1 << 32)), Resolution {}.column, Resolution {}.common_pairs)
 }
 
@@ -170,7 +168,7 @@ fn world_of(
   detail: Detail? = none,
   common_pairs: Size? = none,
 ) -> World {
-  var rng = random.new(seed), linker = Linker(links), details = List<Detail>()
+  var rng = random.new(seed), files = List<Table>(), pairs = List<Text>()
   for name, records in tables {
     resolution = Resolution {
       column: detail else random_detail(edit rng),
@@ -178,14 +176,16 @@ fn world_of(
       pair_axis: random_detail(edit rng),
     }
 
-    details.push(resolution.column)
-    choices = [("a", "b"), ("c", "b"), ("a", "c")]
-      .filter(_ => rng.below(2) == 0)
-      .map(((first, second)) => load.PairChoice { table_name: name, first, second })
-    load.add_table(edit linker, name, as_csv(records), choices, resolution) catch e { panic("{e}") }
+    files.push(Table { name, text: as_csv(records), resolution })
+    pairs.extend(["a,b", "c,b", "a,c"].filter(_ => rng.below(2) == 0).map(each => "{name}:{each}"))
   }
 
-  World { records: tables, seed, details, catalog: linker.finish() catch e { panic("{e}") } }
+  World {
+    records: tables,
+    seed,
+    details: files.map(file => file.resolution.column),
+    catalog: catalog_of(files, pairs, links.map(each => each.spelled())) catch e { panic("{e}") },
+  }
 }
 
 // The scan's columns that have no more values than every histogram has room for. The server's all

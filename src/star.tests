@@ -1,23 +1,22 @@
-import ./linker { Linker }
-import ./load
-import ./query { Query, Scan }
+import ./fixtures { Table, catalog_of, query_of }
 import ./samples { joins }
 import ./value_set
 
+const chains: List<Table> = [
+  Table { name: "a", text: "id,up\n1,\n2,1\n3,2\n4,3\n5,4\n6,5\n7,6\n" },
+  Table { name: "b", text: "id,up\n1,\n2,1\n3,2\n" },
+  Table { name: "c", text: "id,up\n1,\n2,1\n" },
+]
+
 // Returns the chosen steps, each as its two aliases. Each letter of `scans` is a scan's table.
 fn chosen(links: Str, scans: Str, equalities: Str, filtered: [Str] = []) -> Text {
-  var linker = Linker(links.words().map(each => Link.parse(each) else panic("it's malformed")))
-  load.add_table(edit linker, "a", "id,up\n1,\n2,1\n3,2\n4,3\n5,4\n6,5\n7,6\n")
-  load.add_table(edit linker, "b", "id,up\n1,\n2,1\n3,2\n")
-  load.add_table(edit linker, "c", "id,up\n1,\n2,1\n")
-  found = linker.finish()
-  asked = Query {
-    scans: List.filled_by(scans.size, i => Scan { alias: u8(i), table_name: scans[i..i + 1] }),
-    equalities: equalities.words()
+  found = catalog_of(chains, links: links.words().map(each => Text(each)))
+  asked = query_of(
+    List.filled_by(scans.size, i => scans[i..i + 1]).join(" "),
+    equalities.words()
       .map(each => joins(each.cut('=').0, each.cut('=').1 else panic("it has one side"))),
-    conditions: filtered.map(name => samples.equals(name, 1)),
-  }
-
+    filtered.map(name => samples.equals(name, 1)),
+  )
   tables = scope.resolve(found.tables, asked)
   steps = choose(found, tables, plan.of(asked, _ => value_set.everything()))
   steps.map(step => "{step.parent}>{step.child}").join(" ")

@@ -1,48 +1,26 @@
-import ./answer { Answer }
+import ./answer
 import ./condition { Condition }
-import ./estimator
-import ./fixtures { catalog_of, numbers, table_of }
-import ./linker { Linker }
-import ./load
-import ./query { Query, Scan }
+import ./fixtures { ask, catalog_of, numbers, table_of }
 import ./samples { assumption_of, column, compare, equals, joins }
 
 // A tenth of the 1,000 customers are in tier 0, and they have half of the 6,000 orders. Those in
 // tier 2 have none. Two in three orders are closed, and only those have a courier.
-fn shop(pairs: [Str] = []) -> Catalog {
-  customers = List.filled_by(1000, i => {
+fn shop(pairs: [Text] = []) -> Catalog {
+  customers = table_of("customers", "id,tier,zone", 1000, i => {
     tier = if i % 10 == 0 { 0 } else { 1 + i % 2 }
-    "{i * 3},{tier},{i / 100}\n"
+    "{i * 3},{tier},{i / 100}"
   })
 
-  orders = List.filled_by(6000, i => {
+  orders = table_of("orders", "customer,state,courier,clerk,zone", 6000, i => {
     customer = if i < 3000 { i % 100 * 10 } else { i % 100 * 10 + 2 + i / 100 % 4 * 2 }
     courier = if i % 3 == 0 { "" } else { "{i % 7 * 2}" }
-    "{customer * 3},{i % 3},{courier},{i % 11},{customer / 100}\n"
+    "{customer * 3},{i % 3},{courier},{i % 11},{customer / 100}"
   })
 
-  files = [
-    ("customers", "id,tier,zone\n{customers.join("")}"),
-    ("orders", "customer,state,courier,clerk,zone\n{orders.join("")}"),
-    ("staff", "id,zone\n{List.filled_by(20, i => "{i},{i / 10}\n").join("")}"),
-  ]
-
-  choices = pairs.filter_map(load.PairChoice.parse)
-  var linker = Linker(
-    ["orders:customer=customers:id", "orders:courier=staff:id"].filter_map(each => Link.parse(each))
-  )
-  for (name, text) in files {
-    load.add_table(edit linker, name, text, choices.filter(choice => choice.table_name == name))
-  }
-
-  linker.finish()
-}
-
-// The tables' aliases are 0, 1 and so on.
-fn ask(catalog: Catalog, tables: Str, equalities: [Equality], conditions: [Condition]) -> Answer {
-  names = tables.words().list()
-  scans = List.filled_by(names.size, i => Scan { alias: u8(i), table_name: names[i] })
-  estimator.estimate(catalog, Query { scans, conditions, equalities })
+  staff = table_of("staff", "id,zone", 20, i => "{i},{i / 10}")
+  catalog_of([customers, orders, staff], pairs, [
+    "orders:customer=customers:id", "orders:courier=staff:id",
+  ])
 }
 
 const by_customer = joins("0.customer", "1.id")
@@ -131,7 +109,7 @@ test "a selected pair still sees what goes with reaching nothing" {
 }
 
 test "a join's column doesn't take a column from a pair of conditions" {
-  pairs = ["orders:courier,zone", "orders:customer,zone"]
+  pairs: List<Text> = ["orders:courier,zone", "orders:customer,zone"]
   conditions = [compare("0.customer", :less, 1500), compare("0.zone", :less, 5)]
   expect ask(shop(pairs), "orders staff", [by_courier], conditions).estimate == answer.whole(2000)
 }
@@ -147,7 +125,7 @@ test "a condition counts once if several links share its column" {
 }
 
 test "selected pairs still make one key of two columns if one of them is a link" {
-  pairs = ["orders:customer,zone", "customers:id,zone"]
+  pairs: List<Text> = ["orders:customer,zone", "customers:id,zone"]
   equalities = [by_customer, joins("0.zone", "1.zone")]
   given = ask(shop(pairs), "orders customers", equalities, [equals("1.tier", 0)])
   expect answer.whole(2900).compare(given.estimate) <= 0
@@ -156,26 +134,20 @@ test "selected pairs still make one key of two columns if one of them is a link"
 }
 
 test "links that share a column don't take a column from a pair of conditions" {
-  files = [
-    ("orders", "customer\n{List.filled_by(1000, i => "{i % 100}\n").join("")}"),
-    ("customers", "id,city,state\n{List.filled_by(98, i => "{i},{i % 20},{i % 10}\n").join("")}"),
-    ("accounts", "id\n{List.filled_by(99, i => "{i + 1}\n").join("")}"),
+  tables = [
+    table_of("orders", "customer", 1000, i => "{i % 100}"),
+    table_of("customers", "id,city,state", 98, i => "{i},{i % 20},{i % 10}"),
+    table_of("accounts", "id", 99, i => "{i + 1}"),
   ]
 
-  choices =
-    ["customers:id,city", "customers:city,state"].filter_map(each => load.PairChoice.parse(each))
-  var linker = Linker(
-    ["orders:customer=customers:id", "orders:customer=accounts:id"].filter_map(
-      each => Link.parse(each)
-    )
+  known = catalog_of(
+    tables,
+    ["customers:id,city", "customers:city,state"],
+    ["orders:customer=customers:id", "orders:customer=accounts:id"],
   )
-  for (name, text) in files {
-    load.add_table(edit linker, name, text, choices.filter(choice => choice.table_name == name))
-  }
-
   equalities = [by_customer, joins("0.customer", "2.id")]
   conditions = [equals("1.city", 7), equals("1.state", 7)]
-  given = ask(linker.finish(), "orders customers accounts", equalities, conditions)
+  given = ask(known, "orders customers accounts", equalities, conditions)
 
   // The true count is 50, but reaching an account is taken as one more independent condition.
   expect given.estimate == answer.whole(49)

@@ -1,13 +1,10 @@
 import random { Rng }
-import ./condition { Column, Condition }
-import ./estimator
-import ./link { Link }
-import ./linker { Linker }
-import ./load
-import ./query { Equality, Query, Scan }
-import ./samples { assumption_of, column, compare, equals, joins, pick }
-import ./answer { Answer, whole }
+import ./answer { whole }
 import ./catalog { Catalog }
+import ./condition { Column, Condition }
+import ./fixtures { Table, ask, catalog_of, table_of }
+import ./query { Equality }
+import ./samples { assumption_of, column, compare, equals, joins, pick }
 
 const size = 12
 
@@ -27,34 +24,13 @@ fn random_pairs(edit rng: Rng) -> List<(Int, Int, Int)> {
 }
 
 // The table `few` has each of the pairs once with each c from 0 to 2.
-fn pair_tables(pairs: [(Int, Int, Int)]) -> List<(Text, Text)> {
+fn pair_tables(pairs: [(Int, Int, Int)]) -> List<Table> {
   many = pairs.map(((a, b, rows)) => "{a},{b}\n".repeat(rows)).join("")
   few = pairs.map(((a, b, _)) => "{a},{b},0\n{a},{b},1\n{a},{b},2\n").join("")
-  [("many", "a,b\n{many}"), ("few", "a,b,c\n{few}")]
+  [Table { name: "many", text: "a,b\n{many}" }, Table { name: "few", text: "a,b,c\n{few}" }]
 }
 
-// Each table whose first columns are a and b has that pair selected.
-fn catalog_of(files: [(Text, Text)], links: [Str] = []) -> Catalog {
-  var linker = Linker(links.filter_map(each => Link.parse(each)))
-  for (name, text) in files {
-    choices = [load.PairChoice { table_name: name, first: "a", second: "b" }]
-    load.add_table(edit linker, name, text, choices.filter(_ => text.starts_with("a,b")))
-  }
-
-  linker.finish()
-}
-
-// The tables' aliases are 0, 1 and so on.
-fn ask(
-  known: Catalog,
-  tables: Str,
-  equalities: [Equality],
-  conditions: [Condition] = [],
-) -> Answer {
-  names = tables.words().list()
-  scans = List.filled_by(names.size, i => Scan { alias: u8(i), table_name: names[i] })
-  estimator.estimate(known, Query { scans, conditions, equalities })
-}
+const selected: List<Text> = ["many:a,b", "few:a,b"]
 
 // One value, a range or all of them, as the first value and the one after the last.
 fn random_range(edit rng: Rng) -> (Int, Int) {
@@ -71,7 +47,7 @@ const on_both: List<Equality> = [joins("0.a", "1.a"), joins("0.b", "1.b")]
 test "conditions on a two-column key get the true count, if each row has its matches" (seed: u32) {
   var rng = random.new(seed)
   pairs = random_pairs(edit rng)
-  known = catalog_of(pair_tables(pairs))
+  known = catalog_of(pair_tables(pairs), selected)
   for _ in 0..10 {
     (on_a, on_b) = (random_range(edit rng), random_range(edit rng))
     rows = pairs.sum(((a, b, each)) => {
@@ -84,9 +60,7 @@ test "conditions on a two-column key get the true count, if each row has its mat
   }
 }
 
-fn ids_table(name: Str, ids: [Int]) -> (Text, Text) {
-  (name, "id\n{ids.map(id => "{id}\n").join("")}")
-}
+fn ids_table(name: Str, ids: [Int]) -> Table { table_of(name, "id", ids.size, i => "{ids[i]}") }
 
 test "a two-column key keeps its true count with other tables joined to its columns" (seed: u32) {
   var rng = random.new(seed)
@@ -97,10 +71,11 @@ test "a two-column key keeps its true count with other tables joined to its colu
   kept = all.filter(id => id == 0 or id == size - 1 or rng.below(2) == 0)
   files = pair_tables(pairs)
     + [ids_table("some", kept), ids_table("all", all), ids_table("twice", all + all)]
-  links = [
+  links: List<Text> = [
     "many:a=some:id", "many:a=all:id", "many:b=all:id", "few:a=all:id", "few:b=all:id",
-  ].filter(_ => rng.below(3) == 0)
-  known = catalog_of(files, links)
+  ]
+
+  known = catalog_of(files, selected, links.filter(_ => rng.below(3) == 0))
   for _ in 0..10 {
     var tables = "many few", equalities = copy on_both, copies = 1, has_some = false
     for alias in 2..3 + rng.below(3) {
@@ -128,11 +103,16 @@ test "a two-column key keeps its true count with other tables joined to its colu
 }
 
 // Each a from 0 to 9 goes with one b from 0 to 4, and has a + 1 rows in `many`.
-fn keyed_tables(links: [Str] = []) -> Catalog {
+fn keyed_tables(links: [Text] = []) -> Catalog {
   many = List.filled_by(10, a => "{a},{a % 5}\n".repeat(a + 1)).join("")
-  one = List.filled_by(10, a => "{a},{a % 5}\n").join("")
-  ids = [ids_table("all", List.filled_by(10, id => id)), ids_table("some", [0, 2, 4, 9])]
-  catalog_of([("many", "a,b\n{many}"), ("one", "a,b\n{one}")] + ids, links)
+  one = table_of("one", "a,b", 10, a => "{a},{a % 5}")
+  (all_ids, some_ids) =
+    (ids_table("all", List.filled_by(10, id => id)), ids_table("some", [0, 2, 4, 9]))
+  catalog_of(
+    [Table { name: "many", text: "a,b\n{many}" }, one, all_ids, some_ids],
+    ["many:a,b", "one:a,b"],
+    links,
+  )
 }
 
 test "a pair's columns are only named as independent if further keys leave out values of both" {
@@ -151,44 +131,35 @@ test "a two-column key that has a link keeps its count with a condition and a th
 }
 
 test "two-column keys that share a column both count" {
-  rows = List.filled_by(20, a => "{a},{a % 5},{a % 4}\n").join("")
-  choices = ["t:a,b", "t:a,c"].filter_map(each => load.PairChoice.parse(each))
-  var linker = Linker([])
-  load.add_table(edit linker, "t", "a,b,c\n{rows}", choices)
-  expect ask(
-    linker.finish(),
-    "t t t",
-    on_both + [joins("0.a", "2.a"), joins("0.c", "2.c")],
-  ).estimate == whole(20)
+  known = catalog_of([table_of("t", "a,b,c", 20, a => "{a},{a % 5},{a % 4}")], ["t:a,b", "t:a,c"])
+  equalities = on_both + [joins("0.a", "2.a"), joins("0.c", "2.c")]
+  expect ask(known, "t t t", equalities).estimate == whole(20)
 }
 
 test "a link that's in many two-column keys of many scans still gets an answer" {
   names: List<Text> = ["b", "c", "d", "e", "f", "g", "h"]
-  text = "a,{names.join(",")}\n" + List.filled_by(50, i => "{"{i},".repeat(7)}{i}\n").join("")
-  var linker = Linker([Link { table_name: "root", column: "a", target: "t", key: "a" }])
-  for table_name in ["root", "t"] {
-    choices = names.map(second => load.PairChoice { table_name, first: "a", second })
-    load.add_table(edit linker, table_name, text, choices)
-  }
-
+  header = "a,{names.join(",")}"
+  tables = ["root", "t"].map(name => table_of(name, header, 50, i => "{"{i},".repeat(7)}{i}"))
+  pairs = tables.flat_map(each => names.map(second => "{each.name}:a,{second}"))
+  known = catalog_of(tables, pairs, ["root:a=t:a"])
   equalities = (names + ["a"]).flat_map(name => List.filled_by(31, i => Equality {
     left: column(name),
     right: Column { alias: u8(i + 1), name },
   }))
 
-  given =
-    ask(linker.finish(), "root" + " t".repeat(31), equalities, names.map(name => equals(name, 1)))
+  given = ask(known, "root" + " t".repeat(31), equalities, names.map(name => equals(name, 1)))
   expect given.estimate == whole(1)
 }
 
 test "linked two-column keys that only match two at a time give no rows" {
-  files: List<(Text, Text)> = [
-    ("root", "a,b\n0,0\n3,0\n4,0\n9,1\n"),
-    ("left", "a,b\n1,0\n3,0\n5,0\n6,0\n8,1\n"),
-    ("right", "a,b\n2,0\n4,0\n5,0\n6,0\n7,1\n"),
+  tables = [
+    Table { name: "root", text: "a,b\n0,0\n3,0\n4,0\n9,1\n" },
+    Table { name: "left", text: "a,b\n1,0\n3,0\n5,0\n6,0\n8,1\n" },
+    Table { name: "right", text: "a,b\n2,0\n4,0\n5,0\n6,0\n7,1\n" },
   ]
 
-  known = catalog_of(files, ["root:a=left:a", "root:a=right:a"])
+  known =
+    catalog_of(tables, ["root:a,b", "left:a,b", "right:a,b"], ["root:a=left:a", "root:a=right:a"])
   equalities = on_both + [joins("0.a", "2.a"), joins("0.b", "2.b")]
   expect ask(known, "root left right", equalities, [equals("0.b", 0)]) == answer.no_rows()
 }
