@@ -2,7 +2,7 @@ import random { Rng }
 import ./answer { whole }
 import ./condition { Column, Condition }
 import ./estimator
-import ./fixtures { ask, catalog_of, cube, table_of }
+import ./fixtures { ask, catalog_of, cube, numbers, table_of }
 import ./model
 import ./query { Equality, Query, Scan }
 import ./samples { assumption_of, column, compare, equals, joins, pick }
@@ -110,4 +110,10 @@ test "one value in an alternative keeps its rows, in a column that has gaps" {
     ask(known, "t", [], [compare("a", :less, 3500), :either(equals("a", 2000), equals("b", 1))])
   expect given.estimate == whole(3)
   expect given.assumptions.has(assumption_of(:even_spread, ["a"]))
+}
+
+test "a value that every alternative asks for limits the upper bound" {
+  with_b: Condition = :both(equals("a", 1), compare("b", :less, 8))
+  with_c: Condition = :both(equals("a", 1), compare("c", :less, 8))
+  expect numbers(ask(catalog_of([cube()]), "cube", [], [:either(with_b, with_c)])).2 == 100
 }

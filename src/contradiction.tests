@@ -1,9 +1,11 @@
 import random { Rng }
+import ./answer
 import ./condition { Column, Condition }
+import ./fixtures { ask, catalog_of, cube, table_of }
 import ./model
 import ./plan
 import ./query { Equality, Query }
-import ./samples { column, compare, equals, pick }
+import ./samples { column, compare, equals, joins, pick }
 import ./value
 import ./value_set
 
@@ -48,7 +50,7 @@ test "a nested query has no rows just when no values could pass it" (seed: u32) 
   columns = ["0.a", "0.b", "1.a"].map(column)
   asked = Query {
     conditions: List.filled_by(3, _ => samples.random_condition(edit rng, columns, 2, 3)),
-    equalities: List.filled(rng.below(2), samples.joins("0.a", "1.a")),
+    equalities: List.filled(rng.below(2), joins("0.a", "1.a")),
   }
 
   expect has_no_rows(asked) == not model.can_pass(asked, columns, 2)
@@ -112,4 +114,37 @@ test "parts that share no columns have no rows just when one has none by itself"
   }
 
   expect has_no_rows(whole) == parts.any(has_no_rows)
+}
+
+test "alternatives that each contradict a different join give exactly zero rows" {
+  on_a: Condition = :both(compare("0.a", :less, 3), compare("1.a", :greater, 5))
+  on_b: Condition = :both(compare("0.b", :less, 3), compare("1.b", :greater, 5))
+  expect ask(
+    catalog_of([cube()]),
+    "cube cube",
+    [joins("0.a", "1.a"), joins("0.b", "1.b")],
+    [:either(on_a, on_b)],
+  ) == answer.no_rows()
+}
+
+test "a chain of alternatives that ends in a contradiction gives exactly zero rows" {
+  conditions: List<Condition> = [
+    compare("a", :less, 3),
+    :either(compare("a", :greater, 5), compare("b", :less, 3)),
+    :either(compare("b", :greater, 5), compare("c", :less, 3)),
+    :either(compare("b", :greater, 5), compare("c", :greater, 5)),
+  ]
+
+  expect ask(catalog_of([cube()]), "cube", [], conditions) == answer.no_rows()
+}
+
+// The claim on contradictions leaves these out, since a value of the other kind would pass.
+test "a range beyond all the values of a column's kind gives exactly zero rows" {
+  ends = table_of("t", "number,text", 300, i => "{Int.max_value() - i * 2},\"{"x".repeat(i)}\"")
+  beyond = each(
+    compare("number", :greater, Int.max_value()),
+    Condition.compare(column("text"), :less, value.of_text("")),
+  )
+
+  expect ask(catalog_of([ends]), "t", [], [beyond]) == answer.no_rows()
 }

@@ -2,7 +2,7 @@ import random { Rng }
 import ./answer { whole }
 import ./catalog { Catalog }
 import ./condition { Column, Condition }
-import ./fixtures { Table, ask, catalog_of, table_of }
+import ./fixtures { Table, ask, catalog_of, numbers, table_of }
 import ./query { Equality }
 import ./samples { assumption_of, column, compare, equals, joins, pick }
 
@@ -162,4 +162,67 @@ test "linked two-column keys that only match two at a time give no rows" {
     catalog_of(tables, ["root:a,b", "left:a,b", "right:a,b"], ["root:a=left:a", "root:a=right:a"])
   equalities = on_both + [joins("0.a", "2.a"), joins("0.b", "2.b")]
   expect ask(known, "root left right", equalities, [equals("0.b", 0)]) == answer.no_rows()
+}
+
+// Each of 500 parts has 4 of the 50 suppliers, and each such offer has been ordered 3 times.
+fn offers(pairs: [Text]) -> Catalog {
+  tables = [("offers", 2000), ("orders", 6000)].map(((name, rows)) => {
+    table_of(name, "part,supplier", rows, i => "{i % 2000 / 4},{i % 50}")
+  })
+
+  catalog_of(tables, pairs)
+}
+
+test "a selected pair makes one key of the two columns that a join is on" {
+  equalities = [joins("0.part", "1.part"), joins("0.supplier", "1.supplier")]
+  apart = ask(offers([]), "orders offers", equalities)
+  expect numbers(apart) == (0, 480, 24_000)
+  expect apart.assumptions.has(assumption_of(:independent_keys, ["0.part", "0.supplier"]))
+
+  together =
+    ask(offers(["offers:supplier,part", "orders:supplier,part"]), "orders offers", equalities)
+  expect numbers(together) == (0, 6000, 6000)
+  expect together.assumptions
+    == [assumption_of(:matching_keys, ["0.part 0.supplier", "1.part 1.supplier"])]
+}
+
+// It has every combination of a, b, c and d from 0 to 2.
+fn grid(pairs: [(Text, Text)]) -> Catalog {
+  catalog_of(
+    [table_of("grid", "a,b,c,d", 81, i => "{i / 27},{i / 9 % 3},{i / 3 % 3},{i % 3}")],
+    pairs.map(((first, second)) => "grid:{first},{second}"),
+  )
+}
+
+test "two pairs that are matched within one scan are named by their own columns" {
+  given = ask(grid([("a", "d"), ("b", "c")]), "grid grid", [joins("a", "b"), joins("c", "d")])
+  expect given.assumptions == [
+    assumption_of(:matching_keys, ["a d", "b c"]),
+    assumption_of(:independent_keys, ["a d", "b c"]),
+  ]
+}
+
+test "a scan's join columns are named as independent, unless they're a selected pair" (seed: u32) {
+  var rng = random.new(seed)
+  var names: List<Text> = ["a", "b", "c", "d"]
+  pairs = names
+    .flat_map(first => names.map(second => (copy first, copy second)))
+    .filter(((first, second)) => first != second and rng.below(4) == 0)
+
+  // There are two classes, and each scan has the same columns in them.
+  rng.shuffle(edit names)
+  var equalities = names.map(name => joins("0.{name}", "1.{name}"))
+  for name in names[2..] { equalities.push(joins(name, pick(edit rng, names[..2]))) }
+
+  named = ask(grid(pairs), "grid grid", equalities).assumptions
+    .filter(each => each.kind == :independent_keys)
+  expect named.size == 2
+  for each in named {
+    expect each.parts.flatten().map(key => copy key.name).sorted() == names.sorted()
+    for part in each.parts {
+      if part is [one, other] {
+        expect pairs.has((one.name, other.name)) or pairs.has((other.name, one.name))
+      }
+    }
+  }
 }
