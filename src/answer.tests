@@ -1,4 +1,4 @@
-import ./samples { column }
+import ./samples { assumption_of }
 
 // Its bounds are 2 and 500.
 fn guessed(rows: Int, assumed: [Assumption]) -> Answer {
@@ -6,14 +6,11 @@ fn guessed(rows: Int, assumed: [Assumption]) -> Answer {
 }
 
 fn two_assumptions() -> List<Assumption> {
-  [
-    Assumption { kind: :matching_keys, parts: [[column("0.a")], [column("1.a")]] },
-    Assumption { kind: :even_spread, parts: [[column("b")]] },
-  ]
+  [assumption_of(:matching_keys, ["0.a", "1.a"]), assumption_of(:even_spread, ["b"])]
 }
 
 fn marked_as_raised(rows: Int) -> Answer {
-  guessed(rows, [Assumption { kind: :raised_to_minimum, parts: [] }] + two_assumptions())
+  guessed(rows, [assumption_of(:raised_to_minimum, [])] + two_assumptions())
 }
 
 test "an estimate below the minimum is raised to it, and says so first" {

@@ -7,7 +7,7 @@ import ./link { Link }
 import ./linker { Linker }
 import ./load { PairChoice }
 import ./query { Equality, Query, Scan }
-import ./summary { Resolution }
+import ./summary { Resolution, Summary }
 
 // `text` is what its CSV file holds.
 pub data Table { name: Text, text: Text, resolution: Resolution = Resolution {} }
@@ -34,6 +34,15 @@ pub fn catalog_of(tables: [Table], pairs: [Text] = [], links: [Text] = []) -> Ca
   }
 
   linker.finish()
+}
+
+// For the pairs' sake, the table is called t.
+pub fn summary_of(
+  text: Str,
+  pairs: [Text] = [],
+  resolution: Resolution = Resolution {},
+) -> Summary {
+  catalog_of([Table { name: "t", text, resolution }], pairs).tables["t"]
 }
 
 // `tables` has each scan's table, with spaces between them. Their aliases are 0, 1 and so on.

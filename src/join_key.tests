@@ -1,11 +1,11 @@
+import ./fixtures { summary_of }
 import ./histogram { Detail }
-import ./load
 import ./samples
 import ./summary { Resolution }
 
 fn key_of(numbers: [Int], allowed: ValueSet = value_set.not_null()) -> JoinKey {
   resolution = Resolution { column: Detail { common_values: 2, buckets: 7 } }
-  source = load.summarize("n\n" + numbers.map(n => "{n}\n").join(""), [], resolution) catch e {
+  source = summary_of("n\n" + numbers.map(n => "{n}\n").join(""), [], resolution) catch e {
     panic("{e}")
   }
 

@@ -15,13 +15,11 @@ fn shop() -> Catalog {
   ])
 }
 
+const on_customer = [joins("0.customer", "1.id")]
+
 test "a filtered join names the columns that it takes to be unrelated to its keys" {
-  given = ask(
-    shop(),
-    "orders customers",
-    [joins("0.customer", "1.id")],
-    [equals("0.state", 0), equals("1.region", 2)],
-  )
+  given =
+    ask(shop(), "orders customers", on_customer, [equals("0.state", 0), equals("1.region", 2)])
   expect numbers(given) == (0, 250, 1000)
   expect given.assumptions == [
     assumption_of(:matching_keys, ["0.customer", "1.id"]),
@@ -31,12 +29,9 @@ test "a filtered join names the columns that it takes to be unrelated to its key
 }
 
 test "a condition on two scans is taken to be independent of the join" {
-  given = ask(
-    shop(),
-    "orders customers",
-    [joins("0.customer", "1.id")],
-    [:either(equals("0.state", 0), equals("1.region", 2))],
-  )
+  given = ask(shop(), "orders customers", on_customer, [
+    :either(equals("0.state", 0), equals("1.region", 2)),
+  ])
   expect numbers(given).1 == 2000
   expect given.assumptions == [
     assumption_of(:matching_keys, ["0.customer", "1.id"]),
@@ -72,7 +67,6 @@ test "each level of a condition on two scans names its own parts" {
 }
 
 test "a join to a key that has no gaps is counted exactly" {
-  on_customer = [joins("0.customer", "1.id")]
   expect numbers(ask(shop(), "orders customers", on_customer)) == (5000, 5000, 5000)
   expect numbers(ask(shop(), "orders customers", on_customer, [equals("0.state", 0)]))
     == (1000, 1000, 1000)
@@ -81,12 +75,7 @@ test "a join to a key that has no gaps is counted exactly" {
 }
 
 test "a filter on the key's table costs the lower bound only the rows that it could remove" {
-  given = ask(
-    shop(),
-    "orders customers",
-    [joins("0.customer", "1.id")],
-    [compare("1.region", :not_equal, 2)],
-  )
+  given = ask(shop(), "orders customers", on_customer, [compare("1.region", :not_equal, 2)])
   expect numbers(given) == (3750, 3750, 3750)
 }
 
@@ -100,15 +89,11 @@ test "ranges that contradict each other through a join give exactly zero rows" {
     :both(equals("0.customer", 1), equals("0.state", 1)),
     :both(equals("0.customer", 2), equals("0.state", 2)),
   )
-  expect ask(
-    shop(),
-    "orders customers",
-    [joins("0.customer", "1.id")],
-    [low, compare("1.id", :greater, 2)],
-  ) == answer.no_rows()
+  expect ask(shop(), "orders customers", on_customer, [low, compare("1.id", :greater, 2)])
+    == answer.no_rows()
 }
 
-// No file could be read this fast, so the summary is made by hand.
+// A file of this many rows would take too long to read, so the summary is made by hand.
 test "a count can be too large for 64 bits" {
   var tables = Tables()
   tables["t"] = summary.Summary(

@@ -4,7 +4,7 @@ import io
 import ./catalog { Catalog }
 import ./link { Link }
 import ./linker { Linker }
-import ./summary { Resolution, Summary }
+import ./summary { Resolution }
 import ./table_counter { TableCounter }
 
 // Two columns of a table to summarize together.
@@ -92,16 +92,7 @@ pub fn add_table(
   linker.add(name, count_lines(text, choices, linker.is_target(name)), resolution)
 }
 
-// Summarizes a table that has no links.
-pub fn summarize(
-  text: Str,
-  choices: [PairChoice] = [],
-  resolution: Resolution = Resolution {},
-) -> Summary {
-  count_lines(text, choices).summarize(resolution)
-}
-
-fn count_lines(text: Str, choices: [PairChoice], keeps_rows: Bool = false) -> TableCounter {
+fn count_lines(text: Str, choices: [PairChoice], keeps_rows: Bool) -> TableCounter {
   var reader = csv.reader_with_blank_lines(text.trim_prefix("\u{feff}"), ',')
   names = read_header(edit reader)
   var counter = TableCounter(names, keeps_rows)

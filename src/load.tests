@@ -1,10 +1,11 @@
 import ./count
+import ./fixtures { summary_of }
 import ./value_set
 import ./histogram
 import ./value
 
 fn column_of(text: Str, name: Str) -> histogram.Histogram {
-  summarize(text).columns.get(name) else panic("there's no such column")
+  summary_of(text).columns.get(name) else panic("there's no such column")
 }
 
 fn has_exactly(column: histogram.Histogram, wanted: value.Value, rows: Int) -> Bool {
@@ -32,14 +33,14 @@ test "a column of 200 values is known exactly, even if it has NULLs too" {
 }
 
 test "a blank line is a row only in a table of one column" {
-  expect summarize("a\n1\n\n2\n").rows == 3
-  expect summarize("a,b\n1,2\n\n3,4\n\n").rows == 2
+  expect summary_of("a\n1\n\n2\n").rows == 3
+  expect summary_of("a,b\n1,2\n\n3,4\n\n").rows == 2
 }
 
 test "a blank line isn't the header" {
-  expect summarize("\nid\n1\n2\n").rows == 2
-  expect summarize("\na,b\n1,2\n").rows == 1
-  expect summarize("\n") fails Problem.no_header
+  expect summary_of("\nid\n1\n2\n").rows == 2
+  expect summary_of("\na,b\n1,2\n").rows == 1
+  expect summary_of("\n") fails Problem.no_header
 }
 
 test "blank lines anywhere leave a table of two columns as it was" (
@@ -51,7 +52,7 @@ test "blank lines anywhere leave a table of two columns as it was" (
   var text = if has_mark { "\u{feff}" } else { "" }
   for at, line in ["a,b", "1,x", ","] { text += ending.repeat(blanks[at] % 3) + line + ending }
 
-  found = summarize(text + ending.repeat(blanks[3] % 3))
+  found = summary_of(text + ending.repeat(blanks[3] % 3))
   expect found.rows == 2 and found.columns.keys() == ["a", "b"]
 }
 
@@ -82,8 +83,7 @@ test "each line of a file is counted, with its cells in their own columns" (
 ) {
   rows = lines.map(((a, b)) => (Int(a) % spellings.size, Int(b) % spellings.size))
   text = "a,b" + rows.map(((a, b)) => "\n{spellings[a].0},{spellings[b].0}").join("")
-  choice = PairChoice { table_name: "t", first: "b", second: "a" }
-  found = summarize(if has_last_break { "{text}\n" } else { text }, [choice])
+  found = summary_of(if has_last_break { "{text}\n" } else { text }, ["t:b,a"])
   expect found.rows == rows.size
 
   values = rows.map(((a, b)) => (spelled_value(a), spelled_value(b)))
@@ -96,21 +96,19 @@ test "each line of a file is counted, with its cells in their own columns" (
 }
 
 test "a damaged table is refused, and not counted in part" {
-  expect summarize("") fails Problem.no_header
-  expect summarize("a,a\n") fails Problem.repeated_column("a")
-  expect summarize("a,b\n1,2\n3\n") fails Problem.wrong_cell_count(3)
-  expect summarize("a\n\"1\n") fails csv.ParseError { .. }
+  expect summary_of("") fails Problem.no_header
+  expect summary_of("a,a\n") fails Problem.repeated_column("a")
+  expect summary_of("a,b\n1,2\n3\n") fails Problem.wrong_cell_count(3)
+  expect summary_of("a\n\"1\n") fails csv.ParseError { .. }
 }
 
 test "a pair has to name two of the table's columns" {
   choice = PairChoice { table_name: "t", first: "a", second: "z" }
   expect PairChoice.parse("t:a,z") == choice
   expect PairChoice.parse(each("t", "t:a", "t:a,a")) is none
-  expect summarize("a,b\n", [choice]) fails Problem.unknown_column("z")
+  expect summary_of("a,b\n", ["t:a,z"]) fails Problem.unknown_column("z")
 }
 
 test "a pair that's selected twice is kept once" {
-  choice = PairChoice { table_name: "t", first: "a", second: "b" }
-  expect summarize("a,b\n", [choice, PairChoice { ..choice, first: "b", second: "a" }]).pairs.size
-    == 1
+  expect summary_of("a,b\n", ["t:a,b", "t:b,a"]).pairs.size == 1
 }

@@ -2,6 +2,7 @@
 // byte, from PROTOCOL.md.
 import tasks
 import server/scenarios { checkpoint, send_sigterm, udp_connect_to, write_bytes }
+import ./fixtures { Table, catalog_of }
 
 with scenarios
 
@@ -127,7 +128,7 @@ test "a join that can't be run is refused" {
 }
 
 test "a damaged request gets an answer or a refusal" (changes: List<(u16, u8)>) {
-  catalog = Catalog(Map.of_pairs([("people", load.summarize(people))]))
+  catalog = catalog_of([Table { name: "people", text: people }])
   filtered =
     people_where(concat([[0x22], city_is("Ulm"), [0x20, 0x21], age(0x12, 35), age(0x15, 3)]))
   plan = join(filtered, scan(1, "people"), [column(0, "age"), column(1, "id")])

@@ -5,12 +5,10 @@ import time
 import ./answer { Answer }
 import ./catalog { Catalog }
 import ./condition { Condition, Operator }
-import ./estimator
+import ./fixtures { Table, ask, catalog_of, numbers, table_of }
 import ./histogram { Detail }
-import ./load
-import ./query { Query, Scan }
 import ./samples { column, compare, joins, pick }
-import ./summary { Resolution, Tables }
+import ./summary { Resolution }
 import ./value
 
 type Spelling = date | time(separator: Text, ending: Text) | code(prefix: Text, digits: Size)
@@ -120,46 +118,38 @@ fn in_letters(text: Str) -> Text {
 }
 
 // Has the numbers in each table's rows. A row's `turn` is its position, modulo 4.
-data World { series: Series, tables: List<List<Int>>, summaries: Tables }
+data World { series: Series, tables: List<List<Int>>, catalog: Catalog }
 
 // Each table has up to `extras` more rows, whose values are picked from its others.
 fn random_world(edit rng: Rng, extras: Size = 0) -> World {
-  var world = World { series: random_series(edit rng), tables: [], summaries: Tables() }
+  series = random_series(edit rng)
+  var tables = List<List<Int>>(), files = List<Table>()
   for name in 0..3 {
     (start, stride, repeats) = (-rng.between(20, 90), rng.between(1, 2), rng.between(1, 4))
     size = rng.between(100, 150) * repeats
-    even = List.filled_by(size, i => world.series.at(start + i / repeats * stride))
-    numbers = even + List.filled_by(rng.below(extras + 1), _ => pick(edit rng, even))
+    even = List.filled_by(size, i => series.at(start + i / repeats * stride))
+    cells = even + List.filled_by(rng.below(extras + 1), _ => pick(edit rng, even))
     var lines = "text,letters,number,turn\n,,,\n"
-    for i, number in numbers {
-      text = world.series.spelling.write(number)
+    for i, number in cells {
+      text = series.spelling.write(number)
       lines += "{text},{in_letters(text)},{number},{i % 4}\n"
     }
 
     detail = Detail { common_values: 2, buckets: u8(rng.between(1, 6)) }
     resolution = Resolution { column: detail, common_pairs: 2, pair_axis: detail }
-    choices = ["text", "number"].map(first => load.PairChoice {
-      table_name: "{name}",
-      first,
-      second: "turn",
-    })
-
-    world.summaries["{name}"] = load.summarize(lines, choices, resolution) catch e { panic("{e}") }
-    world.tables.push(numbers)
+    files.push(Table { name: "{name}", text: lines, resolution })
+    tables.push(cells)
   }
 
-  world
+  pairs = files.flat_map(file => ["text", "number"].map(first => "{file.name}:{first},turn"))
+  World { series, tables, catalog: catalog_of(files, pairs) }
 }
 
 // Joins the first few tables on one column.
-fn ask(summaries: Tables, scans: Size, name: Str, conditions: [Condition]) -> Answer {
-  asked = Query {
-    scans: List.filled_by(scans, i => Scan { alias: u8(i), table_name: "{i}" }),
-    equalities: List.filled_by(scans - 1, i => joins("{i}.{name}", "{i + 1}.{name}")),
-    conditions,
-  }
-
-  estimator.estimate(Catalog(summaries), asked) catch e { panic("refused: {e}") }
+fn joined_on(known: Catalog, scans: Size, name: Str, conditions: [Condition]) -> Answer {
+  tables = List.filled_by(scans, i => "{i}").join(" ")
+  equalities = List.filled_by(scans - 1, i => joins("{i}.{name}", "{i + 1}.{name}"))
+  ask(known, tables, equalities, conditions)
 }
 
 fn World.true_count(self, scans: Size, range: [Comparison], turns: Int) -> Int {
@@ -175,11 +165,6 @@ fn World.true_count(self, scans: Size, range: [Comparison], turns: Int) -> Int {
   total
 }
 
-fn numbers(given: Answer) -> (Int, Int, Int) {
-  counts = [given.lower, given.estimate, given.upper].map(n => "{n}".to_int() else panic("too big"))
-  (counts[0], counts[1], counts[2])
-}
-
 test "ranges, pairs and joins are estimated about as well as on the whole numbers" (seed: u32) {
   var rng = random.new(seed)
   world = random_world(edit rng)
@@ -187,8 +172,9 @@ test "ranges, pairs and joins are estimated about as well as on the whole number
     (scans, turns) = (rng.between(1, 3), pick(edit rng, [2, 4]))
     range = world.series.random_range(edit rng)
     on_turn = [compare("turn", :less, turns)].list()
-    of_texts = ask(world.summaries, scans, "text", range.map(each => each.of_texts) + on_turn)
-    of_numbers = ask(world.summaries, scans, "number", range.map(each => each.of_numbers) + on_turn)
+    of_texts = joined_on(world.catalog, scans, "text", range.map(each => each.of_texts) + on_turn)
+    of_numbers =
+      joined_on(world.catalog, scans, "number", range.map(each => each.of_numbers) + on_turn)
 
     truth = world.true_count(scans, range, turns)
     (lower, guess, upper) = numbers(of_texts)
@@ -209,10 +195,10 @@ test "having a form never widens a bound" (seed: u32) {
     ends = [start, start + rng.below(80)].map(
       steps => world.series.spelling.write(world.series.at(steps))
     )
-    formed = numbers(ask(world.summaries, scans, "text", between("text", ends)))
-    plain =
-      numbers(ask(world.summaries, scans, "letters", between("letters", ends.map(in_letters))))
-    expect plain.0 <= formed.0 and formed.2 <= plain.2
+    formed = numbers(joined_on(world.catalog, scans, "text", between("text", ends)))
+    formless =
+      numbers(joined_on(world.catalog, scans, "letters", between("letters", ends.map(in_letters))))
+    expect formless.0 <= formed.0 and formed.2 <= formless.2
   }
 }
 
@@ -235,17 +221,18 @@ test "times that aren't spelled alike are estimated to within a tenth and four v
     written[..10] + separator + written[11..19] + fraction + if i % 2 == 0 { "Z" } else { "" }
   })
 
-  var summaries = Tables()
-  for name, buckets in [7, 10] {
-    resolution = Resolution { column: Detail { common_values: 2, buckets: u8(buckets) } }
-    summaries["{name}"] = load.summarize("text\n{texts.join("\n")}", [], resolution)
-  }
+  times = table_of("times", "text", texts.size, i => texts[i])
+  known = catalog_of([("0", 7), ("1", 10)].map(((name, buckets)) => Table {
+    ..times,
+    name,
+    resolution: Resolution { column: Detail { common_values: 2, buckets: u8(buckets) } },
+  }))
 
   in_order = texts.sorted()
   for _ in 0..20 {
     (start, truth) = (rng.below(2500), rng.between(1, 1 + rng.below(500)))
     range = between("text", [in_order[start], in_order[start + truth - 1]])
-    (lower, guess, upper) = numbers(ask(summaries, rng.between(1, 2), "text", range))
+    (lower, guess, upper) = numbers(joined_on(known, rng.between(1, 2), "text", range))
     expect lower <= truth <= upper
     expect (guess - truth).abs() <= truth / 10 + 4
   }
