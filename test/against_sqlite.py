@@ -5,6 +5,8 @@ import sqlite3
 import statistics
 
 from support import server
+from support.checks import check_bounds, error
+from support.samples import skewed
 import estimator as e
 
 rng = random.Random(1)
@@ -14,18 +16,14 @@ def maybe(value):
     return None if rng.random() < 0.1 else value
 
 
-def skewed(limit):
-    return int(limit * rng.random() ** 3)
-
-
 def make_tables():
-    cities = [(f"Süd, {i * 7919 % 1000}", i % 9, skewed(10**6)) for i in range(400)]
+    cities = [(f"Süd, {i * 7919 % 1000}", i % 9, skewed(rng, 10**6)) for i in range(400)]
     people = []
     for i in range(2000):
         age = rng.randrange(90)
-        people.append((i, maybe(cities[skewed(400)][0]), age, maybe(age * 40 + rng.randrange(600))))
+        people.append((i, maybe(cities[skewed(rng, 400)][0]), age, maybe(age * 40 + rng.randrange(600))))
     goods = [(i, rng.choice("ABC"), rng.randrange(-2**63, 2**63)) for i in range(500)]
-    sales = [(skewed(2000), rng.randrange(500), f"2026-{rng.randint(1, 12):02}-{rng.randint(1, 28):02}")
+    sales = [(skewed(rng, 2000), rng.randrange(500), f"2026-{rng.randint(1, 12):02}-{rng.randint(1, 28):02}")
              for _ in range(4000)]
     return {
         "cities": (["name", "state", "size"], cities),
@@ -105,12 +103,9 @@ for links in [[], ["%s:%s=%s:%s" % link for link in LINKS if link[3] != "state"]
         for _ in range(2000):
             plan, sql = random_query()
             (true_count,) = database.execute(sql).fetchone()
-            answer = e.ask(server.ADDRESS, plan, timeout=10)
-            assert answer.lower <= true_count <= answer.upper, (sql, true_count, answer)
-            assert answer.lower <= answer.estimate <= answer.upper, (sql, answer)
-            assert answer.assumptions or answer.estimate == true_count, (sql, true_count, answer)
-            small, large = sorted([max(true_count, 1), max(answer.estimate, 1)])
-            errors.append(large / small)
+            answer = server.ask(plan)
+            check_bounds(answer, true_count, sql)
+            errors.append(error(answer, true_count))
             asked.append((plan, answer))
 
     # Bounds alone would let through an estimate that's of no use.
@@ -121,10 +116,10 @@ for links in [[], ["%s:%s=%s:%s" % link for link in LINKS if link[3] != "state"]
     # With a minimum, the only replies that change are those that it raises, and only they say so.
     raised = ("raised to the minimum", [])
     with server.running(PAIRS, links, minimum=300):
-        for plan, plain in asked:
-            assert raised not in plain.assumptions, plain
-            wanted, least = plain, min(300, plain.upper)
-            if plain.assumptions and plain.estimate < least:
-                wanted = plain._replace(estimate=least, assumptions=[raised] + plain.assumptions)
-            answer = e.ask(server.ADDRESS, plan, timeout=10)
-            assert answer == wanted, (plain, answer)
+        for plan, unraised in asked:
+            assert raised not in unraised.assumptions, unraised
+            wanted, least = unraised, min(300, unraised.upper)
+            if unraised.assumptions and unraised.estimate < least:
+                wanted = unraised._replace(estimate=least, assumptions=[raised] + unraised.assumptions)
+            answer = server.ask(plan)
+            assert answer == wanted, (unraised, answer)

@@ -6,26 +6,24 @@ import sqlite3
 import statistics
 
 from support import server
+from support.checks import check_bounds, error
+from support.samples import skewed
 import estimator as e
 
 rng = random.Random(1)
 ROWS = 10_000
 
 
-def skewed(limit):
-    return int(limit * rng.random() ** 3)
-
-
 def make_sale():
-    buyer = skewed(3000)
-    return 2 * buyer, None if rng.random() < 0.1 else skewed(700), buyer // 10 + rng.randrange(30)
+    buyer = skewed(rng, 3000)
+    return 2 * buyer, None if rng.random() < 0.1 else skewed(rng, 700), buyer // 10 + rng.randrange(30)
 
 
 # Some sales reach no goods, and some people no city.
 TABLES = {
     "sales": (["buyer", "good", "price"], [make_sale() for _ in range(ROWS)]),
     "people": (["id", "city", "age", "pay"], [
-        (2 * i, f"C{skewed(420):04}", i // 40, i // 40 * 50 + rng.randrange(300)) for i in range(3000)]),
+        (2 * i, f"C{skewed(rng, 420):04}", i // 40, i // 40 * 50 + rng.randrange(300)) for i in range(3000)]),
     "cities": (["code", "state"], [(f"C{i:04}", i // 50) for i in range(400) if i % 9 != 4]),
     "goods": (["id", "grade"], [(i, rng.choice(["A", "B", None])) for i in range(600) if i % 11 != 3]),
 }
@@ -52,11 +50,6 @@ def random_condition(depth):
         return e.is_null(column), e.is_null((0, name)), f"{name} is null"
     return (e.compare(column, operator, literal), e.compare((0, name), operator, literal),
             f"{name} {operator} {literal!r}")
-
-
-def error(answer, true_count):
-    small, large = sorted([max(true_count, 1), max(answer.estimate, 1)])
-    return large / small
 
 
 database = sqlite3.connect(":memory:")
@@ -91,11 +84,10 @@ with server.running(pairs, links):
         on_star, on_wide, sql = random_condition(rng.randrange(4))
         (true_count,) = database.execute(
             f"select count(*) from wide where has_1 and has_2 and has_3 and {sql}").fetchone()
-        answer = e.ask(server.ADDRESS, e.where(star, on_star), timeout=10)
-        model = e.ask(server.ADDRESS, e.where(wide, on_wide), timeout=10)
-        joined = e.ask(server.ADDRESS, e.where(e.scan(0, "joined"), on_wide), timeout=10)
-        assert answer.lower <= true_count <= answer.upper, (sql, true_count, answer)
-        assert answer.assumptions or answer.estimate == true_count, (sql, true_count, answer)
+        answer = server.ask(star, on_star)
+        model = server.ask(wide, on_wide)
+        joined = server.ask(e.scan(0, "joined"), on_wide)
+        check_bounds(answer, true_count, sql)
         ratios.append(error(answer, true_count) / max(error(model, true_count), error(joined, true_count)))
         excesses.append(max(model.lower - answer.lower, answer.upper - model.upper) / ROWS)
 

@@ -8,6 +8,7 @@ import operator
 import random
 
 from support import server
+from support.checks import check_bounds
 import estimator as e
 
 rng = random.Random(1)
@@ -70,15 +71,13 @@ with server.running(["first:dates,times", "first:mixed times,codes", "first:pref
             plan = e.where(plan, e.compare((0, name), sign, literal))
             matches = [rows if cell is not None and HOLDS[sign](cell, literal) else 0
                        for rows, cell in zip(matches, TABLES["first"][name])]
-        answer = e.ask(server.ADDRESS, plan, timeout=10)
-        assert answer.lower <= sum(matches) <= answer.upper, (plan, sum(matches), answer)
-        assert answer.lower <= answer.estimate <= answer.upper, (plan, answer)
-        assert answer.assumptions or answer.estimate == sum(matches), (plan, sum(matches), answer)
+        answer = server.ask(plan)
+        check_bounds(answer, sum(matches), plan)
         guesses += answer.lower < answer.upper
 
     for name in COLUMNS:
         try:
-            e.ask(server.ADDRESS, e.where(e.scan(0, "first"), e.compare((0, name), "<", 731)), timeout=10)
+            server.ask(e.where(e.scan(0, "first"), e.compare((0, name), "<", 731)))
             raise AssertionError(f"{name} were compared with a number")
         except e.Refused as refusal:
             assert refusal.args == ("wrong kind", name)

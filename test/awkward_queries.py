@@ -7,6 +7,7 @@ import functools
 import random
 
 from support import server
+from support.checks import check_bounds
 import estimator as e
 
 ROWS = 600
@@ -77,10 +78,9 @@ with server.running(["first:ends,padded", "first:dense,skewed", "second:skewed,d
         scans = [(alias, *rng.choices(["first", "second", "empty"], [20, 20, 1])) for alias in aliases]
         equalities = [random_equality(aliases) for _ in range(rng.randrange(2 * len(aliases) - 1))]
         conditions = [random_condition(aliases, rng.randrange(3)) for _ in range(rng.randrange(3))]
-        answer, again = (e.ask(server.ADDRESS, write_plan(scans, equalities, conditions), timeout=10)
-                         for _ in range(2))
+        answer, again = (server.ask(write_plan(scans, equalities, conditions)) for _ in range(2))
         assert answer == again, (scans, equalities, conditions, answer, again)
-        assert answer.lower <= answer.estimate <= answer.upper, answer
+        check_bounds(answer)
         guesses += answer.lower < answer.upper
 
 print(f"{guesses} answers were guesses")

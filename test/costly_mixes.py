@@ -11,6 +11,8 @@ import string
 import time
 
 from support import server
+from support.checks import check_bounds
+from support.samples import nested, skewed
 import estimator as e
 
 NAMES = string.ascii_letters  # Short names let the most fit.
@@ -22,11 +24,6 @@ rng = random.Random(1)
 
 def column(i):
     return i % 32, NAMES[i // 32 % len(NAMES)]
-
-
-def nested(leaves):
-    tags = [(e.both if at % 2 else e.either)(leaf, b"") for at, leaf in enumerate(leaves[1:])]
-    return b"".join(tags) + leaves[0]
 
 
 def has_value(i):
@@ -70,7 +67,7 @@ def mixed(join, conditions):
 
 
 server.write_table("t", NAMES, (
-    [None if rng.random() < 0.1 else int(9000 * rng.random() ** 3) for _ in NAMES] for _ in range(3000)))
+    [None if rng.random() < 0.1 else skewed(rng, 9000) for _ in NAMES] for _ in range(3000)))
 
 slowest = 0
 with server.running(["t:a,b"]):
@@ -79,10 +76,10 @@ with server.running(["t:a,b"]):
         plan = mixed(JOINS[join], [CONDITIONS[name] for name in conditions])
         started = time.monotonic()
         try:
-            answer = e.ask(server.ADDRESS, plan, timeout=15, attempts=1)
+            answer = server.ask(plan, timeout=15, attempts=1)
         except TimeoutError:
             raise AssertionError(f"no answer to {join} with {conditions}") from None
         slowest = max(slowest, time.monotonic() - started)
-        assert answer.lower <= answer.estimate <= answer.upper
+        check_bounds(answer)
 
 print(f"the slowest took {slowest:.2f} s")

@@ -4,6 +4,7 @@ import datetime
 import functools
 
 from support import server
+from support.checks import check_close
 import estimator as e
 
 START = datetime.datetime(2016, 1, 1)
@@ -42,15 +43,9 @@ server.write_table("sales", ["at", "day", "hour", "code"], (
 server.write_table("days", ["day"], ([at.date()] for at in HOURS[::24]))
 server.write_table("codes", ["code"], ([f"C{i:06}"] for i in range(20_000)))
 
-far_off = []
 with server.running(["sales:day,hour"]):
     for name, (plan, true_count, assumed) in CASES.items():
-        answer = e.ask(server.ADDRESS, plan, timeout=10)
+        answer = server.ask(plan)
         print(f"{name}: {answer.estimate} for {true_count}")
-        assert answer.lower <= true_count <= answer.upper, (name, answer)
-        assert answer.lower <= answer.estimate <= answer.upper, (name, answer)
+        check_close(answer, true_count, name)
         assert answer.lower == answer.upper or assumed in dict(answer.assumptions), (name, answer)
-        if abs(answer.estimate - true_count) > true_count / 10:
-            far_off.append(name)
-
-assert not far_off, far_off

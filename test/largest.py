@@ -3,10 +3,11 @@
 import functools
 import random
 import socket
-import subprocess
 import time
 
 from support import server
+from support.checks import check_bounds
+from support.samples import nested
 import estimator as e
 
 MAX_PLAN_SIZE = 8192 - 7
@@ -22,14 +23,6 @@ def largest(build):
         if len(build(fits + step)) <= MAX_PLAN_SIZE:
             fits += step
     return build(fits)
-
-
-def nested(leaves):
-    """Alternates "and" with "or", so that the normal form is as deep as the tree."""
-    condition = leaves[0]
-    for at, leaf in enumerate(leaves[1:]):
-        condition = (e.both if at % 2 else e.either)(leaf, condition)
-    return condition
 
 
 def joined(table, equalities=()):
@@ -85,28 +78,25 @@ server.write_table("wide", WIDE, ([int(900 * rng.random() ** 2) for _ in WIDE] f
 server.write_table("twins", "xyz", ((i, i, i) for i in range(1000)))
 server.write_table("essays", ["text"], ([f"{i} " + "x" * 100_000] for i in range(200)))
 
-for pair in ["big:a", "missing:a,b", "wide:aa,missing"]:
-    assert subprocess.run(server.command([pair]), capture_output=True, timeout=60).returncode == 2
-
 started = time.monotonic()
 with server.running(["big:a,b"]):
     print(f"started in {time.monotonic() - started:.1f} s")
     for name, build in PLANS.items():
         plan = largest(build)
         started = time.monotonic()
-        answer = e.ask(server.ADDRESS, plan, timeout=10, attempts=1)
+        answer = server.ask(plan, attempts=1)
         print(f"{name}: {(time.monotonic() - started) * 1000:.0f} ms")
-        assert answer.lower <= answer.estimate <= answer.upper
+        check_bounds(answer, about=name)
 
     for seats in range(2, 30):
         started = time.monotonic()
-        answer = e.ask(server.ADDRESS, e.where(joined("wide"), seating(seats)), timeout=10, attempts=1)
+        answer = server.ask(e.where(joined("wide"), seating(seats)), attempts=1)
         print(f"{seats} seats: {(time.monotonic() - started) * 1000:.0f} ms")
         assert answer.lower == 0 and (seats > 4 or answer.upper == 0)
 
-    assert e.ask(server.ADDRESS, joined("big"), timeout=10)[:3] == (ROWS**32,) * 3
+    assert server.ask(joined("big"))[:3] == (ROWS**32,) * 3
     on_ids = joined("big", [((alias, "id"), (alias + 1, "id")) for alias in range(31)])
-    assert e.ask(server.ADDRESS, on_ids, timeout=10)[:3] == (ROWS,) * 3
+    assert server.ask(on_ids)[:3] == (ROWS,) * 3
 
     with socket.socket(socket.AF_INET, socket.SOCK_DGRAM) as udp:
         udp.connect(server.ADDRESS)
@@ -123,7 +113,7 @@ with server.running(["big:a,b"]):
         udp.send(b"")
         for _ in range(20_000):
             udp.send(b"RQ\x01abcd\x02" + BIG + rng.randbytes(rng.randrange(40)))
-    assert e.ask(server.ADDRESS, BIG, attempts=10)[:3] == (ROWS,) * 3
+    assert server.ask(BIG, timeout=1, attempts=10)[:3] == (ROWS,) * 3
 
 
 def star_test(i):
@@ -142,9 +132,9 @@ LINKED_PLANS = {
 started = time.monotonic()
 with server.running(["big:a,b"], ["big:a=big:id"] + [f"twins:{a}=twins:{b}" for a, b in ["xy", "yz", "zx"]]):
     print(f"started with links in {time.monotonic() - started:.1f} s")
-    assert e.ask(server.ADDRESS, STAR, timeout=10)[:3] == (ROWS,) * 3
+    assert server.ask(STAR)[:3] == (ROWS,) * 3
     for name, plan in LINKED_PLANS.items():
         started = time.monotonic()
-        answer = e.ask(server.ADDRESS, plan, timeout=10, attempts=1)
+        answer = server.ask(plan, attempts=1)
         print(f"{name}: {(time.monotonic() - started) * 1000:.0f} ms")
-        assert answer.lower <= answer.estimate <= answer.upper
+        check_bounds(answer, about=name)

@@ -1,9 +1,9 @@
 #!/usr/bin/env python3
 """Asks the built server about a shop whose orders are skewed toward some customers and days."""
 import math
-import subprocess
 
 from support import server
+from support.checks import check_close
 import estimator as e
 
 PAIRS = ["customers:tier,nation"]
@@ -42,15 +42,11 @@ def ask(*joins, root="orders", **wanted):
         plan = e.join(plan, e.scan(alias, table), (column, (alias, "id")))
     for name, literal in wanted.items():
         plan = e.where(plan, e.compare((ALIASES[name], name), "=", literal))
-    return e.ask(server.ADDRESS, plan, timeout=10)
+    return server.ask(plan)
 
 
 def exactly(rows):
     return e.Answer(rows, rows, rows, [], 0)
-
-
-def is_close(answer, rows):
-    return answer.lower <= rows <= answer.upper and abs(answer.estimate - rows) <= rows / 10
 
 
 with server.running(PAIRS, LINKS):
@@ -65,12 +61,13 @@ with server.running(PAIRS, LINKS):
     assert ask(BOSS, root="staff", grade=2) == exactly(900)
 
     answer = ask(CUSTOMER, PRODUCT, PLACED, tier="gold", category=0, month=13)
-    assert is_close(answer, 4628) and answer.upper <= 24_300, answer
+    check_close(answer, 4628)
+    assert answer.upper <= 24_300, answer
     assert answer.assumptions == [
         ("independent conditions", [[(1, "tier")], [(3, "category")], [(4, "month")]])], answer
 
     answer = ask(CUSTOMER, CLERK, tier="gold")
-    assert is_close(answer, 104_000), answer
+    check_close(answer, 104_000)
     assert answer.assumptions == [("matching keys", [[(0, "clerk")], [(5, "id")]]),
                                   ("independent keys", [[(0, "clerk")], [(1, "tier")]])], answer
 
@@ -82,5 +79,5 @@ for link, reason in [
     ("customers:tier=nations:id", "numbers with texts"),
     ("customers:id=orders:customer", "repeated"),
 ]:
-    ended = subprocess.run(server.command(PAIRS, LINKS + [link]), capture_output=True, text=True, timeout=60)
-    assert ended.returncode == 2 and link in ended.stderr and reason in ended.stderr, ended
+    message = server.refusal_to_start(PAIRS, LINKS + [link])
+    assert link in message and reason in message, message

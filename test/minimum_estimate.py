@@ -1,15 +1,12 @@
 #!/usr/bin/env python3
 """Asks the built server about cars whose columns are related, with and without a minimum estimate."""
-import subprocess
-
 from support import server
+from support.samples import write_cars
 import estimator as e
 
 LINKS = ["cars:plant=plants:id"]
 
-server.write_table("cars", ["id", "make", "model", "plant"], (
-    (i, i % 100, i % 200, i % 50) for i in range(100_000)))
-server.write_table("plants", ["id", "country"], ((i, i // 2) for i in range(50)))
+write_cars()
 
 CARS, PLANTS = e.scan(0, "cars"), e.scan(1, "plants")
 ALIASES = {"make": 0, "model": 0, "plant": 0, "country": 1}
@@ -43,7 +40,7 @@ CASES = [
 
 def answers(minimum):
     with server.running(links=LINKS, minimum=minimum):
-        return [e.ask(server.ADDRESS, plan, timeout=10) for plan, _ in CASES]
+        return [server.ask(plan) for plan, _ in CASES]
 
 
 def raised(answer, estimate):
@@ -52,8 +49,8 @@ def raised(answer, estimate):
     return answer._replace(estimate=estimate, assumptions=[("raised to the minimum", [])] + answer.assumptions)
 
 
-plain = answers(None)
-assert [(*answer[:3], len(answer.assumptions)) for answer in plain] == [wanted for _, wanted in CASES], plain
+unraised = answers(None)
+assert [(*answer[:3], len(answer.assumptions)) for answer in unraised] == [wanted for _, wanted in CASES], unraised
 
 # What each case is raised to, or None if it's left alone.
 for minimum, estimates in [
@@ -63,8 +60,8 @@ for minimum, estimates in [
     (1_000_000_000, [500, 1000, 1000, 1000, 1000, 500, None]),
 ]:
     given = answers(minimum)
-    assert given == list(map(raised, plain, estimates)), (minimum, given)
+    assert given == list(map(raised, unraised, estimates)), (minimum, given)
 
 for minimum in ["0", "-5", "2.5", "many", "1000000001"]:
-    ended = subprocess.run(server.command(links=LINKS, minimum=minimum), capture_output=True, text=True, timeout=60)
-    assert ended.returncode == 2 and "--min-estimate" in ended.stderr, ended
+    message = server.refusal_to_start(links=LINKS, minimum=minimum)
+    assert "--min-estimate" in message, message

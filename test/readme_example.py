@@ -22,5 +22,5 @@ for links, minimum, wanted in [
     ([], "100", e.Answer(9, 3, 9, [RAISED, INDEPENDENT], 0)),
 ]:
     with server.running(PAIRS, links, minimum):
-        answer = e.ask(server.ADDRESS, e.where(ORDERS, IN_MUNICH), timeout=10)
+        answer = server.ask(e.where(ORDERS, IN_MUNICH))
         assert answer == wanted, (links, minimum, answer)

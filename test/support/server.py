@@ -1,12 +1,14 @@
 """Runs the built server on tables that a script makes up. It also puts the client on the path."""
 import contextlib
 import csv
+import functools
 import os
 import pathlib
 import subprocess
 import sys
 
 sys.path.append(str(pathlib.Path(__file__).resolve().parents[2] / "client"))
+import estimator
 
 ADDRESS = ("127.0.0.1", int(os.environ["PORT"]))
 
@@ -35,3 +37,14 @@ def running(pairs=(), links=(), minimum=None):
         finally:
             process.terminate()
     assert process.returncode == 0
+
+
+def refusal_to_start(pairs=(), links=(), minimum=None):
+    """Checks that the server exits with 2, and returns its message."""
+    ended = subprocess.run(command(pairs, links, minimum), capture_output=True, text=True, timeout=60)
+    assert ended.returncode == 2, ended
+    return ended.stderr
+
+
+def ask(plan, *conditions, timeout=10, attempts=3):
+    return estimator.ask(ADDRESS, functools.reduce(estimator.where, conditions, plan), timeout, attempts)
