@@ -22,5 +22,5 @@ for links, minimum, wanted in [
     ([], "100", e.Answer(9, 3, 9, [RAISED, INDEPENDENT], 0)),
 ]:
     with server.running(PAIRS, links, minimum):
-        answer = server.ask(e.where(ORDERS, IN_MUNICH))
+        answer = server.ask(ORDERS, IN_MUNICH)
         assert answer == wanted, (links, minimum, answer)
