@@ -141,7 +141,7 @@ fn lower_bound(joined: Network) -> Nat {
   }
 
   for number, class in joined.classes {
-    if not is_only_link(joined, class) { continue }
+    if not is_only_join(joined, class) { continue }
     start = marked(joined, class.places)
     proof one_class_gives_at_least(joined, start, number)
     best = larger(best, lower_from(joined, start, lower_of_class(joined, class)))
@@ -156,17 +156,18 @@ fn has_inner_equality(class: Class) -> Bool {
   any at, place in class.places { class.places[..at].has(place) }
 }
 
-fn is_only_link(joined: Network, class: Class) -> Bool {
-  joined.classes.count(other => links_two_of(other, class)) == 1
+// Whether no other class joins two of its inputs.
+fn is_only_join(joined: Network, class: Class) -> Bool {
+  joined.classes.count(other => joins_two_of(other, class)) == 1
 }
 
-fn links_two_of(other: Class, class: Class) -> Bool {
+fn joins_two_of(other: Class, class: Class) -> Bool {
   other.places.count(place => class.places.has(place)) > 1
 }
 
 // Of the rows that a key allows, at most this many fail their input's other conditions.
 fn most_removed(joined: Network, class: Class, at: Size) -> Int {
-  proved require class.links(joined.inputs), at < class.keys.size
+  proved require class.describes(joined.inputs), at < class.keys.size
   claim removed_rows(class.keys[at].column, joined.inputs[class.places[at]]) <= result
 
   class.keys[at].rows.upper - joined.inputs[class.places[at]].rows.lower
@@ -174,7 +175,7 @@ fn most_removed(joined: Network, class: Class, at: Size) -> Int {
 
 // At worst, each row that a filter removes had the most common value of every other key.
 fn lower_of_class(joined: Network, class: Class) -> Nat {
-  proved require class.links(joined.inputs), class.places.all_distinct(place => place)
+  proved require class.describes(joined.inputs), class.places.all_distinct(place => place)
   claim result.value() <= kept_matches(joined, class, class.keys.size)
 
   var rows = join_key.joined_rows(class.keys).lower
@@ -192,17 +193,17 @@ fn lower_of_class(joined: Network, class: Class) -> Nat {
 
 // Given a bound on the rows that the added inputs join into, returns one on the whole join.
 fn lower_from(joined: Network, take is_added: List<Bool>, take rows: Nat) -> Nat {
-  proved require has_only_plain_joins(joined)
+  proved require only_equates_scans(joined)
   proved require is_added.size == joined.inputs.size, rows.value() <= fitting_rows(joined, is_added)
   claim result.value() <= true_count(joined)
 
   while not rows.is_zero() {
     invariant is_added.size == joined.inputs.size and rows.value() <= fitting_rows(joined, is_added)
 
-    links = find_links(joined, is_added)
+    attachments = find_attachments(joined, is_added)
     proof all_that_fit_are_results(joined, is_added)
-    next = waiting(is_added).max_by(place => links[place].size) else break
-    matches = fewest_matches(joined, is_added, next, links[next])
+    next = waiting(is_added).max_by(place => attachments[place].size) else break
+    matches = fewest_matches(joined, is_added, next, attachments[next])
     proof adding_gives_at_least(joined, is_added, next, matches)
     rows = rows.mul(whole(matches))
     is_added[next] = true
@@ -211,53 +212,63 @@ fn lower_from(joined: Network, take is_added: List<Bool>, take rows: Nat) -> Nat
   rows
 }
 
-// A class that ties the input of its key `at` to the inputs that have been added.
-data Link { class: Size, at: Size }
+// A class that joins the input of its key `at` to the inputs that have been added.
+data Attachment { class: Size, at: Size }
 
-// Returns each input's links.
-fn find_links(joined: Network, is_added: [Bool]) -> List<List<Link>> {
+// Returns each input's attachments.
+fn find_attachments(joined: Network, is_added: [Bool]) -> List<List<Attachment>> {
   claim result.size == joined.inputs.size
   claim every place, own in result {
-    every link: Link { own.has(link) == link.ties(joined, is_added, place) }
-  }
-
-  var links = joined.inputs.map(_ => List<Link>())
-  for number, class in joined.classes {
-    if not has_added(class, is_added) { continue }
-    for at, place in class.places {
-      invariant are_links_before(joined, is_added, links, number, at)
-
-      links[place].push(Link { class: number, at })
+    every attachment: Attachment {
+      own.has(attachment) == attachment.attaches(joined, is_added, place)
     }
   }
 
-  links
+  var attachments = joined.inputs.map(_ => List<Attachment>())
+  for number, class in joined.classes {
+    if not has_added(class, is_added) { continue }
+    for at, place in class.places {
+      invariant are_attachments_before(joined, is_added, attachments, number, at)
+
+      attachments[place].push(Attachment { class: number, at })
+    }
+  }
+
+  attachments
 }
 
 // Each row of the added inputs matches at least this many rows of the input at this place.
-fn fewest_matches(joined: Network, is_added: [Bool], place: Size, links: [Link]) -> Int {
+fn fewest_matches(
+  joined: Network,
+  is_added: [Bool],
+  place: Size,
+  attachments: [Attachment],
+) -> Int {
   proved require place < joined.inputs.size, is_added.size == joined.inputs.size
-  proved require every link: Link { links.has(link) == link.ties(joined, is_added, place) }
+  proved require every attachment: Attachment {
+    attachments.has(attachment) == attachment.attaches(joined, is_added, place)
+  }
+
   claim matches_at_least(joined, is_added, place, result)
 
-  if links.is_empty() {
-    proof all_match_without_links(joined, is_added, place)
+  if attachments.is_empty() {
+    proof all_match_if_unattached(joined, is_added, place)
     return joined.inputs[place].rows.lower
   }
 
   // The rows that match on one key may never be those that match on another.
-  [link] = links else return 0
+  [attachment] = attachments else return 0
 
   // The class's value is one that every added key has, so any of them will do. The one with the
   // fewest values asks the least.
-  prove link.ties(joined, is_added, place)
-  class = joined.classes[link.class]
+  prove attachment.attaches(joined, is_added, place)
+  class = joined.classes[attachment.class]
   added =
     List.filled_by(class.keys.size, other => other).filter(other => is_added[class.places[other]])
-  source =
-    added.min_by(other => class.keys[other].plain_distinct) else panic("a link has an added input")
-  fewest = class.keys[link.at].fewest_matches(class.keys[source])
-  removed = most_removed(joined, class, link.at)
-  proof some_match_by_one_link(joined, is_added, place, link, source, fewest, removed)
+  source = added.min_by(other => class.keys[other].formless_distinct)
+    else panic("an attachment has an added input")
+  fewest = class.keys[attachment.at].fewest_matches(class.keys[source])
+  removed = most_removed(joined, class, attachment.at)
+  proof some_match_by_one_attachment(joined, is_added, place, attachment, source, fewest, removed)
   max(fewest - removed, 0)
 }

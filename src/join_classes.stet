@@ -210,12 +210,12 @@ pub proof fn rearranging_keeps_classes(first: [Equality], second: [Equality]) {
   }
 }
 
-pub proof fn linked_are_together(
+pub proof fn connected_are_together(
   equalities: [Equality],
   classes: [List<Column>],
   columns: [Column],
 ) {
-  require query.are_linked(equalities, columns), are_disjoint(classes)
+  require query.are_connected(equalities, columns), are_disjoint(classes)
   require every each in equalities { are_together(classes, each.left, each.right) }
   claim columns.size <= 1 or any class in classes {
     every column in columns { class.has(column) }

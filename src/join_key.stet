@@ -36,7 +36,7 @@ data Band {
   spread: Spread,
   rows: Count,
   distinct: F64,
-  plain_distinct: F64,
+  formless_distinct: F64,
   heaviest: Int,
   lightest: Int,
 }
@@ -94,13 +94,18 @@ fn band_of(source: Bucket, allowed: ValueSet, column: ProofOnly<KeyColumn>) -> B
     )
   }
 
-  plain_rows = if source.spread is :plain { rows } else { source.count_with(allowed, :plain) }
+  formless_rows = if source.spread is :formless {
+    rows
+  } else {
+    source.count_with(allowed, :formless)
+  }
+
   Band {
     span,
     spread: source.spread,
     rows,
     distinct: distinct_among(source, rows),
-    plain_distinct: distinct_among(source, plain_rows),
+    formless_distinct: distinct_among(source, formless_rows),
     heaviest: source.heaviest,
     lightest: source.lightest,
   }
@@ -117,13 +122,13 @@ fn Band.overlap(self, other: Band) -> Span {
   Span { low: max(@span.low, other.span.low), end: min(@span.end, other.span.end) }
 }
 
-// `plain_distinct` is the guess at `distinct` that takes no notice of the texts' forms. The bounds
-// choose their keys by it, since a better guess can choose a key that gives wider ones.
+// `formless_distinct` is the guess at `distinct` that takes no notice of the texts' forms. The
+// bounds choose their keys by it, since a better guess can choose a key that gives wider ones.
 pub type JoinKey {
   bands: List<Band>,
   pub readonly rows: Count,
   distinct: F64,
-  pub readonly plain_distinct: F64,
+  pub readonly formless_distinct: F64,
   pub readonly heaviest: Int,
   pub readonly column: ProofOnly<KeyColumn>,
 }
@@ -176,7 +181,7 @@ pub fn of(table: Summary, joined: Column, allowed: ValueSet) -> JoinKey {
   JoinKey {
     rows,
     distinct: bands.sum(band => band.distinct),
-    plain_distinct: bands.sum(band => band.plain_distinct),
+    formless_distinct: bands.sum(band => band.formless_distinct),
     heaviest: most_rows_of_a_value(bands),
     bands,
     column: proof_only(column),
@@ -360,7 +365,7 @@ pub fn joined_rows(keys: [JoinKey]) -> Bounds {
     result.allows(cross_product.of(scans_of(keys)).count(row => are_matched(row, keys)))
   }
 
-  hub = find_hub(keys.map(key => key), key => key.plain_distinct)
+  hub = find_hub(keys.map(key => key), key => key.formless_distinct)
   var total = Bounds { lower: whole(0), upper: whole(0) }
   for at, band in keys[hub].bands {
     spec done = keys[hub].bands[..at]

@@ -1,4 +1,4 @@
-// A plan with its statistics: the filtered scans, and the keys that link them.
+// A plan with its statistics: the filtered scans, and the keys that join them.
 part lemmas/network
 
 import ./assumption { Assumption }
@@ -55,7 +55,7 @@ pub type Class {
   }
 
 // Whether each key is a column of its input, which only keeps the values that the key allows.
-pub spec fn Class.links(self, inputs: [Input]) -> Bool {
+pub spec fn Class.describes(self, inputs: [Input]) -> Bool {
   every at, key in @keys {
     @places.get(at) is some(place)
       and inputs.get(place) is some(input)
@@ -103,7 +103,7 @@ pub type Network {
 }
   claim @inputs.all_distinct(input => input.scan.alias)
   claim every input in @inputs { input.is_counted_for(@plan) }
-  claim every class in @classes { class.links(@inputs) }
+  claim every class in @classes { class.describes(@inputs) }
   claim every key in @double_keys { key.limits(@inputs, @classes) }
   claim every row: Row {
     @plan.passes(row)
@@ -238,8 +238,8 @@ pub fn of(tables: Scope, simple: Plan) -> Network {
     classes.push(class_of(tables, simple.filter, columns))
   }
 
-  prove every at, class in classes { class.links(inputs) } by {
-    class_links(tables, simple.filter, simple.classes[at], class, filters, inputs)
+  prove every at, class in classes { class.describes(inputs) } by {
+    class_describes_inputs(tables, simple.filter, simple.classes[at], class, filters, inputs)
   }
 
   prove every at, class in classes {

@@ -89,9 +89,11 @@ proof fn shows_contradiction(asked: Query, written: Filter, classes: [List<Colum
   spec is_shown = written == filter.no_rows
     or any class in classes { simplify.leaves_no_value(written, class) }
   claim every columns: List<Column> {
-    if query.are_linked(asked.equalities, columns) and asked.leaves_no_value(columns) { is_shown }
+    if query.are_connected(asked.equalities, columns) and asked.leaves_no_value(columns) {
+      is_shown
+    }
   } by {
-    join_classes.linked_are_together(asked.equalities, classes, columns)
+    join_classes.connected_are_together(asked.equalities, classes, columns)
     filter.allows_a_value(written)
     prove simplify.leaves_no_value(written, columns)
     prove any column in columns { not written.allows(column, value.null) }

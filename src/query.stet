@@ -34,12 +34,12 @@ pub spec fn Query.passes(self, row: Row) -> Bool {
 // Whether its conditions leave no value for some column, or for some columns that are joined.
 pub spec fn Query.is_contradictory(self) -> Bool {
   any columns: List<Column> {
-    are_linked(@equalities, columns) and @leaves_no_value(columns)
+    are_connected(@equalities, columns) and @leaves_no_value(columns)
   }
 }
 
 // Whether each column after the first is equated with an earlier one.
-pub spec fn are_linked(equalities: [Equality], columns: [Column]) -> Bool {
+pub spec fn are_connected(equalities: [Equality], columns: [Column]) -> Bool {
   every at in 1..columns.size {
     any earlier in columns[..at] { are_equated(equalities, earlier, columns[at]) }
   }

@@ -4,7 +4,7 @@ import ./form { Form }
 import ./value { Span, Value }
 
 pub type Spread =
-  | plain  // all the numbers, or all the byte strings
+  | formless  // all the numbers, or all the byte strings
   | over(Form)
   // Times that aren't spelled alike. Within a day, all that have a space come before all that have
   // a T, so each separator has a run of its own.
@@ -15,10 +15,10 @@ pub type Run { form: Form, values: Size, low: i128, end: i128 }
 
 // The values are a bucket's, in order. A bucket of one is never divided, so it needs no form.
 pub fn of(values: [read Value]) -> Spread {
-  if values.size < 2 or values[0].kind() != :text { return :plain }
+  if values.size < 2 or values[0].kind() != :text { return :formless }
   texts = values.map(each => each.text[..])
   if form.of(texts) is some(found) { return :over(found) }
-  if not texts.all(text => form.separator_of(text) is not none) { return :plain }
+  if not texts.all(text => form.separator_of(text) is not none) { return :formless }
   :mixed_times(" T".bytes.filter_map(separator => run_of(texts, separator)))
 }
 
@@ -57,10 +57,10 @@ pub fn Spread.share(self, span: Span, pieces: [Span], distinct: F64) -> Share {
   total
 }
 
-// A plain span is only measured against another.
+// A formless span is only measured against another.
 fn Spread.width_of(self, span: Span) -> F64? {
   match self {
-    :plain => none
+    :formless => none
     :over(found) => F64(found.first_from(span.end.text) - found.first_from(span.low.text))
     :mixed_times(runs) => runs.sum(run => run.values_in(span))
   }
@@ -69,7 +69,7 @@ fn Spread.width_of(self, span: Span) -> F64? {
 // Whether a piece that has no width may still hold a value.
 fn Spread.may_hide_value(self, piece: Span) -> Bool {
   match self {
-    :plain => true
+    :formless => true
     :over(_) => false
     :mixed_times(_) => form.separator_of(piece.low.text) is not none
   }

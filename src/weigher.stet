@@ -23,7 +23,7 @@ pub type Weigher {
   classes: Map<Column, Size>,                 // the position of each joined column's class
   joined: Map<Column, JoinedValues> = Map(),  // by subject
   pairs: List<ColumnPair> = [],
-  tests: Size = 0,
+  test_count: Size = 0,  // in all the tied alternatives
 }
 
 pub fn Weigher.new(
@@ -43,7 +43,7 @@ pub fn Weigher.new(
   var tests = List<Test>()
   for exclusion in tied { add_tests(exclusion, edit tests) }
 
-  weigher.tests = tests.size
+  weigher.test_count = tests.size
   for subject, own in tests.group_by(test => weigher.subject_of(test.column)) {
     class = weigher.class_of(subject)
     if class.size == 1 { continue }
@@ -157,7 +157,8 @@ fn Weigher.weigh_tests(
     subjects = pair.both().map(column => @subject_of(column))
     both = subjects.filter_map(subject => open.find_where(each => each.subject == subject))
     if both.size < 2 or both[0] == both[1] { continue }
-    if both.sum(at => open[at].before.ends() + open[at].after.ends()) * @tests > max_pair_work {
+    if both.sum(at => open[at].before.ends() + open[at].after.ends()) * @test_count
+        > max_pair_work {
       continue
     }
 

@@ -22,7 +22,7 @@ pub proof fn opposite_ranges_are_contradictory(
 
   columns: List<Column> = if x == y { [x] } else { [x, y] }
 
-  prove query.are_linked(asked.equalities, columns) and asked.leaves_no_value(columns)
+  prove query.are_connected(asked.equalities, columns) and asked.leaves_no_value(columns)
 }
 
 // "a and (b or c)" is "c or b", "a" and "a".

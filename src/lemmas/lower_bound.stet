@@ -1,7 +1,7 @@
 // Why the lower bound holds. It counts the partial rows that pass all that's asked of their inputs.
 part of join_bounds
 
-spec fn has_only_plain_joins(joined: Network) -> Bool {
+spec fn only_equates_scans(joined: Network) -> Bool {
   joined.crossing.is_empty()
     and every class in joined.classes { class.places.all_distinct(place => place) }
 }
@@ -29,25 +29,25 @@ spec fn fitting_rows(joined: Network, is_added: [Bool]) -> Int {
   partial_rows(joined, is_added).count(row => fits(joined, is_added, row))
 }
 
-spec fn Link.ties(self, joined: Network, is_added: [Bool], place: Int) -> Bool {
+spec fn Attachment.attaches(self, joined: Network, is_added: [Bool], place: Int) -> Bool {
   joined.classes.get(@class) is some(class)
     and is_fixed_by(class, is_added)
     and class.places.get(@at) is some(own)
     and own == place
 }
 
-spec fn are_links_before(
+spec fn are_attachments_before(
   joined: Network,
   is_added: [Bool],
-  links: [List<Link>],
+  attachments: [List<Attachment>],
   class: Int,
   at: Int,
 ) -> Bool {
-  links.size == joined.inputs.size and every place, own in links {
-    every link: Link {
-      own.has(link)
-        == (link.ties(joined, is_added, place)
-          and (link.class < class or (link.class == class and link.at < at)))
+  attachments.size == joined.inputs.size and every place, own in attachments {
+    every attachment: Attachment {
+      own.has(attachment)
+        == (attachment.attaches(joined, is_added, place)
+          and (attachment.class < class or (attachment.class == class and attachment.at < at)))
     }
   }
 }
@@ -73,14 +73,15 @@ spec fn matches_at_least(joined: Network, is_added: [Bool], place: Int, fewest: 
   }
 }
 
-proof fn all_match_without_links(joined: Network, is_added: [Bool], place: Size) {
-  require place < joined.inputs.size, every link: Link { not link.ties(joined, is_added, place) }
+proof fn all_match_if_unattached(joined: Network, is_added: [Bool], place: Size) {
+  require place < joined.inputs.size,
+    every attachment: Attachment { not attachment.attaches(joined, is_added, place) }
   claim matches_at_least(joined, is_added, place, joined.inputs[place].rows.lower)
 
   prove every number, class in joined.classes {
     every at, own in class.places { own != place or not is_fixed_by(class, is_added) }
   } by {
-    prove not Link { class: number, at }.ties(joined, is_added, place)
+    prove not Attachment { class: number, at }.attaches(joined, is_added, place)
   }
 }
 
@@ -88,25 +89,25 @@ spec fn removed_rows(column: KeyColumn, input: Input) -> Int {
   column.records.count(each => column.keeps(each) and not input.keeps(each))
 }
 
-proof fn some_match_by_one_link(
+proof fn some_match_by_one_attachment(
   joined: Network,
   is_added: [Bool],
   place: Size,
-  link: Link,
+  attachment: Attachment,
   source: Int,
   fewest: Int,
   removed: Int,
 ) {
-  require link.ties(joined, is_added, place), place < joined.inputs.size
-  require every other: Link {
-    if other.ties(joined, is_added, place) { other == link }
+  require attachment.attaches(joined, is_added, place), place < joined.inputs.size
+  require every other: Attachment {
+    if other.attaches(joined, is_added, place) { other == attachment }
   }
 
-  spec class = joined.classes[link.class]
+  spec class = joined.classes[attachment.class]
 
   require 0 <= source < class.keys.size, is_added.get(class.places[source]) == true
 
-  spec (mine, theirs) = (class.keys[link.at].column, class.keys[source].column)
+  spec (mine, theirs) = (class.keys[attachment.at].column, class.keys[source].column)
 
   require every each in theirs.records {
     if theirs.keeps(each) { fewest <= mine.frequency(each.cell(theirs.name)) }
@@ -120,10 +121,12 @@ proof fn some_match_by_one_link(
   partial_rows_come_from(joined, is_added, class.places[source])
   prove every number, other in joined.classes {
     every at, own in other.places {
-      if own == place and is_fixed_by(other, is_added) { number == link.class and at == link.at }
+      if own == place and is_fixed_by(other, is_added) {
+        number == attachment.class and at == attachment.at
+      }
     }
   } by {
-    prove Link { class: number, at }.ties(joined, is_added, place)
+    prove Attachment { class: number, at }.attaches(joined, is_added, place)
   }
 
   prove every row in partial_rows(joined, is_added) {
@@ -142,7 +145,7 @@ proof fn some_match_by_one_link(
 }
 
 proof fn adding_gives_at_least(joined: Network, is_added: [Bool], place: Int, fewest: Int) {
-  require has_only_plain_joins(joined),
+  require only_equates_scans(joined),
     is_added.size == joined.inputs.size,
     is_added.get(place) == false
   require matches_at_least(joined, is_added, place, fewest)
@@ -187,7 +190,7 @@ proof fn adding_gives_at_least(joined: Network, is_added: [Bool], place: Int, fe
 }
 
 proof fn one_input_gives_at_least(joined: Network, is_added: [Bool], place: Size) {
-  require has_only_plain_joins(joined),
+  require only_equates_scans(joined),
     marks_only(joined, is_added, [place]),
     place < joined.inputs.size
   claim fitting_rows(joined, is_added) >= joined.inputs[place].rows.lower
@@ -220,7 +223,7 @@ proof fn filter_loses_at_most(
   removed: Int,
   partners: Nat,
 ) {
-  require class.links(joined.inputs),
+  require class.describes(joined.inputs),
     class.places.all_distinct(place => place),
     at < class.keys.size
   require removed_rows(class.keys[at].column, joined.inputs[class.places[at]]) <= removed
@@ -247,11 +250,11 @@ proof fn filter_loses_at_most(
 }
 
 proof fn one_class_gives_at_least(joined: Network, is_added: [Bool], number: Size) {
-  require has_only_plain_joins(joined), number < joined.classes.size
+  require only_equates_scans(joined), number < joined.classes.size
 
   spec class = joined.classes[number]
 
-  require marks_only(joined, is_added, class.places), is_only_link(joined, class)
+  require marks_only(joined, is_added, class.places), is_only_join(joined, class)
 
   claim fitting_rows(joined, is_added) >= kept_matches(joined, class, class.keys.size)
 
@@ -263,8 +266,8 @@ proof fn one_class_gives_at_least(joined: Network, is_added: [Bool], number: Siz
     rows,
     row => fits(joined, is_added, row),
   )
-  prove links_two_of(own, own)
-  counting.only_one_counts(joined.classes, other => links_two_of(other, own))
+  prove joins_two_of(own, own)
+  counting.only_one_counts(joined.classes, other => joins_two_of(other, own))
   prove every at, other in joined.classes {
     at == number or every i, a in other.places {
       every j, b in other.places {
@@ -281,7 +284,7 @@ proof fn one_class_gives_at_least(joined: Network, is_added: [Bool], number: Siz
 }
 
 proof fn all_that_fit_are_results(joined: Network, is_added: [Bool]) {
-  require has_only_plain_joins(joined), is_added.size == joined.inputs.size
+  require only_equates_scans(joined), is_added.size == joined.inputs.size
   claim if every each in is_added { each } {
     fitting_rows(joined, is_added) <= true_count(joined)
   } by {

@@ -1,7 +1,7 @@
 // Why a network's classes and double keys say what its plan does.
 part of network
 
-proof fn class_links(
+proof fn class_describes_inputs(
   tables: Scope,
   given: Filter,
   columns: [Column],
@@ -17,7 +17,7 @@ proof fn class_links(
     identical(input.scan, tables.sources[at].scan()) and input.filter == local[at]
   }
 
-  claim class.links(inputs)
+  claim class.describes(inputs)
 
   prove every at, column in columns {
     every record: Record {

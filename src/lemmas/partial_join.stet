@@ -79,7 +79,7 @@ spec fn stand_for(keys: [JoinKey], all: [JoinKey]) -> Bool {
 
 proof fn rows_of_one_class(joined: Network, is_added: [Bool], class: Class, keys: [JoinKey]) {
   require marks_only(joined, is_added, class.places),
-    class.links(joined.inputs),
+    class.describes(joined.inputs),
     stand_for(keys, class.keys)
   claim cross_product.are_distinct(join_key.scans_of(keys))
   claim is_permutation(partial_rows(joined, is_added), cross_product.of(join_key.scans_of(keys)))
