@@ -91,7 +91,7 @@ fn Linker.follow(self, earlier: List<Link>, last: Link, tallies: [Tally], edit f
   chain = earlier + [last]
   target = @targets.get(last.target) else panic("a link is checked before it's followed")
   visits = target.counter.visits_by(last, tallies, proof_only(sources))
-  found.add_chain(chain, target.counter.summarize_visited(visits, target.resolution))
+  found.add_chain(chain, target.counter.summarize(target.resolution, visits))
   if chain.size >= catalog.max_chain_size { return }
 
   for next in @links.filter(each => each.table_name == last.target) {

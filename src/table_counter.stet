@@ -131,65 +131,74 @@ pub fn TableCounter.add(edit self, texts: [Text], nulls: [Bool]) {
   @lines = proof_only(@lines + [line])
 }
 
-pub fn TableCounter.summarize(self, resolution: Resolution) -> Summary {
+// Each row once, or else as often as it's visited.
+pub spec fn TableCounter.records_by(self, visits: read Visits?) -> [Record] {
+  if visits is some(given) { given.pick(@records()) } else { @records() }
+}
+
+// With `visits`, it summarizes a table that has each row as often as it's visited.
+pub fn TableCounter.summarize(
+  self,
+  resolution: Resolution,
+  visits: read Visits? = none,
+) -> Summary {
+  proved require if visits is some(given) { given.rows() == @rows }
+
   // The summary describes just the lines that were added.
-  spec records = @records()
+  spec records = @records_by(visits)
   claim identical(result.records, records)
   claim every name in @names { result.columns.has(name) }
 
-  var found = Summary(@rows, proof_only(records))
-  for at, column in @columns {
-    proof has_values(self, at)
-    found.add_column(@names[at], column.tallies(), resolution)
+  rows = if visits is some(given) { given.total() } else { @rows }
+  var found = Summary(rows, proof_only(records))
+  for at, name in @names {
+    found.add_column(name, @column_tallies(at, visits), resolution)
   }
 
   for each in @pairs {
-    proof has_values(self, each.first)
-    proof has_values(self, each.second)
-    tallies = each.tallies(@columns[each.first], @columns[each.second])
-    found.add_pair(@names[each.first], @names[each.second], tallies, resolution)
+    found.add_pair(@names[each.first], @names[each.second], @pair_tallies(each, visits), resolution)
   }
 
   found
 }
 
-// Summarizes a table that has each row as often as it's visited.
-pub fn TableCounter.summarize_visited(self, visits: Visits, resolution: Resolution) -> Summary {
-  proved require visits.rows() == @rows
-  spec records = visits.pick(@records())
-  claim identical(result.records, records)
+fn TableCounter.column_tallies(self, at: Size, visits: read Visits?) -> List<Tally> {
+  proved require at < @columns.size, if visits is some(given) { given.rows() == @rows }
+  claim are_tallies_of(result, @records_by(visits), @names[at])
 
-  var found = Summary(visits.total(), proof_only(records))
-  for name in @names {
-    found.add_column(name, @visited_tallies(name, visits), resolution)
-  }
+  proof has_values(self, at)
+  if visits is some(given) { @columns[at].visited_tallies(given) } else { @columns[at].tallies() }
+}
 
-  for each in @pairs {
-    proof has_values(self, each.first)
-    proof has_values(self, each.second)
-    tallies = each.visited(@columns, visits).tallies(@columns[each.first], @columns[each.second])
-    found.add_pair(@names[each.first], @names[each.second], tallies, resolution)
-  }
+fn TableCounter.pair_tallies(self, counter: PairCounter, visits: read Visits?) -> List<PairTally> {
+  proved require counter.follows(@columns), if visits is some(given) { given.rows() == @rows }
+  claim pair.are_distinct(result)
+  claim pair.are_tallies_of(
+    result,
+    @records_by(visits),
+    @names[counter.first],
+    @names[counter.second],
+  )
 
-  found
+  proof has_values(self, counter.first)
+  proof has_values(self, counter.second)
+  (first, second) = (@columns[counter.first], @columns[counter.second])
+  given = visits else return counter.tallies(first, second)
+  counter.visited(@columns, given).tallies(first, second)
 }
 
 // Returns none if there's no such column.
 pub fn TableCounter.tallies(self, name: Text) -> List<Tally>? {
   claim if result is some(tallies) { are_tallies_of(tallies, @records(), name) }
 
-  at = try @names.find(name)
-  proof has_values(self, at)
-  @columns[at].tallies()
+  @column_tallies(try @names.find(name), none)
 }
 
 pub fn TableCounter.visited_tallies(self, name: Text, visits: Visits) -> List<Tally> {
   proved require visits.rows() == @rows
   claim are_tallies_of(result, visits.pick(@records()), name)
 
-  at = @place_of(name)
-  proof has_values(self, at)
-  @columns[at].visited_tallies(visits)
+  @column_tallies(@place_of(name), visits)
 }
 
 // Follows a link to this table, from rows that have these tallies in the link's column.
