@@ -33,6 +33,7 @@ pub fn linked_tests(
       pair => pair.both().all(each => source.summary.is_narrowed_by(given.test_on(each)))
     )
 
+    // A pair with an implied test only counts if the pairs of conditions leave both its columns.
     taken = pairs.filter(pair => not pair.has_any(implied)).flat_map(pair => pair.together())
     left = pairs.filter(pair => not pair.has_any(taken)).flat_map(pair => pair.together())
     paired.extend(taken + left)
